@@ -1,0 +1,19 @@
+# Notes
+
+## Open questions
+- **Which of two scenes with the same date is the newer?** A scene has no time of day, so the one
+  that was added later wins.
+- **Does "never been seen clearly" look outside the date range?** It doesn't here. A cell that was
+  clear only before or after the range is missing, or the parts wouldn't add up to the area.
+- **How large is the ground?** SPEC.md doesn't say, and a Hilbert curve needs a size. It's a flat
+  grid of 2^24 by 2^24 cells, which would go round the equator at 2.4 m a cell. It doesn't wrap.
+
+## Rules that must always hold
+1. Each cell of my land comes from the newest scene in my date range that saw it clearly.
+2. The supplied and the missing cells add up to exactly the area that I asked for, and no cell is
+   given twice.
+3. A scene that contributes nothing is never listed.
+4. The index gives back just the cells that a scene's mask called clear. If it's damaged, I get an
+   error and not a wrong view.
+5. A scene that was added stays added, and an add that fails or is killed adds all of its scenes or
+   none.
