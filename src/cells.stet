@@ -1,0 +1,78 @@
+// Sets of ground cells, kept as ranges of their numbers along the curve.
+
+pub const curve_length = 1 << 48
+
+// A cell's number, or the end of the curve.
+pub type Position = Int where 0 <= it <= curve_length
+
+// The cells from `start` up to but not including `end`.
+pub data Range { start: Position, end: Position } where start < end
+
+// The ranges are in order and never touch, so a set can be written in only one way.
+pub type Cells { pub readonly ranges: List<Range> = [] }
+  claim every j in 0..@ranges.size {
+    every i in 0..j { @ranges[i].end < @ranges[j].start }
+  }
+
+pub Cells is Equal
+
+pub fn Cells.new() -> Cells { Cells {} }
+
+// What it means for a cell to be in the set.
+pub spec fn Cells.holds(self, cell: Int) -> Bool {
+  any range in @ranges { range.start <= cell < range.end }
+}
+
+pub fn Cells.is_empty(self) -> Bool { @ranges.is_empty() }
+
+// The position just after the last cell.
+pub fn Cells.end(self) -> Position {
+  if @ranges.last() is some(last) { last.end } else { 0 }
+}
+
+pub fn Cells.count(self) -> Int { @ranges.sum(range => range.end - range.start) }
+
+// Adds a range that comes after all the cells so far.
+pub inline fn Cells.push(edit self, start: Position, end: Position) {
+  require @end() <= start < end
+  claim every cell: Int {
+    @holds(cell) == ((old self).holds(cell) or start <= cell < end)
+  }
+
+  claim @end() == end
+
+  size = @ranges.size
+  if size > 0 and @ranges[size - 1].end == start {
+    @ranges[size - 1].end = end
+  } else {
+    @ranges.push(Range { start, end })
+  }
+}
+
+// Returns the cells that are also in `other`, and those that aren't.
+pub fn Cells.split(self, other: Cells) -> (Cells, Cells) {
+  tested claim every cell: Int { result.0.holds(cell) == (@holds(cell) and other.holds(cell)) }
+  claim every cell: Int {
+    result.1.holds(cell) == (@holds(cell) and not other.holds(cell))
+  }
+
+  var inside = Cells(), outside = Cells(), next = 0
+  for range in @ranges {
+    var at = range.start
+    while at < range.end {
+      while next < other.ranges.size and other.ranges[next].end <= at { next += 1 }
+      if next == other.ranges.size or other.ranges[next].start >= range.end {
+        outside.push(at, range.end)
+        break
+      }
+
+      overlap = other.ranges[next]
+      if at < overlap.start { outside.push(at, overlap.start) }
+      end = min(overlap.end, range.end)
+      inside.push(max(at, overlap.start), end)
+      at = end
+    }
+  }
+
+  (inside, outside)
+}
