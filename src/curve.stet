@@ -1,0 +1,59 @@
+// Numbers the grid's cells along a Hilbert curve.
+//
+// The curve visits the four quarters of the grid one after another, and does the same inside each
+// quarter, down to single cells. So each of those squares is one range of numbers.
+import ./cells { Cells, Position }
+import ./grid { Coordinate, Rect }
+
+// A square of level n is 2^n cells wide.
+pub type Level = Int where 0 <= it <= grid.levels
+
+// How a square's part of the curve is turned. Bit 0 swaps x and y, and bit 1 reverses both.
+pub type Turn = Int where 0 <= it < 4
+
+// One of the squares that come from quartering the grid. `start` is its first cell's number.
+pub data Square { x: Coordinate, y: Coordinate, level: Level, turn: Turn, start: Position }
+
+pub const whole_grid = Square { x: 0, y: 0, level: grid.levels, turn: 0, start: 0 }
+
+pub fn Square.end(self) -> Position { @start + (1 << (2 * @level)) }
+
+pub fn Square.rect(self) -> Rect {
+  Rect { x: @x, y: @y, width: 1 << @level, height: 1 << @level }
+}
+
+// Returns the quarter that the curve visits at this step. With no turn, it goes down, right and up.
+pub inline fn Square.quarter(self, step: Int) -> Square {
+  require @level > 0, 0 <= step < 4
+
+  reversed = @turn >> 1
+  across = (step >> 1) ^ reversed
+  down = ((step ^ (step >> 1)) & 1) ^ reversed
+  (column, row) = if @turn & 1 == 1 { (down, across) } else { (across, down) }
+  level = @level - 1
+  Square {
+    x: @x + (column << level),
+    y: @y + (row << level),
+    level,
+    turn: @turn ^ [1, 0, 0, 3][step],
+    start: @start + (step << (2 * level)),
+  }
+}
+
+// Returns the numbers of a rectangle's cells. The work grows with its perimeter, not its area.
+pub fn cells_of(rect: Rect) -> Cells {
+  var cells = Cells()
+  cover(whole_grid, rect, edit cells)
+  cells
+}
+
+fn cover(square: Square, rect: Rect, edit cells: Cells) {
+  for step in 0..4 {
+    quarter = square.quarter(step)
+    if rect.contains(quarter.rect()) {
+      cells.push(quarter.start, quarter.end())
+    } else if rect.overlaps(quarter.rect()) {
+      cover(quarter, rect, edit cells)
+    }
+  }
+}

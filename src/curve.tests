@@ -1,0 +1,34 @@
+import ./plain { Plot, Site }
+
+fn number_of_cell(x: Coordinate, y: Coordinate) -> Int {
+  cells_of(Rect { x, y, width: 1, height: 1 }).ranges[0].start
+}
+
+test "the first sixteen cells, worked by hand" {
+  expected = [[0, 1, 14, 15], [3, 2, 13, 12], [4, 7, 8, 11], [5, 6, 9, 10]]
+  (x, y) = (each(0..4), each(0..4))
+  expect number_of_cell(x, y) == expected[y][x]
+}
+
+test "a cell has the textbook's number" (x: Coordinate, y: Coordinate) {
+  expect number_of_cell(x, y) == plain.number_of(x, y)
+}
+
+test "the next cell along the curve is a neighbor" (x: Coordinate, y: Coordinate) {
+  next = number_of_cell(x, y) + 1
+  neighbors = [(x - 1, y), (x + 1, y), (x, y - 1), (x, y + 1)]
+  expect next == cells.curve_length
+    or neighbors.any(
+      ((near_x, near_y)) => Rect.of(near_x, near_y, 1, 1) is some(near)
+        and number_of_cell(near.x, near.y) == next
+    )
+}
+
+test "a rectangle's ranges hold just its cells" (site: Site, plot: Plot) {
+  rect = plot.at(site)
+  expect plain.numbers_in(cells_of(rect)) == plain.numbers_where(rect, (_, _) => true)
+}
+
+test "the whole grid is one range" {
+  expect cells_of(whole_grid.rect()).ranges == [cells.Range { start: 0, end: cells.curve_length }]
+}

@@ -1,0 +1,69 @@
+// The ground, as a flat grid of cells. x grows to the east and y to the south, as in a picture.
+
+pub const levels = 24
+pub const side = 1 << levels
+
+pub type Coordinate = Int where 0 <= it < side
+pub type Length = Int where 1 <= it <= side
+
+// A rectangle of cells. It's written as X,Y,WxH, where X,Y is its top left cell.
+pub data Rect { x: Coordinate, y: Coordinate, width: Length, height: Length }
+  where x + width <= side and y + height <= side
+
+// Returns none if the rectangle is empty or leaves the grid.
+pub fn Rect.of(x: Int, y: Int, width: Int, height: Int) -> Rect? {
+  if not (0 <= x < side and 1 <= width <= side - x) { return none }
+  if not (0 <= y < side and 1 <= height <= side - y) { return none }
+  Rect { x, y, width, height }
+}
+
+pub Rect is Shown {
+  fn text(self) -> Text { "{@x},{@y},{@width}x{@height}" }
+}
+
+pub Rect is FromText {
+  misfit = "must be X,Y,WxH, with at least one cell, on a grid of 16777216x16777216"
+
+  fn read(text: Str) -> Rect? {
+    (corner, size) = text.cut_last(',')
+    (x, y) = try parse_pair(corner, ',')
+    (width, height) = try parse_pair(try size, 'x')
+    Rect.of(x, y, width, height)
+  }
+}
+
+// Reads two whole numbers with a separator between them.
+pub fn parse_pair(text: [u8], separator: u8) -> (Int, Int)? {
+  (first, some(second)) = text.cut(separator) else return none
+  (try first.parse_digits(10), try second.parse_digits(10))
+}
+
+// These two are just outside the rectangle.
+pub fn Rect.right(self) -> Int { @x + @width }
+pub fn Rect.bottom(self) -> Int { @y + @height }
+
+pub fn Rect.overlaps(self, other: Rect) -> Bool {
+  @x < other.right() and other.x < @right() and @y < other.bottom() and other.y < @bottom()
+}
+
+pub fn Rect.contains(self, other: Rect) -> Bool {
+  @x <= other.x and other.right() <= @right() and @y <= other.y and other.bottom() <= @bottom()
+}
+
+test "a rectangle reads back from its text" (rect: Rect) { expect Rect.read("{rect}") == rect }
+
+test "a rectangle has to have cells, and be on the grid" {
+  expect Rect.read("16777215,0,1x16777216") == Rect { x: side - 1, y: 0, width: 1, height: side }
+  bad = each(
+    "",
+    "1,2",
+    "1,2,3",
+    "1,2,0x1",
+    "-1,0,1x1",
+    "16777215,0,2x1",
+    "0,1,1x16777216",
+    "0,0,1x99999999999999999999",
+    "1,2,3,4x5",
+  )
+  expect Rect.read(bad) is none
+}
