@@ -1,0 +1,107 @@
+// Reads and writes masks as PBM pictures, either plain (P1) or binary (P4).
+//
+// A 1, which viewers draw black, is a cell that's in the mask. Comments in the header place the
+// picture on the grid and date it:
+//
+//   P1
+//   # origin: 100,200
+//   # date: 2026-06-01
+//   3 2
+//   110
+//   011
+import time { Date }
+import ./grid { Rect }
+
+// `rows` is laid out as in a binary PBM: highest bit first, with each row padded to whole bytes.
+pub data Mask { bounds: Rect, date: Date?, rows: List<u8> }
+  where rows.size == row_size(bounds) * bounds.height
+
+pub fn row_size(bounds: Rect) -> Int { (bounds.width + 7) / 8 }
+
+pub table Problem | message: Str {
+  not_pbm         | "it isn't a PBM picture (P1 or P4)"
+  bad_size        | "its header has no valid width and height"
+  bad_origin      | "its header needs one line such as '# origin: 100,200'"
+  bad_date        | "its header needs one line such as '# date: 2026-06-01'"
+  off_grid        | "it has to have at least one cell, and lie on the grid of 16777216x16777216"
+  bad_cells       | "its cells don't match its width and height"
+}
+
+const blanks = ascii_set(" \t\r\n\u{b}\u{c}")
+const digits = ascii_set("0123456789")
+const line_ends = ascii_set("\r\n")
+
+type Header { rest: [u8], origin: (Int, Int)? = none, date: Date? = none }
+
+// Reads the comment that's next, up to the end of its line.
+fn Header.read_comment(edit self) {
+  size = @rest.find_in_or_end(line_ends)
+  comment = @rest[1..size].trim()
+  if comment.strip_prefix("origin:") is some(value) {
+    if @origin is not none { fail Problem.bad_origin }
+    @origin = some(grid.parse_pair(value.trim(), ',') else fail Problem.bad_origin)
+  } else if comment.strip_prefix("date:") is some(value) {
+    if @date is not none { fail Problem.bad_date }
+    @date = some(Date.parse(value.trim()) else fail Problem.bad_date)
+  }
+
+  @rest = @rest[size..]
+}
+
+fn Header.read_number(edit self) -> Int {
+  loop {
+    @rest = @rest[@rest.skip(0, blanks)..]
+    if not @rest.starts_with("#") { break }
+    @read_comment()
+  }
+
+  size = @rest.skip(0, digits)
+  number = @rest[..size].parse_digits(10) else fail Problem.bad_size
+  @rest = @rest[size..]
+  number
+}
+
+pub fn decode(file: [u8]) -> Mask {
+  is_plain = file.starts_with("P1")
+  if not is_plain and not file.starts_with("P4") { fail Problem.not_pbm }
+
+  var header = Header { rest: file[2..] }
+  width = header.read_number()
+  height = header.read_number()
+  if header.rest.starts_with("#") { header.read_comment() }
+
+  // Just one blank ends the header, since a binary picture's first byte may look like another.
+  blank = header.rest.first() else fail Problem.bad_cells
+  if not blanks.has(blank) { fail Problem.bad_size }
+  body = header.rest[1..]
+
+  (x, y) = header.origin else fail Problem.bad_origin
+  bounds = Rect.of(x, y, width, height) else fail Problem.off_grid
+  rows = if is_plain { pack_digits(body, bounds) } else { copy body }
+  if rows.size != row_size(bounds) * bounds.height { fail Problem.bad_cells }
+  Mask { bounds, date: header.date, rows }
+}
+
+fn pack_digits(body: [u8], bounds: Rect) -> List<u8> {
+  // This comes first so that a false header can't ask for more memory than the file takes.
+  if body.size < bounds.width * bounds.height { fail Problem.bad_cells }
+
+  var rows = List.filled(row_size(bounds) * bounds.height, u8(0)), x = 0, y = 0
+  for byte in body {
+    if blanks.has(byte) { continue }
+    if y == bounds.height or byte is not '0' | '1' { fail Problem.bad_cells }
+    rows[y * row_size(bounds) + x / 8] |= (byte - '0') << (7 - x % 8)
+    x += 1
+    if x == bounds.width { (x, y) = (0, y + 1) }
+  }
+
+  if y < bounds.height { fail Problem.bad_cells }
+  rows
+}
+
+pub fn encode(mask: Mask) -> List<u8> {
+  var header = "P4\n# origin: {mask.bounds.x},{mask.bounds.y}\n"
+  if mask.date is some(date) { header.add("# date: {date}\n") }
+  header.add("{mask.bounds.width} {mask.bounds.height}\n")
+  concat([header, mask.rows])
+}
