@@ -32,6 +32,14 @@ pub fn Cells.end(self) -> Position {
 
 pub fn Cells.count(self) -> Int { @ranges.sum(range => range.end - range.start) }
 
+// Whether any cell is in this range.
+pub fn Cells.meets(self, start: Position, end: Position) -> Bool {
+  require start < end
+
+  first = @ranges.partition_point(range => range.end <= start)
+  first < @ranges.size and @ranges[first].start < end
+}
+
 // Adds a range that comes after all the cells so far.
 pub inline fn Cells.push(edit self, start: Position, end: Position) {
   require @end() <= start < end

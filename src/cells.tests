@@ -32,3 +32,11 @@ test "the whole curve can be split" {
   (inside, outside) = all.split(from_bits(0b110))
   expect inside.count() == 2 and outside.count() == curve_length - 2
 }
+
+test "a set meets the ranges that it has a cell in" (bits: u16) {
+  for end in 1..=16 {
+    for start in 0..end {
+      expect from_bits(bits).meets(start, end) == ((Int(bits) % (1 << end)) >> start != 0)
+    }
+  }
+}

@@ -1,0 +1,88 @@
+import random
+
+fn stretch(start: Position, end: Position) -> Cells {
+  var cells = Cells()
+  cells.push(start, end)
+  cells
+}
+
+// Ranges whose gaps and lengths take from one to three bytes.
+fn scattered(tile: Tile, count: Int, seed: Int) -> Cells {
+  var rng = random.new(seed), cells = Cells(), at = tile_start(tile)
+  for _ in 0..count {
+    start = at + 1 + rng.below(1 << rng.below(16))
+    at = start + 1 + rng.below(1 << rng.below(16))
+    cells.push(start, at)
+  }
+
+  cells
+}
+
+fn read_from(patch: Patch, bytes: [u8], wanted: Cells) -> Cells {
+  patch.read(wanted, (at, size) => copy bytes[at..at + size])
+}
+
+const everything = stretch(0, cells.curve_length)
+
+test "the format, worked by hand" {
+  var clear = stretch(tile_cells + 5, tile_cells + 8)
+  clear.push(tile_cells + 10, tile_cells + 310)
+  block: List<u8> = [0, 3, 2, 0xac, 0x02]
+  table = concat([u32(5).le_bytes(), u32(5).le_bytes(), crc.crc32c(0, block).le_bytes()])
+  expect encode(clear, 1)
+    == (Patch { tile: 1, block_count: 1, size: 17, checksum: crc.crc32c(0, table) }, table + block)
+}
+
+test "a patch reads back whole, wherever its last block ends" (tile: Tile, seed: Int) {
+  for count in [1, 127, 128, 129, 256, 300] {
+    clear = scattered(tile, count, seed)
+    (patch, bytes) = encode(clear, tile)
+    expect read_from(patch, bytes, everything) == clear
+  }
+}
+
+test "the last tile reads back when it's all clear" {
+  tile = tile_at(cells.curve_length - 1)
+  clear = stretch(tile_start(tile), tile_end(tile))
+  (patch, bytes) = encode(clear, tile)
+  expect read_from(patch, bytes, everything) == clear
+}
+
+test "skipping loses no cell at either end of any range" {
+  clear = scattered(3, 400, 1)
+  (patch, bytes) = encode(clear, 3)
+  for range in clear.ranges {
+    for cell in [range.start - 1, range.start, range.end - 1, range.end] {
+      found = read_from(patch, bytes, stretch(cell, cell + 1))
+      expect found.meets(cell, cell + 1) == (range.start <= cell < range.end)
+    }
+  }
+}
+
+test "only the blocks with wanted cells are decoded" {
+  clear = scattered(0, 10 * block_ranges, 1)
+  (patch, bytes) = encode(clear, 0)
+  var wanted = Cells()
+  for i in [300, 900] { wanted.push(clear.ranges[i].start, clear.ranges[i].end) }
+  expect read_from(patch, bytes, wanted).ranges == clear.ranges[256..384] + clear.ranges[896..1024]
+}
+
+test "a flipped bit anywhere is noticed" {
+  (patch, bytes) = encode(scattered(0, 200, 1), 0)
+  for at in 0..bytes.size {
+    var damaged = copy bytes
+    damaged[at] ^= u8(1) << (at % 8)
+    expect read_from(patch, damaged, everything) fails Damaged {}
+  }
+}
+
+test "nonsense with the right checksums stays in its tile or is refused" (
+  start: u32,
+  block: List<u8>,
+) {
+  table = concat([start.le_bytes(), u32(block.size).le_bytes(), crc.crc32c(0, block).le_bytes()])
+  size = u32(table.size + block.size)
+  patch = Patch { tile: 0, block_count: 1, size, checksum: crc.crc32c(0, table) }
+  clear = read_from(patch, table + block, everything) catch Damaged(_) { return }
+  expect clear.end() <= tile_cells
+}
