@@ -57,3 +57,20 @@ fn cover(square: Square, rect: Rect, edit cells: Cells) {
     }
   }
 }
+
+// Returns the squares of one level that a rectangle overlaps, in the curve's order.
+pub fn squares_over(rect: Rect, level: Level) -> List<Square> {
+  var squares: List<Square> = [whole_grid]
+  for _ in level..grid.levels {
+    var quarters = List<Square>()
+    for square in squares {
+      for step in 0..4 {
+        if rect.overlaps(square.quarter(step).rect()) { quarters.push(square.quarter(step)) }
+      }
+    }
+
+    squares = quarters
+  }
+
+  squares
+}

@@ -32,3 +32,8 @@ test "a rectangle's ranges hold just its cells" (site: Site, plot: Plot) {
 test "the whole grid is one range" {
   expect cells_of(whole_grid.rect()).ranges == [cells.Range { start: 0, end: cells.curve_length }]
 }
+
+test "a rectangle across a corner overlaps four squares" {
+  squares = squares_over(Rect { x: 3, y: 3, width: 5, height: 2 }, 2)
+  expect squares.map(square => (square.x, square.y)) == [(0, 0), (4, 0), (4, 4), (0, 4)]
+}

@@ -1,0 +1,44 @@
+// The list of an index's scenes, and of where their patches are.
+import bytes { Bytes }
+import crc
+import time { Date }
+import ./grid { Rect }
+import ./patch { Patch }
+
+pub type Name = Text where is_name(it)
+
+// A name has to be safe to print on a line.
+pub fn is_name(text: Str) -> Bool {
+  not text.is_blank() and not text.char_list().any(char => char.is_unsafe_to_print())
+}
+
+// A patch, and where its bytes start in the file of ranges.
+pub data Stored { patch: Patch, offset: Size }
+
+// It has a patch for each tile in which it saw something.
+pub data Scene { name: Name, date: Date, bounds: Rect, clear_count: Size, patches: List<Stored> }
+
+// The scenes are in the order that they were added. Bytes past `ranges_size` in the file of ranges
+// are left from an add that didn't finish.
+pub data Catalog { scenes: List<Scene> = [], ranges_size: Size = 0 }
+
+pub Catalog is Bytes { is_saved = true }
+
+// The first four bytes are the CRC-32C of the rest.
+pub fn encode(catalog: Catalog) -> List<u8> {
+  body = bytes.encode(catalog)
+  concat([crc.crc32c(0, body).le_bytes(), body])
+}
+
+pub fn decode(file: [u8]) -> Catalog? {
+  checksum = try file.le32(0)
+  if crc.crc32c(0, file[4..]) != checksum { return none }
+  bytes.try_decode<Catalog>(file[4..])
+}
+
+test "a catalog reads back, unless a bit is flipped" (catalog: Catalog, position: u16) {
+  var file = encode(catalog)
+  expect decode(file) == catalog
+  file[Int(position) / 8 % file.size] ^= u8(1) << (position % 8)
+  expect decode(file) is none
+}
