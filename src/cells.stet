@@ -57,6 +57,24 @@ pub inline fn Cells.push(edit self, start: Position, end: Position) {
   }
 }
 
+// Adds cells that come after all the cells so far.
+pub fn Cells.append(edit self, later: Cells) {
+  for range in later.ranges { @push(range.start, range.end) }
+}
+
+// Returns the cells that are in this range.
+pub fn Cells.within(self, start: Position, end: Position) -> Cells {
+  require start < end
+
+  var kept = Cells()
+  for range in @ranges[@ranges.partition_point(range => range.end <= start)..] {
+    if range.start >= end { break }
+    kept.push(max(range.start, start), min(range.end, end))
+  }
+
+  kept
+}
+
 // Returns the cells that are also in `other`, and those that aren't.
 pub fn Cells.split(self, other: Cells) -> (Cells, Cells) {
   tested claim every cell: Int { result.0.holds(cell) == (@holds(cell) and other.holds(cell)) }

@@ -40,3 +40,13 @@ test "a set meets the ranges that it has a cell in" (bits: u16) {
     }
   }
 }
+
+test "a set that's cut in two can be joined again" (bits: u16) {
+  cells = from_bits(bits)
+  for cut in 1..16 {
+    var low = cells.within(0, cut)
+    expect low == from_bits(bits % (u16(1) << cut))
+    low.append(cells.within(cut, 16))
+    expect low == cells
+  }
+}

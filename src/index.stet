@@ -7,6 +7,7 @@ import io
 import parallel
 import time { Date }
 import ./catalog { Catalog, Name, Scene, Stored }
+import ./cells { Cells }
 import ./curve
 import ./patch { Patch }
 import ./pbm { Mask }
@@ -23,6 +24,20 @@ pub fn read_catalog(folder: Path) -> Catalog {
   }
 
   catalog.decode(file) else fail Problem.damaged
+}
+
+// The file that patches are read from.
+pub type Ranges { file: io.File }
+
+pub fn open_ranges(folder: Path) -> Ranges { Ranges { file: io.open(ranges_path(folder)) } }
+
+// Returns some of a patch's cells, including all that are wanted.
+pub fn Ranges.read(self, stored: Stored, wanted: Cells) -> Cells {
+  stored.patch.read(wanted, (at, size) => {
+    @file.read_exact(stored.offset + at, size) else fail Problem.damaged
+  }) catch patch.Damaged(_) {
+    fail Problem.damaged
+  }
 }
 
 // Scenes that are being added. Other adds wait until it's committed or dropped.

@@ -2,18 +2,31 @@
 import cli
 import io
 import system
+import time { Date }
 import ./catalog { Name }
+import ./curve
+import ./grid { Rect }
 import ./index
+import ./mosaic { Period }
 import ./pbm { Mask }
+import ./report
+import ./view
 
 // Indexes the cloud-free ground in satellite scenes, and finds the newest clear view of an area.
 type Command =
   | add(index: cli.File, scenes: SceneFiles)  // add scenes, creating the index if there's none
   | list(index: cli.File)                     // list the scenes in the order that they were added
+  | find(index: cli.File, area: Rect, Find)   // print the newest clear view of an area, X,Y,WxH
+
+data Find {
+  from: Date?,  // use no scene from before this day
+  to: Date?,    // use no scene from after this day
+} where not (from is some(first) and to is some(last) and first > last), "--from is after --to"
 
 type SceneFiles = List<cli.File> where it.size > 0
 
 Command is cli.Cli
+Find is cli.Cli { from as "--from DATE", to as "--to DATE" }
 
 // A file that isn't a usable scene or mask.
 data BadFile { file: Text, reason: Text }
@@ -53,10 +66,16 @@ fn list_scenes(folder: Path) {
   }
 }
 
+fn find_view(folder: Path, area: Rect, options: Find) {
+  found = view.find(folder, curve.cells_of(area), Period { from: options.from, to: options.to })
+  io.with_stdout(print => report.totals(found, print))
+}
+
 fn run(command: Command) {
   match command {
     :add(folder, files) => add_scenes(folder.path(), files)
     :list(folder) => list_scenes(folder.path())
+    :find(folder, area, options) => find_view(folder.path(), area, options)
   }
 }
 

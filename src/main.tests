@@ -89,20 +89,58 @@ test "whatever fails, an add keeps all of its scenes or none" with scenarios {
   is_first_add = each(true, false)
   with_tool(() => {
     if not is_first_add { _ = printed("add ix july.pbm") }
-    check_all_or_nothing("add ix may.pbm june.pbm", reads: ["list ix"])
+    check_all_or_nothing("add ix may.pbm june.pbm", reads: ["list ix", "find ix 0,0,6x4"])
   })
 }
 
 test "two commands at once act as if one ran after the other" with scenarios {
-  first = each("add ix may.pbm", "list ix")
-  second = each("add ix june.pbm", "add ix may.pbm", "list ix")
-  with_tool(() => check_concurrent(first, second, reads: ["list ix"]))
+  first = each("add ix may.pbm", "list ix", "find ix 0,0,6x4")
+  second = each("add ix june.pbm", "add ix may.pbm", "list ix", "find ix 0,0,6x4")
+  with_tool(() => check_concurrent(first, second, reads: ["list ix", "find ix 0,0,6x4"]))
 }
 
 test "a wrong command line exits with 2" with scenarios {
   with_tool(() => {
-    for command in ["", "add ix", "list", "remove ix"] {
+    for command in [
+      "",
+      "add ix",
+      "list",
+      "remove ix",
+      "find ix",
+      "find ix 0,0,0x1",
+      "find ix 0,0,1x1 --to june",
+      "find ix 0,0,1x1 --from 2026-06-02 --to 2026-06-01",
+    ] {
       expect run_command(command).exit_code == 2
+    }
+  })
+}
+
+test "each scene's share of an area, within the dates" with scenarios {
+  with_tool(() => {
+    _ = printed("add ix june.pbm july.pbm may.pbm")
+    expect printed("find ix 0,0,6x4")
+      == "2026-06-01 june: 6 cells\n2026-05-01 may: 9 cells\nmissing: 9 cells\n"
+    expect printed("find ix 0,0,6x4 --to 2026-05-31")
+      == "2026-05-01 may: 13 cells\nmissing: 11 cells\n"
+    expect printed("find ix 0,0,6x4 --from 2026-06-02") == "missing: 24 cells\n"
+    expect printed("find ix 2,0,1x1") == "2026-06-01 june: 1 cell\nmissing: 0 cells\n"
+    expect printed("find ix 0,0,16777216x16777216").ends_with("missing: {(1 << 48) - 15} cells\n")
+  })
+}
+
+test "a damaged index gives an error, and no part of a view" with scenarios {
+  file = each("ix/scenes.catalog", "ix/scenes.ranges")
+  with_tool(() => {
+    _ = printed("add ix may.pbm june.pbm")
+    whole = stored(file)
+    for at in 0..whole.size {
+      var flipped = copy whole
+      flipped[at] ^= 1
+      for contents in [flipped, copy whole[..at]] {
+        write_file(file, contents)
+        expect_failure("find ix 0,0,6x4", damaged)
+      }
     }
   })
 }
