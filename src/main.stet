@@ -19,14 +19,16 @@ type Command =
   | find(index: cli.File, area: Rect, Find)   // print the newest clear view of an area, X,Y,WxH
 
 data Find {
-  from: Date?,  // use no scene from before this day
-  to: Date?,    // use no scene from after this day
+  from: Date?,          // use no scene from before this day
+  to: Date?,            // use no scene from after this day
+  show: Show = :parts,  // each scene's rectangles, or just how many cells it supplies
 } where not (from is some(first) and to is some(last) and first > last), "--from is after --to"
 
+type Show = parts | totals
 type SceneFiles = List<cli.File> where it.size > 0
 
 Command is cli.Cli
-Find is cli.Cli { from as "--from DATE", to as "--to DATE" }
+Find is cli.Cli { from as "--from DATE", to as "--to DATE", show as "--show" }
 
 // A file that isn't a usable scene or mask.
 data BadFile { file: Text, reason: Text }
@@ -68,7 +70,10 @@ fn list_scenes(folder: Path) {
 
 fn find_view(folder: Path, area: Rect, options: Find) {
   found = view.find(folder, curve.cells_of(area), Period { from: options.from, to: options.to })
-  io.with_stdout(print => report.totals(found, print))
+  io.with_stdout(print => match options.show {
+    :parts => report.parts(found, print)
+    :totals => report.totals(found, print)
+  })
 }
 
 fn run(command: Command) {

@@ -2,6 +2,8 @@
 import server/scenarios {
   CommandResult, check_all_or_nothing, check_concurrent, read_file_bytes, run_command, write_file,
 }
+import random
+import ./plain { Plot, Site }
 
 fn scene_file(date: Str, origin: Str, rows: [Str]) -> Text {
   "P1\n# date: {date}\n# origin: {origin}\n{rows[0].size} {rows.size}\n{rows.join("\n")}\n"
@@ -119,13 +121,14 @@ test "a wrong command line exits with 2" with scenarios {
 test "each scene's share of an area, within the dates" with scenarios {
   with_tool(() => {
     _ = printed("add ix june.pbm july.pbm may.pbm")
-    expect printed("find ix 0,0,6x4")
+    expect printed("find ix 0,0,6x4 --show totals")
       == "2026-06-01 june: 6 cells\n2026-05-01 may: 9 cells\nmissing: 9 cells\n"
-    expect printed("find ix 0,0,6x4 --to 2026-05-31")
+    expect printed("find ix 0,0,6x4 --to 2026-05-31 --show totals")
       == "2026-05-01 may: 13 cells\nmissing: 11 cells\n"
-    expect printed("find ix 0,0,6x4 --from 2026-06-02") == "missing: 24 cells\n"
-    expect printed("find ix 2,0,1x1") == "2026-06-01 june: 1 cell\nmissing: 0 cells\n"
-    expect printed("find ix 0,0,16777216x16777216").ends_with("missing: {(1 << 48) - 15} cells\n")
+    expect printed("find ix 0,0,6x4 --from 2026-06-02 --show totals") == "missing: 24 cells\n"
+    expect printed("find ix 2,0,1x1 --show totals") == "2026-06-01 june: 1 cell\nmissing: 0 cells\n"
+    expect printed("find ix 0,0,16777216x16777216 --show totals")
+      .ends_with("missing: {(1 << 48) - 15} cells\n")
   })
 }
 
@@ -142,5 +145,116 @@ test "a damaged index gives an error, and no part of a view" with scenarios {
         expect_failure("find ix 0,0,6x4", damaged)
       }
     }
+  })
+}
+
+test "each part of an area, with the scene that supplies it" with scenarios {
+  with_tool(() => {
+    _ = printed("add ix june.pbm july.pbm may.pbm")
+    expect printed("find ix 0,0,6x4") == """
+      2026-06-01 june: 6 cells
+        2,0,2x2
+        4,0,2x1
+      2026-05-01 may: 9 cells
+        0,0,2x4
+        2,2,1x1
+      missing: 9 cells
+        4,1,2x3
+        3,2,1x1
+        2,3,2x1
+
+      """
+  })
+}
+
+// With so few days, scenes often share one, or fall on the end of a date range.
+type Day = Int where 1 <= it <= 4
+type Quarters = Int where 0 <= it <= 4
+data Shot { plot: Plot, day: Day, clear_quarters: Quarters }
+type Shots = List<Shot> where 1 <= it.size <= 8
+type Ground = Set<(Int, Int)>
+
+// Adds a scene with random clouds, and returns its clear cells.
+fn add_shot(name: Str, shot: Shot, site: Site, edit rng: random.Rng) -> Ground {
+  rect = shot.plot.at(site)
+  var clear = Ground(), rows = List<Text>()
+  for y in rect.y..rect.y + rect.height {
+    var row = ""
+    for x in rect.x..rect.x + rect.width {
+      if rng.below(4) < shot.clear_quarters { clear.add((x, y)) }
+      row.add(if clear.has((x, y)) { "1" } else { "0" })
+    }
+
+    rows.push(row)
+  }
+
+  file = scene_file("2026-06-0{shot.day}", "{rect.x},{rect.y}", rows.map(row => row[..]))
+  write_file("{name}.pbm", file)
+  _ = printed("add ix {name}.pbm")
+  clear
+}
+
+// The spec, a cell at a time. It returns the title that the cell should be printed under.
+fn expected_source(cell: (Int, Int), shots: [Shot], clear: [Ground], from: Day, to: Day) -> Text {
+  var source = "missing", newest_day = 0
+  for i, shot in shots {
+    if from <= shot.day <= to and clear[i].has(cell) and shot.day >= newest_day {
+      (source, newest_day) = ("2026-06-0{shot.day} s{i}", shot.day)
+    }
+  }
+
+  source
+}
+
+// Returns the title that each cell is printed under, after checking the counts and the order.
+fn printed_sources(output: Str) -> Map<(Int, Int), Text> {
+  var sources = Map<(Int, Int), Text>(), titles = List<Text>(), uncounted = 0
+  for line in output.lines() {
+    if line.cut(':') is (title, some(count)) {
+      expect uncounted == 0
+      uncounted = count.trim().cut(' ').0.to_int() else panic("no count in {line}")
+      expect uncounted > 0 or title == "missing"
+      titles.push(title)
+      continue
+    }
+
+    numbers = line.trim().replace("x", ",").split(',').filter_map(number => number.to_int())
+    [left, top, width, height] = numbers else panic("no rectangle in {line}")
+    for y in top..top + height {
+      for x in left..left + width {
+        expect not sources.has((x, y))
+        sources[(x, y)] = titles[titles.size - 1]
+        uncounted -= 1
+      }
+    }
+  }
+
+  expect uncounted == 0 and titles.pop() == "missing"
+  for i in 1..titles.size { expect titles[i - 1] > titles[i] }
+  sources
+}
+
+test "the whole output matches a cell-by-cell model" (
+  site: Site,
+  shots: Shots,
+  plot: Plot,
+  days: (Day, Day),
+  seed: Int,
+) with scenarios {
+  with_tool(() => {
+    var rng = random.new(seed), clear = List<Ground>()
+    for i, shot in shots { clear.push(add_shot("s{i}", shot, site, edit rng)) }
+
+    (from, to) = (min(days.0, days.1), max(days.0, days.1))
+    area = plot.at(site)
+    var expected = Map<(Int, Int), Text>()
+    for y in area.y..area.y + area.height {
+      for x in area.x..area.x + area.width {
+        expected[(x, y)] = expected_source((x, y), shots, clear, from, to)
+      }
+    }
+
+    output = printed("find ix {area} --from 2026-06-0{from} --to 2026-06-0{to}")
+    expect printed_sources(output) == expected
   })
 }
