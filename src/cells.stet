@@ -62,6 +62,20 @@ pub fn Cells.append(edit self, later: Cells) {
   for range in later.ranges { @push(range.start, range.end) }
 }
 
+// Returns the cells that are in any of the sets.
+pub fn union(take sets: List<Cells>) -> Cells {
+  if sets.size == 1 { return sets.remove(0) }
+
+  var ranges = List<Range>(), all = Cells()
+  for set in take sets { ranges.extend(set.ranges) }
+  ranges.sort_by_int(range => range.start)
+  for range in ranges {
+    if range.end > all.end() { all.push(max(range.start, all.end()), range.end) }
+  }
+
+  all
+}
+
 // Returns the cells that are in this range.
 pub fn Cells.within(self, start: Position, end: Position) -> Cells {
   require start < end

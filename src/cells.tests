@@ -50,3 +50,9 @@ test "a set that's cut in two can be joined again" (bits: u16) {
     expect low == cells
   }
 }
+
+test "a union has the cells of each set" (sets: List<u16>) {
+  var all = u16(0)
+  for bits in sets { all |= bits }
+  expect union(sets.map(from_bits)) == from_bits(all)
+}

@@ -4,31 +4,44 @@ import io
 import system
 import time { Date }
 import ./catalog { Name }
+import ./cells { Cells }
 import ./curve
 import ./grid { Rect }
 import ./index
 import ./mosaic { Period }
 import ./pbm { Mask }
 import ./report
+import ./trace
 import ./view
 
 // Indexes the cloud-free ground in satellite scenes, and finds the newest clear view of an area.
 type Command =
   | add(index: cli.File, scenes: SceneFiles)  // add scenes, creating the index if there's none
   | list(index: cli.File)                     // list the scenes in the order that they were added
-  | find(index: cli.File, area: Rect, Find)   // print the newest clear view of an area, X,Y,WxH
+  | find(index: cli.File, Find)               // print the newest clear view of an area
 
 data Find {
-  from: Date?,          // use no scene from before this day
-  to: Date?,            // use no scene from after this day
-  show: Show = :parts,  // each scene's rectangles, or just how many cells it supplies
-} where not (from is some(first) and to is some(last) and first > last), "--from is after --to"
+  rects: List<Rect>,     // a rectangle of the area, whose top left cell is X,Y
+  mask: List<cli.File>,  // a PBM picture of some of the area, for any other shape
+  from: Date?,           // use no scene from before this day
+  to: Date?,             // use no scene from after this day
+  show: Show = :parts,   // each scene's rectangles, or just how many cells it supplies
+}
+  where not (from is some(first) and to is some(last) and first > last), "--from is after --to",
+    not rects.is_empty() or not mask.is_empty(), "give a rectangle or a --mask"
 
 type Show = parts | totals
 type SceneFiles = List<cli.File> where it.size > 0
 
 Command is cli.Cli
-Find is cli.Cli { from as "--from DATE", to as "--to DATE", show as "--show" }
+
+Find is cli.Cli {
+  rects as "X,Y,WxH",
+  mask as "--mask FILE",
+  from as "--from DATE",
+  to as "--to DATE",
+  show as "--show"
+}
 
 // A file that isn't a usable scene or mask.
 data BadFile { file: Text, reason: Text }
@@ -68,8 +81,18 @@ fn list_scenes(folder: Path) {
   }
 }
 
-fn find_view(folder: Path, area: Rect, options: Find) {
-  found = view.find(folder, curve.cells_of(area), Period { from: options.from, to: options.to })
+// The rectangles and masks may overlap, and their shared cells count once.
+fn read_area(options: Find) -> Cells {
+  var pieces = options.rects.map(curve.cells_of)
+  for file in options.mask {
+    pieces.push(trace.cells_in(read_mask(file), curve.whole_grid))
+  }
+
+  cells.union(pieces)
+}
+
+fn find_view(folder: Path, options: Find) {
+  found = view.find(folder, read_area(options), Period { from: options.from, to: options.to })
   io.with_stdout(print => match options.show {
     :parts => report.parts(found, print)
     :totals => report.totals(found, print)
@@ -80,7 +103,7 @@ fn run(command: Command) {
   match command {
     :add(folder, files) => add_scenes(folder.path(), files)
     :list(folder) => list_scenes(folder.path())
-    :find(folder, area, options) => find_view(folder.path(), area, options)
+    :find(folder, options) => find_view(folder.path(), options)
   }
 }
 

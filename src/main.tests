@@ -167,6 +167,18 @@ test "each part of an area, with the scene that supplies it" with scenarios {
   })
 }
 
+test "an area can be a mask, alone or with rectangles" with scenarios {
+  with_tool(() => {
+    _ = printed("add ix june.pbm may.pbm")
+    write_file("field.pbm", "P1 # origin: 3,1\n2 2 11 01")
+    expect printed("find ix --mask field.pbm")
+      == "2026-06-01 june: 1 cell\n  3,1,1x1\nmissing: 2 cells\n  4,1,1x2\n"
+    expect printed("find ix 3,0,1x2 --mask field.pbm --show totals")
+      == "2026-06-01 june: 2 cells\nmissing: 2 cells\n"
+    expect printed("find ix --mask july.pbm") == "missing: 0 cells\n"
+  })
+}
+
 // With so few days, scenes often share one, or fall on the end of a date range.
 type Day = Int where 1 <= it <= 4
 type Quarters = Int where 0 <= it <= 4
@@ -237,7 +249,7 @@ fn printed_sources(output: Str) -> Map<(Int, Int), Text> {
 test "the whole output matches a cell-by-cell model" (
   site: Site,
   shots: Shots,
-  plot: Plot,
+  plots: (Plot, Plot),
   days: (Day, Day),
   seed: Int,
 ) with scenarios {
@@ -246,15 +258,17 @@ test "the whole output matches a cell-by-cell model" (
     for i, shot in shots { clear.push(add_shot("s{i}", shot, site, edit rng)) }
 
     (from, to) = (min(days.0, days.1), max(days.0, days.1))
-    area = plot.at(site)
+    areas = [plots.0.at(site), plots.1.at(site)]
     var expected = Map<(Int, Int), Text>()
-    for y in area.y..area.y + area.height {
-      for x in area.x..area.x + area.width {
-        expected[(x, y)] = expected_source((x, y), shots, clear, from, to)
+    for area in areas {
+      for y in area.y..area.y + area.height {
+        for x in area.x..area.x + area.width {
+          expected[(x, y)] = expected_source((x, y), shots, clear, from, to)
+        }
       }
     }
 
-    output = printed("find ix {area} --from 2026-06-0{from} --to 2026-06-0{to}")
+    output = printed("find ix {areas[0]} {areas[1]} --from 2026-06-0{from} --to 2026-06-0{to}")
     expect printed_sources(output) == expected
   })
 }
