@@ -47,6 +47,10 @@ pub fn cells_of(rect: Rect) -> Cells {
   cells
 }
 
+pub fn number_of(x: Coordinate, y: Coordinate) -> Position {
+  cells_of(Rect { x, y, width: 1, height: 1 }).ranges[0].start
+}
+
 fn cover(square: Square, rect: Rect, edit cells: Cells) {
   for step in 0..4 {
     quarter = square.quarter(step)

@@ -50,6 +50,14 @@ pub fn Rect.contains(self, other: Rect) -> Bool {
   @x <= other.x and other.right() <= @right() and @y <= other.y and other.bottom() <= @bottom()
 }
 
+// Returns the smallest rectangle that contains both.
+pub fn Rect.spanning(self, other: Rect) -> Rect {
+  claim result.contains(self) and result.contains(other)
+
+  (x, y) = (min(@x, other.x), min(@y, other.y))
+  Rect { x, y, width: max(@right(), other.right()) - x, height: max(@bottom(), other.bottom()) - y }
+}
+
 test "a rectangle reads back from its text" (rect: Rect) { expect Rect.read("{rect}") == rect }
 
 test "a rectangle has to have cells, and be on the grid" {

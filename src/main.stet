@@ -1,39 +1,53 @@
 // The clearview command: its arguments, its files and its messages.
 import cli
 import io
+import random
 import system
 import time { Date }
 import ./catalog { Name }
-import ./cells { Cells }
+import ./cells
 import ./curve
-import ./grid { Rect }
+import ./grid { Length, Rect }
 import ./index
 import ./mosaic { Period }
 import ./pbm { Mask }
 import ./report
 import ./trace
-import ./view
+import ./view { Area }
+import ./weather
 
 // Indexes the cloud-free ground in satellite scenes, and finds the newest clear view of an area.
 type Command =
+  | generate(folder: cli.File, Generate)      // make up cloudy scenes, one a day
   | add(index: cli.File, scenes: SceneFiles)  // add scenes, creating the index if there's none
   | list(index: cli.File)                     // list the scenes in the order that they were added
   | find(index: cli.File, Find)               // print the newest clear view of an area
+
+data Generate {
+  area: Rect,           // the ground that the scenes are scattered over
+  from: Date,           // the first scene's date
+  count: Count = 10,    // how many scenes to make
+  size: Length = 1024,  // each scene's width and height in cells
+  seed: Size = 1,       // the same seed gives the same scenes
+} where from.plus_days(count - 1) is not none, "the last date would be after the year 9999"
 
 data Find {
   rects: List<Rect>,     // a rectangle of the area, whose top left cell is X,Y
   mask: List<cli.File>,  // a PBM picture of some of the area, for any other shape
   from: Date?,           // use no scene from before this day
   to: Date?,             // use no scene from after this day
-  show: Show = :parts,   // each scene's rectangles, or just how many cells it supplies
+  show: Show = :parts,   // each scene's rectangles, just their totals, or a picture
 }
   where not (from is some(first) and to is some(last) and first > last), "--from is after --to",
     not rects.is_empty() or not mask.is_empty(), "give a rectangle or a --mask"
 
-type Show = parts | totals
+type Count = Int where it >= 1
+type Show = parts | totals | map
 type SceneFiles = List<cli.File> where it.size > 0
 
 Command is cli.Cli
+
+Generate is cli.Cli { area as "X,Y,WxH", from as "--from DATE" }
 
 Find is cli.Cli {
   rects as "X,Y,WxH",
@@ -59,6 +73,22 @@ fn scene_name(file: cli.File) -> Name {
   Name.of(name) else fail BadFile { file: path, reason: "its name is blank or can't be printed" }
 }
 
+fn generate_scenes(folder: Path, options: Generate) {
+  io.make_folders(folder)
+  var rng = random.new(options.seed)
+  for day in 0..options.count {
+    date = options.from.plus_days(day) else panic("the command line's last date was checked")
+    mask = weather.scene(options.area, options.size, date, edit rng)
+    io.save(
+      "{folder}/sat{options.seed}-{(day + 1).zero_pad(3)}.pbm",
+      pbm.encode(mask),
+      durable: false,
+    )
+  }
+
+  Console.print("generated {options.count.with_noun("scene", "scenes")}")
+}
+
 fn add_scenes(folder: Path, files: [cli.File]) {
   var batch = index.begin(folder), added = 0
   for file in files {
@@ -82,25 +112,32 @@ fn list_scenes(folder: Path) {
 }
 
 // The rectangles and masks may overlap, and their shared cells count once.
-fn read_area(options: Find) -> Cells {
-  var pieces = options.rects.map(curve.cells_of)
+fn read_area(options: Find) -> Area {
+  var pieces = options.rects.map(curve.cells_of), frames = copy options.rects
   for file in options.mask {
-    pieces.push(trace.cells_in(read_mask(file), curve.whole_grid))
+    mask = read_mask(file)
+    pieces.push(trace.cells_in(mask, curve.whole_grid))
+    frames.push(mask.bounds)
   }
 
-  cells.union(pieces)
+  var bounds = frames[0]
+  for frame in frames { bounds = bounds.spanning(frame) }
+  Area { cells: cells.union(pieces), bounds }
 }
 
 fn find_view(folder: Path, options: Find) {
-  found = view.find(folder, read_area(options), Period { from: options.from, to: options.to })
+  area = read_area(options)
+  found = view.find(folder, area, Period { from: options.from, to: options.to })
   io.with_stdout(print => match options.show {
     :parts => report.parts(found, print)
     :totals => report.totals(found, print)
+    :map => report.map(found, area.bounds, print)
   })
 }
 
 fn run(command: Command) {
   match command {
+    :generate(folder, options) => generate_scenes(folder.path(), options)
     :add(folder, files) => add_scenes(folder.path(), files)
     :list(folder) => list_scenes(folder.path())
     :find(folder, options) => find_view(folder.path(), options)

@@ -108,6 +108,8 @@ test "a wrong command line exits with 2" with scenarios {
       "add ix",
       "list",
       "remove ix",
+      "generate in 0,0,1x1 --from 2026-06-01 --size 0",
+      "generate in 0,0,1x1 --from 9999-12-31 --count 2",
       "find ix",
       "find ix 0,0,0x1",
       "find ix 0,0,1x1 --to june",
@@ -176,6 +178,54 @@ test "an area can be a mask, alone or with rectangles" with scenarios {
     expect printed("find ix 3,0,1x2 --mask field.pbm --show totals")
       == "2026-06-01 june: 2 cells\nmissing: 2 cells\n"
     expect printed("find ix --mask july.pbm") == "missing: 0 cells\n"
+  })
+}
+
+test "a map leaves ground outside the area blank" with scenarios {
+  with_tool(() => {
+    _ = printed("add ix june.pbm july.pbm may.pbm")
+    expect printed("find ix 0,0,6x2 1,2,4x2 --show map") == """
+      BBAAAA
+      BBAA..
+       BB..
+       B...
+
+      A 2026-06-01 june: 6 cells
+      B 2026-05-01 may: 7 cells
+      . missing: 7 cells
+
+      """
+    expect printed("find ix 0,0,73x4 --show map").lines()[..3]
+      == ["B{".".repeat(36)}", "", "Each mark shows the middle one of 2x4 cells."]
+  })
+}
+
+test "a map has more scenes than marks" with scenarios {
+  with_tool(() => {
+    var files = ""
+    for x in 0..64 {
+      write_file("s{x}.pbm", scene_file("2026-06-01", "{63 - x},0", ["1"]))
+      files.add(" s{x}.pbm")
+    }
+
+    _ = printed("add ix{files}")
+    expect printed("find ix 0,0,65x1 --show map").lines()[0].ends_with("xyz0123456789++.")
+  })
+}
+
+test "generated scenes are a day apart, partly cloudy, and the same each time" with scenarios {
+  with_tool(() => {
+    for folder in ["a", "b"] {
+      expect printed("generate {folder} 0,0,1x1 --from 2026-06-30 --count 2 --size 70")
+        == "generated 2 scenes\n"
+    }
+
+    expect printed("add ix a/sat1-001.pbm a/sat1-002.pbm b/sat1-001.pbm b/sat1-002.pbm")
+      == "added 2 scenes, and already had 2\n"
+    scenes = catalog.decode(stored("ix/scenes.catalog"))?.scenes else panic("no catalog")
+    expect scenes.map(scene => "{scene.date} {scene.bounds}")
+      == ["2026-06-30 0,0,70x70", "2026-07-01 0,0,70x70"]
+    expect scenes.all(scene => 0 < scene.clear_count < 70 * 70)
   })
 }
 

@@ -1,6 +1,8 @@
 // Writes a view out for the customer.
 import parallel
 import ./cells { Cells }
+import ./curve
+import ./grid { Rect }
 import ./rects
 import ./view { View }
 
@@ -37,4 +39,40 @@ fn Section.with_rects(self) -> Text {
   var text = @heading()
   for rect in rects.of(@cells) { text.add("  {rect.x},{rect.y},{rect.width}x{rect.height}\n") }
   text
+}
+
+const map_columns = 72
+const scene_marks = "ABCDEFGHIJKLMNOPQRSTUVWXYZabcdefghijklmnopqrstuvwxyz0123456789"
+
+// The last section has the missing cells. Scenes that come after the letters and digits share "+".
+fn mark_of(section: Int, section_count: Int) -> Char {
+  if section == section_count - 1 { '.' } else { Char(scene_marks.get(section) else '+') }
+}
+
+// Draws the view with a mark for each scene, and then the totals as its key.
+pub fn map<E>(found: View, bounds: Rect, print: fn([u8]) fails E) {
+  sections = sections_of(found)
+  width = max(bounds.width, bounds.height).ceil_div(map_columns)
+
+  // A character is about twice as tall as it's wide.
+  height = if width == 1 { 1 } else { 2 * width }
+  for top in bounds.y..bounds.bottom() by height {
+    var line = ""
+    for left in bounds.x..bounds.right() by width {
+      x = (left + min(left + width, bounds.right())) / 2
+      y = (top + min(top + height, bounds.bottom())) / 2
+      cell = curve.number_of(x, y)
+      section = sections.find_where(section => section.cells.meets(cell, cell + 1))
+      line.push_char(if section is some(i) { mark_of(i, sections.size) } else { ' ' })
+    }
+
+    print("{line.trim_end()}\n")
+  }
+
+  print("\n")
+  if width > 1 {
+    print("Each mark shows the middle one of {width}x{height} cells.\n")
+  }
+
+  for i, section in sections { print("{mark_of(i, sections.size)} {section.heading()}") }
 }

@@ -6,9 +6,13 @@ import cores
 import time { Date }
 import ./catalog { Name, Scene, Stored }
 import ./cells { Cells, Position }
+import ./grid { Rect }
 import ./index
 import ./mosaic { Mosaic, Period }
 import ./patch { Tile }
+
+// `bounds` is a rectangle around all of the cells.
+pub data Area { cells: Cells, bounds: Rect }
 
 pub data Supply { name: Name, date: Date, cells: Cells }
 
@@ -21,12 +25,13 @@ data Layer { rank: Size, stored: Stored }
 data Job { start: Position, end: Position, layers: List<Layer> }
 
 // Returns jobs that cover the whole curve, in order.
-fn plan(scenes: [Scene], ranked: [Size], area: Cells) -> List<Job> {
+fn plan(scenes: [Scene], ranked: [Size], area: Area) -> List<Job> {
   var by_tile = Map<Tile, List<Layer>>()
   for rank, id in ranked {
+    if not scenes[id].bounds.overlaps(area.bounds) { continue }
     for stored in scenes[id].patches {
       tile = stored.patch.tile
-      if area.meets(patch.tile_start(tile), patch.tile_end(tile)) {
+      if area.cells.meets(patch.tile_start(tile), patch.tile_end(tile)) {
         by_tile.get_or_insert(tile, []).push(Layer { rank, stored })
       }
     }
@@ -78,7 +83,7 @@ fn Gathered.into_view(take self, scenes: [Scene], ranked: [Size]) -> View {
   View { supplies, missing }
 }
 
-pub fn find(folder: Path, area: Cells, period: Period) -> View {
+pub fn find(folder: Path, area: Area, period: Period) -> View {
   scenes = index.read_catalog(folder).scenes
   ranges = index.open_ranges(folder)
   ranked = mosaic.newest_first(scenes, period)
@@ -86,7 +91,7 @@ pub fn find(folder: Path, area: Cells, period: Period) -> View {
     plan(scenes, ranked, area),
     :in_order,
     Gathered { by_rank: List.filled(ranked.size, Cells()), missing: Cells() },
-    job => job.run(area, ranges),
+    job => job.run(area.cells, ranges),
     (edit gathered, take pieces) => gathered.add(pieces),
   )
 
