@@ -236,8 +236,10 @@ data Shot { plot: Plot, day: Day, clear_quarters: Quarters }
 type Shots = List<Shot> where 1 <= it.size <= 8
 type Ground = Set<(Int, Int)>
 
-// Adds a scene with random clouds, and returns its clear cells.
-fn add_shot(name: Str, shot: Shot, site: Site, edit rng: random.Rng) -> Ground {
+fn shot_name(position: Int) -> Text { "s{position.zero_pad(3)}" }
+
+// Writes a scene with random clouds, and returns its clear cells.
+fn write_shot(name: Str, shot: Shot, site: Site, edit rng: random.Rng) -> Ground {
   rect = shot.plot.at(site)
   var clear = Ground(), rows = List<Text>()
   for y in rect.y..rect.y + rect.height {
@@ -252,7 +254,6 @@ fn add_shot(name: Str, shot: Shot, site: Site, edit rng: random.Rng) -> Ground {
 
   file = scene_file("2026-06-0{shot.day}", "{rect.x},{rect.y}", rows.map(row => row[..]))
   write_file("{name}.pbm", file)
-  _ = printed("add ix {name}.pbm")
   clear
 }
 
@@ -261,7 +262,7 @@ fn expected_source(cell: (Int, Int), shots: [Shot], clear: [Ground], from: Day, 
   var source = "missing", newest_day = 0
   for i, shot in shots {
     if from <= shot.day <= to and clear[i].has(cell) and shot.day >= newest_day {
-      (source, newest_day) = ("2026-06-0{shot.day} s{i}", shot.day)
+      (source, newest_day) = ("2026-06-0{shot.day} {shot_name(i)}", shot.day)
     }
   }
 
@@ -296,6 +297,25 @@ fn printed_sources(output: Str) -> Map<(Int, Int), Text> {
   sources
 }
 
+fn expect_model_view(site: Site, shots: [Shot], areas: [Rect], from: Day, to: Day, seed: Int) {
+  var rng = random.new(seed), clear = List<Ground>()
+  for i, shot in shots { clear.push(write_shot(shot_name(i), shot, site, edit rng)) }
+  _ = printed("add ix {List.filled_by(shots.size, i => "{shot_name(i)}.pbm").join(" ")}")
+
+  var expected = Map<(Int, Int), Text>()
+  var command = "find ix --from 2026-06-0{from} --to 2026-06-0{to}"
+  for area in areas {
+    command.add(" {area}")
+    for y in area.y..area.y + area.height {
+      for x in area.x..area.x + area.width {
+        expected[(x, y)] = expected_source((x, y), shots, clear, from, to)
+      }
+    }
+  }
+
+  expect printed_sources(printed(command)) == expected
+}
+
 test "the whole output matches a cell-by-cell model" (
   site: Site,
   shots: Shots,
@@ -303,22 +323,25 @@ test "the whole output matches a cell-by-cell model" (
   days: (Day, Day),
   seed: Int,
 ) with scenarios {
-  with_tool(() => {
-    var rng = random.new(seed), clear = List<Ground>()
-    for i, shot in shots { clear.push(add_shot("s{i}", shot, site, edit rng)) }
+  areas = [plots.0.at(site), plots.1.at(site)]
+  (from, to) = (min(days.0, days.1), max(days.0, days.1))
+  with_tool(() => expect_model_view(site, shots, areas, from, to, seed))
+}
 
-    (from, to) = (min(days.0, days.1), max(days.0, days.1))
-    areas = [plots.0.at(site), plots.1.at(site)]
-    var expected = Map<(Int, Int), Text>()
-    for area in areas {
-      for y in area.y..area.y + area.height {
-        for x in area.x..area.x + area.width {
-          expected[(x, y)] = expected_source((x, y), shots, clear, from, to)
-        }
-      }
-    }
-
-    output = printed("find ix {areas[0]} {areas[1]} --from 2026-06-0{from} --to 2026-06-0{to}")
-    expect printed_sources(output) == expected
+test "it does too where so many scenes crowd a tile that it's divided" with scenarios {
+  site = each(Site.all)
+  var rng = random.new(1)
+  shots = List.filled_by(200, _ => Shot {
+    plot: Plot {
+      x: rng.below(24),
+      y: rng.below(24),
+      extra_width: rng.below(6),
+      extra_height: rng.below(6),
+    },
+    day: rng.between(1, 4),
+    clear_quarters: rng.between(0, 4),
   })
+
+  area = Rect { x: site.x + 1, y: site.y, width: 30, height: 27 }
+  with_tool(() => expect_model_view(site, shots, [area], 1, 4, 1))
 }

@@ -1,15 +1,17 @@
 // Assembles the newest clear view of an area from an index.
 //
-// Each tile is a job of its own. So tiles run side by side, a scene is only subtracted from ground
-// that's near it, and no older scene is read for a tile once that's complete.
+// The area is divided into squares, usually tiles, and each is a job of its own. So squares run
+// side by side, a scene is only subtracted from ground that's near it, and no older scene is read
+// for a square once that's complete.
 import cores
 import time { Date }
 import ./catalog { Name, Scene, Stored }
-import ./cells { Cells, Position }
+import ./cells { Cells }
+import ./curve { Square }
 import ./grid { Rect }
 import ./index
 import ./mosaic { Mosaic, Period }
-import ./patch { Tile }
+import ./patch
 
 // `bounds` is a rectangle around all of the cells.
 pub data Area { cells: Cells, bounds: Rect }
@@ -19,41 +21,57 @@ pub data Supply { name: Name, date: Date, cells: Cells }
 // The supplies are newest first.
 pub type View { pub readonly supplies: List<Supply>, pub readonly missing: Cells }
 
-data Layer { rank: Size, stored: Stored }
+// A patch, with its scene's rank and bounds.
+data Layer { rank: Size, bounds: Rect, stored: Stored }
 
-// A stretch of the curve, and its patches, newest first. It's either one tile, or has no patches.
-data Job { start: Position, end: Position, layers: List<Layer> }
+fn Layer.reaches(self, square: Square) -> Bool {
+  tile = @stored.patch.tile
+  patch.tile_start(tile) < square.end()
+    and square.start < patch.tile_end(tile)
+    and @bounds.overlaps(square.rect())
+}
 
-// Returns jobs that cover the whole curve, in order.
+// A square, and the layers that reach it, newest first.
+data Job { square: Square, layers: List<Layer> }
+
+const max_small_layers = 32
+
+// Each subtraction goes through all that's missing in the square. So a square is quartered if it
+// has several tiles, or many scenes that each cover only a little of it.
+fn Job.is_too_large(self) -> Bool {
+  if @square.level > patch.tile_level { return not @layers.is_empty() }
+  quarter_size = (@square.end() - @square.start) / 4
+  @layers.count(layer => layer.bounds.width * layer.bounds.height < quarter_size) > max_small_layers
+}
+
+// Returns jobs that cover the area, in the curve's order.
 fn plan(scenes: [Scene], ranked: [Size], area: Area) -> List<Job> {
-  var by_tile = Map<Tile, List<Layer>>()
+  var layers = List<Layer>(), jobs = List<Job>()
   for rank, id in ranked {
-    if not scenes[id].bounds.overlaps(area.bounds) { continue }
-    for stored in scenes[id].patches {
-      tile = stored.patch.tile
-      if area.cells.meets(patch.tile_start(tile), patch.tile_end(tile)) {
-        by_tile.get_or_insert(tile, []).push(Layer { rank, stored })
-      }
-    }
+    bounds = scenes[id].bounds
+    if not bounds.overlaps(area.bounds) { continue }
+    for stored in scenes[id].patches { layers.push(Layer { rank, bounds, stored }) }
   }
 
-  var jobs = List<Job>(), planned: Position = 0
-  for tile in by_tile.keys().sorted() {
-    start = patch.tile_start(tile)
-    if planned < start { jobs.push(Job { start: planned, end: start, layers: [] }) }
-    planned = patch.tile_end(tile)
-    jobs.push(Job { start, end: planned, layers: by_tile[tile] })
-  }
-
-  if planned < cells.curve_length {
-    jobs.push(Job { start: planned, end: cells.curve_length, layers: [] })
-  }
-
+  divide(Job { square: curve.whole_grid, layers }, area.cells, edit jobs)
   jobs
 }
 
+fn divide(take job: Job, area: Cells, edit jobs: List<Job>) {
+  if not job.is_too_large() { return jobs.push(job) }
+  for step in 0..4 {
+    square = job.square.quarter(step)
+    if not area.meets(square.start, square.end()) { continue }
+    divide(
+      Job { square, layers: job.layers.filter(layer => layer.reaches(square)) },
+      area,
+      edit jobs,
+    )
+  }
+}
+
 fn Job.run(self, area: Cells, ranges: index.Ranges) -> Mosaic {
-  var pieces = Mosaic(area.within(@start, @end))
+  var pieces = Mosaic(area.within(@square.start, @square.end()))
   for layer in @layers {
     if pieces.missing.is_empty() { break }
     pieces.subtract(layer.rank, ranges.read(layer.stored, pieces.missing))
