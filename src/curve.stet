@@ -40,6 +40,17 @@ pub inline fn Square.quarter(self, step: Int) -> Square {
   }
 }
 
+// A chip is a square of 8 by 8 cells, which fit in the bits of a word.
+pub const chip_level = 3
+
+// For each turn, a chip's cells in the curve's order. Any larger square's 64 parts go the same way.
+pub const visits: List<List<Square>> = List.filled_by(4, turn => eighths(turn))
+
+fn eighths(turn: Turn) -> List<Square> {
+  chip = Square { x: 0, y: 0, level: chip_level, turn, start: 0 }
+  List.filled_by(64, i => chip.quarter(i >> 4).quarter((i >> 2) & 3).quarter(i & 3))
+}
+
 // Returns the numbers of a rectangle's cells. The work grows with its perimeter, not its area.
 pub fn cells_of(rect: Rect) -> Cells {
   var cells = Cells()

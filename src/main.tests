@@ -155,15 +155,15 @@ test "each part of an area, with the scene that supplies it" with scenarios {
     _ = printed("add ix june.pbm july.pbm may.pbm")
     expect printed("find ix 0,0,6x4") == """
       2026-06-01 june: 6 cells
-        2,0,2x2
-        4,0,2x1
+        2,0,4x1
+        2,1,2x1
       2026-05-01 may: 9 cells
         0,0,2x4
         2,2,1x1
       missing: 9 cells
         4,1,2x3
-        3,2,1x1
-        2,3,2x1
+        3,2,1x2
+        2,3,1x1
 
       """
   })

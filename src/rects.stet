@@ -1,7 +1,8 @@
 // Turns ranges along the curve back into rectangles on the ground.
 //
-// It goes down through the squares until they're wholly in or out. On the way back up, it joins
-// rectangles that share a whole side, so cells that form one rectangle always come out as one.
+// It goes down through the squares until they're wholly in or out, or are chips, which it cuts up
+// as bits. On the way back up, it joins rectangles that share a whole side, so cells that form one
+// rectangle always come out as one.
 import ./cells { Cells, Range }
 import ./curve { Square }
 import ./grid { Rect }
@@ -26,10 +27,45 @@ fn by_column(rect: Rect) -> Int { rect.x * grid.side + rect.y }
 inline fn Walk.visit(edit self, square: Square) {
   range = @rest.first() else return
   if range.start >= square.end() { return }
-  if range.start > square.start or range.end < square.end() { return @visit_quarters(square) }
+  if range.start <= square.start and square.end() <= range.end {
+    @open.push(square.rect())
+    if range.end == square.end() { @rest = @rest[1..] }
+  } else if square.level == curve.chip_level {
+    @visit_chip(square)
+  } else {
+    @visit_quarters(square)
+  }
+}
 
-  @open.push(square.rect())
-  if range.end == square.end() { @rest = @rest[1..] }
+// For each turn and each count from 0 to 64, that many of a chip's first cells along the curve. The
+// cell at x,y is bit 8 * y + x.
+const first_cells: List<u64> = List.filled_by(4 * 65, i => {
+  curve.visits[i / 65][..i % 65].sum(cell => u64(1) << (8 * cell.y + cell.x))
+})
+
+fn Walk.visit_chip(edit self, chip: Square) {
+  var bits = u64(0)
+  while @rest.first() is some(range) and range.start < chip.end() {
+    from = max(range.start - chip.start, 0)
+    to = min(range.end - chip.start, 64)
+    bits |= first_cells[65 * chip.turn + to] ^ first_cells[65 * chip.turn + from]
+    if range.end > chip.end() { break }
+    @rest = @rest[1..]
+  }
+
+  // Takes the first run of cells that's left, along with as many rows below as have all of it.
+  while bits != 0 {
+    corner = bits.trailing_zeros()
+    width = min((~(bits >> corner)).trailing_zeros(), 8 - corner % 8)
+    var row = ((u64(1) << width) - 1) << corner, height = 0
+    while row != 0 and bits & row == row {
+      bits ^= row
+      row = row <<% 8
+      height += 1
+    }
+
+    @open.push(Rect { x: chip.x + corner % 8, y: chip.y + corner / 8, width, height })
+  }
 }
 
 fn Walk.visit_quarters(edit self, square: Square) {

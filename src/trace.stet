@@ -8,24 +8,14 @@ import ./curve { Square, Turn }
 import ./pbm { Mask }
 
 const block_level = 6
-const chip_level = 3
-
-// For each turn, the 64 squares that are three levels down, in the curve's order. They're both
-// the cells of a chip and the chips of a block.
-const visits: List<List<Square>> = List.filled_by(4, turn => eighths(turn))
 
 // For each turn, row of a chip and value of that row, a word with a bit for each of its cells.
 const reordered: List<u64> =
   List.filled_by(4 * 8 * 256, i => reorder(i >> 11, (i >> 8) & 7, i & 255))
 
-fn eighths(turn: Turn) -> List<Square> {
-  chip = Square { x: 0, y: 0, level: chip_level, turn, start: 0 }
-  List.filled_by(64, i => chip.quarter(i >> 4).quarter((i >> 2) & 3).quarter(i & 3))
-}
-
 fn reorder(turn: Turn, row: Int, bits: Int) -> u64 {
   var word = u64(0)
-  for step, cell in visits[turn] {
+  for step, cell in curve.visits[turn] {
     if cell.y == row and (bits >> (7 - cell.x)) & 1 == 1 { word |= u64(1) << step }
   }
 
@@ -58,7 +48,7 @@ fn trace_block(mask: Mask, block: Square, edit cells: Cells) {
   if any_set == 0 { return }
   if all_set == u64.max_value() { return cells.push(block.start, block.end()) }
 
-  for step, chip in visits[block.turn] {
+  for step, chip in curve.visits[block.turn] {
     var word = u64(0)
     for row in 0..8 {
       bits = u8.wrap(rows[8 * chip.y + row] >> (56 - 8 * chip.x))
