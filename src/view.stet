@@ -20,6 +20,8 @@ pub data Supply { name: Name, date: Date, cells: Cells }
 
 // The supplies are newest first.
 pub type View { pub readonly supplies: List<Supply>, pub readonly missing: Cells }
+  // A scene that contributes nothing is never listed.
+  claim every supply in @supplies { not supply.cells.is_empty() }
 
 // A patch, with its scene's rank and bounds.
 data Layer { rank: Size, bounds: Rect, stored: Stored }
