@@ -73,6 +73,13 @@ fn divide(take job: Job, area: Cells, edit jobs: List<Job>) {
 }
 
 fn Job.run(self, area: Cells, ranges: index.Ranges) -> Mosaic {
+  // The mosaic accounts for all of the area that's in this square, and nothing else.
+  claim if succeeds {
+    every cell: Int {
+      result.wanted.holds(cell) == (area.holds(cell) and @square.start <= cell < @square.end())
+    }
+  }
+
   var pieces = Mosaic(area.within(@square.start, @square.end()))
   for layer in @layers {
     if pieces.missing.is_empty() { break }
@@ -85,8 +92,35 @@ fn Job.run(self, area: Cells, ranges: index.Ranges) -> Mosaic {
 // What the jobs have found so far.
 data Gathered { by_rank: List<Cells>, missing: Cells }
 
-fn Gathered.add(edit self, take pieces: Mosaic) {
-  for part in pieces.parts { @by_rank[part.rank].append(part.cells) }
+fn Gathered.add(edit self, pieces: Mosaic) {
+  // Each scene gains just its own parts, and just the missing cells become missing.
+  claim @by_rank.size == old @by_rank.size
+  claim every rank in 0..@by_rank.size {
+    every cell: Int {
+      @by_rank[rank].holds(cell)
+        == ((old @by_rank)[rank].holds(cell)
+          or any part in pieces.parts { part.rank == rank and part.cells.holds(cell) })
+    }
+  }
+
+  claim every cell: Int {
+    @missing.holds(cell) == ((old @missing).holds(cell) or pieces.missing.holds(cell))
+  }
+
+  for i, part in pieces.parts {
+    invariant @by_rank.size == old @by_rank.size
+    invariant every rank in 0..@by_rank.size {
+      every cell: Int {
+        @by_rank[rank].holds(cell)
+          == ((old @by_rank)[rank].holds(cell) or any j in 0..i {
+            pieces.parts[j].rank == rank and pieces.parts[j].cells.holds(cell)
+          })
+      }
+    }
+
+    @by_rank[part.rank].append(part.cells)
+  }
+
   @missing.append(pieces.missing)
 }
 
