@@ -22,7 +22,7 @@ pub Rect is Shown {
 }
 
 pub Rect is FromText {
-  misfit = "must be X,Y,WxH, with at least one cell, on a grid of 16777216x16777216"
+  misfit = "must be like 100,200,30x20, with at least one cell, on a grid of 16777216x16777216"
 
   fn read(text: Str) -> Rect? {
     (corner, size) = text.cut_last(',')
