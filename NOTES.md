@@ -17,3 +17,17 @@
    error and not a wrong view.
 5. A scene that was added stays added, and an add that fails or is killed adds all of its scenes or
    none.
+
+## Other rules
+- Adding a scene again, with the same name, date, place and cells, changes nothing. A different
+  scene with a name that's taken stops the whole add. Scenes can't be removed or replaced.
+- A scene's name is its file's, less the folder and `.pbm`. It can't be blank or hold control
+  characters.
+- A scene with no clear cell is kept and shown by `list`, but no view lists it.
+- Where an area's rectangles and masks overlap, each cell counts once.
+- A view lists scenes newest first, and always ends with `missing`, even if that's 0 cells. A
+  scene's rectangles go from north to south. Cells that form one rectangle print as one, but other
+  shapes aren't always cut into the fewest.
+- A map is at most 72 marks each way. For a larger area each mark is a sample, so a small part may
+  not show, though the key's counts are exact. Scenes after the 62nd share the mark `+`.
+- `generate` names its files `satSEED-NNN.pbm`, and replaces any that have those names.
