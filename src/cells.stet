@@ -69,15 +69,7 @@ pub fn Cells.append(edit self, later: Cells) {
     @holds(cell) == ((old self).holds(cell) or later.holds(cell))
   }
 
-  for i, range in later.ranges {
-    invariant every cell: Int {
-      @holds(cell)
-        == ((old self).holds(cell)
-          or any j in 0..i { later.ranges[j].start <= cell < later.ranges[j].end })
-    }
-
-    @push(range.start, range.end)
-  }
+  for range in later.ranges { @push(range.start, range.end) }
 }
 
 // Returns the cells that are in any of the sets.
@@ -123,14 +115,11 @@ pub fn Cells.split(self, other: Cells) -> (Cells, Cells) {
   var inside = Cells(), outside = Cells(), next = 0
   for i, range in @ranges {
     invariant is_split_up_to(@start_of(i), self, other, inside, outside)
-    invariant 0 <= next <= other.ranges.size
     invariant every j in 0..next { other.ranges[j].end <= @start_of(i) }
 
     var at = range.start
     while at < range.end {
       invariant range.start <= at <= range.end and is_split_up_to(at, self, other, inside, outside)
-      invariant 0 <= next <= other.ranges.size
-      invariant every j in 0..next { other.ranges[j].end <= at }
 
       while next < other.ranges.size and other.ranges[next].end <= at {
         invariant every j in 0..next { other.ranges[j].end <= at }

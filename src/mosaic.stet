@@ -24,7 +24,6 @@ pub fn newest_first(scenes: [Scene], period: Period) -> List<Size> {
 
   var ids = List<Size>()
   for id in reverse 0..scenes.size {
-    invariant every listed in ids { id <= listed < scenes.size }
     invariant every j in 0..ids.size {
       every i in 0..j { ids[i] > ids[j] }
     }

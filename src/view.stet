@@ -107,16 +107,8 @@ fn Gathered.add(edit self, pieces: Mosaic) {
     @missing.holds(cell) == ((old @missing).holds(cell) or pieces.missing.holds(cell))
   }
 
-  for i, part in pieces.parts {
+  for part in pieces.parts {
     invariant @by_rank.size == old @by_rank.size
-    invariant every rank in 0..@by_rank.size {
-      every cell: Int {
-        @by_rank[rank].holds(cell)
-          == ((old @by_rank)[rank].holds(cell) or any j in 0..i {
-            pieces.parts[j].rank == rank and pieces.parts[j].cells.holds(cell)
-          })
-      }
-    }
 
     @by_rank[part.rank].append(part.cells)
   }
