@@ -3,6 +3,7 @@ import bytes { Bytes }
 import crc
 import time { Date }
 import ./grid { Rect }
+import ./pages { Table }
 import ./patch { Patch }
 
 pub type Name = Text where is_name(it)
@@ -18,9 +19,13 @@ pub data Stored { patch: Patch, offset: Size }
 // It has a patch for each tile in which it saw something.
 pub data Scene { name: Name, date: Date, bounds: Rect, clear_count: Size, patches: List<Stored> }
 
-// The scenes are in the order that they were added. Bytes past `ranges_size` in the file of ranges
-// are left from an add that didn't finish.
-pub data Catalog { scenes: List<Scene> = [], ranges_size: Size = 0 }
+// Scenes that were added one after another, and are described in the file of ranges (shelf.stet).
+pub data Shelf { scene_count: Size, by_name: Table, by_tile: Table }
+
+// A scene's id is its place in the order that they were added. Those on the shelves come first, and
+// then the latest, which are in `scenes`. Bytes past `ranges_size` in the file of ranges are left
+// from an add that didn't finish.
+pub data Catalog { scenes: List<Scene> = [], ranges_size: Size = 0, shelves: List<Shelf> = [] }
 
 pub Catalog is Bytes { is_saved = true }
 

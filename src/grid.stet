@@ -58,6 +58,14 @@ pub fn Rect.spanning(self, other: Rect) -> Rect {
   Rect { x, y, width: max(@right(), other.right()) - x, height: max(@bottom(), other.bottom()) - y }
 }
 
+// Returns the smallest rectangle around this one whose sides are all at multiples of `step`.
+pub fn Rect.aligned(self, step: Length) -> Rect {
+  require step.is_power_of_two()
+
+  (x, y) = (@x & ~(step - 1), @y & ~(step - 1))
+  Rect { x, y, width: @right().round_up(step) - x, height: @bottom().round_up(step) - y }
+}
+
 test "a rectangle reads back from its text" (rect: Rect) { expect Rect.read("{rect}") == rect }
 
 test "a rectangle has to have cells, and be on the grid" {

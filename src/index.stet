@@ -1,16 +1,19 @@
-// An index is a folder with two files. scenes.ranges has the patches one after another, and
-// scenes.catalog says what they are.
+// An index is a folder with two files. scenes.ranges has the patches and the shelves one after
+// another, and scenes.catalog says what they are.
 //
 // An add appends to the first, syncs it, and then replaces the second in one step. Bytes that a
 // catalog has named never change, so a reader needs no lock.
 import io
 import parallel
 import time { Date }
-import ./catalog { Catalog, Name, Scene, Stored }
+import ./catalog { Catalog, Name, Scene, Shelf, Stored }
 import ./cells { Cells }
 import ./curve
+import ./grid { Rect }
+import ./pages { Table }
 import ./patch { Patch }
 import ./pbm { Mask }
+import ./shelf
 import ./trace
 
 pub type Problem = no_index | damaged | name_taken(Text)
@@ -26,27 +29,92 @@ pub fn read_catalog(folder: Path) -> Catalog {
   catalog.decode(file) else fail Problem.damaged
 }
 
-// The file that patches are read from.
+// The file that patches and shelves are read from.
 pub type Ranges { file: io.File }
 
 pub fn open_ranges(folder: Path) -> Ranges { Ranges { file: io.open(ranges_path(folder)) } }
 
+fn Ranges.fetch(self, at: Int, size: Int) -> List<u8> {
+  @file.read_exact(at, size) else fail Problem.damaged
+}
+
 // Returns some of a patch's cells, including all that are wanted.
 pub fn Ranges.read(self, stored: Stored, wanted: Cells) -> Cells {
-  stored.patch.read(wanted, (at, size) => {
-    @file.read_exact(stored.offset + at, size) else fail Problem.damaged
-  }) catch patch.Damaged(_) {
+  stored.patch.read(wanted, (at, size) => @fetch(stored.offset + at, size)) catch patch.Damaged(_) {
     fail Problem.damaged
   }
+}
+
+fn Ranges.each_card(
+  self,
+  table: Table,
+  wants: fn(Int, Int) -> Bool,
+  visit: fn([u8]) fails Problem,
+) {
+  table.read(wants, (at, size) => @fetch(at, size), card => visit(card)) catch patch.Damaged(_) {
+    fail Problem.damaged
+  }
+}
+
+fn decode_card(card: [u8]) -> (Size, Scene) { shelf.decode_card(card) else fail Problem.damaged }
+
+// Returns a shelf's scenes in the order that they were added.
+fn Ranges.unshelve(self, from: Shelf) -> List<Scene> {
+  var cards = List<(Size, Scene)>()
+  @each_card(from.by_name, (_, _) => true, card => cards.push(decode_card(card)))
+  if cards.size != from.scene_count { fail Problem.damaged }
+  in_order(cards)
+}
+
+// Sorts cards by their ids, and joins those of one scene.
+fn in_order(take cards: List<(Size, Scene)>) -> List<Scene> {
+  cards.sort_by_int(card => card.0)
+  var scenes = List<Scene>(), last_id = -1
+  for (id, scene) in take cards {
+    if id == last_id {
+      scenes[scenes.size - 1].patches.extend(scene.patches)
+    } else {
+      scenes.push(scene)
+    }
+
+    last_id = id
+  }
+
+  scenes
+}
+
+// Returns every scene, in the order that they were added.
+pub fn all_scenes(folder: Path) -> List<Scene> {
+  contents = read_catalog(folder)
+  contents.shelves.flat_map(each => open_ranges(folder).unshelve(each)) + contents.scenes
+}
+
+// Returns the scenes that may have seen some of this ground, in the order that they were added.
+// Their patches in other tiles may be left out.
+pub fn Ranges.scenes_over(self, contents: Catalog, ground: Rect) -> List<Scene> {
+  tiles = curve.cells_of(ground.aligned(1 << patch.tile_level))
+  var cards = List<(Size, Scene)>()
+  for each in contents.shelves {
+    @each_card(
+      each.by_tile,
+      (first, end) => patch.has_tile_in(tiles, first, end),
+      card => {
+        bounds = shelf.bounds_on(card) else fail Problem.damaged
+        if bounds.overlaps(ground) { cards.push(decode_card(card)) }
+      },
+    )
+  }
+
+  in_order(cards) + contents.scenes.filter(scene => scene.bounds.overlaps(ground))
 }
 
 // Scenes that are being added. Other adds wait until it's committed or dropped.
 pub type Batch {
   folder: Path,
   _lock: io.Lock,
-  ranges: io.File,
+  ranges: Ranges,
   contents: Catalog,
-  by_name: Map<Text, Int>,
+  by_name: Map<Text, Int>,  // The position of each scene that isn't on a shelf.
 }
 
 // Creates the index if there's none.
@@ -59,8 +127,8 @@ pub fn begin(folder: Path) -> Batch {
   ranges.resize(contents.ranges_size)
 
   var by_name = Map<Text, Int>()
-  for id, scene in contents.scenes { by_name[scene.name] = id }
-  Batch { folder, _lock: lock, ranges, contents, by_name }
+  for i, scene in contents.scenes { by_name[scene.name] = i }
+  Batch { folder, _lock: lock, ranges: Ranges { file: ranges }, contents, by_name }
 }
 
 data Encoded { patch: Patch, bytes: List<u8>, clear_count: Int }
@@ -77,8 +145,7 @@ fn encode_tiles(mask: Mask) -> List<Encoded> {
 pub fn Batch.add(edit self, name: Name, date: Date, mask: Mask) -> Bool {
   var tiles = encode_tiles(mask)
   tiles.retain(tile => tile.clear_count > 0)
-  if @by_name.get(name) is some(id) {
-    known = @contents.scenes[id]
+  if @scene_named(name) is some(known) {
     if known.date == date and known.bounds == mask.bounds and @has_tiles(known, tiles) {
       return false
     }
@@ -88,9 +155,8 @@ pub fn Batch.add(edit self, name: Name, date: Date, mask: Mask) -> Bool {
 
   var patches = List<Stored>()
   for tile in tiles {
-    @ranges.write_at(@contents.ranges_size, tile.bytes)
     patches.push(Stored { patch: tile.patch, offset: @contents.ranges_size })
-    @contents.ranges_size += tile.bytes.size
+    @append(tile.bytes)
   }
 
   clear_count = tiles.sum(tile => tile.clear_count)
@@ -99,24 +165,65 @@ pub fn Batch.add(edit self, name: Name, date: Date, mask: Mask) -> Bool {
   true
 }
 
+fn Batch.append(edit self, bytes: [u8]) {
+  @ranges.file.write_at(@contents.ranges_size, bytes)
+  @contents.ranges_size += bytes.size
+}
+
+fn Batch.scene_named(self, name: Name) -> Scene? {
+  if @by_name.get(name) is some(i) { return @contents.scenes[i] }
+
+  key = Int(shelf.name_key(name))
+  var found: Scene? = none
+  for each in @contents.shelves {
+    @ranges.each_card(
+      each.by_name,
+      (first, end) => first <= key < end,
+      card => {
+        (_, scene) = decode_card(card)
+        if scene.name == name { found = scene }
+      },
+    )
+  }
+
+  found
+}
+
 fn Batch.has_tiles(self, scene: Scene, tiles: [Encoded]) -> Bool {
   if scene.patches.size != tiles.size { return false }
   for i, stored in scene.patches {
     if stored.patch != tiles[i].patch { return false }
 
     // The checksums match, so if the bytes don't, it's the stored ones that are wrong.
-    if @ranges.read_exact(stored.offset, stored.patch.size) != tiles[i].bytes {
-      fail Problem.damaged
-    }
+    if @ranges.fetch(stored.offset, stored.patch.size) != tiles[i].bytes { fail Problem.damaged }
   }
 
   true
+}
+
+// Every command decodes the whole catalog, so it keeps at most this many scenes and patches.
+const max_unshelved = 128
+
+// Moves the catalog's scenes to a new shelf. That replaces the last few shelves if they're small,
+// so each is over twice the size of the next, and there are never many.
+fn Batch.shelve(edit self) {
+  var scenes = @contents.scenes.take()
+  while @contents.shelves.last() is some(last) and last.scene_count <= 2 * scenes.size {
+    scenes = @ranges.unshelve(last) + scenes
+    @contents.shelves.pop()
+  }
+
+  first_id = @contents.shelves.sum(each => each.scene_count)
+  (filled, bytes) = shelf.encode(scenes, first_id, @contents.ranges_size)
+  @append(bytes)
+  @contents.shelves.push(filled)
 }
 
 pub fn Batch.commit(take self) {
   // The catalog is never saved before the ranges that it names are safely on the disk.
   claim before io.save(_, _) { io.File.sync returned _ }
 
-  @ranges.sync()
+  if @contents.scenes.sum(scene => 1 + scene.patches.size) > max_unshelved { @shelve() }
+  @ranges.file.sync()
   io.save(catalog_path(@folder), catalog.encode(@contents))
 }

@@ -103,7 +103,7 @@ fn add_scenes(folder: Path, files: [cli.File]) {
 }
 
 fn list_scenes(folder: Path) {
-  for scene in index.read_catalog(folder).scenes {
+  for scene in index.all_scenes(folder) {
     size = scene.patches.sum(stored => Int(stored.patch.size))
     Console.print(
       "{scene.date} {scene.name}: {scene.bounds}, {scene.clear_count} clear, {size} bytes"

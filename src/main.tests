@@ -2,6 +2,7 @@
 import server/scenarios {
   CommandResult, check_all_or_nothing, check_concurrent, read_file_bytes, run_command, write_file,
 }
+import codec
 import random
 import ./plain { Plot, Site }
 
@@ -99,6 +100,104 @@ test "two commands at once act as if one ran after the other" with scenarios {
   first = each("add ix may.pbm", "list ix", "find ix 0,0,6x4")
   second = each("add ix june.pbm", "add ix may.pbm", "list ix", "find ix 0,0,6x4")
   with_tool(() => check_concurrent(first, second, reads: ["list ix", "find ix 0,0,6x4"]))
+}
+
+// Writes scenes of one cell each, in a row, and returns their files' names.
+fn write_dots(first: Int, end: Int) -> Text {
+  var files = ""
+  for x in first..end {
+    write_file("d{x}.pbm", scene_file("2026-06-01", "{x * 100},0", ["1"]))
+    files.add(" d{x}.pbm")
+  }
+
+  files
+}
+
+fn shelf_sizes() -> List<Size> {
+  contents = catalog.decode(stored("ix/scenes.catalog")) else panic("no catalog")
+  contents.shelves.map(shelf => shelf.scene_count)
+}
+
+test "scenes on shelves are listed, found and known by name" with scenarios {
+  with_tool(() => {
+    var count = 0
+    for (end, sizes) in [
+      (150, [150].list()),
+      (215, [150, 65].list()),
+      (280, [280].list()),
+      (283, [280].list()),
+    ] {
+      _ = printed("add ix{write_dots(count, end)}")
+      count = end
+      expect shelf_sizes() == sizes
+      expect printed("list ix").lines()
+        == List
+          .filled_by(count, x => "2026-06-01 d{x}: {x * 100},0,1x1, 1 clear, 14 bytes")
+          .map(line => line[..])
+      expect printed("find ix 0,0,30000x1 --show totals").lines()[..count]
+        == List.filled_by(count, i => "2026-06-01 d{count - 1 - i}: 1 cell").map(line => line[..])
+      expect printed("find ix 4100,0,1x1")
+        == "2026-06-01 d41: 1 cell\n  4100,0,1x1\nmissing: 0 cells\n"
+      expect printed("add ix d0.pbm d{count - 1}.pbm") == "added 0 scenes, and already had 2\n"
+    }
+
+    write_file("d7.pbm", stored("may.pbm"))
+    expect_failure("add ix d7.pbm", "the index has a different scene named d7")
+  })
+}
+
+// A scene with a clear cell in so many tiles that it's shelved at once.
+fn write_strip(name: Str, y: Int) {
+  tile = concat([[u8(0x80)], List.filled(511, u8(0))])
+  header = "P4 # origin: 0,{y}\n# date: 2026-08-01\n{128 * 4096} 1\n"
+  write_file("{name}.pbm", concat([header, tile.repeat(128)]))
+}
+
+test "an add that merges shelves also keeps all of its scenes or none" with scenarios {
+  with_tool(() => {
+    write_strip("first", 0)
+    write_strip("second", 1)
+    _ = printed("add ix first.pbm")
+    check_all_or_nothing("add ix may.pbm second.pbm", reads: ["list ix", "find ix 0,0,6x4"])
+  })
+}
+
+test "a damaged shelf gives an error or the right answer" with scenarios {
+  with_tool(() => {
+    _ = printed("add ix{write_dots(0, 65)}")
+    commands = ["list ix", "find ix 0,0,6500x1 --show totals"]
+    whole = stored("ix/scenes.ranges")
+    answers = commands.map(command => printed(command))
+    for at in 0..whole.size by 211 {
+      var flipped = copy whole
+      flipped[at] ^= 1
+      write_file("ix/scenes.ranges", flipped)
+
+      // Each byte is used by just one of the two.
+      unharmed = if run_command(commands[0]).exit_code == 0 { 0 } else { 1 }
+      expect printed(commands[unharmed]) == answers[unharmed]
+      expect_failure(commands[1 - unharmed], damaged)
+    }
+  })
+}
+
+test "an index from before there were shelves still opens" with scenarios {
+  with_tool(() => {
+    _ = printed("add ix july.pbm")
+    write_file(
+      "ix/scenes.catalog",
+      codec.from_hex(
+        "d5d8c187823975e788a1052b08df305e971798a4a8195e50436d617947302c302c3478340da10202c7b9f30084f30de88d87abfcfa00011b8c6ae53c1010"
+      ) else panic("not hex"),
+    )
+    write_file(
+      "ix/scenes.ranges",
+      codec.from_hex("0000000004000000fad80a2600090304") else panic("not hex"),
+    )
+    expect printed("add ix may.pbm{write_dots(1, 70)}") == "added 69 scenes, and already had 1\n"
+    expect printed("find ix 0,0,6x4 --show totals")
+      == "2026-05-01 may: 13 cells\nmissing: 11 cells\n"
+  })
 }
 
 test "a wrong command line exits with 2" with scenarios {

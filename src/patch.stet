@@ -25,6 +25,12 @@ pub fn tile_at(cell: Position) -> Tile { cell / tile_cells }
 pub fn tile_start(tile: Tile) -> Position { tile * tile_cells }
 pub fn tile_end(tile: Tile) -> Position { (tile + 1) * tile_cells }
 
+// Whether a set has cells in any tile from `first` up to but not including `end`.
+pub fn has_tile_in(set: Cells, first: Int, end: Int) -> Bool {
+  tile = Tile.of(first) else return false
+  set.meets(tile_start(tile), min(end * tile_cells, cells.curve_length))
+}
+
 // What's needed to read a patch's bytes. The checksum is the table's, which has those of the
 // blocks.
 pub data Patch { tile: Tile, block_count: u32, size: u32, checksum: u32 }

@@ -51,7 +51,6 @@ fn plan(scenes: [Scene], ranked: [Size], area: Area) -> List<Job> {
   var layers = List<Layer>(), jobs = List<Job>()
   for rank, id in ranked {
     bounds = scenes[id].bounds
-    if not bounds.overlaps(area.bounds) { continue }
     for stored in scenes[id].patches { layers.push(Layer { rank, bounds, stored }) }
   }
 
@@ -130,8 +129,9 @@ fn Gathered.into_view(take self, scenes: [Scene], ranked: [Size]) -> View {
 }
 
 pub fn find(folder: Path, area: Area, period: Period) -> View {
-  scenes = index.read_catalog(folder).scenes
+  contents = index.read_catalog(folder)
   ranges = index.open_ranges(folder)
+  scenes = ranges.scenes_over(contents, area.bounds)
   ranked = mosaic.newest_first(scenes, period)
   gathered = cores.fold(
     plan(scenes, ranked, area),
