@@ -2,6 +2,7 @@
 //
 // The curve visits the four quarters of the grid one after another, and does the same inside each
 // quarter, down to single cells. So each of those squares is one range of numbers.
+import arrays
 import ./cells { Cells, Position }
 import ./grid { Coordinate, Rect }
 
@@ -22,6 +23,9 @@ pub fn Square.rect(self) -> Rect {
   Rect { x: @x, y: @y, width: 1 << @level, height: 1 << @level }
 }
 
+// How the quarter at each step is turned, compared with its square.
+const turns: [Turn; 4] = [1, 0, 0, 3]
+
 // Returns the quarter that the curve visits at this step. With no turn, it goes down, right and up.
 pub inline fn Square.quarter(self, step: Int) -> Square {
   require @level > 0, 0 <= step < 4
@@ -35,7 +39,7 @@ pub inline fn Square.quarter(self, step: Int) -> Square {
     x: @x + (column << level),
     y: @y + (row << level),
     level,
-    turn: @turn ^ [1, 0, 0, 3][step],
+    turn: @turn ^ turns[step],
     start: @start + (step << (2 * level)),
   }
 }
@@ -51,6 +55,30 @@ fn eighths(turn: Turn) -> List<Square> {
   List.filled_by(64, i => chip.quarter(i >> 4).quarter((i >> 2) & 3).quarter(i & 3))
 }
 
+// The same, packed for the inner loops. The part at step i of a square's turn t is at 64 * t + i.
+pub data Eighth { x: Eight, y: Eight, turn: Four }
+pub type Eight = u8 where it < 8
+pub type Four = u8 where it < 4
+
+pub const chips: [Eighth; 256] = arrays.filled_by(i => {
+  part = visits[i / 64][i % 64]
+  Eighth { x: u8(part.x), y: u8(part.y), turn: u8(part.turn) }
+})
+
+// Returns the square of one level that a cell is in.
+pub fn square_at(x: Coordinate, y: Coordinate, level: Level) -> Square {
+  var turn: Turn = 0, start: Position = 0
+  for below in reverse level..grid.levels {
+    (column, row) = (((x >> below) ^ (turn >> 1)) & 1, ((y >> below) ^ (turn >> 1)) & 1)
+    (across, down) = if turn & 1 == 1 { (row, column) } else { (column, row) }
+    step = 2 * across + (across ^ down)
+    turn ^= turns[step]
+    start += step << (2 * below)
+  }
+
+  Square { x: x >> level << level, y: y >> level << level, level, turn, start }
+}
+
 // Returns the numbers of a rectangle's cells. The work grows with its perimeter, not its area.
 pub fn cells_of(rect: Rect) -> Cells {
   var cells = Cells()
@@ -58,9 +86,7 @@ pub fn cells_of(rect: Rect) -> Cells {
   cells
 }
 
-pub fn number_of(x: Coordinate, y: Coordinate) -> Position {
-  cells_of(Rect { x, y, width: 1, height: 1 }).ranges[0].start
-}
+pub fn number_of(x: Coordinate, y: Coordinate) -> Position { square_at(x, y, 0).start }
 
 fn cover(square: Square, rect: Rect, edit cells: Cells) {
   for step in 0..4 {
@@ -71,21 +97,4 @@ fn cover(square: Square, rect: Rect, edit cells: Cells) {
       cover(quarter, rect, edit cells)
     }
   }
-}
-
-// Returns the squares of one level that a rectangle overlaps, in the curve's order.
-pub fn squares_over(rect: Rect, level: Level) -> List<Square> {
-  var squares: List<Square> = [whole_grid]
-  for _ in level..grid.levels {
-    var quarters = List<Square>()
-    for square in squares {
-      for step in 0..4 {
-        if rect.overlaps(square.quarter(step).rect()) { quarters.push(square.quarter(step)) }
-      }
-    }
-
-    squares = quarters
-  }
-
-  squares
 }

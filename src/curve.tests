@@ -29,7 +29,15 @@ test "the whole grid is one range" {
   expect cells_of(whole_grid.rect()).ranges == [cells.Range { start: 0, end: cells.curve_length }]
 }
 
-test "a rectangle across a corner overlaps four squares" {
-  squares = squares_over(Rect { x: 3, y: 3, width: 5, height: 2 }, 2)
-  expect squares.map(square => (square.x, square.y)) == [(0, 0), (4, 0), (4, 4), (0, 4)]
+test "the square that a cell is in is the one that quartering finds" (
+  x: Coordinate,
+  y: Coordinate,
+) {
+  cell = Rect { x, y, width: 1, height: 1 }
+  var square = whole_grid
+  while square.level > 0 {
+    quarters = List.filled_by(4, step => square.quarter(step))
+    square = quarters.first_where(quarter => quarter.rect().contains(cell)) else panic("lost")
+    expect square_at(x, y, square.level) == square
+  }
 }

@@ -4,7 +4,6 @@
 // An add appends to the first, syncs it, and then replaces the second in one step. Bytes that a
 // catalog has named never change, so a reader needs no lock.
 import io
-import parallel
 import time { Date }
 import ./catalog { Catalog, Name, Scene, Shelf, Stored }
 import ./cells { Cells }
@@ -134,17 +133,18 @@ pub fn begin(folder: Path) -> Batch {
 data Encoded { patch: Patch, bytes: List<u8>, clear_count: Int }
 
 fn encode_tiles(mask: Mask) -> List<Encoded> {
-  parallel.map(curve.squares_over(mask.bounds, patch.tile_level), square => {
-    clear = trace.cells_in(mask, square)
-    (encoded, bytes) = patch.encode(clear, patch.tile_at(square.start))
-    Encoded { patch: encoded, bytes, clear_count: clear.count() }
+  trace.tiles_of(trace.bands_in(mask)).map(traced => {
+    edges = traced.edges()
+    (encoded, bytes) = patch.encode(edges, traced.tile)
+    var clear_count = 0
+    for i in 0..edges.size / 2 { clear_count += Int(edges[2 * i + 1]) - edges[2 * i] }
+    Encoded { patch: encoded, bytes, clear_count }
   })
 }
 
 // Returns false if the index already has this very scene, so that an add can safely be repeated.
 pub fn Batch.add(edit self, name: Name, date: Date, mask: Mask) -> Bool {
-  var tiles = encode_tiles(mask)
-  tiles.retain(tile => tile.clear_count > 0)
+  tiles = encode_tiles(mask)
   if @scene_named(name) is some(known) {
     if known.date == date and known.bounds == mask.bounds and @has_tiles(known, tiles) {
       return false

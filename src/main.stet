@@ -116,7 +116,7 @@ fn read_area(options: Find) -> Area {
   var pieces = options.rects.map(curve.cells_of), frames = copy options.rects
   for file in options.mask {
     mask = read_mask(file)
-    pieces.push(trace.cells_in(mask, curve.whole_grid))
+    pieces.push(trace.cells_in(mask))
     frames.push(mask.bounds)
   }
 

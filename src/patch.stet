@@ -16,6 +16,7 @@ import ./cells { Cells, Position }
 pub const tile_level = 12
 const tile_cells = 1 << (2 * tile_level)
 const block_ranges = 128
+const block_edges = 2 * block_ranges
 const skip_point_size = 12
 
 // Tiles are numbered along the curve too.
@@ -24,6 +25,7 @@ pub type Tile = Int where 0 <= it < cells.curve_length / tile_cells
 pub fn tile_at(cell: Position) -> Tile { cell / tile_cells }
 pub fn tile_start(tile: Tile) -> Position { tile * tile_cells }
 pub fn tile_end(tile: Tile) -> Position { (tile + 1) * tile_cells }
+pub fn offset_in_tile(cell: Position) -> u32 { u32(cell % tile_cells) }
 
 // Whether a set has cells in any tile from `first` up to but not including `end`.
 pub fn has_tile_in(set: Cells, first: Int, end: Int) -> Bool {
@@ -37,27 +39,45 @@ pub data Patch { tile: Tile, block_count: u32, size: u32, checksum: u32 }
 
 pub data Damaged {}
 
-pub fn encode(clear: Cells, tile: Tile) -> (Patch, List<u8>) {
-  block_count = clear.ranges.size.ceil_div(block_ranges)
+// Encodes a tile's ranges, given as the offset in the tile of each one's start and then its end.
+pub simd fn encode(edges: [u32], tile: Tile) -> (Patch, List<u8>) {
+  block_count = edges.size.ceil_div(block_edges)
   table_size = block_count * skip_point_size
-  var bytes = List.filled(table_size, u8(0)), point_at = 0
-  for block in clear.ranges.chunks(block_ranges) {
-    block_at = bytes.size
-    var previous_end = block[0].start
-    for range in block {
-      leb128.put(edit bytes, u64(range.start - previous_end))
-      leb128.put(edit bytes, u64(range.end - range.start))
-      previous_end = range.end
+  var bytes = List<u8>(), point_at = 0
+  bytes.reserve_exact(table_size + edges.size + edges.size / 4)
+  bytes.grow_to(table_size, 0)
+
+  var codes = [u32(0); 256], sizes = [u8(0); 256], coded = [u8(0); 1024]
+  for block in edges.chunks(block_edges) {
+    for i in 1..block.size { codes[i] = block[i] - block[i - 1] }
+    codes[0] = 0
+    for i in 0..block_edges { (codes[i], sizes[i]) = leb128_word(codes[i]) }
+
+    var size = 0
+    for i in 0..block.size {
+      coded.store_le32(size, codes[i])
+      size += sizes[i]
     }
 
-    bytes.store_le32(point_at, u32(block[0].start - tile_start(tile)))
+    bytes.extend(coded[..size])
+    bytes.store_le32(point_at, block[0])
     bytes.store_le32(point_at + 4, u32(bytes.size - table_size))
-    bytes.store_le32(point_at + 8, crc.crc32c(0, bytes[block_at..]))
+    bytes.store_le32(point_at + 8, crc.crc32c(0, coded[..size]))
     point_at += skip_point_size
   }
 
   checksum = crc.crc32c(0, bytes[..table_size])
   (Patch { tile, block_count: u32(block_count), size: u32(bytes.size), checksum }, bytes)
+}
+
+// Returns the LEB128 bytes of a number below 2^28, lowest first, and how many there are.
+inline fn leb128_word(number: u32) -> (u32, u8) {
+  (second, third, fourth) = (u32(number >= 1 << 7), u32(number >= 1 << 14), u32(number >= 1 << 21))
+  digits = (number & 0x7f)
+    | ((number & 0x3f80) << 1)
+    | ((number & 0x1f_c000) << 2)
+    | ((number & 0xfe0_0000) << 3)
+  (digits | (second << 7) | (third << 15) | (fourth << 23), u8(1 + second + third + fourth))
 }
 
 // The stretch of the curve that a block speaks for, and where its bytes are in the patch.

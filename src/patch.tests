@@ -18,6 +18,31 @@ fn scattered(tile: Tile, count: Int, seed: Int) -> Cells {
   cells
 }
 
+fn encode_cells(clear: Cells, tile: Tile) -> (Patch, List<u8>) {
+  cells = clear.ranges.flat_map(range => [range.start, range.end].list())
+  encode(cells.map(cell => u32(cell - tile_start(tile))), tile)
+}
+
+// The format, a number at a time.
+fn plain_bytes(clear: Cells, tile: Tile) -> List<u8> {
+  var table = List<u8>(), blocks = List<u8>()
+  for ranges in clear.ranges.chunks(128) {
+    var block = List<u8>(), previous_end = ranges[0].start
+    for range in ranges {
+      leb128.put(edit block, u64(range.start - previous_end))
+      leb128.put(edit block, u64(range.end - range.start))
+      previous_end = range.end
+    }
+
+    blocks.extend(block)
+    table.put_le32(u32(ranges[0].start - tile_start(tile)))
+    table.put_le32(u32(blocks.size))
+    table.put_le32(crc.crc32c(0, block))
+  }
+
+  table + blocks
+}
+
 fn read_from(patch: Patch, bytes: [u8], wanted: Cells) -> Cells {
   patch.read(wanted, (at, size) => copy bytes[at..at + size])
 }
@@ -29,28 +54,34 @@ test "the format, worked by hand" {
   clear.push(tile_cells + 10, tile_cells + 310)
   block: List<u8> = [0, 3, 2, 0xac, 0x02]
   table = concat([u32(5).le_bytes(), u32(5).le_bytes(), crc.crc32c(0, block).le_bytes()])
-  expect encode(clear, 1)
+  expect encode_cells(clear, 1)
     == (Patch { tile: 1, block_count: 1, size: 17, checksum: crc.crc32c(0, table) }, table + block)
 }
 
 test "a patch reads back whole, wherever its last block ends" (tile: Tile, seed: Int) {
   for count in [1, 127, 128, 129, 256, 300] {
     clear = scattered(tile, count, seed)
-    (patch, bytes) = encode(clear, tile)
+    (patch, bytes) = encode_cells(clear, tile)
+    expect bytes == plain_bytes(clear, tile)
     expect read_from(patch, bytes, everything) == clear
   }
+}
+
+test "a length is written as the plain version writes it, on both sides of each size" {
+  clear = stretch(0, (1 << each(7, 14, 21, 24)) - each(0, 1))
+  expect encode_cells(clear, 0).1 == plain_bytes(clear, 0)
 }
 
 test "the last tile reads back when it's all clear" {
   tile = tile_at(cells.curve_length - 1)
   clear = stretch(tile_start(tile), tile_end(tile))
-  (patch, bytes) = encode(clear, tile)
+  (patch, bytes) = encode_cells(clear, tile)
   expect read_from(patch, bytes, everything) == clear
 }
 
 test "skipping loses no cell at either end of any range" {
   clear = scattered(3, 400, 1)
-  (patch, bytes) = encode(clear, 3)
+  (patch, bytes) = encode_cells(clear, 3)
   for range in clear.ranges {
     for cell in [range.start - 1, range.start, range.end - 1, range.end] {
       found = read_from(patch, bytes, stretch(cell, cell + 1))
@@ -61,14 +92,14 @@ test "skipping loses no cell at either end of any range" {
 
 test "only the blocks with wanted cells are decoded" {
   clear = scattered(0, 10 * block_ranges, 1)
-  (patch, bytes) = encode(clear, 0)
+  (patch, bytes) = encode_cells(clear, 0)
   var wanted = Cells()
   for i in [300, 900] { wanted.push(clear.ranges[i].start, clear.ranges[i].end) }
   expect read_from(patch, bytes, wanted).ranges == clear.ranges[256..384] + clear.ranges[896..1024]
 }
 
 test "a flipped bit anywhere is noticed" {
-  (patch, bytes) = encode(scattered(0, 200, 1), 0)
+  (patch, bytes) = encode_cells(scattered(0, 200, 1), 0)
   for at in 0..bytes.size {
     var damaged = copy bytes
     damaged[at] ^= u8(1) << (at % 8)

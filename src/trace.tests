@@ -19,7 +19,7 @@ fn expect_plain_cells(mask: Mask) {
     (mask.rows[row * ((bounds.width + 7) / 8) + column / 8] >> (7 - column % 8)) & 1 == 1
   })
 
-  expect plain.numbers_in(cells_in(mask, curve.whole_grid)) == expected
+  expect plain.numbers_in(cells_in(mask)) == expected
 }
 
 test "small masks give the same cells as a plain version" (
@@ -34,6 +34,17 @@ test "so do masks of many blocks, from all cloud to all clear" {
   site = each(Site.all)
   bounds = Rect { x: site.x, y: site.y, width: each(128, 141), height: 139 }
   expect_plain_cells(random_mask(bounds, 1, each(0.0, 0.5, 0.9998, 1.0)))
+}
+
+test "and masks of several bands, with ranges that go on from square to square" {
+  bounds = Rect { x: each(4000, 4096), y: 3900, width: 300, height: 270 }
+  expect_plain_cells(random_mask(bounds, 3, each(0.9, 1.0)))
+}
+
+test "a block in which every other cell is clear has the most edges" {
+  bounds = Rect { x: 0, y: 0, width: 128, height: 64 }
+  rows = List.filled_by(16 * 64, i => if i / 16 % 2 == 0 { u8(0xaa) } else { 0x55 })
+  expect_plain_cells(Mask { bounds, date: none, rows })
 }
 
 test "a mask can reach the grid's last cell" {
