@@ -9,11 +9,10 @@ import ./catalog { Catalog, Name, Scene, Shelf, Stored }
 import ./cells { Cells }
 import ./curve
 import ./grid { Rect }
+import ./intake { Encoded }
 import ./pages { Table }
-import ./patch { Patch }
-import ./pbm { Mask }
+import ./patch
 import ./shelf
-import ./trace
 
 pub type Problem = no_index | damaged | name_taken(Text)
 
@@ -113,7 +112,8 @@ pub type Batch {
   _lock: io.Lock,
   ranges: Ranges,
   contents: Catalog,
-  by_name: Map<Text, Int>,  // The position of each scene that isn't on a shelf.
+  by_name: Map<Text, Int>,   // The position of each scene that isn't on a shelf.
+  unwritten: List<u8> = [],  // The last of the bytes that `contents` counts.
 }
 
 // Creates the index if there's none.
@@ -130,25 +130,11 @@ pub fn begin(folder: Path) -> Batch {
   Batch { folder, _lock: lock, ranges: Ranges { file: ranges }, contents, by_name }
 }
 
-data Encoded { patch: Patch, bytes: List<u8>, clear_count: Int }
-
-fn encode_tiles(mask: Mask) -> List<Encoded> {
-  trace.tiles_of(trace.bands_in(mask)).map(traced => {
-    edges = traced.edges()
-    (encoded, bytes) = patch.encode(edges, traced.tile)
-    var clear_count = 0
-    for i in 0..edges.size / 2 { clear_count += Int(edges[2 * i + 1]) - edges[2 * i] }
-    Encoded { patch: encoded, bytes, clear_count }
-  })
-}
-
 // Returns false if the index already has this very scene, so that an add can safely be repeated.
-pub fn Batch.add(edit self, name: Name, date: Date, mask: Mask) -> Bool {
-  tiles = encode_tiles(mask)
+pub fn Batch.add(edit self, name: Name, date: Date, bounds: Rect, tiles: [Encoded]) -> Bool {
   if @scene_named(name) is some(known) {
-    if known.date == date and known.bounds == mask.bounds and @has_tiles(known, tiles) {
-      return false
-    }
+    @flush()
+    if known.date == date and known.bounds == bounds and @has_tiles(known, tiles) { return false }
 
     fail Problem.name_taken(name)
   }
@@ -161,13 +147,27 @@ pub fn Batch.add(edit self, name: Name, date: Date, mask: Mask) -> Bool {
 
   clear_count = tiles.sum(tile => tile.clear_count)
   @by_name[name] = @contents.scenes.size
-  @contents.scenes.push(Scene { name, date, bounds: mask.bounds, clear_count, patches })
+  @contents.scenes.push(Scene { name, date, bounds, clear_count, patches })
   true
 }
 
+// Patches are gathered into writes of about this size.
+const write_size = 256 * 1024
+
 fn Batch.append(edit self, bytes: [u8]) {
-  @ranges.file.write_at(@contents.ranges_size, bytes)
+  if @unwritten.size + bytes.size > write_size { @flush() }
+  if bytes.size > write_size {
+    @ranges.file.write_at(@contents.ranges_size, bytes)
+  } else {
+    @unwritten.extend(bytes)
+  }
+
   @contents.ranges_size += bytes.size
+}
+
+fn Batch.flush(edit self) {
+  @ranges.file.write_at(@contents.ranges_size - @unwritten.size, @unwritten)
+  @unwritten.clear()
 }
 
 fn Batch.scene_named(self, name: Name) -> Scene? {
@@ -224,6 +224,7 @@ pub fn Batch.commit(take self) {
   claim before io.save(_, _) { io.File.sync returned _ }
 
   if @contents.scenes.sum(scene => 1 + scene.patches.size) > max_unshelved { @shelve() }
+  @flush()
   @ranges.file.sync()
   io.save(catalog_path(@folder), catalog.encode(@contents))
 }

@@ -1,5 +1,6 @@
 // The clearview command: its arguments, its files and its messages.
 import cli
+import cores
 import io
 import random
 import system
@@ -9,6 +10,7 @@ import ./cells
 import ./curve
 import ./grid { Length, Rect }
 import ./index
+import ./intake { Picture }
 import ./mosaic { Period }
 import ./pbm { Mask }
 import ./report
@@ -60,9 +62,13 @@ Find is cli.Cli {
 // A file that isn't a usable scene or mask.
 data BadFile { file: Text, reason: Text }
 
+fn bad_picture(file: cli.File, problem: pbm.Problem) -> BadFile {
+  BadFile { file: "{file}", reason: problem.message }
+}
+
 fn read_mask(file: cli.File) -> Mask {
   contents = io.read(file.path())
-  pbm.decode(contents) catch problem { fail BadFile { file: "{file}", reason: problem.message } }
+  pbm.decode(contents) catch problem { fail bad_picture(file, problem) }
 }
 
 // A scene is named after its file, less the folder and ".pbm".
@@ -89,14 +95,34 @@ fn generate_scenes(folder: Path, options: Generate) {
   Console.print("generated {options.count.with_noun("scene", "scenes")}")
 }
 
+// A scene that has been read, and is waiting to be added.
+data Arrival { name: Name, date: Date, picture: Picture }
+
+fn read_scene(file: cli.File) -> Arrival {
+  picture = intake.read(file.path()) catch pbm.Problem(problem) { fail bad_picture(file, problem) }
+  date = picture.date else fail bad_picture(file, :bad_date)
+  Arrival { name: scene_name(file), date, picture }
+}
+
+data Adding { batch: index.Batch, added: Size = 0 }
+
+fn Adding.add(edit self, scene: Arrival) {
+  if @batch.add(scene.name, scene.date, scene.picture.bounds, scene.picture.tiles) { @added += 1 }
+}
+
+// With fewer files than this, the cores do better to share each one's bands.
+const many_files = 8
+
 fn add_scenes(folder: Path, files: [cli.File]) {
-  var batch = index.begin(folder), added = 0
-  for file in files {
-    mask = read_mask(file)
-    date = mask.date else fail BadFile { file: "{file}", reason: pbm.Problem.bad_date.message }
-    if batch.add(scene_name(file), date, mask) { added += 1 }
+  var adding = Adding { batch: index.begin(folder) }
+  if files.size < many_files {
+    for file in files { adding.add(read_scene(file)) }
+  } else {
+    adding =
+      cores.fold(files, :in_order, adding, read_scene, (edit sum, take scene) => sum.add(scene))
   }
 
+  Adding { batch, added } = take adding
   batch.commit()
   known = if added < files.size { ", and already had {files.size - added}" } else { "" }
   Console.print("added {added.with_noun("scene", "scenes")}{known}")

@@ -200,6 +200,29 @@ test "an index from before there were shelves still opens" with scenarios {
   })
 }
 
+test "of several bad files among many, the first is reported" with scenarios {
+  with_tool(() => {
+    write_file("notes", "hello")
+    files = "{write_dots(0, 9)} notes gone.pbm{write_dots(9, 20)}"
+    expect_failure("add ix{files}", "notes: it isn't a PBM picture (P1 or P4)")
+    expect_failure("list ix", "that folder has no index; `add` creates one")
+  })
+}
+
+test "a file that's read in bands gives the same scene as one that's read whole" with scenarios {
+  var rows = List.filled(2000 * 270, u8(0))
+  for at in 0..rows.size by 997 { rows[at] = u8.wrap(at) }
+  header = "# origin: 4001,250\n# date: 2026-06-01\n15997 270\n"
+  with_tool(() => {
+    write_file("wide.pbm", concat(["P4\n", header, rows]))
+    expect printed("add ix wide.pbm") == "added 1 scene\n"
+    write_file("wide.pbm", concat(["P4\n#", "-".repeat(5000), "\n", header, rows]))
+    expect printed("add ix wide.pbm") == "added 0 scenes, and already had 1\n"
+    write_file("wide.pbm", concat(["P4\n", header, rows[each(1, 2000)..]]))
+    expect_failure("add ix wide.pbm", "wide.pbm: its cells don't match its width and height")
+  })
+}
+
 test "a wrong command line exits with 2" with scenarios {
   with_tool(() => {
     for command in [

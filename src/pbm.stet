@@ -61,7 +61,16 @@ fn Header.read_number(edit self) -> Int {
   number
 }
 
-pub fn decode(file: [u8]) -> Mask {
+// What a picture's header says, and how many bytes it takes.
+pub data Heading { bounds: Rect, date: Date?, is_plain: Bool, size: Size }
+
+// Whether a file of this size has just the rows of a mask after its header.
+pub fn Heading.is_binary_of_size(self, file_size: Size) -> Bool {
+  not @is_plain and file_size - @size == row_size(@bounds) * @bounds.height
+}
+
+// This needs only the start of the file, and fails if that ends before the header does.
+pub fn decode_heading(file: [u8]) -> Heading {
   is_plain = file.starts_with("P1")
   if not is_plain and not file.starts_with("P4") { fail Problem.not_pbm }
 
@@ -73,13 +82,18 @@ pub fn decode(file: [u8]) -> Mask {
   // Just one blank ends the header, since a binary picture's first byte may look like another.
   blank = header.rest.first() else fail Problem.bad_cells
   if not blanks.has(blank) { fail Problem.bad_size }
-  body = header.rest[1..]
 
   (x, y) = header.origin else fail Problem.bad_origin
   bounds = Rect.of(x, y, width, height) else fail Problem.off_grid
+  Heading { bounds, date: header.date, is_plain, size: file.size - header.rest.size + 1 }
+}
+
+pub fn decode(file: [u8]) -> Mask {
+  Heading { bounds, date, is_plain, size } = decode_heading(file)
+  body = file[size..]
   rows = if is_plain { pack_digits(body, bounds) } else { copy body }
   if rows.size != row_size(bounds) * bounds.height { fail Problem.bad_cells }
-  Mask { bounds, date: header.date, rows }
+  Mask { bounds, date, rows }
 }
 
 fn pack_digits(body: [u8], bounds: Rect) -> List<u8> {

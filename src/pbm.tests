@@ -15,6 +15,14 @@ test "a binary picture whose first byte looks like a blank" {
   expect encode(sample) == file
 }
 
+test "a header that's cut short is never taken for a whole one" {
+  header = "P4\n# origin: 100,200\n19 12# date: 2026-06-01\n"
+  expect decode_heading(header).size == header.size
+  for size in 0..header.size {
+    expect (decode_heading(header[..size]) catch _ { none }) is none
+  }
+}
+
 test "the date may be left out" { expect decode("P1 #origin: 0,0\n1 1#end\n1").date is none }
 
 test "each kind of bad picture is refused" {

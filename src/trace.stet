@@ -253,17 +253,17 @@ pub fn Traced.edges(self) -> List<u32> {
   edges
 }
 
-pub fn bands_in(mask: Mask) -> List<Band> {
-  stride = pbm.row_size(mask.bounds)
-  bands_of(mask.bounds).map(ground => {
-    at = (ground.y - mask.bounds.y) * stride
-    band(ground, mask.rows[at..at + ground.height * stride])
+pub fn bands_in(bounds: Rect, rows: [u8]) -> List<Band> {
+  stride = pbm.row_size(bounds)
+  bands_of(bounds).map(ground => {
+    at = (ground.y - bounds.y) * stride
+    band(ground, rows[at..at + ground.height * stride])
   })
 }
 
 pub fn cells_in(mask: Mask) -> Cells {
   var cells = Cells()
-  for traced in tiles_of(bands_in(mask)) {
+  for traced in tiles_of(bands_in(mask.bounds, mask.rows)) {
     start = patch.tile_start(traced.tile)
     for pair in traced.edges().chunks(2) { cells.push(start + pair[0], start + pair[1]) }
   }

@@ -23,6 +23,12 @@ expect_exit 0 "$PROGRAM" add index may.pbm
 expect_exit 0 "$PROGRAM" list index
 expect_text out '2026-05-01 may: 0,0,2x2, 3 clear'
 
+cat may.pbm | expect_exit 0 "$PROGRAM" add index /dev/stdin
+expect_text out 'added 1 scene'
+
+expect_exit 1 "$PROGRAM" add index .
+expect_text err "it's a folder"
+
 expect_exit 1 "$PROGRAM" add index missing.pbm
 expect_text err 'no such file or folder'
 

@@ -1,0 +1,78 @@
+// Turns a scene's file into patches, ready to be stored.
+import cores
+import io
+import parallel
+import time { Date }
+import ./grid { Rect }
+import ./patch { Patch }
+import ./pbm
+import ./trace { Band, Traced }
+
+pub data Encoded { patch: Patch, bytes: List<u8>, clear_count: Int }
+
+// It has a patch for each tile in which it saw something, in the curve's order.
+pub data Picture { bounds: Rect, date: Date?, tiles: List<Encoded> }
+
+// A file up to this size fits in a core's cache, and isn't worth starting other cores for.
+const small_file_size = 512 * 1024
+
+// A longer header only means that the file is read whole.
+const usual_header_size = 4096
+
+pub fn read(path: Path) -> Picture {
+  file = io.open(path)
+  stat = file.stat()
+  if stat.kind is :file and stat.size > small_file_size {
+    streamed = file.fail_if_changed(
+      () => read_in_bands(file)
+    ) catch io.Error { reason: :changed, .. } {
+      none
+    }
+
+    if streamed is some(picture) { return picture }
+  }
+
+  decode(file.read_all())
+}
+
+fn decode(file: [u8]) -> Picture {
+  heading = pbm.decode_heading(file)
+  bands = if heading.is_binary_of_size(file.size) {
+    trace.bands_in(heading.bounds, file[heading.size..])
+  } else {
+    trace.bands_in(heading.bounds, pbm.decode(file).rows)
+  }
+
+  Picture { bounds: heading.bounds, date: heading.date, tiles: trace.tiles_of(bands).map(encode) }
+}
+
+// Traces each band as it's read, on several cores if they're free. Returns none unless the file is
+// a sound binary PBM, and leaves it to `decode` to say what's wrong with any other.
+fn read_in_bands(file: io.File) -> Picture? {
+  start = try file.read_exact(0, usual_header_size)
+  heading = pbm.decode_heading(start) catch _ { return none }
+  if not heading.is_binary_of_size(file.size()) { return none }
+
+  bounds = heading.bounds
+  stride = pbm.row_size(bounds)
+  bands = cores.map(trace.bands_of(bounds), ground => {
+    rows = file.read_exact(heading.size + (ground.y - bounds.y) * stride, ground.height * stride)
+    trace.band(ground, rows else fail file.error(:changed))
+  })
+
+  Picture { bounds, date: heading.date, tiles: parallel.map(trace.tiles_of(bands), encode) }
+}
+
+fn encode(traced: Traced) -> Encoded {
+  edges = traced.edges()
+  (encoded, bytes) = patch.encode(edges, traced.tile)
+  Encoded { patch: encoded, bytes, clear_count: cells_between(edges) }
+}
+
+simd fn cells_between(edges: [u32]) -> Int {
+  require edges.size < 1 << 25
+
+  var count = 0
+  for i in 0..edges.size / 2 { count += Int(edges[2 * i + 1]) - edges[2 * i] }
+  count
+}
