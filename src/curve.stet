@@ -56,13 +56,15 @@ fn eighths(turn: Turn) -> List<Square> {
 }
 
 // The same, packed for the inner loops. The part at step i of a square's turn t is at 64 * t + i.
-pub data Eighth { x: Eight, y: Eight, turn: Four }
+// Its place is 8 * y + x.
+pub data Eighth { x: Eight, y: Eight, place: Place, turn: Four }
+pub type Place = u8 where it < 64
 pub type Eight = u8 where it < 8
 pub type Four = u8 where it < 4
 
 pub const chips: [Eighth; 256] = arrays.filled_by(i => {
   part = visits[i / 64][i % 64]
-  Eighth { x: u8(part.x), y: u8(part.y), turn: u8(part.turn) }
+  Eighth { x: u8(part.x), y: u8(part.y), place: u8(8 * part.y + part.x), turn: u8(part.turn) }
 })
 
 // Returns the square of one level that a cell is in.

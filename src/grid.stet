@@ -50,6 +50,11 @@ pub fn Rect.contains(self, other: Rect) -> Bool {
   @x <= other.x and other.right() <= @right() and @y <= other.y and other.bottom() <= @bottom()
 }
 
+pub fn Rect.shared_with(self, other: Rect) -> Rect? {
+  (x, y) = (max(@x, other.x), max(@y, other.y))
+  Rect.of(x, y, min(@right(), other.right()) - x, min(@bottom(), other.bottom()) - y)
+}
+
 // Returns the smallest rectangle that contains both.
 pub fn Rect.spanning(self, other: Rect) -> Rect {
   claim result.contains(self) and result.contains(other)

@@ -1,0 +1,109 @@
+// Holds blocks of 64 by 64 cells as bits, which is how a request works on them.
+import arrays
+import ./curve { Square }
+import ./grid { Rect }
+import ./pbm { Mask }
+
+pub const level = 6
+pub const side = 1 << level
+pub const cell_count = side * side
+
+// A word for each row. The cell at x,y is bit x of word y.
+pub type Rows = [u64; 64]
+
+// A word for each chip, so that the curve stays in one for 64 cells. Chips go along each row of the
+// block in turn, and so do the cells in a chip.
+pub type Chips = [u64; 64]
+
+pub const empty = [u64(0); 64]
+pub const full = [u64.max_value(); 64]
+
+// Turns Rows into Chips, or Chips into Rows. In each 8 words, byte i of word j and byte j of word i
+// change places.
+pub inline fn regroup(words: [u64; 64]) -> [u64; 64] {
+  var regrouped = empty
+  for first in 0..64 by 8 {
+    var group = [u64(0); 8]
+    for k in 0..8 { group[k] = words[first + k] }
+    group = exchange(group, 4, 0x0000_0000_ffff_ffff)
+    group = exchange(group, 2, 0x0000_ffff_0000_ffff)
+    group = exchange(group, 1, 0x00ff_00ff_00ff_00ff)
+    for k in 0..8 { regrouped[first + k] = group[k] }
+  }
+
+  regrouped
+}
+
+// Words that are `gap` apart trade the first one's high bytes for the second one's `low` bytes.
+inline fn exchange(words: [u64; 8], gap: Int, low: u64) -> [u64; 8] {
+  var others = [u64(0); 8], traded = [u64(0); 8]
+  for k in 0..8 { others[k] = words[k ^ gap] }
+  for k in 0..8 {
+    traded[k] = if k & gap == 0 {
+      (words[k] & low) | ((others[k] & low) <<% (8 * gap))
+    } else {
+      (words[k] & ~low) | ((others[k] & ~low) >> (8 * gap))
+    }
+  }
+
+  traded
+}
+
+pub fn has(chips: Chips, x: Int, y: Int) -> Bool {
+  require 0 <= x < side, 0 <= y < side
+
+  (chips[8 * (y / 8) + x / 8] >> (8 * (y % 8) + x % 8)) & 1 == 1
+}
+
+// At 64 * turn + n, the first n cells of a chip along the curve, or the first n chips of a block.
+const firsts: [u64; 256] = arrays.filled_by(i => {
+  curve.visits[i / 64][..i % 64].sum(cell => u64(1) << (8 * cell.y + cell.x))
+})
+
+// Returns the cells of a block that some ranges hold. The edges are those that fall in the block,
+// as offsets in its tile, and `ends_inside` says whether its last cell is in a range.
+pub inline fn of_edges(turn: curve.Four, edges: [u32], ends_inside: Bool) -> Chips {
+  // Each edge flips all that comes before it: the earlier chips whole, and the start of its own.
+  var chips = empty, flipped = if ends_inside { u64.max_value() } else { 0 }
+  for edge in edges {
+    step = 64 * Int(turn) + Int((edge >> 6) & 63)
+    chip = curve.chips[step]
+    flipped ^= firsts[step]
+    chips[chip.place] ^= firsts[64 * Int(chip.turn) + Int(edge & 63)]
+  }
+
+  for k in 0..64 { chips[k] ^= 0 -% ((flipped >> k) & 1) }
+  chips
+}
+
+// The bits of a block's row that are in a rectangle's columns, which have to overlap the block's.
+fn columns_of(rect: Rect, block: Square) -> u64 {
+  left = max(rect.x - block.x, 0)
+  width = min(rect.right() - block.x, side) - left
+  u64.max_value() >> (64 - width) << left
+}
+
+// Adds the cells of a rectangle that overlaps the block.
+pub fn add_rect(edit rows: Rows, block: Square, rect: Rect) {
+  columns = columns_of(rect, block)
+  for y in max(rect.y - block.y, 0)..min(rect.bottom() - block.y, side) { rows[y] |= columns }
+}
+
+// Adds the cells of a mask that overlaps the block. The bits that pad its rows are left out.
+pub fn add_mask(edit rows: Rows, block: Square, mask: Mask) {
+  bounds = mask.bounds
+  columns = columns_of(bounds, block)
+  left = max(block.x, bounds.x)
+  column = left - bounds.x
+  for y in max(block.y, bounds.y)..min(block.y + side, bounds.bottom()) {
+    at = (y - bounds.y) * pbm.row_size(bounds) + column / 8
+    bits = load_bits(mask.rows[at..], column % 8).reverse_bits()
+    rows[y - block.y] |= (bits <<% (left - block.x)) & columns
+  }
+}
+
+// Returns the 64 bits that follow the first few, with zeros for any that are past the end.
+inline fn load_bits(bytes: [u8], skipped: Int) -> u64 {
+  if bytes.size <= 8 { return bytes.load_le64_padded().swap_bytes() <<% skipped }
+  (bytes.load_be64(0) <<% skipped) | (u64(bytes[8]) >> (8 - skipped))
+}
