@@ -58,3 +58,10 @@ pub data Plot { x: Small, y: Small, extra_width: Small, extra_height: Small }
 pub fn Plot.at(self, site: Site) -> Rect {
   Rect { x: site.x + @x, y: site.y + @y, width: 1 + @extra_width, height: 1 + @extra_height }
 }
+
+// The cells of a rectangle that pass a test.
+pub fn cells_where(rect: Rect, keep: fn(Int, Int) -> Bool) -> Cells {
+  var cells = Cells()
+  for number in numbers_where(rect, keep) { cells.push(number, number + 1) }
+  cells
+}
