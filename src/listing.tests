@@ -1,0 +1,45 @@
+import ./grid { Rect }
+
+fn lines_of(jobs: [Cuts]) -> Text {
+  var listing = Listing()
+  for level in strands_of(jobs).chunks_by(strand => (strand.rank, strand.y)) {
+    listing.add_rects(level)
+  }
+
+  listing.text().utf8_lossy()
+}
+
+fn lone(rect: Rect, rank: Size) -> Cuts {
+  var cuts = Cuts {}
+  _ = cuts.add_lone(rect, rank, 0)
+  cuts.slots[0] = Extent { width: u32(rect.width), height: u32(rect.height) }
+  cuts
+}
+
+test "a rectangle is written as it's shown" (rect: Rect) {
+  expect lines_of([lone(rect, 0)]) == "  {rect}\n"
+}
+
+test "so is each length of number" {
+  number = 10.pow(each(0..8)) - each(0, 1)
+  rect = each(
+    Rect { x: number, y: 0, width: 1, height: number + 1 },
+    Rect { x: 0, y: number, width: number + 1, height: 1 },
+  )
+  expect lines_of([lone(rect, 0)]) == "  {rect}\n"
+}
+
+test "lines go by scene, then by row and then by column, and an empty slot has none" {
+  dot = Rect { x: 0, y: 0, width: 1, height: 1 }
+  var taken_in = lone(Rect { ..dot, x: 2000 }, 0)
+  taken_in.slots[0] = Extent {}
+  jobs = [
+    lone(dot, 1),
+    lone(Rect { ..dot, y: 600 }, 0),
+    lone(Rect { ..dot, x: 1100, y: 7 }, 0),
+    taken_in,
+    lone(Rect { ..dot, x: 600, y: 7 }, 0),
+    lone(Rect { ..dot, x: 5, y: 9 }, 0),
+  ]
+  expect lines_of(jobs) == "  600,7,1x1\n  1100,7,1x1\n  5,9,1x1\n  0,600,1x1\n  0,0,1x1\n"
+}
