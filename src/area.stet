@@ -32,7 +32,7 @@ pub fn Area.bounds(self) -> Rect {
 }
 
 // Returns the shapes that reach a square.
-pub fn Area.near(self, square: Square) -> Area {
+fn Area.near(self, square: Square) -> Area {
   Area { shapes: @shapes.filter(shape => shape.bounds().overlaps(square.rect())) }
 }
 
@@ -67,7 +67,7 @@ fn each_full_block(square: Square, visit: fn(Square, Chips)) {
 
 fn Area.visit_block(self, block: Square, visit: fn(Square, Chips)) {
   chips = @cells_in(block)
-  if chips != blocks.empty { visit(block, chips) }
+  if blocks.has_any(chips) { visit(block, chips) }
 }
 
 simd fn Area.cells_in(self, block: Square) -> Chips {

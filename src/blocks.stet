@@ -49,6 +49,18 @@ inline fn exchange(words: [u64; 8], gap: Int, low: u64) -> [u64; 8] {
   traded
 }
 
+pub inline fn has_any(words: [u64; 64]) -> Bool {
+  var any_set = u64(0)
+  for word in words { any_set |= word }
+  any_set != 0
+}
+
+pub simd fn count(words: [u64; 64]) -> Int {
+  var total = 0
+  for word in words { total += word.count_ones() }
+  total
+}
+
 pub fn has(chips: Chips, x: Int, y: Int) -> Bool {
   require 0 <= x < side, 0 <= y < side
 

@@ -5,8 +5,8 @@
 // catalog has named never change, so a reader needs no lock.
 import io
 import time { Date }
+import ./blocks
 import ./catalog { Catalog, Name, Scene, Shelf, Stored }
-import ./cells { Cells }
 import ./curve
 import ./grid { Rect }
 import ./intake { Encoded }
@@ -36,9 +36,11 @@ fn Ranges.fetch(self, at: Int, size: Int) -> List<u8> {
   @file.read_exact(at, size) else fail Problem.damaged
 }
 
-// Returns some of a patch's cells, including all that are wanted.
-pub fn Ranges.read(self, stored: Stored, wanted: Cells) -> Cells {
-  stored.patch.read(wanted, (at, size) => @fetch(stored.offset + at, size)) catch patch.Damaged(_) {
+// Has a reader read some of a patch's ranges, including all that are in the wanted blocks.
+pub fn Ranges.read(self, stored: Stored, wanted: [u32], edit reader: patch.Reader) {
+  reader.read(stored.patch, wanted, blocks.cell_count, (at, edit buffer) => {
+    if @file.read_at(stored.offset + at, edit buffer) < buffer.size { fail Problem.damaged }
+  }) catch patch.Damaged(_) {
     fail Problem.damaged
   }
 }

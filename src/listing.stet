@@ -36,11 +36,18 @@ pub fn Strand.is_level_with(self, other: Strand) -> Bool { @rank == other.rank a
 // time.
 pub type Listing { bytes: List<u8> = [], size: Size = 0, sorted: List<u64> = [] }
 
-pub fn Listing.new() -> Listing { Listing {} }
+// Few lines are longer than this, so it's what is set aside for each.
+const usual_line_size = 20
 
-pub fn Listing.text(self) -> [u8] { @bytes[..@size] }
+pub fn Listing.new(line_count: Size) -> Listing {
+  Listing { bytes: List.filled(line_count * usual_line_size + 1024, 0) }
+}
 
-pub fn Listing.clear(edit self) { @size = 0 }
+pub fn Listing.into_bytes(take self) -> List<u8> {
+  var bytes = take @bytes
+  bytes.truncate(@size)
+  bytes
+}
 
 pub fn Listing.add(edit self, text: Str) {
   @bytes.grow_to(@size + text.size, 0)

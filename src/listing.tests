@@ -1,12 +1,12 @@
 import ./grid { Rect }
 
 fn lines_of(jobs: [Cuts]) -> Text {
-  var listing = Listing()
+  var listing = Listing(0)
   for level in strands_of(jobs).chunks_by(strand => (strand.rank, strand.y)) {
     listing.add_rects(level)
   }
 
-  listing.text().utf8_lossy()
+  listing.into_bytes().utf8_lossy()
 }
 
 fn lone(rect: Rect, rank: Size) -> Cuts {

@@ -5,17 +5,15 @@ import io
 import random
 import system
 import time { Date }
+import ./area { Area, Shape }
 import ./catalog { Name }
-import ./cells
-import ./curve
 import ./grid { Length, Rect }
 import ./index
 import ./intake { Picture }
 import ./mosaic { Period }
 import ./pbm { Mask }
 import ./report
-import ./trace
-import ./view { Area }
+import ./view
 import ./weather
 
 // Indexes the cloud-free ground in satellite scenes, and finds the newest clear view of an area.
@@ -137,28 +135,19 @@ fn list_scenes(folder: Path) {
   }
 }
 
-// The rectangles and masks may overlap, and their shared cells count once.
-fn read_area(options: Find) -> Area {
-  var pieces = options.rects.map(curve.cells_of), frames = copy options.rects
-  for file in options.mask {
-    mask = read_mask(file)
-    pieces.push(trace.cells_in(mask))
-    frames.push(mask.bounds)
-  }
-
-  var bounds = frames[0]
-  for frame in frames { bounds = bounds.spanning(frame) }
-  Area { cells: cells.union(pieces), bounds }
-}
-
 fn find_view(folder: Path, options: Find) {
-  area = read_area(options)
-  found = view.find(folder, area, Period { from: options.from, to: options.to })
-  io.with_stdout(print => match options.show {
-    :parts => report.parts(found, print)
-    :totals => report.totals(found, print)
-    :map => report.map(found, area.bounds, print)
-  })
+  shapes = options.rects.map(rect => Shape.rect(rect))
+    + options.mask.map(file => Shape.mask(read_mask(file)))
+  period = Period { from: options.from, to: options.to }
+  match options.show {
+    :parts => report.parts(view.find(folder, shapes, period, :rects))
+    :totals => report.totals(view.find(folder, shapes, period, :counts))
+    :map => {
+      bounds = Area.of(shapes).bounds()
+      lattice = report.lattice_over(bounds)
+      report.map(view.find(folder, shapes, period, :samples(lattice)), bounds, lattice)
+    }
+  }
 }
 
 fn run(command: Command) {
@@ -178,12 +167,16 @@ fn describe(problem: index.Problem) -> Text {
   }
 }
 
+// What a program that SIGPIPE has ended exits with, as after `| head`.
+const closed_pipe_code = 141
+
 fn main() -> u8 {
   command = cli.read<Command>("clearview") catch e { return cli.report(e) }
   run(command) catch e {
     message = match e {
       BadFile(bad) => "{bad.file}: {bad.reason}"
       index.Problem(problem) => describe(problem)
+      io.Error { reason: :closed, .. } => return closed_pipe_code
       io.Error(failure) => failure.unquoted()
     }
 

@@ -1,7 +1,10 @@
 // The rules of a request: which scenes count, in what order, and what each one supplies.
 import time { Date }
+import ./blocks { Chips }
 import ./catalog { Scene }
-import ./cells { Cells }
+import ./curve { Square }
+import ./grid { Coordinate, Rect }
+import ./patch
 
 // Both days are included. An end that's none is open.
 pub data Period { from: Date? = none, to: Date? = none }
@@ -42,58 +45,83 @@ spec fn is_newer(scenes: [Scene], a: Int, b: Int) -> Bool {
       or (scenes[a].date.day_number() == scenes[b].date.day_number() and a > b))
 }
 
-// The cells that a scene supplies. The newest scene has rank 0.
-pub data Part { rank: Size, cells: Cells }
+// A block that still has missing cells. `start` is its offset in its tile, and `slot` says which of
+// the mosaic's sets of cells is its own.
+data Hole { x: u32, y: u32, start: u32, slot: u32, turn: curve.Four }
 
-// Some wanted ground, from which scenes are subtracted one at a time.
-pub type Mosaic {
-  pub readonly parts: List<Part>,
-  pub readonly missing: Cells,
-  pub readonly wanted: ProofOnly<Cells>,
+// Some wanted ground in one tile, from which scenes are subtracted one at a time. The holes are in
+// the curve's order.
+pub type Mosaic { holes: List<Hole> = [], missing: List<Chips> = [] }
+
+pub fn Mosaic.new() -> Mosaic { Mosaic {} }
+
+pub fn Mosaic.is_complete(self) -> Bool { @holes.is_empty() }
+
+// Adds wanted cells, in a block that comes after all those so far.
+pub fn Mosaic.want(edit self, block: Square, cells: Chips) {
+  start = patch.offset_in_tile(block.start)
+  @holes.push(Hole {
+    x: u32(block.x),
+    y: u32(block.y),
+    start,
+    slot: u32(@missing.size),
+    turn: u8(block.turn),
+  })
+
+  @missing.push(cells)
 }
-  // The parts and the missing cells add up to just what's wanted.
-  claim every cell: Int {
-    @wanted.holds(cell) == (@missing.holds(cell) or any part in @parts { part.cells.holds(cell) })
+
+// Lists the offsets of the blocks that a scene with these bounds could supply something in.
+pub fn Mosaic.list_wanted(self, bounds: Rect, edit wanted: List<u32>) {
+  wanted.grow_to(@holes.size, 0)
+  var count = 0
+  for hole in @holes {
+    wanted[count] = hole.start
+    is_across = (bounds.x - blocks.side < hole.x) & (hole.x < bounds.right())
+    is_down = (bounds.y - blocks.side < hole.y) & (hole.y < bounds.bottom())
+    count += Int(is_across & is_down)
   }
 
-  // No cell is in two of them.
-  claim every part in @parts {
-    every cell: Int { not (part.cells.holds(cell) and @missing.holds(cell)) }
-  }
-  claim every j in 0..@parts.size {
-    every i in 0..j {
-      every cell: Int {
-        not (@parts[i].cells.holds(cell) and @parts[j].cells.holds(cell))
-      }
+  wanted.truncate(count)
+}
+
+// Gives a scene all of its clear cells that are still missing, by calling `supply` for each block
+// in which there are some. The edges are those of its ranges, in order.
+pub simd fn Mosaic.subtract(edit self, edges: [u32], supply: fn(Coordinate, Coordinate, Chips)) {
+  var next = 0, kept = 0
+  for i in 0..@holes.size {
+    hole = @holes[i]
+    while next < edges.size and edges[next] <= hole.start { next += 1 }
+    first = next
+    while next < edges.size and edges[next] < hole.start + blocks.cell_count { next += 1 }
+
+    var has_missing = true
+    if next > first or next % 2 == 1 {
+      edit missing = @missing[hole.slot]
+      var cells = blocks.of_edges(hole.turn, edges[first..next], next % 2 == 1)
+      take_clear(edit missing, edit cells)
+      has_missing = blocks.has_any(missing)
+      if blocks.has_any(cells) { supply(hole.x, hole.y, cells) }
     }
+
+    @holes[kept] = hole
+    kept += Int(has_missing)
   }
 
-  // A scene that supplies nothing has no part.
-  claim every part in @parts { not part.cells.is_empty() }
-
-pub fn Mosaic.new(take wanted: Cells) -> Mosaic {
-  claim result.wanted == old wanted and result.missing == old wanted and result.parts.is_empty()
-
-  Mosaic { parts: [], wanted: proof_only(wanted), missing: wanted }
+  @holes.truncate(kept)
 }
 
-// Gives a scene all of its clear cells that are still missing.
-pub fn Mosaic.subtract(edit self, rank: Size, clear: Cells) {
-  claim @wanted == old @wanted
-  claim every cell: Int {
-    @missing.holds(cell) == ((old @missing).holds(cell) and not clear.holds(cell))
+// Removes the clear cells from the missing ones, and leaves just those that were removed.
+inline fn take_clear(edit missing: Chips, edit clear: Chips) {
+  for k in 0..64 {
+    clear[k] &= missing[k]
+    missing[k] ^= clear[k]
   }
+}
 
-  // The scenes that came earlier keep their cells. With the type's claims, this means that the new
-  // part has just the cells that are no longer missing.
-  claim @parts == old @parts
-    or (@parts.size == old @parts.size + 1
-      and @parts[..old @parts.size] == old @parts
-      and @parts[old @parts.size].rank == rank)
-
-  if clear.is_empty() { return }
-  (supplied, missing) = @missing.split(clear)
-  if supplied.is_empty() { return }
-  @parts.push(Part { rank, cells: supplied })
-  @missing = missing
+// Passes on the cells that no scene supplied, which leaves the mosaic ready for other ground.
+pub fn Mosaic.finish(edit self, never_seen: fn(Coordinate, Coordinate, Chips)) {
+  for hole in @holes { never_seen(hole.x, hole.y, @missing[hole.slot]) }
+  @holes.clear()
+  @missing.clear()
 }

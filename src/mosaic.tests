@@ -1,16 +1,10 @@
-import ./grid { Rect }
+import ./plain
 
 fn june(day: Int) -> Date { Date.of(2026, 6, day) else panic("June has no day {day}") }
 
 fn scenes_on(days: [Int]) -> List<Scene> {
   bounds = Rect { x: 0, y: 0, width: 1, height: 1 }
   days.map(day => Scene { name: "s", date: june(day), bounds, clear_count: 0, patches: [] })
-}
-
-fn stretch(start: Int, end: Int) -> Cells {
-  var cells = Cells()
-  cells.push(start, end)
-  cells
 }
 
 test "later dates come first, and then later arrivals" {
@@ -25,13 +19,33 @@ test "a period includes both of its ends" {
   expect newest_first(scenes, Period { to: june(1) }) == [0]
 }
 
-test "a scene supplies only what's still missing, and has no part if that's nothing" {
-  var mosaic = Mosaic(stretch(10, 20))
-  for rank, clear in [stretch(0, 13), stretch(11, 12), Cells(), stretch(12, 18)] {
-    mosaic.subtract(rank, clear)
+// The numbers of a block's cells, in the first tile.
+fn numbers_in(x: Int, y: Int, cells: Chips) -> List<Int> {
+  block = Rect { x, y, width: 64, height: 64 }
+  plain.numbers_where(block, (column, row) => blocks.has(cells, column - x, row - y))
+}
+
+// Subtracts scenes from the cells 4090 to 4099, which are in two blocks. Returns what each one
+// supplies in each block, and then what's missing.
+fn outcome(scenes: [List<u32>]) -> List<(Size, List<Int>)> {
+  var mosaic = Mosaic(), parts = List<(Size, List<Int>)>()
+  (first, second) = (curve.square_at(0, 0, 6), curve.square_at(64, 0, 6))
+  mosaic.want(first, blocks.of_edges(u8(first.turn), [4090], true))
+  mosaic.want(second, blocks.of_edges(u8(second.turn), [4100], false))
+  for rank, edges in scenes {
+    mosaic.subtract(edges, (x, y, cells) => parts.push((rank, numbers_in(x, y, cells))))
   }
 
-  expect mosaic.parts
-    == [Part { rank: 0, cells: stretch(10, 13) }, Part { rank: 3, cells: stretch(13, 18) }]
-  expect mosaic.missing == stretch(18, 20)
+  mosaic.finish((x, y, cells) => parts.push((scenes.size, numbers_in(x, y, cells))))
+  parts
+}
+
+test "a scene supplies only what's still missing, and has no part if that's nothing" {
+  expect outcome([[0, 4093], [4091, 4092], [], [4092, 4098]])
+    == [(0, [4090, 4091, 4092]), (3, [4093, 4094, 4095]), (3, [4096, 4097]), (4, [4098, 4099])]
+}
+
+test "a range may end or start just where a block does" {
+  expect outcome([[4095, 4096], [4096, 4097], [0, 1 << 24]])
+    == [(0, [4095]), (1, [4096]), (2, [4090, 4091, 4092, 4093, 4094]), (2, [4097, 4098, 4099])]
 }

@@ -10,7 +10,6 @@
 //
 // A request reads the table, and then decodes only the blocks that it still wants cells from.
 import crc
-import leb128
 import ./cells { Cells, Position }
 
 pub const tile_level = 12
@@ -80,63 +79,102 @@ inline fn leb128_word(number: u32) -> (u32, u8) {
   (digits | (second << 7) | (third << 15) | (fourth << 23), u8(1 + second + third + fourth))
 }
 
-// The stretch of the curve that a block speaks for, and where its bytes are in the patch.
-data Block { start: Position, end: Position, from: Int, to: Int, checksum: u32 }
+// A block of ranges that's wanted: the stretch of its tile that it speaks for, and where its bytes
+// are in the patch.
+data Block { start: u32, end: u32, from: Int, to: Int, checksum: u32 }
 
-// Returns some of the patch's cells, including all that are wanted. `fetch` is given an offset in
-// the patch and a size, and returns those bytes.
-pub fn Patch.read<E>(self, wanted: Cells, fetch: fn(Int, Int) -> List<u8> fails E) -> Cells
-    fails E | Damaged {
-  table_size = Int(@block_count) * skip_point_size
-  if table_size > @size { fail Damaged {} }
-  blocks = @wanted_blocks(fetch(0, table_size), wanted)
-
-  var clear = Cells()
-  if blocks.is_empty() { return clear }
-
-  // One read that takes in unwanted blocks is cheaper than a read for each wanted one.
-  from = blocks[0].from
-  bytes = fetch(from, blocks[blocks.size - 1].to - from)
-  for block in blocks {
-    decode_block(block, bytes[block.from - from..block.to - from], edit clear)
-  }
-
-  clear
+// Room for reading patches, which is kept from one to the next. The lists only grow.
+pub type Reader {
+  bytes: List<u8> = [],
+  blocks: List<Block> = [],
+  edges: List<u32> = [],
+  edge_count: Size = 0,
 }
 
-fn Patch.wanted_blocks(self, table: [u8], wanted: Cells) -> List<Block> fails Damaged {
-  if crc.crc32c(0, table) != @checksum { fail Damaged {} }
+pub fn Reader.new() -> Reader { Reader {} }
 
-  var blocks = List<Block>(), from = table.size
+// The edges of the ranges that were last read.
+pub fn Reader.found(self) -> [u32] { @edges[..@edge_count] }
+
+// Copying this much costs about as much as a second read.
+const small_patch_size = 4096
+
+// Reads some of a patch's ranges, including all that have wanted cells. Those are the `width` cells
+// from each offset in `wanted`, which is in order. `fetch` is given an offset in the patch, and
+// fills a buffer from there.
+pub fn Reader.read<E>(
+  edit self,
+  patch: Patch,
+  wanted: [u32],
+  width: Size,
+  fetch: fn(Int, edit [u8]) fails E,
+) fails E | Damaged {
+  @edge_count = 0
+  table_size = Int(patch.block_count) * skip_point_size
+  if table_size > patch.size { fail Damaged {} }
+  fetched = if patch.size <= small_patch_size { Int(patch.size) } else { table_size }
+  @bytes.grow_to(fetched, 0)
+  fetch(0, edit @bytes[..fetched])
+  choose_blocks(patch, @bytes[..table_size], wanted, width, edit @blocks)
+  if @blocks.is_empty() { return }
+
+  // One read that takes in unwanted blocks is cheaper than a read for each wanted one.
+  var skipped = 0
+  if fetched < patch.size {
+    skipped = @blocks[0].from
+    size = @blocks[@blocks.size - 1].to - skipped
+    @bytes.grow_to(size, 0)
+    fetch(skipped, edit @bytes[..size])
+  }
+
+  for block in @blocks {
+    coded = @bytes[block.from - skipped..block.to - skipped]
+    if crc.crc32c(0, coded) != block.checksum { fail Damaged {} }
+    @edges.grow_to(@edge_count + coded.size, 0)
+    @edge_count += decode_block(block, coded, edit @edges[@edge_count..@edge_count + coded.size])
+  }
+}
+
+fn choose_blocks(patch: Patch, table: [u8], wanted: [u32], width: Size, edit blocks: List<Block>)
+    fails Damaged {
+  if crc.crc32c(0, table) != patch.checksum { fail Damaged {} }
+
+  blocks.clear()
+  var from = table.size, next = 0
   for at in 0..table.size by skip_point_size {
-    start = tile_start(@tile) + table.load_le32(at)
-    end = tile_start(@tile) + (table.le32(at + skip_point_size) else tile_cells)
+    start = table.load_le32(at)
+    end = table.le32(at + skip_point_size) else tile_cells
     to = table.size + table.load_le32(at + 4)
-    if not (start < end <= tile_end(@tile) and from < to <= @size) { fail Damaged {} }
-    if wanted.meets(start, end) {
+    if not (start < end <= tile_cells and from < to <= patch.size) { fail Damaged {} }
+
+    while next < wanted.size and Int(wanted[next]) + width <= start { next += 1 }
+    if next == wanted.size { return }
+    if wanted[next] < end {
       blocks.push(Block { start, end, from, to, checksum: table.load_le32(at + 8) })
     }
 
     from = to
   }
-
-  blocks
 }
 
-fn decode_block(block: Block, bytes: [u8], edit clear: Cells) fails Damaged {
-  if crc.crc32c(0, bytes) != block.checksum { fail Damaged {} }
+// Returns how many edges it wrote. It adds each byte in and writes the sum, but only moves on after
+// a number's last byte, so that it needn't branch on their lengths.
+simd fn decode_block(block: Block, coded: [u8], edit edges: [u32]) -> Size fails Damaged {
+  require edges.size == coded.size
 
-  var at = 0, end: Int = block.start
-  while at < bytes.size {
-    start = end + read_distance(bytes, edit at)
-    end = start + read_distance(bytes, edit at)
-    if not (start < end <= block.end) { fail Damaged {} }
-    clear.push(start, end)
+  var count: Size = 0, at = Int(block.start), shift = 0
+  for byte in coded {
+    if shift > 21 { fail Damaged {} }
+    at += Int(byte & 0x7f) << shift
+    if at > block.end { fail Damaged {} }
+    edges[count] = u32(at)
+    goes_on = Int(byte >> 7)
+    count += 1 - goes_on
+    shift = (shift + 7) & -goes_on
   }
-}
 
-inline fn read_distance(bytes: [u8], edit at: Int) -> Int fails Damaged {
-  distance = leb128.read(bytes, edit at) else fail Damaged {}
-  if distance > tile_cells { fail Damaged {} }
-  Int(distance)
+  var empty_ranges = 0
+  for i in 0..count / 2 { empty_ranges |= Int(edges[2 * i] == edges[2 * i + 1]) }
+  if shift != 0 or count % 2 != 0 or empty_ranges != 0 { fail Damaged {} }
+  count
 }

@@ -1,3 +1,4 @@
+import leb128
 import random
 
 fn stretch(start: Position, end: Position) -> Cells {
@@ -43,11 +44,27 @@ fn plain_bytes(clear: Cells, tile: Tile) -> List<u8> {
   table + blocks
 }
 
-fn read_from(patch: Patch, bytes: [u8], wanted: Cells) -> Cells {
-  patch.read(wanted, (at, size) => copy bytes[at..at + size])
-}
+// Reads the ranges for some single cells, or with none, for the whole tile.
+fn read_from(patch: Patch, bytes: [u8], wanted: [Int] = []) -> Cells {
+  var reader = Reader(), cells = Cells()
+  (offsets, width) = if wanted.is_empty() {
+    ([u32(0)].list(), tile_cells)
+  } else {
+    (wanted.map(cell => offset_in_tile(cell)), 1)
+  }
 
-const everything = stretch(0, cells.curve_length)
+  reader.read(
+    patch,
+    offsets,
+    width,
+    (at, edit buffer) => buffer.copy_from(bytes[at..at + buffer.size]),
+  )
+  for pair in reader.found().chunks(2) {
+    cells.push(tile_start(patch.tile) + pair[0], tile_start(patch.tile) + pair[1])
+  }
+
+  cells
+}
 
 test "the format, worked by hand" {
   var clear = stretch(tile_cells + 5, tile_cells + 8)
@@ -59,11 +76,11 @@ test "the format, worked by hand" {
 }
 
 test "a patch reads back whole, wherever its last block ends" (tile: Tile, seed: Int) {
-  for count in [1, 127, 128, 129, 256, 300] {
+  for count in [1, 127, 128, 129, 256, 300, 2000] {
     clear = scattered(tile, count, seed)
     (patch, bytes) = encode_cells(clear, tile)
     expect bytes == plain_bytes(clear, tile)
-    expect read_from(patch, bytes, everything) == clear
+    expect read_from(patch, bytes) == clear
   }
 }
 
@@ -76,7 +93,7 @@ test "the last tile reads back when it's all clear" {
   tile = tile_at(cells.curve_length - 1)
   clear = stretch(tile_start(tile), tile_end(tile))
   (patch, bytes) = encode_cells(clear, tile)
-  expect read_from(patch, bytes, everything) == clear
+  expect read_from(patch, bytes) == clear
 }
 
 test "skipping loses no cell at either end of any range" {
@@ -84,7 +101,7 @@ test "skipping loses no cell at either end of any range" {
   (patch, bytes) = encode_cells(clear, 3)
   for range in clear.ranges {
     for cell in [range.start - 1, range.start, range.end - 1, range.end] {
-      found = read_from(patch, bytes, stretch(cell, cell + 1))
+      found = read_from(patch, bytes, [cell])
       expect found.meets(cell, cell + 1) == (range.start <= cell < range.end)
     }
   }
@@ -93,8 +110,7 @@ test "skipping loses no cell at either end of any range" {
 test "only the blocks with wanted cells are decoded" {
   clear = scattered(0, 10 * block_ranges, 1)
   (patch, bytes) = encode_cells(clear, 0)
-  var wanted = Cells()
-  for i in [300, 900] { wanted.push(clear.ranges[i].start, clear.ranges[i].end) }
+  wanted = [300, 900].flat_map(i => [clear.ranges[i].start, clear.ranges[i].end - 1].list())
   expect read_from(patch, bytes, wanted).ranges == clear.ranges[256..384] + clear.ranges[896..1024]
 }
 
@@ -103,7 +119,7 @@ test "a flipped bit anywhere is noticed" {
   for at in 0..bytes.size {
     var damaged = copy bytes
     damaged[at] ^= u8(1) << (at % 8)
-    expect read_from(patch, damaged, everything) fails Damaged {}
+    expect read_from(patch, damaged) fails Damaged {}
   }
 }
 
@@ -114,6 +130,6 @@ test "nonsense with the right checksums stays in its tile or is refused" (
   table = concat([start.le_bytes(), u32(block.size).le_bytes(), crc.crc32c(0, block).le_bytes()])
   size = u32(table.size + block.size)
   patch = Patch { tile: 0, block_count: 1, size, checksum: crc.crc32c(0, table) }
-  clear = read_from(patch, table + block, everything) catch Damaged(_) { return }
+  clear = read_from(patch, table + block) catch Damaged(_) { return }
   expect clear.end() <= tile_cells
 }

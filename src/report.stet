@@ -1,78 +1,136 @@
-// Writes a view out for the customer.
-import parallel
-import ./cells { Cells }
-import ./curve
-import ./grid { Rect }
-import ./rects
+// Prints a view for the customer. It has a section for each scene, and then one for what's missing.
+import cores
+import io
+import ./grid { Coordinate, Rect }
+import ./listing { Listing, Strand }
+import ./survey { Lattice }
 import ./view { View }
 
-// A scene's cells, or the missing ones.
-data Section { title: Text, cells: read Cells }
+// The section that has the cells of a rank.
+fn section_of(found: View, rank: Size) -> Size {
+  found.supplies.partition_point(supply => supply.rank < rank)
+}
 
-fn sections_of(found: View) -> List<Section> {
-  var sections = List<Section>()
-  for supply in found.supplies {
-    sections.push(Section { title: "{supply.date} {supply.name}", cells: supply.cells })
+fn add_heading(edit text: Text, found: View, section: Size) {
+  var count = found.missing_count
+  if found.supplies.get(section) is some(supply) {
+    text.add("{supply.date} {supply.name}")
+    count = supply.count
+  } else {
+    text.add("missing")
   }
 
-  sections.push(Section { title: "missing", cells: found.missing })
-  sections
+  text.add(": {count} {if count == 1 { "cell" } else { "cells" }}\n")
 }
 
-fn Section.heading(self) -> Text {
-  count = @cells.count()
-  "{@title}: {count} {if count == 1 { "cell" } else { "cells" }}\n"
-}
-
-pub fn totals<E>(found: View, print: fn([u8]) fails E) {
-  for section in sections_of(found) { print(section.heading()) }
-}
-
-pub fn parts<E>(found: View, print: fn([u8]) fails E) {
-  // Working in batches keeps the cores busy without holding all of the text.
-  for batch in sections_of(found).chunks(16) {
-    for text in parallel.map(batch, section => section.with_rects()) { print(text) }
-  }
-}
-
-fn Section.with_rects(self) -> Text {
-  var text = @heading()
-  for rect in rects.of(@cells) { text.add("  {rect.x},{rect.y},{rect.width}x{rect.height}\n") }
+fn heading(found: View, section: Size) -> Text {
+  var text = ""
+  add_heading(edit text, found, section)
   text
+}
+
+pub fn totals(found: View) {
+  var text = ""
+  for section in 0..=found.supplies.size { add_heading(edit text, found, section) }
+  io.write_stdout(text)
+}
+
+// Text is made in batches of about this many lines, which stay in a core's cache.
+const batch_lines = 16_384
+
+// Returns where each batch of strands starts and ends.
+fn batches_of(strands: [Strand]) -> List<(Size, Size)> {
+  var batches = List<(Size, Size)>(), start: Size = 0, lines = 0
+  for i, strand in strands {
+    lines += strand.rects.size
+    if i == strands.size - 1
+        or (lines >= batch_lines and not strand.is_level_with(strands[i + 1])) {
+      batches.push((start, i + 1))
+      (start, lines) = (i + 1, 0)
+    }
+  }
+
+  batches
+}
+
+fn text_of(found: View, strands: [Strand], start: Size, end: Size) -> List<u8> {
+  var text = Listing(strands[start..end].sum(strand => strand.rects.size)), first = start
+  for i in start..end {
+    rank = strands[i].rank
+    if i == 0 or strands[i - 1].rank != rank { text.add(heading(found, section_of(found, rank))) }
+    if i == end - 1 or not strands[i].is_level_with(strands[i + 1]) {
+      text.add_rects(strands[first..i + 1])
+      first = i + 1
+    }
+  }
+
+  text.into_bytes()
+}
+
+pub fn parts(found: View) {
+  strands = listing.strands_of(found.cuts)
+  cores.fold(
+    batches_of(strands),
+    :in_order,
+    (),
+    ((start, end)) => text_of(found, strands, start, end),
+    (edit _, take text) => io.write_stdout(text),
+  )
+
+  // A section's heading comes with its first rectangle, and only this one can have none.
+  if found.missing_count == 0 { io.write_stdout(heading(found, found.supplies.size)) }
 }
 
 const map_columns = 72
 const scene_marks = "ABCDEFGHIJKLMNOPQRSTUVWXYZabcdefghijklmnopqrstuvwxyz0123456789"
 
-// The last section has the missing cells. Scenes that come after the letters and digits share "+".
-fn mark_of(section: Int, section_count: Int) -> Char {
-  if section == section_count - 1 { '.' } else { Char(scene_marks.get(section) else '+') }
+// Scenes that come after the letters and digits share "+".
+fn mark_of(found: View, section: Size) -> u8 {
+  if section == found.supplies.size { '.' } else { scene_marks.get(section) else '+' }
 }
 
-// Draws the view with a mark for each scene, and then the totals as its key.
-pub fn map<E>(found: View, bounds: Rect, print: fn([u8]) fails E) {
-  sections = sections_of(found)
+// How many cells across and down each mark stands for.
+fn mark_size(bounds: Rect) -> (Int, Int) {
   width = max(bounds.width, bounds.height).ceil_div(map_columns)
 
   // A character is about twice as tall as it's wide.
-  height = if width == 1 { 1 } else { 2 * width }
-  for top in bounds.y..bounds.bottom() by height {
-    var line = ""
-    for left in bounds.x..bounds.right() by width {
-      x = (left + min(left + width, bounds.right())) / 2
-      y = (top + min(top + height, bounds.bottom())) / 2
-      cell = curve.number_of(x, y)
-      section = sections.find_where(section => section.cells.meets(cell, cell + 1))
-      line.push_char(if section is some(i) { mark_of(i, sections.size) } else { ' ' })
-    }
+  (width, if width == 1 { 1 } else { 2 * width })
+}
 
-    print("{line.trim_end()}\n")
+fn middles(start: Int, end: Int, step: Int) -> List<Coordinate> {
+  var found = List<Coordinate>()
+  for at in start..end by step { found.push((at + min(at + step, end)) / 2) }
+  found
+}
+
+// The cells that a map of this ground shows.
+pub fn lattice_over(bounds: Rect) -> Lattice {
+  (width, height) = mark_size(bounds)
+  Lattice {
+    xs: middles(bounds.x, bounds.right(), width),
+    ys: middles(bounds.y, bounds.bottom(), height),
+  }
+}
+
+// Draws the view with a mark for each scene, and then the totals as its key.
+pub fn map(found: View, bounds: Rect, lattice: Lattice) {
+  var rows = List.filled(lattice.ys.size, List.filled(lattice.xs.size, u8(' '))), text = ""
+  for sample in found.samples {
+    rows[sample.row][sample.column] = mark_of(found, section_of(found, sample.rank))
   }
 
-  print("\n")
+  for row in rows { text.add("{row.trim_end().utf8_lossy()}\n") }
+
+  text.add("\n")
+  (width, height) = mark_size(bounds)
   if width > 1 {
-    print("Each mark shows the middle one of {width}x{height} cells.\n")
+    text.add("Each mark shows the middle one of {width}x{height} cells.\n")
   }
 
-  for i, section in sections { print("{mark_of(i, sections.size)} {section.heading()}") }
+  for section in 0..=found.supplies.size {
+    text.add("{Char(mark_of(found, section))} ")
+    add_heading(edit text, found, section)
+  }
+
+  io.write_stdout(text)
 }

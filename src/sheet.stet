@@ -45,6 +45,10 @@ pub fn Cuts.add_lone(edit self, rect: Rect, rank: Size, job: Size) -> Open {
   Open { rect, rank, job, slot }
 }
 
+pub fn Cuts.close(edit self, done: Open) {
+  @slots[done.slot] = Extent { width: u32(done.rect.width), height: u32(done.rect.height) }
+}
+
 // A scene's pieces. `places` has bit 8 * row + column for each block that it has one in.
 data Supplier { rank: Size, places: u64 = 0, pieces: [Size; 64] = [0; 64] }
 

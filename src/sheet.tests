@@ -1,6 +1,6 @@
 import random
 import ./plain
-import ./rects
+import ./plain_rects
 
 const scene_count = 3
 
@@ -60,7 +60,8 @@ fn expect_plain_cut(labels: [u8], ground: Rect) {
         }
       }))
 
-    expected = rects.of(plain.cells_where(ground, (x, y) => labels[y * links.side + x] == rank))
+    expected =
+      plain_rects.of(plain.cells_where(ground, (x, y) => labels[y * links.side + x] == rank))
     expect found.sorted_by(rect => rect.y) == expected
   }
 }

@@ -7,11 +7,10 @@
 import arrays
 import hint
 import masks
-import ./cells { Cells }
 import ./curve { Square, Turn }
 import ./grid { Rect }
 import ./patch
-import ./pbm { Mask }
+import ./pbm
 
 const square_level = 8
 const square_side = 1 << square_level
@@ -259,14 +258,4 @@ pub fn bands_in(bounds: Rect, rows: [u8]) -> List<Band> {
     at = (ground.y - bounds.y) * stride
     band(ground, rows[at..at + ground.height * stride])
   })
-}
-
-pub fn cells_in(mask: Mask) -> Cells {
-  var cells = Cells()
-  for traced in tiles_of(bands_in(mask.bounds, mask.rows)) {
-    start = patch.tile_start(traced.tile)
-    for pair in traced.edges().chunks(2) { cells.push(start + pair[0], start + pair[1]) }
-  }
-
-  cells
 }

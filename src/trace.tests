@@ -1,5 +1,6 @@
 import random
-import ./grid { Rect }
+import ./cells { Cells }
+import ./pbm { Mask }
 import ./plain { Site }
 
 // The padding at the end of each row is random too.
@@ -10,6 +11,17 @@ fn random_mask(bounds: Rect, seed: Int, density: F64) -> Mask {
   }
 
   Mask { bounds, date: none, rows }
+}
+
+fn cells_in(mask: Mask) -> Cells {
+  var cells = Cells()
+  for traced in tiles_of(bands_in(mask.bounds, mask.rows)) {
+    (start, edges) = (patch.tile_start(traced.tile), traced.edges())
+    for i in 1..edges.size { expect edges[i - 1] < edges[i] }
+    for pair in edges.chunks(2) { cells.push(start + pair[0], start + pair[1]) }
+  }
+
+  cells
 }
 
 fn expect_plain_cells(mask: Mask) {

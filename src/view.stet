@@ -1,145 +1,139 @@
-// Assembles the newest clear view of an area from an index.
-//
-// The area is divided into squares, usually tiles, and each is a job of its own. So squares run
-// side by side, a scene is only subtracted from ground that's near it, and no older scene is read
-// for a square once that's complete.
+// Assembles the newest clear view of an area from an index. The area is divided into squares, and
+// each is a job of its own (survey.stet), so that they can run side by side.
 import cores
 import time { Date }
-import ./catalog { Name, Scene, Stored }
-import ./cells { Cells }
+import ./area { Area, Shape }
+import ./catalog { Name, Scene }
 import ./curve { Square }
 import ./grid { Rect }
 import ./index
-import ./mosaic { Mosaic, Period }
+import ./mosaic { Period }
 import ./patch
+import ./seams
+import ./sheet { Cuts, Open }
+import ./survey { Detail, Findings, Job, Layer, Request, Sample }
 
-// `bounds` is a rectangle around all of the cells.
-pub data Area { cells: Cells, bounds: Rect }
+// A scene that supplies some of the area.
+pub data Supply { rank: Size, name: Name, date: Date, count: Int }
 
-pub data Supply { name: Name, date: Date, cells: Cells }
-
-// The supplies are newest first.
-pub type View { pub readonly supplies: List<Supply>, pub readonly missing: Cells }
+// The supplies are newest first. In the samples and the cuts, any other rank means missing.
+pub type View {
+  pub readonly supplies: List<Supply>,
+  pub readonly missing_count: Int,
+  pub readonly samples: List<Sample>,
+  pub readonly cuts: List<Cuts>,
+}
   // A scene that contributes nothing is never listed.
-  claim every supply in @supplies { not supply.cells.is_empty() }
+  claim every supply in @supplies { supply.count > 0 }
 
-// A patch, with its scene's rank and bounds.
-data Layer { rank: Size, bounds: Rect, stored: Stored }
+// Starting the other cores takes about as long as finding this many cells.
+const small_area_size = 1 << 21
 
-fn Layer.reaches(self, square: Square) -> Bool {
-  tile = @stored.patch.tile
-  patch.tile_start(tile) < square.end()
-    and square.start < patch.tile_end(tile)
-    and @bounds.overlaps(square.rect())
+// Larger jobs have fewer seams between them, but there should be dozens, to keep the cores busy.
+fn job_level(bounds: Rect) -> Int {
+  ((bounds.width * bounds.height / 64).bit_width() / 2).clamp(survey.mosaic_level, patch.tile_level)
 }
 
-// A square, and the layers that reach it, newest first.
-data Job { square: Square, layers: List<Layer> }
-
-const max_small_layers = 32
-
-// Each subtraction goes through all that's missing in the square. So a square is quartered if it
-// has several tiles, or many scenes that each cover only a little of it.
-fn Job.is_too_large(self) -> Bool {
-  if @square.level > patch.tile_level { return not @layers.is_empty() }
-  quarter_size = (@square.end() - @square.start) / 4
-  @layers.count(layer => layer.bounds.width * layer.bounds.height < quarter_size) > max_small_layers
+// The smallest square that has all of a rectangle and can be surveyed.
+fn square_around(rect: Rect) -> Square {
+  differing = (rect.x ^ (rect.right() - 1)) | (rect.y ^ (rect.bottom() - 1))
+  curve.square_at(rect.x, rect.y, max(differing.bit_width(), survey.mosaic_level))
 }
 
-// Returns jobs that cover the area, in the curve's order.
-fn plan(scenes: [Scene], ranked: [Size], area: Area) -> List<Job> {
-  var layers = List<Layer>(), jobs = List<Job>()
+fn layers_of(scenes: [Scene], ranked: [Size]) -> List<Layer> {
+  var layers = List<Layer>()
   for rank, id in ranked {
-    bounds = scenes[id].bounds
-    for stored in scenes[id].patches { layers.push(Layer { rank, bounds, stored }) }
+    for stored in scenes[id].patches {
+      layers.push(Layer { rank, bounds: scenes[id].bounds, stored })
+    }
   }
 
-  divide(Job { square: curve.whole_grid, layers }, area.cells, edit jobs)
-  jobs
+  layers
 }
 
-fn divide(take job: Job, area: Cells, edit jobs: List<Job>) {
-  if not job.is_too_large() { return jobs.push(job) }
+fn positions(count: Size) -> List<Size> { List.filled_by(count, i => i) }
+
+// Adds jobs that cover this one's area, in the curve's order.
+fn divide(take job: Job, level: Int, request: Request, edit jobs: List<Job>) {
+  if job.square.level <= level or job.bare_rect(request) is not none { return jobs.push(job) }
   for step in 0..4 {
-    square = job.square.quarter(step)
-    if not area.meets(square.start, square.end()) { continue }
-    divide(
-      Job { square, layers: job.layers.filter(layer => layer.reaches(square)) },
-      area,
-      edit jobs,
-    )
-  }
-}
-
-fn Job.run(self, area: Cells, ranges: index.Ranges) -> Mosaic {
-  // The mosaic accounts for all of the area that's in this square, and nothing else.
-  claim if succeeds {
-    every cell: Int {
-      result.wanted.holds(cell) == (area.holds(cell) and @square.start <= cell < @square.end())
+    if job.within(job.square.quarter(step), request) is some(quarter) {
+      divide(quarter, level, request, edit jobs)
     }
   }
-
-  var pieces = Mosaic(area.within(@square.start, @square.end()))
-  for layer in @layers {
-    if pieces.missing.is_empty() { break }
-    pieces.subtract(layer.rank, ranges.read(layer.stored, pieces.missing))
-  }
-
-  pieces
 }
 
-// What the jobs have found so far.
-data Gathered { by_rank: List<Cells>, missing: Cells }
-
-fn Gathered.add(edit self, pieces: Mosaic) {
-  // Each scene gains just its own parts, and just the missing cells become missing.
-  claim @by_rank.size == old @by_rank.size
-  claim every rank in 0..@by_rank.size {
-    every cell: Int {
-      @by_rank[rank].holds(cell)
-        == ((old @by_rank)[rank].holds(cell)
-          or any part in pieces.parts { part.rank == rank and part.cells.holds(cell) })
-    }
+// Joins the rectangles that a square's jobs left open. Those jobs are the ones from `next` on.
+fn join_jobs(
+  square: Square,
+  jobs: [Job],
+  edit next: Size,
+  edit found: [Findings],
+  edit open: List<Open>,
+) {
+  if next == jobs.size or jobs[next].square.start >= square.end() { return }
+  if jobs[next].square == square {
+    open.append(found[next].open.take())
+    next += 1
+    return
   }
 
-  claim every cell: Int {
-    @missing.holds(cell) == ((old @missing).holds(cell) or pieces.missing.holds(cell))
+  first = open.size
+  for step in 0..4 {
+    join_jobs(square.quarter(step), jobs, edit next, edit found, edit open)
   }
 
-  for part in pieces.parts {
-    invariant @by_rank.size == old @by_rank.size
-
-    @by_rank[part.rank].append(part.cells)
-  }
-
-  @missing.append(pieces.missing)
+  seams.join(edit open, first, square.rect(), done => found[done.job].cuts.close(done))
 }
 
-fn Gathered.into_view(take self, scenes: [Scene], ranked: [Size]) -> View {
-  Gathered { by_rank, missing } = take self
+fn view_of(take found: List<Findings>, scenes: [Scene], ranked: [Size]) -> View {
+  var counts = List.filled(ranked.size + 1, 0), samples = List<Sample>(), cuts = List<Cuts>()
+  for each in take found {
+    for tally in each.tallies { counts[tally.rank] += tally.count }
+    samples.extend(each.samples)
+    cuts.push(each.cuts)
+  }
+
   var supplies = List<Supply>()
-  for rank, cells in take by_rank {
-    scene = scenes[ranked[rank]]
-    if not cells.is_empty() {
-      supplies.push(Supply { name: scene.name, date: scene.date, cells })
+  for rank, id in ranked {
+    if counts[rank] > 0 {
+      supplies.push(Supply {
+        rank,
+        name: scenes[id].name,
+        date: scenes[id].date,
+        count: counts[rank],
+      })
     }
   }
 
-  View { supplies, missing }
+  View { supplies, missing_count: counts[ranked.size], samples, cuts }
 }
 
-pub fn find(folder: Path, area: Area, period: Period) -> View {
+pub fn find(folder: Path, shapes: [Shape], period: Period, detail: Detail) -> View {
   contents = index.read_catalog(folder)
   ranges = index.open_ranges(folder)
-  scenes = ranges.scenes_over(contents, area.bounds)
+  bounds = Area.of(shapes).bounds()
+  scenes = ranges.scenes_over(contents, bounds)
   ranked = mosaic.newest_first(scenes, period)
-  gathered = cores.fold(
-    plan(scenes, ranked, area),
-    :in_order,
-    Gathered { by_rank: List.filled(ranked.size, Cells()), missing: Cells() },
-    job => job.run(area.cells, ranges),
-    (edit gathered, take pieces) => gathered.add(pieces),
-  )
+  layers = layers_of(scenes, ranked)
 
-  gathered.into_view(scenes, ranked)
+  request = Request { ranges, shapes, layers, detail, missing_rank: ranked.size }
+
+  square = square_around(bounds)
+  all = Job {
+    square: curve.whole_grid,
+    shapes: positions(shapes.size),
+    layers: positions(layers.size),
+  }
+
+  first = all.within(square, request) else panic("the square is around the shapes")
+  is_small = bounds.width * bounds.height < small_area_size
+  var jobs = List<Job>()
+  divide(first, if is_small { square.level } else { job_level(bounds) }, request, edit jobs)
+  var found = cores.map(positions(jobs.size), i => survey.run(jobs[i], i, request))
+
+  var open = List<Open>(), next: Size = 0
+  join_jobs(square, jobs, edit next, edit found, edit open)
+  for done in open { found[done.job].cuts.close(done) }
+  view_of(found, scenes, ranked)
 }

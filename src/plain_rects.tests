@@ -1,11 +1,13 @@
-// Turns ranges along the curve back into rectangles on the ground.
+// The plain way to turn ranges along the curve into rectangles, which the program has to match.
 //
 // It goes down through the squares until they're wholly in or out, or are chips, which it cuts up
 // as bits. On the way back up, it joins rectangles that share a whole side, so cells that form one
 // rectangle always come out as one.
+import random
 import ./cells { Cells, Range }
 import ./curve { Square }
 import ./grid { Rect }
+import ./plain { Plot, Site }
 
 // `open` has the rectangles that touch the edge of a finished square, and so may still grow.
 type Walk { rest: [Range], open: List<Rect> = [], done: List<Rect> = [] }
@@ -126,4 +128,19 @@ fn touches_edge(rect: Rect, outer: Rect) -> Bool {
     or rect.y == outer.y
     or rect.right() == outer.right()
     or rect.bottom() == outer.bottom()
+}
+
+test "the rectangles hold each cell once" (site: Site, plot: Plot, seed: Int, tenths: u8) {
+  var rng = random.new(seed), cells = Cells()
+  numbers = plain.numbers_where(plot.at(site), (_, _) => rng.below(10) < tenths % 11)
+  for number in numbers { cells.push(number, number + 1) }
+  expect of(cells).flat_map(rect => plain.numbers_where(rect, (_, _) => true)).sorted() == numbers
+}
+
+test "a rectangle comes back as one" (site: Site, plot: Plot) {
+  expect of(curve.cells_of(plot.at(site))) == [plot.at(site)]
+}
+
+test "so does the whole grid" {
+  expect of(curve.cells_of(curve.whole_grid.rect())) == [curve.whole_grid.rect()]
 }
