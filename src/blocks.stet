@@ -72,18 +72,23 @@ const firsts: [u64; 256] = arrays.filled_by(i => {
   curve.visits[i / 64][..i % 64].sum(cell => u64(1) << (8 * cell.y + cell.x))
 })
 
-// Returns the cells of a block that some ranges hold. The edges are those that fall in the block,
-// as offsets in its tile, and `ends_inside` says whether its last cell is in a range.
-pub inline fn of_edges(turn: curve.Four, edges: [u32], ends_inside: Bool) -> Chips {
+// Returns the cells that some ranges hold in the block that's at `start` in their tile. `next` is
+// the position of the first edge that's after the block's first cell, and moves past those in the
+// block.
+pub inline fn of_edges(turn: curve.Four, start: u32, edges: [u32], edit next: Size) -> Chips {
   // Each edge flips all that comes before it: the earlier chips whole, and the start of its own.
-  var chips = empty, flipped = if ends_inside { u64.max_value() } else { 0 }
-  for edge in edges {
+  var chips = empty, flipped = u64(0)
+  while next < edges.size and edges[next] < Int(start) + cell_count {
+    edge = edges[next]
     step = 64 * Int(turn) + Int((edge >> 6) & 63)
     chip = curve.chips[step]
     flipped ^= firsts[step]
     chips[chip.place] ^= firsts[64 * Int(chip.turn) + Int(edge & 63)]
+    next += 1
   }
 
+  // After an odd number of edges, the block's last cell is in a range.
+  flipped ^= 0 -% u64(next & 1)
   for k in 0..64 { chips[k] ^= 0 -% ((flipped >> k) & 1) }
   chips
 }

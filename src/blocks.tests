@@ -17,15 +17,18 @@ test "a block has the cells whose numbers are in its ranges" {
   turn = each(0..4)
   candidates = List.filled_by(16, i => curve.square_at(i % 4 * side, i / 4 * side, level))
   block = candidates.first_where(square => square.turn == turn) else panic("no such turn")
-  ends_inside = each(true, false)
-  var rng = random.new(1), edges: List<u32> = [0, 63, 64, 4095]
-  for _ in 0..60 { edges.push_unique(u32(rng.below(cell_count))) }
+  starts_inside = each(true, false)
+  var rng = random.new(1), edges: List<u32> = [1, 63, 64, 4095, 4096, 5000]
+  while edges.size < 60 { edges.push_unique(u32(rng.between(1, cell_count))) }
+  if starts_inside { edges.push(0) }
   edges.sort()
 
-  chips = of_edges(u8(block.turn), edges, ends_inside)
+  var next: Size = Int(starts_inside)
+  chips = of_edges(u8(block.turn), 0, edges, edit next)
+  expect next == edges.size - 2
   each_cell((x, y) => {
     number = plain.number_of(block.x + x, block.y + y) - block.start
-    expect has(chips, x, y) == (ends_inside == (edges.count(edge => edge > number) % 2 == 0))
+    expect has(chips, x, y) == (edges.count(edge => edge <= number) % 2 == 1)
   })
 }
 

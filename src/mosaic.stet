@@ -1,4 +1,5 @@
 // The rules of a request: which scenes count, in what order, and what each one supplies.
+import masks
 import time { Date }
 import ./blocks { Chips }
 import ./catalog { Scene }
@@ -88,17 +89,17 @@ pub fn Mosaic.list_wanted(self, bounds: Rect, edit wanted: List<u32>) {
 // Gives a scene all of its clear cells that are still missing, by calling `supply` for each block
 // in which there are some. The edges are those of its ranges, in order.
 pub simd fn Mosaic.subtract(edit self, edges: [u32], supply: fn(Coordinate, Coordinate, Chips)) {
-  var next = 0, kept = 0
+  var next: Size = 0, kept = 0
   for i in 0..@holes.size {
     hole = @holes[i]
-    while next < edges.size and edges[next] <= hole.start { next += 1 }
-    first = next
-    while next < edges.size and edges[next] < hole.start + blocks.cell_count { next += 1 }
+    while next < edges.size and edges[next] <= hole.start {
+      next += count_up_to(edges[next..], hole.start)
+    }
 
     var has_missing = true
-    if next > first or next % 2 == 1 {
+    if next < edges.size and (next & 1 == 1 or edges[next] < Int(hole.start) + blocks.cell_count) {
       edit missing = @missing[hole.slot]
-      var cells = blocks.of_edges(hole.turn, edges[first..next], next % 2 == 1)
+      var cells = blocks.of_edges(hole.turn, hole.start, edges, edit next)
       take_clear(edit missing, edit cells)
       has_missing = blocks.has_any(missing)
       if blocks.has_any(cells) { supply(hole.x, hole.y, cells) }
@@ -109,6 +110,12 @@ pub simd fn Mosaic.subtract(edit self, edges: [u32], supply: fn(Coordinate, Coor
   }
 
   @holes.truncate(kept)
+}
+
+// Counts the edges that are at or before an offset, but looks at no more than the first 64.
+inline fn count_up_to(edges: [u32], offset: u32) -> Size {
+  if edges.size < 64 { return edges.count(edge => edge <= offset) }
+  masks.bitmask_x64(k => edges[k] <= offset).count_ones()
 }
 
 // Removes the clear cells from the missing ones, and leaves just those that were removed.

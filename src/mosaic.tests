@@ -30,8 +30,11 @@ fn numbers_in(x: Int, y: Int, cells: Chips) -> List<Int> {
 fn outcome(scenes: [List<u32>]) -> List<(Size, List<Int>)> {
   var mosaic = Mosaic(), parts = List<(Size, List<Int>)>()
   (first, second) = (curve.square_at(0, 0, 6), curve.square_at(64, 0, 6))
-  mosaic.want(first, blocks.of_edges(u8(first.turn), [4090], true))
-  mosaic.want(second, blocks.of_edges(u8(second.turn), [4100], false))
+  var next: Size = 0
+  for block in [first, second] {
+    mosaic.want(block, blocks.of_edges(u8(block.turn), u32(block.start), [4090, 4100], edit next))
+  }
+
   for rank, edges in scenes {
     mosaic.subtract(edges, (x, y, cells) => parts.push((rank, numbers_in(x, y, cells))))
   }

@@ -87,6 +87,7 @@ data Block { start: u32, end: u32, from: Int, to: Int, checksum: u32 }
 pub type Reader {
   bytes: List<u8> = [],
   blocks: List<Block> = [],
+  padded: List<u8> = [],
   edges: List<u32> = [],
   edge_count: Size = 0,
 }
@@ -130,8 +131,11 @@ pub fn Reader.read<E>(
   for block in @blocks {
     coded = @bytes[block.from - skipped..block.to - skipped]
     if crc.crc32c(0, coded) != block.checksum { fail Damaged {} }
-    @edges.grow_to(@edge_count + coded.size, 0)
-    @edge_count += decode_block(block, coded, edit @edges[@edge_count..@edge_count + coded.size])
+    @padded.grow_to(coded.size + 2 * group_size, 0)
+    edit padded = @padded[..coded.size + 2 * group_size]
+    padded[group_size..group_size + coded.size].copy_from(coded)
+    @edges.grow_to(@edge_count + padded.size, 0)
+    @edge_count += decode_block(block, padded, edit @edges[@edge_count..@edge_count + padded.size])
   }
 }
 
@@ -157,24 +161,52 @@ fn choose_blocks(patch: Patch, table: [u8], wanted: [u32], width: Size, edit blo
   }
 }
 
-// Returns how many edges it wrote. It adds each byte in and writes the sum, but only moves on after
-// a number's last byte, so that it needn't branch on their lengths.
+// A block's bytes are decoded this many at a time.
+const group_size = 64
+
+// Returns how many edges it wrote. `coded` is the block's bytes, after a group of zeros and before
+// a group of any others. It works out what each byte adds to the position, and writes every sum,
+// but only moves on after a number's last byte, so that it needn't branch on their lengths.
 simd fn decode_block(block: Block, coded: [u8], edit edges: [u32]) -> Size fails Damaged {
   require edges.size == coded.size
 
-  var count: Size = 0, at = Int(block.start), shift = 0
-  for byte in coded {
-    if shift > 21 { fail Damaged {} }
-    at += Int(byte & 0x7f) << shift
-    if at > block.end { fail Damaged {} }
-    edges[count] = u32(at)
-    goes_on = Int(byte >> 7)
-    count += 1 - goes_on
-    shift = (shift + 7) & -goes_on
+  size = coded.size - 2 * group_size
+  var count: Size = 0, position = Int(block.start), too_long = [u8(0); 64]
+  for first in 0..size by group_size {
+    window = coded[first + group_size - 4..first + 2 * group_size]
+    left = u8(min(size - first, group_size))
+    var shifts = [u8(0); 64], ends = [u8(0); 64], steps = [u32(0); 64]
+    for k in 0..group_size {
+      // Whether this byte's number began at least one, two or three bytes before it.
+      one = window[k + 3] >> 7
+      two = one & (window[k + 2] >> 7)
+      three = two & (window[k + 1] >> 7)
+      too_long[k] |= three & (window[k + 4] >> 7) & u8(k < left)
+      shifts[k] = 7 * (one + two + three)
+      ends[k] = (1 - (window[k + 4] >> 7)) & u8(k < left)
+    }
+
+    for k in 0..group_size {
+      steps[k] = u32(if k < left { window[k + 4] & 0x7f } else { 0 }) << shifts[k]
+    }
+
+    edit sums = edges[count..count + 2 * group_size]
+    var written = u8(0)
+    for k in 0..group_size {
+      position += steps[k]
+      sums[written] = u32.wrap(position)
+      written += ends[k]
+    }
+
+    count += written
   }
 
   var empty_ranges = 0
   for i in 0..count / 2 { empty_ranges |= Int(edges[2 * i] == edges[2 * i + 1]) }
-  if shift != 0 or count % 2 != 0 or empty_ranges != 0 { fail Damaged {} }
+
+  // Positions only grow, so if the last is in the block, none of them lost any bits.
+  is_whole =
+    too_long.all(flag => flag == 0) and coded[group_size + size - 1] < 0x80 and count % 2 == 0
+  if not is_whole or position > block.end or empty_ranges != 0 { fail Damaged {} }
   count
 }

@@ -123,6 +123,23 @@ test "a flipped bit anywhere is noticed" {
   }
 }
 
+test "a number that's too long, unfinished or out of place is refused" {
+  block: List<u8> = each(
+    [0, 0x81, 0x80, 0x80, 0x80, 0].list(),
+    [0, 1, 0x81].list(),
+    [0, 1, 1].list(),
+    [0, 1, 1, 0].list(),
+    [0, 0x81, 0x80, 0x80, 0x08].list(),
+    [0, 0xff, 0xff, 0xff, 0x7f].list()
+      + [0xff, 0xff, 0xff, 0x7f].repeat(14)
+      + [0x91, 0x80, 0x80, 0x7f, 0x80, 0x80, 0x80, 1, 1].list(),
+  ).map(byte => u8(byte))
+  table = concat([u32(0).le_bytes(), u32(block.size).le_bytes(), crc.crc32c(0, block).le_bytes()])
+  size = u32(table.size + block.size)
+  patch = Patch { tile: 0, block_count: 1, size, checksum: crc.crc32c(0, table) }
+  expect read_from(patch, table + block) fails Damaged {}
+}
+
 test "nonsense with the right checksums stays in its tile or is refused" (
   start: u32,
   block: List<u8>,
