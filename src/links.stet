@@ -21,11 +21,12 @@ const none_set = [u64(0); 8]
 const chip_starts: u64 = 0x0101_0101_0101_0101
 
 // The lists have a line for each row that's in use, which may be a band of the sheet from row
-// `top`. They go on for a block's height after that, with no links.
+// `top`. `north` goes on for a block's height after that, with no links.
 pub type Links {
   top: Size = 0,
   height: Size = 0,
-  // These are set first, for a cell that's from the same scene as its neighbor.
+  // These are set first, for a cell that's from the same scene as its neighbor. The second is kept
+  // only for the first row of each chip, as the other rows are soon cut.
   same_west: List<Line> = [],
   same_north: List<Line> = [],
   west: List<Line> = [],
@@ -34,49 +35,80 @@ pub type Links {
 
 pub fn Links.new() -> Links { Links {} }
 
-// Starts on another sheet, of which only these rows of blocks are used.
+// Starts on another sheet, of which only these rows of blocks are used. Each has to be set.
 pub fn Links.reset(edit self, first_block_row: Size, block_row_count: Size) {
   @top = first_block_row * blocks.side
   @height = block_row_count * blocks.side
-  @same_west.clear()
   @same_west.grow_to(@height, none_set)
-  @same_north.clear()
-  @same_north.grow_to(@height, none_set)
-  @west.grow_to(@height + 1, none_set)
+  @same_north.grow_to(@height / 8, none_set)
+  @west.grow_to(@height, none_set)
   @north.grow_to(@height + blocks.side, none_set)
   @north[@height..@height + blocks.side].fill(none_set)
 }
 
-// Says which cells of a block are from the same scene as their west and their north neighbors.
-pub inline fn Links.set_block(edit self, column: Int, row: Int, same_west: Rows, same_north: Rows) {
-  require 0 <= column < 8
+// Word k of line i and word i of line k change places.
+inline fn flip(lines: [Line; 8]) -> [Line; 8] { exchange(exchange(exchange(lines, 1), 2), 4) }
 
-  first = row * blocks.side - @top
-  edit wests = @same_west[first..first + blocks.side]
-  edit norths = @same_north[first..first + blocks.side]
-  for y in 0..blocks.side {
-    wests[y][column] = same_west[y]
-    norths[y][column] = same_north[y]
-  }
-}
-
-// Makes the cut. After this, the corners and sizes can be read.
-pub fn Links.cut(edit self) {
-  height = @height
-  cut_chips(@same_west, @same_north, edit @west[..height], edit @north[..height])
-  for square_level in 4..=level {
-    join_across(midlines[square_level], edit @same_west, edit @west[..height], @north[..height + 1])
-    step = 1 << square_level
-    for y in (step / 2 - @top).floor_mod(step)..height by step {
-      if y > 0 {
-        @north[y] = join_down(@same_north[y], @west[y - 1], @west[y])
-      }
+inline fn exchange(lines: [Line; 8], gap: Int) -> [Line; 8] {
+  var traded = [none_set; 8]
+  for i in 0..8 {
+    for k in 0..8 {
+      traded[i][k] = if (i ^ k) & gap == 0 { lines[i][k] } else { lines[i ^ gap][k ^ gap] }
     }
   }
 
-  // The first list has done its work, so it takes the corners.
-  find_corners(@west[..height], @north[..height], edit @same_west)
-  for y in 0..height by blocks.side { transpose(edit @north[y..y + blocks.side]) }
+  traded
+}
+
+// Returns 8 lines from a row of blocks.
+inline fn lines_at(y: Int, row_of_blocks: [Rows; 8]) -> [Line; 8] {
+  require 0 <= y <= 56
+
+  var words = [none_set; 8]
+  for column in 0..8 {
+    for i in 0..8 { words[column][i] = row_of_blocks[column][y + i] }
+  }
+
+  flip(words)
+}
+
+// Says which cells in a row of blocks are from the same scene as their west and north neighbors,
+// and cuts the blocks up, while they're in the nearest cache.
+pub simd fn Links.set_blocks(edit self, row: Int, same_west: [Rows; 8], same_north: [Rows; 8]) {
+  first = row * blocks.side - @top
+  for y in 0..blocks.side by 8 {
+    edit wests = @same_west[first + y..first + y + 8]
+    edit norths = @north[first + y..first + y + 8]
+    (west_lines, north_lines) = (lines_at(y, same_west), lines_at(y, same_north))
+    for i in 0..8 { wests[i] = west_lines[i] }
+    for i in 0..8 { norths[i] = north_lines[i] }
+    @same_north[(first + y) / 8] = north_lines[0]
+  }
+
+  end = first + blocks.side
+  cut_chips(@same_west[first..end], edit @west[first..end], edit @north[first..end])
+  for square_level in 4..=blocks.level { @join(square_level, first, end) }
+}
+
+// Finishes the cut, once every row of blocks is set.
+pub fn Links.cut(edit self) {
+  for square_level in blocks.level + 1..=level { @join(square_level, 0, @height) }
+}
+
+// Joins the rectangles in the squares of one level, in some of the lines.
+fn Links.join(edit self, square_level: Int, first: Size, end: Size) {
+  join_across(
+    midlines[square_level],
+    edit @same_west[first..end],
+    edit @west[first..end],
+    @north[first..end],
+  )
+  step = 1 << square_level
+  for y in first + (step / 2 - @top - first).floor_mod(step)..end by step {
+    if y > 0 {
+      @north[y] = join_down(@same_north[y / 8], @west[y - 1], @west[y])
+    }
+  }
 }
 
 // Spreads each bad bit along the links that are in its word, up to `reach` cells each way.
@@ -93,23 +125,29 @@ inline fn spread(bad: u64, links: u64, reach: Int) -> u64 {
   all
 }
 
-simd fn cut_chips(same_west: [Line], same_north: [Line], edit west: [Line], edit north: [Line]) {
-  require same_west.size == west.size, same_north.size == west.size, north.size == west.size
+// `north` starts with the cells that are from the same scene as their north neighbors.
+simd fn cut_chips(same_west: [Line], edit west: [Line], edit north: [Line]) {
+  require same_west.size == west.size, north.size == west.size
 
-  var above = none_set
-  for y in 0..west.size {
-    may_go_on = if y % 8 == 0 { 0 } else { u64.max_value() }
-    var down = none_set
-    for k in 0..8 {
-      // A rectangle ends unless its scene has all of the next row. The cells below those that end
-      // start new ones, which are as wide as they can be.
-      fresh = spread(~(same_north[y][k] & may_go_on), above[k], 8)
-      down[k] = ~fresh
-      above[k] = (above[k] & ~fresh) | (same_west[y][k] & fresh & (fresh <<% 1) & ~chip_starts)
+  for first in 0..west.size by 8 {
+    var above = none_set
+    for k in 0..8 { above[k] = same_west[first][k] & ~chip_starts }
+    west[first] = above
+    north[first] = none_set
+
+    for y in first + 1..first + 8 {
+      var down = none_set
+      for k in 0..8 {
+        // A rectangle ends unless its scene has all of the next row. The cells below those that end
+        // start new ones, which are as wide as they can be.
+        fresh = spread(~north[y][k], above[k], 8)
+        down[k] = ~fresh
+        above[k] = (above[k] & ~fresh) | (same_west[y][k] & fresh & (fresh <<% 1) & ~chip_starts)
+      }
+
+      west[y] = above
+      north[y] = down
     }
-
-    west[y] = above
-    north[y] = down
   }
 }
 
@@ -135,26 +173,24 @@ inline fn level_with_west(north: Line) -> Line {
 // from the top checks the first of those, and keeps what it finds in `same`. One from the bottom
 // checks the second.
 simd fn join_across(midline: Line, edit same: [Line], edit west: [Line], north: [Line]) {
-  require same.size == west.size, north.size == west.size + 1
+  require same.size == west.size, north.size == west.size
 
-  var matched = none_set
+  // Each row waits for the last, so as little as possible depends on `matched`.
+  var matched = none_set, possible = none_set
   for y in 0..west.size {
-    agreeing = level_with_west(north[y])
-    for k in 0..8 {
-      matched[k] = same[y][k] & agreeing[k] & (matched[k] | ~north[y][k])
-    }
-
+    starts = level_with_west(north[y])
+    for k in 0..8 { possible[k] = same[y][k] & starts[k] }
+    for k in 0..8 { matched[k] = possible[k] & (matched[k] | ~north[y][k]) }
     for k in 0..8 { same[y][k] &= matched[k] | ~midline[k] }
   }
 
-  var may_join = midline
+  var agreeing = midline, below = none_set
   for y in reverse 0..west.size {
-    agreeing = level_with_west(north[y])
-    for k in 0..8 { matched[k] = same[y][k] & may_join[k] }
+    for k in 0..8 { possible[k] = same[y][k] & agreeing[k] & midline[k] }
+    for k in 0..8 { matched[k] = possible[k] & (matched[k] | ~below[k]) }
     for k in 0..8 { west[y][k] |= matched[k] }
-    for k in 0..8 {
-      may_join[k] = agreeing[k] & (matched[k] | ~north[y][k]) & midline[k]
-    }
+    below = north[y]
+    agreeing = level_with_west(below)
   }
 }
 
@@ -184,12 +220,30 @@ simd fn join_down(same_north: Line, above: Line, below: Line) -> Line {
   bad
 }
 
-simd fn find_corners(west: [Line], north: [Line], edit corners: [Line]) {
-  require west.size == corners.size, north.size == corners.size
+// Returns the cells in a row of blocks that are the top left corners of their rectangles.
+pub inline fn Links.corners(self, row: Int) -> [Rows; 8] {
+  first = row * blocks.side - @top
+  (west, north) = (@west[first..first + blocks.side], @north[first..first + blocks.side])
+  var corners = [blocks.empty; 8]
+  for y in 0..blocks.side by 8 {
+    var lines = [none_set; 8]
+    for i in 0..8 {
+      for k in 0..8 { lines[i][k] = ~(west[y + i][k] | north[y + i][k]) }
+    }
 
-  for y in 0..corners.size {
-    for k in 0..8 { corners[y][k] = ~(west[y][k] | north[y][k]) }
+    words = flip(lines)
+    for column in 0..8 {
+      for i in 0..8 { corners[column][y + i] = words[column][i] }
+    }
   }
+
+  corners
+}
+
+// Gives each column of a block a word of its links to the north. After this, sizes can be read, but
+// corners can't.
+pub fn Links.turn_north(edit self) {
+  for y in 0..@height by blocks.side { transpose(edit @north[y..y + blocks.side]) }
 }
 
 // Swaps the rows and the columns in each of 8 blocks.
@@ -220,28 +274,19 @@ inline fn swap_quarters(edit lines: [Line], width: Int, left_half: u64) {
   }
 }
 
-// Returns the cells of a block that are the top left corners of their rectangles.
-pub inline fn Links.corners(self, column: Int, row: Int) -> Rows {
-  require 0 <= column < 8
+// Counts the linked cells to the east and to the south of the one at 512 * y + x, up to 64 of each.
+pub inline fn Links.links_after(self, cell: u32) -> (Int, Int) {
+  line = Int(cell >> level) - @top
+  word = Int((cell >> 6) & 7)
+  (x, y) = (Int(cell & 63), Int((cell >> level) & 63))
+  column = (line & ~63) | x
 
-  first = row * blocks.side - @top
-  lines = @same_west[first..first + blocks.side]
-  var rows = blocks.empty
-  for y in 0..blocks.side { rows[y] = lines[y][column] }
-  rows
-}
-
-// Returns the width and height of the rectangle at a corner, but 65 for either if it's over 64.
-pub inline fn Links.short_size(self, x: Int, y: Int) -> (Int, Int) {
-  require 0 <= x < side, 0 <= y < side
-
-  // No row's first cell has a link to the west, so that word can also stand for the one past its
-  // end.
-  line = y - @top
-  (word, column_line) = (x >> 6, (line & ~63) | (x & 63))
-  across = ones_after(@west[line][word], @west[line][(word + 1) & 7], x & 63)
-  down = ones_after(@north[column_line][word], @north[column_line + 64][word], y & 63)
-  (1 + across, 1 + down)
+  // No row's first cell has a link to the west, so its word can also stand for one past the last.
+  row = @west[line]
+  (
+    ones_after(row[word], row[(word + 1) & 7], x),
+    ones_after(@north[column][word], @north[column + 64][word], y),
+  )
 }
 
 // Counts the set bits that follow bit `at` of the first word, up to 64 of them.
@@ -251,14 +296,18 @@ inline fn ones_after(first: u64, second: u64, at: Int) -> Int {
 
 // Returns the width and height of the rectangle at a corner.
 pub fn Links.size(self, x: Int, y: Int) -> (Int, Int) {
-  (length_of(done => @short_size(x + done, y).0), length_of(done => @short_size(x, y + done).1))
+  corner = u32(side * y + x)
+  (
+    length_of(done => @links_after(corner + done).0),
+    length_of(done => @links_after(corner + side * done).1),
+  )
 }
 
-inline fn length_of(short_length_after: fn(Int) -> Int) -> Int {
-  var done = 0
+inline fn length_of(links_after: fn(u32) -> Int) -> Int {
+  var done = u32(0)
   loop {
-    length = short_length_after(done)
-    if length <= 64 { return done + length }
+    count = links_after(done)
+    if count < 64 { return done + count + 1 }
     done += 64
   }
 }

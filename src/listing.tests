@@ -1,10 +1,9 @@
 import ./grid { Rect }
+import ./sheet { Extent }
 
 fn lines_of(jobs: [Cuts]) -> Text {
   var listing = Listing(0)
-  for level in strands_of(jobs).chunks_by(strand => (strand.rank, strand.y)) {
-    listing.add_rects(level)
-  }
+  for level in in_order(jobs).chunks_by(run => (run.rank, run.y)) { listing.add_rects(level) }
 
   listing.into_bytes().utf8_lossy()
 }
@@ -12,7 +11,7 @@ fn lines_of(jobs: [Cuts]) -> Text {
 fn lone(rect: Rect, rank: Size) -> Cuts {
   var cuts = Cuts {}
   _ = cuts.add_lone(rect, rank, 0)
-  cuts.slots[0] = Extent { width: u32(rect.width), height: u32(rect.height) }
+  cuts.runs[0].slots[0] = Extent { width: u32(rect.width), height: u32(rect.height) }
   cuts
 }
 
@@ -32,7 +31,7 @@ test "so is each length of number" {
 test "lines go by scene, then by row and then by column, and an empty slot has none" {
   dot = Rect { x: 0, y: 0, width: 1, height: 1 }
   var taken_in = lone(Rect { ..dot, x: 2000 }, 0)
-  taken_in.slots[0] = Extent {}
+  taken_in.runs[0].slots[0] = Extent {}
   jobs = [
     lone(dot, 1),
     lone(Rect { ..dot, y: 600 }, 0),

@@ -2,7 +2,8 @@
 import cores
 import io
 import ./grid { Coordinate, Rect }
-import ./listing { Listing, Strand }
+import ./listing { Listing }
+import ./sheet { Run }
 import ./survey { Lattice }
 import ./view { View }
 
@@ -38,13 +39,12 @@ pub fn totals(found: View) {
 // Text is made in batches of about this many lines, which stay in a core's cache.
 const batch_lines = 16_384
 
-// Returns where each batch of strands starts and ends.
-fn batches_of(strands: [Strand]) -> List<(Size, Size)> {
+// Returns where each batch of runs starts and ends.
+fn batches_of(runs: [read Run]) -> List<(Size, Size)> {
   var batches = List<(Size, Size)>(), start: Size = 0, lines = 0
-  for i, strand in strands {
-    lines += strand.rects.size
-    if i == strands.size - 1
-        or (lines >= batch_lines and not strand.is_level_with(strands[i + 1])) {
+  for i, run in runs {
+    lines += run.rects.size
+    if i == runs.size - 1 or (lines >= batch_lines and not listing.are_level(run, runs[i + 1])) {
       batches.push((start, i + 1))
       (start, lines) = (i + 1, 0)
     }
@@ -53,13 +53,14 @@ fn batches_of(strands: [Strand]) -> List<(Size, Size)> {
   batches
 }
 
-fn text_of(found: View, strands: [Strand], start: Size, end: Size) -> List<u8> {
-  var text = Listing(strands[start..end].sum(strand => strand.rects.size)), first = start
+fn text_of(found: View, runs: [read Run], start: Size, end: Size) -> List<u8> {
+  var text = Listing(runs[start..end].sum(run => run.rects.size)), first = start
   for i in start..end {
-    rank = strands[i].rank
-    if i == 0 or strands[i - 1].rank != rank { text.add(heading(found, section_of(found, rank))) }
-    if i == end - 1 or not strands[i].is_level_with(strands[i + 1]) {
-      text.add_rects(strands[first..i + 1])
+    if i + 2 < end { listing.prefetch(runs[i + 2]) }
+    rank = runs[i].rank
+    if i == 0 or runs[i - 1].rank != rank { text.add(heading(found, section_of(found, rank))) }
+    if i == end - 1 or not listing.are_level(runs[i], runs[i + 1]) {
+      text.add_rects(runs[first..i + 1])
       first = i + 1
     }
   }
@@ -68,12 +69,12 @@ fn text_of(found: View, strands: [Strand], start: Size, end: Size) -> List<u8> {
 }
 
 pub fn parts(found: View) {
-  strands = listing.strands_of(found.cuts)
+  runs = listing.in_order(found.cuts)
   cores.fold(
-    batches_of(strands),
+    batches_of(runs),
     :in_order,
     (),
-    ((start, end)) => text_of(found, strands, start, end),
+    ((start, end)) => text_of(found, runs, start, end),
     (edit _, take text) => io.write_stdout(text),
   )
 

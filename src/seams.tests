@@ -1,7 +1,13 @@
 // Returns the rectangles that stay open in a square of 8 by 8, and those that are closed.
 fn joined(rects: [(Size, Str)]) -> (List<Text>, List<Text>) {
   var open = rects.map(((rank, text)) => {
-    Open { rect: Rect.read(text) else panic("no rectangle in {text}"), rank, job: 0, slot: 0 }
+    Open {
+      rect: Rect.read(text) else panic("no rectangle in {text}"),
+      rank,
+      job: 0,
+      run: 0,
+      slot: 0,
+    }
   })
 
   var closed = List<Text>()

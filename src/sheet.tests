@@ -49,16 +49,14 @@ fn expect_plain_cut(labels: [u8], ground: Rect) {
 
   cutter.cut(edit sheet, curve.square_at(0, 0, links.level), 0, edit cuts, edit open)
   for rank in 1..=scene_count {
-    found = cuts.runs
-      .filter(run => run.rank == rank)
-      .flat_map(run => cuts.rects[run.from..run.to].map(rect => {
-        code = size_code_of(rect)
-        if slot_of(rect) is some(slot) {
-          open[slot].rect
-        } else {
-          Rect { x: x_of(rect), y: y_of(rect), width: code / 64 + 1, height: code % 64 + 1 }
-        }
-      }))
+    found = cuts.runs.filter(run => run.rank == rank).flat_map(run => run.rects.map(rect => {
+      code = size_code_of(rect)
+      if slot_of(rect) is some(slot) {
+        open.filter(each => each.rank == rank)[slot].rect
+      } else {
+        Rect { x: x_of(rect), y: y_of(rect), width: code / 128 + 1, height: code % 64 + 1 }
+      }
+    }))
 
     expected =
       plain_rects.of(plain.cells_where(ground, (x, y) => labels[y * links.side + x] == rank))

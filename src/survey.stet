@@ -129,7 +129,8 @@ pub fn run(job: Job, number: Size, request: Request) -> Findings {
   var surveyor = Surveyor { job: number }
   surveyor.visit(job, request)
   var found = take surveyor.notes.found
-  found.cuts.rects.shrink_to_fit()
+  found.open.shrink_to_fit()
+  found.cuts.runs.shrink_to_fit()
   found
 }
 

@@ -130,7 +130,11 @@ pub fn find(folder: Path, shapes: [Shape], period: Period, detail: Detail) -> Vi
   is_small = bounds.width * bounds.height < small_area_size
   var jobs = List<Job>()
   divide(first, if is_small { square.level } else { job_level(bounds) }, request, edit jobs)
-  var found = cores.map(positions(jobs.size), i => survey.run(jobs[i], i, request))
+  var found = if is_small {
+    jobs.map(job => survey.run(job, 0, request))
+  } else {
+    cores.map(positions(jobs.size), i => survey.run(jobs[i], i, request))
+  }
 
   var open = List<Open>(), next: Size = 0
   join_jobs(square, jobs, edit next, edit found, edit open)
