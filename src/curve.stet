@@ -62,15 +62,22 @@ pub type Place = u8 where it < 64
 pub type Eight = u8 where it < 8
 pub type Four = u8 where it < 4
 
-pub const chips: [Eighth; 256] = arrays.filled_by(i => {
-  part = visits[i / 64][i % 64]
+// The part has to be of a square that's at 0,0 and has been divided down to its cells.
+pub fn Eighth.of(part: Square) -> Eighth {
   Eighth { x: u8(part.x), y: u8(part.y), place: u8(8 * part.y + part.x), turn: u8(part.turn) }
-})
+}
+
+pub const chips: [Eighth; 256] = arrays.filled_by(i => Eighth.of(visits[i / 64][i % 64]))
 
 // Returns the square of one level that a cell is in.
 pub fn square_at(x: Coordinate, y: Coordinate, level: Level) -> Square {
-  var turn: Turn = 0, start: Position = 0
-  for below in reverse level..grid.levels {
+  whole_grid.part_at(x, y, level)
+}
+
+// The same, for a cell that's known to be in this square.
+pub fn Square.part_at(self, x: Coordinate, y: Coordinate, level: Level) -> Square {
+  var turn = @turn, start = @start
+  for below in reverse level..@level {
     (column, row) = (((x >> below) ^ (turn >> 1)) & 1, ((y >> below) ^ (turn >> 1)) & 1)
     (across, down) = if turn & 1 == 1 { (row, column) } else { (column, row) }
     step = 2 * across + (across ^ down)

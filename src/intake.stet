@@ -46,6 +46,9 @@ fn decode(file: [u8]) -> Picture {
   Picture { bounds: heading.bounds, date: heading.date, tiles: trace.tiles_of(bands).map(encode) }
 }
 
+// Bands are read in groups that share a buffer, and this many groups keep the cores evenly busy.
+const max_groups = 12
+
 // Traces each band as it's read, on several cores if they're free. Returns none unless the file is
 // a sound binary PBM, and leaves it to `decode` to say what's wrong with any other.
 fn read_in_bands(file: io.File) -> Picture? {
@@ -55,11 +58,20 @@ fn read_in_bands(file: io.File) -> Picture? {
 
   bounds = heading.bounds
   stride = pbm.row_size(bounds)
-  bands = cores.map(trace.bands_of(bounds), ground => {
-    rows = file.read_exact(heading.size + (ground.y - bounds.y) * stride, ground.height * stride)
-    trace.band(ground, rows else fail file.error(:changed))
+  grounds = trace.bands_of(bounds)
+  groups = cores.map(grounds.chunks(grounds.size.ceil_div(max_groups)).list(), group => {
+    var buffer = List<u8>()
+    group.map(ground => {
+      buffer.grow_to(ground.height * stride, 0)
+      edit rows = buffer[..ground.height * stride]
+      at = heading.size + (ground.y - bounds.y) * stride
+      if file.read_at(at, edit rows) < rows.size { fail file.error(:changed) }
+      trace.band(ground, rows)
+    })
   })
 
+  var bands = List<Band>()
+  for group in take groups { bands.append(group) }
   Picture { bounds, date: heading.date, tiles: parallel.map(trace.tiles_of(bands), encode) }
 }
 

@@ -37,7 +37,7 @@ pub fn totals(found: View) {
 }
 
 // Text is made in batches of about this many lines, which stay in a core's cache.
-const batch_lines = 16_384
+const batch_lines = 8192
 
 // Returns where each batch of runs starts and ends.
 fn batches_of(runs: [read Run]) -> List<(Size, Size)> {
