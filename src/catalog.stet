@@ -10,7 +10,7 @@ pub type Name = Text where is_name(it)
 
 // A name has to be safe to print on a line.
 pub fn is_name(text: Str) -> Bool {
-  not text.is_blank() and not text.char_list().any(char => char.is_unsafe_to_print())
+  not text.is_blank() and not text.chars.any(char => char.is_unsafe_to_print())
 }
 
 // A patch, and where its bytes start in the file of ranges.

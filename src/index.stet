@@ -204,7 +204,7 @@ fn Batch.has_tiles(self, scene: Scene, tiles: [Encoded]) -> Bool {
 }
 
 // Every command decodes the whole catalog, so it keeps at most this many scenes and patches.
-const max_unshelved = 128
+const max_unshelved = 48
 
 // Moves the catalog's scenes to a new shelf. That replaces the last few shelves if they're small,
 // so each is over twice the size of the next, and there are never many.

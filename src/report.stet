@@ -70,13 +70,18 @@ fn text_of(found: View, runs: [read Run], start: Size, end: Size) -> List<u8> {
 
 pub fn parts(found: View) {
   runs = listing.in_order(found.cuts)
-  cores.fold(
-    batches_of(runs),
-    :in_order,
-    (),
-    ((start, end)) => text_of(found, runs, start, end),
-    (edit _, take text) => io.write_stdout(text),
-  )
+  batches = batches_of(runs)
+  if batches.size == 1 {
+    io.write_stdout(text_of(found, runs, 0, runs.size))
+  } else {
+    cores.fold(
+      batches,
+      :in_order,
+      (),
+      ((start, end)) => text_of(found, runs, start, end),
+      (edit _, take text) => io.write_stdout(text),
+    )
+  }
 
   // A section's heading comes with its first rectangle, and only this one can have none.
   if found.missing_count == 0 { io.write_stdout(heading(found, found.supplies.size)) }
