@@ -70,6 +70,7 @@ fn Ranges.unshelve(self, from: Shelf) -> List<Scene> {
 fn in_order(take cards: List<(Size, Scene)>) -> List<Scene> {
   cards.sort_by_int(card => card.0)
   var scenes = List<Scene>(), last_id = -1
+  scenes.reserve(cards.size)
   for (id, scene) in take cards {
     if id == last_id {
       scenes[scenes.size - 1].patches.extend(scene.patches)
@@ -105,7 +106,9 @@ pub fn Ranges.scenes_over(self, contents: Catalog, ground: Rect) -> List<Scene> 
     )
   }
 
-  in_order(cards) + contents.scenes.filter(scene => scene.bounds.overlaps(ground))
+  var scenes = in_order(cards)
+  scenes.append(contents.scenes.filter(scene => scene.bounds.overlaps(ground)))
+  scenes
 }
 
 // Scenes that are being added. Other adds wait until it's committed or dropped.
@@ -216,8 +219,7 @@ fn Batch.shelve(edit self) {
   }
 
   first_id = @contents.shelves.sum(each => each.scene_count)
-  (filled, bytes) = shelf.encode(scenes, first_id, @contents.ranges_size)
-  @append(bytes)
+  filled = shelf.write(scenes, first_id, @contents.ranges_size, bytes => @append(bytes))
   @contents.shelves.push(filled)
 }
 

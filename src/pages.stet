@@ -18,40 +18,41 @@ pub data Table { offset: Size, directory_at: Size, page_count: Size, checksum: u
 
 pub fn Table.end(self) -> Int { @directory_at + @page_count * entry_size }
 
-// Returns a table with a record for each item, and its bytes, which belong at `offset`. The items
-// have to be in the order of their keys.
-pub fn encode<T: Any>(
+// Passes a table's bytes to `put`, for the file to have from `offset` on. There's a record for each
+// item, and those have to be in the order of their keys.
+pub fn write<T: Any, E>(
   items: [T],
   offset: Size,
   key_of: fn(T) -> u32,
   put_record: fn(T, edit List<u8>),
-) -> (Table, List<u8>) {
-  var bytes = List<u8>(), directory = List<u8>(), page_at = 0
+  put: fn([u8]) fails E,
+) -> Table fails E {
+  var page = List<u8>(), directory = List<u8>(), directory_at = offset
   for i, item in items {
     key = key_of(item)
-    bytes.put_le32(key)
-    bytes.put_le64(0)
-    record_at = bytes.size
-    put_record(item, edit bytes)
-    bytes.store_le64(record_at - 8, u64(bytes.size - record_at))
+    page.put_le32(key)
+    page.put_le64(0)
+    record_at = page.size
+    put_record(item, edit page)
+    page.store_le64(record_at - 8, u64(page.size - record_at))
 
-    if i == items.size - 1 or (bytes.size - page_at >= page_size and key_of(items[i + 1]) != key) {
-      directory.put_le32(bytes.load_le32(page_at))
-      directory.put_le64(u64(bytes.size - page_at))
-      directory.put_le32(crc.crc32c(0, bytes[page_at..]))
-      page_at = bytes.size
+    if i == items.size - 1 or (page.size >= page_size and key_of(items[i + 1]) != key) {
+      directory.put_le32(page.load_le32(0))
+      directory.put_le64(u64(page.size))
+      directory.put_le32(crc.crc32c(0, page))
+      put(page)
+      directory_at += page.size
+      page.clear()
     }
   }
 
-  table = Table {
+  put(directory)
+  Table {
     offset,
-    directory_at: offset + bytes.size,
+    directory_at,
     page_count: directory.size / entry_size,
     checksum: crc.crc32c(0, directory),
   }
-
-  bytes.extend(directory)
-  (table, bytes)
 }
 
 // Calls `visit` on each record whose key is wanted, in order. `wants` says whether any key is, from

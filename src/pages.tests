@@ -3,7 +3,15 @@ const samples: List<(u32, List<u8>)> =
   List.filled_by(300, i => (u32(i / 7 * 3 + 1), List.filled(i % 150, u8.wrap(i))))
 
 fn encode_records(records: [(u32, List<u8>)]) -> (Table, List<u8>) {
-  encode(records, 5, record => record.0, (record, edit bytes) => bytes.extend(record.1))
+  var file = List<u8>()
+  table = write(
+    records,
+    5,
+    record => record.0,
+    (record, edit page) => page.extend(record.1),
+    bytes => file.extend(bytes),
+  )
+  (table, file)
 }
 
 // Returns the records whose keys are in a range, and how many bytes were read.

@@ -98,7 +98,7 @@ pub fn Reader.new() -> Reader { Reader {} }
 pub fn Reader.found(self) -> [u32] { @edges[..@edge_count] }
 
 // Copying this much costs about as much as a second read.
-const small_patch_size = 4096
+const small_patch_size = 12 * 1024
 
 // Reads some of a patch's ranges, including all that have wanted cells. Those are the `width` cells
 // from each offset in `wanted`, which is in order. `fetch` is given an offset in the patch, and

@@ -22,19 +22,21 @@ pub fn name_key(name: Str) -> u32 { crc.crc32c(0, name) }
 // Which card goes where in a table.
 data Slot { key: u32, scene: Size, patch: u32 = 0 }
 
-// Returns a shelf and its bytes, which belong at `offset`. The scenes' ids count up from
-// `first_id`.
-pub fn encode(scenes: [Scene], first_id: Size, offset: Size) -> (Shelf, List<u8>) {
+// Passes a shelf's bytes to `put`, for the file to have from `offset` on. The scenes' ids count up
+// from `first_id`.
+pub fn write<E>(scenes: [Scene], first_id: Size, offset: Size, put: fn([u8]) fails E) -> Shelf
+    fails E {
   var slots = List.filled_by(scenes.size, i => Slot { key: name_key(scenes[i].name), scene: i })
   slots.sort_by_int(slot => slot.key)
-  (by_name, name_bytes) = pages.encode(
+  by_name = pages.write(
     slots,
     offset,
     slot => slot.key,
-    (slot, edit bytes) => {
+    (slot, edit page) => {
       scene = scenes[slot.scene]
-      put_card(first_id + slot.scene, scene, scene.patches, edit bytes)
+      put_card(first_id + slot.scene, scene, scene.patches, edit page)
     },
+    put,
   )
 
   slots.clear()
@@ -45,17 +47,18 @@ pub fn encode(scenes: [Scene], first_id: Size, offset: Size) -> (Shelf, List<u8>
   }
 
   slots.sort_by_int(slot => slot.key)
-  (by_tile, tile_bytes) = pages.encode(
+  by_tile = pages.write(
     slots,
     by_name.end(),
     slot => slot.key,
-    (slot, edit bytes) => {
+    (slot, edit page) => {
       scene = scenes[slot.scene]
-      put_card(first_id + slot.scene, scene, scene.patches[slot.patch..slot.patch + 1], edit bytes)
+      put_card(first_id + slot.scene, scene, scene.patches[slot.patch..slot.patch + 1], edit page)
     },
+    put,
   )
 
-  (Shelf { scene_count: scenes.size, by_name, by_tile }, name_bytes + tile_bytes)
+  Shelf { scene_count: scenes.size, by_name, by_tile }
 }
 
 fn put_card(id: Size, scene: Scene, patches: [Stored], edit bytes: List<u8>) {

@@ -80,6 +80,8 @@ pub fn band(ground: Rect, rows: [u8]) -> Band {
     }
   }
 
+  traced.changes.truncate(count)
+  traced.changes.shrink_to_fit()
   traced
 }
 

@@ -27,7 +27,7 @@ pub type View {
   claim every supply in @supplies { supply.count > 0 }
 
 // Starting the other cores takes about as long as finding this many cells.
-const small_area_size = 1 << 21
+const small_area_size = 1 << 22
 
 // Larger jobs have fewer seams between them, but there should be dozens, to keep the cores busy.
 fn job_level(bounds: Rect) -> Int {
