@@ -4,7 +4,11 @@ import server/scenarios {
 }
 import codec
 import random
+import ./cells { Cells }
+import ./curve
+import ./grid { Rect }
 import ./plain { Plot, Site }
+import ./plain_view
 
 fn scene_file(date: Str, origin: Str, rows: [Str]) -> Text {
   "P1\n# date: {date}\n# origin: {origin}\n{rows[0].size} {rows.size}\n{rows.join("\n")}\n"
@@ -450,7 +454,7 @@ test "the whole output matches a cell-by-cell model" (
   with_tool(() => expect_model_view(site, shots, areas, from, to, seed))
 }
 
-test "it does too where so many scenes crowd a tile that it's divided" with scenarios {
+test "it does too where so many scenes crowd a tile that they're shelved" with scenarios {
   site = each(Site.all)
   var rng = random.new(1)
   shots = List.filled_by(200, _ => Shot {
@@ -466,4 +470,96 @@ test "it does too where so many scenes crowd a tile that it's divided" with scen
 
   area = Rect { x: site.x + 1, y: site.y, width: 30, height: 27 }
   with_tool(() => expect_model_view(site, shots, [area], 1, 4, 1))
+}
+
+fn cells_of(mask: Mask) -> Cells {
+  bounds = mask.bounds
+  plain.cells_where(bounds, (x, y) => {
+    (column, row) = (x - bounds.x, y - bounds.y)
+    (mask.rows[row * pbm.row_size(bounds) + column / 8] >> (7 - column % 8)) & 1 == 1
+  })
+}
+
+// Adds these scenes, oldest first, and compares all that's printed for some rectangles and a mask.
+fn expect_plain_view(masks: [Mask], rects: [Rect], field: Mask) {
+  var scenes = List<(Text, Cells)>(), files = ""
+  for i, mask in masks {
+    write_file("s{i}.pbm", pbm.encode(Mask { ..mask, date: Date.of(2026, 6, 1) }))
+    files.add(" s{i}.pbm")
+    scenes.insert(0, ("2026-06-01 s{i}", cells_of(mask)))
+  }
+
+  _ = printed("add ix{files}")
+  write_file("field.pbm", pbm.encode(field))
+  area = plain_view.union(rects.map(curve.cells_of) + [cells_of(field)].list())
+  expected = plain_view.parts(area, scenes)
+  command = "find ix {rects.map(rect => "{rect}").join(" ")} --mask field.pbm"
+  expect printed(command) == expected
+  expect printed("{command} --show totals").lines()
+    == expected.lines().filter(line => not line.starts_with(" "))
+}
+
+fn cloudy(around: Rect, side: Length, edit rng: random.Rng) -> Mask {
+  weather.scene(around, side, Date.of(2026, 6, 1) else panic("no such day"), edit rng)
+}
+
+// A scene that's clear but for a few specks, so that its rectangles cross many seams.
+fn specked(bounds: Rect, edit rng: random.Rng) -> Mask {
+  var rows = List.filled(pbm.row_size(bounds) * bounds.height, u8(0xff))
+  for _ in 0..rng.below(6) { rows[rng.below(rows.size)] = u8(rng.below(256)) }
+  Mask { bounds, date: none, rows }
+}
+
+test "the output is the plain version's to the byte, where sheets and jobs meet" (seed: Int)
+    with scenarios {
+  set_time_limit(120s)
+  var rng = random.new(seed)
+  middle = 8192 + 512 * rng.below(9)
+  near = Rect { x: middle - 40, y: middle - 40, width: 80, height: 80 }
+  masks = [
+    cloudy(near, 90, edit rng),
+    specked(Rect { x: middle - 1100, y: middle - rng.below(9), width: 1700, height: 9 }, edit rng),
+    specked(Rect { x: middle - rng.below(9), y: middle - 600, width: 9, height: 1700 }, edit rng),
+    cloudy(near, 60, edit rng),
+  ]
+
+  // The larger areas are divided into jobs, and reach tiles that have no scene.
+  rects = List.filled_by(rng.between(1, 2), _ => {
+    reach = 40 << rng.below(8)
+    (west, north) = (rng.below(reach), rng.below(reach))
+    Rect {
+      x: middle - west,
+      y: middle - north,
+      width: west + 1 + rng.below(reach),
+      height: north + 1 + rng.below(reach),
+    }
+  })
+
+  field = cloudy(near, 70, edit rng)
+  with_tool(() => expect_plain_view(masks, rects, field))
+}
+
+test "so is a view with so many lines that they're printed in batches" with scenarios {
+  set_time_limit(120s)
+  var rng = random.new(1)
+  ground = Rect { x: 3900, y: 380, width: 320, height: 260 }
+  masks = List.filled_by(2, _ => {
+    Mask { bounds: ground, date: none, rows: List.filled_by(40 * 260, _ => u8(rng.below(256))) }
+  })
+
+  with_tool(() => expect_plain_view(masks, [ground], masks[0]))
+}
+
+test "a map of a large area shows the source of the middle cell under each mark" with scenarios {
+  with_tool(() => {
+    // The marks stand for 200 by 400 cells. Two of these are middles, and the third is just off
+    // one.
+    for i, origin in ["100,200", "8300,4200", "8501,4200"] {
+      write_file("s{i}.pbm", scene_file("2026-06-01", origin, ["1"]))
+    }
+
+    _ = printed("add ix s0.pbm s1.pbm s2.pbm")
+    map = printed("find ix 0,0,14400x4400 --show map")
+    expect map.lines()[..11].join("") == "C{".".repeat(10 * 72 + 40)}B{".".repeat(30)}"
+  })
 }

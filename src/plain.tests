@@ -65,3 +65,13 @@ pub fn cells_where(rect: Rect, keep: fn(Int, Int) -> Bool) -> Cells {
   for number in numbers_where(rect, keep) { cells.push(number, number + 1) }
   cells
 }
+
+// A set of the cells 0 to 15, with a bit for each.
+pub fn from_bits(bits: u16) -> Cells {
+  var cells = Cells()
+  for cell in 0..16 {
+    if (bits >> cell) & 1 == 1 { cells.push(cell, cell + 1) }
+  }
+
+  cells
+}

@@ -32,5 +32,14 @@ expect_text err "it's a folder"
 expect_exit 1 "$PROGRAM" add index missing.pbm
 expect_text err 'no such file or folder'
 
+# Output that can't be written is an error, but a reader that has gone away ends it quietly.
+expect_exit 1 sh -c '"$PROGRAM" find index 0,0,2x2 > /dev/full'
+expect_text err 'the disk is full'
+"$PROGRAM" generate in 0,0,1x1 --from 2026-06-01 --count 1 --size 4000 > out
+"$PROGRAM" add index in/*.pbm > out
+{ "$PROGRAM" find index 0,0,4000x4000 2> err || echo "exit $?" > out; } | true
+expect_text out 'exit 141'
+test ! -s err
+
 expect_exit 0 "$PROGRAM" --help
 expect_text out usage
