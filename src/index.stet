@@ -226,9 +226,11 @@ fn Batch.shelve(edit self) {
 pub fn Batch.commit(take self) {
   // The catalog is never saved before the ranges that it names are safely on the disk.
   claim before io.save(_, _) { io.File.sync returned _ }
+  claim before io.File.write_at(_, _, _) { io.File.sync never called }
 
   if @contents.scenes.sum(scene => 1 + scene.patches.size) > max_unshelved { @shelve() }
   @flush()
+  prove @unwritten.is_empty()  // So the sync covers every byte that the catalog names.
   @ranges.file.sync()
   io.save(catalog_path(@folder), catalog.encode(@contents))
 }

@@ -120,6 +120,13 @@ inline fn count_up_to(edges: [u32], offset: u32) -> Size {
 
 // Removes the clear cells from the missing ones, and leaves just those that were removed.
 inline fn take_clear(edit missing: Chips, edit clear: Chips) {
+  claim every k in 0..64 { clear[k] == (old clear)[k] & (old missing)[k] }
+
+  // No cell is lost or made up, and none is both supplied and still missing.
+  claim every k in 0..64 {
+    clear[k] | missing[k] == (old missing)[k] and clear[k] & missing[k] == 0
+  }
+
   for k in 0..64 {
     clear[k] &= missing[k]
     missing[k] ^= clear[k]
