@@ -1,5 +1,4 @@
 // Holds blocks of 64 by 64 cells as bits, which is how a request works on them.
-import arrays
 import ./curve { Square }
 import ./grid { Rect }
 import ./pbm { Mask }
@@ -68,7 +67,7 @@ pub fn has(chips: Chips, x: Int, y: Int) -> Bool {
 }
 
 // At 64 * turn + n, the first n cells of a chip along the curve, or the first n chips of a block.
-const firsts: [u64; 256] = arrays.filled_by(i => {
+const firsts: List<u64> = List.filled_by(256, i => {
   curve.visits[i / 64][..i % 64].sum(cell => u64(1) << (8 * cell.y + cell.x))
 })
 

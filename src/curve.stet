@@ -2,7 +2,6 @@
 //
 // The curve visits the four quarters of the grid one after another, and does the same inside each
 // quarter, down to single cells. So each of those squares is one range of numbers.
-import arrays
 import ./cells { Cells, Position }
 import ./grid { Coordinate, Rect }
 
@@ -67,7 +66,7 @@ pub fn Eighth.of(part: Square) -> Eighth {
   Eighth { x: u8(part.x), y: u8(part.y), place: u8(8 * part.y + part.x), turn: u8(part.turn) }
 }
 
-pub const chips: [Eighth; 256] = arrays.filled_by(i => Eighth.of(visits[i / 64][i % 64]))
+pub const chips: List<Eighth> = List.filled_by(256, i => Eighth.of(visits[i / 64][i % 64]))
 
 // Returns the square of one level that a cell is in.
 pub fn square_at(x: Coordinate, y: Coordinate, level: Level) -> Square {

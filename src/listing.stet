@@ -1,5 +1,4 @@
 // Writes packed rectangles out as lines of text, from north to south.
-import arrays
 import ./links
 import ./sheet { Cuts, Run }
 
@@ -117,7 +116,7 @@ inline fn sort_by_row(runs: [read Run], edit sorted: List<u64>) -> Size {
 }
 
 // For each size code, text such as "12x3" and a line's end. The highest three bits are its length.
-const line_endings: [u64; 8192] = arrays.filled_by(code => {
+const line_endings: List<u64> = List.filled_by(8192, code => {
   text = "{code / 128 + 1}x{code % 64 + 1}\n"
   text.bytes.load_le64_padded() | (u64(text.size) << 61)
 })

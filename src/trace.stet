@@ -3,8 +3,6 @@
 // A mask is traced in bands of rows, which fit in a core's cache, and each band in squares of 256
 // by 256 cells. Most chips are all clear or all cloud, like the one before. For the rest, a table
 // puts their bits in the curve's order, which shows where ranges start and end.
-import arrays
-import hint
 import masks
 import ./curve { Eighth, Square, Turn }
 import ./grid { Rect }
@@ -16,7 +14,7 @@ const square_side = 1 << square_level
 const square_bytes = square_side / 8
 
 // For each turn, row of a chip and value of that row, a word with a bit for each of its cells.
-const reordered: [u64; 8192] = arrays.filled_by(i => reorder(i >> 11, (i >> 8) & 7, i & 255))
+const reordered: List<u64> = List.filled_by(8192, i => reorder(i >> 11, (i >> 8) & 7, i & 255))
 
 fn reorder(turn: Turn, row: Int, bits: Int) -> u64 {
   var word = u64(0)
@@ -169,7 +167,6 @@ inline fn Window.load_chips(edit self, chip_row: Int, row_at: fn(Int) -> [u64; 4
 
 // Returns a row's bytes from `at` on, with zeros for those that are outside the band.
 fn padded(rows: [u8], at: Int) -> [u8; 33] {
-  hint.no_inline()
   var bytes = [u8(0); 33]
   (from, to) = (max(at, 0), min(at + 33, rows.size))
   if from < to { bytes[from - at..to - at].copy_from(rows[from..to]) }
