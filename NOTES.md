@@ -21,6 +21,9 @@
 ## Other rules
 - Adding a scene again, with the same name, date, place and cells, changes nothing. A different
   scene with a name that's taken stops the whole add. Scenes can't be removed or replaced.
+- The bytes that `list` shows are those of a scene's ranges. The index also holds the scenes'
+  descriptions, and keeps the old copies when it merges shelves of them.
+- Once an add has made a shelf, a build from before there were shelves calls the index damaged.
 - A scene's name is its file's, less the folder and `.pbm`. It can't be blank or hold control
   characters.
 - A scene with no clear cell is kept and shown by `list`, but no view lists it.
