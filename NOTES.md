@@ -21,6 +21,9 @@
 ## Other rules
 - Adding a scene again, with the same name, date, place and cells, changes nothing. A different
   scene with a name that's taken stops the whole add. Scenes can't be removed or replaced.
+- A folder that has scenes.ranges but no scenes.catalog is a damaged index, and `add` leaves it as
+  it is. That includes one left by an earlier build's failed first add. If the catalog is replaced
+  by an older copy, the later scenes are taken for an add that didn't finish.
 - The bytes that `list` shows are those of a scene's ranges. The index also holds the scenes'
   descriptions, and keeps the old copies when it merges shelves of them.
 - Once an add has made a shelf, a build from before there were shelves calls the index damaged.

@@ -29,6 +29,9 @@ pub data Catalog { scenes: List<Scene> = [], ranges_size: Size = 0, shelves: Lis
 
 pub Catalog is Bytes { is_saved = true }
 
+// Every add has a scene, so this means that none has finished.
+pub fn Catalog.is_empty(self) -> Bool { @scenes.is_empty() and @shelves.is_empty() }
+
 // The first four bytes are the CRC-32C of the rest.
 pub fn encode(catalog: Catalog) -> List<u8> {
   body = bytes.encode(catalog)

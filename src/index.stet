@@ -3,6 +3,9 @@
 //
 // An add appends to the first, syncs it, and then replaces the second in one step. Bytes that a
 // catalog has named never change, so a reader needs no lock.
+//
+// The first add saves an empty catalog before it makes the other file. So ranges with no catalog
+// are never left by an add that didn't finish, and always mean damage.
 import io
 import time { Date }
 import ./blocks
@@ -19,18 +22,38 @@ pub type Problem = no_index | damaged | name_taken(Text)
 fn catalog_path(folder: Path) -> Path { "{folder}/scenes.catalog" }
 fn ranges_path(folder: Path) -> Path { "{folder}/scenes.ranges" }
 
-pub fn read_catalog(folder: Path) -> Catalog {
-  file = io.read(catalog_path(folder)) catch io.Error { reason: :missing, .. } {
-    fail Problem.no_index
-  }
-
+fn read_catalog_file(folder: Path) -> Catalog? {
+  file = io.read(catalog_path(folder)) catch io.Error { reason: :missing, .. } { return none }
   catalog.decode(file) else fail Problem.damaged
+}
+
+// Returns none if no add has ever begun in this folder.
+fn saved_catalog(folder: Path) -> Catalog? {
+  claim if succeeds and result is none { io.exists returned false }
+
+  if read_catalog_file(folder) is some(contents) { return contents }
+  if not io.exists(ranges_path(folder)) { return none }
+
+  // The first add may have made both files just now. Otherwise the catalog has been lost.
+  read_catalog_file(folder) else fail Problem.damaged
+}
+
+pub fn read_catalog(folder: Path) -> Catalog {
+  contents = saved_catalog(folder) else fail Problem.no_index
+  if contents.is_empty() { fail Problem.no_index }
+  contents
 }
 
 // The file that patches and shelves are read from.
 pub type Ranges { file: io.File }
 
-pub fn open_ranges(folder: Path) -> Ranges { Ranges { file: io.open(ranges_path(folder)) } }
+pub fn open_ranges(folder: Path) -> Ranges {
+  file = io.open(ranges_path(folder)) catch io.Error { reason: :missing, .. } {
+    fail Problem.damaged
+  }
+
+  Ranges { file }
+}
 
 fn Ranges.fetch(self, at: Int, size: Int) -> List<u8> {
   @file.read_exact(at, size) else fail Problem.damaged
@@ -121,12 +144,32 @@ pub type Batch {
   unwritten: List<u8> = [],  // The last of the bytes that `contents` counts.
 }
 
+fn start_catalog(folder: Path) -> Catalog {
+  io.save(catalog_path(folder), catalog.encode(Catalog {}))
+  Catalog {}
+}
+
 // Creates the index if there's none.
 pub fn begin(folder: Path) -> Batch {
+  // It cuts off only bytes that the saved catalog doesn't name, unless there were no ranges at all.
+  claim before io.File.resize(_, size) {
+    last saved_catalog returned saved
+      and if saved is some(found) { size == found.ranges_size } else { io.exists returned false }
+  }
+
+  // The ranges are never there without a catalog.
+  claim before io.open_to_write(_, _, _) { saved_catalog returned some(_) or io.save returned _ }
+
   io.make_folders(folder)
   lock = io.lock("{folder}/")
-  contents = read_catalog(folder) catch Problem.no_index { Catalog {} }
-  ranges = io.open_to_write(ranges_path(folder))
+  contents = saved_catalog(folder) else start_catalog(folder)
+  ranges = io.open_to_write(
+    ranges_path(folder),
+    create: contents.is_empty(),
+  ) catch io.Error { reason: :missing, .. } {
+    fail Problem.damaged
+  }
+
   if ranges.size() < contents.ranges_size { fail Problem.damaged }
   ranges.resize(contents.ranges_size)
 

@@ -1,6 +1,7 @@
 // These tests run the real main on a simulated machine.
 import server/scenarios {
-  CommandResult, check_all_or_nothing, check_concurrent, read_file_bytes, run_command, write_file,
+  CommandResult, check_all_or_nothing, check_concurrent, read_file_bytes, remove_file, run_command,
+  write_file,
 }
 import codec
 import random
@@ -155,6 +156,44 @@ fn write_strip(name: Str, y: Int) {
   tile = concat([[u8(0x80)], List.filled(511, u8(0))])
   header = "P4 # origin: 0,{y}\n# date: 2026-08-01\n{128 * 4096} 1\n"
   write_file("{name}.pbm", concat([header, tile.repeat(128)]))
+}
+
+test "an index that has lost a file is called damaged, and its other file is left alone"
+    with scenarios {
+  (lost, kept) =
+    each(("ix/scenes.catalog", "ix/scenes.ranges"), ("ix/scenes.ranges", "ix/scenes.catalog"))
+  count = each(1, 130)
+  with_tool(() => {
+    _ = printed("add ix{write_dots(0, count)}")
+    (listed, lost_bytes, kept_bytes) = (printed("list ix"), stored(lost), stored(kept))
+    remove_file(lost)
+    for command in ["add ix gone.pbm", "add ix may.pbm", "find ix 0,0,6x4"] {
+      expect_failure(command, damaged)
+      expect read_file_bytes(lost) is none and stored(kept) == kept_bytes
+    }
+
+    write_file(lost, lost_bytes)
+    expect printed("list ix") == listed
+  })
+}
+
+test "a lost catalog is noticed even if no scene had a clear cell" with scenarios {
+  with_tool(() => {
+    _ = printed("add ix july.pbm")
+    remove_file("ix/scenes.catalog")
+    for command in ["add ix may.pbm", "list ix"] { expect_failure(command, damaged) }
+  })
+}
+
+test "a first add that fails after writing ranges leaves no index, and no damage" with scenarios {
+  with_tool(() => {
+    // Meeting a scene again makes it write what it has.
+    expect_failure("add ix may.pbm may.pbm gone.pbm", "gone.pbm: no such file or folder")
+    expect not stored("ix/scenes.ranges").is_empty()
+    expect_failure("find ix 0,0,6x4", "that folder has no index; `add` creates one")
+    expect printed("add ix june.pbm") == "added 1 scene\n"
+    expect printed("list ix") == "2026-06-01 june: 2,0,4x3, 6 clear, 16 bytes\n"
+  })
 }
 
 test "an add that merges shelves also keeps all of its scenes or none" with scenarios {
