@@ -6,6 +6,9 @@ pub const side = 1 << levels
 pub type Coordinate = Int where 0 <= it < side
 pub type Length = Int where 1 <= it <= side
 
+// Claims are about one cell at a time, though the code never is.
+pub data Cell { x: Coordinate, y: Coordinate }
+
 // A rectangle of cells. It's written as X,Y,WxH, where X,Y is its top left cell.
 pub data Rect { x: Coordinate, y: Coordinate, width: Length, height: Length }
   where x + width <= side and y + height <= side
@@ -41,6 +44,10 @@ pub fn parse_pair(text: [u8], separator: u8) -> (Int, Int)? {
 // These two are just outside the rectangle.
 pub fn Rect.right(self) -> Int { @x + @width }
 pub fn Rect.bottom(self) -> Int { @y + @height }
+
+pub spec fn Rect.has(self, cell: Cell) -> Bool {
+  @x <= cell.x < @x + @width and @y <= cell.y < @y + @height
+}
 
 pub fn Rect.overlaps(self, other: Rect) -> Bool {
   @x < other.right() and other.x < @right() and @y < other.bottom() and other.y < @bottom()
