@@ -1,6 +1,9 @@
 // Holds blocks of 64 by 64 cells as bits, which is how a request works on them.
+part proofs/blocks
+
 import ./curve { Square }
-import ./grid { Rect }
+import ./grid { Cell, Rect }
+import ./patch
 import ./pbm { Mask }
 
 pub const level = 6
@@ -16,6 +19,30 @@ pub type Chips = [u64; 64]
 
 pub const empty = [u64(0); 64]
 pub const full = [u64.max_value(); 64]
+
+// Where a cell's bit is in its block's Chips.
+pub spec fn chip_of(cell: Cell) -> Int {
+  opaque
+
+  claim 0 <= result < 64
+
+  8 * (cell.y / 8 % 8) + cell.x / 8 % 8
+}
+
+pub spec fn bit_of(cell: Cell) -> Int {
+  opaque
+
+  claim 0 <= result < 64
+
+  8 * (cell.y % 8) + cell.x % 8
+}
+
+// Whether a cell is set, in the Chips or the Rows of the block that it's in.
+pub spec fn in_chips(chips: Chips, cell: Cell) -> Bool {
+  has_bit(chips[chip_of(cell)], bit_of(cell))
+}
+
+pub spec fn in_rows(rows: Rows, cell: Cell) -> Bool { has_bit(rows[cell.y % 64], cell.x % 64) }
 
 // Turns Rows into Chips, or Chips into Rows. In each 8 words, byte i of word j and byte j of word i
 // change places.
@@ -49,8 +76,15 @@ inline fn exchange(words: [u64; 8], gap: Int, low: u64) -> [u64; 8] {
 }
 
 pub inline fn has_any(words: [u64; 64]) -> Bool {
+  claim result == any k in 0..64 { words[k] != 0 }
+
   var any_set = u64(0)
-  for word in words { any_set |= word }
+  for done, word in words {
+    invariant (any_set != 0) == any k in 0..done { words[k] != 0 }
+
+    any_set |= word
+  }
+
   any_set != 0
 }
 
@@ -75,20 +109,56 @@ const firsts: List<u64> = List.filled_by(256, i => {
 // the position of the first edge that's after the block's first cell, and moves past those in the
 // block.
 pub inline fn of_edges(turn: curve.Four, start: u32, edges: [u32], edit next: Size) -> Chips {
+  claim if patch.are_in_order(edges)
+      and start % u32(cell_count) == 0
+      and old next == patch.passed(edges, start) {
+    next == patch.passed(edges, start + cell_count - 1) and every cell: Cell {
+      in_chips(result, cell) == patch.in_ranges(edges, start + curve.place_in(turn, level, cell))
+    }
+  }
+
   // Each edge flips all that comes before it: the earlier chips whole, and the start of its own.
   var chips = empty, flipped = u64(0)
   while next < edges.size and edges[next] < Int(start) + cell_count {
+    invariant if patch.are_in_order(edges)
+        and start % u32(cell_count) == 0
+        and old next == patch.passed(edges, start) {
+      old next <= next <= patch.passed(edges, start + cell_count - 1) and every cell: Cell {
+        is_flipped(chips, flipped, cell)
+          == (max(next - patch.passed(edges, start + curve.place_in(turn, level, cell)), 0) % 2
+            == 1)
+      }
+    }
+
+    spec (chips_before, flipped_before) = (chips, flipped)
     edge = edges[next]
     step = 64 * Int(turn) + Int((edge >> 6) & 63)
     chip = curve.chips[step]
     flipped ^= firsts[step]
     chips[chip.place] ^= firsts[64 * Int(chip.turn) + Int(edge & 63)]
+    proof edge_flips(turn, edge, chips_before, flipped_before, chips, flipped)
     next += 1
   }
 
+  spec (last_chips, last_flipped) = (chips, flipped)
+
   // After an odd number of edges, the block's last cell is in a range.
   flipped ^= 0 -% u64(next & 1)
-  for k in 0..64 { chips[k] ^= 0 -% ((flipped >> k) & 1) }
+  for k in 0..64 {
+    invariant every i in 0..64 {
+      chips[i] == if i < k and has_bit(flipped, i) { ~last_chips[i] } else { last_chips[i] }
+    }
+
+    chips[k] ^= 0 -% ((flipped >> k) & 1)
+    prove chips[k] == if has_bit(flipped, k) { ~last_chips[k] } else { last_chips[k] } by {
+      flips_whole(last_chips[k], flipped, k)
+    }
+  }
+
+  prove every cell: Cell {
+    in_chips(chips, cell) == (is_flipped(last_chips, last_flipped, cell) != (next % 2 == 1))
+  }
+
   chips
 }
 

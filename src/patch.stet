@@ -38,6 +38,26 @@ pub data Patch { tile: Tile, block_count: u32, size: u32, checksum: u32 }
 
 pub data Damaged {}
 
+// A list of edges has the offset in a tile of each range's start, and then of its end.
+pub spec fn are_in_order(edges: [u32]) -> Bool {
+  every j in 0..edges.size {
+    every i in 0..j { edges[i] <= edges[j] }
+  }
+}
+
+// How many edges come before the first one that's past an offset.
+pub spec fn passed(edges: [u32], offset: Int) -> Int {
+  opaque
+
+  claim 0 <= result <= edges.size
+  claim every i in 0..result { edges[i] <= offset }
+  claim result == edges.size or edges[result] > offset
+
+  edges.find_where(edge => edge > offset) else edges.size
+}
+
+pub spec fn in_ranges(edges: [u32], offset: Int) -> Bool { passed(edges, offset) % 2 == 1 }
+
 // Encodes a tile's ranges, given as the offset in the tile of each one's start and then its end.
 pub simd fn encode(edges: [u32], tile: Tile) -> (Patch, List<u8>) {
   block_count = edges.size.ceil_div(block_edges)

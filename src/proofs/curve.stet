@@ -65,3 +65,56 @@ pub proof fn numbers_differ(a: Cell, b: Cell) {
 
   places_differ(0, grid.levels, a, b)
 }
+
+// The step at which the curve gets to one of a square's 64 parts, whose place is 8 * y + x.
+pub spec fn step_at(turn: Turn, place: Int) -> Int {
+  opaque
+
+  require 0 <= place < 64
+  claim 0 <= result < 64
+
+  place_in(turn, 3, Cell { x: place % 8, y: place / 8 })
+}
+
+// The table of chips takes three steps down at once.
+pub proof fn three_levels(turn: Turn, level: Level, cell: Cell, place: Int) {
+  require level == 3 or level == 6
+  require place == 8 * ((cell.y >> (level - 3)) % 8) + (cell.x >> (level - 3)) % 8
+  claim place_in(turn, level, cell)
+    == (step_at(turn, place) << (2 * (level - 3)))
+      + place_in(chips[64 * turn + step_at(turn, place)].turn, level - 3, cell)
+
+  three_steps(turn, place)
+  prove every i in 0..3 {
+    (cell.x >> (level - 3 + i)) & 1 == (place >> i) & 1
+      and (cell.y >> (level - 3 + i)) & 1 == (place >> (3 + i)) & 1
+  } by {
+    cases level, i
+  }
+
+  first = step_to(turn, (place >> 2) & 1, (place >> 5) & 1)
+  second = step_to(turn ^ turns[first], (place >> 1) & 1, (place >> 4) & 1)
+  one_level(turn, level, cell, (place >> 2) & 1, (place >> 5) & 1)
+  one_level(turn ^ turns[first], level - 1, cell, (place >> 1) & 1, (place >> 4) & 1)
+  one_level(turn ^ turns[first] ^ turns[second], level - 2, cell, place & 1, (place >> 3) & 1)
+  cases level
+}
+
+proof fn one_level(turn: Turn, level: Level, cell: Cell, column: Int, row: Int) {
+  require level > 0, column == (cell.x >> (level - 1)) & 1, row == (cell.y >> (level - 1)) & 1
+
+  spec step = step_to(turn, column, row)
+  claim place_in(turn, level, cell)
+    == (step << (2 * (level - 1))) + place_in(turn ^ turns[step], level - 1, cell)
+}
+
+proof fn three_steps(turn: Turn, place: Int) {
+  require 0 <= place < 64
+
+  spec first = step_to(turn, (place >> 2) & 1, (place >> 5) & 1)
+  spec second = step_to(turn ^ turns[first], (place >> 1) & 1, (place >> 4) & 1)
+  spec third = step_to(turn ^ turns[first] ^ turns[second], place & 1, (place >> 3) & 1)
+  claim step_at(turn, place) == 16 * first + 4 * second + third
+  claim chips[64 * turn + step_at(turn, place)].turn
+    == turn ^ turns[first] ^ turns[second] ^ turns[third]
+}

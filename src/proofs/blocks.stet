@@ -1,0 +1,66 @@
+// Lemmas about blocks.
+part of blocks
+
+proof fn tables_are_right(turn: curve.Turn, step: Int, place: Int) {
+  require 0 <= step < 64, 0 <= place < 64
+  claim has_bit(firsts[64 * turn + step], place) == (curve.step_at(turn, place) < step)
+  claim (curve.chips[64 * turn + step].place == place) == (curve.step_at(turn, place) == step)
+}
+
+// The curve goes through a block a chip at a time.
+proof fn place_by_chips(turn: curve.Turn, cell: Cell) {
+  spec step = curve.step_at(turn, chip_of(cell))
+  claim curve.place_in(turn, level, cell)
+    == 64 * step + curve.step_at(curve.chips[64 * turn + step].turn, bit_of(cell))
+
+  (chip, bit) = (chip_of(cell), bit_of(cell))
+  prove chip % 8 == cell.x / 8 % 8 and chip / 8 == cell.y / 8 % 8
+  prove bit % 8 == cell.x % 8 and bit / 8 == cell.y % 8
+  curve.three_levels(turn, 6, cell, chip)
+  curve.three_levels(curve.chips[64 * turn + step].turn, 3, cell, bit)
+}
+
+// What `of_edges` has for a cell so far. `flipped` has a bit for each chip that it's yet to flip.
+spec fn is_flipped(chips: Chips, flipped: u64, cell: Cell) -> Bool {
+  opaque
+
+  in_chips(chips, cell) != has_bit(flipped, chip_of(cell))
+}
+
+// An edge flips just the cells that come before it.
+proof fn edge_flips(
+  turn: curve.Turn,
+  edge: u32,
+  chips: Chips,
+  flipped: u64,
+  new_chips: Chips,
+  new_flipped: u64,
+) {
+  spec step = 64 * turn + Int((edge >> 6) & 63)
+  spec chip = curve.chips[step]
+
+  require new_flipped == flipped ^ firsts[step]
+  require every k in 0..64 {
+    new_chips[k]
+      == if k == chip.place {
+        chips[k] ^ firsts[64 * Int(chip.turn) + Int(edge & 63)]
+      } else {
+        chips[k]
+      }
+  }
+
+  claim every cell: Cell {
+    is_flipped(new_chips, new_flipped, cell)
+      == (is_flipped(chips, flipped, cell)
+        != (curve.place_in(turn, level, cell) < edge % cell_count))
+  } by {
+    place_by_chips(turn, cell)
+    tables_are_right(turn, Int((edge >> 6) & 63), chip_of(cell))
+    tables_are_right(chip.turn, Int(edge & 63), bit_of(cell))
+  }
+}
+
+proof fn flips_whole(word: u64, flipped: u64, k: Int) {
+  require 0 <= k < 64
+  claim word ^ (0 -% ((flipped >> k) & 1)) == if has_bit(flipped, k) { ~word } else { word }
+}
