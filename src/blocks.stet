@@ -20,6 +20,13 @@ pub type Chips = [u64; 64]
 pub const empty = [u64(0); 64]
 pub const full = [u64.max_value(); 64]
 
+// Whether a cell is in the block whose top left cell is x,y.
+pub spec fn is_in(x: Int, y: Int, cell: Cell) -> Bool {
+  opaque
+
+  cell.x / side * side == x and cell.y / side * side == y
+}
+
 // Where a cell's bit is in its block's Chips.
 pub spec fn chip_of(cell: Cell) -> Int {
   opaque
@@ -89,6 +96,8 @@ pub inline fn has_any(words: [u64; 64]) -> Bool {
 }
 
 pub simd fn count(words: [u64; 64]) -> Int {
+  claim result == words.sum(word => word.count_ones())
+
   var total = 0
   for word in words { total += word.count_ones() }
   total

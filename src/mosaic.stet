@@ -49,6 +49,7 @@ spec fn is_newer(scenes: [Scene], a: Int, b: Int) -> Bool {
 // A block that still has missing cells. `start` is its offset in its tile, and `slot` says which of
 // the mosaic's sets of cells is its own.
 data Hole { x: u32, y: u32, start: u32, slot: u32, turn: curve.Four }
+  where x % 64 == 0 and y % 64 == 0
 
 // Some wanted ground in one tile, from which scenes are subtracted one at a time. The holes are in
 // the curve's order.

@@ -3,8 +3,8 @@ import cores
 import io
 import ./grid { Coordinate, Rect }
 import ./listing { Listing }
+import ./notes { Lattice }
 import ./sheet { Run }
-import ./survey { Lattice }
 import ./view { View }
 
 // The section that has the cells of a rank.

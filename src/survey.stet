@@ -4,16 +4,16 @@
 // scene is only subtracted from ground that's near it, and no older one is read once that's
 // complete.
 import ./area { Area, Shape }
-import ./blocks { Chips }
 import ./catalog { Stored }
 import ./curve { Square }
-import ./grid { Coordinate, Rect }
+import ./grid { Rect }
 import ./index
 import ./links
 import ./mosaic { Mosaic }
+import ./notes { Detail, Findings, Notes }
 import ./patch
 import ./seams
-import ./sheet { Cuts, Cutter, Open, Sheet }
+import ./sheet { Cutter }
 
 // Scenes are subtracted from squares of this level, which have four sheets.
 pub const mosaic_level = links.level + 1
@@ -27,12 +27,6 @@ fn Layer.reaches(self, square: Square) -> Bool {
     and square.start < patch.tile_end(tile)
     and @bounds.overlaps(square.rect())
 }
-
-// The cells at each of these columns in each of these rows. Both are in order.
-pub data Lattice { xs: List<Coordinate>, ys: List<Coordinate> }
-
-// What a request needs besides each scene's count of cells.
-pub type Detail = counts | samples(Lattice) | rects
 
 // Cells that no scene supplies are given `missing_rank`, which comes after every scene's.
 // The layers are newest first.
@@ -65,55 +59,6 @@ pub fn Job.bare_rect(self, request: Request) -> Rect? {
   if @layers.is_empty() { @area(request).sole_rect(@square) } else { none }
 }
 
-// How many cells a scene supplies, in some of the square.
-pub data Tally { rank: Size, count: Int }
-
-// The scene that supplies a cell of the lattice.
-pub data Sample { column: Size, row: Size, rank: Size }
-
-pub data Findings {
-  tallies: List<Tally> = [],
-  samples: List<Sample> = [],
-  cuts: Cuts = Cuts {},
-  open: List<Open> = [],
-}
-
-fn Findings.count(edit self, rank: Size, count: Int) {
-  if edit @tallies.last() is some(last) and last.rank == rank {
-    last.count += count
-  } else {
-    @tallies.push(Tally { rank, count })
-  }
-}
-
-// Notes a scene as the source of each cell of the lattice that's in a rectangle and passes a test.
-fn Findings.sample(edit self, lattice: Lattice, rank: Size, rect: Rect, has: fn(Int, Int) -> Bool) {
-  for row in lattice.ys.partition_point(y => y < rect.y)..lattice.ys.size {
-    if lattice.ys[row] >= rect.bottom() { return }
-    for column in lattice.xs.partition_point(x => x < rect.x)..lattice.xs.size {
-      if lattice.xs[column] >= rect.right() { break }
-      if has(lattice.xs[column], lattice.ys[row]) { @samples.push(Sample { column, row, rank }) }
-    }
-  }
-}
-
-// What a job has found, and the sheets that it's filling.
-type Notes { found: Findings = Findings {}, sheets: List<Sheet> = List.filled(4, Sheet()) }
-
-fn sheet_at(x: Coordinate, y: Coordinate) -> Int { 2 * (y / links.side % 2) + x / links.side % 2 }
-
-fn Notes.add(edit self, detail: Detail, rank: Size, x: Coordinate, y: Coordinate, cells: Chips) {
-  @found.count(rank, blocks.count(cells))
-  match detail {
-    :counts => {}
-    :samples(lattice) => {
-      block = Rect { x, y, width: blocks.side, height: blocks.side }
-      @found.sample(lattice, rank, block, (column, row) => blocks.has(cells, column - x, row - y))
-    }
-    :rects => @sheets[sheet_at(x, y)].add(rank, x, y, cells)
-  }
-}
-
 // Everything but `notes.found` is room that's kept from one square to the next.
 type Surveyor {
   job: Size,
@@ -135,7 +80,9 @@ pub fn run(job: Job, number: Size, request: Request) -> Findings {
 }
 
 fn Surveyor.visit(edit self, job: Job, request: Request) {
-  if job.bare_rect(request) is some(rect) { return @add_missing(rect, request) }
+  if job.bare_rect(request) is some(rect) {
+    return @notes.add_rect(request.detail, request.missing_rank, rect, @job)
+  }
 
   first_open = @notes.found.open.size
   if job.square.level == mosaic_level {
@@ -148,17 +95,6 @@ fn Surveyor.visit(edit self, job: Job, request: Request) {
 
   edit found = @notes.found
   seams.join(edit found.open, first_open, job.square.rect(), done => found.cuts.close(done))
-}
-
-fn Surveyor.add_missing(edit self, rect: Rect, request: Request) {
-  edit found = @notes.found
-  rank = request.missing_rank
-  found.count(rank, rect.width * rect.height)
-  match request.detail {
-    :counts => {}
-    :samples(lattice) => found.sample(lattice, rank, rect, (_, _) => true)
-    :rects => found.open.push(found.cuts.add_lone(rect, rank, @job))
-  }
 }
 
 fn Surveyor.assemble(edit self, job: Job, request: Request) {
@@ -181,7 +117,7 @@ fn Surveyor.assemble(edit self, job: Job, request: Request) {
   for step in 0..4 {
     square = job.square.quarter(step)
     @cutter.cut(
-      edit @notes.sheets[sheet_at(square.x, square.y)],
+      edit @notes.sheets[notes.sheet_at(square.x, square.y)],
       square,
       @job,
       edit found.cuts,

@@ -8,10 +8,11 @@ import ./curve { Square }
 import ./grid { Rect }
 import ./index
 import ./mosaic { Period }
+import ./notes { Detail, Findings, Sample }
 import ./patch
 import ./seams
 import ./sheet { Cuts, Open }
-import ./survey { Detail, Findings, Job, Layer, Request, Sample }
+import ./survey { Job, Layer, Request }
 
 // A scene that supplies some of the area.
 pub data Supply { rank: Size, name: Name, date: Date, count: Int }
@@ -89,7 +90,7 @@ fn join_jobs(
 fn view_of(take found: List<Findings>, scenes: [Scene], ranked: [Size]) -> View {
   var counts = List.filled(ranked.size + 1, 0), samples = List<Sample>(), cuts = List<Cuts>()
   for each in take found {
-    for tally in each.tallies { counts[tally.rank] += tally.count }
+    for tally in each.ledger.tallies { counts[tally.rank] += tally.count }
     samples.extend(each.samples)
     cuts.push(each.cuts)
   }

@@ -64,3 +64,31 @@ proof fn flips_whole(word: u64, flipped: u64, k: Int) {
   require 0 <= k < 64
   claim word ^ (0 -% ((flipped >> k) & 1)) == if has_bit(flipped, k) { ~word } else { word }
 }
+
+// A block's count is 0 only if it has no cell.
+pub proof fn counts_cells(x: Int, y: Int, chips: Chips) {
+  require 0 <= x < grid.side and x % side == 0, 0 <= y < grid.side and y % side == 0
+  claim (chips.sum(word => word.count_ones()) > 0)
+    == any cell: Cell { is_in(x, y, cell) and in_chips(chips, cell) }
+
+  if chips.find_where(word => word != 0) is some(chip) {
+    bit = chips[chip].trailing_zeros()
+    prove 0 <= bit < 64 and has_bit(chips[chip], bit) and chips[chip].count_ones() > 0 by {
+      has_lowest(chips[chip])
+    }
+
+    cell = Cell { x: x + 8 * (chip % 8) + bit % 8, y: y + 8 * (chip / 8) + bit / 8 }
+    prove is_in(x, y, cell) and chip_of(cell) == chip and bit_of(cell) == bit
+    prove in_chips(chips, cell)
+    prove chips.sum(word => word.count_ones()) > 0
+  } else {
+    prove every word in chips { word.count_ones() == 0 }
+    prove every cell: Cell { not in_chips(chips, cell) }
+  }
+}
+
+proof fn has_lowest(word: u64) {
+  require word != 0
+  claim 0 <= word.trailing_zeros() < 64 and has_bit(word, word.trailing_zeros())
+  claim word.count_ones() > 0
+}
