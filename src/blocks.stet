@@ -2,7 +2,7 @@
 part proofs/blocks
 
 import ./curve { Square }
-import ./grid { Cell, Rect }
+import ./grid { Cell, Coordinate, Rect }
 import ./patch
 import ./pbm { Mask }
 
@@ -54,17 +54,32 @@ pub spec fn in_rows(rows: Rows, cell: Cell) -> Bool { has_bit(rows[cell.y % 64],
 // Turns Rows into Chips, or Chips into Rows. In each 8 words, byte i of word j and byte j of word i
 // change places.
 pub inline fn regroup(words: [u64; 64]) -> [u64; 64] {
+  claim every cell: Cell { in_chips(result, cell) == in_rows(words, cell) } by {
+    regroups(words, result, cell)
+  }
+
   var regrouped = empty
   for first in 0..64 by 8 {
+    invariant every k in 0..first { is_regrouped(words, regrouped[k], k) }
+
     var group = [u64(0); 8]
     for k in 0..8 { group[k] = words[first + k] }
-    group = exchange(group, 4, 0x0000_0000_ffff_ffff)
-    group = exchange(group, 2, 0x0000_ffff_0000_ffff)
-    group = exchange(group, 1, 0x00ff_00ff_00ff_00ff)
+    group = exchange_bytes(group)
+    prove every k in 0..8 { is_regrouped(words, group[k], first + k) }
     for k in 0..8 { regrouped[first + k] = group[k] }
   }
 
   regrouped
+}
+
+inline fn exchange_bytes(words: [u64; 8]) -> [u64; 8] {
+  claim every i in 0..8 {
+    every j in 0..8 { byte_of(result[i], j) == byte_of(words[j], i) }
+  } by bits
+
+  halves = exchange(words, 4, 0x0000_0000_ffff_ffff)
+  quarters = exchange(halves, 2, 0x0000_ffff_0000_ffff)
+  exchange(quarters, 1, 0x00ff_00ff_00ff_00ff)
 }
 
 // Words that are `gap` apart trade the first one's high bytes for the second one's `low` bytes.
@@ -173,6 +188,10 @@ pub inline fn of_edges(turn: curve.Four, start: u32, edges: [u32], edit next: Si
 
 // The bits of a block's row that are in a rectangle's columns, which have to overlap the block's.
 fn columns_of(rect: Rect, block: Square) -> u64 {
+  claim every k in 0..64 {
+    has_bit(result, k) == (rect.x <= block.x + k < rect.x + rect.width)
+  }
+
   left = max(rect.x - block.x, 0)
   width = min(rect.right() - block.x, side) - left
   u64.max_value() >> (64 - width) << left
@@ -180,25 +199,84 @@ fn columns_of(rect: Rect, block: Square) -> u64 {
 
 // Adds the cells of a rectangle that overlaps the block.
 pub fn add_rect(edit rows: Rows, block: Square, rect: Rect) {
+  claim every cell: Cell {
+    if is_in(block.x, block.y, cell) {
+      in_rows(rows, cell) == (in_rows(old rows, cell) or rect.has(cell))
+    }
+  }
+
   columns = columns_of(rect, block)
-  for y in max(rect.y - block.y, 0)..min(rect.bottom() - block.y, side) { rows[y] |= columns }
+  for y in max(rect.y - block.y, 0)..min(rect.bottom() - block.y, side) {
+    invariant every k in 0..64 {
+      rows[k]
+        == if rect.y <= block.y + k < rect.bottom() and k < y {
+          (old rows)[k] | columns
+        } else {
+          (old rows)[k]
+        }
+    }
+
+    rows[y] |= columns
+  }
 }
 
 // Adds the cells of a mask that overlaps the block. The bits that pad its rows are left out.
 pub fn add_mask(edit rows: Rows, block: Square, mask: Mask) {
-  bounds = mask.bounds
-  columns = columns_of(bounds, block)
-  left = max(block.x, bounds.x)
-  column = left - bounds.x
-  for y in max(block.y, bounds.y)..min(block.y + side, bounds.bottom()) {
-    at = (y - bounds.y) * pbm.row_size(bounds) + column / 8
-    bits = load_bits(mask.rows[at..], column % 8).reverse_bits()
-    rows[y - block.y] |= (bits <<% (left - block.x)) & columns
+  claim every cell: Cell {
+    if is_in(block.x, block.y, cell) {
+      in_rows(rows, cell) == (in_rows(old rows, cell) or mask.has(cell))
+    }
   }
+
+  columns = columns_of(mask.bounds, block)
+  for y in max(block.y, mask.bounds.y)..min(block.y + side, mask.bounds.bottom()) {
+    invariant every cell: Cell {
+      if is_in(block.x, block.y, cell) {
+        in_rows(rows, cell) == (in_rows(old rows, cell) or (cell.y < y and mask.has(cell)))
+      }
+    }
+
+    rows[y - block.y] |= row_of(mask, block.x, y) & columns
+  }
+}
+
+// Returns 64 cells of a mask's row, from x on. Those that are past its east side could be anything.
+inline fn row_of(mask: Mask, x: Coordinate, y: Int) -> u64 {
+  claim every cell: Cell {
+    if cell.y == y and x <= cell.x < x + side and mask.bounds.has(cell) {
+      has_bit(result, cell.x - x) == mask.has(cell)
+    }
+  }
+
+  bounds = mask.bounds
+  left = max(x, bounds.x)
+  column = left - bounds.x
+  first = (y - bounds.y) * pbm.row_size(bounds)
+  bits = load_bits(mask.rows[first + column / 8..], column % 8)
+  prove every k in 0..64 {
+    has_bit(bits, 63 - k) == pbm.is_set(mask.rows, first, column + k)
+  }
+
+  proof reverses(bits, left - x)
+  bits.reverse_bits() <<% (left - x)
 }
 
 // Returns the 64 bits that follow the first few, with zeros for any that are past the end.
 inline fn load_bits(bytes: [u8], skipped: Int) -> u64 {
-  if bytes.size <= 8 { return bytes.load_le64_padded().swap_bytes() <<% skipped }
+  require 0 <= skipped < 8
+  claim every k in 0..64 { has_bit(result, 63 - k) == pbm.is_set(bytes, 0, skipped + k) }
+
+  if bytes.size <= 8 {
+    word = bytes.load_le64_padded().swap_bytes()
+    prove every i in 0..8 { byte_of(word, 7 - i) == (bytes.get(i) else 0) } by {
+      cases bytes.size, i
+    }
+
+    proof loads_bits(bytes, word, 0, skipped)
+    return word <<% skipped
+  }
+
+  prove every i in 0..8 { byte_of(bytes.load_be64(0), 7 - i) == bytes[i] } by { cases i }
+  proof loads_bits(bytes, bytes.load_be64(0), bytes[8], skipped)
   (bytes.load_be64(0) <<% skipped) | (u64(bytes[8]) >> (8 - skipped))
 }

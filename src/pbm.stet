@@ -10,13 +10,25 @@
 //   110
 //   011
 import time { Date }
-import ./grid { Rect }
+import ./grid { Cell, Rect }
 
 // `rows` is laid out as in a binary PBM: highest bit first, with each row padded to whole bytes.
 pub data Mask { bounds: Rect, date: Date?, rows: List<u8> }
   where rows.size == row_size(bounds) * bounds.height
 
 pub fn row_size(bounds: Rect) -> Int { (bounds.width + 7) / 8 }
+
+pub spec fn Mask.has(self, cell: Cell) -> Bool {
+  opaque
+
+  (column, row) = (cell.x - @bounds.x, cell.y - @bounds.y)
+  @bounds.has(cell) and is_set(@rows, row * ((@bounds.width + 7) / 8), column)
+}
+
+// Whether a bit is set, counting from the highest of the byte at `first`.
+pub spec fn is_set(bytes: [u8], first: Int, bit: Int) -> Bool {
+  has_bit(bytes.get(first + bit / 8) else 0, 7 - bit % 8)
+}
 
 pub table Problem | message: Str {
   not_pbm         | "it isn't a PBM picture (P1 or P4)"

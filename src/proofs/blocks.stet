@@ -92,3 +92,55 @@ proof fn has_lowest(word: u64) {
   claim 0 <= word.trailing_zeros() < 64 and has_bit(word, word.trailing_zeros())
   claim word.count_ones() > 0
 }
+
+spec fn byte_of(word: u64, at: Int) -> u64 {
+  require 0 <= at < 8
+
+  (word >> (8 * at)) & 0xff
+}
+
+// Whether this is word k of the regrouped words.
+spec fn is_regrouped(words: [u64; 64], word: u64, k: Int) -> Bool {
+  0 <= k < 64 and every j in 0..8 { byte_of(word, j) == byte_of(words[k / 8 * 8 + j], k % 8) }
+}
+
+proof fn regroups(rows: Rows, chips: Chips, cell: Cell) {
+  require every k in 0..64 { is_regrouped(rows, chips[k], k) }
+  claim in_chips(chips, cell) == in_rows(rows, cell)
+
+  (chip, row) = (chip_of(cell), cell.y % 64)
+  prove chip / 8 * 8 + cell.y % 8 == row and chip % 8 == cell.x / 8 % 8
+  prove byte_of(chips[chip], cell.y % 8) == byte_of(rows[row], chip % 8)
+  bit_in_byte(chips[chip], cell.y % 8, cell.x % 8)
+  bit_in_byte(rows[row], chip % 8, cell.x % 8)
+}
+
+proof fn bit_in_byte(word: u64, at: Int, bit: Int) {
+  require 0 <= at < 8, 0 <= bit < 8
+  claim has_bit(word, 8 * at + bit) == has_bit(byte_of(word, at), bit)
+}
+
+proof fn reverses(bits: u64, shift: Int) {
+  claim every k in 0..64 {
+    if 0 <= shift <= k {
+      has_bit(bits.reverse_bits() <<% shift, k) == has_bit(bits, 63 - (k - shift))
+    }
+  }
+}
+
+proof fn loads_bits(bytes: [u8], word: u64, ninth: u8, skipped: Int) {
+  require 0 <= skipped < 8, ninth == (bytes.get(8) else 0)
+  require every i in 0..8 { byte_of(word, 7 - i) == (bytes.get(i) else 0) }
+
+  spec bits = (word <<% skipped) | (u64(ninth) >> (8 - skipped))
+  claim if ninth == 0 { bits == word <<% skipped }
+  claim every k in 0..64 { has_bit(bits, 63 - k) == pbm.is_set(bytes, 0, skipped + k) } by {
+    at = skipped + k
+    if at < 64 {
+      prove has_bit(bits, 63 - k) == has_bit(word, 63 - at) by bits
+      bit_in_byte(word, 7 - at / 8, 7 - at % 8)
+    } else {
+      prove has_bit(bits, 63 - k) == has_bit(ninth, 71 - at) by bits
+    }
+  }
+}
