@@ -2,6 +2,8 @@
 import ./blocks { Chips }
 import ./curve { Square }
 import ./grid { Cell, Rect }
+import ./mosaic { Mosaic }
+import ./patch
 import ./pbm { Mask }
 
 pub type Shape = rect(Rect) | mask(Mask)
@@ -77,32 +79,70 @@ pub fn Area.sole_rect(self, square: Square) -> Rect? {
   if @shapes.any(shape => shape is :rect(rect) and rect.contains(part)) { part } else { none }
 }
 
-// Calls `visit` on each block of a square that has some of the area, in the curve's order.
-pub fn Area.each_block(self, square: Square, visit: fn(Square, Chips)) {
-  ground = square.rect()
-  if @shapes.any(shape => shape is :rect(rect) and rect.contains(ground)) {
-    return each_full_block(square, visit)
+// Has a mosaic want the area's cells in a square, which comes after all that it wants so far.
+pub fn Area.want(self, square: Square, edit wanted: Mosaic) {
+  proved require is_next(square, wanted)
+  claim wanted.ends_by(end_in_tile(square))
+  claim every cell: Cell {
+    wanted.lacks(cell) == ((old wanted).lacks(cell) or (square.has(cell) and @has(cell)))
   }
 
-  if square.level == blocks.level { return @visit_block(square, visit) }
+  ground = square.rect()
+  if @shapes.any(shape => shape is :rect(rect) and rect.contains(ground)) {
+    return want_all(square, edit wanted)
+  }
+
+  if square.level == blocks.level { return @want_block(square, edit wanted) }
   for step in 0..4 {
+    invariant wanted.ends_by(patch.offset_in_tile(square.start) + (step << (2 * square.level - 2)))
+    invariant every cell: Cell {
+      wanted.lacks(cell)
+        == ((old wanted).lacks(cell)
+          or (square.has(cell) and square.step_of(cell) < step and @has(cell)))
+    }
+
     quarter = square.quarter(step)
+    proof quarter_in_tile(square, step, quarter)
     if @shapes.size > 1 {
-      @near(quarter).each_block(quarter, visit)
+      @near(quarter).want(quarter, edit wanted)
     } else if @shapes.any(shape => shape.bounds().overlaps(quarter.rect())) {
-      @each_block(quarter, visit)
+      @want(quarter, edit wanted)
     }
   }
 }
 
-fn each_full_block(square: Square, visit: fn(Square, Chips)) {
-  if square.level == blocks.level { return visit(square, blocks.full) }
-  for step in 0..4 { each_full_block(square.quarter(step), visit) }
+fn want_all(square: Square, edit wanted: Mosaic) {
+  proved require is_next(square, wanted)
+  claim wanted.ends_by(end_in_tile(square))
+  claim every cell: Cell {
+    wanted.lacks(cell) == ((old wanted).lacks(cell) or square.has(cell))
+  }
+
+  prove every cell: Cell { blocks.in_chips(blocks.full, cell) }
+  if square.level == blocks.level { return wanted.want(square, blocks.full) }
+  for step in 0..4 {
+    invariant wanted.ends_by(patch.offset_in_tile(square.start) + (step << (2 * square.level - 2)))
+    invariant every cell: Cell {
+      wanted.lacks(cell)
+        == ((old wanted).lacks(cell) or (square.has(cell) and square.step_of(cell) < step))
+    }
+
+    quarter = square.quarter(step)
+    proof quarter_in_tile(square, step, quarter)
+    want_all(quarter, edit wanted)
+  }
 }
 
-fn Area.visit_block(self, block: Square, visit: fn(Square, Chips)) {
+fn Area.want_block(self, block: Square, edit wanted: Mosaic) {
+  proved require is_next(block, wanted) and block.level == blocks.level
+  claim wanted.ends_by(end_in_tile(block))
+  claim every cell: Cell {
+    wanted.lacks(cell) == ((old wanted).lacks(cell) or (block.has(cell) and @has(cell)))
+  }
+
+  proof blocks.is_block(block)
   chips = @cells_in(block)
-  if blocks.has_any(chips) { visit(block, chips) }
+  if blocks.has_any(chips) { wanted.want(block, chips) }
 }
 
 simd fn Area.cells_in(self, block: Square) -> Chips {
@@ -125,4 +165,37 @@ simd fn Area.cells_in(self, block: Square) -> Chips {
   }
 
   blocks.regroup(rows)
+}
+
+spec fn is_next(square: Square, wanted: Mosaic) -> Bool {
+  square.is_on_curve()
+    and blocks.level <= square.level <= patch.tile_level
+    and wanted.ends_by(patch.offset_in_tile(square.start))
+}
+
+pub spec fn end_in_tile(square: Square) -> Int {
+  patch.offset_in_tile(square.start) + (1 << (2 * square.level))
+}
+
+proof fn quarter_in_tile(square: Square, step: Int, quarter: Square) {
+  require square.is_on_curve(), 0 < square.level <= patch.tile_level, 0 <= step < 4
+  require quarter == square.quarter(step)
+
+  spec size = 1 << (2 * square.level - 2)
+  claim square.is_aligned() and quarter.is_on_curve()
+  claim patch.offset_in_tile(quarter.start)
+      == patch.offset_in_tile(square.start) + (step << (2 * square.level - 2)) by {
+    cases square.level
+  }
+
+  claim end_in_tile(quarter)
+      == patch.offset_in_tile(square.start) + ((step + 1) << (2 * square.level - 2)) by {
+    cases square.level
+  }
+
+  claim end_in_tile(square) == patch.offset_in_tile(square.start) + 4 * size by {
+    cases square.level
+  }
+
+  curve.quarter_is_on_curve(square, step)
 }

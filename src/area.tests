@@ -1,16 +1,26 @@
+import ./notes { Notes }
 import ./plain { Plot, Site }
+import ./sampled
 
 test "the blocks have each cell of the rectangles, once" (site: Site, plots: (Plot, Plot, Plot)) {
   rects = [plots.0.at(site), plots.1.at(site), plots.2.at(site)]
   shapes = rects.map(rect => Shape.rect(rect))
   area = Area.of(shapes)
-  var found = List<Int>()
-  area.each_block(curve.whole_grid, (block, chips) => {
-    found.extend(
-      plain.numbers_where(block.rect(), (x, y) => blocks.has(chips, x - block.x, y - block.y))
-    )
-  })
+  (bounds, ground) = (area.bounds(), area.bounds().aligned(blocks.side))
+  var tiles = List<Square>(), wanted = Mosaic(), given = Notes {}
+  for x in [bounds.x, bounds.right() - 1] {
+    for y in [bounds.y, bounds.bottom() - 1] {
+      tiles.push_unique(curve.square_at(x, y, patch.tile_level))
+    }
+  }
 
+  for tile in tiles.sorted_by(tile => tile.start) {
+    area.want(tile, edit wanted)
+    wanted.finish(0, sampled.every_cell(ground), edit given)
+  }
+
+  found = sampled.parts_in(given, ground).flat_map(part => part.1)
+  expect given.found.ledger.tallies.sum(tally => tally.count) == found.size
   expect found == plain.numbers_where(area.bounds(), (x, y) => {
     rects.any(rect => rect.contains(Rect { x, y, width: 1, height: 1 }))
   })

@@ -1,10 +1,14 @@
 // The rules of a request: which scenes count, in what order, and what each one supplies.
+part proofs/mosaic
+
 import masks
 import time { Date }
 import ./blocks { Chips }
 import ./catalog { Scene }
 import ./curve { Square }
-import ./grid { Coordinate, Rect }
+import ./grid { Cell, Rect }
+import ./ledger { Part }
+import ./notes { Detail, Notes }
 import ./patch
 
 // Both days are included. An end that's none is open.
@@ -49,28 +53,85 @@ spec fn is_newer(scenes: [Scene], a: Int, b: Int) -> Bool {
 // A block that still has missing cells. `start` is its offset in its tile, and `slot` says which of
 // the mosaic's sets of cells is its own.
 data Hole { x: u32, y: u32, start: u32, slot: u32, turn: curve.Four }
-  where x % 64 == 0 and y % 64 == 0
 
 // Some wanted ground in one tile, from which scenes are subtracted one at a time. The holes are in
 // the curve's order.
 pub type Mosaic { holes: List<Hole> = [], missing: List<Chips> = [] }
+  claim are_sound(@holes, @holes.size, @missing.size)
 
-pub fn Mosaic.new() -> Mosaic { Mosaic {} }
+// Whether a cell is wanted, and hasn't yet been given to a scene.
+pub spec fn Mosaic.lacks(self, cell: Cell) -> Bool {
+  any_lacks(@holes, @holes.size, @missing, cell)
+}
 
-pub fn Mosaic.is_complete(self) -> Bool { @holes.is_empty() }
+// Whether all of its blocks end by this offset in their tile.
+pub spec fn Mosaic.ends_by(self, offset: Int) -> Bool {
+  every hole in @holes { hole.start + blocks.cell_count <= offset }
+}
+
+// Whether the cells that a mosaic has stopped lacking are just those that the parts have gained.
+// Each is gained once, by the scene with this rank, and all the earlier parts keep their cells.
+pub spec fn has_passed_on(
+  was: Mosaic,
+  now: Mosaic,
+  rank: Int,
+  before: [Part],
+  after: [Part],
+) -> Bool {
+  (every cell: Cell {
+    (was.lacks(cell) or not now.lacks(cell))
+      and ledger.times(after, cell)
+        == ledger.times(before, cell) + Int(was.lacks(cell) and not now.lacks(cell))
+  })
+    and every other: Int {
+      every cell: Cell {
+        ledger.gives(after, other, cell)
+          == (ledger.gives(before, other, cell)
+            or (other == rank and was.lacks(cell) and not now.lacks(cell)))
+      }
+    }
+}
+
+pub fn Mosaic.new() -> Mosaic {
+  claim result.is_complete()
+
+  Mosaic {}
+}
+
+pub fn Mosaic.is_complete(self) -> Bool {
+  claim if result {
+    @ends_by(0) and every cell: Cell { not @lacks(cell) }
+  }
+
+  @holes.is_empty()
+}
 
 // Adds wanted cells, in a block that comes after all those so far.
 pub fn Mosaic.want(edit self, block: Square, cells: Chips) {
+  proved require block.is_on_curve() and block.level == blocks.level
+  proved require @ends_by(patch.offset_in_tile(block.start))
+  claim @ends_by(patch.offset_in_tile(block.start) + blocks.cell_count)
+  claim every cell: Cell {
+    @lacks(cell) == ((old self).lacks(cell) or (block.has(cell) and blocks.in_chips(cells, cell)))
+  }
+
   start = patch.offset_in_tile(block.start)
-  @holes.push(Hole {
+  hole = Hole {
     x: u32(block.x),
     y: u32(block.y),
     start,
     slot: u32(@missing.size),
     turn: u8(block.turn),
-  })
+  }
 
+  proof {
+    blocks.is_block(block)
+    is_real_block(hole, block)
+  }
+
+  @holes.push(hole)
   @missing.push(cells)
+  proof adds_hole(old @holes, old @missing, @holes, @missing, hole, cells)
 }
 
 // Lists the offsets of the blocks that a scene with these bounds could supply something in.
@@ -87,36 +148,117 @@ pub fn Mosaic.list_wanted(self, bounds: Rect, edit wanted: List<u32>) {
   wanted.truncate(count)
 }
 
-// Gives a scene all of its clear cells that are still missing, by calling `supply` for each block
-// in which there are some. The edges are those of its ranges, in order.
-pub simd fn Mosaic.subtract(edit self, edges: [u32], supply: fn(Coordinate, Coordinate, Chips)) {
+// Gives a scene all of its clear cells that are still missing. The edges are those of its ranges.
+pub simd fn Mosaic.subtract(edit self, edges: [u32], rank: Size, detail: Detail, edit into: Notes) {
+  claim has_passed_on(old self, self, rank, (old into).parts(), into.parts())
+  claim if patch.are_ranges(edges) {
+    every cell: Cell {
+      @lacks(cell) == ((old self).lacks(cell) and not patch.in_ranges(edges, patch.offset_of(cell)))
+    }
+  }
+
   var next: Size = 0, kept = 0
   for i in 0..@holes.size {
+    invariant 0 <= kept <= i
+      and @holes.size == old @holes.size
+      and @missing.size == old @missing.size
+    invariant are_waiting(old @holes, old @missing, i, @holes, @missing, kept)
+    invariant is_shared(
+      old @holes,
+      old @missing,
+      i,
+      @holes,
+      @missing,
+      kept,
+      rank,
+      (old into).parts(),
+      into.parts(),
+    )
+    invariant if patch.are_ranges(edges) {
+      is_subtracted(old @holes, old @missing, i, @holes, @missing, kept, edges)
+        and (i == @holes.size or next <= patch.passed(edges, @holes[i].start))
+    }
+
+    spec (holes, missing, parts) = (@holes, @missing, into.parts())
     hole = @holes[i]
-    while next < edges.size and edges[next] <= hole.start {
-      next += count_up_to(edges[next..], hole.start)
-    }
-
-    var has_missing = true
-    if next < edges.size and (next & 1 == 1 or edges[next] < Int(hole.start) + blocks.cell_count) {
-      edit missing = @missing[hole.slot]
-      var cells = blocks.of_edges(hole.turn, hole.start, edges, edit next)
-      take_clear(edit missing, edit cells)
-      has_missing = blocks.has_any(missing)
-      if blocks.has_any(cells) { supply(hole.x, hole.y, cells) }
-    }
-
+    prove hole == (old @holes)[i] and hole.is_real()
+    has_missing = hole.subtract(edit @missing[hole.slot], edges, edit next, rank, detail, edit into)
     @holes[kept] = hole
+    proof one_more_hole(
+      old @holes,
+      old @missing,
+      i,
+      holes,
+      missing,
+      kept,
+      @holes,
+      @missing,
+      has_missing,
+    )
     kept += Int(has_missing)
   }
 
+  spec holes = @holes
   @holes.truncate(kept)
+  proof only_first_matter(holes, @holes, kept, @missing)
+}
+
+// The same for one block, whose cells are `missing`. Returns false if that completes it. `next` is
+// an edge that's no later than the block's first, and moves past the block's.
+inline fn Hole.subtract(
+  self,
+  edit missing: Chips,
+  edges: [u32],
+  edit next: Size,
+  rank: Size,
+  detail: Detail,
+  edit into: Notes,
+) -> Bool {
+  proved require @is_real()
+  claim result or every cell: Cell { not blocks.in_chips(missing, cell) }
+  claim has_given(self, old missing, missing, rank, (old into).parts(), into.parts())
+  claim if patch.are_ranges(edges) and old next <= patch.passed(edges, @start) {
+    next == patch.passed(edges, @start + blocks.cell_count - 1) and every cell: Cell {
+      if @has(cell) {
+        blocks.in_chips(missing, cell)
+          == (blocks.in_chips(old missing, cell)
+            and not patch.in_ranges(edges, patch.offset_of(cell)))
+      }
+    }
+  }
+
+  while next < edges.size and edges[next] <= @start {
+    invariant if patch.are_ranges(edges) and old next <= patch.passed(edges, @start) {
+      next <= patch.passed(edges, @start)
+    }
+
+    next += count_up_to(edges[next..], @start)
+  }
+
+  is_reached =
+    next < edges.size and (next & 1 == 1 or edges[next] < Int(@start) + blocks.cell_count)
+  if not is_reached { return true }
+
+  var cells = blocks.of_edges(@turn, @start, edges, edit next)
+  take_clear(edit missing, edit cells)
+  has_missing = blocks.has_any(missing)
+  if blocks.has_any(cells) { into.add(detail, rank, @x, @y, cells) }
+  has_missing
 }
 
 // Counts the edges that are at or before an offset, but looks at no more than the first 64.
 inline fn count_up_to(edges: [u32], offset: u32) -> Size {
-  if edges.size < 64 { return edges.count(edge => edge <= offset) }
-  masks.bitmask_x64(k => edges[k] <= offset).count_ones()
+  claim result <= edges.size
+  claim if patch.are_in_order(edges) and result > 0 { edges[result - 1] <= offset }
+
+  if edges.size < 64 {
+    proof counts_no_more(edges, offset)
+    return edges.count(edge => edge <= offset)
+  }
+
+  early = masks.bitmask_x64(k => edges[k] <= offset)
+  proof has_high_bit(early)
+  early.count_ones()
 }
 
 // Removes the clear cells from the missing ones, and leaves just those that were removed.
@@ -128,6 +270,12 @@ inline fn take_clear(edit missing: Chips, edit clear: Chips) {
     clear[k] | missing[k] == (old missing)[k] and clear[k] & missing[k] == 0
   }
 
+  claim every cell: Cell {
+    (was_missing, is_clear) = (blocks.in_chips(old missing, cell), blocks.in_chips(old clear, cell))
+    blocks.in_chips(clear, cell) == (was_missing and is_clear)
+      and blocks.in_chips(missing, cell) == (was_missing and not is_clear)
+  }
+
   for k in 0..64 {
     clear[k] &= missing[k]
     missing[k] ^= clear[k]
@@ -135,8 +283,26 @@ inline fn take_clear(edit missing: Chips, edit clear: Chips) {
 }
 
 // Passes on the cells that no scene supplied, which leaves the mosaic ready for other ground.
-pub fn Mosaic.finish(edit self, never_seen: fn(Coordinate, Coordinate, Chips)) {
-  for hole in @holes { never_seen(hole.x, hole.y, @missing[hole.slot]) }
+pub fn Mosaic.finish(edit self, rank: Size, detail: Detail, edit into: Notes) {
+  claim @is_complete() and has_passed_on(old self, self, rank, (old into).parts(), into.parts())
+
+  for i, hole in @holes {
+    invariant is_shared(
+      @holes,
+      @missing,
+      i,
+      @holes,
+      @missing,
+      0,
+      rank,
+      (old into).parts(),
+      into.parts(),
+    )
+
+    proof next_hole(@holes, @missing, i)
+    into.add(detail, rank, hole.x, hole.y, @missing[hole.slot])
+  }
+
   @holes.clear()
   @missing.clear()
 }

@@ -1,4 +1,4 @@
-import ./plain
+import ./sampled
 
 fn june(day: Int) -> Date { Date.of(2026, 6, day) else panic("June has no day {day}") }
 
@@ -19,28 +19,22 @@ test "a period includes both of its ends" {
   expect newest_first(scenes, Period { to: june(1) }) == [0]
 }
 
-// The numbers of a block's cells, in the first tile.
-fn numbers_in(x: Int, y: Int, cells: Chips) -> List<Int> {
-  block = Rect { x, y, width: 64, height: 64 }
-  plain.numbers_where(block, (column, row) => blocks.has(cells, column - x, row - y))
-}
-
 // Subtracts scenes from the cells 4090 to 4099, which are in two blocks. Returns what each one
 // supplies in each block, and then what's missing.
 fn outcome(scenes: [List<u32>]) -> List<(Size, List<Int>)> {
-  var mosaic = Mosaic(), parts = List<(Size, List<Int>)>()
+  var mosaic = Mosaic(), given = Notes {}
   (first, second) = (curve.square_at(0, 0, 6), curve.square_at(64, 0, 6))
   var next: Size = 0
   for block in [first, second] {
     mosaic.want(block, blocks.of_edges(u8(block.turn), u32(block.start), [4090, 4100], edit next))
   }
 
-  for rank, edges in scenes {
-    mosaic.subtract(edges, (x, y, cells) => parts.push((rank, numbers_in(x, y, cells))))
-  }
-
-  mosaic.finish((x, y, cells) => parts.push((scenes.size, numbers_in(x, y, cells))))
-  parts
+  ground = first.rect().spanning(second.rect())
+  detail = sampled.every_cell(ground)
+  for rank, edges in scenes { mosaic.subtract(edges, rank, detail, edit given) }
+  mosaic.finish(scenes.size, detail, edit given)
+  expect given.found.ledger.tallies.all(tally => tally.count > 0)
+  sampled.parts_in(given, ground)
 }
 
 test "a scene supplies only what's still missing, and has no part if that's nothing" {

@@ -11,6 +11,8 @@
 // A request reads the table, and then decodes only the blocks that it still wants cells from.
 import crc
 import ./cells { Cells, Position }
+import ./curve
+import ./grid { Cell }
 
 pub const tile_level = 12
 const tile_cells = 1 << (2 * tile_level)
@@ -25,6 +27,8 @@ pub fn tile_at(cell: Position) -> Tile { cell / tile_cells }
 pub fn tile_start(tile: Tile) -> Position { tile * tile_cells }
 pub fn tile_end(tile: Tile) -> Position { (tile + 1) * tile_cells }
 pub fn offset_in_tile(cell: Position) -> u32 { u32(cell % tile_cells) }
+
+pub spec fn offset_of(cell: Cell) -> Int { curve.number(cell) % tile_cells }
 
 // Whether a set has cells in any tile from `first` up to but not including `end`.
 pub fn has_tile_in(set: Cells, first: Int, end: Int) -> Bool {
@@ -44,6 +48,8 @@ pub spec fn are_in_order(edges: [u32]) -> Bool {
     every i in 0..j { edges[i] <= edges[j] }
   }
 }
+
+pub spec fn are_ranges(edges: [u32]) -> Bool { edges.size % 2 == 0 and are_in_order(edges) }
 
 // How many edges come before the first one that's past an offset.
 pub spec fn passed(edges: [u32], offset: Int) -> Int {

@@ -6,8 +6,9 @@
 import ./area { Area, Shape }
 import ./catalog { Stored }
 import ./curve { Square }
-import ./grid { Rect }
+import ./grid { Cell, Rect }
 import ./index
+import ./ledger { Part }
 import ./links
 import ./mosaic { Mosaic }
 import ./notes { Detail, Findings, Notes }
@@ -38,19 +39,91 @@ pub data Request {
   missing_rank: Size,
 }
 
+// Whether a cell is in the area.
+pub spec fn Request.wants(self, cell: Cell) -> Bool {
+  any shape in @shapes { shape.has(cell) }
+}
+
 // A square, with the positions of the request's shapes and layers that reach it.
 pub data Job { square: Square, shapes: List<Size>, layers: List<Size> }
 
+// Whether the job can be surveyed, and has every shape that it needs.
+pub spec fn Job.is_sound(self, request: Request) -> Bool {
+  @square.is_on_curve() and @square.level >= mosaic_level and every cell: Cell {
+    if @square.has(cell) { @has_shape_at(request, cell) == request.wants(cell) }
+  }
+}
+
+pub spec fn Job.has_shape_at(self, request: Request, cell: Cell) -> Bool {
+  any i in @shapes { i < request.shapes.size and request.shapes[i].has(cell) }
+}
+
+// Whether the parts have gained each of the area's cells in a square just once, and no other cell.
+pub spec fn has_covered(after: [Part], before: [Part], square: Square, request: Request) -> Bool {
+  every cell: Cell {
+    ledger.times(after, cell)
+      == ledger.times(before, cell) + Int(square.has(cell) and request.wants(cell))
+  }
+}
+
 // Narrows a job to a square inside its own. Returns none if that has none of the area.
 pub fn Job.within(self, square: Square, request: Request) -> Job? {
-  shapes = @shapes.filter(i => request.shapes[i].bounds().overlaps(square.rect()))
+  proved require @is_sound(request) and square.is_on_curve() and square.level >= mosaic_level
+  proved require every cell: Cell {
+    if square.has(cell) { @square.has(cell) }
+  }
+
+  claim match result {
+    some(job) => job.square == square and job.is_sound(request)
+    none => every cell: Cell { not (square.has(cell) and request.wants(cell)) }
+  }
+
+  shapes = shapes_near(@shapes, request.shapes, square.rect())
   if shapes.is_empty() { return none }
   Job { square, shapes, layers: @layers.filter(i => request.layers[i].reaches(square)) }
 }
 
+fn shapes_near(chosen: [Size], shapes: [Shape], ground: Rect) -> List<Size> {
+  claim every i in result { chosen.has(i) }
+  claim every i in chosen {
+    every cell: Cell {
+      if i < shapes.size and shapes[i].has(cell) and ground.has(cell) { result.has(i) }
+    }
+  }
+
+  chosen.filter(i => shapes[i].bounds().overlaps(ground))
+}
+
+// The same, for one of its quarters.
+pub fn Job.quarter(self, step: Int, request: Request) -> Job? {
+  proved require @is_sound(request) and @square.level > mosaic_level and 0 <= step < 4
+  claim match result {
+    some(job) => job.is_sound(request) and every cell: Cell {
+      job.square.has(cell) == (@square.has(cell) and @square.step_of(cell) == step)
+    }
+    none => every cell: Cell {
+      not (@square.has(cell) and @square.step_of(cell) == step and request.wants(cell))
+    }
+  }
+
+  square = @square.quarter(step)
+  proof curve.quarter_is_on_curve(@square, step)
+  @within(square, request)
+}
+
 fn Job.area(self, request: Request) -> Area {
+  claim every cell: Cell { result.has(cell) == @has_shape_at(request, cell) }
+
   var area = Area { shapes: [] }
-  for i in @shapes { area.shapes.push(request.shapes[i]) }
+  for done, i in @shapes {
+    invariant area.shapes.size == done
+    invariant every k in 0..done {
+      @shapes[k] < request.shapes.size and area.shapes[k] == request.shapes[@shapes[k]]
+    }
+
+    area.shapes.push(request.shapes[i])
+  }
+
   area
 }
 
@@ -71,6 +144,13 @@ type Surveyor {
 
 // The rectangles that it leaves open are marked with the job's `number`.
 pub fn run(job: Job, number: Size, request: Request) -> Findings {
+  proved require job.is_sound(request)
+  claim if succeeds {
+    every cell: Cell {
+      ledger.times(result.ledger.parts, cell) == Int(job.square.has(cell) and request.wants(cell))
+    }
+  }
+
   var surveyor = Surveyor { job: number }
   surveyor.visit(job, request)
   var found = take surveyor.notes.found
@@ -80,6 +160,11 @@ pub fn run(job: Job, number: Size, request: Request) -> Findings {
 }
 
 fn Surveyor.visit(edit self, job: Job, request: Request) {
+  proved require job.is_sound(request) and @mosaic.is_complete()
+  claim if succeeds {
+    @mosaic.is_complete() and has_covered(@notes.parts(), (old @notes).parts(), job.square, request)
+  }
+
   if job.bare_rect(request) is some(rect) {
     return @notes.add_rect(request.detail, request.missing_rank, rect, @job)
   }
@@ -89,7 +174,14 @@ fn Surveyor.visit(edit self, job: Job, request: Request) {
     @assemble(job, request)
   } else {
     for step in 0..4 {
-      if job.within(job.square.quarter(step), request) is some(quarter) { @visit(quarter, request) }
+      invariant @mosaic.is_complete()
+      invariant every cell: Cell {
+        ledger.times(@notes.parts(), cell)
+          == ledger.times((old @notes).parts(), cell)
+            + Int(job.square.has(cell) and job.square.step_of(cell) < step and request.wants(cell))
+      }
+
+      if job.quarter(step, request) is some(quarter) { @visit(quarter, request) }
     }
   }
 
@@ -98,20 +190,30 @@ fn Surveyor.visit(edit self, job: Job, request: Request) {
 }
 
 fn Surveyor.assemble(edit self, job: Job, request: Request) {
-  job.area(request).each_block(job.square, (block, cells) => @mosaic.want(block, cells))
+  proved require job.is_sound(request)
+    and job.square.level == mosaic_level
+    and @mosaic.is_complete()
+  claim if succeeds {
+    @mosaic.is_complete() and has_covered(@notes.parts(), (old @notes).parts(), job.square, request)
+  }
+
+  job.area(request).want(job.square, edit @mosaic)
   for i in job.layers {
+    invariant every cell: Cell {
+      ledger.times(@notes.parts(), cell) + Int(@mosaic.lacks(cell))
+        == ledger.times((old @notes).parts(), cell)
+          + Int(job.square.has(cell) and request.wants(cell))
+    }
+
     layer = request.layers[i]
     if @mosaic.is_complete() { break }
     @mosaic.list_wanted(layer.bounds, edit @wanted)
     if @wanted.is_empty() { continue }
     request.ranges.read(layer.stored, @wanted, edit @reader)
-    @mosaic.subtract(
-      @reader.found(),
-      (x, y, cells) => @notes.add(request.detail, layer.rank, x, y, cells),
-    )
+    @mosaic.subtract(@reader.found(), layer.rank, request.detail, edit @notes)
   }
 
-  @mosaic.finish((x, y, cells) => @notes.add(request.detail, request.missing_rank, x, y, cells))
+  @mosaic.finish(request.missing_rank, request.detail, edit @notes)
 
   edit found = @notes.found
   for step in 0..4 {

@@ -5,7 +5,7 @@ import time { Date }
 import ./area { Area, Shape }
 import ./catalog { Name, Scene }
 import ./curve { Square }
-import ./grid { Rect }
+import ./grid { Cell, Rect }
 import ./index
 import ./mosaic { Period }
 import ./notes { Detail, Findings, Sample }
@@ -37,8 +37,31 @@ fn job_level(bounds: Rect) -> Int {
 
 // The smallest square that has all of a rectangle and can be surveyed.
 fn square_around(rect: Rect) -> Square {
+  claim result.is_on_curve() and result.level >= survey.mosaic_level
+  claim every cell: Cell {
+    if rect.has(cell) { result.has(cell) }
+  }
+
   differing = (rect.x ^ (rect.right() - 1)) | (rect.y ^ (rect.bottom() - 1))
-  curve.square_at(rect.x, rect.y, max(differing.bit_width(), survey.mosaic_level))
+  square = curve.square_at(rect.x, rect.y, max(differing.bit_width(), survey.mosaic_level))
+  proof holds_corners(square, rect)
+  square
+}
+
+proof fn holds_corners(square: Square, rect: Rect) {
+  spec (east, south) = (rect.x + rect.width - 1, rect.y + rect.height - 1)
+
+  require square.is_aligned(), square.has(Cell { x: rect.x, y: rect.y })
+  require ((rect.x ^ east) | (rect.y ^ south)).bit_width() <= square.level
+
+  claim every cell: Cell {
+    if rect.has(cell) { square.has(cell) }
+  } by {
+    cases square.level
+  }
+
+  prove rect.x >> square.level == east >> square.level by { cases square.level }
+  prove rect.y >> square.level == south >> square.level by { cases square.level }
 }
 
 fn layers_of(scenes: [Scene], ranked: [Size]) -> List<Layer> {
@@ -52,16 +75,61 @@ fn layers_of(scenes: [Scene], ranked: [Size]) -> List<Layer> {
   layers
 }
 
-fn positions(count: Size) -> List<Size> { List.filled_by(count, i => i) }
+fn positions(count: Size) -> List<Size> {
+  claim result.size == count and every i in 0..count { result[i] == i }
+
+  List.filled_by(count, i => i)
+}
+
+// How many of the jobs' squares a cell is in.
+spec fn jobs_at(jobs: [Job], cell: Cell) -> Int { jobs.count(job => job.square.has(cell)) }
 
 // Adds jobs that cover this one's area, in the curve's order.
 fn divide(take job: Job, level: Int, request: Request, edit jobs: List<Job>) {
-  if job.square.level <= level or job.bare_rect(request) is not none { return jobs.push(job) }
-  for step in 0..4 {
-    if job.within(job.square.quarter(step), request) is some(quarter) {
-      divide(quarter, level, request, edit jobs)
+  proved require job.is_sound(request) and level >= survey.mosaic_level
+  proved require every each in jobs { each.is_sound(request) }
+  claim every each in jobs { each.is_sound(request) }
+  claim every cell: Cell {
+    if request.wants(cell) {
+      jobs_at(jobs, cell) == jobs_at(old jobs, cell) + Int(job.square.has(cell))
     }
   }
+
+  if job.square.level <= level or job.bare_rect(request) is not none { return jobs.push(job) }
+  for step in 0..4 {
+    invariant every each in jobs { each.is_sound(request) }
+    invariant every cell: Cell {
+      if request.wants(cell) {
+        jobs_at(jobs, cell)
+          == jobs_at(old jobs, cell) + Int(job.square.has(cell) and job.square.step_of(cell) < step)
+      }
+    }
+
+    if job.quarter(step, request) is some(quarter) { divide(quarter, level, request, edit jobs) }
+  }
+}
+
+// Returns jobs of this level, or larger ones where there are no scenes.
+fn plan(square: Square, level: Int, request: Request) -> List<Job> {
+  proved require square.is_on_curve() and min(square.level, level) >= survey.mosaic_level
+  claim every job in result { job.is_sound(request) }
+
+  // Each of the area's cells in the square is in just one job.
+  claim every cell: Cell {
+    if request.wants(cell) { jobs_at(result, cell) == Int(square.has(cell)) }
+  }
+
+  all = Job {
+    square: curve.whole_grid,
+    shapes: positions(request.shapes.size),
+    layers: positions(request.layers.size),
+  }
+
+  proof curve.grid_is_on_curve()
+  first = all.within(square, request) else panic("the square is around the shapes")
+  var jobs = List<Job>()
+  divide(first, level, request, edit jobs)
+  jobs
 }
 
 // Joins the rectangles that a square's jobs left open. Those jobs are the ones from `next` on.
@@ -121,16 +189,8 @@ pub fn find(folder: Path, shapes: [Shape], period: Period, detail: Detail) -> Vi
   request = Request { ranges, shapes, layers, detail, missing_rank: ranked.size }
 
   square = square_around(bounds)
-  all = Job {
-    square: curve.whole_grid,
-    shapes: positions(shapes.size),
-    layers: positions(layers.size),
-  }
-
-  first = all.within(square, request) else panic("the square is around the shapes")
   is_small = bounds.width * bounds.height < small_area_size
-  var jobs = List<Job>()
-  divide(first, if is_small { square.level } else { job_level(bounds) }, request, edit jobs)
+  jobs = plan(square, if is_small { square.level } else { job_level(bounds) }, request)
   var found = if is_small {
     jobs.map(job => survey.run(job, 0, request))
   } else {

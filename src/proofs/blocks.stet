@@ -144,3 +144,9 @@ proof fn loads_bits(bytes: [u8], word: u64, ninth: u8, skipped: Int) {
     }
   }
 }
+
+pub proof fn is_block(square: Square) {
+  require square.is_on_curve(), square.level == level
+  claim square.x % side == 0 and square.y % side == 0 and square.start % cell_count == 0
+  claim every cell: Cell { square.has(cell) == is_in(square.x, square.y, cell) }
+}

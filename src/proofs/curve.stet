@@ -1,6 +1,10 @@
 // Lemmas about the curve.
 part of curve
 
+pub proof fn grid_is_on_curve() {
+  claim whole_grid.is_on_curve() and every cell: Cell { whole_grid.has(cell) }
+}
+
 pub proof fn quarter_is_on_curve(square: Square, step: Int) {
   require square.is_on_curve(), square.level > 0, 0 <= step < 4
   claim square.quarter(step).is_on_curve()
