@@ -22,7 +22,7 @@ pub spec fn Piece.size(self) -> Int {
 }
 
 // A piece that was given to the scene with this rank.
-pub spec data Part { rank: Int, piece: Piece }
+pub spec data Part { rank: Size, piece: Piece }
 
 // How many times a cell has been given.
 pub spec fn times(parts: [Part], cell: Cell) -> Int {
@@ -124,7 +124,7 @@ fn count(edit tallies: List<Tally>, rank: Size, more: Int) {
   }
 }
 
-proof fn gains(parts: [Part], rank: Int, piece: Piece) {
+proof fn gains(parts: [Part], rank: Size, piece: Piece) {
   require (piece.size() > 0) == any cell: Cell { piece.has(cell) }
 
   spec now = parts + [Part { rank, piece }]
@@ -135,5 +135,27 @@ proof fn gains(parts: [Part], rank: Int, piece: Piece) {
 
   claim every other: Size {
     if is_counted(parts, other) { is_counted(now, other) }
+  }
+}
+
+// Putting two lists of parts together loses no cell, and moves none to another scene.
+pub proof fn joins(first: [Part], second: [Part]) {
+  spec both = first + second
+  claim every cell: Cell {
+    times(both, cell) == times(first, cell) + times(second, cell)
+  }
+
+  claim every rank: Size {
+    every cell: Cell {
+      gives(both, rank, cell) == (gives(first, rank, cell) or gives(second, rank, cell))
+    }
+  }
+
+  claim every rank: Size {
+    total(both, rank) == total(first, rank) + total(second, rank)
+  }
+
+  claim every rank: Size {
+    if is_counted(first, rank) and is_counted(second, rank) { is_counted(both, rank) }
   }
 }

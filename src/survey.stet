@@ -142,14 +142,19 @@ type Surveyor {
   cutter: Cutter = Cutter(),
 }
 
+// Whether the parts have each of the area's cells in a square just once, and no other cell.
+pub spec fn has_surveyed(parts: [Part], square: Square, request: Request) -> Bool {
+  opaque
+
+  every cell: Cell {
+    ledger.times(parts, cell) == Int(square.has(cell) and request.wants(cell))
+  }
+}
+
 // The rectangles that it leaves open are marked with the job's `number`.
 pub fn run(job: Job, number: Size, request: Request) -> Findings {
   proved require job.is_sound(request)
-  claim if succeeds {
-    every cell: Cell {
-      ledger.times(result.ledger.parts, cell) == Int(job.square.has(cell) and request.wants(cell))
-    }
-  }
+  claim if succeeds { has_surveyed(result.ledger.parts, job.square, request) }
 
   var surveyor = Surveyor { job: number }
   surveyor.visit(job, request)

@@ -7,6 +7,7 @@ import ./catalog { Name, Scene }
 import ./curve { Square }
 import ./grid { Cell, Rect }
 import ./index
+import ./ledger { Ledger, Part }
 import ./mosaic { Period }
 import ./notes { Detail, Findings, Sample }
 import ./patch
@@ -17,15 +18,27 @@ import ./survey { Job, Layer, Request }
 // A scene that supplies some of the area.
 pub data Supply { rank: Size, name: Name, date: Date, count: Int }
 
-// The supplies are newest first. In the samples and the cuts, any other rank means missing.
+// In the samples, the cuts and the parts, a rank that no supply has means missing.
 pub type View {
   pub readonly supplies: List<Supply>,
   pub readonly missing_count: Int,
   pub readonly samples: List<Sample>,
   pub readonly cuts: List<Cuts>,
+  pub readonly parts: ProofOnly<List<Part>>,
 }
   // A scene that contributes nothing is never listed.
   claim every supply in @supplies { supply.count > 0 }
+  claim every supply in @supplies {
+    any cell: Cell { ledger.gives(@parts, supply.rank, cell) }
+  }
+
+  // A scene's count is that of the cells that it was given.
+  claim every supply in @supplies { supply.count == ledger.total(@parts, supply.rank) }
+
+  // The supplies are newest first, and none is listed twice.
+  claim every j in 0..@supplies.size {
+    every i in 0..j { @supplies[i].rank < @supplies[j].rank }
+  }
 
 // Starting the other cores takes about as long as finding this many cells.
 const small_area_size = 1 << 22
@@ -132,6 +145,11 @@ fn plan(square: Square, level: Int, request: Request) -> List<Job> {
   jobs
 }
 
+// Whether each job has the same ledger in both.
+spec fn are_alike(found: [Findings], others: [Findings]) -> Bool {
+  found.size == others.size and every i in 0..found.size { found[i].ledger == others[i].ledger }
+}
+
 // Joins the rectangles that a square's jobs left open. Those jobs are the ones from `next` on.
 fn join_jobs(
   square: Square,
@@ -140,6 +158,8 @@ fn join_jobs(
   edit found: [Findings],
   edit open: List<Open>,
 ) {
+  claim are_alike(found, old found)
+
   if next == jobs.size or jobs[next].square.start >= square.end() { return }
   if jobs[next].square == square {
     open.append(found[next].open.take())
@@ -149,22 +169,122 @@ fn join_jobs(
 
   first = open.size
   for step in 0..4 {
+    invariant are_alike(found, old found)
+
     join_jobs(square.quarter(step), jobs, edit next, edit found, edit open)
   }
 
   seams.join(edit open, first, square.rect(), done => found[done.job].cuts.close(done))
 }
 
+fn close_rects(square: Square, jobs: [Job], edit found: [Findings]) {
+  claim are_alike(found, old found)
+
+  var open = List<Open>(), next: Size = 0
+  join_jobs(square, jobs, edit next, edit found, edit open)
+  for done in open { found[done.job].cuts.close(done) }
+}
+
+// The count of cells for each rank, over the jobs so far.
+type Counts { by_rank: List<Int>, parts: ProofOnly<List<Part>> = proof_only([]) }
+  claim every rank: Size { (@by_rank.get(rank) else 0) == ledger.total(@parts, rank) }
+  claim every rank: Size { ledger.is_counted(@parts, rank) }
+
+fn Counts.add(edit self, given: Ledger) {
+  claim @parts == old @parts + given.parts and @by_rank.size == old @by_rank.size
+
+  proof ledger.joins(@parts, given.parts)
+  for done, tally in given.tallies {
+    invariant @by_rank.size == old @by_rank.size
+    invariant every rank: Size {
+      (@by_rank.get(rank) else 0)
+        == ledger.total(@parts, rank) + ledger.tallied(given.tallies[..done], rank)
+    }
+
+    @by_rank[tally.rank] += tally.count
+  }
+
+  @parts = proof_only(@parts + given.parts)
+}
+
+// Whether a view lists just the scenes that were given cells, each with its own name and date.
+spec fn View.lists(self, scenes: [Scene], ranked: [Size]) -> Bool {
+  (every supply in @supplies { supply.is_of(scenes, ranked) }) and every rank in 0..ranked.size {
+    if ledger.total(@parts, rank) > 0 {
+      any supply in @supplies { supply.rank == rank }
+    }
+  }
+}
+
+spec fn Supply.is_of(self, scenes: [Scene], ranked: [Size]) -> Bool {
+  ranked.get(@rank) is some(id)
+    and scenes.get(id) is some(scene)
+    and @name == scene.name
+    and @date == scene.date
+}
+
 fn view_of(take found: List<Findings>, scenes: [Scene], ranked: [Size]) -> View {
-  var counts = List.filled(ranked.size + 1, 0), samples = List<Sample>(), cuts = List<Cuts>()
-  for each in take found {
-    for tally in each.ledger.tallies { counts[tally.rank] += tally.count }
+  // Gathering loses no cell, and moves none to another scene.
+  claim every cell: Cell {
+    ledger.times(result.parts, cell) == found.sum(each => ledger.times(each.ledger.parts, cell))
+  }
+
+  claim every rank: Size {
+    every cell: Cell {
+      ledger.gives(result.parts, rank, cell)
+        == any each in found { ledger.gives(each.ledger.parts, rank, cell) }
+    }
+  }
+
+  claim result.lists(scenes, ranked)
+    and result.missing_count == ledger.total(result.parts, ranked.size)
+  claim every rank: Size { ledger.is_counted(result.parts, rank) }
+
+  var counts = Counts { by_rank: List.filled(ranked.size + 1, 0) }
+  var samples = List<Sample>(), cuts = List<Cuts>()
+  for done, each in take found {
+    invariant counts.by_rank.size == ranked.size + 1
+    invariant every cell: Cell {
+      ledger.times(counts.parts, cell)
+        == (old found)[..done].sum(job => ledger.times(job.ledger.parts, cell))
+    }
+
+    invariant every rank: Size {
+      every cell: Cell {
+        ledger.gives(counts.parts, rank, cell)
+          == any i in 0..done { ledger.gives((old found)[i].ledger.parts, rank, cell) }
+      }
+    }
+
+    proof ledger.joins(counts.parts, each.ledger.parts)
+    counts.add(each.ledger)
     samples.extend(each.samples)
     cuts.push(each.cuts)
   }
 
+  supplies = supplies_of(counts.by_rank, scenes, ranked)
+  View { supplies, missing_count: counts.by_rank[ranked.size], samples, cuts, parts: counts.parts }
+}
+
+fn supplies_of(counts: [Int], scenes: [Scene], ranked: [Size]) -> List<Supply> {
+  claim every supply in result {
+    supply.is_of(scenes, ranked) and counts.get(supply.rank) == supply.count and supply.count > 0
+  }
+
+  claim every rank in 0..ranked.size {
+    if (counts.get(rank) else 0) > 0 {
+      any supply in result { supply.rank == rank }
+    }
+  }
+
+  claim every j in 0..result.size {
+    every i in 0..j { result[i].rank < result[j].rank }
+  }
+
   var supplies = List<Supply>()
   for rank, id in ranked {
+    invariant every supply in supplies { supply.rank < rank }
+
     if counts[rank] > 0 {
       supplies.push(Supply {
         rank,
@@ -175,10 +295,62 @@ fn view_of(take found: List<Findings>, scenes: [Scene], ranked: [Size]) -> View 
     }
   }
 
-  View { supplies, missing_count: counts[ranked.size], samples, cuts }
+  supplies
+}
+
+// Whether each job has given out the area's cells in its square once, and no others.
+spec fn are_surveyed(found: [Findings], jobs: [Job], request: Request) -> Bool {
+  found.size == jobs.size and every i in 0..jobs.size {
+    survey.has_surveyed(found[i].ledger.parts, jobs[i].square, request)
+  }
+}
+
+fn run_here(jobs: [Job], request: Request) -> List<Findings> {
+  proved require every job in jobs { job.is_sound(request) }
+  claim if succeeds { are_surveyed(result, jobs, request) }
+
+  var found = List<Findings>()
+  for i, job in jobs {
+    invariant are_surveyed(found, jobs[..i], request)
+
+    found.push(survey.run(job, i, request))
+  }
+
+  found
+}
+
+fn run_on_cores(jobs: [Job], request: Request) -> List<Findings> {
+  proved require every job in jobs { job.is_sound(request) }
+  claim if succeeds { are_surveyed(result, jobs, request) }
+
+  numbers = positions(jobs.size)
+  found = cores.map(numbers, i => survey.run(jobs[i], i, request))
+  prove every i in 0..numbers.size {
+    numbers[i] < jobs.size
+      and survey.has_surveyed(found[i].ledger.parts, jobs[numbers[i]].square, request)
+  }
+
+  found
+}
+
+proof fn add_up(found: [Findings], jobs: [Job], request: Request, cell: Cell) {
+  require are_surveyed(found, jobs, request)
+  claim found.sum(each => ledger.times(each.ledger.parts, cell))
+    == if request.wants(cell) { jobs_at(jobs, cell) } else { 0 }
+
+  if jobs.size > 0 {
+    add_up(found[..jobs.size - 1], jobs[..jobs.size - 1], request, cell)
+  }
 }
 
 pub fn find(folder: Path, shapes: [Shape], period: Period, detail: Detail) -> View {
+  // Each cell of the area is given just once, to a scene or as missing, and no other cell is.
+  claim if succeeds {
+    every cell: Cell {
+      ledger.times(result.parts, cell) == Int(any shape in shapes { shape.has(cell) })
+    }
+  }
+
   contents = index.read_catalog(folder)
   ranges = index.open_ranges(folder)
   bounds = Area.of(shapes).bounds()
@@ -191,14 +363,13 @@ pub fn find(folder: Path, shapes: [Shape], period: Period, detail: Detail) -> Vi
   square = square_around(bounds)
   is_small = bounds.width * bounds.height < small_area_size
   jobs = plan(square, if is_small { square.level } else { job_level(bounds) }, request)
-  var found = if is_small {
-    jobs.map(job => survey.run(job, 0, request))
-  } else {
-    cores.map(positions(jobs.size), i => survey.run(jobs[i], i, request))
+  var found = if is_small { run_here(jobs, request) } else { run_on_cores(jobs, request) }
+  close_rects(square, jobs, edit found)
+  prove every cell: Cell {
+    found.sum(each => ledger.times(each.ledger.parts, cell)) == Int(request.wants(cell))
+  } by {
+    add_up(found, jobs, request, cell)
   }
 
-  var open = List<Open>(), next: Size = 0
-  join_jobs(square, jobs, edit next, edit found, edit open)
-  for done in open { found[done.job].cuts.close(done) }
   view_of(found, scenes, ranked)
 }
