@@ -61,9 +61,11 @@ fn Ranges.fetch(self, at: Int, size: Int) -> List<u8> {
 
 // Has a reader read some of a patch's ranges, including all that are in the wanted blocks.
 pub fn Ranges.read(self, stored: Stored, wanted: [u32], edit reader: patch.Reader) {
-  reader.read(stored.patch, wanted, blocks.cell_count, (at, edit buffer) => {
-    if @file.read_at(stored.offset + at, edit buffer) < buffer.size { fail Problem.damaged }
-  }) catch patch.Damaged(_) {
+  proved require patch.are_in_order(wanted)
+
+  reader.read(
+    @file, stored.offset, stored.patch, wanted, blocks.cell_count,
+  ) catch patch.Damaged(_) {
     fail Problem.damaged
   }
 }

@@ -136,16 +136,32 @@ pub fn Mosaic.want(edit self, block: Square, cells: Chips) {
 
 // Lists the offsets of the blocks that a scene with these bounds could supply something in.
 pub fn Mosaic.list_wanted(self, bounds: Rect, edit wanted: List<u32>) {
+  claim patch.are_in_order(wanted)
+  claim every cell: Cell {
+    if @lacks(cell) and bounds.has(cell) {
+      patch.is_wanted(wanted, blocks.cell_count, patch.offset_of(cell))
+    }
+  }
+
   wanted.grow_to(@holes.size, 0)
   var count = 0
-  for hole in @holes {
+  for i, hole in @holes {
+    invariant 0 <= count <= i and patch.are_in_order(wanted[..count]) and wanted.size >= @holes.size
+    invariant i == @holes.size or every j in 0..count { wanted[j] <= @holes[i].start }
+    invariant every j in 0..i {
+      if @holes[j].reaches(bounds) { wanted[..count].has(@holes[j].start) }
+    }
+
+    spec earlier = wanted[..count]
     wanted[count] = hole.start
     is_across = (bounds.x - blocks.side < hole.x) & (hole.x < bounds.right())
     is_down = (bounds.y - blocks.side < hole.y) & (hole.y < bounds.bottom())
     count += Int(is_across & is_down)
+    prove wanted[..count] == if hole.reaches(bounds) { earlier + [hole.start] } else { earlier }
   }
 
   wanted.truncate(count)
+  proof lists_enough(@holes, @missing, bounds, wanted)
 }
 
 // Gives a scene all of its clear cells that are still missing. The edges are those of its ranges.

@@ -9,7 +9,10 @@
 //               since the skip point's cell, and its length
 //
 // A request reads the table, and then decodes only the blocks that it still wants cells from.
+part patch_format, proofs/patch
+
 import crc
+import io
 import ./cells { Cells, Position }
 import ./curve
 import ./grid { Cell }
@@ -117,6 +120,8 @@ pub type Reader {
   edges: List<u32> = [],
   edge_count: Size = 0,
 }
+  claim @edge_count <= @edges.size
+  claim every i in 0..min(@padded.size, group_size) { @padded[i] == 0 }
 
 pub fn Reader.new() -> Reader { Reader {} }
 
@@ -126,65 +131,185 @@ pub fn Reader.found(self) -> [u32] { @edges[..@edge_count] }
 // Copying this much costs about as much as a second read.
 const small_patch_size = 12 * 1024
 
-// Reads some of a patch's ranges, including all that have wanted cells. Those are the `width` cells
-// from each offset in `wanted`, which is in order. `fetch` is given an offset in the patch, and
-// fills a buffer from there.
-pub fn Reader.read<E>(
-  edit self,
+pub spec fn is_wanted(wanted: [u32], width: Int, offset: Int) -> Bool {
+  opaque
+
+  any first in wanted { first <= offset < first + width }
+}
+
+// Whether some ranges have only a patch's cells, and have all of those that are wanted.
+pub spec fn are_read_from(
+  edges: [u32],
   patch: Patch,
+  bytes: [u8],
   wanted: [u32],
-  width: Size,
-  fetch: fn(Int, edit [u8]) fails E,
-) fails E | Damaged {
-  @edge_count = 0
+  width: Int,
+) -> Bool {
+  every offset in 0..tile_cells {
+    if in_ranges(edges, offset) or is_wanted(wanted, width, offset) {
+      in_ranges(edges, offset) == patch.has(bytes, offset)
+    }
+  }
+}
+
+// Reads some of the ranges of the patch that's at `at` in a file, including all that have wanted
+// cells. Those are the `width` cells from each offset in `wanted`.
+pub fn Reader.read(edit self, file: io.File, at: Size, patch: Patch, wanted: [u32], width: Size) {
+  proved require are_in_order(wanted)
+  claim never uses files except [files.read]
+  claim if succeeds { are_ranges(@found()) }
+  claim every contents: List<u8> {
+    if succeeds and io.holds(file.name, contents) {
+      are_read_from(@found(), patch, bytes_between(contents, at, contents.size), wanted, width)
+    }
+  }
+
   table_size = Int(patch.block_count) * skip_point_size
   if table_size > patch.size { fail Damaged {} }
-  fetched = if patch.size <= small_patch_size { Int(patch.size) } else { table_size }
-  @bytes.grow_to(fetched, 0)
-  fetch(0, edit @bytes[..fetched])
+  var size = if patch.size <= small_patch_size { Int(patch.size) } else { table_size }, skipped = 0
+  fetch(file, at, size, edit @bytes)
+  spec table = @bytes[..table_size]
   choose_blocks(patch, @bytes[..table_size], wanted, width, edit @blocks)
-  if @blocks.is_empty() { return }
 
   // One read that takes in unwanted blocks is cheaper than a read for each wanted one.
-  var skipped = 0
-  if fetched < patch.size {
+  if size < patch.size and not @blocks.is_empty() {
     skipped = @blocks[0].from
     size = @blocks[@blocks.size - 1].to - skipped
-    @bytes.grow_to(size, 0)
-    fetch(skipped, edit @bytes[..size])
+    fetch(file, at + skipped, size, edit @bytes)
   }
 
-  for block in @blocks {
-    coded = @bytes[block.from - skipped..block.to - skipped]
-    if crc.crc32c(0, coded) != block.checksum { fail Damaged {} }
-    @padded.grow_to(coded.size + 2 * group_size, 0)
-    edit padded = @padded[..coded.size + 2 * group_size]
-    padded[group_size..group_size + coded.size].copy_from(coded)
-    @edges.grow_to(@edge_count + padded.size, 0)
-    @edge_count += decode_block(block, padded, edit @edges[@edge_count..@edge_count + padded.size])
+  @edge_count = decode_blocks(@blocks, @bytes[..size], skipped, edit @padded, edit @edges)
+  prove every contents: List<u8> {
+    if io.holds(file.name, contents) {
+      are_read_from(
+        @edges[..@edge_count],
+        patch,
+        bytes_between(contents, at, contents.size),
+        wanted,
+        width,
+      )
+    }
+  } by {
+    if io.holds(file.name, contents) {
+      skips_nothing(
+        @edges[..@edge_count],
+        patch,
+        bytes_between(contents, at, contents.size),
+        wanted,
+        width,
+        @blocks,
+        table,
+        @bytes[..size],
+        skipped,
+      )
+    }
   }
+}
+
+// Fills the start of a buffer.
+fn fetch(file: io.File, at: Int, size: Int, edit buffer: List<u8>) {
+  claim if succeeds { 0 <= size <= buffer.size }
+  claim every contents: List<u8> {
+    if succeeds and io.holds(file.name, contents) {
+      size == 0 or (0 <= at <= contents.size - size and buffer[..size] == contents[at..at + size])
+    }
+  }
+
+  buffer.grow_to(size, 0)
+  if file.read_at(at, edit buffer[..size]) < size { fail Damaged {} }
 }
 
 fn choose_blocks(patch: Patch, table: [u8], wanted: [u32], width: Size, edit blocks: List<Block>)
     fails Damaged {
+  proved require are_in_order(wanted) and table.size % skip_point_size == 0
+  claim if succeeds {
+    are_apart(blocks) and are_chosen(blocks, table, wanted, width, tile_cells)
+  }
+
+  claim if succeeds {
+    every offset: Int {
+      if start_of(table, 0) > offset { block_at(table, offset) == 0 }
+    }
+  }
+
   if crc.crc32c(0, table) != patch.checksum { fail Damaged {} }
 
   blocks.clear()
   var from = table.size, next = 0
-  for at in 0..table.size by skip_point_size {
+  for i in 0..table.size / skip_point_size {
+    invariant from == bytes_end(table, i - 1) and 0 <= next <= wanted.size
+    invariant every j in 0..i {
+      start_of(table, j) < start_of(table, j + 1) and start_of(table, j) < start_of(table, i)
+    }
+
+    invariant every j in 0..next { wanted[j] + width <= start_of(table, i) }
+    invariant are_apart(blocks) and every block in blocks { block.end <= start_of(table, i) }
+    invariant are_chosen(blocks, table, wanted, width, start_of(table, i))
+
+    at = i * skip_point_size
     start = table.load_le32(at)
     end = table.le32(at + skip_point_size) else tile_cells
     to = table.size + table.load_le32(at + 4)
+    prove start == start_of(table, i)
+      and end == start_of(table, i + 1)
+      and to == bytes_end(table, i)
     if not (start < end <= tile_cells and from < to <= patch.size) { fail Damaged {} }
 
     while next < wanted.size and Int(wanted[next]) + width <= start { next += 1 }
+    prove every offset: Int {
+      if start <= offset and is_wanted(wanted, width, offset) {
+        next < wanted.size and wanted[next] <= offset
+      }
+    }
+
     if next == wanted.size { return }
     if wanted[next] < end {
+      prove every offset in start..end { block_at(table, offset) == i }
       blocks.push(Block { start, end, from, to, checksum: table.load_le32(at + 8) })
     }
 
     from = to
   }
+}
+
+// Returns how many edges it wrote. `bytes` are the patch's from `skipped` on.
+fn decode_blocks(
+  blocks: [Block],
+  bytes: [u8],
+  skipped: Int,
+  edit padded: List<u8>,
+  edit edges: List<u32>,
+) -> Size {
+  proved require are_apart(blocks) and every i in 0..min(padded.size, group_size) { padded[i] == 0 }
+  claim every i in 0..min(padded.size, group_size) { padded[i] == 0 }
+  claim edges.size >= old edges.size
+  claim if succeeds {
+    result <= edges.size
+      and are_ranges(edges[..result])
+      and are_decoded(edges[..result], blocks, bytes, skipped)
+  }
+
+  var count: Size = 0
+  for done, block in blocks {
+    invariant every i in 0..min(padded.size, group_size) { padded[i] == 0 }
+    invariant count <= edges.size and are_ranges(edges[..count]) and edges.size >= old edges.size
+    invariant are_within(edges[..count], 0, if done == 0 { 0 } else { blocks[done - 1].end })
+    invariant are_decoded(edges[..count], blocks[..done], bytes, skipped)
+
+    spec earlier = edges[..count]
+    coded = bytes[block.from - skipped..block.to - skipped]
+    if crc.crc32c(0, coded) != block.checksum { fail Damaged {} }
+    room = coded.size + 2 * group_size
+    padded.grow_to(room, 0)
+    padded[group_size..group_size + coded.size].copy_from(coded)
+    prove padded[..room][group_size..room - group_size] == coded
+    edges.grow_to(count + room, 0)
+    count += decode_block(block, padded[..room], edit edges[count..count + room])
+    prove edges[..count] == earlier + edges_of(block.start, coded)
+    proof ranges_join(earlier, edges_of(block.start, coded), block.start, block.end)
+  }
+
+  count
 }
 
 // A block's bytes are decoded this many at a time.
@@ -194,31 +319,46 @@ const group_size = 64
 // a group of any others. It works out what each byte adds to the position, and writes every sum,
 // but only moves on after a number's last byte, so that it needn't branch on their lengths.
 simd fn decode_block(block: Block, coded: [u8], edit edges: [u32]) -> Size fails Damaged {
-  require edges.size == coded.size
+  require edges.size == coded.size, coded.size >= 2 * group_size
+  proved require every i in 0..group_size { coded[i] == 0 }
+  spec body = coded[group_size..coded.size - group_size]
+  spec all = edges_of(block.start, body)
+  claim if succeeds {
+    result <= edges.size
+      and edges[..result] == all
+      and are_ranges(all)
+      and are_within(all, block.start, block.end)
+  }
 
   size = coded.size - 2 * group_size
   var count: Size = 0, position = Int(block.start), too_long = [u8(0); 64]
-  for first in 0..size by group_size {
+  for group in 0..(size + group_size - 1) / group_size {
+    invariant count <= min(group * group_size, size)
+    invariant position == block.start + distance(body, min(group * group_size, size))
+    invariant edges[..count] == first_edges(block.start, body, min(group * group_size, size))
+
+    first = group * group_size
     window = coded[first + group_size - 4..first + 2 * group_size]
-    left = u8(min(size - first, group_size))
-    var shifts = [u8(0); 64], ends = [u8(0); 64], steps = [u32(0); 64]
-    for k in 0..group_size {
-      // Whether this byte's number began at least one, two or three bytes before it.
-      one = window[k + 3] >> 7
-      two = one & (window[k + 2] >> 7)
-      three = two & (window[k + 1] >> 7)
-      too_long[k] |= three & (window[k + 4] >> 7) & u8(k < left)
-      shifts[k] = 7 * (one + two + three)
-      ends[k] = (1 - (window[k + 4] >> 7)) & u8(k < left)
+    prove every k in 0..68 {
+      if first + k - 4 < size { window[k] == (body.get(first + k - 4) else 0) }
     }
 
-    for k in 0..group_size {
-      steps[k] = u32(if k < left { window[k + 4] & 0x7f } else { 0 }) << shifts[k]
+    (steps, ends) = read_group(window, u8(min(size - first, group_size)), edit too_long)
+    prove every k in 0..group_size {
+      steps[k] == (if first + k < size { worth(body, first + k) } else { 0 })
+        and ends[k] == Int(first + k < size and not goes_on(body, first + k))
+    } by {
+      if first + k < size { worth_is_local(window, k + 4, body, first + k) }
     }
 
+    spec earlier = edges[..count]
     edit sums = edges[count..count + 2 * group_size]
     var written = u8(0)
     for k in 0..group_size {
+      invariant written <= min(k, size - first)
+      invariant position == block.start + distance(body, min(first + k, size))
+      invariant earlier + sums[..written] == first_edges(block.start, body, min(first + k, size))
+
       position += steps[k]
       sums[written] = u32.wrap(position)
       written += ends[k]
@@ -234,5 +374,43 @@ simd fn decode_block(block: Block, coded: [u8], edit edges: [u32]) -> Size fails
   is_whole =
     too_long.all(flag => flag == 0) and coded[group_size + size - 1] < 0x80 and count % 2 == 0
   if not is_whole or position > block.end or empty_ranges != 0 { fail Damaged {} }
+  proof edges_grow(block.start, body, size)
   count
+}
+
+// Returns what each byte of a group adds, and which ones end a number. The window starts four bytes
+// before the group, of which only the first `left` count.
+inline fn read_group(window: [u8], left: u8, edit too_long: [u8; 64]) -> ([u32; 64], [u8; 64]) {
+  require window.size == group_size + 4
+  claim every k in 0..group_size {
+    result.0[k] == (if k < left { worth(window, k + 4) } else { 0 })
+      and result.1[k] == Int(k < left and not goes_on(window, k + 4))
+  }
+
+  var shifts = [u8(0); 64], ends = [u8(0); 64], steps = [u32(0); 64]
+  for k in 0..group_size {
+    invariant every j in 0..k {
+      shifts[j] == shift_of(window, j + 4)
+        and ends[j] == Int(j < left and not goes_on(window, j + 4))
+    }
+
+    // Whether this byte's number began at least one, two or three bytes before it.
+    one = window[k + 3] >> 7
+    two = one & (window[k + 2] >> 7)
+    three = two & (window[k + 1] >> 7)
+    too_long[k] |= three & (window[k + 4] >> 7) & u8(k < left)
+    shifts[k] = 7 * (one + two + three)
+    ends[k] = (1 - (window[k + 4] >> 7)) & u8(k < left)
+  }
+
+  for k in 0..group_size {
+    invariant every j in 0..k {
+      steps[j] == if j < left { worth(window, j + 4) } else { 0 }
+    }
+
+    steps[k] = u32(if k < left { window[k + 4] & 0x7f } else { 0 }) << shifts[k]
+    prove steps[k] == if k < left { worth(window, k + 4) } else { 0 } by { cases shifts[k] }
+  }
+
+  (steps, ends)
 }

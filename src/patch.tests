@@ -1,5 +1,8 @@
 import leb128
 import random
+import system { FakeDisk }
+
+with Fs, Disk, FileInfo, FileControl = FakeDisk.new()
 
 fn stretch(start: Position, end: Position) -> Cells {
   var cells = Cells()
@@ -53,12 +56,8 @@ fn read_from(patch: Patch, bytes: [u8], wanted: [Int] = []) -> Cells {
     (wanted.map(cell => offset_in_tile(cell)), 1)
   }
 
-  reader.read(
-    patch,
-    offsets,
-    width,
-    (at, edit buffer) => buffer.copy_from(bytes[at..at + buffer.size]),
-  )
+  Fs.files["ranges"] = concat(["before", bytes])
+  reader.read(io.open("ranges"), 6, patch, offsets, width)
   for pair in reader.found().chunks(2) {
     cells.push(tile_start(patch.tile) + pair[0], tile_start(patch.tile) + pair[1])
   }

@@ -272,3 +272,24 @@ proof fn has_high_bit(word: u64) {
   claim word.count_ones() <= word.bit_width()
   claim word == 0 or has_bit(word, word.bit_width() - 1)
 }
+
+spec fn Hole.reaches(self, bounds: Rect) -> Bool {
+  bounds.x - 64 < @x < bounds.x + bounds.width and bounds.y - 64 < @y < bounds.y + bounds.height
+}
+
+proof fn lists_enough(holes: [Hole], missing: [Chips], bounds: Rect, wanted: [u32]) {
+  require every hole in holes {
+    hole.is_real() and (not hole.reaches(bounds) or wanted.has(hole.start))
+  }
+
+  claim every cell: Cell {
+    if any_lacks(holes, holes.size, missing, cell) and bounds.has(cell) {
+      patch.is_wanted(wanted, blocks.cell_count, patch.offset_of(cell))
+    }
+  } by {
+    if holes.first_where(hole => hole.has(cell)) is some(hole) {
+      prove hole.start <= patch.offset_of(cell) < hole.start + blocks.cell_count
+      prove if bounds.has(cell) { hole.reaches(bounds) }
+    }
+  }
+}
