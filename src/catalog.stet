@@ -2,7 +2,7 @@
 import bytes { Bytes }
 import crc
 import time { Date }
-import ./grid { Rect }
+import ./grid { Cell, Rect }
 import ./pages { Table }
 import ./patch { Patch }
 
@@ -16,8 +16,28 @@ pub fn is_name(text: Str) -> Bool {
 // A patch, and where its bytes start in the file of ranges.
 pub data Stored { patch: Patch, offset: Size }
 
+// Whether the patch has a cell, if these are the bytes of the file of ranges.
+pub spec fn Stored.has(self, file: [u8], cell: Cell) -> Bool {
+  opaque
+
+  patch.tile_of(cell) == @patch.tile
+    and @patch.has(patch.bytes_between(file, @offset, file.size), patch.offset_of(cell))
+}
+
 // It has a patch for each tile in which it saw something.
 pub data Scene { name: Name, date: Date, bounds: Rect, clear_count: Size, patches: List<Stored> }
+
+// Whether the scene saw a cell clearly.
+pub spec fn Scene.saw(self, file: [u8], cell: Cell) -> Bool {
+  any stored in @patches { stored.has(file, cell) }
+}
+
+// Whether it saw nothing outside its bounds.
+pub spec fn Scene.is_in_bounds(self, file: [u8]) -> Bool {
+  every cell: Cell {
+    if @saw(file, cell) { @bounds.has(cell) }
+  }
+}
 
 // Scenes that were added one after another, and are described in the file of ranges (shelf.stet).
 pub data Shelf { scene_count: Size, by_name: Table, by_tile: Table }

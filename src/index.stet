@@ -11,7 +11,7 @@ import time { Date }
 import ./blocks
 import ./catalog { Catalog, Name, Scene, Shelf, Stored }
 import ./curve
-import ./grid { Rect }
+import ./grid { Cell, Rect }
 import ./intake { Encoded }
 import ./pages { Table }
 import ./patch
@@ -59,9 +59,27 @@ fn Ranges.fetch(self, at: Int, size: Int) -> List<u8> {
   @file.read_exact(at, size) else fail Problem.damaged
 }
 
+// Whether every read of the file has agreed with these bytes.
+pub spec fn Ranges.holds(self, file: [u8]) -> Bool { io.holds(@file.name, file) }
+
+// Whether some ranges have only a patch's cells, and have all of those in the wanted blocks.
+pub spec fn has_read(edges: [u32], stored: Stored, wanted: [u32], file: [u8]) -> Bool {
+  every cell: Cell {
+    offset = patch.offset_of(cell)
+    if patch.tile_of(cell) == stored.patch.tile
+        and (patch.in_ranges(edges, offset) or patch.is_wanted(wanted, blocks.cell_count, offset)) {
+      patch.in_ranges(edges, offset) == stored.has(file, cell)
+    }
+  }
+}
+
 // Has a reader read some of a patch's ranges, including all that are in the wanted blocks.
 pub fn Ranges.read(self, stored: Stored, wanted: [u32], edit reader: patch.Reader) {
   proved require patch.are_in_order(wanted)
+  claim if succeeds { patch.are_ranges(reader.found()) }
+  claim every file: List<u8> {
+    if succeeds and @holds(file) { has_read(reader.found(), stored, wanted, file) }
+  }
 
   reader.read(
     @file, stored.offset, stored.patch, wanted, blocks.cell_count,

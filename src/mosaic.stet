@@ -43,7 +43,7 @@ pub fn newest_first(scenes: [Scene], period: Period) -> List<Size> {
   ids
 }
 
-spec fn is_newer(scenes: [Scene], a: Int, b: Int) -> Bool {
+pub spec fn is_newer(scenes: [Scene], a: Int, b: Int) -> Bool {
   0 <= a < scenes.size
     and 0 <= b < scenes.size
     and (scenes[a].date.day_number() > scenes[b].date.day_number()

@@ -31,6 +31,7 @@ pub fn tile_start(tile: Tile) -> Position { tile * tile_cells }
 pub fn tile_end(tile: Tile) -> Position { (tile + 1) * tile_cells }
 pub fn offset_in_tile(cell: Position) -> u32 { u32(cell % tile_cells) }
 
+pub spec fn tile_of(cell: Cell) -> Int { curve.number(cell) / tile_cells }
 pub spec fn offset_of(cell: Cell) -> Int { curve.number(cell) % tile_cells }
 
 // Whether a set has cells in any tile from `first` up to but not including `end`.

@@ -3,6 +3,8 @@
 // A square is quartered until it's small enough for its bits to stay in the core's cache. So a
 // scene is only subtracted from ground that's near it, and no older one is read once that's
 // complete.
+part proofs/survey
+
 import ./area { Area, Shape }
 import ./catalog { Stored }
 import ./curve { Square }
@@ -22,7 +24,18 @@ pub const mosaic_level = links.level + 1
 // A patch, with its scene's rank and bounds. The newest scene has rank 0.
 pub data Layer { rank: Size, bounds: Rect, stored: Stored }
 
+// Whether a cell is in both its tile and its scene's bounds.
+spec fn Layer.may_have(self, cell: Cell) -> Bool {
+  patch.tile_of(cell) == @stored.patch.tile and @bounds.has(cell)
+}
+
 fn Layer.reaches(self, square: Square) -> Bool {
+  claim if result { @meets_tile_of(square) }
+  claim every cell: Cell {
+    if square.is_on_curve() and square.has(cell) and @may_have(cell) { result }
+  }
+
+  proof if square.is_on_curve() { curve.numbers_of(square) }
   tile = @stored.patch.tile
   patch.tile_start(tile) < square.end()
     and square.start < patch.tile_end(tile)
@@ -44,14 +57,72 @@ pub spec fn Request.wants(self, cell: Cell) -> Bool {
   any shape in @shapes { shape.has(cell) }
 }
 
+pub spec fn Request.is_newest_first(self) -> Bool {
+  opaque
+
+  (every layer in @layers { layer.rank < @missing_rank }) and every j in 0..@layers.size {
+    every i in 0..j { @layers[i].rank <= @layers[j].rank }
+  }
+}
+
+// Whether this is the rank of the newest layer that has a cell, or else the one for missing cells.
+pub spec fn Request.is_source(self, file: [u8], rank: Int, cell: Cell) -> Bool {
+  opaque
+
+  (rank == @missing_rank
+      or any layer in @layers { layer.rank == rank and layer.stored.has(file, cell) })
+    and every layer in @layers {
+      if layer.stored.has(file, cell) { layer.rank >= rank }
+    }
+}
+
+// Whether each cell in the parts went to its source, provided that no layer has a cell outside its
+// scene's bounds.
+pub spec fn Request.has_sources(self, file: [u8], parts: [Part]) -> Bool {
+  not @is_in_bounds(file) or every rank: Size {
+    every cell: Cell {
+      if ledger.gives(parts, rank, cell) { @is_source(file, rank, cell) }
+    }
+  }
+}
+
+pub spec fn Request.is_in_bounds(self, file: [u8]) -> Bool {
+  opaque
+
+  every layer in @layers {
+    every cell: Cell {
+      if layer.stored.has(file, cell) { layer.bounds.has(cell) }
+    }
+  }
+}
+
 // A square, with the positions of the request's shapes and layers that reach it.
 pub data Job { square: Square, shapes: List<Size>, layers: List<Size> }
 
-// Whether the job can be surveyed, and has every shape that it needs.
+// Whether the job can be surveyed, and has every shape and layer that it needs.
 pub spec fn Job.is_sound(self, request: Request) -> Bool {
-  @square.is_on_curve() and @square.level >= mosaic_level and every cell: Cell {
-    if @square.has(cell) { @has_shape_at(request, cell) == request.wants(cell) }
-  }
+  @square.is_on_curve()
+    and @square.level >= mosaic_level
+    and request.is_newest_first()
+    and are_layers_for(@layers, request.layers, @square)
+    and every cell: Cell {
+      if @square.has(cell) { @has_shape_at(request, cell) == request.wants(cell) }
+    }
+}
+
+// Whether the chosen layers are still in order, and include all that may have a cell of the square.
+pub spec fn are_layers_for(chosen: [Size], layers: [Layer], square: Square) -> Bool {
+  opaque
+
+  (every i in chosen { i < layers.size and layers[i].meets_tile_of(square) })
+    and (every j in 0..chosen.size {
+      every i in 0..j { chosen[i] < chosen[j] }
+    })
+    and every i in 0..layers.size {
+      every cell: Cell {
+        if square.has(cell) and layers[i].may_have(cell) { chosen.has(i) }
+      }
+    }
 }
 
 pub spec fn Job.has_shape_at(self, request: Request, cell: Cell) -> Bool {
@@ -80,7 +151,45 @@ pub fn Job.within(self, square: Square, request: Request) -> Job? {
 
   shapes = shapes_near(@shapes, request.shapes, square.rect())
   if shapes.is_empty() { return none }
-  Job { square, shapes, layers: @layers.filter(i => request.layers[i].reaches(square)) }
+  Job { square, shapes, layers: layers_near(@layers, request.layers, proof_only(@square), square) }
+}
+
+// `chosen` are the layers for a square that's around this one.
+fn layers_near(
+  chosen: [Size],
+  layers: [Layer],
+  around: ProofOnly<Square>,
+  square: Square,
+) -> List<Size> {
+  proved require are_layers_for(chosen, layers, around) and square.is_on_curve()
+  proved require every cell: Cell {
+    if square.has(cell) { around.has(cell) }
+  }
+
+  claim are_layers_for(result, layers, square)
+
+  var near = List<Size>()
+  for done, i in chosen {
+    invariant every kept in near {
+      kept < layers.size
+        and layers[kept].meets_tile_of(square)
+        and (done == chosen.size or kept < chosen[done])
+    }
+
+    invariant every j in 0..near.size {
+      every k in 0..j { near[k] < near[j] }
+    }
+
+    invariant every k in 0..done {
+      every cell: Cell {
+        if square.has(cell) and layers[chosen[k]].may_have(cell) { near.has(chosen[k]) }
+      }
+    }
+
+    if layers[i].reaches(square) { near.push(i) }
+  }
+
+  near
 }
 
 fn shapes_near(chosen: [Size], shapes: [Shape], ground: Rect) -> List<Size> {
@@ -155,6 +264,9 @@ pub spec fn has_surveyed(parts: [Part], square: Square, request: Request) -> Boo
 pub fn run(job: Job, number: Size, request: Request) -> Findings {
   proved require job.is_sound(request)
   claim if succeeds { has_surveyed(result.ledger.parts, job.square, request) }
+  claim every file: List<u8> {
+    if succeeds and request.ranges.holds(file) { request.has_sources(file, result.ledger.parts) }
+  }
 
   var surveyor = Surveyor { job: number }
   surveyor.visit(job, request)
@@ -170,7 +282,14 @@ fn Surveyor.visit(edit self, job: Job, request: Request) {
     @mosaic.is_complete() and has_covered(@notes.parts(), (old @notes).parts(), job.square, request)
   }
 
+  claim every file: List<u8> {
+    if succeeds and request.ranges.holds(file) and request.has_sources(file, (old @notes).parts()) {
+      request.has_sources(file, @notes.parts())
+    }
+  }
+
   if job.bare_rect(request) is some(rect) {
+    proof none_has(job, request)
     return @notes.add_rect(request.detail, request.missing_rank, rect, @job)
   }
 
@@ -184,6 +303,12 @@ fn Surveyor.visit(edit self, job: Job, request: Request) {
         ledger.times(@notes.parts(), cell)
           == ledger.times((old @notes).parts(), cell)
             + Int(job.square.has(cell) and job.square.step_of(cell) < step and request.wants(cell))
+      }
+
+      invariant every file: List<u8> {
+        if request.ranges.holds(file) and request.has_sources(file, (old @notes).parts()) {
+          request.has_sources(file, @notes.parts())
+        }
       }
 
       if job.quarter(step, request) is some(quarter) { @visit(quarter, request) }
@@ -202,14 +327,31 @@ fn Surveyor.assemble(edit self, job: Job, request: Request) {
     @mosaic.is_complete() and has_covered(@notes.parts(), (old @notes).parts(), job.square, request)
   }
 
+  claim every file: List<u8> {
+    if succeeds and request.ranges.holds(file) and request.has_sources(file, (old @notes).parts()) {
+      request.has_sources(file, @notes.parts())
+    }
+  }
+
   job.area(request).want(job.square, edit @mosaic)
-  for i in job.layers {
+  for done, i in job.layers {
+    invariant every cell: Cell {
+      if @mosaic.lacks(cell) { job.square.has(cell) }
+    }
+
     invariant every cell: Cell {
       ledger.times(@notes.parts(), cell) + Int(@mosaic.lacks(cell))
         == ledger.times((old @notes).parts(), cell)
           + Int(job.square.has(cell) and request.wants(cell))
     }
 
+    invariant every file: List<u8> {
+      if request.ranges.holds(file) and request.has_sources(file, (old @notes).parts()) {
+        request.has_sources(file, @notes.parts()) and is_unseen(@mosaic, job, done, request, file)
+      }
+    }
+
+    proof next_layer(job, done, request)
     layer = request.layers[i]
     if @mosaic.is_complete() { break }
     @mosaic.list_wanted(layer.bounds, edit @wanted)
@@ -218,6 +360,7 @@ fn Surveyor.assemble(edit self, job: Job, request: Request) {
     @mosaic.subtract(@reader.found(), layer.rank, request.detail, edit @notes)
   }
 
+  proof none_has(job, request)
   @mosaic.finish(request.missing_rank, request.detail, edit @notes)
 
   edit found = @notes.found

@@ -1,5 +1,7 @@
 // Assembles the newest clear view of an area from an index. The area is divided into squares, and
 // each is a job of its own (survey.stet), so that they can run side by side.
+part proofs/view
+
 import cores
 import time { Date }
 import ./area { Area, Shape }
@@ -18,9 +20,10 @@ import ./survey { Job, Layer, Request }
 // A scene that supplies some of the area.
 pub data Supply { rank: Size, name: Name, date: Date, count: Int }
 
-// In the samples, the cuts and the parts, a rank that no supply has means missing.
+// The samples, the cuts and the parts name a scene by its rank.
 pub type View {
   pub readonly supplies: List<Supply>,
+  pub readonly missing_rank: Size,
   pub readonly missing_count: Int,
   pub readonly samples: List<Sample>,
   pub readonly cuts: List<Cuts>,
@@ -35,7 +38,19 @@ pub type View {
   // A scene's count is that of the cells that it was given.
   claim every supply in @supplies { supply.count == ledger.total(@parts, supply.rank) }
 
+  claim @missing_count == ledger.total(@parts, @missing_rank)
+
+  // Every cell that was given is under one of the headings.
+  claim every rank: Size {
+    every cell: Cell {
+      if ledger.gives(@parts, rank, cell) {
+        rank == @missing_rank or any supply in @supplies { supply.rank == rank }
+      }
+    }
+  }
+
   // The supplies are newest first, and none is listed twice.
+  claim every supply in @supplies { supply.rank < @missing_rank }
   claim every j in 0..@supplies.size {
     every i in 0..j { @supplies[i].rank < @supplies[j].rank }
   }
@@ -78,11 +93,20 @@ proof fn holds_corners(square: Square, rect: Rect) {
 }
 
 fn layers_of(scenes: [Scene], ranked: [Size]) -> List<Layer> {
+  claim are_layers_of(result, scenes, ranked, ranked.size)
+
   var layers = List<Layer>()
   for rank, id in ranked {
-    for stored in scenes[id].patches {
+    invariant are_layers_of(layers, scenes, ranked, rank)
+
+    spec earlier = layers
+    for done, stored in scenes[id].patches {
+      invariant has_added(layers, earlier, rank, scenes[id], done)
+
       layers.push(Layer { rank, bounds: scenes[id].bounds, stored })
     }
+
+    proof adds_scene(layers, earlier, scenes, ranked, rank)
   }
 
   layers
@@ -125,6 +149,7 @@ fn divide(take job: Job, level: Int, request: Request, edit jobs: List<Job>) {
 // Returns jobs of this level, or larger ones where there are no scenes.
 fn plan(square: Square, level: Int, request: Request) -> List<Job> {
   proved require square.is_on_curve() and min(square.level, level) >= survey.mosaic_level
+  proved require request.is_newest_first()
   claim every job in result { job.is_sound(request) }
 
   // Each of the area's cells in the square is in just one job.
@@ -138,7 +163,11 @@ fn plan(square: Square, level: Int, request: Request) -> List<Job> {
     layers: positions(request.layers.size),
   }
 
-  proof curve.grid_is_on_curve()
+  proof {
+    curve.grid_is_on_curve()
+    survey.all_are_for_grid(all.layers, request.layers)
+  }
+
   first = all.within(square, request) else panic("the square is around the shapes")
   var jobs = List<Job>()
   divide(first, level, request, edit jobs)
@@ -207,15 +236,7 @@ fn Counts.add(edit self, given: Ledger) {
   @parts = proof_only(@parts + given.parts)
 }
 
-// Whether a view lists just the scenes that were given cells, each with its own name and date.
-spec fn View.lists(self, scenes: [Scene], ranked: [Size]) -> Bool {
-  (every supply in @supplies { supply.is_of(scenes, ranked) }) and every rank in 0..ranked.size {
-    if ledger.total(@parts, rank) > 0 {
-      any supply in @supplies { supply.rank == rank }
-    }
-  }
-}
-
+// Whether a supply has the name and date of the scene with its rank.
 spec fn Supply.is_of(self, scenes: [Scene], ranked: [Size]) -> Bool {
   ranked.get(@rank) is some(id)
     and scenes.get(id) is some(scene)
@@ -236,9 +257,8 @@ fn view_of(take found: List<Findings>, scenes: [Scene], ranked: [Size]) -> View 
     }
   }
 
-  claim result.lists(scenes, ranked)
-    and result.missing_count == ledger.total(result.parts, ranked.size)
-  claim every rank: Size { ledger.is_counted(result.parts, rank) }
+  claim result.missing_rank == ranked.size
+  claim every supply in result.supplies { supply.is_of(scenes, ranked) }
 
   var counts = Counts { by_rank: List.filled(ranked.size + 1, 0) }
   var samples = List<Sample>(), cuts = List<Cuts>()
@@ -263,7 +283,14 @@ fn view_of(take found: List<Findings>, scenes: [Scene], ranked: [Size]) -> View 
   }
 
   supplies = supplies_of(counts.by_rank, scenes, ranked)
-  View { supplies, missing_count: counts.by_rank[ranked.size], samples, cuts, parts: counts.parts }
+  View {
+    supplies,
+    missing_rank: ranked.size,
+    missing_count: counts.by_rank[ranked.size],
+    samples,
+    cuts,
+    parts: counts.parts,
+  }
 }
 
 fn supplies_of(counts: [Int], scenes: [Scene], ranked: [Size]) -> List<Supply> {
@@ -305,13 +332,23 @@ spec fn are_surveyed(found: [Findings], jobs: [Job], request: Request) -> Bool {
   }
 }
 
+spec fn have_sources(found: [Findings], request: Request, file: [u8]) -> Bool {
+  every each in found { request.has_sources(file, each.ledger.parts) }
+}
+
 fn run_here(jobs: [Job], request: Request) -> List<Findings> {
   proved require every job in jobs { job.is_sound(request) }
   claim if succeeds { are_surveyed(result, jobs, request) }
+  claim every file: List<u8> {
+    if succeeds and request.ranges.holds(file) { have_sources(result, request, file) }
+  }
 
   var found = List<Findings>()
   for i, job in jobs {
     invariant are_surveyed(found, jobs[..i], request)
+    invariant every file: List<u8> {
+      if request.ranges.holds(file) { have_sources(found, request, file) }
+    }
 
     found.push(survey.run(job, i, request))
   }
@@ -322,6 +359,9 @@ fn run_here(jobs: [Job], request: Request) -> List<Findings> {
 fn run_on_cores(jobs: [Job], request: Request) -> List<Findings> {
   proved require every job in jobs { job.is_sound(request) }
   claim if succeeds { are_surveyed(result, jobs, request) }
+  claim every file: List<u8> {
+    if succeeds and request.ranges.holds(file) { have_sources(result, request, file) }
+  }
 
   numbers = positions(jobs.size)
   found = cores.map(numbers, i => survey.run(jobs[i], i, request))
@@ -333,37 +373,82 @@ fn run_on_cores(jobs: [Job], request: Request) -> List<Findings> {
   found
 }
 
-proof fn add_up(found: [Findings], jobs: [Job], request: Request, cell: Cell) {
-  require are_surveyed(found, jobs, request)
-  claim found.sum(each => ledger.times(each.ledger.parts, cell))
-    == if request.wants(cell) { jobs_at(jobs, cell) } else { 0 }
+// Whether a scene is the newest in the period to have seen a cell clearly.
+spec fn is_newest_clear(scenes: [Scene], id: Int, period: Period, file: [u8], cell: Cell) -> Bool {
+  0 <= id < scenes.size
+    and period.has(scenes[id].date)
+    and scenes[id].saw(file, cell)
+    and every other in 0..scenes.size {
+      if other != id and period.has(scenes[other].date) and scenes[other].saw(file, cell) {
+        mosaic.is_newer(scenes, id, other)
+      }
+    }
+}
 
-  if jobs.size > 0 {
-    add_up(found[..jobs.size - 1], jobs[..jobs.size - 1], request, cell)
+// Whether each cell is under the name and date of the newest scene in the period that saw it
+// clearly, or else is missing and no such scene saw it.
+spec fn View.is_newest_clear(self, scenes: [Scene], period: Period, file: [u8]) -> Bool {
+  every rank: Size {
+    every cell: Cell {
+      if ledger.gives(@parts, rank, cell) { @is_right_for(rank, cell, scenes, period, file) }
+    }
   }
 }
 
-pub fn find(folder: Path, shapes: [Shape], period: Period, detail: Detail) -> View {
-  // Each cell of the area is given just once, to a scene or as missing, and no other cell is.
-  claim if succeeds {
-    every cell: Cell {
-      ledger.times(result.parts, cell) == Int(any shape in shapes { shape.has(cell) })
+spec fn View.is_right_for(
+  self,
+  rank: Int,
+  cell: Cell,
+  scenes: [Scene],
+  period: Period,
+  file: [u8],
+) -> Bool {
+  if rank == @missing_rank {
+    return every scene in scenes { not (period.has(scene.date) and scene.saw(file, cell)) }
+  }
+
+  any supply in @supplies {
+    supply.rank == rank and any id in 0..scenes.size {
+      is_newest_clear(scenes, id, period, file, cell)
+        and supply.name == scenes[id].name
+        and supply.date == scenes[id].date
+    }
+  }
+}
+
+// Whether each cell of the area is given just once, to a scene or as missing, and no other cell is.
+spec fn View.adds_up_to(self, shapes: [Shape]) -> Bool {
+  every cell: Cell {
+    ledger.times(@parts, cell) == Int(any shape in shapes { shape.has(cell) })
+  }
+}
+
+// The scenes are in the order that they were added.
+fn view_from(
+  ranges: index.Ranges,
+  scenes: [Scene],
+  shapes: [Shape],
+  period: Period,
+  detail: Detail,
+) -> View {
+  claim never uses files except [files.read]
+  claim if succeeds { result.adds_up_to(shapes) }
+  claim every file: List<u8> {
+    if succeeds and ranges.holds(file) and scenes.all(scene => scene.is_in_bounds(file)) {
+      result.is_newest_clear(scenes, period, file)
     }
   }
 
-  contents = index.read_catalog(folder)
-  ranges = index.open_ranges(folder)
-  bounds = Area.of(shapes).bounds()
-  scenes = ranges.scenes_over(contents, bounds)
   ranked = mosaic.newest_first(scenes, period)
   layers = layers_of(scenes, ranked)
-
   request = Request { ranges, shapes, layers, detail, missing_rank: ranked.size }
 
+  bounds = Area.of(shapes).bounds()
   square = square_around(bounds)
   is_small = bounds.width * bounds.height < small_area_size
   jobs = plan(square, if is_small { square.level } else { job_level(bounds) }, request)
   var found = if is_small { run_here(jobs, request) } else { run_on_cores(jobs, request) }
+  spec surveyed = found
   close_rects(square, jobs, edit found)
   prove every cell: Cell {
     found.sum(each => ledger.times(each.ledger.parts, cell)) == Int(request.wants(cell))
@@ -371,5 +456,26 @@ pub fn find(folder: Path, shapes: [Shape], period: Period, detail: Detail) -> Vi
     add_up(found, jobs, request, cell)
   }
 
-  view_of(found, scenes, ranked)
+  view = view_of(found, scenes, ranked)
+  prove every file: List<u8> {
+    if have_sources(surveyed, request, file) and scenes.all(scene => scene.is_in_bounds(file)) {
+      view.is_newest_clear(scenes, period, file)
+    }
+  } by {
+    if have_sources(surveyed, request, file) and scenes.all(scene => scene.is_in_bounds(file)) {
+      prove request.has_sources(file, view.parts)
+      names_sources(view, request, scenes, ranked, period, file)
+    }
+  }
+
+  view
+}
+
+pub fn find(folder: Path, shapes: [Shape], period: Period, detail: Detail) -> View {
+  claim if succeeds { result.adds_up_to(shapes) }
+
+  contents = index.read_catalog(folder)
+  ranges = index.open_ranges(folder)
+  scenes = ranges.scenes_over(contents, Area.of(shapes).bounds())
+  view_from(ranges, scenes, shapes, period, detail)
 }

@@ -1,0 +1,126 @@
+// Lemmas about putting a view together.
+part of view
+
+proof fn add_up(found: [Findings], jobs: [Job], request: Request, cell: Cell) {
+  require are_surveyed(found, jobs, request)
+  claim found.sum(each => ledger.times(each.ledger.parts, cell))
+    == if request.wants(cell) { jobs_at(jobs, cell) } else { 0 }
+
+  if jobs.size > 0 {
+    add_up(found[..jobs.size - 1], jobs[..jobs.size - 1], request, cell)
+  }
+}
+
+// Whether these are the patches of the first few ranked scenes, in that order.
+spec fn are_layers_of(layers: [Layer], scenes: [Scene], ranked: [Size], count: Int) -> Bool {
+  count <= ranked.size
+    and (every layer in layers {
+      layer.rank < count
+        and scenes.get(ranked[layer.rank]) is some(scene)
+        and layer.bounds == scene.bounds
+        and scene.patches.has(layer.stored)
+    })
+    and (every rank in 0..count {
+      scenes.get(ranked[rank]) is some(scene) and every stored in scene.patches {
+        any layer in layers { layer.rank == rank and layer.stored == stored }
+      }
+    })
+    and every j in 0..layers.size {
+      every i in 0..j { layers[i].rank <= layers[j].rank }
+    }
+}
+
+// Whether these are the earlier layers, and then the first few patches of a scene.
+spec fn has_added(layers: [Layer], earlier: [Layer], rank: Size, scene: Scene, count: Int) -> Bool {
+  0 <= count <= scene.patches.size
+    and layers.size == earlier.size + count
+    and (every i in 0..earlier.size { layers[i] == earlier[i] })
+    and every i in earlier.size..layers.size {
+      layers[i] == Layer { rank, bounds: scene.bounds, stored: scene.patches[i - earlier.size] }
+    }
+}
+
+proof fn adds_scene(
+  layers: [Layer],
+  earlier: [Layer],
+  scenes: [Scene],
+  ranked: [Size],
+  rank: Size,
+) {
+  require rank < ranked.size,
+    ranked[rank] < scenes.size,
+    are_layers_of(earlier, scenes, ranked, rank)
+
+  spec scene = scenes[ranked[rank]]
+
+  require has_added(layers, earlier, rank, scene, scene.patches.size)
+
+  claim are_layers_of(layers, scenes, ranked, rank + 1)
+
+  prove every i in 0..scene.patches.size {
+    layers[earlier.size + i].rank == rank and layers[earlier.size + i].stored == scene.patches[i]
+  }
+}
+
+// The newest layer that has a cell is of the newest scene in the period that saw it.
+proof fn names_sources(
+  view: View,
+  request: Request,
+  scenes: [Scene],
+  ranked: [Size],
+  period: Period,
+  file: [u8],
+) {
+  require is_ranking(ranked, scenes, period),
+    are_layers_of(request.layers, scenes, ranked, ranked.size)
+  require request.missing_rank == ranked.size, view.missing_rank == ranked.size
+  require every supply in view.supplies { supply.is_of(scenes, ranked) }
+  require scenes.all(scene => scene.is_in_bounds(file)), request.has_sources(file, view.parts)
+  claim view.is_newest_clear(scenes, period, file)
+
+  prove request.is_in_bounds(file)
+  prove every rank: Size {
+    every cell: Cell {
+      if ledger.gives(view.parts, rank, cell) {
+        view.is_right_for(rank, cell, scenes, period, file)
+      }
+    }
+  } by {
+    if ledger.gives(view.parts, rank, cell) {
+      ranks_source(request, scenes, ranked, period, file, rank, cell)
+    }
+  }
+}
+
+proof fn ranks_source(
+  request: Request,
+  scenes: [Scene],
+  ranked: [Size],
+  period: Period,
+  file: [u8],
+  rank: Size,
+  cell: Cell,
+) {
+  require is_ranking(ranked, scenes, period),
+    are_layers_of(request.layers, scenes, ranked, ranked.size)
+  require request.missing_rank == ranked.size, request.is_source(file, rank, cell)
+  claim if rank == ranked.size {
+    every scene in scenes { not (period.has(scene.date) and scene.saw(file, cell)) }
+  } else {
+    rank < ranked.size and is_newest_clear(scenes, ranked[rank], period, file, cell)
+  }
+
+  prove every other in 0..ranked.size {
+    if scenes[ranked[other]].saw(file, cell) { other >= rank }
+  }
+
+  prove rank == ranked.size or (rank < ranked.size and scenes[ranked[rank]].saw(file, cell))
+}
+
+spec fn is_ranking(ranked: [Size], scenes: [Scene], period: Period) -> Bool {
+  (every id in ranked { id < scenes.size })
+    and (every id in 0..scenes.size { ranked.has(id) == period.has(scenes[id].date) })
+    and every j in 0..ranked.size {
+      every i in 0..j { mosaic.is_newer(scenes, ranked[i], ranked[j]) }
+    }
+}
