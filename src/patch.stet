@@ -9,7 +9,7 @@
 //               since the skip point's cell, and its length
 //
 // A request reads the table, and then decodes only the blocks that it still wants cells from.
-part patch_format, proofs/patch
+part patch_format, proofs/patch, proofs/patch_writing
 
 import crc
 import io
@@ -55,6 +55,10 @@ pub spec fn are_in_order(edges: [u32]) -> Bool {
 
 pub spec fn are_ranges(edges: [u32]) -> Bool { edges.size % 2 == 0 and are_in_order(edges) }
 
+spec fn are_within(edges: [u32], start: Int, end: Int) -> Bool {
+  every edge in edges { start <= edge <= end }
+}
+
 // How many edges come before the first one that's past an offset.
 pub spec fn passed(edges: [u32], offset: Int) -> Int {
   opaque
@@ -70,37 +74,112 @@ pub spec fn in_ranges(edges: [u32], offset: Int) -> Bool { passed(edges, offset)
 
 // Encodes a tile's ranges, given as the offset in the tile of each one's start and then its end.
 pub simd fn encode(edges: [u32], tile: Tile) -> (Patch, List<u8>) {
+  // The patch has just the cells of the ranges, whatever comes after it in its file.
+  claim every stored: List<u8> {
+    if are_ranges(edges) and are_within(edges, 0, tile_cells) and result.1.is_prefix_of(stored) {
+      every offset in 0..tile_cells { result.0.has(stored, offset) == in_ranges(edges, offset) }
+    }
+  }
+
+  claim result.0.tile == tile and result.0.size == result.1.size
+
   block_count = edges.size.ceil_div(block_edges)
   table_size = block_count * skip_point_size
-  var bytes = List<u8>(), point_at = 0
+  var bytes = List<u8>()
   bytes.reserve_exact(table_size + edges.size + edges.size / 4)
   bytes.grow_to(table_size, 0)
 
-  var codes = [u32(0); 256], sizes = [u8(0); 256], coded = [u8(0); 1024]
-  for block in edges.chunks(block_edges) {
-    for i in 1..block.size { codes[i] = block[i] - block[i - 1] }
-    codes[0] = 0
-    for i in 0..block_edges { (codes[i], sizes[i]) = leb128_word(codes[i]) }
-
-    var size = 0
-    for i in 0..block.size {
-      coded.store_le32(size, codes[i])
-      size += sizes[i]
+  var codes = [u32(0); 256], coded = [u8(0); 1024]
+  for i in 0..block_count {
+    invariant table_size <= bytes.size and bytes.size == block_end(bytes, table_size, i - 1)
+    invariant if are_ranges(edges) and are_within(edges, 0, tile_cells) {
+      has_blocks(bytes, table_size, edges, i)
     }
 
+    spec earlier = bytes
+    block = edges[i * block_edges..min((i + 1) * block_edges, edges.size)]
+    size = encode_block(block, edit codes, edit coded)
     bytes.extend(coded[..size])
-    bytes.store_le32(point_at, block[0])
-    bytes.store_le32(point_at + 4, u32(bytes.size - table_size))
-    bytes.store_le32(point_at + 8, crc.crc32c(0, coded[..size]))
-    point_at += skip_point_size
+    put_skip_point(
+      edit bytes,
+      i,
+      block[0],
+      u32(bytes.size - table_size),
+      crc.crc32c(0, coded[..size]),
+    )
+    proof if are_ranges(edges) and are_within(edges, 0, tile_cells) {
+      adds_block(bytes, earlier, coded[..size], table_size, edges, i)
+    }
   }
 
   checksum = crc.crc32c(0, bytes[..table_size])
-  (Patch { tile, block_count: u32(block_count), size: u32(bytes.size), checksum }, bytes)
+  patch = Patch { tile, block_count: u32(block_count), size: u32(bytes.size), checksum }
+  proof if are_ranges(edges) and are_within(edges, 0, tile_cells) {
+    reads_back(patch, bytes, edges)
+  }
+
+  (patch, bytes)
+}
+
+inline fn put_skip_point(edit bytes: [u8], i: Size, start: u32, end: u32, checksum: u32) {
+  spec at = i * skip_point_size
+  claim number_at(bytes, at) == start and number_at(bytes, at + 4) == end
+  claim every k in 0..bytes.size {
+    if k < at or k >= at + skip_point_size { bytes[k] == (old bytes)[k] }
+  }
+
+  bytes.store_le32(i * skip_point_size, start)
+  bytes.store_le32(i * skip_point_size + 4, end)
+  bytes.store_le32(i * skip_point_size + 8, checksum)
+}
+
+// Returns how many bytes it wrote to `coded`. `codes` is only room.
+inline fn encode_block(block: [u32], edit codes: [u32; 256], edit coded: [u8; 1024]) -> Size {
+  require 1 <= block.size <= block_edges
+  claim result <= coded.size
+  claim if are_in_order(block) and are_within(block, 0, tile_cells) {
+    edges_of(block[0], coded[..result]) == block
+  }
+
+  for i in 1..block.size {
+    invariant every j in 1..i { codes[j] == block[j] - block[j - 1] }
+
+    codes[i] = block[i] - block[i - 1]
+  }
+
+  codes[0] = 0
+  spec gaps = codes
+  var sizes = [u8(0); 256]
+  for i in 0..block_edges {
+    invariant every j in 0..block_edges {
+      if j < i { is_leb128(codes[j], sizes[j], gaps[j]) } else { codes[j] == gaps[j] }
+    }
+
+    (codes[i], sizes[i]) = leb128_word(codes[i])
+  }
+
+  var size = 0
+  for i in 0..block.size {
+    invariant 0 <= size <= 4 * i
+    invariant if are_in_order(block) and are_within(block, 0, tile_cells) {
+      has_coded(coded[..size], block, i)
+    }
+
+    spec earlier = coded[..size]
+    coded.store_le32(size, codes[i])
+    size += sizes[i]
+    proof if are_in_order(block) and are_within(block, 0, tile_cells) {
+      adds_number(coded[..size], earlier, block, i, codes[i], sizes[i], gaps[i])
+    }
+  }
+
+  size
 }
 
 // Returns the LEB128 bytes of a number below 2^28, lowest first, and how many there are.
 inline fn leb128_word(number: u32) -> (u32, u8) {
+  claim is_leb128(result.0, result.1, number)
+
   (second, third, fourth) = (u32(number >= 1 << 7), u32(number >= 1 << 14), u32(number >= 1 << 21))
   digits = (number & 0x7f)
     | ((number & 0x3f80) << 1)

@@ -1,10 +1,6 @@
 // Lemmas about reading patches.
 part of patch
 
-spec fn are_within(edges: [u32], start: Int, end: Int) -> Bool {
-  every edge in edges { start <= edge <= end }
-}
-
 proof fn worth_is_local(a: [u8], i: Int, b: [u8], j: Int) {
   require every back in 0..4 { (a.get(i - back) else 0) == (b.get(j - back) else 0) }
   claim worth(a, i) == worth(b, j) and goes_on(a, i) == goes_on(b, j)
