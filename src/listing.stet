@@ -4,14 +4,25 @@ import ./sheet { Cuts, Run }
 
 // Returns the runs of every job, by scene and then from north to south and west to east.
 pub fn in_order(jobs: [Cuts]) -> List<read Run> {
+  // So each scene's runs come together, under one heading.
+  claim every j in 0..result.size {
+    every i in 0..j { result[i].rank <= result[j].rank }
+  }
+
   var runs = List<read Run>()
   runs.reserve_exact(jobs.sum(cuts => cuts.runs.size))
   for cuts in jobs {
     for run in cuts.runs { runs.push(run) }
   }
 
-  runs.sort_by_int(run => (run.rank << 30) | (run.y >> links.level << 15) | (run.x >> links.level))
+  runs.sort_by_int(run => sort_key(run))
   runs
+}
+
+fn sort_key(run: Run) -> Int {
+  claim result / (1 << 30) == run.rank and result >= 0
+
+  (run.rank << 30) + run.y / links.side * (1 << 15) + run.x / links.side
 }
 
 // Whether two runs are one scene's in one row of sheets, and so have lines to interleave.

@@ -1,5 +1,4 @@
 import ./grid { Rect }
-import ./sheet { Extent }
 
 fn lines_of(jobs: [Cuts]) -> Text {
   var listing = Listing(0)
@@ -10,8 +9,8 @@ fn lines_of(jobs: [Cuts]) -> Text {
 
 fn lone(rect: Rect, rank: Size) -> Cuts {
   var cuts = Cuts {}
-  _ = cuts.add_lone(rect, rank, 0)
-  cuts.runs[0].slots[0] = Extent { width: u32(rect.width), height: u32(rect.height) }
+  open = cuts.add_lone(rect, rank, 0)
+  cuts.close(open)
   cuts
 }
 
@@ -30,8 +29,8 @@ test "so is each length of number" {
 
 test "lines go by scene, then by row and then by column, and an empty slot has none" {
   dot = Rect { x: 0, y: 0, width: 1, height: 1 }
-  var taken_in = lone(Rect { ..dot, x: 2000 }, 0)
-  taken_in.runs[0].slots[0] = Extent {}
+  var taken_in = Cuts {}
+  _ = taken_in.add_lone(Rect { ..dot, x: 2000 }, 0, 0)
   jobs = [
     lone(dot, 1),
     lone(Rect { ..dot, y: 600 }, 0),

@@ -9,6 +9,12 @@ import ./view { View }
 
 // The section that has the cells of a rank.
 fn section_of(found: View, rank: Size) -> Size {
+  claim every i in 0..found.supplies.size {
+    if found.supplies[i].rank == rank { result == i }
+  }
+
+  claim if rank == found.missing_rank { result == found.supplies.size }
+
   found.supplies.partition_point(supply => supply.rank < rank)
 }
 
@@ -53,7 +59,42 @@ fn batches_of(runs: [read Run]) -> List<(Size, Size)> {
   batches
 }
 
+// How many cells the rectangles of one rank have.
+spec fn area_of(runs: [read Run], rank: Int) -> Int {
+  runs.sum(run => if run.rank == rank { run.cell_count } else { 0 })
+}
+
+// Whether each heading's rectangles have just as many cells as it says.
+spec fn are_counted(found: View, runs: [read Run]) -> Bool {
+  opaque
+
+  area_of(runs, found.missing_rank) == found.missing_count
+    and every supply in found.supplies { area_of(runs, supply.rank) == supply.count }
+}
+
+// Cutting cells into rectangles isn't proved, so this checks that it has lost none and added none.
+fn check_counts(found: View, runs: [read Run]) {
+  claim are_counted(found, runs)
+
+  var by_rank = List.filled(found.missing_rank + 1, 0)
+  for i, run in runs {
+    invariant by_rank.size == found.missing_rank + 1
+    invariant every rank in 0..by_rank.size { by_rank[rank] == area_of(runs[..i], rank) }
+
+    by_rank[run.rank] += run.cell_count
+  }
+
+  is_right = by_rank[found.missing_rank] == found.missing_count
+    and found.supplies.all(supply => by_rank[supply.rank] == supply.count)
+    and by_rank.sum() == found.missing_count + found.supplies.sum(supply => supply.count)
+  if not is_right {
+    panic("the rectangles don't have the cells that were counted")
+  }
+}
+
 fn text_of(found: View, runs: [read Run], start: Size, end: Size) -> List<u8> {
+  proved require are_counted(found, runs)
+
   var text = Listing(runs[start..end].sum(run => run.rects.size)), first = start
   for i in start..end {
     if i + 2 < end { listing.prefetch(runs[i + 2]) }
@@ -70,6 +111,7 @@ fn text_of(found: View, runs: [read Run], start: Size, end: Size) -> List<u8> {
 
 pub fn parts(found: View) {
   runs = listing.in_order(found.cuts)
+  check_counts(found, runs)
   batches = batches_of(runs)
   if batches.size == 1 {
     io.write_stdout(text_of(found, runs, 0, runs.size))

@@ -28,7 +28,58 @@ pub fn size_code_of(rect: Packed) -> Int { Int(rect & (has_slot - 1)) }
 pub data Extent { width: u32 = 0, height: u32 = 0 }
 
 // One scene's rectangles in the sheet at x,y. Those that start on one row go from west to east.
-pub data Run { rank: Size, x: Coordinate, y: Coordinate, rects: List<Packed>, slots: List<Extent> }
+pub type Run {
+  pub readonly rank: Size,
+  pub readonly x: Coordinate,
+  pub readonly y: Coordinate,
+  pub readonly rects: List<Packed>,
+  pub readonly slots: List<Extent>,
+  // It's kept as the rectangles are made, while they're in the cache.
+  pub readonly cell_count: Int,
+} where rank < 1 << 32
+  claim @cell_count == @rects.sum(rect => packed_area(rect)) + @slots.sum(slot => slot.area())
+
+fn Run.new(rank: Size, x: Coordinate, y: Coordinate, rects: [Packed], slot_count: Size) -> Run {
+  Run {
+    rank,
+    x,
+    y,
+    rects: copy rects,
+    slots: List.filled(slot_count, Extent {}),
+    cell_count: count_packed(rects),
+  }
+}
+
+fn Run.fill(edit self, slot: Size, extent: Extent) {
+  replaced = replace(edit @slots[slot], extent)
+  @cell_count += Int(extent.width) * extent.height - Int(replaced.width) * replaced.height
+}
+
+spec fn Extent.area(self) -> Int { Int(@width) * @height }
+
+// A rectangle that has a slot is counted there.
+spec fn packed_area(rect: Packed) -> Int {
+  if rect & has_slot != 0 {
+    0
+  } else {
+    (size_code_of(rect) / 128 + 1) * (size_code_of(rect) % 64 + 1)
+  }
+}
+
+simd fn count_packed(rects: [Packed]) -> Int {
+  require rects.size <= links.side * links.side
+  claim result == rects.sum(rect => packed_area(rect))
+
+  var count = u32(0)
+  for done, rect in rects {
+    invariant count == rects[..done].sum(each => packed_area(each)) and count <= 4096 * done
+
+    cells = (((rect >> 7) & 63) + 1) * ((rect & 63) + 1)
+    count += if rect & has_slot == 0 { cells } else { 0 }
+  }
+
+  count
+}
 
 // The rectangles of some sheets.
 pub data Cuts { runs: List<Run> = [] }
@@ -40,15 +91,13 @@ pub data Open { rect: Rect, rank: Size, job: Size, run: u32, slot: u32 }
 pub fn Cuts.add_lone(edit self, rect: Rect, rank: Size, job: Size) -> Open {
   (x, y) = (rect.x % links.side, rect.y % links.side)
   packed = u32((y << 23) | (x << 14)) | has_slot
-  @runs.push(Run { rank, x: rect.x - x, y: rect.y - y, rects: [packed], slots: [Extent {}] })
+  @runs.push(Run(rank, rect.x - x, rect.y - y, [packed], 1))
   Open { rect, rank, job, run: u32(@runs.size - 1), slot: 0 }
 }
 
 pub fn Cuts.close(edit self, done: Open) {
-  @runs[done.run].slots[done.slot] = Extent {
-    width: u32(done.rect.width),
-    height: u32(done.rect.height),
-  }
+  extent = Extent { width: u32(done.rect.width), height: u32(done.rect.height) }
+  @runs[done.run].fill(done.slot, extent)
 }
 
 // A scene's pieces. `places` has bit 8 * row + column for each block that it has one in.
@@ -125,8 +174,7 @@ pub fn Cutter.cut(
       slot
     })
 
-    slots = List.filled(open.size - first_open, Extent {})
-    cuts.runs.push(Run { rank, x: square.x, y: square.y, rects: copy @rects[..count], slots })
+    cuts.runs.push(Run(rank, square.x, square.y, @rects[..count], open.size - first_open))
   }
 
   sheet.suppliers.clear()
