@@ -6,10 +6,13 @@
 //
 // The first add saves an empty catalog before it makes the other file. So ranges with no catalog
 // are never left by an add that didn't finish, and always mean damage.
+part proofs/index
+
 import io
 import time { Date }
 import ./blocks
 import ./catalog { Catalog, Name, Scene, Shelf, Stored }
+import ./cells { Cells }
 import ./curve
 import ./grid { Cell, Rect }
 import ./intake { Encoded }
@@ -111,20 +114,63 @@ fn Ranges.unshelve(self, from: Shelf) -> List<Scene> {
 
 // Sorts cards by their ids, and joins those of one scene.
 fn in_order(take cards: List<(Size, Scene)>) -> List<Scene> {
+  claim any ids: List<Size> { are_joined(result, ids, cards, cards.size) }
+
   cards.sort_by_int(card => card.0)
+  spec sorted = cards
+  spec var ids: List<Size> = []
   var scenes = List<Scene>(), last_id = -1
   scenes.reserve(cards.size)
-  for (id, scene) in take cards {
+  for done, card in take cards {
+    invariant are_joined(scenes, ids, sorted, done)
+      and last_id == if done == 0 { -1 } else { sorted[done - 1].0 }
+    invariant ids.size <= done and (done == 0 or ids.last() == last_id)
+
+    spec (earlier, earlier_ids) = (scenes, ids)
+    (id, scene) = take card
     if id == last_id {
       scenes[scenes.size - 1].patches.extend(scene.patches)
+      proof joins_card(scenes, earlier, ids, sorted, done)
     } else {
       scenes.push(scene)
+      spec ids = ids + [id]
+      proof adds_card(earlier, earlier_ids, sorted, done)
     }
 
     last_id = id
   }
 
+  prove are_joined(scenes, ids, old cards, (old cards).size)
   scenes
+}
+
+// Whether there's a scene for each of the first few cards' ids, in their order. It's described as
+// on one of its cards, and has just the patches that are on them.
+spec fn are_joined(scenes: [Scene], ids: [Size], cards: [(Size, Scene)], count: Int) -> Bool {
+  ids.size == scenes.size
+    and count <= cards.size
+    and (every j in 0..ids.size {
+      every i in 0..j { ids[i] < ids[j] }
+    })
+    and (every c in 0..count {
+      any i in 0..ids.size { ids[i] == cards[c].0 and has_patches(scenes[i], cards[c].1) }
+    })
+    and (every i in 0..ids.size {
+      any c in 0..count { cards[c].0 == ids[i] and are_alike(scenes[i], cards[c].1) }
+    })
+    and every i in 0..ids.size {
+      every stored in scenes[i].patches {
+        any c in 0..count { cards[c].0 == ids[i] and cards[c].1.patches.has(stored) }
+      }
+    }
+}
+
+spec fn has_patches(scene: Scene, card: Scene) -> Bool {
+  every stored in card.patches { scene.patches.has(stored) }
+}
+
+spec fn are_alike(a: Scene, b: Scene) -> Bool {
+  a.name == b.name and a.date == b.date and a.bounds == b.bounds
 }
 
 // Returns every scene, in the order that they were added.
@@ -133,10 +179,19 @@ pub fn all_scenes(folder: Path) -> List<Scene> {
   contents.shelves.flat_map(each => open_ranges(folder).unshelve(each)) + contents.scenes
 }
 
+// The tiles that a lookup on a shelf asks for.
+fn tiles_over(ground: Rect) -> Cells {
+  claim every cell: Cell {
+    if ground.has(cell) { result.holds(curve.number(cell)) }
+  }
+
+  curve.cells_of(ground.aligned(1 << patch.tile_level))
+}
+
 // Returns the scenes that may have seen some of this ground, in the order that they were added.
 // Their patches in other tiles may be left out.
 pub fn Ranges.scenes_over(self, contents: Catalog, ground: Rect) -> List<Scene> {
-  tiles = curve.cells_of(ground.aligned(1 << patch.tile_level))
+  tiles = tiles_over(ground)
   var cards = List<(Size, Scene)>()
   for each in contents.shelves {
     @each_card(
@@ -160,9 +215,13 @@ pub type Batch {
   _lock: io.Lock,
   ranges: Ranges,
   contents: Catalog,
-  by_name: Map<Text, Int>,   // The position of each scene that isn't on a shelf.
-  unwritten: List<u8> = [],  // The last of the bytes that `contents` counts.
+  by_name: Map<Text, Int>,     // The position of each scene that isn't on a shelf.
+  unwritten: List<u8> = [],    // The last of the bytes that `contents` counts.
+  saved_size: ProofOnly<Int>,  // How many bytes the saved catalog names.
 }
+  // It only ever writes after those.
+  claim @contents.ranges_size - @unwritten.size >= @saved_size
+  claim every method { @saved_size == old @saved_size }
 
 fn start_catalog(folder: Path) -> Catalog {
   io.save(catalog_path(folder), catalog.encode(Catalog {}))
@@ -175,6 +234,10 @@ pub fn begin(folder: Path) -> Batch {
   claim before io.File.resize(_, size) {
     last saved_catalog returned saved
       and if saved is some(found) { size == found.ranges_size } else { io.exists returned false }
+  }
+
+  claim if succeeds {
+    last io.File.resize(_, size) returned _ and size == result.saved_size
   }
 
   // The ranges are never there without a catalog.
@@ -195,11 +258,25 @@ pub fn begin(folder: Path) -> Batch {
 
   var by_name = Map<Text, Int>()
   for i, scene in contents.scenes { by_name[scene.name] = i }
-  Batch { folder, _lock: lock, ranges: Ranges { file: ranges }, contents, by_name }
+  saved_size: ProofOnly<Int> = proof_only(contents.ranges_size)
+  Batch { folder, _lock: lock, ranges: Ranges { file: ranges }, contents, by_name, saved_size }
 }
 
 // Returns false if the index already has this very scene, so that an add can safely be repeated.
 pub fn Batch.add(edit self, name: Name, date: Date, bounds: Rect, tiles: [Encoded]) -> Bool {
+  claim before io.File.write_at(_, at, _) { at >= old @saved_size }
+  claim never uses files except [files.read, io.File.write_at]
+
+  // The earlier scenes stay as they are, and a new one comes after them.
+  claim @contents.shelves == old @contents.shelves
+    and (old @contents.scenes).is_prefix_of(@contents.scenes)
+  claim if succeeds and result {
+    @contents.scenes.size == old @contents.scenes.size + 1
+      and @contents.scenes.last() is some(added)
+      and (added.name, added.date, added.bounds) == (name, date, bounds)
+      and added.patches.map(stored => stored.patch) == tiles.map(tile => tile.patch)
+  }
+
   if @scene_named(name) is some(known) {
     @flush()
     if known.date == date and known.bounds == bounds and @has_tiles(known, tiles) { return false }
@@ -289,7 +366,8 @@ fn Batch.shelve(edit self) {
 pub fn Batch.commit(take self) {
   // The catalog is never saved before the ranges that it names are safely on the disk.
   claim before io.save(_, _) { io.File.sync returned _ }
-  claim before io.File.write_at(_, _, _) { io.File.sync never called }
+  claim before io.File.write_at(_, at, _) { io.File.sync never called and at >= @saved_size }
+  claim never uses files except [files.read, io.File.write_at, io.File.sync, io.save]
 
   if @contents.scenes.sum(scene => 1 + scene.patches.size) > max_unshelved { @shelve() }
   @flush()

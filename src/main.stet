@@ -16,6 +16,15 @@ import ./report
 import ./view
 import ./weather
 
+// Only a batch changes an index, and `generate` writes its scenes.
+claim never uses files except [
+  files.read,
+  index.begin,
+  index.Batch.add,
+  index.Batch.commit,
+  generate_scenes,
+]
+
 // Indexes the cloud-free ground in satellite scenes, and finds the newest clear view of an area.
 type Command =
   | generate(folder: cli.File, Generate)      // make up cloudy scenes, one a day

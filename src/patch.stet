@@ -36,6 +36,10 @@ pub spec fn offset_of(cell: Cell) -> Int { curve.number(cell) % tile_cells }
 
 // Whether a set has cells in any tile from `first` up to but not including `end`.
 pub fn has_tile_in(set: Cells, first: Int, end: Int) -> Bool {
+  claim every cell: Cell {
+    if set.holds(curve.number(cell)) and 0 <= first <= tile_of(cell) < end { result }
+  }
+
   tile = Tile.of(first) else return false
   set.meets(tile_start(tile), min(end * tile_cells, cells.curve_length))
 }
