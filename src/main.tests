@@ -478,7 +478,29 @@ fn expect_model_view(site: Site, shots: [Shot], areas: [Rect], from: Day, to: Da
     }
   }
 
-  expect printed_sources(printed(command)) == expected
+  parts = printed(command)
+  expect printed_sources(parts) == expected
+  headings = parts.lines().filter(line => not line.starts_with(" "))
+  expect printed("{command} --show totals").lines() == headings
+  expect_map(printed("{command} --show map"), headings, areas, expected)
+}
+
+// The areas have to be so small that each mark is one cell.
+fn expect_map(output: Str, headings: [Str], areas: [Rect], sources: Map<(Int, Int), Text>) {
+  (picture, some(key)) = output.cut_last_text("\n\n") else panic("no key in {output}")
+  expect key.lines().map(line => line[2..]) == headings
+  marks = Map.of(key.lines(), line => ("{line[2..].cut(':').0}", line[0]))
+  left = areas.map(area => Int(area.x)).min() else panic("no area")
+  top = areas.map(area => Int(area.y)).min() else panic("no area")
+
+  var drawn = Map<(Int, Int), u8>()
+  for row, line in picture.lines() {
+    for column, mark in line.bytes {
+      if mark != ' ' { drawn[(left + column, top + row)] = mark }
+    }
+  }
+
+  expect drawn == Map.of_pairs(sources.map((cell, title) => (cell, marks[title])))
 }
 
 test "the whole output matches a cell-by-cell model" (

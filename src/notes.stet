@@ -52,6 +52,9 @@ pub fn Notes.add(
   proved require x % blocks.side == 0 and y % blocks.side == 0
   claim ledger.has_gained(@parts(), (old self).parts(), rank, :block(x, y, cells))
 
+  // The cells that are counted are the ones that are cut into rectangles.
+  claim if detail is :rects { Sheet.add(rank: rank, x: x, y: y, cells: cells) called }
+
   @found.ledger.add_block(rank, x, y, cells)
   match detail {
     :counts => {}
@@ -66,6 +69,7 @@ pub fn Notes.add(
 // Adds all of a rectangle, which is left open and marked with the job's number.
 pub fn Notes.add_rect(edit self, detail: Detail, rank: Size, rect: Rect, job: Size) {
   claim ledger.has_gained(@parts(), (old self).parts(), rank, :rect(rect))
+  claim if detail is :rects { Cuts.add_lone(rect: rect, rank: rank) called }
 
   @found.ledger.add_rect(rank, rect)
   match detail {

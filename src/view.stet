@@ -472,7 +472,22 @@ fn view_from(
 }
 
 pub fn find(folder: Path, shapes: [Shape], period: Period, detail: Detail) -> View {
+  claim never uses files except [files.read]
   claim if succeeds { result.adds_up_to(shapes) }
+
+  // It asks the index for all of the area, and the view is right for the scenes that it's given.
+  claim if succeeds {
+    any index.Ranges.scenes_over(ranges, _, ground) returned scenes {
+      (every cell: Cell {
+        if shapes.any(shape => shape.has(cell)) { ground.has(cell) }
+      })
+        and every file: List<u8> {
+          if ranges.holds(file) and scenes.all(scene => scene.is_in_bounds(file)) {
+            result.is_newest_clear(scenes, period, file)
+          }
+        }
+    }
+  }
 
   contents = index.read_catalog(folder)
   ranges = index.open_ranges(folder)
