@@ -1,4 +1,6 @@
 // The ground that a customer asks for. Its shapes may overlap, and their shared cells count once.
+part proofs/area
+
 import ./blocks { Chips }
 import ./curve { Square }
 import ./grid { Cell, Rect }
@@ -175,27 +177,4 @@ spec fn is_next(square: Square, wanted: Mosaic) -> Bool {
 
 pub spec fn end_in_tile(square: Square) -> Int {
   patch.offset_in_tile(square.start) + (1 << (2 * square.level))
-}
-
-proof fn quarter_in_tile(square: Square, step: Int, quarter: Square) {
-  require square.is_on_curve(), 0 < square.level <= patch.tile_level, 0 <= step < 4
-  require quarter == square.quarter(step)
-
-  spec size = 1 << (2 * square.level - 2)
-  claim square.is_aligned() and quarter.is_on_curve()
-  claim patch.offset_in_tile(quarter.start)
-      == patch.offset_in_tile(square.start) + (step << (2 * square.level - 2)) by {
-    cases square.level
-  }
-
-  claim end_in_tile(quarter)
-      == patch.offset_in_tile(square.start) + ((step + 1) << (2 * square.level - 2)) by {
-    cases square.level
-  }
-
-  claim end_in_tile(square) == patch.offset_in_tile(square.start) + 4 * size by {
-    cases square.level
-  }
-
-  curve.quarter_is_on_curve(square, step)
 }

@@ -54,6 +54,19 @@ pub spec fn is_newer(scenes: [Scene], a: Int, b: Int) -> Bool {
 // the mosaic's sets of cells is its own.
 data Hole { x: u32, y: u32, start: u32, slot: u32, turn: curve.Four }
 
+spec fn Hole.has(self, cell: Cell) -> Bool { blocks.is_in(@x, @y, cell) }
+
+spec fn Hole.lacks(self, missing: [Chips], cell: Cell) -> Bool {
+  @slot < missing.size and @has(cell) and blocks.in_chips(missing[@slot], cell)
+}
+
+// Whether any of the first few holes is missing a cell.
+spec fn any_lacks(holes: [Hole], count: Int, missing: [Chips], cell: Cell) -> Bool {
+  opaque
+
+  any j in 0..count { j < holes.size and holes[j].lacks(missing, cell) }
+}
+
 // Some wanted ground in one tile, from which scenes are subtracted one at a time. The holes are in
 // the curve's order.
 pub type Mosaic { holes: List<Hole> = [], missing: List<Chips> = [] }

@@ -76,22 +76,6 @@ fn square_around(rect: Rect) -> Square {
   square
 }
 
-proof fn holds_corners(square: Square, rect: Rect) {
-  spec (east, south) = (rect.x + rect.width - 1, rect.y + rect.height - 1)
-
-  require square.is_aligned(), square.has(Cell { x: rect.x, y: rect.y })
-  require ((rect.x ^ east) | (rect.y ^ south)).bit_width() <= square.level
-
-  claim every cell: Cell {
-    if rect.has(cell) { square.has(cell) }
-  } by {
-    cases square.level
-  }
-
-  prove rect.x >> square.level == east >> square.level by { cases square.level }
-  prove rect.y >> square.level == south >> square.level by { cases square.level }
-}
-
 fn layers_of(scenes: [Scene], ranked: [Size]) -> List<Layer> {
   claim are_layers_of(result, scenes, ranked, ranked.size)
 

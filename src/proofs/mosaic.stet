@@ -1,8 +1,6 @@
 // What a mosaic's loops keep true, and lemmas about that.
 part of mosaic
 
-spec fn Hole.has(self, cell: Cell) -> Bool { blocks.is_in(@x, @y, cell) }
-
 // Whether its start and turn are the ones that the curve has at its block.
 spec fn Hole.is_real(self) -> Bool {
   opaque
@@ -25,17 +23,6 @@ spec fn are_sound(holes: [Hole], count: Int, slot_count: Int) -> Bool {
         holes[i].start < holes[j].start and holes[i].slot < holes[j].slot
       }
     }
-}
-
-spec fn Hole.lacks(self, missing: [Chips], cell: Cell) -> Bool {
-  @slot < missing.size and @has(cell) and blocks.in_chips(missing[@slot], cell)
-}
-
-// Whether any of the first few holes is missing a cell.
-spec fn any_lacks(holes: [Hole], count: Int, missing: [Chips], cell: Cell) -> Bool {
-  opaque
-
-  any j in 0..count { j < holes.size and holes[j].lacks(missing, cell) }
 }
 
 proof fn is_real_block(hole: Hole, block: Square) {
