@@ -120,7 +120,6 @@ fn want_all(square: Square, edit wanted: Mosaic) {
     wanted.lacks(cell) == ((old wanted).lacks(cell) or square.has(cell))
   }
 
-  prove every cell: Cell { blocks.in_chips(blocks.full, cell) }
   if square.level == blocks.level { return wanted.want(square, blocks.full) }
   for step in 0..4 {
     invariant wanted.ends_by(patch.offset_in_tile(square.start) + (step << (2 * square.level - 2)))

@@ -65,7 +65,6 @@ pub inline fn regroup(words: [u64; 64]) -> [u64; 64] {
     var group = [u64(0); 8]
     for k in 0..8 { group[k] = words[first + k] }
     group = exchange_bytes(group)
-    prove every k in 0..8 { is_regrouped(words, group[k], first + k) }
     for k in 0..8 { regrouped[first + k] = group[k] }
   }
 
@@ -101,11 +100,7 @@ pub inline fn has_any(words: [u64; 64]) -> Bool {
   claim result == any k in 0..64 { words[k] != 0 }
 
   var any_set = u64(0)
-  for done, word in words {
-    invariant (any_set != 0) == any k in 0..done { words[k] != 0 }
-
-    any_set |= word
-  }
+  for word in words { any_set |= word }
 
   any_set != 0
 }
@@ -206,18 +201,7 @@ pub fn add_rect(edit rows: Rows, block: Square, rect: Rect) {
   }
 
   columns = columns_of(rect, block)
-  for y in max(rect.y - block.y, 0)..min(rect.bottom() - block.y, side) {
-    invariant every k in 0..64 {
-      rows[k]
-        == if rect.y <= block.y + k < rect.bottom() and k < y {
-          (old rows)[k] | columns
-        } else {
-          (old rows)[k]
-        }
-    }
-
-    rows[y] |= columns
-  }
+  for y in max(rect.y - block.y, 0)..min(rect.bottom() - block.y, side) { rows[y] |= columns }
 }
 
 // Adds the cells of a mask that overlaps the block. The bits that pad its rows are left out.
@@ -253,9 +237,6 @@ inline fn row_of(mask: Mask, x: Coordinate, y: Int) -> u64 {
   column = left - bounds.x
   first = (y - bounds.y) * pbm.row_size(bounds)
   bits = load_bits(mask.rows[first + column / 8..], column % 8)
-  prove every k in 0..64 {
-    has_bit(bits, 63 - k) == pbm.is_set(mask.rows, first, column + k)
-  }
 
   proof reverses(bits, left - x)
   bits.reverse_bits() <<% (left - x)
@@ -268,15 +249,11 @@ inline fn load_bits(bytes: [u8], skipped: Int) -> u64 {
 
   if bytes.size <= 8 {
     word = bytes.load_le64_padded().swap_bytes()
-    prove every i in 0..8 { byte_of(word, 7 - i) == (bytes.get(i) else 0) } by {
-      cases bytes.size, i
-    }
 
     proof loads_bits(bytes, word, 0, skipped)
     return word <<% skipped
   }
 
-  prove every i in 0..8 { byte_of(bytes.load_be64(0), 7 - i) == bytes[i] } by { cases i }
   proof loads_bits(bytes, bytes.load_be64(0), bytes[8], skipped)
   (bytes.load_be64(0) <<% skipped) | (u64(bytes[8]) >> (8 - skipped))
 }

@@ -100,13 +100,11 @@ pub inline fn Square.quarter(self, step: Int) -> Square {
   claim result.level == @level - 1
   claim result.start == @start + (step << (2 * (@level - 1)))
   claim result.turn == @turn ^ turns[step]
-  claim if @is_aligned() { result.is_aligned() } by { cases @level }
+  claim if @is_aligned() { result.is_aligned() }
 
   // Each of a square's cells is in just one of its quarters, and no other cell is in any.
   claim every cell: Cell {
     if @is_aligned() { result.has(cell) == (@has(cell) and @step_of(cell) == step) }
-  } by {
-    cases @level
   }
 
   reversed = @turn >> 1
@@ -206,10 +204,6 @@ fn cover(square: Square, rect: Rect, edit cells: Cells) {
   }
 
   for step in 0..4 {
-    invariant every at: Int {
-      if (old cells).holds(at) { cells.holds(at) }
-    }
-
     invariant step == 0
       or square.level > 0 and every cell: Cell {
         if rect.has(cell) and square.has(cell) and square.step_of(cell) < step {
@@ -218,10 +212,7 @@ fn cover(square: Square, rect: Rect, edit cells: Cells) {
       }
 
     quarter = square.quarter(step)
-    proof {
-      quarter_is_on_curve(square, step)
-      numbers_of(quarter)
-    }
+    proof quarter_is_on_curve(square, step)
 
     if rect.contains(quarter.rect()) {
       cells.push(quarter.start, quarter.end())

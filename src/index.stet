@@ -124,7 +124,6 @@ fn in_order(take cards: List<(Size, Scene)>) -> List<Scene> {
   for done, card in take cards {
     invariant are_joined(scenes, ids, sorted, done)
       and last_id == if done == 0 { -1 } else { sorted[done - 1].0 }
-    invariant ids.size <= done and (done == 0 or ids.last() == last_id)
 
     spec (earlier, earlier_ids) = (scenes, ids)
     (id, scene) = take card
@@ -266,6 +265,11 @@ pub fn begin(folder: Path) -> Batch {
 pub fn Batch.add(edit self, name: Name, date: Date, bounds: Rect, tiles: [Encoded]) -> Bool {
   claim before io.File.write_at(_, at, _) { at >= old @saved_size }
   claim never uses files except [files.read, io.File.write_at]
+
+  // A scene is only left out if the index has one of that name with the same cells.
+  claim if succeeds and not result {
+    Batch.scene_named returned some(_) and Batch.has_tiles returned true
+  }
 
   // The earlier scenes stay as they are, and a new one comes after them.
   claim @contents.shelves == old @contents.shelves

@@ -144,7 +144,6 @@ pub fn Mosaic.want(edit self, block: Square, cells: Chips) {
 
   @holes.push(hole)
   @missing.push(cells)
-  proof adds_hole(old @holes, old @missing, @holes, @missing, hole, cells)
 }
 
 // Lists the offsets of the blocks that a scene with these bounds could supply something in.
@@ -159,18 +158,12 @@ pub fn Mosaic.list_wanted(self, bounds: Rect, edit wanted: List<u32>) {
   wanted.grow_to(@holes.size, 0)
   var count = 0
   for i, hole in @holes {
-    invariant 0 <= count <= i and patch.are_in_order(wanted[..count]) and wanted.size >= @holes.size
     invariant i == @holes.size or every j in 0..count { wanted[j] <= @holes[i].start }
-    invariant every j in 0..i {
-      if @holes[j].reaches(bounds) { wanted[..count].has(@holes[j].start) }
-    }
 
-    spec earlier = wanted[..count]
     wanted[count] = hole.start
     is_across = (bounds.x - blocks.side < hole.x) & (hole.x < bounds.right())
     is_down = (bounds.y - blocks.side < hole.y) & (hole.y < bounds.bottom())
     count += Int(is_across & is_down)
-    prove wanted[..count] == if hole.reaches(bounds) { earlier + [hole.start] } else { earlier }
   }
 
   wanted.truncate(count)
@@ -188,9 +181,7 @@ pub simd fn Mosaic.subtract(edit self, edges: [u32], rank: Size, detail: Detail,
 
   var next: Size = 0, kept = 0
   for i in 0..@holes.size {
-    invariant 0 <= kept <= i
-      and @holes.size == old @holes.size
-      and @missing.size == old @missing.size
+    // The holes that are kept move to the front, and never overwrite one that's still to come.
     invariant are_waiting(old @holes, old @missing, i, @holes, @missing, kept)
     invariant is_shared(
       old @holes,
@@ -208,9 +199,8 @@ pub simd fn Mosaic.subtract(edit self, edges: [u32], rank: Size, detail: Detail,
         and (i == @holes.size or next <= patch.passed(edges, @holes[i].start))
     }
 
-    spec (holes, missing, parts) = (@holes, @missing, into.parts())
+    spec (holes, missing) = (@holes, @missing)
     hole = @holes[i]
-    prove hole == (old @holes)[i] and hole.is_real()
     has_missing = hole.subtract(edit @missing[hole.slot], edges, edit next, rank, detail, edit into)
     @holes[kept] = hole
     proof one_more_hole(
@@ -280,10 +270,7 @@ inline fn count_up_to(edges: [u32], offset: u32) -> Size {
   claim result <= edges.size
   claim if patch.are_in_order(edges) and result > 0 { edges[result - 1] <= offset }
 
-  if edges.size < 64 {
-    proof counts_no_more(edges, offset)
-    return edges.count(edge => edge <= offset)
-  }
+  if edges.size < 64 { return edges.count(edge => edge <= offset) }
 
   early = masks.bitmask_x64(k => edges[k] <= offset)
   proof has_high_bit(early)

@@ -95,7 +95,7 @@ pub simd fn encode(edges: [u32], tile: Tile) -> (Patch, List<u8>) {
 
   var codes = [u32(0); 256], coded = [u8(0); 1024]
   for i in 0..block_count {
-    invariant table_size <= bytes.size and bytes.size == block_end(bytes, table_size, i - 1)
+    // Each block so far can be found by its skip point, and decodes to its own edges.
     invariant if are_ranges(edges) and are_within(edges, 0, tile_cells) {
       has_blocks(bytes, table_size, edges, i)
     }
@@ -145,11 +145,7 @@ inline fn encode_block(block: [u32], edit codes: [u32; 256], edit coded: [u8; 10
     edges_of(block[0], coded[..result]) == block
   }
 
-  for i in 1..block.size {
-    invariant every j in 1..i { codes[j] == block[j] - block[j - 1] }
-
-    codes[i] = block[i] - block[i - 1]
-  }
+  for i in 1..block.size { codes[i] = block[i] - block[i - 1] }
 
   codes[0] = 0
   spec gaps = codes
@@ -164,7 +160,7 @@ inline fn encode_block(block: [u32], edit codes: [u32; 256], edit coded: [u8; 10
 
   var size = 0
   for i in 0..block.size {
-    invariant 0 <= size <= 4 * i
+    // The bytes so far decode to the edges so far.
     invariant if are_in_order(block) and are_within(block, 0, tile_cells) {
       has_coded(coded[..size], block, i)
     }
@@ -348,7 +344,6 @@ fn choose_blocks(patch: Patch, table: [u8], wanted: [u32], width: Size, edit blo
 
     if next == wanted.size { return }
     if wanted[next] < end {
-      prove every offset in start..end { block_at(table, offset) == i }
       blocks.push(Block { start, end, from, to, checksum: table.load_le32(at + 8) })
     }
 
@@ -376,8 +371,9 @@ fn decode_blocks(
   var count: Size = 0
   for done, block in blocks {
     invariant every i in 0..min(padded.size, group_size) { padded[i] == 0 }
-    invariant count <= edges.size and are_ranges(edges[..count]) and edges.size >= old edges.size
     invariant are_within(edges[..count], 0, if done == 0 { 0 } else { blocks[done - 1].end })
+
+    // The edges so far are just the ranges of the blocks so far.
     invariant are_decoded(edges[..count], blocks[..done], bytes, skipped)
 
     spec earlier = edges[..count]
@@ -386,10 +382,8 @@ fn decode_blocks(
     room = coded.size + 2 * group_size
     padded.grow_to(room, 0)
     padded[group_size..group_size + coded.size].copy_from(coded)
-    prove padded[..room][group_size..room - group_size] == coded
     edges.grow_to(count + room, 0)
     count += decode_block(block, padded[..room], edit edges[count..count + room])
-    prove edges[..count] == earlier + edges_of(block.start, coded)
     proof ranges_join(earlier, edges_of(block.start, coded), block.start, block.end)
   }
 
@@ -417,15 +411,11 @@ simd fn decode_block(block: Block, coded: [u8], edit edges: [u32]) -> Size fails
   size = coded.size - 2 * group_size
   var count: Size = 0, position = Int(block.start), too_long = [u8(0); 64]
   for group in 0..(size + group_size - 1) / group_size {
-    invariant count <= min(group * group_size, size)
     invariant position == block.start + distance(body, min(group * group_size, size))
     invariant edges[..count] == first_edges(block.start, body, min(group * group_size, size))
 
     first = group * group_size
     window = coded[first + group_size - 4..first + 2 * group_size]
-    prove every k in 0..68 {
-      if first + k - 4 < size { window[k] == (body.get(first + k - 4) else 0) }
-    }
 
     (steps, ends) = read_group(window, u8(min(size - first, group_size)), edit too_long)
     prove every k in 0..group_size {
@@ -493,7 +483,6 @@ inline fn read_group(window: [u8], left: u8, edit too_long: [u8; 64]) -> ([u32; 
     }
 
     steps[k] = u32(if k < left { window[k + 4] & 0x7f } else { 0 }) << shifts[k]
-    prove steps[k] == if k < left { worth(window, k + 4) } else { 0 } by { cases shifts[k] }
   }
 
   (steps, ends)

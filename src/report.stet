@@ -78,7 +78,6 @@ fn check_counts(found: View, runs: [read Run]) {
 
   var by_rank = List.filled(found.missing_rank + 1, 0)
   for i, run in runs {
-    invariant by_rank.size == found.missing_rank + 1
     invariant every rank in 0..by_rank.size { by_rank[rank] == area_of(runs[..i], rank) }
 
     by_rank[run.rank] += run.cell_count

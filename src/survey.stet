@@ -35,7 +35,6 @@ fn Layer.reaches(self, square: Square) -> Bool {
     if square.is_on_curve() and square.has(cell) and @may_have(cell) { result }
   }
 
-  proof if square.is_on_curve() { curve.numbers_of(square) }
   tile = @stored.patch.tile
   patch.tile_start(tile) < square.end()
     and square.start < patch.tile_end(tile)
@@ -176,10 +175,6 @@ fn layers_near(
         and (done == chosen.size or kept < chosen[done])
     }
 
-    invariant every j in 0..near.size {
-      every k in 0..j { near[k] < near[j] }
-    }
-
     invariant every k in 0..done {
       every cell: Cell {
         if square.has(cell) and layers[chosen[k]].may_have(cell) { near.has(chosen[k]) }
@@ -224,14 +219,7 @@ fn Job.area(self, request: Request) -> Area {
   claim every cell: Cell { result.has(cell) == @has_shape_at(request, cell) }
 
   var area = Area { shapes: [] }
-  for done, i in @shapes {
-    invariant area.shapes.size == done
-    invariant every k in 0..done {
-      @shapes[k] < request.shapes.size and area.shapes[k] == request.shapes[@shapes[k]]
-    }
-
-    area.shapes.push(request.shapes[i])
-  }
+  for i in @shapes { area.shapes.push(request.shapes[i]) }
 
   area
 }

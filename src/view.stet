@@ -81,6 +81,7 @@ fn layers_of(scenes: [Scene], ranked: [Size]) -> List<Layer> {
 
   var layers = List<Layer>()
   for rank, id in ranked {
+    // Each scene so far has a layer for each of its patches.
     invariant are_layers_of(layers, scenes, ranked, rank)
 
     spec earlier = layers
@@ -89,8 +90,6 @@ fn layers_of(scenes: [Scene], ranked: [Size]) -> List<Layer> {
 
       layers.push(Layer { rank, bounds: scenes[id].bounds, stored })
     }
-
-    proof adds_scene(layers, earlier, scenes, ranked, rank)
   }
 
   layers
@@ -118,7 +117,6 @@ fn divide(take job: Job, level: Int, request: Request, edit jobs: List<Job>) {
 
   if job.square.level <= level or job.bare_rect(request) is not none { return jobs.push(job) }
   for step in 0..4 {
-    invariant every each in jobs { each.is_sound(request) }
     invariant every cell: Cell {
       if request.wants(cell) {
         jobs_at(jobs, cell)
@@ -147,10 +145,7 @@ fn plan(square: Square, level: Int, request: Request) -> List<Job> {
     layers: positions(request.layers.size),
   }
 
-  proof {
-    curve.grid_is_on_curve()
-    survey.all_are_for_grid(all.layers, request.layers)
-  }
+  proof curve.grid_is_on_curve()
 
   first = all.within(square, request) else panic("the square is around the shapes")
   var jobs = List<Job>()
@@ -182,8 +177,6 @@ fn join_jobs(
 
   first = open.size
   for step in 0..4 {
-    invariant are_alike(found, old found)
-
     join_jobs(square.quarter(step), jobs, edit next, edit found, edit open)
   }
 
@@ -208,7 +201,6 @@ fn Counts.add(edit self, given: Ledger) {
 
   proof ledger.joins(@parts, given.parts)
   for done, tally in given.tallies {
-    invariant @by_rank.size == old @by_rank.size
     invariant every rank: Size {
       (@by_rank.get(rank) else 0)
         == ledger.total(@parts, rank) + ledger.tallied(given.tallies[..done], rank)
@@ -246,20 +238,7 @@ fn view_of(take found: List<Findings>, scenes: [Scene], ranked: [Size]) -> View 
 
   var counts = Counts { by_rank: List.filled(ranked.size + 1, 0) }
   var samples = List<Sample>(), cuts = List<Cuts>()
-  for done, each in take found {
-    invariant counts.by_rank.size == ranked.size + 1
-    invariant every cell: Cell {
-      ledger.times(counts.parts, cell)
-        == (old found)[..done].sum(job => ledger.times(job.ledger.parts, cell))
-    }
-
-    invariant every rank: Size {
-      every cell: Cell {
-        ledger.gives(counts.parts, rank, cell)
-          == any i in 0..done { ledger.gives((old found)[i].ledger.parts, rank, cell) }
-      }
-    }
-
+  for each in take found {
     proof ledger.joins(counts.parts, each.ledger.parts)
     counts.add(each.ledger)
     samples.extend(each.samples)
@@ -294,8 +273,6 @@ fn supplies_of(counts: [Int], scenes: [Scene], ranked: [Size]) -> List<Supply> {
 
   var supplies = List<Supply>()
   for rank, id in ranked {
-    invariant every supply in supplies { supply.rank < rank }
-
     if counts[rank] > 0 {
       supplies.push(Supply {
         rank,
@@ -328,14 +305,7 @@ fn run_here(jobs: [Job], request: Request) -> List<Findings> {
   }
 
   var found = List<Findings>()
-  for i, job in jobs {
-    invariant are_surveyed(found, jobs[..i], request)
-    invariant every file: List<u8> {
-      if request.ranges.holds(file) { have_sources(found, request, file) }
-    }
-
-    found.push(survey.run(job, i, request))
-  }
+  for i, job in jobs { found.push(survey.run(job, i, request)) }
 
   found
 }
@@ -349,10 +319,6 @@ fn run_on_cores(jobs: [Job], request: Request) -> List<Findings> {
 
   numbers = positions(jobs.size)
   found = cores.map(numbers, i => survey.run(jobs[i], i, request))
-  prove every i in 0..numbers.size {
-    numbers[i] < jobs.size
-      and survey.has_surveyed(found[i].ledger.parts, jobs[numbers[i]].square, request)
-  }
 
   found
 }
@@ -447,7 +413,6 @@ fn view_from(
     }
   } by {
     if have_sources(surveyed, request, file) and scenes.all(scene => scene.is_in_bounds(file)) {
-      prove request.has_sources(file, view.parts)
       names_sources(view, request, scenes, ranked, period, file)
     }
   }

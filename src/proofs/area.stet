@@ -8,18 +8,12 @@ proof fn quarter_in_tile(square: Square, step: Int, quarter: Square) {
   spec size = 1 << (2 * square.level - 2)
   claim square.is_aligned() and quarter.is_on_curve()
   claim patch.offset_in_tile(quarter.start)
-      == patch.offset_in_tile(square.start) + (step << (2 * square.level - 2)) by {
-    cases square.level
-  }
+    == patch.offset_in_tile(square.start) + (step << (2 * square.level - 2))
 
   claim end_in_tile(quarter)
-      == patch.offset_in_tile(square.start) + ((step + 1) << (2 * square.level - 2)) by {
-    cases square.level
-  }
+    == patch.offset_in_tile(square.start) + ((step + 1) << (2 * square.level - 2))
 
-  claim end_in_tile(square) == patch.offset_in_tile(square.start) + 4 * size by {
-    cases square.level
-  }
+  claim end_in_tile(square) == patch.offset_in_tile(square.start) + 4 * size
 
   curve.quarter_is_on_curve(square, step)
 }

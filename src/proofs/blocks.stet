@@ -14,8 +14,6 @@ proof fn place_by_chips(turn: curve.Turn, cell: Cell) {
     == 64 * step + curve.step_at(curve.chips[64 * turn + step].turn, bit_of(cell))
 
   (chip, bit) = (chip_of(cell), bit_of(cell))
-  prove chip % 8 == cell.x / 8 % 8 and chip / 8 == cell.y / 8 % 8
-  prove bit % 8 == cell.x % 8 and bit / 8 == cell.y % 8
   curve.three_levels(turn, 6, cell, chip)
   curve.three_levels(curve.chips[64 * turn + step].turn, 3, cell, bit)
 }
@@ -73,24 +71,11 @@ pub proof fn counts_cells(x: Int, y: Int, chips: Chips) {
 
   if chips.find_where(word => word != 0) is some(chip) {
     bit = chips[chip].trailing_zeros()
-    prove 0 <= bit < 64 and has_bit(chips[chip], bit) and chips[chip].count_ones() > 0 by {
-      has_lowest(chips[chip])
-    }
+    prove 0 <= bit < 64 and has_bit(chips[chip], bit) and chips[chip].count_ones() > 0
 
     cell = Cell { x: x + 8 * (chip % 8) + bit % 8, y: y + 8 * (chip / 8) + bit / 8 }
     prove is_in(x, y, cell) and chip_of(cell) == chip and bit_of(cell) == bit
-    prove in_chips(chips, cell)
-    prove chips.sum(word => word.count_ones()) > 0
-  } else {
-    prove every word in chips { word.count_ones() == 0 }
-    prove every cell: Cell { not in_chips(chips, cell) }
   }
-}
-
-proof fn has_lowest(word: u64) {
-  require word != 0
-  claim 0 <= word.trailing_zeros() < 64 and has_bit(word, word.trailing_zeros())
-  claim word.count_ones() > 0
 }
 
 spec fn byte_of(word: u64, at: Int) -> u64 {
@@ -109,9 +94,6 @@ proof fn regroups(rows: Rows, chips: Chips, cell: Cell) {
   claim in_chips(chips, cell) == in_rows(rows, cell)
 
   (chip, row) = (chip_of(cell), cell.y % 64)
-  prove chip / 8 * 8 + cell.y % 8 == row and chip % 8 == cell.x / 8 % 8
-  prove byte_of(chips[chip], cell.y % 8) == byte_of(rows[row], chip % 8)
-  bit_in_byte(chips[chip], cell.y % 8, cell.x % 8)
   bit_in_byte(rows[row], chip % 8, cell.x % 8)
 }
 

@@ -27,7 +27,7 @@ spec fn around(x: Coordinate, y: Coordinate, level: Level, turn: Turn, start: Po
 
 proof fn corner_follows(square: Square, x: Coordinate, y: Coordinate) {
   require square.is_aligned(), square.has(Cell { x, y })
-  claim square == around(x, y, square.level, square.turn, square.start) by { cases square.level }
+  claim square == around(x, y, square.level, square.turn, square.start)
 }
 
 proof fn descends(x: Coordinate, y: Coordinate, level: Level, turn: Turn, start: Position) {
@@ -54,9 +54,7 @@ proof fn places_differ(turn: Turn, level: Level, a: Cell, b: Cell) {
 
   if level > 0 {
     step = step_to(turn, (a.x >> (level - 1)) & 1, (a.y >> (level - 1)) & 1)
-    prove step == step_to(turn, (b.x >> (level - 1)) & 1, (b.y >> (level - 1)) & 1) by {
-      cases level
-    }
+    prove step == step_to(turn, (b.x >> (level - 1)) & 1, (b.y >> (level - 1)) & 1)
 
     places_differ(turn ^ turns[step], level - 1, a, b)
   }
@@ -92,8 +90,6 @@ pub proof fn three_levels(turn: Turn, level: Level, cell: Cell, place: Int) {
   prove every i in 0..3 {
     (cell.x >> (level - 3 + i)) & 1 == (place >> i) & 1
       and (cell.y >> (level - 3 + i)) & 1 == (place >> (3 + i)) & 1
-  } by {
-    cases level, i
   }
 
   first = step_to(turn, (place >> 2) & 1, (place >> 5) & 1)
@@ -101,7 +97,6 @@ pub proof fn three_levels(turn: Turn, level: Level, cell: Cell, place: Int) {
   one_level(turn, level, cell, (place >> 2) & 1, (place >> 5) & 1)
   one_level(turn ^ turns[first], level - 1, cell, (place >> 1) & 1, (place >> 4) & 1)
   one_level(turn ^ turns[first] ^ turns[second], level - 2, cell, place & 1, (place >> 3) & 1)
-  cases level
 }
 
 proof fn one_level(turn: Turn, level: Level, cell: Cell, column: Int, row: Int) {

@@ -5,9 +5,6 @@ proof fn adds_card(scenes: [Scene], ids: [Size], cards: [(Size, Scene)], done: I
   require 0 <= done < cards.size, are_joined(scenes, ids, cards, done)
   require every id in ids { id < cards[done].0 }
   claim are_joined(scenes + [cards[done].1], ids + [cards[done].0], cards, done + 1)
-
-  prove (ids + [cards[done].0])[ids.size] == cards[done].0
-  prove has_patches((scenes + [cards[done].1])[ids.size], cards[done].1)
 }
 
 proof fn joins_card(
@@ -26,9 +23,4 @@ proof fn joins_card(
     scenes[at].patches == earlier[at].patches + cards[done].1.patches
 
   claim are_joined(scenes, ids, cards, done + 1)
-
-  prove has_patches(scenes[at], cards[done].1) and has_patches(scenes[at], earlier[at])
-  prove every stored in scenes[at].patches {
-    earlier[at].patches.has(stored) or cards[done].1.patches.has(stored)
-  }
 }

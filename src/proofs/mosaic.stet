@@ -30,29 +30,6 @@ proof fn is_real_block(hole: Hole, block: Square) {
   require hole.x == block.x, hole.y == block.y, hole.turn == block.turn
   require hole.start == patch.offset_in_tile(block.start)
   claim hole.is_real()
-
-  blocks.is_block(block)
-}
-
-// The first few holes lack the same cells if they and their slots are the same.
-proof fn lack_alike(
-  holes: [Hole],
-  missing: [Chips],
-  others: [Hole],
-  other_missing: [Chips],
-  count: Int,
-) {
-  require 0 <= count <= holes.size, count <= others.size
-  require every j in 0..count {
-    holes[j] == others[j]
-      and holes[j].slot < missing.size
-      and holes[j].slot < other_missing.size
-      and missing[holes[j].slot] == other_missing[holes[j].slot]
-  }
-
-  claim every cell: Cell {
-    any_lacks(holes, count, missing, cell) == any_lacks(others, count, other_missing, cell)
-  }
 }
 
 proof fn only_first_matter(holes: [Hole], others: [Hole], count: Int, missing: [Chips]) {
@@ -61,8 +38,6 @@ proof fn only_first_matter(holes: [Hole], others: [Hole], count: Int, missing: [
   claim every cell: Cell {
     any_lacks(holes, count, missing, cell) == any_lacks(others, count, missing, cell)
   }
-
-  lack_alike(holes, missing, others, missing, count)
 }
 
 // A hole has no cell that's in an earlier one.
@@ -76,28 +51,6 @@ proof fn next_hole(holes: [Hole], missing: [Chips], i: Int) {
   claim every cell: Cell {
     not (any_lacks(holes, i, missing, cell) and holes[i].has(cell))
   }
-}
-
-proof fn adds_hole(
-  holes: [Hole],
-  missing: [Chips],
-  now: [Hole],
-  now_missing: [Chips],
-  hole: Hole,
-  cells: Chips,
-) {
-  require now == holes + [hole], now_missing == missing + [cells], hole.slot == missing.size
-  require are_sound(holes, holes.size, missing.size), hole.is_real()
-  require every earlier in holes { earlier.start < hole.start }
-  claim are_sound(now, now.size, now_missing.size)
-  claim every cell: Cell {
-    any_lacks(now, now.size, now_missing, cell)
-      == (any_lacks(holes, holes.size, missing, cell)
-        or (hole.has(cell) and blocks.in_chips(cells, cell)))
-  }
-
-  lack_alike(holes, missing, now, now_missing, holes.size)
-  next_hole(now, now_missing, holes.size)
 }
 
 // In these, `subtract` has done the first `i` of the holes that it started with, and kept `kept`.
@@ -235,23 +188,6 @@ proof fn one_more_hole(
   claim every cell: Cell {
     not (any_lacks(was, i, was_missing, cell) and was[i].has(cell))
   }
-
-  next_hole(was, was_missing, i)
-  lack_alike(holes, missing, now, now_missing, kept)
-  prove are_sound(now, kept + 1, now_missing.size)
-  next_hole(now, now_missing, kept)
-}
-
-proof fn counts_no_more(edges: [u32], offset: u32) {
-  claim if patch.are_in_order(edges) {
-    edges.count(edge => edge <= offset) == patch.passed(edges, offset)
-  }
-
-  if patch.are_in_order(edges) {
-    count = patch.passed(edges, offset)
-    prove edges[..count].count(edge => edge <= offset) == count
-    prove edges[count..].count(edge => edge <= offset) == 0
-  }
 }
 
 // A word with n bits set has one at n - 1 or above.
@@ -272,11 +208,6 @@ proof fn lists_enough(holes: [Hole], missing: [Chips], bounds: Rect, wanted: [u3
   claim every cell: Cell {
     if any_lacks(holes, holes.size, missing, cell) and bounds.has(cell) {
       patch.is_wanted(wanted, blocks.cell_count, patch.offset_of(cell))
-    }
-  } by {
-    if holes.first_where(hole => hole.has(cell)) is some(hole) {
-      prove hole.start <= patch.offset_of(cell) < hole.start + blocks.cell_count
-      prove if bounds.has(cell) { hole.reaches(bounds) }
     }
   }
 }

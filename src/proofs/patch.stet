@@ -4,11 +4,6 @@ part of patch
 proof fn worth_is_local(a: [u8], i: Int, b: [u8], j: Int) {
   require every back in 0..4 { (a.get(i - back) else 0) == (b.get(j - back) else 0) }
   claim worth(a, i) == worth(b, j) and goes_on(a, i) == goes_on(b, j)
-
-  prove (a.get(i) else 0) == (b.get(j) else 0) and (a.get(i - 1) else 0) == (b.get(j - 1) else 0)
-  prove (a.get(i - 2) else 0) == (b.get(j - 2) else 0)
-    and (a.get(i - 3) else 0) == (b.get(j - 3) else 0)
-  prove shift_of(a, i) == shift_of(b, j)
 }
 
 proof fn edges_grow(start: Int, coded: [u8], size: Int) {
@@ -28,13 +23,6 @@ proof fn ranges_join(first: [u32], second: [u32], start: Int, end: Int) {
   claim every offset: Int {
     in_ranges(first + second, offset)
       == (in_ranges(first, offset) or (start <= offset < end and in_ranges(second, offset)))
-  } by {
-    if offset < start {
-      prove passed(first + second, offset) == passed(first, offset)
-    } else {
-      prove passed(first, offset) == first.size
-      prove passed(first + second, offset) == first.size + passed(second, offset)
-    }
   }
 }
 
@@ -100,16 +88,4 @@ proof fn skips_nothing(
   }
 
   claim are_read_from(edges, patch, whole, wanted, width)
-
-  prove whole.first_items(skip_point_size * patch.block_count) == table
-  prove every block in blocks {
-    bytes_between(bytes, block.from - skipped, block.to - skipped)
-      == bytes_between(whole, block.from, block.to)
-  }
-
-  prove every block in blocks {
-    every offset in block.start..block.end {
-      patch.has(whole, offset) == block.has(bytes, skipped, offset)
-    }
-  }
 }

@@ -40,10 +40,7 @@ proof fn ignores_rest(start: Int, a: [u8], b: [u8], size: Int) {
   claim first_edges(start, a, size) == first_edges(start, b, size)
     and distance(a, size) == distance(b, size)
 
-  if size > 0 {
-    ignores_rest(start, a, b, size - 1)
-    worth_is_local(a, size - 1, b, size - 1)
-  }
+  if size > 0 { ignores_rest(start, a, b, size - 1) }
 }
 
 proof fn one_byte(start: Int, coded: [u8], at: Int) {
@@ -80,13 +77,11 @@ proof fn adds_number(
   claim has_coded(coded, block, i + 1)
 
   ignores_rest(block[0], coded, earlier, at)
-  prove not goes_on(coded, at - 1)
   one_byte(block[0], coded, at)
   if size > 1 { one_byte(block[0], coded, at + 1) }
   if size > 2 { one_byte(block[0], coded, at + 2) }
   if size > 3 { one_byte(block[0], coded, at + 3) }
-  prove distance(coded, coded.size) == distance(coded, at) + gap by { cases size }
-  prove edges_of(block[0], coded) == block[..i] + [block[i]] by { cases size }
+  prove distance(coded, coded.size) == distance(coded, at) + gap
 }
 
 // Where a block's bytes end, in a patch whose table has this size.
@@ -124,31 +119,6 @@ spec fn extends(bytes: [u8], earlier: [u8], table_size: Int, count: Int) -> Bool
     }
 }
 
-proof fn same_number(a: [u8], b: [u8], at: Int) {
-  require 0 <= at, at + 4 <= a.size, at + 4 <= b.size, every k in at..at + 4 { a[k] == b[k] }
-  claim number_at(a, at) == number_at(b, at)
-}
-
-proof fn keeps_block(
-  bytes: [u8],
-  earlier: [u8],
-  table_size: Int,
-  edges: [u32],
-  count: Int,
-  i: Int,
-) {
-  require extends(bytes, earlier, table_size, count),
-    0 <= i < count,
-    has_block(earlier, table_size, edges, i)
-  claim has_block(bytes, table_size, edges, i)
-
-  same_number(bytes, earlier, skip_point_size * i)
-  same_number(bytes, earlier, skip_point_size * i + 4)
-  if i > 0 { same_number(bytes, earlier, skip_point_size * (i - 1) + 4) }
-  (from, to) = (block_end(earlier, table_size, i - 1), block_end(earlier, table_size, i))
-  prove bytes_between(bytes, from, to) == bytes_between(earlier, from, to)
-}
-
 proof fn adds_block(
   bytes: [u8],
   earlier: [u8],
@@ -163,14 +133,6 @@ proof fn adds_block(
   require number_at(bytes, skip_point_size * i) == edges[i * block_edges]
   require edges_of(edges[i * block_edges], coded) == block_of(edges, i)
   claim has_blocks(bytes, table_size, edges, i + 1)
-
-  prove every j in 0..i { has_block(bytes, table_size, edges, j) } by {
-    keeps_block(bytes, earlier, table_size, edges, i, j)
-  }
-
-  if i > 0 { same_number(bytes, earlier, skip_point_size * (i - 1) + 4) }
-  prove bytes_between(bytes, earlier.size, bytes.size) == coded
-  prove has_block(bytes, table_size, edges, i)
 }
 
 proof fn reads_back(patch: Patch, bytes: [u8], edges: [u32]) {
@@ -184,13 +146,7 @@ proof fn reads_back(patch: Patch, bytes: [u8], edges: [u32]) {
       if bytes.is_prefix_of(stored) { patch.has(stored, offset) == in_ranges(edges, offset) }
     }
   } by {
-    if bytes.is_prefix_of(stored) {
-      prove every i in 0..patch.block_count { has_block(stored, table_size, edges, i) } by {
-        keeps_block(stored, bytes, table_size, edges, patch.block_count, i)
-      }
-
-      finds_cell(patch, stored, edges, offset)
-    }
+    if bytes.is_prefix_of(stored) { finds_cell(patch, stored, edges, offset) }
   }
 }
 
@@ -206,24 +162,7 @@ proof fn finds_cell(patch: Patch, bytes: [u8], edges: [u32], offset: Int) {
 
   table = bytes.first_items(table_size)
   i = block_at(table, offset)
-  prove table.size / skip_point_size == patch.block_count
   if patch.block_count > 0 {
     prove i < patch.block_count and has_block(bytes, table_size, edges, i)
-    same_number(table, bytes, skip_point_size * i)
-    same_number(table, bytes, skip_point_size * i + 4)
-    if i > 0 { same_number(table, bytes, skip_point_size * (i - 1) + 4) }
-    if i + 1 < patch.block_count {
-      same_number(table, bytes, skip_point_size * (i + 1))
-      prove has_block(bytes, table_size, edges, i + 1) and offset < edges[(i + 1) * block_edges]
-    }
-
-    prove bytes_end(table, i - 1) == block_end(bytes, table_size, i - 1)
-      and bytes_end(table, i) == block_end(bytes, table_size, i)
-    prove start_of(table, i) == edges[i * block_edges]
-    if start_of(table, i) <= offset {
-      prove passed(edges, offset) == i * block_edges + passed(block_of(edges, i), offset)
-    } else {
-      prove passed(edges, offset) == 0
-    }
   }
 }

@@ -7,11 +7,6 @@ spec fn Layer.meets_tile_of(self, square: Square) -> Bool {
     and square.start < patch.tile_end(@stored.patch.tile)
 }
 
-pub proof fn all_are_for_grid(chosen: [Size], layers: [Layer]) {
-  require chosen.size == layers.size, every i in 0..chosen.size { chosen[i] == i }
-  claim are_layers_for(chosen, layers, curve.whole_grid)
-}
-
 // Whether none of a job's first few layers has a cell.
 spec fn is_past(job: Job, done: Int, request: Request, file: [u8], cell: Cell) -> Bool {
   opaque
@@ -55,16 +50,7 @@ proof fn next_layer(job: Job, done: Int, request: Request) {
             or request.is_source(file, layer.rank, cell))
       }
     }
-  } by {
-    if request.is_in_bounds(file)
-        and job.square.has(cell)
-        and is_past(job, done, request, file, cell) {
-      are_later(job, done, request, file, cell)
-    }
   }
-
-  curve.numbers_of(job.square)
-  prove job.square.is_aligned()
 }
 
 // A cell that none of a job's layers has is missing.
@@ -77,25 +63,6 @@ proof fn none_has(job: Job, request: Request) {
           and (job.layers.is_empty() or is_past(job, job.layers.size, request, file, cell)) {
         request.is_source(file, request.missing_rank, cell)
       }
-    }
-  } by {
-    if request.is_in_bounds(file)
-        and job.square.has(cell)
-        and is_past(job, job.layers.size, request, file, cell) {
-      are_later(job, job.layers.size, request, file, cell)
-    }
-  }
-}
-
-// Any layer that has the cell is still to come.
-proof fn are_later(job: Job, done: Int, request: Request, file: [u8], cell: Cell) {
-  require are_layers_for(job.layers, request.layers, job.square), 0 <= done <= job.layers.size
-  require request.is_in_bounds(file), job.square.has(cell), is_past(job, done, request, file, cell)
-  claim every i in 0..request.layers.size {
-    if request.layers[i].stored.has(file, cell) { done < job.layers.size and job.layers[done] <= i }
-  } by {
-    prove if request.layers[i].stored.has(file, cell) {
-      request.layers[i].may_have(cell) and job.layers.has(i)
     }
   }
 }

@@ -9,12 +9,10 @@ proof fn holds_corners(square: Square, rect: Rect) {
 
   claim every cell: Cell {
     if rect.has(cell) { square.has(cell) }
-  } by {
-    cases square.level
   }
 
-  prove rect.x >> square.level == east >> square.level by { cases square.level }
-  prove rect.y >> square.level == south >> square.level by { cases square.level }
+  prove rect.x >> square.level == east >> square.level
+  prove rect.y >> square.level == south >> square.level
 }
 
 proof fn add_up(found: [Findings], jobs: [Job], request: Request, cell: Cell) {
@@ -56,28 +54,6 @@ spec fn has_added(layers: [Layer], earlier: [Layer], rank: Size, scene: Scene, c
     }
 }
 
-proof fn adds_scene(
-  layers: [Layer],
-  earlier: [Layer],
-  scenes: [Scene],
-  ranked: [Size],
-  rank: Size,
-) {
-  require rank < ranked.size,
-    ranked[rank] < scenes.size,
-    are_layers_of(earlier, scenes, ranked, rank)
-
-  spec scene = scenes[ranked[rank]]
-
-  require has_added(layers, earlier, rank, scene, scene.patches.size)
-
-  claim are_layers_of(layers, scenes, ranked, rank + 1)
-
-  prove every i in 0..scene.patches.size {
-    layers[earlier.size + i].rank == rank and layers[earlier.size + i].stored == scene.patches[i]
-  }
-}
-
 // The newest layer that has a cell is of the newest scene in the period that saw it.
 proof fn names_sources(
   view: View,
@@ -94,7 +70,6 @@ proof fn names_sources(
   require scenes.all(scene => scene.is_in_bounds(file)), request.has_sources(file, view.parts)
   claim view.is_newest_clear(scenes, period, file)
 
-  prove request.is_in_bounds(file)
   prove every rank: Size {
     every cell: Cell {
       if ledger.gives(view.parts, rank, cell) {
@@ -125,12 +100,6 @@ proof fn ranks_source(
   } else {
     rank < ranked.size and is_newest_clear(scenes, ranked[rank], period, file, cell)
   }
-
-  prove every other in 0..ranked.size {
-    if scenes[ranked[other]].saw(file, cell) { other >= rank }
-  }
-
-  prove rank == ranked.size or (rank < ranked.size and scenes[ranked[rank]].saw(file, cell))
 }
 
 spec fn is_ranking(ranked: [Size], scenes: [Scene], period: Period) -> Bool {
