@@ -167,7 +167,7 @@ test "an index that has lost a file is called damaged, and its other file is lef
     _ = printed("add ix{write_dots(0, count)}")
     (listed, lost_bytes, kept_bytes) = (printed("list ix"), stored(lost), stored(kept))
     remove_file(lost)
-    for command in ["add ix gone.pbm", "add ix may.pbm", "find ix 0,0,6x4"] {
+    for command in ["add ix gone.pbm", "add ix may.pbm", "list ix", "find ix 0,0,6x4"] {
       expect_failure(command, damaged)
       expect read_file_bytes(lost) is none and stored(kept) == kept_bytes
     }
