@@ -177,6 +177,26 @@ test "an index that has lost a file is called damaged, and its other file is lef
   })
 }
 
+test "every command calls an index damaged if a file is lost or cut short, wherever the cut is"
+    with scenarios {
+  file = each("ix/scenes.catalog", "ix/scenes.ranges")
+  count = each(1, 3, 30)  // The last makes a shelf.
+  command = each("add ix may.pbm", "add ix d0.pbm", "list ix", "find ix 0,0,1x1", "find ix 0,9,1x1")
+  with_tool(() => {
+    _ = printed("add ix{write_dots(0, count)}")
+    _ = printed("add ix june.pbm")
+    whole = stored(file)
+    for size in [whole.size - 1, whole.size / 2, 1, 0] {
+      write_file(file, whole[..size])
+      expect_failure(command, damaged)
+      expect stored(file) == whole[..size]
+    }
+
+    remove_file(file)
+    expect_failure(command, damaged)
+  })
+}
+
 test "a lost catalog is noticed even if no scene had a clear cell" with scenarios {
   with_tool(() => {
     _ = printed("add ix july.pbm")
