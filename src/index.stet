@@ -41,21 +41,24 @@ fn saved_catalog(folder: Path) -> Catalog? {
   read_catalog_file(folder) else fail Problem.damaged
 }
 
-pub fn read_catalog(folder: Path) -> Catalog {
-  contents = saved_catalog(folder) else fail Problem.no_index
-  if contents.is_empty() { fail Problem.no_index }
-  contents
-}
-
 // The file that patches and shelves are read from.
 pub type Ranges { file: io.File }
 
-pub fn open_ranges(folder: Path) -> Ranges {
+fn Ranges.new(take file: io.File, contents: Catalog) -> Ranges {
+  if file.size() < contents.ranges_size { fail Problem.damaged }
+  Ranges { file }
+}
+
+// Opens an index to read it.
+pub fn open(folder: Path) -> (Catalog, Ranges) {
+  contents = saved_catalog(folder) else fail Problem.no_index
+  if contents.is_empty() { fail Problem.no_index }
   file = io.open(ranges_path(folder)) catch io.Error { reason: :missing, .. } {
     fail Problem.damaged
   }
 
-  Ranges { file }
+  ranges = Ranges(file, contents)
+  (contents, ranges)
 }
 
 fn Ranges.fetch(self, at: Int, size: Int) -> List<u8> {
@@ -174,8 +177,8 @@ spec fn are_alike(a: Scene, b: Scene) -> Bool {
 
 // Returns every scene, in the order that they were added.
 pub fn all_scenes(folder: Path) -> List<Scene> {
-  contents = read_catalog(folder)
-  contents.shelves.flat_map(each => open_ranges(folder).unshelve(each)) + contents.scenes
+  (contents, ranges) = open(folder)
+  contents.shelves.flat_map(each => ranges.unshelve(each)) + contents.scenes
 }
 
 // The tiles that a lookup on a shelf asks for.
@@ -245,20 +248,20 @@ pub fn begin(folder: Path) -> Batch {
   io.make_folders(folder)
   lock = io.lock("{folder}/")
   contents = saved_catalog(folder) else start_catalog(folder)
-  ranges = io.open_to_write(
+  file = io.open_to_write(
     ranges_path(folder),
     create: contents.is_empty(),
   ) catch io.Error { reason: :missing, .. } {
     fail Problem.damaged
   }
 
-  if ranges.size() < contents.ranges_size { fail Problem.damaged }
-  ranges.resize(contents.ranges_size)
+  ranges = Ranges(file, contents)
+  ranges.file.resize(contents.ranges_size)
 
   var by_name = Map<Text, Int>()
   for i, scene in contents.scenes { by_name[scene.name] = i }
   saved_size: ProofOnly<Int> = proof_only(contents.ranges_size)
-  Batch { folder, _lock: lock, ranges: Ranges { file: ranges }, contents, by_name, saved_size }
+  Batch { folder, _lock: lock, ranges, contents, by_name, saved_size }
 }
 
 // Returns false if the index already has this very scene, so that an add can safely be repeated.

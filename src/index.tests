@@ -78,8 +78,8 @@ fn within(scenes: [Kept], tiles: [Int]) -> List<Kept> {
 }
 
 fn expect_scenes_over(ground: Rect, kept: [Kept]) {
-  ranges = open_ranges("ix")
-  found = ranges.scenes_over(read_catalog("ix"), ground).map(scene => read_back(scene, ranges))
+  (contents, ranges) = open("ix")
+  found = ranges.scenes_over(contents, ground).map(scene => read_back(scene, ranges))
   tiles = tiles_under(ground)
   expect within(found, tiles) == within(kept.filter(scene => scene.bounds.overlaps(ground)), tiles)
 }
@@ -123,7 +123,7 @@ test "it does with several shelves too, and after they've all been merged" {
   set_time_limit(120s)
   (last, shelf_sizes) = each((2, [120, 35, 15].list()), (20, [190].list()))
   expect_plain_index([40, 40, 40, 35, 15, last].map(count => Step.add(count)), 1)
-  expect read_catalog("ix").shelves.map(each => Int(each.scene_count)) == shelf_sizes
+  expect open("ix").0.shelves.map(each => Int(each.scene_count)) == shelf_sizes
 }
 
 test "two names with the same key on a shelf are different scenes" {
@@ -135,7 +135,7 @@ test "two names with the same key on a shelf are different scenes" {
     expect add_all([scene].list() + others) == 50
   }
 
-  expect read_catalog("ix").scenes.is_empty()
+  expect open("ix").0.scenes.is_empty()
   expect add_all([first, second]) == 0
 }
 
@@ -158,4 +158,26 @@ test "adding a scene again notices if its stored bytes are damaged" {
   _ = add_all([scene])
   Fs.files["ix/scenes.ranges"][13] ^= 2
   expect add_all([scene]) fails :damaged
+}
+
+test "ranges that are cut short after the index is opened are damage too" {
+  bounds = Rect { x: 0, y: 0, width: 1, height: 1 }
+  tiles = [encoded([0, 1], 0)].list()
+  _ = add_all(List.filled_by(30, i => Kept {
+    name: "s{i}",
+    date: Date.from_day_number(0),
+    bounds,
+    tiles,
+  }))
+
+  (contents, ranges) = open("ix")
+  stored = ranges.scenes_over(contents, bounds)[0].patches[0]
+
+  // This leaves the right bytes in the reader's buffer, where a short read mustn't pass for them.
+  var reader = patch.Reader()
+  ranges.read(stored, [0], edit reader)
+
+  io.open_to_write("ix/scenes.ranges").resize(stored.patch.size - 1)
+  expect ranges.read(stored, [0], edit reader) fails :damaged
+  expect ranges.scenes_over(contents, bounds) fails :damaged
 }

@@ -438,8 +438,7 @@ pub fn find(folder: Path, shapes: [Shape], period: Period, detail: Detail) -> Vi
     }
   }
 
-  contents = index.read_catalog(folder)
-  ranges = index.open_ranges(folder)
+  (contents, ranges) = index.open(folder)
   scenes = ranges.scenes_over(contents, Area.of(shapes).bounds())
   view_from(ranges, scenes, shapes, period, detail)
 }
