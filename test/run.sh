@@ -32,6 +32,19 @@ expect_text err "it's a folder"
 expect_exit 1 "$PROGRAM" add index missing.pbm
 expect_text err 'no such file or folder'
 
+# A rebuilt index is moved into place while an add waits for its scene, which comes through a pipe.
+printf 'P1\n# origin: 1,1\n# date: 2026-06-01\n2 1\n11\n' > june.pbm
+expect_exit 0 "$PROGRAM" add live may.pbm
+expect_exit 0 "$PROGRAM" add rebuilt june.pbm
+mkfifo slow.pbm
+"$PROGRAM" add live slow.pbm > out &
+{ mv live retired; mv rebuilt live; cat june.pbm; } > slow.pbm
+wait $!
+expect_exit 0 "$PROGRAM" find live 0,0,4x4
+expect_text out '2026-06-01 june: 2 cells'
+expect_exit 0 "$PROGRAM" find retired 0,0,4x4
+expect_text out '2026-06-01 slow: 2 cells'
+
 # Output that can't be written is an error, but a reader that has gone away ends it quietly.
 expect_exit 1 sh -c '"$PROGRAM" find index 0,0,2x2 > /dev/full'
 expect_text err 'the disk is full'
