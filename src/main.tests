@@ -1,10 +1,11 @@
 // These tests run the real main on a simulated machine.
 import server/scenarios {
-  CommandResult, check_all_or_nothing, check_concurrent, read_file_bytes, remove_file, run_command,
-  write_file,
+  CommandResult, check_all_or_nothing, check_concurrent, main_host, read_file_bytes, remove_file,
+  run_command, write_file,
 }
 import codec
 import random
+import sim
 import ./cells { Cells }
 import ./curve
 import ./grid { Rect }
@@ -222,6 +223,45 @@ test "an add that merges shelves also keeps all of its scenes or none" with scen
     write_strip("second", 1)
     _ = printed("add ix first.pbm")
     check_all_or_nothing("add ix may.pbm second.pbm", reads: ["list ix", "find ix 0,0,6x4"])
+  })
+}
+
+fn move(from: Path, to: Path) {
+  expect main_host().edit_disk(disk => {
+    with Fs = edit disk { Fs.rename(:path(from), :path(to)) }
+  }) is :done
+}
+
+// All that an index has to say about its scenes.
+fn answers_of(folder: Str) -> Text { printed("list {folder}") + printed("find {folder} 0,0,6x4") }
+
+test "a command keeps to one index, whenever another is moved into its place" with scenarios {
+  set_time_limit(120s)
+  (verb, operands) = each(("add", "june.pbm"), ("list", ""), ("find", "0,0,6x4"))
+  operation = each(1..=40)
+  with_tool(() => {
+    // One index has a shelf. Each has a twin, which shows what the command does if it's left alone.
+    write_strip("strip", 0)
+    for folder in ["ix", "ix-twin"] { _ = printed("add {folder} may.pbm strip.pbm") }
+    for folder in ["next", "next-twin"] { _ = printed("add {folder} july.pbm") }
+    (first, second) = (answers_of("ix"), answers_of("next"))
+    on_first = (printed("{verb} ix-twin {operands}"), answers_of("ix-twin"), second)
+    on_second = (printed("{verb} next-twin {operands}"), first, answers_of("next-twin"))
+
+    (output, moved) = sim.pause_at_file_operation(
+      operation,
+      1m,
+      () => printed("{verb} ix {operands}"),
+      _ => {
+        move("ix", "retired")
+        move("next", "ix")
+      },
+    )
+
+    if operation == 40 { expect moved is none }  // So no operation was left out.
+    if moved is none { return }
+    outcome = (output, answers_of("retired"), answers_of("ix"))
+    expect outcome == on_first or outcome == on_second
   })
 }
 
