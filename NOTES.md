@@ -24,6 +24,8 @@
 - A folder that has scenes.ranges but no scenes.catalog is a damaged index, and `add` leaves it as
   it is. That includes one left by an earlier build's failed first add. If the catalog is replaced
   by an older copy, the later scenes are taken for an add that didn't finish.
+- A command keeps to the index that it opened. If that's moved away or replaced during an add, the
+  scenes go to the old one. INDEX may be a symbolic link, but the two files in it may not.
 - The bytes that `list` shows are those of a scene's ranges. The index also holds the scenes'
   descriptions, and keeps the old copies when it merges shelves of them.
 - Once an add has made a shelf, a build from before there were shelves calls the index damaged.

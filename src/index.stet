@@ -6,6 +6,9 @@
 //
 // The first add saves an empty catalog before it makes the other file. So ranges with no catalog
 // are never left by an add that didn't finish, and always mean damage.
+//
+// A command opens the folder once, and reaches both files through it. So it keeps to one index,
+// even if another takes its name meanwhile.
 part proofs/index
 
 import io
@@ -22,20 +25,20 @@ import ./shelf
 
 pub type Problem = no_index | damaged | name_taken(Text)
 
-fn catalog_path(folder: Path) -> Path { "{folder}/scenes.catalog" }
-fn ranges_path(folder: Path) -> Path { "{folder}/scenes.ranges" }
+const catalog_name = "scenes.catalog"
+const ranges_name = "scenes.ranges"
 
-fn read_catalog_file(folder: Path) -> Catalog? {
-  file = io.read(catalog_path(folder)) catch io.Error { reason: :missing, .. } { return none }
+fn read_catalog_file(folder: io.Folder) -> Catalog? {
+  file = folder.read(catalog_name) catch io.Error { reason: :missing, .. } { return none }
   catalog.decode(file) else fail Problem.damaged
 }
 
 // Returns none if no add has ever begun in this folder.
-fn saved_catalog(folder: Path) -> Catalog? {
-  claim if succeeds and result is none { io.exists returned false }
+fn saved_catalog(folder: io.Folder) -> Catalog? {
+  claim if succeeds and result is none { io.Folder.exists returned false }
 
   if read_catalog_file(folder) is some(contents) { return contents }
-  if not io.exists(ranges_path(folder)) { return none }
+  if not folder.exists(ranges_name) { return none }
 
   // The first add may have made both files just now. Otherwise the catalog has been lost.
   read_catalog_file(folder) else fail Problem.damaged
@@ -50,12 +53,14 @@ fn Ranges.new(take file: io.File, contents: Catalog) -> Ranges {
 }
 
 // Opens an index to read it.
-pub fn open(folder: Path) -> (Catalog, Ranges) {
+pub fn open(path: Path) -> (Catalog, Ranges) {
+  folder = io.Folder.open_to_read(path) catch io.Error { reason: :missing, .. } {
+    fail Problem.no_index
+  }
+
   contents = saved_catalog(folder) else fail Problem.no_index
   if contents.is_empty() { fail Problem.no_index }
-  file = io.open(ranges_path(folder)) catch io.Error { reason: :missing, .. } {
-    fail Problem.damaged
-  }
+  file = folder.open(ranges_name) catch io.Error { reason: :missing, .. } { fail Problem.damaged }
 
   ranges = Ranges(file, contents)
   (contents, ranges)
@@ -213,7 +218,7 @@ pub fn Ranges.scenes_over(self, contents: Catalog, ground: Rect) -> List<Scene> 
 
 // Scenes that are being added. Other adds wait until it's committed or dropped.
 pub type Batch {
-  folder: Path,
+  folder: io.Folder,
   _lock: io.Lock,
   ranges: Ranges,
   contents: Catalog,
@@ -225,17 +230,21 @@ pub type Batch {
   claim @contents.ranges_size - @unwritten.size >= @saved_size
   claim every method { @saved_size == old @saved_size }
 
-fn start_catalog(folder: Path) -> Catalog {
-  io.save(catalog_path(folder), catalog.encode(Catalog {}))
+fn start_catalog(folder: io.Folder) -> Catalog {
+  folder.save(catalog_name, catalog.encode(Catalog {}))
   Catalog {}
 }
 
 // Creates the index if there's none.
-pub fn begin(folder: Path) -> Batch {
+pub fn begin(path: Path) -> Batch {
   // It cuts off only bytes that the saved catalog doesn't name, unless there were no ranges at all.
   claim before io.File.resize(_, size) {
     last saved_catalog returned saved
-      and if saved is some(found) { size == found.ranges_size } else { io.exists returned false }
+      and if saved is some(found) {
+        size == found.ranges_size
+      } else {
+        io.Folder.exists returned false
+      }
   }
 
   claim if succeeds {
@@ -243,13 +252,15 @@ pub fn begin(folder: Path) -> Batch {
   }
 
   // The ranges are never there without a catalog.
-  claim before io.open_to_write(_, _, _) { saved_catalog returned some(_) or io.save returned _ }
+  claim before io.Folder.open_to_write {
+    saved_catalog returned some(_) or io.Folder.save returned _
+  }
 
-  io.make_folders(folder)
-  lock = io.lock("{folder}/")
+  folder = io.Folder.open_or_create(path)
+  lock = folder.lock()
   contents = saved_catalog(folder) else start_catalog(folder)
-  file = io.open_to_write(
-    ranges_path(folder),
+  file = folder.open_to_write(
+    ranges_name,
     create: contents.is_empty(),
   ) catch io.Error { reason: :missing, .. } {
     fail Problem.damaged
@@ -372,13 +383,13 @@ fn Batch.shelve(edit self) {
 
 pub fn Batch.commit(take self) {
   // The catalog is never saved before the ranges that it names are safely on the disk.
-  claim before io.save(_, _) { io.File.sync returned _ }
+  claim before io.Folder.save { io.File.sync returned _ }
   claim before io.File.write_at(_, at, _) { io.File.sync never called and at >= @saved_size }
-  claim never uses files except [files.read, io.File.write_at, io.File.sync, io.save]
+  claim never uses files except [files.read, io.File.write_at, io.File.sync, io.Folder.save]
 
   if @contents.scenes.sum(scene => 1 + scene.patches.size) > max_unshelved { @shelve() }
   @flush()
   prove @unwritten.is_empty()  // So the sync covers every byte that the catalog names.
   @ranges.file.sync()
-  io.save(catalog_path(@folder), catalog.encode(@contents))
+  @folder.save(catalog_name, catalog.encode(@contents))
 }
