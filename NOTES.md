@@ -1,6 +1,15 @@
 # Notes
 
 ## Open questions
+- **Should an add keep the ranges that its catalog doesn't name?** It cuts them off, as the remains
+  of an add that didn't finish. But they look the same if the catalog was replaced by an older copy.
+  Then `find` leaves out the later scenes with no warning, and the next add destroys them, so that
+  putting the newer catalog back doesn't help. Adding to an older copy that was made with hard links
+  (`cp -al`) damages the original in the same way. An add could write after those bytes instead, but
+  then each failed or killed add would waste its space for good, and `find` still couldn't warn.
+- **Should an add start afresh in a folder that has scenes.ranges but no scenes.catalog?** It calls
+  that damage and leaves it alone, since the catalog may have been lost. An earlier build's failed
+  first add left just such a folder, which has to be removed by hand.
 - **Which of two scenes with the same date is the newer?** A scene has no time of day, so the one
   that was added later wins.
 - **Does "never been seen clearly" look outside the date range?** It doesn't here. A cell that was
@@ -21,9 +30,6 @@
 ## Other rules
 - Adding a scene again, with the same name, date, place and cells, changes nothing. A different
   scene with a name that's taken stops the whole add. Scenes can't be removed or replaced.
-- A folder that has scenes.ranges but no scenes.catalog is a damaged index, and `add` leaves it as
-  it is. That includes one left by an earlier build's failed first add. If the catalog is replaced
-  by an older copy, the later scenes are taken for an add that didn't finish.
 - A command keeps to the index that it opened. If that's moved away or replaced during an add, the
   scenes go to the old one. INDEX may be a symbolic link, but the two files in it may not.
 - The bytes that `list` shows are those of a scene's ranges. The index also holds the scenes'
