@@ -4,6 +4,7 @@ import server/scenarios {
   run_command, write_file,
 }
 import codec
+import file_details
 import random
 import sim
 import ./cells { Cells }
@@ -262,6 +263,99 @@ test "a command keeps to one index, whenever another is moved into its place" wi
     if moved is none { return }
     outcome = (output, answers_of("retired"), answers_of("ix"))
     expect outcome == on_first or outcome == on_second
+  })
+}
+
+// Does what `cp -al` does.
+fn link_copy(from: Path, to: Path) {
+  main_host().run_function(() => {
+    io.make_folders(to)
+    for name in io.list_names(from) {
+      io.remove("{to}/{name}")
+      file_details.make_hard_link("{from}/{name}", "{to}/{name}")
+    }
+  })
+}
+
+fn write_abc() {
+  write_file("a.pbm", scene_file("2026-06-01", "0,0", ["1111"]))
+  write_file("b.pbm", scene_file("2026-06-02", "0,0", ["1100"]))
+  write_file("c.pbm", scene_file("2026-06-03", "0,0", ["0001"]))
+  write_file("bad.pbm", "junk\n")
+}
+
+const a_and_b =
+  "2026-06-02 b: 2 cells\n  0,0,2x1\n2026-06-01 a: 2 cells\n  2,0,2x1\nmissing: 0 cells\n"
+
+const a_and_c =
+  "2026-06-03 c: 1 cell\n  3,0,1x1\n2026-06-01 a: 3 cells\n  0,0,3x1\nmissing: 0 cells\n"
+
+test "adding to a hard-linked copy doesn't harm the original" with scenarios {
+  with_tool(() => {
+    write_abc()
+    _ = printed("add live a.pbm")
+    link_copy("live", "snap")
+    _ = printed("add live b.pbm")
+    expect_failure("add snap bad.pbm", "bad.pbm: it isn't a PBM picture (P1 or P4)")
+    expect printed("find live 0,0,4x1") == a_and_b
+    _ = printed("add snap c.pbm")
+    expect printed("find live 0,0,4x1") == a_and_b
+    expect printed("find snap 0,0,4x1") == a_and_c
+  })
+}
+
+test "a newer catalog can be put back after an add with an older one" with scenarios {
+  with_tool(() => {
+    write_abc()
+    _ = printed("add ix a.pbm")
+    older = stored("ix/scenes.catalog")
+    _ = printed("add ix b.pbm")
+    newer = stored("ix/scenes.catalog")
+
+    write_file("ix/scenes.catalog", older)
+    expect printed("list ix") == "2026-06-01 a: 0,0,4x1, 4 clear, 16 bytes\n"
+    _ = printed("add ix c.pbm")
+    expect printed("find ix 0,0,4x1") == a_and_c
+    write_file("ix/scenes.catalog", newer)
+    expect printed("find ix 0,0,4x1") == a_and_b
+  })
+}
+
+test "bytes that no catalog names are kept, and change no output" with scenarios {
+  unnamed = "bytes that this catalog doesn't name\n"
+  with_tool(() => {
+    write_abc()
+    write_file("cloud.pbm", scene_file("2026-06-09", "0,0", ["0000"]))
+    _ = printed("add ix cloud.pbm")
+    write_file("ix/scenes.ranges", unnamed)
+    expect_failure("add ix a.pbm a.pbm bad.pbm", "bad.pbm: it isn't a PBM picture (P1 or P4)")
+    expect stored("ix/scenes.ranges") == unnamed.bytes
+    expect printed("add ix a.pbm b.pbm") == "added 2 scenes\n"
+    expect stored("ix/scenes.ranges").starts_with(unnamed)
+    expect printed("list ix") == """
+      2026-06-09 cloud: 0,0,4x1, 0 clear, 0 bytes
+      2026-06-01 a: 0,0,4x1, 4 clear, 16 bytes
+      2026-06-02 b: 0,0,4x1, 2 clear, 14 bytes
+
+      """
+    expect printed("find ix 0,0,5x1") == """
+      2026-06-02 b: 2 cells
+        0,0,2x1
+      2026-06-01 a: 2 cells
+        2,0,2x1
+      missing: 1 cell
+        4,0,1x1
+
+      """
+  })
+}
+
+test "ranges with no catalog are damage, even if they were never an index's" with scenarios {
+  with_tool(() => {
+    write_file("ix/scenes.ranges", "ranges with no catalog\n")
+    expect_failure("add ix may.pbm", damaged)
+    expect stored("ix/scenes.ranges") == "ranges with no catalog\n".bytes
+    expect read_file_bytes("ix/scenes.catalog") is none
   })
 }
 
