@@ -224,11 +224,11 @@ pub type Batch {
   contents: Catalog,
   by_name: Map<Text, Int>,     // The position of each scene that isn't on a shelf.
   unwritten: List<u8> = [],    // The last of the bytes that `contents` counts.
-  saved_size: ProofOnly<Int>,  // How many bytes the saved catalog names.
+  found_size: ProofOnly<Int>,  // How many bytes the file had before this add.
 }
   // It only ever writes after those.
-  claim @contents.ranges_size - @unwritten.size >= @saved_size
-  claim every method { @saved_size == old @saved_size }
+  claim @contents.ranges_size - @unwritten.size >= @found_size
+  claim every method { @found_size == old @found_size }
 
 fn start_catalog(folder: io.Folder) -> Catalog {
   folder.save(catalog_name, catalog.encode(Catalog {}))
@@ -237,19 +237,17 @@ fn start_catalog(folder: io.Folder) -> Catalog {
 
 // Creates the index if there's none.
 pub fn begin(path: Path) -> Batch {
-  // It cuts off only bytes that the saved catalog doesn't name, unless there were no ranges at all.
-  claim before io.File.resize(_, size) {
-    last saved_catalog returned saved
-      and if saved is some(found) {
-        size == found.ranges_size
-      } else {
-        io.Folder.exists returned false
-      }
+  // Any catalog may name the bytes that are there, so they're all counted once no other add can be
+  // writing, and none is cut off.
+  claim if succeeds {
+    last io.File.size(_) returned size and size == result.found_size
   }
 
   claim if succeeds {
-    last io.File.resize(_, size) returned _ and size == result.saved_size
+    after io.File.lock returned _ { io.File.size returned _ }
   }
+
+  claim before io.File.resize(_, size) { last io.File.size(_) returned found and size >= found }
 
   // The ranges are never there without a catalog.
   claim before io.Folder.open_to_write {
@@ -271,13 +269,13 @@ pub fn begin(path: Path) -> Batch {
 
   var by_name = Map<Text, Int>()
   for i, scene in contents.scenes { by_name[scene.name] = i }
-  saved_size: ProofOnly<Int> = proof_only(contents.ranges_size)
-  Batch { folder, _lock: lock, ranges, contents, by_name, saved_size }
+  found_size: ProofOnly<Int> = proof_only(contents.ranges_size)
+  Batch { folder, _lock: lock, ranges, contents, by_name, found_size }
 }
 
 // Returns false if the index already has this very scene, so that an add can safely be repeated.
 pub fn Batch.add(edit self, name: Name, date: Date, bounds: Rect, tiles: [Encoded]) -> Bool {
-  claim before io.File.write_at(_, at, _) { at >= old @saved_size }
+  claim before io.File.write_at(_, at, _) { at >= old @found_size }
   claim never uses files except [files.read, io.File.write_at]
 
   // A scene is only left out if the index has one of that name with the same cells.
@@ -384,7 +382,7 @@ fn Batch.shelve(edit self) {
 pub fn Batch.commit(take self) {
   // The catalog is never saved before the ranges that it names are safely on the disk.
   claim before io.Folder.save { io.File.sync returned _ }
-  claim before io.File.write_at(_, at, _) { io.File.sync never called and at >= @saved_size }
+  claim before io.File.write_at(_, at, _) { io.File.sync never called and at >= @found_size }
   claim never uses files except [files.read, io.File.write_at, io.File.sync, io.Folder.save]
 
   if @contents.scenes.sum(scene => 1 + scene.patches.size) > max_unshelved { @shelve() }

@@ -270,10 +270,7 @@ test "a command keeps to one index, whenever another is moved into its place" wi
 fn link_copy(from: Path, to: Path) {
   main_host().run_function(() => {
     io.make_folders(to)
-    for name in io.list_names(from) {
-      io.remove("{to}/{name}")
-      file_details.make_hard_link("{from}/{name}", "{to}/{name}")
-    }
+    for name in io.list_names(from) { file_details.make_hard_link("{from}/{name}", "{to}/{name}") }
   })
 }
 
@@ -356,6 +353,164 @@ test "ranges with no catalog are damage, even if they were never an index's" wit
     expect_failure("add ix may.pbm", damaged)
     expect stored("ix/scenes.ranges") == "ranges with no catalog\n".bytes
     expect read_file_bytes("ix/scenes.catalog") is none
+  })
+}
+
+// Three folders that share one file of ranges. With many scenes, an add reads them on several cores
+// and makes a shelf.
+type Folder = Int where 0 <= it < 3
+
+table Delivery | count: Int {
+  one          | 1
+  few          | 3
+  many         | 26
+}
+
+type Refusal = bad_file | missing_file | name_taken
+
+type Event =
+  | add(Folder, Delivery)
+  | refuse(Folder, Delivery, Refusal)
+  | kill_add(Folder, Delivery, operation: u8)
+  | copy_catalog(from: Folder, to: Folder)
+
+type History = List<Event> where it.size <= 8
+
+// What `list` and `find` have to say of an index that has just these dots.
+fn answers_for(dots: [Int]) -> Text {
+  var answers = ""
+  for x in dots {
+    answers.add("2026-06-01 d{x}: {x * 100},0,1x1, 1 clear, 14 bytes\n")
+  }
+
+  for x in reverse dots { answers.add("2026-06-01 d{x}: 1 cell\n") }
+  answers + "missing: {30000 - dots.size} cells\n"
+}
+
+fn dot_answers(folder: Folder) -> Text {
+  printed("list ix{folder}") + printed("find ix{folder} 0,0,30000x1 --show totals")
+}
+
+// `stored` only finds a file by one of its names.
+fn shared_ranges() -> List<u8> { main_host().run_function(() => io.read("ix0/scenes.ranges")) }
+
+fn expect_separate_indexes(history: [Event]) {
+  _ = printed("add ix0{write_dots(0, 1)}")
+  link_copy("ix0", "ix1")
+  link_copy("ix0", "ix2")
+  write_file("bad.pbm", "junk\n")
+  write_file("other/d0.pbm", stored("may.pbm"))
+
+  var dots = List.filled(3, [0].list())
+  for i, event in history {
+    earlier = shared_ranges()
+    first = 1 + 30 * i
+    match event {
+      :add(folder, delivery) => {
+        _ = printed("add ix{folder}{write_dots(first, first + delivery.count)}")
+        dots[folder].extend(List.filled_by(delivery.count, k => first + k))
+      }
+      :refuse(folder, delivery, refusal) => {
+        last = match refusal {
+          :bad_file => "bad.pbm"
+          :missing_file => "gone.pbm"
+          :name_taken => "other/d0.pbm"
+        }
+
+        // Meeting d0 again makes it write what it has.
+        files = "{write_dots(first, first + delivery.count)} d0.pbm {last}"
+        expect run_command("add ix{folder}{files}").exit_code == 1
+        expect shared_ranges() == earlier
+      }
+      :kill_add(folder, delivery, operation) => {
+        command = "add ix{folder}{write_dots(first, first + delivery.count)} d0.pbm"
+        _ = sim.pause_at_file_operation(
+          1 + Int(operation) % (30 + 6 * delivery.count),
+          1m,
+          () => run_command(command),
+          _ => scenarios.kill(),
+        )
+
+        if dot_answers(folder) != answers_for(dots[folder]) {
+          dots[folder].extend(List.filled_by(delivery.count, k => first + k))
+        }
+      }
+      :copy_catalog(from, to) => {
+        main_host().run_function(() => {
+          io.save("ix{to}/scenes.catalog", io.read("ix{from}/scenes.catalog"))
+        })
+
+        dots[to] = dots[from]
+      }
+    }
+
+    expect shared_ranges().starts_with(earlier)
+    for folder in 0..3 { expect dot_answers(folder) == answers_for(dots[folder]) }
+  }
+}
+
+test "each catalog keeps just its own scenes, whatever is done through the others" (
+  history: History,
+) with scenarios {
+  set_time_limit(120s)
+  with_tool(() => expect_separate_indexes(history))
+}
+
+test "that holds when each has shelves, and merges those that they share" with scenarios {
+  set_time_limit(120s)
+  with_tool(() => expect_separate_indexes([
+    :add(0, :many),
+    :copy_catalog(0, 1),
+    :add(0, :many),
+    :refuse(1, :many, each(Refusal.all)),
+    :add(2, :many),
+    :add(1, :many),
+    :add(0, :one),
+  ]))
+}
+
+test "an add to either of two folders that share their ranges can be killed at any point"
+    with scenarios {
+  set_time_limit(120s)
+  (folder, operation) = (each(0, 1), each(0..48))
+  with_tool(() => expect_separate_indexes([
+    :add(0, :one),
+    :kill_add(folder, :few, u8(operation)),
+    :add(1, :one),
+    :add(0, :one),
+  ]))
+}
+
+// Leaves live with a and b, and snap with just a.
+fn with_backup(scene: fn()) {
+  with_tool(() => {
+    write_abc()
+    _ = printed("add live a.pbm")
+    link_copy("live", "snap")
+    _ = printed("add live b.pbm")
+    scene()
+  })
+}
+
+const both_folders: List<Text> = [
+  "list live", "find live 0,0,6x4", "list snap", "find snap 0,0,6x4",
+]
+
+test "adds at once to folders that share their ranges act as if one ran after the other"
+    with scenarios {
+  set_time_limit(120s)
+  (one, other) = each(("live", "snap"), ("snap", "live"))
+  first = each("add {one} c.pbm", "add {one} c.pbm a.pbm bad.pbm")
+  second =
+    each("add {other} june.pbm", "add {other} june.pbm a.pbm bad.pbm", "find {other} 0,0,6x4")
+  with_backup(() => check_concurrent(first, second, reads: both_folders))
+}
+
+test "whatever fails, an add to a backup keeps all of its scenes or none" with scenarios {
+  with_backup(() => {
+    live = answers_of("live")
+    check_all_or_nothing("add snap c.pbm june.pbm", reads: both_folders)
+    expect answers_of("live") == live
   })
 }
 
