@@ -1,12 +1,6 @@
 # Notes
 
 ## Open questions
-- **Should an add keep the ranges that its catalog doesn't name?** It cuts them off, as the remains
-  of an add that didn't finish. But they look the same if the catalog was replaced by an older copy.
-  Then `find` leaves out the later scenes with no warning, and the next add destroys them, so that
-  putting the newer catalog back doesn't help. Adding to an older copy that was made with hard links
-  (`cp -al`) damages the original in the same way. An add could write after those bytes instead, but
-  then each failed or killed add would waste its space for good, and `find` still couldn't warn.
 - **Should an add start afresh in a folder that has scenes.ranges but no scenes.catalog?** It calls
   that damage and leaves it alone, since the catalog may have been lost. An earlier build's failed
   first add left just such a folder, which has to be removed by hand.
@@ -24,12 +18,18 @@
 3. A scene that contributes nothing is never listed.
 4. The index gives back just the cells that a scene's mask called clear. If it's damaged, I get an
    error and not a wrong view.
-5. A scene that was added stays added, and an add that fails or is killed adds all of its scenes or
-   none.
+5. A scene that was added stays readable through every catalog that names it, whatever later adds
+   do, in that folder or in a hard-linked copy.
+6. An add that fails or is killed adds all of its scenes or none.
 
 ## Other rules
 - Adding a scene again, with the same name, date, place and cells, changes nothing. A different
   scene with a name that's taken stops the whole add. Scenes can't be removed or replaced.
+- An add never cuts off or writes over a byte that was in scenes.ranges before it, whether or not
+  its catalog names that byte. One that's refused leaves the file no longer than it was.
+- If scenes.ranges ends in bytes that an add's catalog doesn't name, the add writes from the next
+  multiple of 4,096 bytes, since a failing disk may have spoiled the block that they end in.
+- Adds to folders that share scenes.ranges take turns, and each folder gains only its own scenes.
 - A command keeps to the index that it opened. If that's moved away or replaced during an add, the
   scenes go to the old one. INDEX may be a symbolic link, but the two files in it may not.
 - The bytes that `list` shows are those of a scene's ranges. The index also holds the scenes'

@@ -43,8 +43,8 @@ pub spec fn Scene.is_in_bounds(self, file: [u8]) -> Bool {
 pub data Shelf { scene_count: Size, by_name: Table, by_tile: Table }
 
 // A scene's id is its place in the order that they were added. Those on the shelves come first, and
-// then the latest, which are in `scenes`. Bytes past `ranges_size` in the file of ranges are left
-// from an add that didn't finish.
+// then the latest, which are in `scenes`. The catalog names nothing past `ranges_size` in the file
+// of ranges. The bytes that it doesn't name may be another catalog's, or left by a failed add.
 pub data Catalog { scenes: List<Scene> = [], ranges_size: Size = 0, shelves: List<Shelf> = [] }
 
 pub Catalog is Bytes { is_saved = true }

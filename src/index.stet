@@ -4,6 +4,9 @@
 // An add appends to the first, syncs it, and then replaces the second in one step. Bytes that a
 // catalog has named never change, so a reader needs no lock.
 //
+// Other catalogs may name bytes that this folder's doesn't, as a hard-linked copy's does. So an add
+// locks the file of ranges as well as the folder, and leaves alone all that it finds there.
+//
 // The first add saves an empty catalog before it makes the other file. So ranges with no catalog
 // are never left by an add that didn't finish, and always mean damage.
 //
@@ -12,6 +15,7 @@
 part proofs/index
 
 import io
+import system { Disk }
 import time { Date }
 import ./blocks
 import ./catalog { Catalog, Name, Scene, Shelf, Stored }
@@ -216,46 +220,94 @@ pub fn Ranges.scenes_over(self, contents: Catalog, ground: Rect) -> List<Scene> 
   scenes
 }
 
-// Scenes that are being added. Other adds wait until it's committed or dropped.
-pub type Batch {
-  folder: io.Folder,
-  _lock: io.Lock,
-  ranges: Ranges,
+// Scenes that are being added. It's only lent the file of ranges, which has to stay open and locked
+// if a failure drops the batch.
+pub unique type Batch {
   contents: Catalog,
-  by_name: Map<Text, Int>,     // The position of each scene that isn't on a shelf.
-  unwritten: List<u8> = [],    // The last of the bytes that `contents` counts.
-  found_size: ProofOnly<Int>,  // How many bytes the file had before this add.
+  by_name: Map<Text, Int>,   // The position of each scene that isn't on a shelf.
+  found_size: Size,          // How many bytes the file had before this add.
+  end: Size,                 // Where the next byte goes.
+  unwritten: List<u8> = [],  // The last of the bytes before `end`.
 }
-  // It only ever writes after those.
-  claim @contents.ranges_size - @unwritten.size >= @found_size
+  // It only ever writes after the bytes that it found.
+  claim @end - @unwritten.size >= @found_size
   claim every method { @found_size == old @found_size }
+
+// Adds all of the scenes that `fill` puts in the batch, or none. It creates the index if there's
+// none, and other adds wait until it ends.
+pub fn add_batch<E>(path: Path, fill: fn(take Batch, Ranges) -> Batch fails E)
+    fails E | Problem | io.Error {
+  // It only cuts off its own bytes, and never once a catalog may name them. Until then, it cuts
+  // them off whenever it fails.
+  claim before Disk.truncate_and_reopen(_, size) {
+    save_catalog never called and any begin returned begun { size == begun.0.found_size }
+  }
+
+  claim if fails {
+    after begin returned _ { save_catalog called or Disk.truncate_and_reopen called }
+  }
+
+  claim never uses files except [
+    io.Folder.open_or_create,
+    io.Folder.lock,
+    begin,
+    fill,
+    Batch.finish,
+    Disk.truncate_and_reopen,
+    save_catalog,
+  ]
+
+  // The catalog is never saved before the ranges that it names are safely on the disk.
+  claim before save_catalog { Batch.finish returned _ }
+
+  folder = io.Folder.open_or_create(path)
+  _lock = folder.lock()
+  (batch, ranges) = begin(folder)
+  found_size = batch.found_size
+  contents = fill(batch, ranges).finish(ranges) catch e {
+    // Unlike `resize`, this works after a failed sync. If it fails too, the space is just wasted.
+    _ = Disk.truncate_and_reopen(ranges.file.handle, found_size)
+    fail e
+  }
+
+  save_catalog(folder, contents)
+}
+
+fn save_catalog(folder: io.Folder, contents: Catalog) {
+  folder.save(catalog_name, catalog.encode(contents))
+}
 
 fn start_catalog(folder: io.Folder) -> Catalog {
   folder.save(catalog_name, catalog.encode(Catalog {}))
   Catalog {}
 }
 
-// Creates the index if there's none.
-pub fn begin(path: Path) -> Batch {
+const disk_block_size = 4096
+
+// Where an add starts to write. Bytes past its catalog's may be from an add whose sync failed. The
+// disk may then lose the rest of their last block too, even if that's written and synced later.
+fn first_free(contents: Catalog, file_size: Size) -> Size {
+  if file_size == contents.ranges_size { file_size } else { file_size.round_up(disk_block_size) }
+}
+
+fn begin(folder: io.Folder) -> (Batch, Ranges) {
   // Any catalog may name the bytes that are there, so they're all counted once no other add can be
   // writing, and none is cut off.
   claim if succeeds {
-    last io.File.size(_) returned size and size == result.found_size
+    last io.File.size(_) returned size and size == result.0.found_size
   }
 
   claim if succeeds {
     after io.File.lock returned _ { io.File.size returned _ }
   }
 
-  claim before io.File.resize(_, size) { last io.File.size(_) returned found and size >= found }
+  claim never uses files except [files.read, io.Folder.save, io.Folder.open_to_write, io.File.lock]
 
   // The ranges are never there without a catalog.
   claim before io.Folder.open_to_write {
     saved_catalog returned some(_) or io.Folder.save returned _
   }
 
-  folder = io.Folder.open_or_create(path)
-  lock = folder.lock()
   contents = saved_catalog(folder) else start_catalog(folder)
   file = folder.open_to_write(
     ranges_name,
@@ -264,17 +316,25 @@ pub fn begin(path: Path) -> Batch {
     fail Problem.damaged
   }
 
+  file.lock()
   ranges = Ranges(file, contents)
-  ranges.file.resize(contents.ranges_size)
+  found_size = ranges.file.size()
 
   var by_name = Map<Text, Int>()
   for i, scene in contents.scenes { by_name[scene.name] = i }
-  found_size: ProofOnly<Int> = proof_only(contents.ranges_size)
-  Batch { folder, _lock: lock, ranges, contents, by_name, found_size }
+  end = first_free(contents, found_size)
+  (Batch { contents, by_name, found_size, end }, ranges)
 }
 
 // Returns false if the index already has this very scene, so that an add can safely be repeated.
-pub fn Batch.add(edit self, name: Name, date: Date, bounds: Rect, tiles: [Encoded]) -> Bool {
+pub fn Batch.add(
+  edit self,
+  ranges: Ranges,
+  name: Name,
+  date: Date,
+  bounds: Rect,
+  tiles: [Encoded],
+) -> Bool {
   claim before io.File.write_at(_, at, _) { at >= old @found_size }
   claim never uses files except [files.read, io.File.write_at]
 
@@ -293,17 +353,19 @@ pub fn Batch.add(edit self, name: Name, date: Date, bounds: Rect, tiles: [Encode
       and added.patches.map(stored => stored.patch) == tiles.map(tile => tile.patch)
   }
 
-  if @scene_named(name) is some(known) {
-    @flush()
-    if known.date == date and known.bounds == bounds and @has_tiles(known, tiles) { return false }
+  if @scene_named(ranges, name) is some(known) {
+    @flush(ranges)
+    if known.date == date and known.bounds == bounds and @has_tiles(ranges, known, tiles) {
+      return false
+    }
 
     fail Problem.name_taken(name)
   }
 
   var patches = List<Stored>()
   for tile in tiles {
-    patches.push(Stored { patch: tile.patch, offset: @contents.ranges_size })
-    @append(tile.bytes)
+    patches.push(Stored { patch: tile.patch, offset: @end })
+    @append(ranges, tile.bytes)
   }
 
   clear_count = tiles.sum(tile => tile.clear_count)
@@ -315,29 +377,26 @@ pub fn Batch.add(edit self, name: Name, date: Date, bounds: Rect, tiles: [Encode
 // Patches are gathered into writes of about this size.
 const write_size = 256 * 1024
 
-fn Batch.append(edit self, bytes: [u8]) {
-  if @unwritten.size + bytes.size > write_size { @flush() }
-  if bytes.size > write_size {
-    @ranges.file.write_at(@contents.ranges_size, bytes)
-  } else {
-    @unwritten.extend(bytes)
-  }
+fn Batch.append(edit self, ranges: Ranges, bytes: [u8]) {
+  if @unwritten.size + bytes.size > write_size { @flush(ranges) }
+  if bytes.size > write_size { ranges.file.write_at(@end, bytes) } else { @unwritten.extend(bytes) }
 
-  @contents.ranges_size += bytes.size
+  @end += bytes.size
+  @contents.ranges_size = @end
 }
 
-fn Batch.flush(edit self) {
-  @ranges.file.write_at(@contents.ranges_size - @unwritten.size, @unwritten)
+fn Batch.flush(edit self, ranges: Ranges) {
+  ranges.file.write_at(@end - @unwritten.size, @unwritten)
   @unwritten.clear()
 }
 
-fn Batch.scene_named(self, name: Name) -> Scene? {
+fn Batch.scene_named(self, ranges: Ranges, name: Name) -> Scene? {
   if @by_name.get(name) is some(i) { return @contents.scenes[i] }
 
   key = Int(shelf.name_key(name))
   var found: Scene? = none
   for each in @contents.shelves {
-    @ranges.each_card(
+    ranges.each_card(
       each.by_name,
       (first, end) => first <= key < end,
       card => {
@@ -350,13 +409,13 @@ fn Batch.scene_named(self, name: Name) -> Scene? {
   found
 }
 
-fn Batch.has_tiles(self, scene: Scene, tiles: [Encoded]) -> Bool {
+fn Batch.has_tiles(self, ranges: Ranges, scene: Scene, tiles: [Encoded]) -> Bool {
   if scene.patches.size != tiles.size { return false }
   for i, stored in scene.patches {
     if stored.patch != tiles[i].patch { return false }
 
     // The checksums match, so if the bytes don't, it's the stored ones that are wrong.
-    if @ranges.fetch(stored.offset, stored.patch.size) != tiles[i].bytes { fail Problem.damaged }
+    if ranges.fetch(stored.offset, stored.patch.size) != tiles[i].bytes { fail Problem.damaged }
   }
 
   true
@@ -367,27 +426,27 @@ const max_unshelved = 48
 
 // Moves the catalog's scenes to a new shelf. That replaces the last few shelves if they're small,
 // so each is over twice the size of the next, and there are never many.
-fn Batch.shelve(edit self) {
+fn Batch.shelve(edit self, ranges: Ranges) {
   var scenes = @contents.scenes.take()
   while @contents.shelves.last() is some(last) and last.scene_count <= 2 * scenes.size {
-    scenes = @ranges.unshelve(last) + scenes
+    scenes = ranges.unshelve(last) + scenes
     @contents.shelves.pop()
   }
 
   first_id = @contents.shelves.sum(each => each.scene_count)
-  filled = shelf.write(scenes, first_id, @contents.ranges_size, bytes => @append(bytes))
+  filled = shelf.write(scenes, first_id, @end, bytes => @append(ranges, bytes))
   @contents.shelves.push(filled)
 }
 
-pub fn Batch.commit(take self) {
-  // The catalog is never saved before the ranges that it names are safely on the disk.
-  claim before io.Folder.save { io.File.sync returned _ }
+// Puts all of the batch's bytes safely on the disk, and returns the catalog that names them.
+fn Batch.finish(take self, ranges: Ranges) -> Catalog {
+  claim if succeeds { io.File.sync returned _ }
   claim before io.File.write_at(_, at, _) { io.File.sync never called and at >= @found_size }
-  claim never uses files except [files.read, io.File.write_at, io.File.sync, io.Folder.save]
+  claim never uses files except [files.read, io.File.write_at, io.File.sync]
 
-  if @contents.scenes.sum(scene => 1 + scene.patches.size) > max_unshelved { @shelve() }
-  @flush()
+  if @contents.scenes.sum(scene => 1 + scene.patches.size) > max_unshelved { @shelve(ranges) }
+  @flush(ranges)
   prove @unwritten.is_empty()  // So the sync covers every byte that the catalog names.
-  @ranges.file.sync()
-  @folder.save(catalog_name, catalog.encode(@contents))
+  ranges.file.sync()
+  @contents
 }

@@ -46,14 +46,20 @@ fn any_scene(name: Name, edit rng: random.Rng) -> Kept {
   Kept { name, date: Date.from_day_number(rng.between(-2, 2)), bounds, tiles }
 }
 
+data GaveUp {}
+
 // Returns how many were new.
 fn add_all(scenes: [Kept], commits: Bool = true) -> Int {
-  var batch = begin("ix"), added = 0
-  for scene in scenes {
-    added += Int(batch.add(scene.name, scene.date, scene.bounds, scene.tiles))
-  }
+  var added = 0
+  add_batch("ix", (take batch, ranges) => {
+    for scene in scenes {
+      added += Int(batch.add(ranges, scene.name, scene.date, scene.bounds, scene.tiles))
+    }
 
-  if commits { batch.commit() }
+    if not commits { fail GaveUp {} }
+    batch
+  }) catch GaveUp(_) {}
+
   added
 }
 
@@ -150,6 +156,35 @@ test "patches that are larger than a write, or that fill one, land where the cat
 
   expect add_all(scenes) == 6
   expect_scenes_over(bounds, scenes)
+}
+
+fn scene_with_edges(name: Name, count: Int) -> Kept {
+  bounds = Rect { x: 0, y: 0, width: 4096, height: 4096 }
+  tiles = [encoded(List.filled_by(count, k => u32(k)), 0)].list()
+  Kept { name, date: Date.from_day_number(0), bounds, tiles }
+}
+
+test "a scene survives if it's added after bytes whose sync failed, and that couldn't be cut off" {
+  first = scene_with_edges("first", each(2, 4000))
+  lost = scene_with_edges("lost", each(2, 5000))
+  last = scene_with_edges("last", 2)
+  _ = add_all([first])
+  Disk.truncate_and_reopen.answer_next(:failed(:other))
+  expect add_batch("ix", (take batch, ranges) => {
+    _ = batch.add(ranges, lost.name, lost.date, lost.bounds, lost.tiles)
+    Fs.failing_syncs = 1
+    batch
+  }) fails io.Error { .. }
+
+  expect Fs.has_lost_writes()
+
+  // An add that writes nothing mustn't come to rely on those bytes either.
+  named_size = open("ix").0.ranges_size
+  expect add_all([first]) == 0 and open("ix").0.ranges_size == named_size
+
+  _ = add_all([last])
+  Disk.restart(each(0..4))
+  expect_scenes_over(first.bounds, [first, last])
 }
 
 test "adding a scene again notices if its stored bytes are damaged" {

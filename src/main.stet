@@ -17,13 +17,7 @@ import ./view
 import ./weather
 
 // Only a batch changes an index, and `generate` writes its scenes.
-claim never uses files except [
-  files.read,
-  index.begin,
-  index.Batch.add,
-  index.Batch.commit,
-  generate_scenes,
-]
+claim never uses files except [files.read, index.add_batch, index.Batch.add, generate_scenes]
 
 // Indexes the cloud-free ground in satellite scenes, and finds the newest clear view of an area.
 type Command =
@@ -113,24 +107,39 @@ fn read_scene(file: cli.File) -> Arrival {
 
 data Adding { batch: index.Batch, added: Size = 0 }
 
-fn Adding.add(edit self, scene: Arrival) {
-  if @batch.add(scene.name, scene.date, scene.picture.bounds, scene.picture.tiles) { @added += 1 }
+fn Adding.add(edit self, ranges: index.Ranges, scene: Arrival) {
+  if @batch.add(ranges, scene.name, scene.date, scene.picture.bounds, scene.picture.tiles) {
+    @added += 1
+  }
 }
 
 // With fewer files than this, the cores do better to share each one's bands.
 const many_files = 8
 
-fn add_scenes(folder: Path, files: [cli.File]) {
-  var adding = Adding { batch: index.begin(folder) }
-  if files.size < many_files {
-    for file in files { adding.add(read_scene(file)) }
-  } else {
-    adding =
-      cores.fold(files, :in_order, adding, read_scene, (edit sum, take scene) => sum.add(scene))
+fn read_into(take batch: index.Batch, ranges: index.Ranges, files: [cli.File]) -> Adding {
+  var adding = Adding { batch }
+  if files.size >= many_files {
+    return cores.fold(
+      files,
+      :in_order,
+      adding,
+      read_scene,
+      (edit sum, take scene) => sum.add(ranges, scene),
+    )
   }
 
-  Adding { batch, added } = take adding
-  batch.commit()
+  for file in files { adding.add(ranges, read_scene(file)) }
+  adding
+}
+
+fn add_scenes(folder: Path, files: [cli.File]) {
+  var added = 0
+  index.add_batch(folder, (take batch, ranges) => {
+    adding = read_into(batch, ranges, files)
+    added = adding.added
+    take adding.batch
+  })
+
   known = if added < files.size { ", and already had {files.size - added}" } else { "" }
   Console.print("added {added.with_noun("scene", "scenes")}{known}")
 }

@@ -211,7 +211,10 @@ test "a first add that fails after writing ranges leaves no index, and no damage
   with_tool(() => {
     // Meeting a scene again makes it write what it has.
     expect_failure("add ix may.pbm may.pbm gone.pbm", "gone.pbm: no such file or folder")
-    expect not stored("ix/scenes.ranges").is_empty()
+    expect stored("ix/scenes.ranges").is_empty()
+
+    // If it had been killed, it would have left some.
+    write_file("ix/scenes.ranges", "part of a patch")
     expect_failure("find ix 0,0,6x4", "that folder has no index; `add` creates one")
     expect printed("add ix june.pbm") == "added 1 scene\n"
     expect printed("list ix") == "2026-06-01 june: 2,0,4x3, 6 clear, 16 bytes\n"

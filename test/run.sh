@@ -45,6 +45,36 @@ expect_text out '2026-06-01 june: 2 cells'
 expect_exit 0 "$PROGRAM" find retired 0,0,4x4
 expect_text out '2026-06-01 slow: 2 cells'
 
+# A folder and its hard-linked copy are added to at once, while adds that write are being refused.
+"$PROGRAM" generate big 0,0,1x1 --from 2026-06-01 --count 12 --size 4000 > out
+echo junk > bad.pbm
+expect_exit 0 "$PROGRAM" add original may.pbm
+cp -al original backup
+cp original/scenes.ranges found
+expect_exit 1 "$PROGRAM" add backup big/*.pbm big/sat1-001.pbm bad.pbm
+cmp found original/scenes.ranges
+
+add_each() {
+  folder=$1
+  shift
+  for scene in "$@"; do
+    if "$PROGRAM" add "$folder" "$scene" "$scene" bad.pbm 2> /dev/null; then exit 1; fi
+    "$PROGRAM" add "$folder" "$scene" > /dev/null
+  done
+}
+
+add_each original big/*[13579].pbm &
+add_each backup big/*[02468].pbm
+wait $!
+expect_exit 0 "$PROGRAM" add original-alone may.pbm big/*[13579].pbm
+expect_exit 0 "$PROGRAM" add backup-alone may.pbm big/*[02468].pbm
+for folder in original backup; do
+  for each in $folder $folder-alone; do
+    { "$PROGRAM" list $each; "$PROGRAM" find $each 0,0,4000x4000; } > $each.txt
+  done
+  cmp $folder.txt $folder-alone.txt
+done
+
 # Output that can't be written is an error, but a reader that has gone away ends it quietly.
 expect_exit 1 sh -c '"$PROGRAM" find index 0,0,2x2 > /dev/full'
 expect_text err 'the disk is full'
