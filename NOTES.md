@@ -1,15 +1,7 @@
 # Notes
 
 ## Open questions
-- **Should an add start afresh in a folder that has scenes.ranges but no scenes.catalog?** It calls
-  that damage and leaves it alone, since the catalog may have been lost. An earlier build's failed
-  first add left just such a folder, which has to be removed by hand.
-- **Which of two scenes with the same date is the newer?** A scene has no time of day, so the one
-  that was added later wins.
-- **Does "never been seen clearly" look outside the date range?** It doesn't here. A cell that was
-  clear only before or after the range is missing, or the parts wouldn't add up to the area.
-- **How large is the ground?** SPEC.md doesn't say, and a Hilbert curve needs a size. It's a flat
-  grid of 2^24 by 2^24 cells, which would go round the equator at 2.4 m a cell. It doesn't wrap.
+None.
 
 ## Rules that must always hold
 1. Each cell of my land comes from the newest scene in my date range that saw it clearly.
@@ -23,6 +15,10 @@
 6. An add that fails or is killed adds all of its scenes or none.
 
 ## Other rules
+- The grid is 16,777,216 cells a side, and doesn't wrap.
+- Of two scenes with one date, the one that was added later is the newer.
+- "Missing" means not seen clearly within the date range.
+- A folder with scenes.ranges and no scenes.catalog is damaged, and is left alone.
 - Adding a scene again, with the same name, date, place and cells, changes nothing. A different
   scene with a name that's taken stops the whole add. Scenes can't be removed or replaced.
 - An add never cuts off or writes over a byte that was in scenes.ranges before it, whether or not
