@@ -646,6 +646,44 @@ test "each part of an area, with the scene that supplies it" with scenarios {
   })
 }
 
+test "cloud isn't stored as clear where a range ends with its square" with scenarios {
+  with_tool(() => {
+    write_file("e.pbm", scene_file("2026-06-01", "255,0", ["10000000011"]))
+    expect printed("add ix e.pbm") == "added 1 scene\n"
+    expect printed("find ix 255,0,11x1") == """
+      2026-06-01 e: 3 cells
+        255,0,1x1
+        264,0,2x1
+      missing: 8 cells
+        256,0,8x1
+
+      """
+  })
+}
+
+test "the index gives back just a mask's cells, wherever its ranges meet seams" (
+  part: plain.Part,
+  seed: Int,
+) with scenarios {
+  set_time_limit(120s)
+  var rng = random.new(seed)
+  clear = plain.ranges_at_seam(part, edit rng)
+  count = clear.ranges.sum(range => range.end - range.start)
+
+  // With the wide margin, the file is read in bands.
+  mask = plain.mask_of(clear, [0, 0, 5, 1030][rng.below(4)])
+  with_tool(() => {
+    write_file("s.pbm", pbm.encode(Mask { ..mask, date: Date.of(2026, 6, 1) }))
+    _ = printed("add ix s.pbm")
+    expect printed("list ix").contains(", {count} clear, ")
+
+    // It has all of the mask's cells, and no more than that many.
+    heading = "2026-06-01 s: {count} {if count == 1 { "cell" } else { "cells" }}\n"
+    expect printed("find ix --mask s.pbm --show totals") == "{heading}missing: 0 cells\n"
+    expect printed("find ix 0,0,16777216x16777216 --show totals").starts_with(heading)
+  })
+}
+
 test "an area can be a mask, alone or with rectangles" with scenarios {
   with_tool(() => {
     _ = printed("add ix june.pbm may.pbm")
