@@ -298,10 +298,15 @@ fn begin(folder: io.Folder) -> (Batch, Ranges) {
   }
 
   claim if succeeds {
-    after io.File.lock returned _ { io.File.size returned _ }
+    io.File.lock returned _ and after io.File.lock returned _ { io.File.size returned _ }
   }
 
   claim never uses files except [files.read, io.Folder.save, io.Folder.open_to_write, io.File.lock]
+
+  // It starts a new index only where there were no ranges at all.
+  claim before io.Folder.save {
+    last saved_catalog returned none and io.Folder.exists returned false
+  }
 
   // The ranges are never there without a catalog.
   claim before io.Folder.open_to_write {
