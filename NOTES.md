@@ -13,6 +13,12 @@ None.
 5. A scene that was added stays readable through every catalog that names it, whatever later adds
    do, in that folder or in a hard-linked copy.
 6. An add that fails or is killed adds all of its scenes or none.
+7. Fields that divide a piece of land along shared edges have each of its cells exactly once between
+   them.
+8. Each field's view gives every one of its cells, once, to the newest scene in the date range that
+   saw it clearly, or as missing, and lists no other scene.
+9. A report on fields comes from one state of the index, even during an add. If any field meets
+   damage, none of it is printed.
 
 ## Other rules
 - The grid is 16,777,216 cells a side, and doesn't wrap.
@@ -41,3 +47,11 @@ None.
 - A map is at most 72 marks each way. For a larger area each mark is a sample, so a small part may
   not show, though the key's counts are exact. Scenes after the 62nd share the mark `+`.
 - `generate` names its files `satSEED-NNN.pbm`, and replaces any that have those names.
+- A field's view is just what `find` prints for the smallest mask of its cells. A field with no cell
+  has no view, but the totals for all fields end with `missing` even if none has a cell.
+- Corners are rounded first. So a corner partway along a neighbor's edge shares that edge only if
+  it's still exactly on it.
+- A file of fields is UTF-8, and may start with a byte-order mark. A tab isn't a space there, though
+  a line of only white space is blank. `5.` is a number, and `.5` isn't.
+- Fields' names are compared byte for byte. As in a scene's, line separators and marks that change
+  the direction of text count as control characters.
