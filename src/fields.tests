@@ -1,0 +1,106 @@
+const triangle = "POLYGON ((0 0, 4 0, 4 4, 0 0))"
+
+fn hundredths(number: Str) -> Int {
+  parse("a: POLYGON ((0 0, {number} 0, 4 4, 0 0))")[0].polygons[0].rings[0][1].x
+}
+
+test hundredths {
+  "7"                                => 700
+  "7."                               => 700
+  "8.5"                              => 850
+  "0.5049"                           => 50
+  "0.505"                            => 51
+  "0.50499999999999999999999999999"  => 50
+  "9.995"                            => 1000
+  "00000000000000000000000000012.25" => 1225
+  "16777215.995"                     => 1_677_721_600
+  "16777216.004999"                  => 1_677_721_600
+}
+
+test "a name is all before the last colon, trimmed of spaces" {
+  file = "\u{feff} Lot 7: east :{triangle}\r\n\r\n \t\nPré  vert:{triangle}\npré  vert:{triangle}"
+  expect parse(file).map(field => "{field.name}") == ["Lot 7: east", "Pré  vert", "pré  vert"]
+}
+
+test "a ring only has to close after rounding" {
+  expect parse("a: POLYGON ((0.004 0, 4 0, 4 4, 0 0.0049))") == parse("a: {triangle}")
+}
+
+data Drawn { corners: (Corner, Corner, Corner), more: List<Corner> }
+type Rings = List<Drawn> where 1 <= it.size <= 3
+type Drawing = List<Rings> where 1 <= it.size <= 3
+
+fn Drawn.ring(self) -> Ring {
+  (first, second, third) = @corners
+  [first, second, third].list() + @more + [first].list()
+}
+
+fn decimal(number: Int) -> Text { "{number / 100}.{(number % 100).zero_pad(2)}" }
+
+fn bracketed(items: [Text], gap: Str) -> Text {
+  "{gap}({gap}{items.join("{gap},{gap}")}{gap}){gap}"
+}
+
+test "a boundary reads back, however it's spaced" (drawing: Drawing, is_spaced: Bool) {
+  gap = if is_spaced { "  " } else { "" }
+  polygons = drawing.map(rings => Polygon { rings: rings.map(drawn => drawn.ring()) })
+  texts = polygons.map(each => {
+    rings =
+      each.rings.map(ring => bracketed(ring.map(at => "{decimal(at.x)} {gap}{decimal(at.y)}"), gap))
+    bracketed(rings, gap)
+  })
+
+  expect parse("a:{gap}MultiPolygon{bracketed(texts, gap)}")[0].polygons == polygons
+  expect parse("a:{gap}polygon{texts[0]}")[0].polygons == polygons[..1]
+}
+
+test "the first bad line is reported, counting blank ones" {
+  cases: List<(Text, Mistake)> = [
+    (triangle, :no_colon),
+    (" : {triangle}", :bad_name),
+    ("a\u{1b}b: {triangle}", :bad_name),
+    ("\ta: {triangle}", :bad_name),
+    (" good : {triangle}", :repeated_name),
+    ("a:", :bad_keyword),
+    ("a: POLYGON EMPTY", :bad_keyword),
+    ("a: POLYGON Z ((0 0 0, 4 0 0, 4 4 0, 0 0 0))", :bad_keyword),
+    ("a: LINESTRING (0 0, 4 0)", :bad_keyword),
+    ("a: POLYGON", :bad_punctuation),
+    ("a: POLYGON ()", :bad_punctuation),
+    ("a: POLYGON (0 0, 4 0, 4 4, 0 0)", :bad_punctuation),
+    ("a: POLYGON ((0 0, 4 0, 4 4, 0 0)", :bad_punctuation),
+    ("a: POLYGON ((0 0, 4 0, 4 4, 0 0),)", :bad_punctuation),
+    ("a: POLYGON ((0 0, 4 0, 4 4, 0 0) (0 0, 4 0, 4 4, 0 0))", :bad_punctuation),
+    ("a: POLYGON ((0 0, 4 0 1, 4 4, 0 0))", :bad_punctuation),
+    ("a: MULTI{triangle}", :bad_punctuation),
+    ("a: POLYGON (((0 0, 4 0, 4 4, 0 0)))", :bad_corner),
+    ("a: POLYGON ((0 0, 4 0, 4 4, 0 0,))", :bad_corner),
+    ("a: POLYGON ((0 0, 4, 4 4, 0 0))", :bad_corner),
+    ("a: POLYGON ((0 0, 4\t0, 4 4, 0 0))", :bad_corner),
+    ("a: POLYGON ((0 0, -0 0, 4 4, 0 0))", :bad_corner),
+    ("a: POLYGON ((0 0, +4 0, 4 4, 0 0))", :bad_corner),
+    ("a: POLYGON ((0 0, .5 0, 4 4, 0 0))", :bad_corner),
+    ("a: POLYGON ((0 0, 1e2 0, 4 4, 0 0))", :bad_corner),
+    ("a: POLYGON ((0 0, 1.2.3, 4 4, 0 0))", :bad_corner),
+    ("a: POLYGON ((0 0, 4 16777216.005, 4 4, 0 0))", :off_grid),
+    ("a: POLYGON ((0 0, 16777217 0, 4 4, 0 0))", :off_grid),
+    ("a: POLYGON ((0 0, 99999999999999999999999 0, 4 4, 0 0))", :off_grid),
+    ("a: POLYGON ((0 0, 4 0, 0 0))", :bad_ring),
+    ("a: POLYGON ((0 0, 4 0, 4 4, 0 0.005))", :bad_ring),
+    ("a: {triangle})", :extra_text),
+    ("a: {triangle} {triangle}", :extra_text),
+  ]
+
+  for (line, mistake) in cases {
+    expect problem_with("good: {triangle}\r\n\n{line}\nalso bad\n") == :bad_line(3, mistake)
+  }
+
+  expect problem_with(concat(["\nPr", [0xe9], ": {triangle}"])) == :bad_line(2, :not_utf8)
+}
+
+fn problem_with(file: [u8]) -> Problem {
+  _ = parse(file) catch problem { return problem }
+  panic("the file was accepted")
+}
+
+test "a file has to have a field" { expect parse(each("", "\n", " \r\n\n")) fails :no_fields }
