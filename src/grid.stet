@@ -78,6 +78,21 @@ pub fn Rect.aligned(self, step: Length) -> Rect {
   Rect { x, y, width: @right().round_up(step) - x, height: @bottom().round_up(step) - y }
 }
 
+// Cuts a rectangle in two, where the largest of the grid's squares meet inside it. Returns none if
+// it's all in one square that's 2^level cells wide.
+pub fn Rect.split(self, level: Size) -> (Rect, Rect)? {
+  (across, down) = (@x ^ (@right() - 1), @y ^ (@bottom() - 1))
+  seam_level = max(across, down).bit_width() - 1
+  if seam_level < level { return none }
+  if across > down {
+    x = (@right() - 1) >> seam_level << seam_level
+    (Rect { ..self, width: x - @x }, Rect { ..self, x, width: @right() - x })
+  } else {
+    y = (@bottom() - 1) >> seam_level << seam_level
+    (Rect { ..self, height: y - @y }, Rect { ..self, y, height: @bottom() - y })
+  }
+}
+
 test "a rectangle reads back from its text" (rect: Rect) { expect Rect.read("{rect}") == rect }
 
 test "a rectangle has to have cells, and be on the grid" {

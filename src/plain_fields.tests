@@ -1,0 +1,67 @@
+// The rule for which cells a field has, a cell at a time, and boundaries to try it on.
+import random
+import ./grid { Rect }
+import ./polygon { Corner, Polygon, Ring }
+
+// Unlike the program's, this ray goes north. It starts a hair east of the centre, so it meets no
+// corner, and is only on an edge if that's level. Then the smaller hair puts it to the south.
+fn is_crossed(a: Corner, b: Corner, x: Int, y: Int) -> Bool {
+  (west, east) = if a.x < b.x { (a, b) } else { (b, a) }
+  if not (west.x <= x < east.x) { return false }
+  south_by = i128(y - west.y) * (east.x - west.x) - i128(x - west.x) * (east.y - west.y)
+  south_by > 0 or (south_by == 0 and east.y <= west.y)
+}
+
+pub fn has(polygons: [Polygon], x: Int, y: Int) -> Bool {
+  polygons.any(each => {
+    var crossings = 0
+    for ring in each.rings {
+      for i in 1..ring.size {
+        crossings += Int(is_crossed(ring[i - 1], ring[i], 100 * x + 50, 100 * y + 50))
+      }
+    }
+
+    crossings % 2 == 1
+  })
+}
+
+// A field's cells in a rectangle, column by column.
+pub fn cells_in(polygons: [Polygon], ground: Rect) -> List<(Int, Int)> {
+  var cells = List<(Int, Int)>()
+  for x in ground.x..ground.right() {
+    for y in ground.y..ground.bottom() {
+      if has(polygons, x, y) { cells.push((x, y)) }
+    }
+  }
+
+  cells
+}
+
+pub fn ring_of(corners: [Corner]) -> Ring { corners + corners[..1] }
+
+// Most are on the centres or the sides of cells, so that edges often pass through centres.
+pub fn any_corner(ground: Rect, edit rng: random.Rng) -> Corner {
+  step = [50, 50, 100, 1][rng.below(4)]
+  x = 100 * ground.x + step * rng.between(0, 100 * ground.width / step)
+  Corner { x, y: 100 * ground.y + step * rng.between(0, 100 * ground.height / step) }
+}
+
+// It may cross itself, repeat a corner, and have level or upright edges.
+fn any_ring(ground: Rect, edit rng: random.Rng) -> Ring {
+  var corners: List<Corner> = [any_corner(ground, edit rng)]
+  for i in 0..[2, 2, 3, 5, 20][rng.below(5)] {
+    (last, next) = (corners[i], any_corner(ground, edit rng))
+    corners.push(Corner {
+      x: if rng.below(5) == 0 { last.x } else { next.x },
+      y: if rng.below(5) == 0 { last.y } else { next.y },
+    })
+  }
+
+  ring_of(corners)
+}
+
+pub fn any_polygons(ground: Rect, edit rng: random.Rng) -> List<Polygon> {
+  List.filled_by(rng.between(1, 2), _ => {
+    Polygon { rings: List.filled_by(rng.between(1, 2), _ => any_ring(ground, edit rng)) }
+  })
+}
