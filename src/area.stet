@@ -5,15 +5,17 @@ import ./blocks { Chips }
 import ./curve { Square }
 import ./grid { Cell, Rect }
 import ./mosaic { Mosaic }
+import ./outline { Outline }
 import ./patch
 import ./pbm { Mask }
 
-pub type Shape = rect(Rect) | mask(Mask)
+pub type Shape = rect(Rect) | mask(Mask) | outline(Outline)
 
 pub spec fn Shape.has(self, cell: Cell) -> Bool {
   match self {
     :rect(rect) => rect.has(cell)
     :mask(mask) => mask.has(cell)
+    :outline(part) => part.has(cell)
   }
 }
 
@@ -25,6 +27,32 @@ pub fn Shape.bounds(self) -> Rect {
   match self {
     :rect(rect) => rect
     :mask(mask) => mask.bounds
+    :outline(part) => part.bounds
+  }
+}
+
+// Whether it may have a cell in a rectangle.
+pub inline fn Shape.reaches(self, ground: Rect) -> Bool {
+  claim every cell: Cell {
+    if @has(cell) and ground.has(cell) { result }
+  }
+
+  match self {
+    :rect(_) | :mask(_) => @bounds().overlaps(ground)
+    :outline(part) => part.reaches(ground)
+  }
+}
+
+// Whether it plainly has all of a rectangle's cells.
+inline fn Shape.covers(self, ground: Rect) -> Bool {
+  claim every cell: Cell {
+    if result and ground.has(cell) { @has(cell) }
+  }
+
+  match self {
+    :rect(rect) => rect.contains(ground)
+    :mask(_) => false
+    :outline(part) => part.covers(ground)
   }
 }
 
@@ -68,7 +96,7 @@ fn Area.near(self, square: Square) -> Area {
     if square.has(cell) { result.has(cell) == @has(cell) }
   }
 
-  Area { shapes: @shapes.filter(shape => shape.bounds().overlaps(square.rect())) }
+  Area { shapes: @shapes.filter(shape => shape.reaches(square.rect())) }
 }
 
 // If all of the area that's in a square belongs to one of its rectangles, returns that part.
@@ -78,7 +106,7 @@ pub fn Area.sole_rect(self, square: Square) -> Rect? {
   }
 
   part = try @bounds().shared_with(square.rect())
-  if @shapes.any(shape => shape is :rect(rect) and rect.contains(part)) { part } else { none }
+  if @shapes.any(shape => shape.covers(part)) { part } else { none }
 }
 
 // Has a mosaic want the area's cells in a square, which comes after all that it wants so far.
@@ -90,9 +118,7 @@ pub fn Area.want(self, square: Square, edit wanted: Mosaic) {
   }
 
   ground = square.rect()
-  if @shapes.any(shape => shape is :rect(rect) and rect.contains(ground)) {
-    return want_all(square, edit wanted)
-  }
+  if @shapes.any(shape => shape.covers(ground)) { return want_all(square, edit wanted) }
 
   if square.level == blocks.level { return @want_block(square, edit wanted) }
   for step in 0..4 {
@@ -107,7 +133,7 @@ pub fn Area.want(self, square: Square, edit wanted: Mosaic) {
     proof quarter_in_tile(square, step, quarter)
     if @shapes.size > 1 {
       @near(quarter).want(quarter, edit wanted)
-    } else if @shapes.any(shape => shape.bounds().overlaps(quarter.rect())) {
+    } else if @shapes.any(shape => shape.reaches(quarter.rect())) {
       @want(quarter, edit wanted)
     }
   }
@@ -162,6 +188,7 @@ simd fn Area.cells_in(self, block: Square) -> Chips {
     match shape {
       :rect(rect) => blocks.add_rect(edit rows, block, rect)
       :mask(mask) => blocks.add_mask(edit rows, block, mask)
+      :outline(part) => part.add_to(edit rows, block)
     }
   }
 

@@ -1,11 +1,11 @@
+import random
 import ./notes { Notes }
 import ./plain { Plot, Site }
+import ./plain_fields
 import ./sampled
 
-test "the blocks have each cell of the rectangles, once" (site: Site, plots: (Plot, Plot, Plot)) {
-  rects = [plots.0.at(site), plots.1.at(site), plots.2.at(site)]
-  shapes = rects.map(rect => Shape.rect(rect))
-  area = Area.of(shapes)
+// The numbers of the cells that an area has a mosaic want, in order.
+fn wanted_numbers(area: Area) -> List<Int> {
   (bounds, ground) = (area.bounds(), area.bounds().aligned(blocks.side))
   var tiles = List<Square>(), wanted = Mosaic(), given = Notes {}
   for x in [bounds.x, bounds.right() - 1] {
@@ -21,9 +21,26 @@ test "the blocks have each cell of the rectangles, once" (site: Site, plots: (Pl
 
   found = sampled.parts_in(given, ground).flat_map(part => part.1)
   expect given.found.ledger.tallies.sum(tally => tally.count) == found.size
-  expect found == plain.numbers_where(area.bounds(), (x, y) => {
+  found
+}
+
+test "the blocks have each cell of the rectangles, once" (site: Site, plots: (Plot, Plot, Plot)) {
+  rects = [plots.0.at(site), plots.1.at(site), plots.2.at(site)]
+  shapes = rects.map(rect => Shape.rect(rect))
+  area = Area.of(shapes)
+  expect wanted_numbers(area) == plain.numbers_where(area.bounds(), (x, y) => {
     rects.any(rect => rect.contains(Rect { x, y, width: 1, height: 1 }))
   })
+}
+
+test "they have each cell of some polygons, once" (site: Site, seed: Int) {
+  set_time_limit(120s)
+  var rng = random.new(seed)
+  ground = Rect { x: site.x, y: site.y, width: 216, height: 216 }
+  polygons = plain_fields.any_polygons(ground, edit rng)
+  shapes = outline.of_polygons(polygons).map(part => Shape.outline(part))
+  found = if shapes.is_empty() { List<Int>() } else { wanted_numbers(Area.of(shapes)) }
+  expect found == plain.numbers_where(ground, (x, y) => plain_fields.has(polygons, x, y))
 }
 
 test "a square's part is a sole rectangle only if one shape has all of it" {

@@ -3,13 +3,24 @@
 // rectangle.
 import ./blocks { Rows }
 import ./curve { Square }
-import ./grid { Rect }
+import ./grid { Cell, Rect }
 import ./polygon { Edge, Polygon }
 
 // The part of a polygon that's in a rectangle. An edge that passes west of all of it is kept only
 // as two flips. Those are rows from which, going south, inside and outside change places. Where two
 // such edges meet their flips cancel, so few are left.
 pub type Outline { pub readonly bounds: Rect, edges: List<Edge>, flips: List<Int> = [] }
+
+spec fn edges_west(edges: [Edge], cell: Cell) -> Int { edges.count(edge => edge.is_west_of(cell)) }
+spec fn flips_north(flips: [Int], cell: Cell) -> Int { flips.count(y => y <= cell.y) }
+
+pub spec fn Outline.has(self, cell: Cell) -> Bool {
+  opaque
+
+  claim if result { @bounds.has(cell) }
+
+  @bounds.has(cell) and (edges_west(@edges, cell) + flips_north(@flips, cell)) % 2 == 1
+}
 
 // Adds a flip, or cancels the last if it's the same.
 fn add_flip(edit flips: List<Int>, y: Int) {

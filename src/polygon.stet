@@ -1,5 +1,5 @@
 // A field's boundary, and where its edges pass the centres of cells.
-import ./grid { Rect }
+import ./grid { Cell, Rect }
 
 // Corners are placed to a hundredth of a cell.
 pub const cell_size = 100
@@ -10,6 +10,16 @@ pub data Corner { x: Hundredths, y: Hundredths }
 pub type Ring = List<Corner> where it.size >= 4 and it[0] == it[it.size - 1]
 
 pub data Polygon { rings: List<Ring> } where rings.size > 0
+
+// Whether a ray that goes west from a cell's centre crosses the edge from a to b. The centre counts
+// as a hair further east, and a far smaller one further south, which settles each tie.
+pub spec fn is_crossed(a: Corner, b: Corner, cell: Cell) -> Bool {
+  opaque
+
+  (x, y) = (100 * cell.x + 50, 100 * cell.y + 50)
+  side = (x - a.x) * (b.y - a.y) - (y - a.y) * (b.x - a.x)
+  (a.y <= y < b.y and side >= 0) or (b.y <= y < a.y and side <= 0)
+}
 
 // The first column or row whose centres are at or after a place.
 fn first_centre(from: Int) -> Int { (from - cell_size / 2).ceil_div(cell_size) }
@@ -34,6 +44,8 @@ pub data Edge { north: Corner, south: Corner } where north.y <= south.y
 fn Edge.between(a: Corner, b: Corner) -> Edge {
   if a.y <= b.y { Edge { north: a, south: b } } else { Edge { north: b, south: a } }
 }
+
+pub spec fn Edge.is_west_of(self, cell: Cell) -> Bool { is_crossed(@north, @south, cell) }
 
 pub fn Polygon.edges(self) -> List<Edge> {
   var edges = List<Edge>()

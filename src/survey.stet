@@ -195,7 +195,7 @@ fn shapes_near(chosen: [Size], shapes: [Shape], ground: Rect) -> List<Size> {
     }
   }
 
-  chosen.filter(i => shapes[i].bounds().overlaps(ground))
+  chosen.filter(i => shapes[i].reaches(ground))
 }
 
 // The same, for one of its quarters.

@@ -147,9 +147,8 @@ fn plan(square: Square, level: Int, request: Request) -> List<Job> {
 
   proof curve.grid_is_on_curve()
 
-  first = all.within(square, request) else panic("the square is around the shapes")
   var jobs = List<Job>()
-  divide(first, level, request, edit jobs)
+  if all.within(square, request) is some(first) { divide(first, level, request, edit jobs) }
   jobs
 }
 
