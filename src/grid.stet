@@ -78,6 +78,21 @@ pub fn Rect.aligned(self, step: Length) -> Rect {
   Rect { x, y, width: @right().round_up(step) - x, height: @bottom().round_up(step) - y }
 }
 
+pub type Side = west | east | north | south
+
+// Returns the strip along one side and then the rest, or none if the strip would be all of it.
+pub fn Rect.peel(self, along: Side, depth: Length) -> (Rect, Rect)? {
+  (width, height) = (@width - depth, @height - depth)
+  match along {
+    :west if width > 0 => (Rect { ..self, width: depth }, Rect { ..self, x: @x + depth, width })
+    :east if width > 0 => (Rect { ..self, x: @x + width, width: depth }, Rect { ..self, width })
+    :north if height > 0 => (Rect { ..self, height: depth }, Rect { ..self, y: @y + depth, height })
+    :south if height > 0 =>
+      (Rect { ..self, y: @y + height, height: depth }, Rect { ..self, height })
+    else => none
+  }
+}
+
 // Cuts a rectangle in two, where the largest of the grid's squares meet inside it. Returns none if
 // it's all in one square that's 2^level cells wide.
 pub fn Rect.split(self, level: Size) -> (Rect, Rect)? {
@@ -85,11 +100,9 @@ pub fn Rect.split(self, level: Size) -> (Rect, Rect)? {
   seam_level = max(across, down).bit_width() - 1
   if seam_level < level { return none }
   if across > down {
-    x = (@right() - 1) >> seam_level << seam_level
-    (Rect { ..self, width: x - @x }, Rect { ..self, x, width: @right() - x })
+    @peel(:west, ((@right() - 1) >> seam_level << seam_level) - @x)
   } else {
-    y = (@bottom() - 1) >> seam_level << seam_level
-    (Rect { ..self, height: y - @y }, Rect { ..self, y, height: @bottom() - y })
+    @peel(:north, ((@bottom() - 1) >> seam_level << seam_level) - @y)
   }
 }
 

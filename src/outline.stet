@@ -3,7 +3,7 @@
 // rectangle.
 import ./blocks { Rows }
 import ./curve { Square }
-import ./grid { Cell, Rect }
+import ./grid { Cell, Rect, Side }
 import ./polygon { Edge, Polygon }
 
 // The part of a polygon that's in a rectangle. An edge that passes west of all of it is kept only
@@ -120,12 +120,47 @@ fn Outline.divide(take self, edit parts: List<Outline>) {
   if @within(second) is some(part) { part.divide(edit parts) }
 }
 
-// Returns outlines that have the cells that are in any of the polygons.
+// Unlike `reaches`, this is exact.
+fn Outline.has_any_in(self, ground: Rect) -> Bool {
+  part = @within(ground) else return false
+  if part.bounds.split(blocks.level) is some((first, second)) {
+    return part.has_any_in(first) or part.has_any_in(second)
+  }
+
+  var rows = blocks.empty
+  part.add_to(edit rows, curve.square_at(part.bounds.x, part.bounds.y, blocks.level))
+  blocks.has_any(rows)
+}
+
+fn have_any_in(parts: [Outline], ground: Rect) -> Bool {
+  parts.any(part => part.has_any_in(ground))
+}
+
+// Returns the smallest rectangle around the parts' cells, if they have any. A sharp corner can be
+// far from the nearest, so it takes ever narrower strips off each side.
+fn around_cells(parts: [Outline]) -> Rect? {
+  var around = (try parts.first()).bounds
+  for part in parts { around = around.spanning(part.bounds) }
+  if not have_any_in(parts, around) { return none }
+
+  for level in reverse 0..grid.levels {
+    for side in Side.all {
+      (strip, rest) = around.peel(side, 1 << level) else continue
+      if not have_any_in(parts, strip) { around = rest }
+    }
+  }
+
+  around
+}
+
+// Returns outlines that have the cells that are in any of the polygons. Together their bounds are
+// those of the smallest mask of these cells, and there are none if there's no cell.
 pub fn of_polygons(polygons: [Polygon]) -> List<Outline> {
   var parts = List<Outline>()
   for each in polygons {
     if each.bounds() is some(bounds) { Outline { bounds, edges: each.edges() }.divide(edit parts) }
   }
 
-  parts
+  around = around_cells(parts) else return []
+  parts.filter_map(part => part.within(around))
 }

@@ -42,12 +42,20 @@ fn Frame.at(self, site: Site) -> Rect {
   Rect { x, y, width: @width, height: @height }
 }
 
-test "outlines have the cells that the rule gives" (site: Site, frame: Frame, seed: Int) {
+fn span_of(outlines: [Outline]) -> Rect? {
+  var span = (try outlines.first()).bounds
+  for each in outlines { span = span.spanning(each.bounds) }
+  span
+}
+
+test "outlines have the rule's cells, and the least bounds" (site: Site, frame: Frame, seed: Int) {
   set_time_limit(120s)
   var rng = random.new(seed)
   ground = frame.at(site)
   polygons = any_polygons(ground, edit rng)
-  expect cells_around(of_polygons(polygons), ground) == plain_fields.cells_in(polygons, ground)
+  (outlines, cells) = (of_polygons(polygons), plain_fields.cells_in(polygons, ground))
+  expect cells_around(outlines, ground) == cells
+  expect span_of(outlines) == plain_fields.bounds_of(cells)
 }
 
 fn shape_of(corners: [Corner]) -> List<Polygon> { [Polygon { rings: [ring_of(corners)] }] }
@@ -69,6 +77,14 @@ test "that's exact along edges that cross the whole grid" (seed: Int) {
     ground = curve.square_at(x, if is_rising { grid.side - 1 - x } else { x }, blocks.level).rect()
     expect cells_around(of_polygons(polygons), ground) == plain_fields.cells_in(polygons, ground)
   }
+}
+
+test "a long spike that has no cell is left out of the bounds" {
+  (near, far) = (Corner { x: 800_000, y: 800_000 }, Corner { x: 800_200, y: 800_300 })
+  tip = Corner { x: each(0, 800_000, 1_700_001), y: each(7, 800_000, 1_600_000) }
+  box = [near, Corner { ..near, x: far.x }, far, Corner { ..near, y: far.y }].list()
+  expect span_of(of_polygons(shape_of(box + [near, tip].list()))) == Rect.of(8000, 8000, 2, 3)
+  expect of_polygons(shape_of([near, tip, tip])).is_empty()
 }
 
 test "ground that no edge passes through is all inside or all outside" {

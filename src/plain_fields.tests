@@ -37,6 +37,12 @@ pub fn cells_in(polygons: [Polygon], ground: Rect) -> List<(Int, Int)> {
   cells
 }
 
+pub fn bounds_of(cells: [(Int, Int)]) -> Rect? {
+  (xs, ys) = (cells.map(cell => cell.0), cells.map(cell => cell.1))
+  (x, y) = (try xs.min(), try ys.min())
+  Rect { x, y, width: (try xs.max()) - x + 1, height: (try ys.max()) - y + 1 }
+}
+
 pub fn ring_of(corners: [Corner]) -> Ring { corners + corners[..1] }
 
 // Most are on the centres or the sides of cells, so that edges often pass through centres.
