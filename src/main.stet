@@ -5,15 +5,14 @@ import io
 import random
 import system
 import time { Date }
-import ./area { Area, Shape }
+import ./area { Shape }
 import ./catalog { Name }
+import ./finding { Show }
 import ./grid { Length, Rect }
 import ./index
 import ./intake { Picture }
 import ./mosaic { Period }
 import ./pbm { Mask }
-import ./report
-import ./view
 import ./weather
 
 // Only a batch changes an index, and `generate` writes its scenes.
@@ -45,7 +44,6 @@ data Find {
     not rects.is_empty() or not mask.is_empty(), "give a rectangle or a --mask"
 
 type Count = Int where it >= 1
-type Show = parts | totals | map
 type SceneFiles = List<cli.File> where it.size > 0
 
 Command is cli.Cli
@@ -156,16 +154,7 @@ fn list_scenes(folder: Path) {
 fn find_view(folder: Path, options: Find) {
   shapes = options.rects.map(rect => Shape.rect(rect))
     + options.mask.map(file => Shape.mask(read_mask(file)))
-  period = Period { from: options.from, to: options.to }
-  match options.show {
-    :parts => report.parts(view.find(folder, shapes, period, :rects))
-    :totals => report.totals(view.find(folder, shapes, period, :counts))
-    :map => {
-      bounds = Area.of(shapes).bounds()
-      lattice = report.lattice_over(bounds)
-      report.map(view.find(folder, shapes, period, :samples(lattice)), bounds, lattice)
-    }
-  }
+  finding.print_area(folder, shapes, Period { from: options.from, to: options.to }, options.show)
 }
 
 fn run(command: Command) {

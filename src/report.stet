@@ -7,6 +7,16 @@ import ./notes { Lattice }
 import ./sheet { Run }
 import ./view { View }
 
+// A view that needs nothing more from the index. Parts take less memory before they're text.
+pub type Report = text(Text) | parts(View)
+
+pub fn Report.print(self) {
+  match self {
+    :text(text) => io.write_stdout(text)
+    :parts(found) => print_parts(found)
+  }
+}
+
 // The section that has the cells of a rank.
 fn section_of(found: View, rank: Size) -> Size {
   claim every i in 0..found.supplies.size {
@@ -36,10 +46,10 @@ fn heading(found: View, section: Size) -> Text {
   text
 }
 
-pub fn totals(found: View) {
+pub fn totals(found: View) -> Report {
   var text = ""
   for section in 0..=found.supplies.size { add_heading(edit text, found, section) }
-  io.write_stdout(text)
+  :text(text)
 }
 
 // Text is made in batches of about this many lines, which stay in a core's cache.
@@ -108,7 +118,9 @@ fn text_of(found: View, runs: [read Run], start: Size, end: Size) -> List<u8> {
   text.into_bytes()
 }
 
-pub fn parts(found: View) {
+pub fn parts(take found: View) -> Report { :parts(found) }
+
+fn print_parts(found: View) {
   runs = listing.in_order(found.cuts)
   check_counts(found, runs)
   batches = batches_of(runs)
@@ -160,7 +172,7 @@ pub fn lattice_over(bounds: Rect) -> Lattice {
 }
 
 // Draws the view with a mark for each scene, and then the totals as its key.
-pub fn map(found: View, bounds: Rect, lattice: Lattice) {
+pub fn map(found: View, bounds: Rect, lattice: Lattice) -> Report {
   var rows = List.filled(lattice.ys.size, List.filled(lattice.xs.size, u8(' '))), text = ""
   for sample in found.samples {
     rows[sample.row][sample.column] = mark_of(found, section_of(found, sample.rank))
@@ -179,5 +191,5 @@ pub fn map(found: View, bounds: Rect, lattice: Lattice) {
     add_heading(edit text, found, section)
   }
 
-  io.write_stdout(text)
+  :text(text)
 }

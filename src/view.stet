@@ -5,7 +5,7 @@ part proofs/view
 import cores
 import time { Date }
 import ./area { Area, Shape }
-import ./catalog { Name, Scene }
+import ./catalog { Catalog, Name, Scene }
 import ./curve { Square }
 import ./grid { Cell, Rect }
 import ./index
@@ -419,13 +419,19 @@ fn view_from(
   view
 }
 
-pub fn find(folder: Path, shapes: [Shape], period: Period, detail: Detail) -> View {
+pub fn find(
+  contents: Catalog,
+  ranges: index.Ranges,
+  shapes: [Shape],
+  period: Period,
+  detail: Detail,
+) -> View {
   claim never uses files except [files.read]
   claim if succeeds { result.adds_up_to(shapes) }
 
   // It asks the index for all of the area, and the view is right for the scenes that it's given.
   claim if succeeds {
-    any index.Ranges.scenes_over(ranges, _, ground) returned scenes {
+    any index.Ranges.scenes_over(_, _, ground) returned scenes {
       (every cell: Cell {
         if shapes.any(shape => shape.has(cell)) { ground.has(cell) }
       })
@@ -437,7 +443,6 @@ pub fn find(folder: Path, shapes: [Shape], period: Period, detail: Detail) -> Vi
     }
   }
 
-  (contents, ranges) = index.open(folder)
   scenes = ranges.scenes_over(contents, Area.of(shapes).bounds())
   view_from(ranges, scenes, shapes, period, detail)
 }
