@@ -7,6 +7,7 @@ import system
 import time { Date }
 import ./area { Shape }
 import ./catalog { Name }
+import ./fields { Field }
 import ./finding { Show }
 import ./grid { Length, Rect }
 import ./index
@@ -36,12 +37,16 @@ data Generate {
 data Find {
   rects: List<Rect>,     // a rectangle of the area, whose top left cell is X,Y
   mask: List<cli.File>,  // a PBM picture of some of the area, for any other shape
+  fields: cli.File?,     // named boundaries, in place of those, for a view of each
   from: Date?,           // use no scene from before this day
   to: Date?,             // use no scene from after this day
   show: Show = :parts,   // each scene's rectangles, just their totals, or a picture
 }
   where not (from is some(first) and to is some(last) and first > last), "--from is after --to",
-    not rects.is_empty() or not mask.is_empty(), "give a rectangle or a --mask"
+    fields is not none or not rects.is_empty() or not mask.is_empty(),
+    "give a rectangle, a --mask or --fields",
+    fields is none or (rects.is_empty() and mask.is_empty()),
+    "--fields can't go with a rectangle or a --mask"
 
 type Count = Int where it >= 1
 type SceneFiles = List<cli.File> where it.size > 0
@@ -53,12 +58,13 @@ Generate is cli.Cli { area as "X,Y,WxH", from as "--from DATE" }
 Find is cli.Cli {
   rects as "X,Y,WxH",
   mask as "--mask FILE",
+  fields as "--fields FILE",
   from as "--from DATE",
   to as "--to DATE",
   show as "--show"
 }
 
-// A file that isn't a usable scene or mask.
+// A file that isn't a usable scene, mask or list of fields.
 data BadFile { file: Text, reason: Text }
 
 fn bad_picture(file: cli.File, problem: pbm.Problem) -> BadFile {
@@ -68,6 +74,13 @@ fn bad_picture(file: cli.File, problem: pbm.Problem) -> BadFile {
 fn read_mask(file: cli.File) -> Mask {
   contents = io.read(file.path())
   pbm.decode(contents) catch problem { fail bad_picture(file, problem) }
+}
+
+fn read_fields(file: cli.File) -> List<Field> {
+  contents = io.read(file.path())
+  fields.parse(contents) catch problem {
+    fail BadFile { file: "{file}", reason: problem.message() }
+  }
 }
 
 // A scene is named after its file, less the folder and ".pbm".
@@ -152,9 +165,14 @@ fn list_scenes(folder: Path) {
 }
 
 fn find_view(folder: Path, options: Find) {
+  period = Period { from: options.from, to: options.to }
+  if options.fields is some(file) {
+    return finding.print_fields(folder, read_fields(file), period, options.show)
+  }
+
   shapes = options.rects.map(rect => Shape.rect(rect))
     + options.mask.map(file => Shape.mask(read_mask(file)))
-  finding.print_area(folder, shapes, Period { from: options.from, to: options.to }, options.show)
+  finding.print_area(folder, shapes, period, options.show)
 }
 
 fn run(command: Command) {

@@ -589,6 +589,9 @@ test "a wrong command line exits with 2" with scenarios {
       "generate in 0,0,1x1 --from 9999-12-31 --count 2",
       "find ix",
       "find ix 0,0,0x1",
+      "find ix --fields",
+      "find ix --fields one.txt 0,0,4x4",
+      "find ix --fields one.txt --mask may.pbm",
       "find ix 0,0,1x1 --to june",
       "find ix 0,0,1x1 --from 2026-06-02 --to 2026-06-01",
     ] {
@@ -972,5 +975,168 @@ test "a map of a large area shows the source of the middle cell under each mark"
     _ = printed("add ix s0.pbm s1.pbm s2.pbm")
     map = printed("find ix 0,0,14400x4400 --show map")
     expect map.lines()[..11].join("") == "C{".".repeat(10 * 72 + 40)}B{".".repeat(30)}"
+  })
+}
+
+fn with_farmland(scene: fn()) {
+  with_tool(() => {
+    write_file("a.pbm", scene_file("2026-06-01", "0,0", ["111111", "111111", "111111", "011111"]))
+    write_file("b.pbm", scene_file("2026-06-02", "0,0", ["001111", "000111", "000000", "000000"]))
+    _ = printed("add ix a.pbm b.pbm")
+    scene()
+  })
+}
+
+test "each field has a map of just its own cells" with scenarios {
+  file = """
+    North: POLYGON ((0 0, 4 0, 4 4, 0 0))
+    South: POLYGON ((0 0, 0 4, 4 4, 0 0))
+    """
+  with_farmland(() => {
+    write_file("halves.txt", file)
+    expect printed("find ix --fields halves.txt --show map") == """
+      field North: 10 cells
+      BBAA
+       BBA
+        BB
+         B
+
+      A 2026-06-02 b: 3 cells
+      B 2026-06-01 a: 7 cells
+      . missing: 0 cells
+
+      field South: 6 cells
+      A
+      AA
+      .AA
+
+      A 2026-06-01 a: 5 cells
+      . missing: 1 cell
+
+      all fields: 16 cells
+      2026-06-02 b: 3 cells
+      2026-06-01 a: 12 cells
+      missing: 1 cell
+
+      """
+  })
+}
+
+test "fields can have holes, have several polygons and overlap" with scenarios {
+  file = "Pond field: POLYGON ((0 0, 3 0, 3 3, 0 3, 0 0), (1 1, 2 1, 2 2, 1 2, 1 1))\r\n\r\n"
+    + " Lot 7: east :multipolygon(((2 0,5 0,5 1,2 1,2 0)),((4 0,7 0,7 1,4 1,4 0)))"
+  with_farmland(() => {
+    write_file("farm.txt", file)
+    expect printed("find ix --fields farm.txt") == """
+      field Pond field: 8 cells
+      2026-06-02 b: 1 cell
+        2,0,1x1
+      2026-06-01 a: 7 cells
+        0,0,2x1
+        0,1,1x2
+        2,1,1x2
+        1,2,1x1
+      missing: 0 cells
+
+      field Lot 7: east: 5 cells
+      2026-06-02 b: 4 cells
+        2,0,4x1
+      missing: 1 cell
+        6,0,1x1
+
+      all fields: 12 cells
+      2026-06-02 b: 4 cells
+      2026-06-01 a: 7 cells
+      missing: 1 cell
+
+      """
+  })
+}
+
+test "a field's cells at ties, after rounding and where it crosses itself" with scenarios {
+  file = """
+    ties: POLYGON ((0.5 0.5, 2.5 0.5, 2.5 3.5, 0.5 3.5, 0.5 0.5))
+    down: POLYGON ((0.5049 3, 2 3, 2 4, 0.5049 4, 0.5049 3))
+    up: POLYGON ((0.505 3, 2 3, 2 4, 0.505 4, 0.505 3))
+    shed: POLYGON ((1 1, 1.4 1, 1.4 1.4, 1 1))
+    bow: POLYGON ((2 0, 6 4, 6 0, 2 4, 2 0))
+    """
+  with_farmland(() => {
+    write_file("edges.txt", file)
+    expect printed("find ix --fields edges.txt --to 2026-06-01 --show totals") == """
+      field ties: 6 cells
+      2026-06-01 a: 6 cells
+      missing: 0 cells
+
+      field down: 2 cells
+      2026-06-01 a: 1 cell
+      missing: 1 cell
+
+      field up: 1 cell
+      2026-06-01 a: 1 cell
+      missing: 0 cells
+
+      field shed: 0 cells
+
+      field bow: 8 cells
+      2026-06-01 a: 8 cells
+      missing: 0 cells
+
+      all fields: 16 cells
+      2026-06-01 a: 15 cells
+      missing: 1 cell
+
+      """
+  })
+}
+
+test "a field can be a long diagonal, or in the grid's last corner" with scenarios {
+  file = """
+    pipeline: POLYGON ((0 0, 2 0, 300002 300000, 300000 300000, 0 0))
+    corner: POLYGON ((16777214 16777216, 16777216 16777214, 16777216 16777216, 16777214 16777216))
+    """
+  with_farmland(() => {
+    write_file("long.txt", file)
+    expect printed("find ix --fields long.txt --show totals") == """
+      field pipeline: 600000 cells
+      2026-06-01 a: 8 cells
+      missing: 599992 cells
+
+      field corner: 3 cells
+      missing: 3 cells
+
+      all fields: 600003 cells
+      2026-06-01 a: 8 cells
+      missing: 599995 cells
+
+      """
+  })
+}
+
+test "the totals are printed even if no field has a cell" with scenarios {
+  with_farmland(() => {
+    write_file("none.txt", "line: POLYGON ((0 0, 4 4, 2 2, 0 0))")
+    expect printed("find ix --fields none.txt --show {each(Show.all).name}")
+      == "field line: 0 cells\n\nall fields: 0 cells\nmissing: 0 cells\n"
+    expect_failure("find gone --fields none.txt", "that folder has no index; `add` creates one")
+  })
+}
+
+test "a bad file of fields is named, with its first bad line" with scenarios {
+  good = "good: POLYGON ((0 0, 4 0, 4 4, 0 0))\n"
+  with_farmland(() => {
+    write_file("open.txt", "{good}\nopen: POLYGON ((0 0, 4 0, 4 4, 0 4))\n")
+    write_file("twice.txt", "{good}good : POLYGON ((0 0, 0 4, 4 4, 0 0))\n")
+    write_file("blank.txt", "\n")
+    expect_failure(
+      "find ix --fields open.txt",
+      "open.txt: line 3: a ring has at least four corners, and its last equals its first",
+    )
+    expect_failure(
+      "find ix --fields twice.txt",
+      "twice.txt: line 2: an earlier field has that name",
+    )
+    expect_failure("find ix --fields blank.txt", "blank.txt: it has no fields")
+    expect_failure("find ix --fields gone.txt", "gone.txt: no such file or folder")
   })
 }

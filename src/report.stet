@@ -8,10 +8,11 @@ import ./sheet { Run }
 import ./view { View }
 
 // A view that needs nothing more from the index. Parts take less memory before they're text.
-pub type Report = text(Text) | parts(View)
+pub type Report { pub readonly cell_count: Int, body: Body }
+type Body = text(Text) | parts(View)
 
 pub fn Report.print(self) {
-  match self {
+  match @body {
     :text(text) => io.write_stdout(text)
     :parts(found) => print_parts(found)
   }
@@ -28,6 +29,8 @@ fn section_of(found: View, rank: Size) -> Size {
   found.supplies.partition_point(supply => supply.rank < rank)
 }
 
+pub fn cells(count: Int) -> Text { "{count} {if count == 1 { "cell" } else { "cells" }}" }
+
 fn add_heading(edit text: Text, found: View, section: Size) {
   var count = found.missing_count
   if found.supplies.get(section) is some(supply) {
@@ -37,7 +40,7 @@ fn add_heading(edit text: Text, found: View, section: Size) {
     text.add("missing")
   }
 
-  text.add(": {count} {if count == 1 { "cell" } else { "cells" }}\n")
+  text.add(": {cells(count)}\n")
 }
 
 fn heading(found: View, section: Size) -> Text {
@@ -49,8 +52,11 @@ fn heading(found: View, section: Size) -> Text {
 pub fn totals(found: View) -> Report {
   var text = ""
   for section in 0..=found.supplies.size { add_heading(edit text, found, section) }
-  :text(text)
+  Report { cell_count: found.cell_count(), body: :text(text) }
 }
+
+// The totals of an area that has no cells.
+pub fn of_nothing() -> Report { Report { cell_count: 0, body: :text("missing: 0 cells\n") } }
 
 // Text is made in batches of about this many lines, which stay in a core's cache.
 const batch_lines = 8192
@@ -95,7 +101,7 @@ fn check_counts(found: View, runs: [read Run]) {
 
   is_right = by_rank[found.missing_rank] == found.missing_count
     and found.supplies.all(supply => by_rank[supply.rank] == supply.count)
-    and by_rank.sum() == found.missing_count + found.supplies.sum(supply => supply.count)
+    and by_rank.sum() == found.cell_count()
   if not is_right {
     panic("the rectangles don't have the cells that were counted")
   }
@@ -118,7 +124,9 @@ fn text_of(found: View, runs: [read Run], start: Size, end: Size) -> List<u8> {
   text.into_bytes()
 }
 
-pub fn parts(take found: View) -> Report { :parts(found) }
+pub fn parts(take found: View) -> Report {
+  Report { cell_count: found.cell_count(), body: :parts(found) }
+}
 
 fn print_parts(found: View) {
   runs = listing.in_order(found.cuts)
@@ -191,5 +199,5 @@ pub fn map(found: View, bounds: Rect, lattice: Lattice) -> Report {
     add_heading(edit text, found, section)
   }
 
-  :text(text)
+  Report { cell_count: found.cell_count(), body: :text(text) }
 }

@@ -55,6 +55,8 @@ pub type View {
     every i in 0..j { @supplies[i].rank < @supplies[j].rank }
   }
 
+pub fn View.cell_count(self) -> Int { @missing_count + @supplies.sum(supply => supply.count) }
+
 // Starting the other cores takes about as long as finding this many cells.
 const small_area_size = 1 << 22
 
