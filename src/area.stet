@@ -2,6 +2,7 @@
 part proofs/area
 
 import ./blocks { Chips }
+import ./cells { Cells }
 import ./curve { Square }
 import ./grid { Cell, Rect }
 import ./mosaic { Mosaic }
@@ -99,7 +100,35 @@ fn Area.near(self, square: Square) -> Area {
   Area { shapes: @shapes.filter(shape => shape.reaches(square.rect())) }
 }
 
-// If all of the area that's in a square belongs to one of its rectangles, returns that part.
+// The tiles to look for its scenes in. Outlines may be in few of those between them, as a long
+// diagonal is.
+pub fn Area.tiles(self) -> Cells {
+  claim every cell: Cell {
+    if @has(cell) { result.holds(curve.number(cell)) }
+  }
+
+  if not @shapes.any(shape => shape is :outline(_)) {
+    return curve.cells_of(@bounds().aligned(1 << patch.tile_level))
+  }
+
+  var tiles = Cells()
+  @add_tiles(curve.whole_grid, edit tiles)
+  tiles
+}
+
+fn Area.add_tiles(self, square: Square, edit tiles: Cells) {
+  if @shapes.is_empty() { return }
+  if square.level <= patch.tile_level or @shapes.any(shape => shape.covers(square.rect())) {
+    return tiles.push(square.start, square.end())
+  }
+
+  for step in 0..4 {
+    quarter = square.quarter(step)
+    @near(quarter).add_tiles(quarter, edit tiles)
+  }
+}
+
+// If all of the area that's in a square is a rectangle that one shape covers, returns that part.
 pub fn Area.sole_rect(self, square: Square) -> Rect? {
   claim if result is some(part) {
     every cell: Cell { part.has(cell) == (@has(cell) and square.has(cell)) }

@@ -1,4 +1,5 @@
 import random
+import ./fields
 import ./notes { Notes }
 import ./plain { Plot, Site }
 import ./plain_fields
@@ -53,4 +54,17 @@ test "a square's part is a sole rectangle only if one shape has all of it" {
 
   dot = Mask { bounds: Rect { x: 0, y: 0, width: 1, height: 1 }, date: none, rows: [0] }
   expect Area.of([:mask(dot)]).sole_rect(square) is none
+}
+
+test "a diagonal's scenes are looked for only in the tiles along it" {
+  [field] =
+    fields.parse("a: POLYGON ((0 0, 1 0, 40961 40960, 40960 40960, 0 0))") else panic("one field")
+  shapes = outline.of_polygons(field.polygons).map(part => Shape.outline(part))
+  tiles = Area.of(shapes).tiles()
+  for column in 0..12 {
+    for row in 0..12 {
+      tile = curve.square_at(4096 * column, 4096 * row, patch.tile_level)
+      expect tiles.meets(tile.start, tile.end()) == (column == row and row < 10)
+    }
+  }
 }

@@ -190,19 +190,9 @@ pub fn all_scenes(folder: Path) -> List<Scene> {
   contents.shelves.flat_map(each => ranges.unshelve(each)) + contents.scenes
 }
 
-// The tiles that a lookup on a shelf asks for.
-fn tiles_over(ground: Rect) -> Cells {
-  claim every cell: Cell {
-    if ground.has(cell) { result.holds(curve.number(cell)) }
-  }
-
-  curve.cells_of(ground.aligned(1 << patch.tile_level))
-}
-
-// Returns the scenes that may have seen some of this ground, in the order that they were added.
-// Their patches in other tiles may be left out.
-pub fn Ranges.scenes_over(self, contents: Catalog, ground: Rect) -> List<Scene> {
-  tiles = tiles_over(ground)
+// Returns the scenes that may have seen some of this ground in these tiles, in the order that they
+// were added. Their patches in other tiles may be left out.
+pub fn Ranges.scenes_over(self, contents: Catalog, ground: Rect, tiles: Cells) -> List<Scene> {
   var cards = List<(Size, Scene)>()
   for each in contents.shelves {
     @each_card(

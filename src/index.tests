@@ -1,5 +1,6 @@
 import random
 import system { FakeDisk }
+import ./area { Area, Shape }
 import ./plain
 
 with Fs, Disk, FileInfo, FileControl = FakeDisk.new()
@@ -83,9 +84,13 @@ fn within(scenes: [Kept], tiles: [Int]) -> List<Kept> {
     .filter(scene => not scene.tiles.is_empty())
 }
 
+fn Ranges.scenes_in(self, contents: Catalog, ground: Rect) -> List<Scene> {
+  @scenes_over(contents, ground, Area.of([Shape.rect(ground)]).tiles())
+}
+
 fn expect_scenes_over(ground: Rect, kept: [Kept]) {
   (contents, ranges) = open("ix")
-  found = ranges.scenes_over(contents, ground).map(scene => read_back(scene, ranges))
+  found = ranges.scenes_in(contents, ground).map(scene => read_back(scene, ranges))
   tiles = tiles_under(ground)
   expect within(found, tiles) == within(kept.filter(scene => scene.bounds.overlaps(ground)), tiles)
 }
@@ -206,7 +211,7 @@ test "ranges that are cut short after the index is opened are damage too" {
   }))
 
   (contents, ranges) = open("ix")
-  stored = ranges.scenes_over(contents, bounds)[0].patches[0]
+  stored = ranges.scenes_in(contents, bounds)[0].patches[0]
 
   // This leaves the right bytes in the reader's buffer, where a short read mustn't pass for them.
   var reader = patch.Reader()
@@ -214,5 +219,5 @@ test "ranges that are cut short after the index is opened are damage too" {
 
   io.open_to_write("ix/scenes.ranges").resize(stored.patch.size - 1)
   expect ranges.read(stored, [0], edit reader) fails :damaged
-  expect ranges.scenes_over(contents, bounds) fails :damaged
+  expect ranges.scenes_in(contents, bounds) fails :damaged
 }

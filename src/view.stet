@@ -433,9 +433,11 @@ pub fn find(
 
   // It asks the index for all of the area, and the view is right for the scenes that it's given.
   claim if succeeds {
-    any index.Ranges.scenes_over(_, _, ground) returned scenes {
+    any index.Ranges.scenes_over(_, _, ground, tiles) returned scenes {
       (every cell: Cell {
-        if shapes.any(shape => shape.has(cell)) { ground.has(cell) }
+        if shapes.any(shape => shape.has(cell)) {
+          ground.has(cell) and tiles.holds(curve.number(cell))
+        }
       })
         and every file: List<u8> {
           if ranges.holds(file) and scenes.all(scene => scene.is_in_bounds(file)) {
@@ -445,6 +447,7 @@ pub fn find(
     }
   }
 
-  scenes = ranges.scenes_over(contents, Area.of(shapes).bounds())
+  area = Area.of(shapes)
+  scenes = ranges.scenes_over(contents, area.bounds(), area.tiles())
   view_from(ranges, scenes, shapes, period, detail)
 }
