@@ -1,3 +1,5 @@
+import ./plain_fields { multipolygon_text, polygon_text }
+
 const triangle = "POLYGON ((0 0, 4 0, 4 4, 0 0))"
 
 fn hundredths(number: Str) -> Int {
@@ -35,23 +37,11 @@ fn Drawn.ring(self) -> Ring {
   [first, second, third].list() + @more + [first].list()
 }
 
-fn decimal(number: Int) -> Text { "{number / 100}.{(number % 100).zero_pad(2)}" }
-
-fn bracketed(items: [Text], gap: Str) -> Text {
-  "{gap}({gap}{items.join("{gap},{gap}")}{gap}){gap}"
-}
-
 test "a boundary reads back, however it's spaced" (drawing: Drawing, is_spaced: Bool) {
   gap = if is_spaced { "  " } else { "" }
   polygons = drawing.map(rings => Polygon { rings: rings.map(drawn => drawn.ring()) })
-  texts = polygons.map(each => {
-    rings =
-      each.rings.map(ring => bracketed(ring.map(at => "{decimal(at.x)} {gap}{decimal(at.y)}"), gap))
-    bracketed(rings, gap)
-  })
-
-  expect parse("a:{gap}MultiPolygon{bracketed(texts, gap)}")[0].polygons == polygons
-  expect parse("a:{gap}polygon{texts[0]}")[0].polygons == polygons[..1]
+  expect parse("a:{gap}MultiPolygon{multipolygon_text(polygons, gap)}")[0].polygons == polygons
+  expect parse("a:{gap}polygon{polygon_text(polygons[0], gap)}")[0].polygons == polygons[..1]
 }
 
 test "the first bad line is reported, counting blank ones" {

@@ -11,7 +11,9 @@ import ./cells { Cells }
 import ./curve
 import ./grid { Rect }
 import ./plain { Plot, Site }
+import ./plain_fields
 import ./plain_view
+import ./polygon { Polygon }
 
 fn scene_file(date: Str, origin: Str, rows: [Str]) -> Text {
   "P1\n# date: {date}\n# origin: {origin}\n{rows[0].size} {rows.size}\n{rows.join("\n")}\n"
@@ -1138,5 +1140,97 @@ test "a bad file of fields is named, with its first bad line" with scenarios {
     )
     expect_failure("find ix --fields blank.txt", "blank.txt: it has no fields")
     expect_failure("find ix --fields gone.txt", "gone.txt: no such file or folder")
+  })
+}
+
+// What comes after a field's name, going by `find --mask`.
+fn view_by_mask(cells: [(Int, Int)], options: Str) -> Text {
+  count = "{cells.size} {if cells.size == 1 { "cell" } else { "cells" }}\n"
+  write_file("field.pbm", pbm.encode(plain_fields.mask_of(cells) else return count))
+  count + printed("find ix --mask field.pbm {options}")
+}
+
+fn expect_views_of_masks(boundaries: [List<Polygon>], ground: Rect, dates: Str, show: Show) {
+  var file = "", expected = "", all = Ground()
+  for i, polygons in boundaries {
+    cells = plain_fields.cells_in(polygons, ground)
+    file.add("f{i}: MULTIPOLYGON{plain_fields.multipolygon_text(polygons, "")}\n")
+    expected.add("field f{i}: {view_by_mask(cells, "{dates} --show {show.name}")}\n")
+    all.extend(cells)
+  }
+
+  expected.add("all fields: {view_by_mask(all.keys(), "{dates} --show totals")}")
+  if all.is_empty() { expected.add("missing: 0 cells\n") }
+  write_file("fields.txt", file)
+  expect printed("find ix --fields fields.txt {dates} --show {show.name}") == expected
+}
+
+// Many fields are shared among the cores, and a large one's map is sampled.
+table Farm | field_count: Int | side: Int {
+  sheds    | 3                | 2
+  plots    | 9                | 20
+  ranch    | 2                | 140
+}
+
+test "each field's view is that of the smallest mask of its cells" (
+  site: Site,
+  farm: Farm,
+  show: Show,
+  days: (Day, Day),
+  seed: Int,
+) with scenarios {
+  set_time_limit(120s)
+  var rng = random.new(seed)
+  ground = Rect { x: site.x, y: site.y, width: farm.side, height: farm.side }
+  boundaries = List.filled_by(farm.field_count, _ => plain_fields.any_polygons(ground, edit rng))
+  dates = "--from 2026-06-0{min(days.0, days.1)} --to 2026-06-0{max(days.0, days.1)}"
+  with_tool(() => {
+    // With the larger number, the scenes are shelved.
+    var files = ""
+    for i in 0..[4, 30][rng.below(2)] {
+      scene = cloudy(ground, 70, edit rng)
+      write_file("s{i}.pbm", pbm.encode(Mask {
+        ..scene,
+        date: Date.of(2026, 6, rng.between(1, 4)),
+      }))
+
+      files.add(" s{i}.pbm")
+    }
+
+    _ = printed("add ix{files}")
+    expect_views_of_masks(boundaries, ground, dates, show)
+  })
+}
+
+// Writes a field around each of the first few dots.
+fn write_dot_fields(count: Int) {
+  lines = List.filled_by(count, i => "f{i}: POLYGON (({i}00 0, {i}03 0, {i}00 3, {i}00 0))")
+  write_file("dots.txt", lines.join("\n"))
+}
+
+test "nothing is printed if only the last field meets damage" with scenarios {
+  (count, show) = (each(2, 9), each(Show.all))
+  with_tool(() => {
+    _ = printed("add ix{write_dots(0, count)}")
+    var ranges = stored("ix/scenes.ranges")
+    ranges[ranges.size - 1] ^= 1
+    write_file("ix/scenes.ranges", ranges)
+
+    write_dot_fields(count - 1)
+    _ = printed("find ix --fields dots.txt --show {show.name}")
+    write_dot_fields(count)
+    expect_failure("find ix --fields dots.txt --show {show.name}", damaged)
+  })
+}
+
+test "a report on fields is all from before an add, or all from after it" with scenarios {
+  set_time_limit(120s)
+  (find, add) = ("find ix --fields dots.txt", "add ix wide.pbm")
+  (count, (first, second)) = (each(2, 9), each((find, add), (add, find)))
+  with_tool(() => {
+    _ = printed("add ix{write_dots(0, count)}")
+    write_dot_fields(count)
+    write_file("wide.pbm", scene_file("2026-07-01", "0,0", ["1".repeat(900)[..]]))
+    check_concurrent(first, second, reads: ["list ix"])
   })
 }

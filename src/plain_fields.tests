@@ -1,6 +1,7 @@
 // The rule for which cells a field has, a cell at a time, and boundaries to try it on.
 import random
 import ./grid { Rect }
+import ./pbm { Mask }
 import ./polygon { Corner, Polygon, Ring }
 
 // Unlike the program's, this ray goes north. It starts a hair east of the centre, so it meets no
@@ -43,6 +44,18 @@ pub fn bounds_of(cells: [(Int, Int)]) -> Rect? {
   Rect { x, y, width: (try xs.max()) - x + 1, height: (try ys.max()) - y + 1 }
 }
 
+// The smallest mask of some cells, if there are any.
+pub fn mask_of(cells: [(Int, Int)]) -> Mask? {
+  bounds = try bounds_of(cells)
+  stride = (bounds.width + 7) / 8
+  var rows = List.filled(stride * bounds.height, u8(0))
+  for (x, y) in cells {
+    rows[(y - bounds.y) * stride + (x - bounds.x) / 8] |= u8(0x80) >> ((x - bounds.x) % 8)
+  }
+
+  Mask { bounds, date: none, rows }
+}
+
 pub fn ring_of(corners: [Corner]) -> Ring { corners + corners[..1] }
 
 // Most are on the centres or the sides of cells, so that edges often pass through centres.
@@ -70,4 +83,20 @@ pub fn any_polygons(ground: Rect, edit rng: random.Rng) -> List<Polygon> {
   List.filled_by(rng.between(1, 2), _ => {
     Polygon { rings: List.filled_by(rng.between(1, 2), _ => any_ring(ground, edit rng)) }
   })
+}
+
+fn decimal(number: Int) -> Text { "{number / 100}.{(number % 100).zero_pad(2)}" }
+
+fn bracketed(items: [Text], gap: Str) -> Text {
+  "{gap}({gap}{items.join("{gap},{gap}")}{gap}){gap}"
+}
+
+// What follows POLYGON, with a gap around each bracket and comma.
+pub fn polygon_text(each: Polygon, gap: Str) -> Text {
+  rings = each.rings.map(ring => ring.map(at => "{decimal(at.x)} {gap}{decimal(at.y)}"))
+  bracketed(rings.map(corners => bracketed(corners, gap)), gap)
+}
+
+pub fn multipolygon_text(polygons: [Polygon], gap: Str) -> Text {
+  bracketed(polygons.map(each => polygon_text(each, gap)), gap)
 }
