@@ -112,18 +112,35 @@ pub fn Area.tiles(self) -> Cells {
   }
 
   var tiles = Cells()
+  proof curve.grid_is_on_curve()
   @add_tiles(curve.whole_grid, edit tiles)
   tiles
 }
 
 fn Area.add_tiles(self, square: Square, edit tiles: Cells) {
+  proved require square.is_on_curve()
+  claim every at: Int {
+    if (old tiles).holds(at) { tiles.holds(at) }
+  }
+
+  claim every cell: Cell {
+    if @has(cell) and square.has(cell) { tiles.holds(curve.number(cell)) }
+  }
+
   if @shapes.is_empty() { return }
   if square.level <= patch.tile_level or @shapes.any(shape => shape.covers(square.rect())) {
     return tiles.push(square.start, square.end())
   }
 
   for step in 0..4 {
+    invariant every cell: Cell {
+      if @has(cell) and square.has(cell) and square.step_of(cell) < step {
+        tiles.holds(curve.number(cell))
+      }
+    }
+
     quarter = square.quarter(step)
+    proof curve.quarter_is_on_curve(square, step)
     @near(quarter).add_tiles(quarter, edit tiles)
   }
 }

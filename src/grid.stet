@@ -82,6 +82,10 @@ pub type Side = west | east | north | south
 
 // Returns the strip along one side and then the rest, or none if the strip would be all of it.
 pub fn Rect.peel(self, along: Side, depth: Length) -> (Rect, Rect)? {
+  claim if result is some((strip, rest)) {
+    every cell: Cell { @has(cell) == (strip.has(cell) or rest.has(cell)) }
+  }
+
   (width, height) = (@width - depth, @height - depth)
   match along {
     :west if width > 0 => (Rect { ..self, width: depth }, Rect { ..self, x: @x + depth, width })
@@ -95,15 +99,28 @@ pub fn Rect.peel(self, along: Side, depth: Length) -> (Rect, Rect)? {
 
 // Cuts a rectangle in two, where the largest of the grid's squares meet inside it. Returns none if
 // it's all in one square that's 2^level cells wide.
-pub fn Rect.split(self, level: Size) -> (Rect, Rect)? {
-  (across, down) = (@x ^ (@right() - 1), @y ^ (@bottom() - 1))
-  seam_level = max(across, down).bit_width() - 1
-  if seam_level < level { return none }
-  if across > down {
-    @peel(:west, ((@right() - 1) >> seam_level << seam_level) - @x)
-  } else {
-    @peel(:north, ((@bottom() - 1) >> seam_level << seam_level) - @y)
+pub fn Rect.split(self, level: Int) -> (Rect, Rect)? {
+  require 0 <= level <= levels
+  claim if result is some((first, second)) {
+    every cell: Cell { @has(cell) == (first.has(cell) or second.has(cell)) }
   }
+
+  claim if result is none {
+    @x >> level == (@right() - 1) >> level and @y >> level == (@bottom() - 1) >> level
+  }
+
+  (east, south) = (@right() - 1, @bottom() - 1)
+  if @x >> level == east >> level and @y >> level == south >> level { return none }
+
+  (across, down) = (@x ^ east, @y ^ south)
+  seam_level = max(across, down).bit_width() - 1
+  halves = if across > down {
+    @peel(:west, (east >> seam_level << seam_level) - @x)
+  } else {
+    @peel(:north, (south >> seam_level << seam_level) - @y)
+  }
+
+  halves else panic("the seam is inside the rectangle")
 }
 
 test "a rectangle reads back from its text" (rect: Rect) { expect Rect.read("{rect}") == rect }

@@ -1,4 +1,6 @@
 // A field's boundary, and where its edges pass the centres of cells.
+part proofs/polygon
+
 import ./grid { Cell, Rect }
 
 // Corners are placed to a hundredth of a cell.
@@ -21,17 +23,51 @@ pub spec fn is_crossed(a: Corner, b: Corner, cell: Cell) -> Bool {
   (a.y <= y < b.y and side >= 0) or (b.y <= y < a.y and side <= 0)
 }
 
+// How many times that ray crosses the path through the first few corners.
+pub spec fn crossings(path: [Corner], count: Int, cell: Cell) -> Int {
+  decreases count
+  claim result >= 0
+
+  if count < 2 or count > path.size { return 0 }
+  crossings(path, count - 1, cell) + Int(is_crossed(path[count - 2], path[count - 1], cell))
+}
+
+spec fn ring_crossings(rings: [Ring], cell: Cell) -> Int {
+  rings.sum(ring => crossings(ring, ring.size, cell))
+}
+
+pub spec fn Polygon.has(self, cell: Cell) -> Bool {
+  opaque
+
+  ring_crossings(@rings, cell) % 2 == 1
+}
+
 // The first column or row whose centres are at or after a place.
 fn first_centre(from: Int) -> Int { (from - cell_size / 2).ceil_div(cell_size) }
 
 // Returns the cells whose centres are between its furthest corners, if there are any.
 pub fn Polygon.bounds(self) -> Rect? {
+  claim every cell: Cell {
+    if @has(cell) { result is some(rect) and rect.has(cell) }
+  }
+
   var low = @rings[0][0], high = @rings[0][0]
-  for ring in @rings {
-    for corner in ring {
+  for done, ring in @rings {
+    invariant every r in 0..done { are_between(@rings[r], @rings[r].size, low, high) }
+
+    for i, corner in ring {
+      invariant every r in 0..done { are_between(@rings[r], @rings[r].size, low, high) }
+      invariant are_between(ring, i, low, high)
+
       low = Corner { x: min(low.x, corner.x), y: min(low.y, corner.y) }
       high = Corner { x: max(high.x, corner.x), y: max(high.y, corner.y) }
     }
+  }
+
+  prove every cell: Cell {
+    if not is_between(cell, low, high) { not @has(cell) }
+  } by {
+    if not is_between(cell, low, high) { are_crossed_evenly(@rings, low, high, cell) }
   }
 
   (x, y) = (first_centre(low.x), first_centre(low.y))
@@ -42,15 +78,33 @@ pub fn Polygon.bounds(self) -> Rect? {
 pub data Edge { north: Corner, south: Corner } where north.y <= south.y
 
 fn Edge.between(a: Corner, b: Corner) -> Edge {
+  claim every cell: Cell { result.is_west_of(cell) == is_crossed(a, b, cell) }
+
   if a.y <= b.y { Edge { north: a, south: b } } else { Edge { north: b, south: a } }
 }
 
 pub spec fn Edge.is_west_of(self, cell: Cell) -> Bool { is_crossed(@north, @south, cell) }
 
+pub spec fn edges_west(edges: [Edge], cell: Cell) -> Int {
+  edges.count(edge => edge.is_west_of(cell))
+}
+
 pub fn Polygon.edges(self) -> List<Edge> {
+  claim every cell: Cell { @has(cell) == (edges_west(result, cell) % 2 == 1) }
+
   var edges = List<Edge>()
-  for ring in @rings {
-    for i in 1..ring.size { edges.push(Edge.between(ring[i - 1], ring[i])) }
+  for done, ring in @rings {
+    invariant every cell: Cell {
+      edges_west(edges, cell) == ring_crossings(@rings[..done], cell)
+    }
+
+    for i in 1..ring.size {
+      invariant every cell: Cell {
+        edges_west(edges, cell) == ring_crossings(@rings[..done], cell) + crossings(ring, i, cell)
+      }
+
+      edges.push(Edge.between(ring[i - 1], ring[i]))
+    }
   }
 
   edges
@@ -63,7 +117,24 @@ pub fn Edge.bottom(self) -> Int { first_centre(@south.y) }
 // The first cell in one of those rows whose centre is on the edge or east of it.
 pub fn Edge.column_at(self, y: Int) -> Int {
   require @top() <= y < @bottom()
+  claim every cell: Cell {
+    if cell.y == y { @is_west_of(cell) == (result <= cell.x) }
+  }
 
   down = cell_size * y + cell_size / 2 - @north.y
-  first_centre(@north.x + (down * (@south.x - @north.x)).ceil_div(@south.y - @north.y))
+  across = (down * (@south.x - @north.x)).ceil_div(@south.y - @north.y)
+  prove every cell: Cell {
+    if cell.y == y {
+      @is_west_of(cell) == (@north.x + across <= 100 * cell.x + 50)
+    }
+  } by {
+    rounds_up(
+      down * (@south.x - @north.x),
+      @south.y - @north.y,
+      across,
+      100 * cell.x + 50 - @north.x,
+    )
+  }
+
+  first_centre(@north.x + across)
 }
