@@ -3,11 +3,14 @@
 //   Pond field: POLYGON ((0 0, 9 0, 9 8.5, 0 0), (6 1, 8 1, 8 3, 6 1))
 //   Strips: MULTIPOLYGON (((0 10, 4 10, 4 12, 0 10)), ((6 10, 9 10, 9 12, 6 10)))
 import ./catalog { Name }
-import ./grid
+import ./grid { Cell }
 import ./polygon { Corner, Hundredths, Polygon, Ring }
 
-// It has the cells that are in any of its polygons.
 pub data Field { name: Name, polygons: List<Polygon> }
+
+pub spec fn Field.has(self, cell: Cell) -> Bool {
+  any each in @polygons { each.has(cell) }
+}
 
 pub table Mistake | message: Str {
   not_utf8        | "it isn't UTF-8 text"

@@ -4,6 +4,7 @@ import io
 import ./area { Area, Shape }
 import ./catalog { Catalog }
 import ./fields { Field }
+import ./grid { Cell }
 import ./index { Ranges }
 import ./mosaic { Period }
 import ./notes { Detail }
@@ -44,7 +45,23 @@ pub fn print_area(folder: Path, shapes: [Shape], period: Period, show: Show) {
 // A field that has no cell has no shapes, and no report.
 data Surveyed { shapes: List<Shape>, report: Report? }
 
+spec fn are_shapes_of(shapes: [Shape], field: Field) -> Bool {
+  every cell: Cell {
+    field.has(cell) == any shape in shapes { shape.has(cell) }
+  }
+}
+
 fn Search.survey(self, field: Field, show: Show) -> Surveyed {
+  // The view is of just the field's cells, and is left out only if there are none.
+  claim before view.find(_, _, asked, period, _) {
+    are_shapes_of(asked, field) and period == @period
+  }
+
+  claim if succeeds { are_shapes_of(result.shapes, field) }
+  claim if succeeds and result.report is none {
+    every cell: Cell { not field.has(cell) }
+  }
+
   shapes = outline.of_polygons(field.polygons).map(part => Shape.outline(part))
   if shapes.is_empty() { return Surveyed { shapes, report: none } }
   Surveyed { report: @report_on(shapes, show), shapes }

@@ -13,13 +13,17 @@ pub type Ring = List<Corner> where it.size >= 4 and it[0] == it[it.size - 1]
 
 pub data Polygon { rings: List<Ring> } where rings.size > 0
 
+// For a line that runs south from a to b, this is above 0 if a cell's centre is east of it.
+spec fn side_of(a: Corner, b: Corner, cell: Cell) -> Int {
+  (100 * cell.x + 50 - a.x) * (b.y - a.y) - (100 * cell.y + 50 - a.y) * (b.x - a.x)
+}
+
 // Whether a ray that goes west from a cell's centre crosses the edge from a to b. The centre counts
 // as a hair further east, and a far smaller one further south, which settles each tie.
 pub spec fn is_crossed(a: Corner, b: Corner, cell: Cell) -> Bool {
   opaque
 
-  (x, y) = (100 * cell.x + 50, 100 * cell.y + 50)
-  side = (x - a.x) * (b.y - a.y) - (y - a.y) * (b.x - a.x)
+  (y, side) = (100 * cell.y + 50, side_of(a, b, cell))
   (a.y <= y < b.y and side >= 0) or (b.y <= y < a.y and side <= 0)
 }
 
@@ -137,4 +141,29 @@ pub fn Edge.column_at(self, y: Int) -> Int {
   }
 
   first_centre(@north.x + across)
+}
+
+// Neighbors agree about an edge, even if they run opposite ways, or only one has a corner partway
+// along it.
+pub proof fn neighbors_agree(a: Corner, partway: Corner, b: Corner, cell: Cell) {
+  require (partway.x - a.x) * (b.y - a.y) == (partway.y - a.y) * (b.x - a.x)
+  require min(a.y, b.y) <= partway.y <= max(a.y, b.y)
+  claim Int(is_crossed(a, b, cell))
+    == Int(is_crossed(b, partway, cell)) + Int(is_crossed(partway, a, cell))
+
+  spec (whole, first, second) =
+    (side_of(a, b, cell), side_of(partway, a, cell), side_of(b, partway, cell))
+  prove first * (b.y - a.y) == whole * (a.y - partway.y)
+  prove second * (b.y - a.y) == whole * (partway.y - b.y)
+  opposite_signs(first, b.y - a.y, whole, a.y - partway.y)
+  opposite_signs(second, b.y - a.y, whole, partway.y - b.y)
+}
+
+// If two fields have some land's edges between them, and both have those of a cut, then each of the
+// land's cells is in just one of them.
+pub proof fn divides(land: Polygon, one: Polygon, other: Polygon, cut: [Edge], cell: Cell) {
+  claim if is_permutation(one.edges() + other.edges(), land.edges() + cut + cut)
+      and land.has(cell) {
+    one.has(cell) != other.has(cell)
+  }
 }

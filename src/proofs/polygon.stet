@@ -68,3 +68,10 @@ proof fn rounds_up(number: Int, divisor: Int, quotient: Int, other: Int) {
   require divisor > 0, (quotient - 1) * divisor < number <= quotient * divisor
   claim (quotient <= other) == (number <= other * divisor)
 }
+
+proof fn opposite_signs(a: Int, a_scale: Int, b: Int, b_scale: Int) {
+  require a * a_scale == b * b_scale
+  claim if a_scale < 0 < b_scale or b_scale < 0 < a_scale {
+    (a >= 0) == (b <= 0) and (a <= 0) == (b >= 0)
+  }
+}
