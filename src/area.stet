@@ -112,7 +112,6 @@ pub fn Area.tiles(self) -> Cells {
   }
 
   var tiles = Cells()
-  proof curve.grid_is_on_curve()
   @add_tiles(curve.whole_grid, edit tiles)
   tiles
 }

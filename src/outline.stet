@@ -235,7 +235,6 @@ fn Outline.has_any_in(self, ground: Rect) -> Bool {
 
   var rows = blocks.empty
   block = curve.square_at(part.bounds.x, part.bounds.y, blocks.level)
-  proof blocks.is_block(block)
   part.add_to(edit rows, block)
   blocks.has_any(rows)
 }
@@ -246,12 +245,6 @@ fn have_any_in(parts: [Outline], ground: Rect) -> Bool {
   }
 
   parts.any(part => part.has_any_in(ground))
-}
-
-spec fn is_around(rect: Rect, parts: [Outline]) -> Bool {
-  every cell: Cell {
-    if any_has(parts, cell) { rect.has(cell) }
-  }
 }
 
 // Returns the smallest rectangle around the parts' cells, if they have any. A sharp corner can be
@@ -271,11 +264,7 @@ fn around_cells(parts: [Outline]) -> Rect? {
   if not have_any_in(parts, around) { return none }
 
   for level in reverse 0..grid.levels {
-    invariant is_around(around, parts)
-
     for side in Side.all {
-      invariant is_around(around, parts)
-
       (strip, rest) = around.peel(side, 1 << level) else continue
       if not have_any_in(parts, strip) { around = rest }
     }

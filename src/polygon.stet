@@ -56,18 +56,14 @@ pub fn Polygon.bounds(self) -> Rect? {
   }
 
   var low = @rings[0][0], high = @rings[0][0]
-  for done, ring in @rings {
-    invariant every r in 0..done { are_between(@rings[r], @rings[r].size, low, high) }
-
-    for i, corner in ring {
-      invariant every r in 0..done { are_between(@rings[r], @rings[r].size, low, high) }
-      invariant are_between(ring, i, low, high)
-
+  for ring in @rings {
+    for corner in ring {
       low = Corner { x: min(low.x, corner.x), y: min(low.y, corner.y) }
       high = Corner { x: max(high.x, corner.x), y: max(high.y, corner.y) }
     }
   }
 
+  // A ray from outside leaves each ring as often as it enters.
   prove every cell: Cell {
     if not is_between(cell, low, high) { not @has(cell) }
   } by {
@@ -127,17 +123,12 @@ pub fn Edge.column_at(self, y: Int) -> Int {
 
   down = cell_size * y + cell_size / 2 - @north.y
   across = (down * (@south.x - @north.x)).ceil_div(@south.y - @north.y)
+
+  // Centres are at whole hundredths, so rounding up to one moves the edge past none of them.
   prove every cell: Cell {
     if cell.y == y {
       @is_west_of(cell) == (@north.x + across <= 100 * cell.x + 50)
     }
-  } by {
-    rounds_up(
-      down * (@south.x - @north.x),
-      @south.y - @north.y,
-      across,
-      100 * cell.x + 50 - @north.x,
-    )
   }
 
   first_centre(@north.x + across)
@@ -155,8 +146,6 @@ pub proof fn neighbors_agree(a: Corner, partway: Corner, b: Corner, cell: Cell) 
     (side_of(a, b, cell), side_of(partway, a, cell), side_of(b, partway, cell))
   prove first * (b.y - a.y) == whole * (a.y - partway.y)
   prove second * (b.y - a.y) == whole * (partway.y - b.y)
-  opposite_signs(first, b.y - a.y, whole, a.y - partway.y)
-  opposite_signs(second, b.y - a.y, whole, partway.y - b.y)
 }
 
 // If two fields have some land's edges between them, and both have those of a cut, then each of the

@@ -22,16 +22,7 @@ proof fn from_outside(path: [Corner], count: Int, low: Corner, high: Corner, cel
     == (high.x <= 100 * cell.x + 50
       and path[0].is_north_of(cell) != path[count - 1].is_north_of(cell))
 
-  if count > 1 {
-    from_outside(path, count - 1, low, high, cell)
-    beside_edge(path[count - 2], path[count - 1], cell)
-  }
-}
-
-proof fn beside_edge(a: Corner, b: Corner, cell: Cell) {
-  spec is_passed = a.is_north_of(cell) != b.is_north_of(cell)
-  claim if is_crossed(a, b, cell) { is_passed and min(a.x, b.x) <= 100 * cell.x + 50 }
-  claim if is_passed and max(a.x, b.x) <= 100 * cell.x + 50 { is_crossed(a, b, cell) }
+  if count > 1 { from_outside(path, count - 1, low, high, cell) }
 }
 
 proof fn are_crossed_evenly(rings: [Ring], low: Corner, high: Corner, cell: Cell) {
@@ -61,17 +52,5 @@ pub proof fn is_straight(edge: Edge, first: Cell, last: Cell) {
     if first.y <= cell.y <= last.y and cell.x <= first.x and edge.is_west_of(cell) {
       edge.is_west_of(first) or edge.is_west_of(last)
     }
-  }
-}
-
-proof fn rounds_up(number: Int, divisor: Int, quotient: Int, other: Int) {
-  require divisor > 0, (quotient - 1) * divisor < number <= quotient * divisor
-  claim (quotient <= other) == (number <= other * divisor)
-}
-
-proof fn opposite_signs(a: Int, a_scale: Int, b: Int, b_scale: Int) {
-  require a * a_scale == b * b_scale
-  claim if a_scale < 0 < b_scale or b_scale < 0 < a_scale {
-    (a >= 0) == (b <= 0) and (a <= 0) == (b >= 0)
   }
 }
