@@ -55,3 +55,4 @@ None.
   a line of only white space is blank. `5.` is a number, and `.5` isn't.
 - Fields' names are compared byte for byte. As in a scene's, line separators and marks that change
   the direction of text count as control characters.
+- A request has one file of fields. If `--fields` is given twice the last counts, as with `--from`.
