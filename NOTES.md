@@ -15,10 +15,14 @@ None.
 6. An add that fails or is killed adds all of its scenes or none.
 7. Fields that divide a piece of land along shared edges have each of its cells exactly once between
    them.
-8. Each field's view gives every one of its cells, once, to the newest scene in the date range that
-   saw it clearly, or as missing, and lists no other scene.
+8. Each field's view gives every one of its cells, once, to the newest scene in its date range that
+   saw it clearly, or as missing, and lists no other scene. That range starts at the later of
+   `--from` and the field's own first day.
 9. A report on fields comes from one state of the index, even during an add. If any field meets
    damage, none of it is printed.
+10. No field is given a cell from a scene that's older than its own first day.
+11. A file of fields with no dates gives just the report that it did before fields had first days.
+12. `all fields` lists just the scenes that some field's view lists.
 
 ## Other rules
 - The grid is 16,777,216 cells a side, and doesn't wrap.
@@ -56,3 +60,6 @@ None.
 - Fields' names are compared byte for byte. As in a scene's, line separators and marks that change
   the direction of text count as control characters.
 - A request has one file of fields. If `--fields` is given twice the last counts, as with `--from`.
+- Under `all fields`, a cell that's in several fields is missing only if it's missing in every one of
+  them. So the totals may have nothing missing, though a field with a later first day does.
+- A field's first day follows the whole boundary, so a MULTIPOLYGON has one for all of its polygons.
