@@ -1,12 +1,13 @@
-// Reads a file of fields. Each line has a name, a colon and a boundary:
+// Reads a file of fields. Each line has a name, a colon, a boundary and perhaps a first day:
 //
 //   Pond field: POLYGON ((0 0, 9 0, 9 8.5, 0 0), (6 1, 8 1, 8 3, 6 1))
-//   Strips: MULTIPOLYGON (((0 10, 4 10, 4 12, 0 10)), ((6 10, 9 10, 9 12, 6 10)))
+//   Strips: MULTIPOLYGON (((0 10, 4 10, 4 12, 0 10)), ((6 10, 9 10, 9 12, 6 10))) FROM 2026-06-03
+import time { Date }
 import ./catalog { Name }
 import ./grid { Cell }
 import ./polygon { Corner, Hundredths, Polygon, Ring }
 
-pub data Field { name: Name, polygons: List<Polygon> }
+pub data Field { name: Name, polygons: List<Polygon>, first_day: Date? }
 
 pub spec fn Field.has(self, cell: Cell) -> Bool {
   any each in @polygons { each.has(cell) }
@@ -23,6 +24,7 @@ pub table Mistake | message: Str {
   off_grid        | "a corner's X and Y are each from 0 to 16777216"
   bad_ring        | "a ring has at least four corners, and its last equals its first"
   extra_text      | "there's more after its boundary"
+  bad_date        | "FROM is followed by a space and a real date such as 2026-06-03, and no more"
 }
 
 pub type Problem = bad_line(number: Size, Mistake) | no_fields
@@ -93,7 +95,8 @@ fn read_ring(edit parser: Parser) -> Ring {
 
 fn read_polygon(edit parser: Parser) -> Polygon { Polygon { rings: parser.read_list(read_ring) } }
 
-fn parse_boundary(text: Str) -> List<Polygon> {
+// Also returns what follows the boundary's last bracket.
+fn parse_boundary(text: Str) -> (List<Polygon>, Str) {
   start = text.find_or_end('(')
   keyword = text[..start].trim_chars(" ")
   var parser = Parser { rest: text[start..] }
@@ -103,9 +106,16 @@ fn parse_boundary(text: Str) -> List<Polygon> {
     else => fail Mistake.bad_keyword
   }
 
-  parser.skip_spaces()
-  if not parser.rest.is_empty() { fail Mistake.extra_text }
-  polygons
+  (polygons, parser.rest)
+}
+
+fn parse_first_day(text: Str) -> Date? {
+  (keyword, rest) = text.trim_chars(" ").cut(' ')
+  if keyword.is_empty() { return none }
+  if not keyword.equals_no_case_ascii("FROM") { fail Mistake.extra_text }
+
+  date = rest else fail Mistake.bad_date
+  some(Date.parse(date.trim_chars(" ")) else fail Mistake.bad_date)
 }
 
 // Returns none if the line is blank. `names` are those of the fields so far.
@@ -116,7 +126,8 @@ fn parse_line(line: [u8], edit names: Set<Text>) -> Field? {
   (before, some(boundary)) = text.cut_last(':') else fail Mistake.no_colon
   name = Name.of(before.trim_chars(" ")) else fail Mistake.bad_name
   if not names.add(name) { fail Mistake.repeated_name }
-  Field { name, polygons: parse_boundary(boundary) }
+  (polygons, rest) = parse_boundary(boundary)
+  Field { name, polygons, first_day: parse_first_day(rest) }
 }
 
 const byte_order_mark = "\u{feff}"

@@ -28,6 +28,17 @@ test "a ring only has to close after rounding" {
   expect parse("a: POLYGON ((0.004 0, 4 0, 4 4, 0 0.0049))") == parse("a: {triangle}")
 }
 
+fn first_day(ending: Str) -> Date? { parse("a: {triangle}{ending}")[0].first_day }
+
+test first_day {
+  ""                          => none
+  "  \r\n"                    => none
+  " FROM 2026-06-03"          => Date.of(2026, 6, 3)
+  "from 2024-02-29"           => Date.of(2024, 2, 29)
+  "  fRoM   0000-01-01  \r\n" => Date.of(0, 1, 1)
+  " From 9999-12-31\n"        => Date.of(9999, 12, 31)
+}
+
 data Drawn { corners: (Corner, Corner, Corner), more: List<Corner> }
 type Rings = List<Drawn> where 1 <= it.size <= 3
 type Drawing = List<Rings> where 1 <= it.size <= 3
@@ -79,6 +90,21 @@ test "the first bad line is reported, counting blank ones" {
     ("a: POLYGON ((0 0, 4 0, 4 4, 0 0.005))", :bad_ring),
     ("a: {triangle})", :extra_text),
     ("a: {triangle} {triangle}", :extra_text),
+    ("a: {triangle} 2026-06-03", :extra_text),
+    ("a: {triangle} TO 2026-06-03", :extra_text),
+    ("a: {triangle} FROM2026-06-03", :extra_text),
+    ("a: {triangle}\tFROM 2026-06-03", :extra_text),
+    ("a: {triangle} FROM\t2026-06-03", :extra_text),
+    ("a: {triangle} FROM", :bad_date),
+    ("a: {triangle} FROM  ", :bad_date),
+    ("a: {triangle} FROM 2026-02-29", :bad_date),
+    ("a: {triangle} FROM 2026-6-3", :bad_date),
+    ("a: {triangle} FROM 2026-06-031", :bad_date),
+    ("a: {triangle} FROM 2026-06-03\t", :bad_date),
+    ("a: {triangle} FROM 2026-06-03 FROM 2026-06-03", :bad_date),
+    ("a: {triangle} FROM 2026-06-01 TO 2026-06-04", :bad_date),
+    ("a: {triangle} FROM 2026-06-03 10:30", :bad_keyword),
+    ("a: FROM 2026-06-03 {triangle}", :bad_keyword),
   ]
 
   for (line, mistake) in cases {
