@@ -146,6 +146,25 @@ pub fn Mosaic.want(edit self, block: Square, cells: Chips) {
   @missing.push(cells)
 }
 
+// The cells that mosaics have wanted so far, by their blocks' top left cells.
+pub type Taken { by_block: Map<(Int, Int), Chips> = Map() }
+
+pub fn Taken.new() -> Taken { Taken {} }
+
+// Stops wanting the cells that are already taken, and takes the rest.
+pub fn Mosaic.keep_untaken(edit self, edit taken: Taken) {
+  for hole in @holes {
+    edit earlier = taken.by_block.get_or_insert((Int(hole.x), Int(hole.y)), blocks.empty)
+    edit cells = @missing[hole.slot]
+    for k in 0..64 {
+      cells[k] &= ~earlier[k]
+      earlier[k] |= cells[k]
+    }
+  }
+
+  @holes.retain(hole => blocks.has_any(@missing[hole.slot]))
+}
+
 // Lists the offsets of the blocks that a scene with these bounds could supply something in.
 pub fn Mosaic.list_wanted(self, bounds: Rect, edit wanted: List<u32>) {
   claim patch.are_in_order(wanted)

@@ -19,17 +19,22 @@ test "a period includes both of its ends" {
   expect newest_first(scenes, Period { to: june(1) }) == [0]
 }
 
+// The curve's first two blocks, which meet at cell 4096.
+const ground = Rect { x: 0, y: 0, width: 128, height: 64 }
+
+fn wanting(edges: [u32]) -> Mosaic {
+  var mosaic = Mosaic(), next: Size = 0
+  for block in [curve.square_at(0, 0, 6), curve.square_at(64, 0, 6)] {
+    mosaic.want(block, blocks.of_edges(u8(block.turn), u32(block.start), edges, edit next))
+  }
+
+  mosaic
+}
+
 // Subtracts scenes from the cells 4090 to 4099, which are in two blocks. Returns what each one
 // supplies in each block, and then what's missing.
 fn outcome(scenes: [List<u32>]) -> List<(Size, List<Int>)> {
-  var mosaic = Mosaic(), given = Notes {}
-  (first, second) = (curve.square_at(0, 0, 6), curve.square_at(64, 0, 6))
-  var next: Size = 0
-  for block in [first, second] {
-    mosaic.want(block, blocks.of_edges(u8(block.turn), u32(block.start), [4090, 4100], edit next))
-  }
-
-  ground = first.rect().spanning(second.rect())
+  var mosaic = wanting([4090, 4100]), given = Notes {}
   detail = sampled.every_cell(ground)
   for rank, edges in scenes { mosaic.subtract(edges, rank, detail, edit given) }
   mosaic.finish(scenes.size, detail, edit given)
@@ -45,4 +50,20 @@ test "a scene supplies only what's still missing, and has no part if that's noth
 test "a range may end or start just where a block does" {
   expect outcome([[4095, 4096], [4096, 4097], [0, 1 << 24]])
     == [(0, [4095]), (1, [4096]), (2, [4090, 4091, 4092, 4093, 4094]), (2, [4097, 4098, 4099])]
+}
+
+fn untaken(edges: [u32], edit taken: Taken) -> List<Int> {
+  var mosaic = wanting(edges), given = Notes {}
+  mosaic.keep_untaken(edit taken)
+  mosaic.finish(0, sampled.every_cell(ground), edit given)
+  expect given.found.ledger.tallies.all(tally => tally.count > 0)
+  sampled.parts_in(given, ground).flat_map(part => part.1)
+}
+
+test "only the first mosaic to want a cell keeps it" {
+  var taken = Taken()
+  expect untaken([4095, 4097], edit taken) == [4095, 4096]
+  expect untaken([4095, 4099], edit taken) == [4097, 4098]
+  expect untaken([4093, 4100], edit taken) == [4093, 4094, 4099]
+  expect untaken([4094, 4098], edit taken) == []
 }
