@@ -1,6 +1,7 @@
 // The ground that a customer asks for. Its shapes may overlap, and their shared cells count once.
 part proofs/area
 
+import time { Date }
 import ./blocks { Chips }
 import ./cells { Cells }
 import ./curve { Square }
@@ -57,6 +58,12 @@ inline fn Shape.covers(self, ground: Rect) -> Bool {
   }
 }
 
+// No scene is older than this.
+pub const earliest_day = Date { year: 0, month: 1, day: 1 }
+
+// A shape that's asked for, and has no use for a scene from before its first day.
+pub data Parcel { shape: Shape, first_day: Date = earliest_day }
+
 // Some of an area's shapes.
 pub data Area { shapes: List<read Shape> }
 
@@ -64,13 +71,13 @@ pub spec fn Area.has(self, cell: Cell) -> Bool {
   any shape in @shapes { shape.has(cell) }
 }
 
-pub fn Area.of(shapes: [Shape]) -> Area {
+pub fn Area.of(parcels: [Parcel]) -> Area {
   claim every cell: Cell {
-    result.has(cell) == any shape in shapes { shape.has(cell) }
+    result.has(cell) == any parcel in parcels { parcel.shape.has(cell) }
   }
 
   var area = Area { shapes: [] }
-  for shape in shapes { area.shapes.push(shape) }
+  for parcel in parcels { area.shapes.push(parcel.shape) }
   area
 }
 

@@ -27,8 +27,8 @@ fn wanted_numbers(area: Area) -> List<Int> {
 
 test "the blocks have each cell of the rectangles, once" (site: Site, plots: (Plot, Plot, Plot)) {
   rects = [plots.0.at(site), plots.1.at(site), plots.2.at(site)]
-  shapes = rects.map(rect => Shape.rect(rect))
-  area = Area.of(shapes)
+  parcels = rects.map(rect => Parcel { shape: :rect(rect) })
+  area = Area.of(parcels)
   expect wanted_numbers(area) == plain.numbers_where(area.bounds(), (x, y) => {
     rects.any(rect => rect.contains(Rect { x, y, width: 1, height: 1 }))
   })
@@ -39,28 +39,29 @@ test "they have each cell of some polygons, once" (site: Site, seed: Int) {
   var rng = random.new(seed)
   ground = Rect { x: site.x, y: site.y, width: 216, height: 216 }
   polygons = plain_fields.any_polygons(ground, edit rng)
-  shapes = outline.of_polygons(polygons).map(part => Shape.outline(part))
-  found = if shapes.is_empty() { List<Int>() } else { wanted_numbers(Area.of(shapes)) }
+  parcels = outline.of_polygons(polygons).map(part => Parcel { shape: :outline(part) })
+  found = if parcels.is_empty() { List<Int>() } else { wanted_numbers(Area.of(parcels)) }
   expect found == plain.numbers_where(ground, (x, y) => plain_fields.has(polygons, x, y))
 }
 
 test "a square's part is a sole rectangle only if one shape has all of it" {
   square = curve.square_at(0, 0, 6)
   large = Rect { x: 10, y: 20, width: 500, height: 30 }
-  within = Shape.rect(Rect { x: 12, y: 20, width: 900, height: 5 })
-  beside = Shape.rect(Rect { x: 9, y: 20, width: 5, height: 5 })
-  expect Area.of([:rect(large), within]).sole_rect(square) == Rect { ..large, width: 54 }
-  expect Area.of([:rect(large), beside]).sole_rect(square) is none
+  within = Parcel { shape: :rect(Rect { x: 12, y: 20, width: 900, height: 5 }) }
+  beside = Parcel { shape: :rect(Rect { x: 9, y: 20, width: 5, height: 5 }) }
+  expect Area.of([Parcel { shape: :rect(large) }, within]).sole_rect(square)
+    == Rect { ..large, width: 54 }
+  expect Area.of([Parcel { shape: :rect(large) }, beside]).sole_rect(square) is none
 
   dot = Mask { bounds: Rect { x: 0, y: 0, width: 1, height: 1 }, date: none, rows: [0] }
-  expect Area.of([:mask(dot)]).sole_rect(square) is none
+  expect Area.of([Parcel { shape: :mask(dot) }]).sole_rect(square) is none
 }
 
 test "a diagonal's scenes are looked for only in the tiles along it" {
   [field] =
     fields.parse("a: POLYGON ((0 0, 1 0, 40961 40960, 40960 40960, 0 0))") else panic("one field")
-  shapes = outline.of_polygons(field.polygons).map(part => Shape.outline(part))
-  tiles = Area.of(shapes).tiles()
+  parcels = outline.of_polygons(field.polygons).map(part => Parcel { shape: :outline(part) })
+  tiles = Area.of(parcels).tiles()
   for column in 0..12 {
     for row in 0..12 {
       tile = curve.square_at(4096 * column, 4096 * row, patch.tile_level)

@@ -1,7 +1,7 @@
 // Carries out a `find`: opens the index, assembles what was asked for, and then prints it.
 import cores
 import io
-import ./area { Area, Shape }
+import ./area { Area, Parcel }
 import ./catalog { Catalog }
 import ./fields { Field }
 import ./grid { Cell }
@@ -22,49 +22,51 @@ fn Search.open(folder: Path, period: Period) -> Search {
   Search { contents, ranges, period }
 }
 
-fn Search.find(self, shapes: [Shape], detail: Detail) -> View {
-  view.find(@contents, @ranges, shapes, @period, detail)
+fn Search.find(self, parcels: [Parcel], detail: Detail) -> View {
+  view.find(@contents, @ranges, parcels, @period, detail)
 }
 
-fn Search.report_on(self, shapes: [Shape], show: Show) -> Report {
+fn Search.report_on(self, parcels: [Parcel], show: Show) -> Report {
   match show {
-    :parts => report.parts(@find(shapes, :rects))
-    :totals => report.totals(@find(shapes, :counts))
+    :parts => report.parts(@find(parcels, :rects))
+    :totals => report.totals(@find(parcels, :counts))
     :map => {
-      bounds = Area.of(shapes).bounds()
+      bounds = Area.of(parcels).bounds()
       lattice = report.lattice_over(bounds)
-      report.map(@find(shapes, :samples(lattice)), bounds, lattice)
+      report.map(@find(parcels, :samples(lattice)), bounds, lattice)
     }
   }
 }
 
-pub fn print_area(folder: Path, shapes: [Shape], period: Period, show: Show) {
-  Search.open(folder, period).report_on(shapes, show).print()
+pub fn print_area(folder: Path, parcels: [Parcel], period: Period, show: Show) {
+  Search.open(folder, period).report_on(parcels, show).print()
 }
 
-// A field that has no cell has no shapes, and no report.
-data Surveyed { shapes: List<Shape>, report: Report? }
+// A field that has no cell has no parcels, and no report.
+data Surveyed { parcels: List<Parcel>, report: Report? }
 
-spec fn are_shapes_of(shapes: [Shape], field: Field) -> Bool {
+spec fn are_parcels_of(parcels: [Parcel], field: Field) -> Bool {
   every cell: Cell {
-    field.has(cell) == any shape in shapes { shape.has(cell) }
+    field.has(cell) == any parcel in parcels { parcel.shape.has(cell) }
   }
 }
 
 fn Search.survey(self, field: Field, show: Show) -> Surveyed {
   // The view is of just the field's cells, and is left out only if there are none.
   claim before view.find(_, _, asked, period, _) {
-    are_shapes_of(asked, field) and period == @period
+    are_parcels_of(asked, field) and period == @period
   }
 
-  claim if succeeds { are_shapes_of(result.shapes, field) }
+  claim if succeeds { are_parcels_of(result.parcels, field) }
   claim if succeeds and result.report is none {
     every cell: Cell { not field.has(cell) }
   }
 
-  shapes = outline.of_polygons(field.polygons).map(part => Shape.outline(part))
-  if shapes.is_empty() { return Surveyed { shapes, report: none } }
-  Surveyed { report: @report_on(shapes, show), shapes }
+  first_day = field.first_day else area.earliest_day
+  parcels =
+    outline.of_polygons(field.polygons).map(part => Parcel { shape: :outline(part), first_day })
+  if parcels.is_empty() { return Surveyed { parcels, report: none } }
+  Surveyed { report: @report_on(parcels, show), parcels }
 }
 
 // With fewer fields than this, the cores do better to share each one's squares.
@@ -78,9 +80,10 @@ fn Search.survey_each(self, wanted: [Field], show: Show) -> List<Surveyed> {
   surveyed
 }
 
+// A cell that's in several fields has the scene that any of them gives it, or else is missing.
 fn Search.totals_of_all(self, surveyed: [Surveyed]) -> Report {
-  shapes = surveyed.flat_map(each => each.shapes)
-  if shapes.is_empty() { report.of_nothing() } else { @report_on(shapes, :totals) }
+  parcels = surveyed.flat_map(each => each.parcels)
+  if parcels.is_empty() { report.of_nothing() } else { @report_on(parcels, :totals) }
 }
 
 pub fn print_fields(folder: Path, wanted: [Field], period: Period, show: Show) {

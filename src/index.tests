@@ -1,6 +1,6 @@
 import random
 import system { FakeDisk }
-import ./area { Area, Shape }
+import ./area { Area, Parcel }
 import ./plain
 
 with Fs, Disk, FileInfo, FileControl = FakeDisk.new()
@@ -85,7 +85,7 @@ fn within(scenes: [Kept], tiles: [Int]) -> List<Kept> {
 }
 
 fn Ranges.scenes_in(self, contents: Catalog, ground: Rect) -> List<Scene> {
-  @scenes_over(contents, ground, Area.of([Shape.rect(ground)]).tiles())
+  @scenes_over(contents, ground, Area.of([Parcel { shape: :rect(ground) }]).tiles())
 }
 
 fn expect_scenes_over(ground: Rect, kept: [Kept]) {

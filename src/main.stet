@@ -5,7 +5,7 @@ import io
 import random
 import system
 import time { Date }
-import ./area { Shape }
+import ./area { Parcel }
 import ./catalog { Name }
 import ./fields { Field }
 import ./finding { Show }
@@ -170,9 +170,9 @@ fn find_view(folder: Path, options: Find) {
     return finding.print_fields(folder, read_fields(file), period, options.show)
   }
 
-  shapes = options.rects.map(rect => Shape.rect(rect))
-    + options.mask.map(file => Shape.mask(read_mask(file)))
-  finding.print_area(folder, shapes, period, options.show)
+  parcels = options.rects.map(rect => Parcel { shape: :rect(rect) })
+    + options.mask.map(file => Parcel { shape: :mask(read_mask(file)) })
+  finding.print_area(folder, parcels, period, options.show)
 }
 
 fn run(command: Command) {

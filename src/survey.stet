@@ -5,14 +5,15 @@
 // complete.
 part proofs/survey
 
-import ./area { Area, Shape }
+import time { Date }
+import ./area { Area, Parcel }
 import ./catalog { Stored }
 import ./curve { Square }
 import ./grid { Cell, Rect }
 import ./index
 import ./ledger { Part }
 import ./links
-import ./mosaic { Mosaic }
+import ./mosaic { Mosaic, Taken }
 import ./notes { Detail, Findings, Notes }
 import ./patch
 import ./seams
@@ -21,8 +22,8 @@ import ./sheet { Cutter }
 // Scenes are subtracted from squares of this level, which have four sheets.
 pub const mosaic_level = links.level + 1
 
-// A patch, with its scene's rank and bounds. The newest scene has rank 0.
-pub data Layer { rank: Size, bounds: Rect, stored: Stored }
+// A patch, with its scene's rank, date and bounds. The newest scene has rank 0.
+pub data Layer { rank: Size, date: Date, bounds: Rect, stored: Stored }
 
 // Whether a cell is in both its tile and its scene's bounds.
 spec fn Layer.may_have(self, cell: Cell) -> Bool {
@@ -45,7 +46,7 @@ fn Layer.reaches(self, square: Square) -> Bool {
 // The layers are newest first.
 pub data Request {
   ranges: read index.Ranges,
-  shapes: [Shape],
+  parcels: [Parcel],
   layers: [Layer],
   detail: read Detail,
   missing_rank: Size,
@@ -53,7 +54,7 @@ pub data Request {
 
 // Whether a cell is in the area.
 pub spec fn Request.wants(self, cell: Cell) -> Bool {
-  any shape in @shapes { shape.has(cell) }
+  any parcel in @parcels { parcel.shape.has(cell) }
 }
 
 pub spec fn Request.is_newest_first(self) -> Bool {
@@ -95,10 +96,10 @@ pub spec fn Request.is_in_bounds(self, file: [u8]) -> Bool {
   }
 }
 
-// A square, with the positions of the request's shapes and layers that reach it.
-pub data Job { square: Square, shapes: List<Size>, layers: List<Size> }
+// A square, with the positions of the request's parcels and layers that reach it.
+pub data Job { square: Square, parcels: List<Size>, layers: List<Size> }
 
-// Whether the job can be surveyed, and has every shape and layer that it needs.
+// Whether the job can be surveyed, and has every parcel and layer that it needs.
 pub spec fn Job.is_sound(self, request: Request) -> Bool {
   @square.is_on_curve()
     and @square.level >= mosaic_level
@@ -125,7 +126,9 @@ pub spec fn are_layers_for(chosen: [Size], layers: [Layer], square: Square) -> B
 }
 
 pub spec fn Job.has_shape_at(self, request: Request, cell: Cell) -> Bool {
-  any i in @shapes { i < request.shapes.size and request.shapes[i].has(cell) }
+  any i in @parcels {
+    i < request.parcels.size and request.parcels[i].shape.has(cell)
+  }
 }
 
 // Whether the parts have gained each of the area's cells in a square just once, and no other cell.
@@ -148,9 +151,9 @@ pub fn Job.within(self, square: Square, request: Request) -> Job? {
     none => every cell: Cell { not (square.has(cell) and request.wants(cell)) }
   }
 
-  shapes = shapes_near(@shapes, request.shapes, square.rect())
-  if shapes.is_empty() { return none }
-  Job { square, shapes, layers: layers_near(@layers, request.layers, proof_only(@square), square) }
+  parcels = parcels_near(@parcels, request.parcels, square.rect())
+  if parcels.is_empty() { return none }
+  Job { square, parcels, layers: layers_near(@layers, request.layers, proof_only(@square), square) }
 }
 
 // `chosen` are the layers for a square that's around this one.
@@ -187,15 +190,15 @@ fn layers_near(
   near
 }
 
-fn shapes_near(chosen: [Size], shapes: [Shape], ground: Rect) -> List<Size> {
+fn parcels_near(chosen: [Size], parcels: [Parcel], ground: Rect) -> List<Size> {
   claim every i in result { chosen.has(i) }
   claim every i in chosen {
     every cell: Cell {
-      if i < shapes.size and shapes[i].has(cell) and ground.has(cell) { result.has(i) }
+      if i < parcels.size and parcels[i].shape.has(cell) and ground.has(cell) { result.has(i) }
     }
   }
 
-  chosen.filter(i => shapes[i].reaches(ground))
+  chosen.filter(i => parcels[i].shape.reaches(ground))
 }
 
 // The same, for one of its quarters.
@@ -219,7 +222,25 @@ fn Job.area(self, request: Request) -> Area {
   claim every cell: Cell { result.has(cell) == @has_shape_at(request, cell) }
 
   var area = Area { shapes: [] }
-  for i in @shapes { area.shapes.push(request.shapes[i]) }
+  for i in @parcels { area.shapes.push(request.parcels[i].shape) }
+
+  area
+}
+
+// Returns the first days that its parcels have, earliest first.
+fn Job.first_days(self, request: Request) -> List<Date> {
+  var days = @parcels.map(i => request.parcels[i].first_day)
+  days.sort()
+  days.dedup()
+  days
+}
+
+// The area of its parcels that have this first day.
+fn Job.area_with(self, first_day: Date, request: Request) -> Area {
+  var area = Area { shapes: [] }
+  for i in @parcels {
+    if request.parcels[i].first_day == first_day { area.shapes.push(request.parcels[i].shape) }
+  }
 
   area
 }
@@ -321,7 +342,30 @@ fn Surveyor.assemble(edit self, job: Job, request: Request) {
     }
   }
 
-  job.area(request).want(job.square, edit @mosaic)
+  // The earliest day goes first, so it takes the cells that its parcels share with later ones.
+  first_days = job.first_days(request)
+  var taken = Taken()
+  for first_day in first_days {
+    job.area_with(first_day, request).want(job.square, edit @mosaic)
+    if first_days.size > 1 { @mosaic.keep_untaken(edit taken) }
+    @fill_mosaic(job, first_day, request)
+  }
+
+  edit found = @notes.found
+  for step in 0..4 {
+    square = job.square.quarter(step)
+    @cutter.cut(
+      edit @notes.sheets[notes.sheet_at(square.x, square.y)],
+      square,
+      @job,
+      edit found.cuts,
+      edit found.open,
+    )
+  }
+}
+
+// Gives out all that the mosaic wants, using no scene from before a day.
+fn Surveyor.fill_mosaic(edit self, job: Job, first_day: Date, request: Request) {
   for done, i in job.layers {
     invariant every cell: Cell {
       if @mosaic.lacks(cell) { job.square.has(cell) }
@@ -342,6 +386,7 @@ fn Surveyor.assemble(edit self, job: Job, request: Request) {
     proof next_layer(job, done, request)
     layer = request.layers[i]
     if @mosaic.is_complete() { break }
+    if layer.date < first_day { continue }
     @mosaic.list_wanted(layer.bounds, edit @wanted)
     if @wanted.is_empty() { continue }
     request.ranges.read(layer.stored, @wanted, edit @reader)
@@ -350,16 +395,4 @@ fn Surveyor.assemble(edit self, job: Job, request: Request) {
 
   proof none_has(job, request)
   @mosaic.finish(request.missing_rank, request.detail, edit @notes)
-
-  edit found = @notes.found
-  for step in 0..4 {
-    square = job.square.quarter(step)
-    @cutter.cut(
-      edit @notes.sheets[notes.sheet_at(square.x, square.y)],
-      square,
-      @job,
-      edit found.cuts,
-      edit found.open,
-    )
-  }
 }

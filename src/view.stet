@@ -4,7 +4,7 @@ part proofs/view
 
 import cores
 import time { Date }
-import ./area { Area, Shape }
+import ./area { Area, Parcel }
 import ./catalog { Catalog, Name, Scene }
 import ./curve { Square }
 import ./grid { Cell, Rect }
@@ -90,7 +90,7 @@ fn layers_of(scenes: [Scene], ranked: [Size]) -> List<Layer> {
     for done, stored in scenes[id].patches {
       invariant has_added(layers, earlier, rank, scenes[id], done)
 
-      layers.push(Layer { rank, bounds: scenes[id].bounds, stored })
+      layers.push(Layer { rank, date: scenes[id].date, bounds: scenes[id].bounds, stored })
     }
   }
 
@@ -143,7 +143,7 @@ fn plan(square: Square, level: Int, request: Request) -> List<Job> {
 
   all = Job {
     square: curve.whole_grid,
-    shapes: positions(request.shapes.size),
+    parcels: positions(request.parcels.size),
     layers: positions(request.layers.size),
   }
 
@@ -368,9 +368,9 @@ spec fn View.is_right_for(
 }
 
 // Whether each cell of the area is given just once, to a scene or as missing, and no other cell is.
-spec fn View.adds_up_to(self, shapes: [Shape]) -> Bool {
+spec fn View.adds_up_to(self, parcels: [Parcel]) -> Bool {
   every cell: Cell {
-    ledger.times(@parts, cell) == Int(any shape in shapes { shape.has(cell) })
+    ledger.times(@parts, cell) == Int(any parcel in parcels { parcel.shape.has(cell) })
   }
 }
 
@@ -378,12 +378,12 @@ spec fn View.adds_up_to(self, shapes: [Shape]) -> Bool {
 fn view_from(
   ranges: index.Ranges,
   scenes: [Scene],
-  shapes: [Shape],
+  parcels: [Parcel],
   period: Period,
   detail: Detail,
 ) -> View {
   claim never uses files except [files.read]
-  claim if succeeds { result.adds_up_to(shapes) }
+  claim if succeeds { result.adds_up_to(parcels) }
   claim every file: List<u8> {
     if succeeds and ranges.holds(file) and scenes.all(scene => scene.is_in_bounds(file)) {
       result.is_newest_clear(scenes, period, file)
@@ -392,9 +392,9 @@ fn view_from(
 
   ranked = mosaic.newest_first(scenes, period)
   layers = layers_of(scenes, ranked)
-  request = Request { ranges, shapes, layers, detail, missing_rank: ranked.size }
+  request = Request { ranges, parcels, layers, detail, missing_rank: ranked.size }
 
-  bounds = Area.of(shapes).bounds()
+  bounds = Area.of(parcels).bounds()
   square = square_around(bounds)
   is_small = bounds.width * bounds.height < small_area_size
   jobs = plan(square, if is_small { square.level } else { job_level(bounds) }, request)
@@ -421,21 +421,24 @@ fn view_from(
   view
 }
 
+// A cell that's in several parcels goes by the earliest of their first days.
 pub fn find(
   contents: Catalog,
   ranges: index.Ranges,
-  shapes: [Shape],
+  parcels: [Parcel],
   period: Period,
   detail: Detail,
 ) -> View {
+  // A sheet needs each scene's blocks together, so rectangles are only cut for one first day.
+  require detail is not :rects or parcels.all(parcel => parcel.first_day == parcels[0].first_day)
   claim never uses files except [files.read]
-  claim if succeeds { result.adds_up_to(shapes) }
+  claim if succeeds { result.adds_up_to(parcels) }
 
   // It asks the index for all of the area, and the view is right for the scenes that it's given.
   claim if succeeds {
     any index.Ranges.scenes_over(_, _, ground, tiles) returned scenes {
       (every cell: Cell {
-        if shapes.any(shape => shape.has(cell)) {
+        if parcels.any(parcel => parcel.shape.has(cell)) {
           ground.has(cell) and tiles.holds(curve.number(cell))
         }
       })
@@ -447,7 +450,7 @@ pub fn find(
     }
   }
 
-  area = Area.of(shapes)
+  area = Area.of(parcels)
   scenes = ranges.scenes_over(contents, area.bounds(), area.tiles())
-  view_from(ranges, scenes, shapes, period, detail)
+  view_from(ranges, scenes, parcels, period, detail)
 }

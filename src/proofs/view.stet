@@ -31,6 +31,7 @@ spec fn are_layers_of(layers: [Layer], scenes: [Scene], ranked: [Size], count: I
     and (every layer in layers {
       layer.rank < count
         and scenes.get(ranked[layer.rank]) is some(scene)
+        and layer.date == scene.date
         and layer.bounds == scene.bounds
         and scene.patches.has(layer.stored)
     })
@@ -50,7 +51,12 @@ spec fn has_added(layers: [Layer], earlier: [Layer], rank: Size, scene: Scene, c
     and layers.size == earlier.size + count
     and (every i in 0..earlier.size { layers[i] == earlier[i] })
     and every i in earlier.size..layers.size {
-      layers[i] == Layer { rank, bounds: scene.bounds, stored: scene.patches[i - earlier.size] }
+      layers[i] == Layer {
+        rank,
+        date: scene.date,
+        bounds: scene.bounds,
+        stored: scene.patches[i - earlier.size],
+      }
     }
 }
 
