@@ -14,6 +14,7 @@ import ./plain { Plot, Site }
 import ./plain_fields
 import ./plain_view
 import ./polygon { Polygon }
+import ./report
 
 fn scene_file(date: Str, origin: Str, rows: [Str]) -> Text {
   "P1\n# date: {date}\n# origin: {origin}\n{rows[0].size} {rows.size}\n{rows.join("\n")}\n"
@@ -1333,6 +1334,19 @@ fn expect_views_of_masks(boundaries: [List<Polygon>], ground: Rect, dates: Str, 
   expect printed("find ix --fields fields.txt {dates} --show {show.name}") == expected
 }
 
+fn add_cloudy_scenes(ground: Rect, edit rng: random.Rng) {
+  // With the larger number, the scenes are shelved.
+  var files = ""
+  for i in 0..[4, 30][rng.below(2)] {
+    scene = cloudy(ground, 70, edit rng)
+    date = Date.of(2026, 6, rng.between(1, 4))
+    write_file("{shot_name(i)}.pbm", pbm.encode(Mask { ..scene, date }))
+    files.add(" {shot_name(i)}.pbm")
+  }
+
+  _ = printed("add ix{files}")
+}
+
 // Many fields are shared among the cores, and a large one's map is sampled.
 table Farm | field_count: Int | side: Int {
   sheds    | 3                | 2
@@ -1353,20 +1367,70 @@ test "each field's view is that of the smallest mask of its cells" (
   boundaries = List.filled_by(farm.field_count, _ => plain_fields.any_polygons(ground, edit rng))
   dates = "--from 2026-06-0{min(days.0, days.1)} --to 2026-06-0{max(days.0, days.1)}"
   with_tool(() => {
-    // With the larger number, the scenes are shelved.
-    var files = ""
-    for i in 0..[4, 30][rng.below(2)] {
-      scene = cloudy(ground, 70, edit rng)
-      write_file("s{i}.pbm", pbm.encode(Mask {
-        ..scene,
-        date: Date.of(2026, 6, rng.between(1, 4)),
-      }))
+    add_cloudy_scenes(ground, edit rng)
+    expect_views_of_masks(boundaries, ground, dates, show)
+  })
+}
 
-      files.add(" s{i}.pbm")
+// The totals of some cells, given the title that each is under.
+fn totals_of(sources: Map<(Int, Int), Text>) -> Text {
+  var counts = Map<Text, Int>(), text = "{report.cells(sources.size)}\n"
+  for _, title in sources { counts.increment(title) }
+  missing = counts.swap_remove("missing") else 0
+  for entry in reverse counts.entry_list().sorted_by(entry => entry.key[..]) {
+    text.add("{entry.key}: {report.cells(entry.value)}\n")
+  }
+
+  text + "missing: {report.cells(missing)}\n"
+}
+
+data Sowing { polygons: List<Polygon>, day: Day? }
+
+fn expect_views_from_days(sowings: [Sowing], ground: Rect, from: Day, to: Day, show: Show) {
+  var file = "", expected = "", sources = Map<(Int, Int), Text>()
+  for i, sowing in sowings {
+    ending = if sowing.day is some(day) { " FROM 2026-06-0{day}" } else { "" }
+    file.add("f{i}: MULTIPOLYGON{plain_fields.multipolygon_text(sowing.polygons, "")}{ending}\n")
+
+    // --from can't be after --to, but no scene is from July.
+    first = max(from, sowing.day else from)
+    dates = if first > to {
+      "--from 2026-07-01"
+    } else {
+      "--from 2026-06-0{first} --to 2026-06-0{to}"
     }
 
-    _ = printed("add ix{files}")
-    expect_views_of_masks(boundaries, ground, dates, show)
+    cells = plain_fields.cells_in(sowing.polygons, ground)
+    expected.add("field f{i}: {view_by_mask(cells, "{dates} --show {show.name}")}\n")
+    if cells.is_empty() { continue }
+    for cell, title in printed_sources(printed("find ix --mask field.pbm {dates}")) {
+      if title != "missing" or not sources.has(cell) { sources[cell] = title }
+    }
+  }
+
+  write_file("fields.txt", file)
+  options = "--from 2026-06-0{from} --to 2026-06-0{to} --show {show.name}"
+  expect printed("find ix --fields fields.txt {options}")
+    == "{expected}all fields: {totals_of(sources)}"
+}
+
+test "a field's view is what --from gives it, and the totals follow those views" (
+  site: Site,
+  farm: Farm,
+  show: Show,
+  seed: Int,
+) with scenarios {
+  set_time_limit(120s)
+  var rng = random.new(seed)
+  ground = Rect { x: site.x, y: site.y, width: farm.side, height: farm.side }
+  sowings = List.filled_by(farm.field_count, _ => {
+    Sowing { polygons: plain_fields.any_polygons(ground, edit rng), day: Day.of(rng.below(5)) }
+  })
+
+  (from, to) = (rng.between(1, 2), rng.between(3, 4))
+  with_tool(() => {
+    add_cloudy_scenes(ground, edit rng)
+    expect_views_from_days(sowings, ground, from, to, show)
   })
 }
 

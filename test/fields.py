@@ -1,6 +1,7 @@
 #!/usr/bin/env python3
-"""Runs the built program on many fields, on a county, and on diagonals across the whole grid."""
+"""Runs the built program on many fields and first days, a county, and diagonals across the grid."""
 import collections
+import datetime
 import glob
 import math
 import os
@@ -17,12 +18,13 @@ def run(*arguments):
     return subprocess.run(command, check=True, stdout=subprocess.PIPE, text=True, timeout=60).stdout
 
 
-def find_fields(rings, show="totals"):
+def find_fields(rings, show="totals", days=None):
     """Returns what's printed for each field, and for them all. Corners are in hundredths."""
     with open("fields.txt", "w") as file:
         for i, ring in enumerate(rings):
             corners = ", ".join(f"{x / 100:.2f} {y / 100:.2f}" for x, y in ring + ring[:1])
-            file.write(f"f{i}: POLYGON (({corners}))\n")
+            ending = f" FROM {days[i]}" if days else ""
+            file.write(f"f{i}: POLYGON (({corners})){ending}\n")
     output = run("find", "index", "--fields", "fields.txt", "--show", show)
     each, together = output.split("all fields: ")
     return [text.split(": ", 1)[1][:-1] for text in each.split("field f")[1:]], together
@@ -30,6 +32,18 @@ def find_fields(rings, show="totals"):
 
 def count_in(report):
     return int(report.split()[0])
+
+
+def sum_of(reports):
+    """Adds up the totals of fields that share no cell. No two scenes have the same date."""
+    counts = collections.Counter()
+    for report in reports:
+        for line in report.splitlines()[1:]:
+            title, count = line.split(": ")
+            counts[title] += count_in(count)
+    total, missing = sum(counts.values()), counts.pop("missing")
+    rows = sorted(counts.items(), reverse=True) + [("missing", missing)]
+    return f"{total} cells\n" + "".join(f"{title}: {n} cell{'s' * (n != 1)}\n" for title, n in rows)
 
 
 def spans_of(ring):
@@ -65,6 +79,11 @@ def county(side, corner_count):
     return [corner(2 * math.pi * i / corner_count) for i in range(corner_count)]
 
 
+def square(i, j, side):
+    """Returns a ring, in steps of 100 cells."""
+    return [(10000 * (i + x), 10000 * (j + y)) for x, y in [(0, 0), (side, 0), (side, side), (0, side)]]
+
+
 def post(i):
     return 20000 * i + (50 * random.randrange(-80, 81) if 0 < i < 100 else 0)
 
@@ -74,12 +93,30 @@ run("add", "index", *sorted(glob.glob("in/*.pbm")))
 
 # 10,000 tilted fields that divide a square have each of its cells once.
 posts = {(i, j): (post(i), post(j)) for i in range(101) for j in range(101)}
-each, together = find_fields([
+tilted = [
     [posts[i, j], posts[i + 1, j], posts[i + 1, j + 1], posts[i, j + 1]][::random.choice([1, -1])]
     for i in range(100) for j in range(100)
-])
+]
+each, together = find_fields(tilted)
 assert len(each) == 10000 and sum(map(count_in, each)) == 20000**2
 assert together == f"{20000**2} cells\n" + run("find", "index", "0,0,20000x20000", "--show", "totals")
+
+# With 200 first days between them, their totals are those of their own views.
+season = [datetime.date(2026, 1, 1) + datetime.timedelta(50 + i) for i in range(200)]
+days = random.choices(season, k=10000)
+each, together = find_fields(tilted, days=days)
+assert together == sum_of(each)
+assert all(line >= str(day) for report, day in zip(each, days) for line in report.splitlines()[1:-1])
+
+# Where 10,000 fields overlap, each piece of ground goes by the earliest of its fields' days.
+places = [(i, j) for i in range(100) for j in range(100)]
+_, together = find_fields([square(i, j, 2) for i, j in places], days=days)
+pieces = collections.defaultdict(list)
+for (i, j), day in zip(places, days):
+    for piece in [(i, j), (i + 1, j), (i, j + 1), (i + 1, j + 1)]:
+        pieces[piece].append(day)
+each, _ = find_fields([square(i, j, 1) for i, j in pieces], days=list(map(min, pieces.values())))
+assert together == sum_of(each)
 
 # This is large enough to be divided into jobs, and reaches ground that has no scene.
 ring = county(14000, 5000)
@@ -87,6 +124,10 @@ write_mask("county.pbm", spans_of(ring))
 for show in ["parts", "totals", "map"]:
     [report], _ = find_fields([ring], show)
     assert report.split("\n", 1)[1] == run("find", "index", "--mask", "county.pbm", "--show", show), show
+    for day in ["2026-10-01", "2027-01-01"]:
+        [report], _ = find_fields([ring], show, [day])
+        by_mask = run("find", "index", "--mask", "county.pbm", "--show", show, "--from", day)
+        assert report.split("\n", 1)[1] == by_mask, (show, day)
 
 ring = county(41000, 100000)
 [report], together = find_fields([ring])
