@@ -64,6 +64,13 @@ pub const earliest_day = Date { year: 0, month: 1, day: 1 }
 // A shape that's asked for, and has no use for a scene from before its first day.
 pub data Parcel { shape: Shape, first_day: Date = earliest_day }
 
+// Whether a scene of this date is late enough for some parcel that has the cell.
+pub spec fn allows(parcels: [Parcel], date: Date, cell: Cell) -> Bool {
+  opaque
+
+  any parcel in parcels { parcel.shape.has(cell) and parcel.first_day <= date }
+}
+
 // Some of an area's shapes.
 pub data Area { shapes: List<read Shape> }
 

@@ -1,6 +1,7 @@
 // Carries out a `find`: opens the index, assembles what was asked for, and then prints it.
 import cores
 import io
+import time { Date }
 import ./area { Area, Parcel }
 import ./catalog { Catalog }
 import ./fields { Field }
@@ -45,14 +46,20 @@ pub fn print_area(folder: Path, parcels: [Parcel], period: Period, show: Show) {
 // A field that has no cell has no parcels, and no report.
 data Surveyed { parcels: List<Parcel>, report: Report? }
 
+// Whether they have just the field's cells, and rule out just the dates before its own first day.
 spec fn are_parcels_of(parcels: [Parcel], field: Field) -> Bool {
-  every cell: Cell {
+  (every cell: Cell {
     field.has(cell) == any parcel in parcels { parcel.shape.has(cell) }
-  }
+  })
+    and every parcel in parcels {
+      every date: Date {
+        (date < parcel.first_day) == (field.first_day is some(first) and date < first)
+      }
+    }
 }
 
 fn Search.survey(self, field: Field, show: Show) -> Surveyed {
-  // The view is of just the field's cells, and is left out only if there are none.
+  // The view is of just the field's cells and days, and is left out only if it has no cell.
   claim before view.find(_, _, asked, period, _) {
     are_parcels_of(asked, field) and period == @period
   }

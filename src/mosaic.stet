@@ -149,17 +149,66 @@ pub fn Mosaic.want(edit self, block: Square, cells: Chips) {
 // The cells that mosaics have wanted so far, by their blocks' top left cells.
 pub type Taken { by_block: Map<(Int, Int), Chips> = Map() }
 
-pub fn Taken.new() -> Taken { Taken {} }
+pub spec fn Taken.has(self, cell: Cell) -> Bool {
+  opaque
+
+  @by_block.get((cell.x / 64 * 64, cell.y / 64 * 64)) is some(cells)
+    and blocks.in_chips(cells, cell)
+}
+
+pub fn Taken.new() -> Taken {
+  claim every cell: Cell { not result.has(cell) }
+
+  Taken {}
+}
+
+// Adds some of a block's cells, and returns those that are new.
+fn Taken.add(edit self, hole: Hole, cells: Chips) -> Chips {
+  claim every cell: Cell {
+    @has(cell) == ((old self).has(cell) or (hole.has(cell) and blocks.in_chips(cells, cell)))
+  }
+
+  claim every cell: Cell {
+    if hole.has(cell) {
+      blocks.in_chips(result, cell) == (blocks.in_chips(cells, cell) and not (old self).has(cell))
+    }
+  }
+
+  edit earlier = @by_block.get_or_insert((Int(hole.x), Int(hole.y)), blocks.empty)
+  var added = blocks.empty, both = blocks.empty
+  for k in 0..64 {
+    added[k] = cells[k] & ~earlier[k]
+    both[k] = cells[k] | earlier[k]
+  }
+
+  earlier = both
+  added
+}
 
 // Stops wanting the cells that are already taken, and takes the rest.
 pub fn Mosaic.keep_untaken(edit self, edit taken: Taken) {
-  for hole in @holes {
-    edit earlier = taken.by_block.get_or_insert((Int(hole.x), Int(hole.y)), blocks.empty)
-    edit cells = @missing[hole.slot]
-    for k in 0..64 {
-      cells[k] &= ~earlier[k]
-      earlier[k] |= cells[k]
+  claim every cell: Cell {
+    @lacks(cell) == ((old self).lacks(cell) and not (old taken).has(cell))
+      and taken.has(cell) == ((old self).lacks(cell) or (old taken).has(cell))
+  }
+
+  for i, hole in @holes {
+    invariant @missing.size == old @missing.size
+      and every j in i..@holes.size { @missing[@holes[j].slot] == (old @missing)[@holes[j].slot] }
+
+    invariant every cell: Cell {
+      taken.has(cell) == (any_lacks(@holes, i, old @missing, cell) or (old taken).has(cell))
     }
+
+    invariant every j in 0..i {
+      every cell: Cell {
+        @holes[j].lacks(@missing, cell)
+          == (@holes[j].lacks(old @missing, cell) and not (old taken).has(cell))
+      }
+    }
+
+    proof next_hole(@holes, old @missing, i)
+    @missing[hole.slot] = taken.add(hole, @missing[hole.slot])
   }
 
   @holes.retain(hole => blocks.has_any(@missing[hole.slot]))

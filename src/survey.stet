@@ -65,14 +65,20 @@ pub spec fn Request.is_newest_first(self) -> Bool {
   }
 }
 
-// Whether this is the rank of the newest layer that has a cell, or else the one for missing cells.
+// Whether a layer has a cell, and isn't too old for it.
+pub spec fn Request.can_supply(self, layer: Layer, file: [u8], cell: Cell) -> Bool {
+  layer.stored.has(file, cell) and area.allows(@parcels, layer.date, cell)
+}
+
+// Whether this is the rank of the newest layer that can supply a cell, or else the one for missing
+// cells.
 pub spec fn Request.is_source(self, file: [u8], rank: Int, cell: Cell) -> Bool {
   opaque
 
   (rank == @missing_rank
-      or any layer in @layers { layer.rank == rank and layer.stored.has(file, cell) })
+      or any layer in @layers { layer.rank == rank and @can_supply(layer, file, cell) })
     and every layer in @layers {
-      if layer.stored.has(file, cell) { layer.rank >= rank }
+      if @can_supply(layer, file, cell) { layer.rank >= rank }
     }
 }
 
@@ -105,8 +111,10 @@ pub spec fn Job.is_sound(self, request: Request) -> Bool {
     and @square.level >= mosaic_level
     and request.is_newest_first()
     and are_layers_for(@layers, request.layers, @square)
-    and every cell: Cell {
-      if @square.has(cell) { @has_shape_at(request, cell) == request.wants(cell) }
+    and every i in 0..request.parcels.size {
+      every cell: Cell {
+        if @square.has(cell) and request.parcels[i].shape.has(cell) { @parcels.has(i) }
+      }
     }
 }
 
@@ -229,6 +237,8 @@ fn Job.area(self, request: Request) -> Area {
 
 // Returns the first days that its parcels have, earliest first.
 fn Job.first_days(self, request: Request) -> List<Date> {
+  claim are_days_of(result, self, request)
+
   var days = @parcels.map(i => request.parcels[i].first_day)
   days.sort()
   days.dedup()
@@ -237,6 +247,8 @@ fn Job.first_days(self, request: Request) -> List<Date> {
 
 // The area of its parcels that have this first day.
 fn Job.area_with(self, first_day: Date, request: Request) -> Area {
+  claim every cell: Cell { result.has(cell) == @has_day_at(first_day, request, cell) }
+
   var area = Area { shapes: [] }
   for i in @parcels {
     if request.parcels[i].first_day == first_day { area.shapes.push(request.parcels[i].shape) }
@@ -344,8 +356,27 @@ fn Surveyor.assemble(edit self, job: Job, request: Request) {
 
   // The earliest day goes first, so it takes the cells that its parcels share with later ones.
   first_days = job.first_days(request)
+  proof days_cover(job, first_days, request)
   var taken = Taken()
-  for first_day in first_days {
+  for done, first_day in first_days {
+    invariant @mosaic.is_complete()
+    invariant first_days.size <= 1 or every cell: Cell {
+      taken.has(cell) == is_done(job, first_days, done, request, cell)
+    }
+
+    invariant every cell: Cell {
+      ledger.times(@notes.parts(), cell)
+        == ledger.times((old @notes).parts(), cell)
+          + Int(is_done(job, first_days, done, request, cell))
+    }
+
+    invariant every file: List<u8> {
+      if request.ranges.holds(file) and request.has_sources(file, (old @notes).parts()) {
+        request.has_sources(file, @notes.parts())
+      }
+    }
+
+    proof next_day(job, first_days, done, request)
     job.area_with(first_day, request).want(job.square, edit @mosaic)
     if first_days.size > 1 { @mosaic.keep_untaken(edit taken) }
     @fill_mosaic(job, first_day, request)
@@ -366,15 +397,32 @@ fn Surveyor.assemble(edit self, job: Job, request: Request) {
 
 // Gives out all that the mosaic wants, using no scene from before a day.
 fn Surveyor.fill_mosaic(edit self, job: Job, first_day: Date, request: Request) {
+  proved require job.is_sound(request) and job.square.level == mosaic_level
+  proved require every cell: Cell {
+    if @mosaic.lacks(cell) { job.square.has(cell) and request.starts_on(first_day, cell) }
+  }
+
+  claim if succeeds {
+    @mosaic.is_complete() and every cell: Cell {
+      ledger.times(@notes.parts(), cell)
+        == ledger.times((old @notes).parts(), cell) + Int((old @mosaic).lacks(cell))
+    }
+  }
+
+  claim every file: List<u8> {
+    if succeeds and request.ranges.holds(file) and request.has_sources(file, (old @notes).parts()) {
+      request.has_sources(file, @notes.parts())
+    }
+  }
+
   for done, i in job.layers {
     invariant every cell: Cell {
-      if @mosaic.lacks(cell) { job.square.has(cell) }
+      if @mosaic.lacks(cell) { (old @mosaic).lacks(cell) }
     }
 
     invariant every cell: Cell {
       ledger.times(@notes.parts(), cell) + Int(@mosaic.lacks(cell))
-        == ledger.times((old @notes).parts(), cell)
-          + Int(job.square.has(cell) and request.wants(cell))
+        == ledger.times((old @notes).parts(), cell) + Int((old @mosaic).lacks(cell))
     }
 
     invariant every file: List<u8> {

@@ -324,24 +324,49 @@ fn run_on_cores(jobs: [Job], request: Request) -> List<Findings> {
   found
 }
 
-// Whether a scene is the newest in the period to have seen a cell clearly.
-spec fn is_newest_clear(scenes: [Scene], id: Int, period: Period, file: [u8], cell: Cell) -> Bool {
+// Whether a scene saw a cell clearly, in the period and not before the cell's first day.
+spec fn can_supply(
+  scene: Scene,
+  parcels: [Parcel],
+  period: Period,
+  file: [u8],
+  cell: Cell,
+) -> Bool {
+  period.has(scene.date) and area.allows(parcels, scene.date, cell) and scene.saw(file, cell)
+}
+
+// Whether a scene is the newest of those that can supply a cell.
+spec fn is_newest_clear(
+  scenes: [Scene],
+  id: Int,
+  parcels: [Parcel],
+  period: Period,
+  file: [u8],
+  cell: Cell,
+) -> Bool {
   0 <= id < scenes.size
-    and period.has(scenes[id].date)
-    and scenes[id].saw(file, cell)
+    and can_supply(scenes[id], parcels, period, file, cell)
     and every other in 0..scenes.size {
-      if other != id and period.has(scenes[other].date) and scenes[other].saw(file, cell) {
+      if other != id and can_supply(scenes[other], parcels, period, file, cell) {
         mosaic.is_newer(scenes, id, other)
       }
     }
 }
 
-// Whether each cell is under the name and date of the newest scene in the period that saw it
-// clearly, or else is missing and no such scene saw it.
-spec fn View.is_newest_clear(self, scenes: [Scene], period: Period, file: [u8]) -> Bool {
+// Whether each cell is under the name and date of the newest scene that can supply it, or else is
+// missing and no scene can.
+spec fn View.is_newest_clear(
+  self,
+  scenes: [Scene],
+  parcels: [Parcel],
+  period: Period,
+  file: [u8],
+) -> Bool {
   every rank: Size {
     every cell: Cell {
-      if ledger.gives(@parts, rank, cell) { @is_right_for(rank, cell, scenes, period, file) }
+      if ledger.gives(@parts, rank, cell) {
+        @is_right_for(rank, cell, scenes, parcels, period, file)
+      }
     }
   }
 }
@@ -351,16 +376,17 @@ spec fn View.is_right_for(
   rank: Int,
   cell: Cell,
   scenes: [Scene],
+  parcels: [Parcel],
   period: Period,
   file: [u8],
 ) -> Bool {
   if rank == @missing_rank {
-    return every scene in scenes { not (period.has(scene.date) and scene.saw(file, cell)) }
+    return every scene in scenes { not can_supply(scene, parcels, period, file, cell) }
   }
 
   any supply in @supplies {
     supply.rank == rank and any id in 0..scenes.size {
-      is_newest_clear(scenes, id, period, file, cell)
+      is_newest_clear(scenes, id, parcels, period, file, cell)
         and supply.name == scenes[id].name
         and supply.date == scenes[id].date
     }
@@ -386,7 +412,7 @@ fn view_from(
   claim if succeeds { result.adds_up_to(parcels) }
   claim every file: List<u8> {
     if succeeds and ranges.holds(file) and scenes.all(scene => scene.is_in_bounds(file)) {
-      result.is_newest_clear(scenes, period, file)
+      result.is_newest_clear(scenes, parcels, period, file)
     }
   }
 
@@ -410,7 +436,7 @@ fn view_from(
   view = view_of(found, scenes, ranked)
   prove every file: List<u8> {
     if have_sources(surveyed, request, file) and scenes.all(scene => scene.is_in_bounds(file)) {
-      view.is_newest_clear(scenes, period, file)
+      view.is_newest_clear(scenes, parcels, period, file)
     }
   } by {
     if have_sources(surveyed, request, file) and scenes.all(scene => scene.is_in_bounds(file)) {
@@ -444,7 +470,7 @@ pub fn find(
       })
         and every file: List<u8> {
           if ranges.holds(file) and scenes.all(scene => scene.is_in_bounds(file)) {
-            result.is_newest_clear(scenes, period, file)
+            result.is_newest_clear(scenes, parcels, period, file)
           }
         }
     }

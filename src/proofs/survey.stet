@@ -1,5 +1,65 @@
-// Lemmas about going through a job's layers.
+// Lemmas about going through a job's first days and layers.
 part of survey
+
+// Whether one of its parcels with this first day has a cell.
+spec fn Job.has_day_at(self, day: Date, request: Request, cell: Cell) -> Bool {
+  any i in @parcels {
+    i < request.parcels.size
+      and request.parcels[i].first_day == day
+      and request.parcels[i].shape.has(cell)
+  }
+}
+
+// Whether the days are in order, and include the first of each of a job's parcels.
+spec fn are_days_of(days: [Date], job: Job, request: Request) -> Bool {
+  opaque
+
+  (every i in job.parcels {
+    i < request.parcels.size and days.has(request.parcels[i].first_day)
+  })
+    and every j in 0..days.size {
+      every i in 0..j { days[i] < days[j] }
+    }
+}
+
+// Whether a cell is in a job's square, and in a parcel that has one of the first few days.
+spec fn is_done(job: Job, days: [Date], done: Int, request: Request, cell: Cell) -> Bool {
+  opaque
+
+  job.square.has(cell)
+    and any k in 0..done { k < days.size and job.has_day_at(days[k], request, cell) }
+}
+
+// Whether this is the earliest day that a cell can have a scene from.
+spec fn Request.starts_on(self, day: Date, cell: Cell) -> Bool {
+  every date: Date { area.allows(@parcels, date, cell) == (day <= date) }
+}
+
+// A cell goes by the first of the days to have it.
+proof fn next_day(job: Job, days: [Date], done: Int, request: Request) {
+  require job.is_sound(request), are_days_of(days, job, request), 0 <= done < days.size
+  claim every cell: Cell {
+    is_done(job, days, done + 1, request, cell)
+      == (is_done(job, days, done, request, cell)
+        or (job.square.has(cell) and job.has_day_at(days[done], request, cell)))
+  }
+
+  claim every cell: Cell {
+    if is_done(job, days, done + 1, request, cell) and not is_done(job, days, done, request, cell) {
+      request.starts_on(days[done], cell)
+    }
+  }
+}
+
+// Between them, the days have just the area's cells in the square.
+proof fn days_cover(job: Job, days: [Date], request: Request) {
+  require job.is_sound(request), are_days_of(days, job, request)
+  claim every cell: Cell {
+    not is_done(job, days, 0, request, cell)
+      and is_done(job, days, days.size, request, cell)
+        == (job.square.has(cell) and request.wants(cell))
+  }
+}
 
 // Whether its tile and the square share some of the curve.
 spec fn Layer.meets_tile_of(self, square: Square) -> Bool {
@@ -7,14 +67,14 @@ spec fn Layer.meets_tile_of(self, square: Square) -> Bool {
     and square.start < patch.tile_end(@stored.patch.tile)
 }
 
-// Whether none of a job's first few layers has a cell.
+// Whether none of a job's first few layers can supply a cell.
 spec fn is_past(job: Job, done: Int, request: Request, file: [u8], cell: Cell) -> Bool {
   opaque
 
   every k in 0..done {
     not (job.layers.get(k) is some(i)
       and request.layers.get(i) is some(layer)
-      and layer.stored.has(file, cell))
+      and request.can_supply(layer, file, cell))
   }
 }
 
@@ -25,7 +85,7 @@ spec fn is_unseen(mosaic: Mosaic, job: Job, done: Int, request: Request, file: [
   }
 }
 
-// The first of a job's layers to have a cell is its source.
+// The first of a job's layers that can supply a cell is its source.
 proof fn next_layer(job: Job, done: Int, request: Request) {
   require job.is_sound(request), job.square.level == mosaic_level, 0 <= done < job.layers.size
   claim job.layers[done] < request.layers.size
@@ -38,7 +98,7 @@ proof fn next_layer(job: Job, done: Int, request: Request) {
   claim every file: List<u8> {
     every cell: Cell {
       is_past(job, done + 1, request, file, cell)
-        == (is_past(job, done, request, file, cell) and not layer.stored.has(file, cell))
+        == (is_past(job, done, request, file, cell) and not request.can_supply(layer, file, cell))
     }
   }
 
@@ -47,13 +107,14 @@ proof fn next_layer(job: Job, done: Int, request: Request) {
       if request.is_in_bounds(file) and job.square.has(cell) and layer.stored.has(file, cell) {
         layer.bounds.has(cell)
           and (not is_past(job, done, request, file, cell)
+            or not request.can_supply(layer, file, cell)
             or request.is_source(file, layer.rank, cell))
       }
     }
   }
 }
 
-// A cell that none of a job's layers has is missing.
+// A cell that none of a job's layers can supply is missing.
 proof fn none_has(job: Job, request: Request) {
   require job.is_sound(request)
   claim every file: List<u8> {

@@ -60,7 +60,7 @@ spec fn has_added(layers: [Layer], earlier: [Layer], rank: Size, scene: Scene, c
     }
 }
 
-// The newest layer that has a cell is of the newest scene in the period that saw it.
+// The newest layer that can supply a cell is of the newest scene that can.
 proof fn names_sources(
   view: View,
   request: Request,
@@ -74,12 +74,12 @@ proof fn names_sources(
   require request.missing_rank == ranked.size, view.missing_rank == ranked.size
   require every supply in view.supplies { supply.is_of(scenes, ranked) }
   require scenes.all(scene => scene.is_in_bounds(file)), request.has_sources(file, view.parts)
-  claim view.is_newest_clear(scenes, period, file)
+  claim view.is_newest_clear(scenes, request.parcels, period, file)
 
   prove every rank: Size {
     every cell: Cell {
       if ledger.gives(view.parts, rank, cell) {
-        view.is_right_for(rank, cell, scenes, period, file)
+        view.is_right_for(rank, cell, scenes, request.parcels, period, file)
       }
     }
   } by {
@@ -102,9 +102,10 @@ proof fn ranks_source(
     are_layers_of(request.layers, scenes, ranked, ranked.size)
   require request.missing_rank == ranked.size, request.is_source(file, rank, cell)
   claim if rank == ranked.size {
-    every scene in scenes { not (period.has(scene.date) and scene.saw(file, cell)) }
+    every scene in scenes { not can_supply(scene, request.parcels, period, file, cell) }
   } else {
-    rank < ranked.size and is_newest_clear(scenes, ranked[rank], period, file, cell)
+    rank < ranked.size
+      and is_newest_clear(scenes, ranked[rank], request.parcels, period, file, cell)
   }
 }
 
