@@ -116,3 +116,33 @@ spec fn is_ranking(ranked: [Size], scenes: [Scene], period: Period) -> Bool {
       every i in 0..j { mosaic.is_newer(scenes, ranked[i], ranked[j]) }
     }
 }
+
+// No view of a field lists a picture from before it was sown.
+pub proof fn none_is_too_old(
+  view: View,
+  scenes: [Scene],
+  field: [Parcel],
+  period: Period,
+  file: [u8],
+  sown: Date,
+) {
+  require view.is_newest_clear(scenes, field, period, file)
+  require every parcel in field { parcel.first_day == sown }
+  claim every supply in view.supplies { supply.date >= sown }
+}
+
+// Fields together give a cell to a scene just when one of them would alone. So a customer who
+// orders from the totals lacks no picture that a field needs, and pays for none that no field does.
+pub proof fn totals_follow_fields(
+  scenes: [Scene],
+  field: [Parcel],
+  others: [Parcel],
+  period: Period,
+  file: [u8],
+  id: Int,
+  cell: Cell,
+) {
+  claim is_newest_clear(scenes, id, field + others, period, file, cell)
+    == (is_newest_clear(scenes, id, field, period, file, cell)
+      or is_newest_clear(scenes, id, others, period, file, cell))
+}
