@@ -1,5 +1,71 @@
 # Reviews
 
+## 2027-01-08, at fc74ca9
+One bug, which is of speed, and four more gaps for the owner to decide. I looked where the review
+below didn't, and found no cell given to the wrong scene and no panic. The code is the same as then,
+so that review's bug and gaps still stand.
+
+### What I tried
+- Many fields and a long archive together, with and without ground that's never clear.
+- Earlier builds: 30 indexes from before there were shelves were read, shelved and added to, and
+  files with no dates were compared with the build from before first days. 990 requests all agreed.
+- A 5 GB scene and mask, a 2 GB plain one, a checkerboard, ranges past 4 GiB, a shelf of only cloudy
+  scenes, 3,000 adds of one scene each, and a single core.
+- A staircase with a million corners, a field with 250,000 holes, one with 250,000 polygons, and
+  10,000 fields on top of each other.
+- 400 rectangles that were asked for in pieces, each of which printed as one. The order of
+  rectangles, and maps with over 62 scenes.
+- Paths with `..`, links and bytes that aren't UTF-8, names in other scripts, other ways to write
+  options, a full or closed output, and a `find` and an `add` while another add is stalled.
+
+### Bugs
+1. **Many fields on ground that's never clear take over a minute in a long archive.** Such ground is
+   ordinary: it may be water that's masked out, or inside a scene's rectangle but outside its swath.
+   - Input: 3,650 daily scenes from 2017-01-01, each 2048x2048 at 0,0, with just the western 512
+     columns clear. The fields are squares side by side from 0,0, as in
+     `f1: POLYGON ((6 0, 12 0, 12 6, 6 6, 6 0))`. Run `find index --fields FILE --show totals`.
+   - Right answer: the same report, in seconds. The ticket says that 10,000 fields with 200
+     different days "should still take a few seconds at most". The first file's ground takes 0.01 s
+     as one rectangle, `0,0,2000x2000`.
+   - What it did, on four cores, all of them busy:
+
+     | Fields | Time |
+     |-|-|
+     | 100 by 100 of 20x20 cells, with 200 first days from 2017-03-01 | 8 to 9 s |
+     | The same, with no dates | 9 s |
+     | 316 by 316 of 6x6 cells, with no dates | 78 to 80 s |
+
+   - It happens under clouds too. Over 3,650 scenes from `generate`, 10,000 fields took 0.9 s. With
+     4 cells in every 1,024 never clear, they took 11 s. With three quarters of the ground never
+     clear, 100,000 fields took 130 s, where they had taken 9 s.
+
+### For the owner to decide
+None of these gives a warning when it happens.
+
+1. **Rebuilding an index can change its views.** README.md and the message for damage both say to
+   add the scenes to a new index, but ties go by the order of adding. With two scenes of one date
+   over the same ground, `add old b.pbm` and then `add old a.pbm` gives the cells to a, and
+   `add new *.pbm` gives them to b. If `list` fails on the damaged index, nothing shows that order.
+2. **A note after a boundary can replace the boundary and its first day.** This is gap 1 below in
+   another form. The ticket says that anything else after a boundary is a bad line, but this is read
+   as a field with a long name and no date. It got 4 cells from a scene of 2026-06-01:
+
+       A: POLYGON ((0 0, 2 0, 2 1, 0 1, 0 0)) FROM 2026-06-02 # was: POLYGON ((0 0, 4 0, 4 1, 0 1, 0 0))
+
+   A line that's commented out, as in `# Old: POLYGON (…)`, is also a field, and is in the totals.
+3. **A boundary that can't be what was meant is accepted.** A hole that sticks out of its field adds
+   the ground outside, so this has cell 3,0:
+
+       A: POLYGON ((0 0, 3 0, 3 1, 0 1, 0 0), (1 0, 4 0, 4 1, 1 1, 1 0))
+
+   A ring that's given twice, or a small field in degrees, as in `5.12 52.09`, gives 0 cells, exit 0
+   and `missing: 0 cells`.
+4. **Two limits that README.md names for backups are real.** With an older scenes.catalog put back,
+   `find` gave an older scene as the newest. And an `add` to a hard-linked backup by the build at
+   620827c exited with 0, and destroyed the live index's later scene. `list` still showed that
+   scene, but `find` and adding it again both said that the index is damaged. Should earlier builds
+   be made to refuse today's indexes?
+
 ## 2027-01-07, at ce24b2c
 One small bug, and seven gaps for the owner to decide. I found no cell given to the wrong scene, no
 lost scene and no panic.
