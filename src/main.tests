@@ -1144,6 +1144,22 @@ test "a bad file of fields is named, with its first bad line" with scenarios {
   })
 }
 
+test "a second boundary on a line is an error, and hides no field" with scenarios {
+  (west, east) = ("POLYGON ((0 0, 2 0, 2 1, 0 1, 0 0))", "POLYGON ((2 0, 4 0, 4 1, 2 1, 2 0))")
+  line = each(
+    "West: {west}East: {east}",
+    "West: multipolygon ( ((0 0, 2 0, 2 1, 0 1, 0 0))) FROM 2026-06-02 # was: {east}",
+    "West: {west} FROM 2026-06-01T10:00",
+  )
+  with_farmland(() => {
+    write_file("joined.txt", "Good: {west}\n{line}\n")
+    expect_failure(
+      "find ix --fields joined.txt",
+      "joined.txt: line 2: there's more after its boundary",
+    )
+  })
+}
+
 const west_field = "West: POLYGON ((0 0, 3 0, 3 2, 0 2, 0 0))"
 const middle_field = "Middle: POLYGON ((3 0, 6 0, 6 2, 3 2, 3 0))"
 const east_field = "East: MULTIPOLYGON (((6 0, 9 0, 9 2, 6 2, 6 0)))"
