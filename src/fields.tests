@@ -55,6 +55,62 @@ test "a boundary reads back, however it's spaced" (drawing: Drawing, is_spaced: 
   expect parse("a:{gap}polygon{polygon_text(polygons[0], gap)}")[0].polygons == polygons[..1]
 }
 
+table Ending | text: Str      | is_line_end: Bool {
+  newline    | "\n"           | true
+  windows    | "\r\n\r\n"     | true
+  nothing    | ""             | false
+  spaces     | "  "           | false
+  carriage   | "\r"           | false
+  semicolon  | "; "           | false
+  note       | " # was: "     | false
+  label      | " (old) note:" | false
+}
+
+table Label | text: Str {
+  plain     | "West"
+  copied    | "Polygon (2)"
+  lot       | "Lot 7: east"
+  hash      | "# 12"
+  brackets  | "((a)) polygon (b (c)) poly gon (("
+}
+
+data Entry {
+  label: Label,
+  drawing: Drawing,
+  is_spaced: Bool,
+  is_lower_case: Bool,
+  first_day: Date?,
+  ending: Ending,
+}
+
+type Entries = List<Entry> where 1 <= it.size <= 4
+
+test "every field that's written is read as it was written, or the file is refused" (
+  entries: Entries,
+) {
+  var file = "", written = List<Field>()
+  for i, entry in entries {
+    (name, gap) = ("{entry.label.text} {i}", if entry.is_spaced { "  " } else { "" })
+    polygons = entry.drawing.map(rings => Polygon { rings: rings.map(drawn => drawn.ring()) })
+    boundary = if polygons is [only] {
+      "POLYGON{polygon_text(only, gap)}"
+    } else {
+      "MULTIPOLYGON{multipolygon_text(polygons, gap)}"
+    }
+
+    file.add("{name}:{if entry.is_lower_case { boundary.lower_ascii() } else { boundary }}")
+    if entry.first_day is some(day) { file.add(" FROM {day}") }
+    if i < entries.size - 1 { file.add(entry.ending.text) }
+    written.push(Field { name, polygons, first_day: entry.first_day })
+  }
+
+  if entries[..entries.size - 1].all(entry => entry.ending.is_line_end) {
+    expect parse(file) == written
+  } else {
+    expect parse(file) fails :bad_line(_, :extra_text)
+  }
+}
+
 test "the first bad line is reported, counting blank ones" {
   cases: List<(Text, Mistake)> = [
     (triangle, :no_colon),
