@@ -23,6 +23,7 @@ None.
 10. No field is given a cell from a scene that's older than its own first day.
 11. A file of fields with no dates gives just the report that it did before fields had first days.
 12. `all fields` lists just the scenes that some field's view lists.
+13. Every field that I give is in the report, or I get an error and no report.
 
 ## Other rules
 - The grid is 16,777,216 cells a side, and doesn't wrap.

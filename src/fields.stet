@@ -118,12 +118,19 @@ fn parse_first_day(text: Str) -> Date? {
   some(Date.parse(date.trim_chars(" ")) else fail Mistake.bad_date)
 }
 
+// Whether a boundary starts anywhere in some text.
+fn has_boundary(text: Str) -> Bool {
+  capitals = text.upper_ascii()
+  capitals.split_text("POLYGON")[1..].any(rest => rest.replace(" ", "").starts_with("(("))
+}
+
 // Returns none if the line is blank. `names` are those of the fields so far.
 fn parse_line(line: [u8], edit names: Set<Text>) -> Field? {
   text = (line.utf8() else fail Mistake.not_utf8).trim_suffix("\r")
   if text.is_blank() { return none }
 
   (before, some(boundary)) = text.cut_last(':') else fail Mistake.no_colon
+  if has_boundary(before) { fail Mistake.extra_text }
   name = Name.of(before.trim_chars(" ")) else fail Mistake.bad_name
   if not names.add(name) { fail Mistake.repeated_name }
   (polygons, rest) = parse_boundary(boundary)

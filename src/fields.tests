@@ -159,7 +159,9 @@ test "the first bad line is reported, counting blank ones" {
     ("a: {triangle} FROM 2026-06-03\t", :bad_date),
     ("a: {triangle} FROM 2026-06-03 FROM 2026-06-03", :bad_date),
     ("a: {triangle} FROM 2026-06-01 TO 2026-06-04", :bad_date),
-    ("a: {triangle} FROM 2026-06-03 10:30", :bad_keyword),
+    ("a: {triangle} FROM 2026-06-03 10:30", :extra_text),
+    ("Polygon( (: {triangle}", :extra_text),
+    ("Polygon (2): {triangle}b: {triangle}", :extra_text),
     ("a: FROM 2026-06-03 {triangle}", :bad_keyword),
   ]
 
