@@ -1160,6 +1160,60 @@ test "a second boundary on a line is an error, and hides no field" with scenario
   })
 }
 
+fn with_three_scenes(scene: fn()) {
+  with_tool(() => {
+    write_file("a.pbm", scene_file("2026-06-01", "0,0", ["111111111", "111111111", "111111111"]))
+    write_file("b.pbm", scene_file("2026-06-03", "0,0", ["011000000", "000001000", "000000000"]))
+    write_file(`n\x0al.pbm`, scene_file("2026-06-02", "3,0", ["1"]))
+    expect printed(`add ix a.pbm b.pbm 'n\x0al.pbm'`) == "added 3 scenes\n"
+    scene()
+  })
+}
+
+test "files of fields add up, and each is read by itself" with scenarios {
+  west = "Polygon (2): POLYGON ((0 0, 2 0, 2 1, 0 1, 0 0))"
+  east = "POLYGON ((2 0, 4 0, 4 1, 2 1, 2 0))"
+  lot = "Lot 7: east: POLYGON ((1 0, 5 0, 5 1, 1 1, 1 0))"
+  with_three_scenes(() => {
+    write_file("west.txt", west)
+    write_file("east.txt", "\u{feff}# 12: {east} FROM 2026-06-02\n{lot}\n")
+    expect printed("find ix --fields west.txt --fields east.txt --show totals") == """
+      field Polygon (2): 2 cells
+      2026-06-03 b: 1 cell
+      2026-06-01 a: 1 cell
+      missing: 0 cells
+
+      field # 12: 2 cells
+      2026-06-03 b: 1 cell
+      2026-06-02 n\\x0al: 1 cell
+      missing: 0 cells
+
+      field Lot 7: east: 4 cells
+      2026-06-03 b: 2 cells
+      2026-06-02 n\\x0al: 1 cell
+      2026-06-01 a: 1 cell
+      missing: 0 cells
+
+      all fields: 5 cells
+      2026-06-03 b: 2 cells
+      2026-06-02 n\\x0al: 1 cell
+      2026-06-01 a: 2 cells
+      missing: 0 cells
+
+      """
+
+    write_file("again.txt", "East: {east}\n\nPolygon (2): {east}\n")
+    expect_failure(
+      "find ix --fields west.txt --fields again.txt",
+      "again.txt: line 3: an earlier field has that name",
+    )
+    expect_failure(
+      "find ix --fields gone.txt --fields east.txt",
+      "gone.txt: no such file or folder",
+    )
+  })
+}
+
 const west_field = "West: POLYGON ((0 0, 3 0, 3 2, 0 2, 0 0))"
 const middle_field = "Middle: POLYGON ((3 0, 6 0, 6 2, 3 2, 3 0))"
 const east_field = "East: MULTIPOLYGON (((6 0, 9 0, 9 2, 6 2, 6 0)))"
