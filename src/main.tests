@@ -1214,6 +1214,55 @@ test "files of fields add up, and each is read by itself" with scenarios {
   })
 }
 
+// What's in a file of fields, besides its own.
+table Flaw | message: Str? {
+  sound    | none
+  marked   | none
+  gone     | "no such file or folder"
+  blank    | "it has no fields"
+  junk     | "line 2: it needs a name, a colon and a boundary"
+  repeated | "line 2: an earlier field has that name"
+}
+
+type Flaws = List<Flaw> where 1 <= it.size <= 4
+
+test "files of fields give the report of one with them all, or the first one's error" (
+  flaws: Flaws,
+  show: Show,
+  seed: Int,
+) with scenarios {
+  set_time_limit(120s)
+  ground = Rect { x: 0, y: 0, width: 10, height: 4 }
+  with_three_scenes(() => {
+    var rng = random.new(seed), command = "find ix --show {show.name}", lines = List<Text>()
+    for i, flaw in flaws {
+      own = List.filled_by(rng.between(1, 4), k => {
+        boundary = plain_fields.multipolygon_text(plain_fields.any_polygons(ground, edit rng), "")
+        "f{i}-{k}: MULTIPOLYGON{boundary} FROM 2026-06-0{rng.between(1, 4)}"
+      })
+
+      match flaw {
+        :sound => write_file("{i}.txt", own.join("\n"))
+        :marked => write_file("{i}.txt", "\u{feff}{own.join("\n")}\n")
+        :gone => {}
+        :blank => write_file("{i}.txt", "\n")
+        :junk => write_file("{i}.txt", "{own[0]}\njunk")
+        :repeated => write_file("{i}.txt", "{own[0]}\n{lines.get(rng.below(8)) else own[0]}")
+      }
+
+      lines.extend(own)
+      command.add(" --fields {i}.txt")
+    }
+
+    for i, flaw in flaws {
+      if flaw.message is some(message) { return expect_failure(command, "{i}.txt: {message}") }
+    }
+
+    write_file("all.txt", lines.join("\n"))
+    expect printed(command) == printed("find ix --show {show.name} --fields all.txt")
+  })
+}
+
 const west_field = "West: POLYGON ((0 0, 3 0, 3 2, 0 2, 0 0))"
 const middle_field = "Middle: POLYGON ((3 0, 6 0, 6 2, 3 2, 3 0))"
 const east_field = "East: MULTIPOLYGON (((6 0, 9 0, 9 2, 6 2, 6 0)))"
