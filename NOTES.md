@@ -60,7 +60,7 @@ None.
   a line of only white space is blank. `5.` is a number, and `.5` isn't.
 - Fields' names are compared byte for byte. As in a scene's, line separators and marks that change
   the direction of text count as control characters.
-- A request has one file of fields. If `--fields` is given twice the last counts, as with `--from`.
+- If `--from`, `--to` or `--show` is given twice, the last counts.
 - Under `all fields`, a cell that's in several fields is missing only if it's missing in every one
   of them. So the totals may have nothing missing, though a field with a later first day does.
 - A field's first day follows the whole boundary, so a MULTIPOLYGON has one for all of its polygons.

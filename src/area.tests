@@ -58,8 +58,9 @@ test "a square's part is a sole rectangle only if one shape has all of it" {
 }
 
 test "a diagonal's scenes are looked for only in the tiles along it" {
-  [field] =
-    fields.parse("a: POLYGON ((0 0, 1 0, 40961 40960, 40960 40960, 0 0))") else panic("one field")
+  var names = Set<Text>()
+  [field] = fields.parse("a: POLYGON ((0 0, 1 0, 40961 40960, 40960 40960, 0 0))", edit names)
+    else panic("one field")
   parcels = outline.of_polygons(field.polygons).map(part => Parcel { shape: :outline(part) })
   tiles = Area.of(parcels).tiles()
   for column in 0..12 {

@@ -139,8 +139,9 @@ fn parse_line(line: [u8], edit names: Set<Text>) -> Field? {
 
 const byte_order_mark = "\u{feff}"
 
-pub fn parse(file: [u8]) -> List<Field> {
-  var found = List<Field>(), names = Set<Text>(), number: Size = 0
+// `names` are those of the fields in earlier files, and gains this one's.
+pub fn parse(file: [u8], edit names: Set<Text>) -> List<Field> {
+  var found = List<Field>(), number: Size = 0
   for line in (file.strip_prefix(byte_order_mark) else file).split('\n') {
     number += 1
     parsed = parse_line(line, edit names) catch mistake { fail Problem.bad_line(number, mistake) }

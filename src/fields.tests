@@ -2,8 +2,13 @@ import ./plain_fields { multipolygon_text, polygon_text }
 
 const triangle = "POLYGON ((0 0, 4 0, 4 4, 0 0))"
 
+fn fields_in(file: [u8]) -> List<Field> {
+  var names = Set<Text>()
+  parse(file, edit names)
+}
+
 fn hundredths(number: Str) -> Int {
-  parse("a: POLYGON ((0 0, {number} 0, 4 4, 0 0))")[0].polygons[0].rings[0][1].x
+  fields_in("a: POLYGON ((0 0, {number} 0, 4 4, 0 0))")[0].polygons[0].rings[0][1].x
 }
 
 test hundredths {
@@ -21,14 +26,14 @@ test hundredths {
 
 test "a name is all before the last colon, trimmed of spaces" {
   file = "\u{feff} Lot 7: east :{triangle}\r\n\r\n \t\nPré  vert:{triangle}\npré  vert:{triangle}"
-  expect parse(file).map(field => "{field.name}") == ["Lot 7: east", "Pré  vert", "pré  vert"]
+  expect fields_in(file).map(field => "{field.name}") == ["Lot 7: east", "Pré  vert", "pré  vert"]
 }
 
 test "a ring only has to close after rounding" {
-  expect parse("a: POLYGON ((0.004 0, 4 0, 4 4, 0 0.0049))") == parse("a: {triangle}")
+  expect fields_in("a: POLYGON ((0.004 0, 4 0, 4 4, 0 0.0049))") == fields_in("a: {triangle}")
 }
 
-fn first_day(ending: Str) -> Date? { parse("a: {triangle}{ending}")[0].first_day }
+fn first_day(ending: Str) -> Date? { fields_in("a: {triangle}{ending}")[0].first_day }
 
 test first_day {
   ""                          => none
@@ -51,8 +56,8 @@ fn Drawn.ring(self) -> Ring {
 test "a boundary reads back, however it's spaced" (drawing: Drawing, is_spaced: Bool) {
   gap = if is_spaced { "  " } else { "" }
   polygons = drawing.map(rings => Polygon { rings: rings.map(drawn => drawn.ring()) })
-  expect parse("a:{gap}MultiPolygon{multipolygon_text(polygons, gap)}")[0].polygons == polygons
-  expect parse("a:{gap}polygon{polygon_text(polygons[0], gap)}")[0].polygons == polygons[..1]
+  expect fields_in("a:{gap}MultiPolygon{multipolygon_text(polygons, gap)}")[0].polygons == polygons
+  expect fields_in("a:{gap}polygon{polygon_text(polygons[0], gap)}")[0].polygons == polygons[..1]
 }
 
 table Ending | text: Str      | is_line_end: Bool {
@@ -105,9 +110,9 @@ test "every field that's written is read as it was written, or the file is refus
   }
 
   if entries[..entries.size - 1].all(entry => entry.ending.is_line_end) {
-    expect parse(file) == written
+    expect fields_in(file) == written
   } else {
-    expect parse(file) fails :bad_line(_, :extra_text)
+    expect fields_in(file) fails :bad_line(_, :extra_text)
   }
 }
 
@@ -173,8 +178,8 @@ test "the first bad line is reported, counting blank ones" {
 }
 
 fn problem_with(file: [u8]) -> Problem {
-  _ = parse(file) catch problem { return problem }
+  _ = fields_in(file) catch problem { return problem }
   panic("the file was accepted")
 }
 
-test "a file has to have a field" { expect parse(each("", "\n", " \r\n\n")) fails :no_fields }
+test "a file has to have a field" { expect fields_in(each("", "\n", " \r\n\n")) fails :no_fields }

@@ -35,17 +35,17 @@ data Generate {
 } where from.plus_days(count - 1) is not none, "the last date would be after the year 9999"
 
 data Find {
-  rects: List<Rect>,     // a rectangle of the area, whose top left cell is X,Y
-  mask: List<cli.File>,  // a PBM picture of some of the area, for any other shape
-  fields: cli.File?,     // named boundaries, in place of those, for a view of each
-  from: Date?,           // use no scene from before this day
-  to: Date?,             // use no scene from after this day
-  show: Show = :parts,   // each scene's rectangles, just their totals, or a picture
+  rects: List<Rect>,       // a rectangle of the area, whose top left cell is X,Y
+  mask: List<cli.File>,    // a PBM picture of some of the area, for any other shape
+  fields: List<cli.File>,  // named boundaries, in place of those, for a view of each
+  from: Date?,             // use no scene from before this day
+  to: Date?,               // use no scene from after this day
+  show: Show = :parts,     // each scene's rectangles, just their totals, or a picture
 }
   where not (from is some(first) and to is some(last) and first > last), "--from is after --to",
-    fields is not none or not rects.is_empty() or not mask.is_empty(),
+    not fields.is_empty() or not rects.is_empty() or not mask.is_empty(),
     "give a rectangle, a --mask or --fields",
-    fields is none or (rects.is_empty() and mask.is_empty()),
+    fields.is_empty() or (rects.is_empty() and mask.is_empty()),
     "--fields can't go with a rectangle or a --mask"
 
 type Count = Int where it >= 1
@@ -76,11 +76,18 @@ fn read_mask(file: cli.File) -> Mask {
   pbm.decode(contents) catch problem { fail bad_picture(file, problem) }
 }
 
-fn read_fields(file: cli.File) -> List<Field> {
-  contents = io.read(file.path())
-  fields.parse(contents) catch problem {
-    fail BadFile { file: "{file}", reason: problem.message() }
+fn read_fields(files: [cli.File]) -> List<Field> {
+  var found = List<Field>(), names = Set<Text>()
+  for file in files {
+    contents = io.read(file.path())
+    more = fields.parse(contents, edit names) catch problem {
+      fail BadFile { file: "{file}", reason: problem.message() }
+    }
+
+    found.append(more)
   }
+
+  found
 }
 
 // A scene is named after its file, less the folder and ".pbm".
@@ -166,8 +173,8 @@ fn list_scenes(folder: Path) {
 
 fn find_view(folder: Path, options: Find) {
   period = Period { from: options.from, to: options.to }
-  if options.fields is some(file) {
-    return finding.print_fields(folder, read_fields(file), period, options.show)
+  if not options.fields.is_empty() {
+    return finding.print_fields(folder, read_fields(options.fields), period, options.show)
   }
 
   parcels = options.rects.map(rect => Parcel { shape: :rect(rect) })
