@@ -89,6 +89,40 @@ test "one bad file stops the whole add" with scenarios {
   })
 }
 
+test "a scene is added under just its file's name, or not at all" with scenarios {
+  (middle, is_printable) = each(
+    ("\n", false),
+    ("\t", false),
+    ("\r", false),
+    ("\u{1b}", false),
+    ("\u{7f}", false),
+    ("\u{85}", false),
+    ("\u{200e}", false),
+    ("\u{2028}", false),
+    ("\u{202e}", false),
+    (`\x0a`, true),
+    (`\\`, true),
+    (" \"é畑\" ", true),
+    ("\u{fffd}", true),
+    (".pbm", true),
+  )
+  folder = each("", "in\nbox/")
+  with_tool(() => {
+    write_file("{folder}n{middle}l.pbm", stored("june.pbm"))
+    _ = printed("add ix july.pbm")
+    earlier = printed("list ix")
+    outcome = run_command("add ix may.pbm '{folder}n{middle}l.pbm'")
+    if is_printable {
+      expect outcome == CommandResult { stdout: "added 2 scenes\n" }
+      expect printed("list ix").ends_with("\n2026-06-01 n{middle}l: 2,0,4x3, 6 clear, 16 bytes\n")
+    } else {
+      expect outcome.exit_code == 1 and outcome.stdout == ""
+      expect outcome.stderr.ends_with("l.pbm: its name is blank or can't be printed\n")
+      expect printed("list ix") == earlier
+    }
+  })
+}
+
 test "nothing is added to an index with a file that's cut short" with scenarios {
   file = each("ix/scenes.catalog", "ix/scenes.ranges")
   with_tool(() => {

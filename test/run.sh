@@ -32,6 +32,15 @@ expect_text err "it's a folder"
 expect_exit 1 "$PROGRAM" add index missing.pbm
 expect_text err 'no such file or folder'
 
+# A scene's name has to be UTF-8, but its folder's needn't be.
+latin=$(printf 'pr\351')
+cp may.pbm "$latin.pbm"
+expect_exit 1 "$PROGRAM" add index "$latin.pbm"
+expect_text err "its name is blank or can't be printed"
+mkdir "$latin"
+cp may.pbm "$latin/again.pbm"
+expect_exit 0 "$PROGRAM" add index "$latin/again.pbm"
+
 # A rebuilt index is moved into place while an add waits for its scene, which comes through a pipe.
 printf 'P1\n# origin: 1,1\n# date: 2026-06-01\n2 1\n11\n' > june.pbm
 expect_exit 0 "$PROGRAM" add live may.pbm
