@@ -24,6 +24,7 @@ None.
 11. A file of fields with no dates gives just the report that it did before fields had first days.
 12. `all fields` lists just the scenes that some field's view lists.
 13. Every field that I give is in the report, or I get an error and no report.
+14. A scene is added under just its file's name, or not at all.
 
 ## Other rules
 - The grid is 16,777,216 cells a side, and doesn't wrap.
@@ -42,8 +43,8 @@ None.
 - The bytes that `list` shows are those of a scene's ranges. The index also holds the scenes'
   descriptions, and keeps the old copies when it merges shelves of them.
 - Once an add has made a shelf, a build from before there were shelves calls the index damaged.
-- A scene's name is its file's, less the folder and `.pbm`. It can't be blank or hold control
-  characters.
+- A scene's name is its file's, less the folder and `.pbm`. It has to be UTF-8, and can't be blank
+  or hold control characters. A scene that an earlier build stored under an escaped name keeps it.
 - A scene with no clear cell is kept and shown by `list`, but no view lists it.
 - Where an area's rectangles and masks overlap, each cell counts once.
 - A view lists scenes newest first, and always ends with `missing`, even if that's 0 cells. A

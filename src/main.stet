@@ -90,12 +90,13 @@ fn read_fields(files: [cli.File]) -> List<Field> {
   found
 }
 
-// A scene is named after its file, less the folder and ".pbm".
+// A scene is named after its file, less the folder and ".pbm". That has to come from the path's own
+// text, since "{file}" escapes what can't be printed.
 fn scene_name(file: cli.File) -> Name {
-  path = "{file}"
-  (whole, last_part) = path.cut_last('/')
+  (whole, last_part) = file.text().cut_last('/')
   name = (last_part else whole).trim_suffix(".pbm")
-  Name.of(name) else fail BadFile { file: path, reason: "its name is blank or can't be printed" }
+  Name.of(name)
+    else fail BadFile { file: "{file}", reason: "its name is blank or can't be printed" }
 }
 
 fn generate_scenes(folder: Path, options: Generate) {
