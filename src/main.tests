@@ -1248,6 +1248,42 @@ test "files of fields add up, and each is read by itself" with scenarios {
   })
 }
 
+test "a thin field's map has a mark wherever it has a cell" with scenarios {
+  var marks = "AA\n"
+  for row in 1..20 { marks.add("{"  ".repeat(row)}..\n") }
+  with_three_scenes(() => {
+    write_file("road.txt", "Road: POLYGON ((0 0, 1 0, 81 80, 80 80, 0 0))\n")
+    expect printed("find ix --fields road.txt --show map") == """
+      field Road: 80 cells
+      {marks}
+      Each mark shows one of 2x4 cells.
+      A 2026-06-01 a: 3 cells
+      . missing: 77 cells
+
+      all fields: 80 cells
+      2026-06-01 a: 3 cells
+      missing: 77 cells
+
+      """
+  })
+}
+
+test "a mark shows its middle cell, or else the area's first from the north and then the west"
+    with scenarios {
+  with_three_scenes(() => {
+    expect printed("find ix 1,0,1x1 0,1,1x1 2,0,2x1 4,0,2x3 78,2,1x1 --show map") == """
+      AAA                                    .
+
+      Each mark shows one of 2x4 cells.
+      A 2026-06-03 b: 3 cells
+      B 2026-06-02 n\\x0al: 1 cell
+      C 2026-06-01 a: 6 cells
+      . missing: 1 cell
+
+      """
+  })
+}
+
 // What's in a file of fields, besides its own.
 table Flaw | message: Str? {
   sound    | none
