@@ -875,22 +875,40 @@ fn expect_model_view(site: Site, shots: [Shot], areas: [Rect], from: Day, to: Da
   expect_map(printed("{command} --show map"), headings, areas, expected)
 }
 
-// The areas have to be so small that each mark is one cell.
+// The cell that each mark has to show, by its column and row.
+fn shown_cells(cells: [(Int, Int)], bounds: Rect) -> Map<(Int, Int), (Int, Int)> {
+  width = (max(bounds.width, bounds.height) + 71) / 72
+  height = if width == 1 { 1 } else { 2 * width }
+  var shown = Map<(Int, Int), (Int, Int)>()
+  for (x, y) in cells.sorted_by(cell => (cell.1, cell.0)) {
+    (column, row) = ((x - bounds.x) / width, (y - bounds.y) / height)
+    (left, top) = (bounds.x + column * width, bounds.y + row * height)
+    is_middle = x == left + min(width, bounds.right() - left) / 2
+      and y == top + min(height, bounds.bottom() - top) / 2
+    if is_middle or not shown.has((column, row)) { shown[(column, row)] = (x, y) }
+  }
+
+  shown
+}
+
+// `areas` are the bounds of the area's shapes.
 fn expect_map(output: Str, headings: [Str], areas: [Rect], sources: Map<(Int, Int), Text>) {
-  (picture, some(key)) = output.cut_last_text("\n\n") else panic("no key in {output}")
-  expect key.lines().map(line => line[2..]) == headings
-  marks = Map.of(key.lines(), line => ("{line[2..].cut(':').0}", line[0]))
-  left = areas.map(area => Int(area.x)).min() else panic("no area")
-  top = areas.map(area => Int(area.y)).min() else panic("no area")
+  (picture, some(below)) = output.cut_last_text("\n\n") else panic("no key in {output}")
+  var bounds = areas[0]
+  for area in areas { bounds = bounds.spanning(area) }
+  key = below.lines()[Int(max(bounds.width, bounds.height) > 72)..]
+  expect key.map(line => line[2..]) == headings
+  marks = Map.of(key, line => ("{line[2..].cut(':').0}", line[0]))
 
   var drawn = Map<(Int, Int), u8>()
   for row, line in picture.lines() {
     for column, mark in line.bytes {
-      if mark != ' ' { drawn[(left + column, top + row)] = mark }
+      if mark != ' ' { drawn[(column, row)] = mark }
     }
   }
 
-  expect drawn == Map.of_pairs(sources.map((cell, title) => (cell, marks[title])))
+  shown = shown_cells(sources.keys(), bounds)
+  expect drawn == Map.of_pairs(shown.map((place, cell) => (place, marks[sources[cell]])))
 }
 
 test "the whole output matches a cell-by-cell model" (
@@ -1012,6 +1030,34 @@ test "a map of a large area shows the source of the middle cell under each mark"
     _ = printed("add ix s0.pbm s1.pbm s2.pbm")
     map = printed("find ix 0,0,14400x4400 --show map")
     expect map.lines()[..11].join("") == "C{".".repeat(10 * 72 + 40)}B{".".repeat(30)}"
+  })
+}
+
+test "a map of any size has a mark just where the area has a cell, and shows the right one" (
+  seed: Int,
+) with scenarios {
+  set_time_limit(120s)
+  var rng = random.new(seed)
+
+  // The strips lie across a corner where tiles meet, and the last sets the size of the marks.
+  near = Rect { x: 8192 - 50, y: 8192 - 50, width: 100, height: 100 }
+  rects = List.filled_by(4, i => {
+    reach = if i < 3 { 100 } else { 100 << rng.below([3, 18][rng.below(2)]) }
+    (long, short) = (rng.between(1, 90), rng.between(1, 8))
+    (width, height) = if rng.below(2) == 0 { (long, short) } else { (short, long) }
+    Rect { x: near.x + rng.below(reach), y: near.y + rng.below(reach), width, height }
+  })
+
+  dots = List.filled_by(60, _ => (near.x + rng.below(100), near.y + rng.below(100)))
+  mask = plain_fields.mask_of(dots) else panic("no dots")
+  command = "find ix {rects.map(rect => "{rect}").join(" ")} --mask dots.pbm"
+  with_tool(() => {
+    add_cloudy_scenes(near, edit rng)
+    write_file("dots.pbm", pbm.encode(mask))
+    parts = printed(command)
+    headings = parts.lines().filter(line => not line.starts_with(" "))
+    areas = rects + [mask.bounds].list()
+    expect_map(printed("{command} --show map"), headings, areas, printed_sources(parts))
   })
 }
 
