@@ -25,6 +25,7 @@ None.
 12. `all fields` lists just the scenes that some field's view lists.
 13. Every field that I give is in the report, or I get an error and no report.
 14. A scene is added under just its file's name, or not at all.
+15. A map has a mark wherever my area has a cell, and nowhere else.
 
 ## Other rules
 - The grid is 16,777,216 cells a side, and doesn't wrap.
@@ -50,8 +51,10 @@ None.
 - A view lists scenes newest first, and always ends with `missing`, even if that's 0 cells. A
   scene's rectangles go from north to south. Cells that form one rectangle print as one, but other
   shapes aren't always cut into the fewest.
-- A map is at most 72 marks each way. For a larger area each mark is a sample, so a small part may
-  not show, though the key's counts are exact. Scenes after the 62nd share the mark `+`.
+- A map is at most 72 marks each way. For a larger area a mark shows its middle cell if that's in the
+  area, and otherwise the northernmost of the area's cells that it covers, and of several the
+  westernmost. So a scene with a small part may not show, though the key's counts are exact. Scenes
+  after the 62nd share the mark `+`.
 - `generate` names its files `satSEED-NNN.pbm`, and replaces any that have those names.
 - A field's view is just what `find` prints for the smallest mask of its cells. A field with no cell
   has no view, but the totals for all fields end with `missing` even if none has a cell.

@@ -32,9 +32,8 @@ fn Search.report_on(self, parcels: [Parcel], show: Show) -> Report {
     :parts => report.parts(@find(parcels, :rects))
     :totals => report.totals(@find(parcels, :counts))
     :map => {
-      bounds = Area.of(parcels).bounds()
-      lattice = report.lattice_over(bounds)
-      report.map(@find(parcels, :samples(lattice)), bounds, lattice)
+      lattice = report.lattice_over(Area.of(parcels).bounds())
+      report.map(@find(parcels, :samples(lattice)), lattice)
     }
   }
 }

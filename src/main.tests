@@ -751,7 +751,7 @@ test "a map leaves ground outside the area blank" with scenarios {
 
       """
     expect printed("find ix 0,0,73x4 --show map").lines()[..3]
-      == ["B{".".repeat(36)}", "", "Each mark shows the middle one of 2x4 cells."]
+      == ["B{".".repeat(36)}", "", "Each mark shows one of 2x4 cells."]
   })
 }
 

@@ -1,18 +1,13 @@
 // Keeps what a job gives to each scene, in as much detail as the request prints.
 import ./blocks { Chips }
-import ./grid { Coordinate, Rect }
+import ./grid { Cell, Coordinate, Rect }
+import ./lattice { Lattice, Sample, Sampler }
 import ./ledger { Ledger }
 import ./links
 import ./sheet { Cuts, Open, Sheet }
 
-// The cells at each of these columns in each of these rows. Both are in order.
-pub data Lattice { xs: List<Coordinate>, ys: List<Coordinate> }
-
 // What a request needs besides each scene's count of cells.
 pub type Detail = counts | samples(Lattice) | rects
-
-// The scene that supplies a cell of the lattice.
-pub data Sample { column: Size, row: Size, rank: Size }
 
 pub data Findings {
   ledger: Ledger = Ledger(),
@@ -21,19 +16,12 @@ pub data Findings {
   open: List<Open> = [],
 }
 
-// Notes a scene as the source of each cell of the lattice that's in a rectangle and passes a test.
-fn Findings.sample(edit self, lattice: Lattice, rank: Size, rect: Rect, has: fn(Int, Int) -> Bool) {
-  for row in lattice.ys.partition_point(y => y < rect.y)..lattice.ys.size {
-    if lattice.ys[row] >= rect.bottom() { return }
-    for column in lattice.xs.partition_point(x => x < rect.x)..lattice.xs.size {
-      if lattice.xs[column] >= rect.right() { break }
-      if has(lattice.xs[column], lattice.ys[row]) { @samples.push(Sample { column, row, rank }) }
-    }
-  }
+// What a job has found, and the marks and the sheets that it's filling.
+pub data Notes {
+  found: Findings = Findings {},
+  sampler: Sampler = Sampler(),
+  sheets: List<Sheet> = List.filled(4, Sheet()),
 }
-
-// What a job has found, and the sheets that it's filling.
-pub data Notes { found: Findings = Findings {}, sheets: List<Sheet> = List.filled(4, Sheet()) }
 
 pub spec fn Notes.parts(self) -> [ledger.Part] { @found.ledger.parts }
 
@@ -58,9 +46,15 @@ pub fn Notes.add(
   @found.ledger.add_block(rank, x, y, cells)
   match detail {
     :counts => {}
-    :samples(lattice) => {
+    :samples(marks) => {
       block = Rect { x, y, width: blocks.side, height: blocks.side }
-      @found.sample(lattice, rank, block, (column, row) => blocks.has(cells, column - x, row - y))
+      @sampler.add(
+        marks,
+        rank,
+        block,
+        (column, row) => blocks.has(cells, column - x, row - y),
+        part => blocks.first_in(cells, part),
+      )
     }
     :rects => @sheets[sheet_at(x, y)].add(rank, x, y, cells)
   }
@@ -74,7 +68,8 @@ pub fn Notes.add_rect(edit self, detail: Detail, rank: Size, rect: Rect, job: Si
   @found.ledger.add_rect(rank, rect)
   match detail {
     :counts => {}
-    :samples(lattice) => @found.sample(lattice, rank, rect, (_, _) => true)
+    :samples(marks) =>
+      @sampler.add(marks, rank, rect, (_, _) => true, part => Cell { x: part.x, y: part.y })
     :rects => @found.open.push(@found.cuts.add_lone(rect, rank, job))
   }
 }

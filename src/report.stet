@@ -1,9 +1,9 @@
 // Prints a view for the customer. It has a section for each scene, and then one for what's missing.
 import cores
 import io
-import ./grid { Coordinate, Rect }
+import ./grid { Rect }
+import ./lattice { Lattice }
 import ./listing { Listing }
-import ./notes { Lattice }
 import ./sheet { Run }
 import ./view { View }
 
@@ -156,42 +156,32 @@ fn mark_of(found: View, section: Size) -> u8 {
   if section == found.supplies.size { '.' } else { scene_marks.get(section) else '+' }
 }
 
-// How many cells across and down each mark stands for.
-fn mark_size(bounds: Rect) -> (Int, Int) {
+// The marks of a map of this ground.
+pub fn lattice_over(bounds: Rect) -> Lattice {
   width = max(bounds.width, bounds.height).ceil_div(map_columns)
 
   // A character is about twice as tall as it's wide.
-  (width, if width == 1 { 1 } else { 2 * width })
-}
-
-fn middles(start: Int, end: Int, step: Int) -> List<Coordinate> {
-  var found = List<Coordinate>()
-  for at in start..end by step { found.push((at + min(at + step, end)) / 2) }
-  found
-}
-
-// The cells that a map of this ground shows.
-pub fn lattice_over(bounds: Rect) -> Lattice {
-  (width, height) = mark_size(bounds)
-  Lattice {
-    xs: middles(bounds.x, bounds.right(), width),
-    ys: middles(bounds.y, bounds.bottom(), height),
-  }
+  Lattice { bounds, width, height: if width == 1 { 1 } else { 2 * width } }
 }
 
 // Draws the view with a mark for each scene, and then the totals as its key.
-pub fn map(found: View, bounds: Rect, lattice: Lattice) -> Report {
-  var rows = List.filled(lattice.ys.size, List.filled(lattice.xs.size, u8(' '))), text = ""
+pub fn map(found: View, lattice: Lattice) -> Report {
+  mark_count = lattice.column_count() * lattice.row_count()
+  var marks = List.filled(mark_count, u8(' ')), places = List.filled(mark_count, Int.max_value())
+
+  // A mark has a sample from each job that it reaches.
   for sample in found.samples {
-    rows[sample.row][sample.column] = mark_of(found, section_of(found, sample.rank))
+    if sample.place > places[sample.mark] { continue }
+    places[sample.mark] = sample.place
+    marks[sample.mark] = mark_of(found, section_of(found, sample.rank))
   }
 
-  for row in rows { text.add("{row.trim_end().utf8_lossy()}\n") }
+  var text = ""
+  for row in marks.chunks(lattice.column_count()) { text.add("{row.trim_end().utf8_lossy()}\n") }
 
   text.add("\n")
-  (width, height) = mark_size(bounds)
-  if width > 1 {
-    text.add("Each mark shows the middle one of {width}x{height} cells.\n")
+  if lattice.width > 1 {
+    text.add("Each mark shows one of {lattice.width}x{lattice.height} cells.\n")
   }
 
   for section in 0..=found.supplies.size {

@@ -1,19 +1,20 @@
 // Reads back what was given to each scene, by asking for a sample of every cell.
 import ./grid { Rect }
-import ./notes { Detail, Lattice, Notes }
+import ./lattice { Lattice }
+import ./notes { Detail, Notes }
 import ./plain
 
 pub fn every_cell(ground: Rect) -> Detail {
-  :samples(Lattice {
-    xs: List.filled_by(ground.width, i => ground.x + i),
-    ys: List.filled_by(ground.height, i => ground.y + i),
-  })
+  :samples(Lattice { bounds: ground, width: 1, height: 1 })
 }
 
 // Returns a rank and the numbers of its cells for each block, in the order that they were given.
 pub fn parts_in(given: Notes, ground: Rect) -> List<(Size, List<Int>)> {
-  cells = given.found.samples.map(sample => {
-    (sample.rank, plain.number_of(ground.x + sample.column, ground.y + sample.row))
+  cells = given.sampler.into_samples().map(sample => {
+    (
+      sample.rank,
+      plain.number_of(ground.x + sample.mark % ground.width, ground.y + sample.mark / ground.width),
+    )
   })
 
   cells

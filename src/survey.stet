@@ -292,6 +292,7 @@ pub fn run(job: Job, number: Size, request: Request) -> Findings {
   var surveyor = Surveyor { job: number }
   surveyor.visit(job, request)
   var found = take surveyor.notes.found
+  found.samples = (take surveyor.notes.sampler).into_samples()
   found.open.shrink_to_fit()
   found.cuts.runs.shrink_to_fit()
   found

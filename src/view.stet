@@ -9,9 +9,10 @@ import ./catalog { Catalog, Name, Scene }
 import ./curve { Square }
 import ./grid { Cell, Rect }
 import ./index
+import ./lattice { Sample }
 import ./ledger { Ledger, Part }
 import ./mosaic { Period }
-import ./notes { Detail, Findings, Sample }
+import ./notes { Detail, Findings }
 import ./patch
 import ./seams
 import ./sheet { Cuts, Open }

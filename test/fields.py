@@ -142,3 +142,11 @@ each, together = find_fields([
 ])
 assert list(map(count_in, each)) == [2 * GRID - 1, (GRID - 1) * (GRID - 2) // 2, GRID * (GRID - 1) // 2]
 assert together == f"{GRID**2} cells\n" + run("find", "index", f"0,0,{GRID}x{GRID}", "--show", "totals")
+
+# Its map has a mark wherever it passes, though it misses the middle of every one.
+[report], _ = find_fields([[(0, 0), (200, 0), (far, far - 200), (far, far)]], "map")
+rows = report.split("\n\n")[0].splitlines()[1:]
+drawn = {(column, row) for row, line in enumerate(rows) for column, mark in enumerate(line) if mark != " "}
+width = -(-GRID // 72)
+ends = [y for start in range(0, GRID, width) for y in (start, min(start + width, GRID) - 1)]
+assert drawn == {(x // width, y // (2 * width)) for y in ends for x in (y, y + 1) if x < GRID}
