@@ -1690,6 +1690,71 @@ test "nothing is printed if only the last field meets damage" with scenarios {
   })
 }
 
+// Ground that keeps a search going after the rest of a field is complete.
+type Stubborn = never_clear | scattered | clear_long_ago
+
+fn Stubborn.hides(self, x: Int, day: Int) -> Bool {
+  match self {
+    :never_clear => x >= 10
+    :scattered => x % 3 == 0
+    :clear_long_ago => x % 3 == 0 and day > 0
+  }
+}
+
+test "a scene that no field lists is read just once, however many fields and days there are" (
+  ground: Stubborn,
+  has_first_days: Bool,
+  show: Show,
+  seed: Int,
+) with scenarios {
+  set_time_limit(120s)
+  (scene_count, field_count) = (60, 12)
+  with_tool(() => {
+    var rng = random.new(seed), files = "", file = ""
+    for day in 0..scene_count {
+      row = List.filled_by(40, x => u8('0') + u8(not ground.hides(x, day) and rng.below(4) > 0))
+      write_file("s{day}.pbm", scene_file("{1900 + day}-06-01", "0,0", [row.utf8_lossy()[..]]))
+      files.add(" s{day}.pbm")
+    }
+
+    for i in 0..field_count {
+      (left, right) = (3 * i, 3 * i + rng.between(3, 6))
+      file.add("f{i}: POLYGON (({left} 0, {right} 0, {right} 1, {left} 1, {left} 0))")
+      file.add(if has_first_days { " FROM {1900 + rng.below(20)}-01-01\n" } else { "\n" })
+    }
+
+    _ = printed("add ix{files}")
+    write_file("farm.txt", file)
+    command = "find ix --fields farm.txt --show {show.name}"
+    listed = printed(command).cut_text("all fields").1?.count("-06-01") else panic("no totals")
+
+    // The rest are for opening the files and reading the shelf.
+    operations = scene_count + field_count * listed + 30
+    expect sim.pause_at_file_operation(operations, 1m, () => printed(command), _ => {}).1 is none
+  })
+}
+
+test "a field meets no damage in a scene that's too old for it, or that it has no need of"
+    with scenarios {
+  with_tool(() => {
+    write_file("old.pbm", scene_file("2026-06-01", "0,0", ["1100"]))
+    write_file("new.pbm", scene_file("2026-06-03", "0,0", ["1011"]))
+    _ = printed("add ix old.pbm new.pbm")
+    write_file(
+      "farm.txt",
+      "Sown: POLYGON ((0 0, 2 0, 2 1, 0 1, 0 0)) FROM 2026-06-02\n"
+        + "Grass: POLYGON ((2 0, 4 0, 4 1, 2 1, 2 0))",
+    )
+
+    sound = printed("find ix --fields farm.txt")
+    var ranges = stored("ix/scenes.ranges")
+    ranges[0] ^= 1
+    write_file("ix/scenes.ranges", ranges)
+    expect printed("find ix --fields farm.txt") == sound
+    expect_failure("find ix 0,0,4x1", damaged)
+  })
+}
+
 test "a report on fields is all from before an add, or all from after it" with scenarios {
   set_time_limit(120s)
   (find, add) = ("find ix --fields dots.txt", "add ix wide.pbm")
