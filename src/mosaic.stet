@@ -146,24 +146,24 @@ pub fn Mosaic.want(edit self, block: Square, cells: Chips) {
   @missing.push(cells)
 }
 
-// The cells that mosaics have wanted so far, by their blocks' top left cells.
-pub type Taken { by_block: Map<(Int, Int), Chips> = Map() }
+// Some cells, by their blocks' top left cells.
+pub type CellSet { by_block: Map<(Int, Int), Chips> = Map() }
 
-pub spec fn Taken.has(self, cell: Cell) -> Bool {
+pub spec fn CellSet.has(self, cell: Cell) -> Bool {
   opaque
 
   @by_block.get((cell.x / 64 * 64, cell.y / 64 * 64)) is some(cells)
     and blocks.in_chips(cells, cell)
 }
 
-pub fn Taken.new() -> Taken {
+pub fn CellSet.new() -> CellSet {
   claim every cell: Cell { not result.has(cell) }
 
-  Taken {}
+  CellSet {}
 }
 
 // Adds some of a block's cells, and returns those that are new.
-fn Taken.add(edit self, hole: Hole, cells: Chips) -> Chips {
+fn CellSet.add(edit self, hole: Hole, cells: Chips) -> Chips {
   claim every cell: Cell {
     @has(cell) == ((old self).has(cell) or (hole.has(cell) and blocks.in_chips(cells, cell)))
   }
@@ -185,33 +185,27 @@ fn Taken.add(edit self, hole: Hole, cells: Chips) -> Chips {
   added
 }
 
-// Stops wanting the cells that are already taken, and takes the rest.
-pub fn Mosaic.keep_untaken(edit self, edit taken: Taken) {
+// The same, for all that a mosaic lacks.
+pub fn CellSet.add_all(edit self, mosaic: Mosaic) -> CellSet {
   claim every cell: Cell {
-    @lacks(cell) == ((old self).lacks(cell) and not (old taken).has(cell))
-      and taken.has(cell) == ((old self).lacks(cell) or (old taken).has(cell))
+    @has(cell) == ((old self).has(cell) or mosaic.lacks(cell))
+      and result.has(cell) == (mosaic.lacks(cell) and not (old self).has(cell))
   }
 
-  for i, hole in @holes {
-    invariant @missing.size == old @missing.size
-      and every j in i..@holes.size { @missing[@holes[j].slot] == (old @missing)[@holes[j].slot] }
-
+  var added = CellSet()
+  for i, hole in mosaic.holes {
     invariant every cell: Cell {
-      taken.has(cell) == (any_lacks(@holes, i, old @missing, cell) or (old taken).has(cell))
+      is_done = any_lacks(mosaic.holes, i, mosaic.missing, cell)
+      @has(cell) == ((old self).has(cell) or is_done)
+        and added.has(cell) == (is_done and not (old self).has(cell))
     }
 
-    invariant every j in 0..i {
-      every cell: Cell {
-        @holes[j].lacks(@missing, cell)
-          == (@holes[j].lacks(old @missing, cell) and not (old taken).has(cell))
-      }
-    }
-
-    proof next_hole(@holes, old @missing, i)
-    @missing[hole.slot] = taken.add(hole, @missing[hole.slot])
+    proof next_hole(mosaic.holes, mosaic.missing, i)
+    cells = @add(hole, mosaic.missing[hole.slot])
+    if blocks.has_any(cells) { _ = added.add(hole, cells) }
   }
 
-  @holes.retain(hole => blocks.has_any(@missing[hole.slot]))
+  added
 }
 
 // Lists the offsets of the blocks that a scene with these bounds could supply something in.
@@ -364,6 +358,22 @@ inline fn take_clear(edit missing: Chips, edit clear: Chips) {
     clear[k] &= missing[k]
     missing[k] ^= clear[k]
   }
+}
+
+// Passes on those of a set's cells that no scene has supplied, and keeps wanting the others.
+pub simd fn Mosaic.give_up(edit self, set: CellSet, rank: Size, detail: Detail, edit into: Notes) {
+  claim has_passed_on(old self, self, rank, (old into).parts(), into.parts())
+  claim every cell: Cell {
+    @lacks(cell) == ((old self).lacks(cell) and not set.has(cell))
+  }
+
+  for hole in @holes {
+    var cells = set.by_block.get((Int(hole.x), Int(hole.y))) else continue
+    take_clear(edit @missing[hole.slot], edit cells)
+    if blocks.has_any(cells) { into.add(detail, rank, hole.x, hole.y, cells) }
+  }
+
+  @holes.retain(hole => blocks.has_any(@missing[hole.slot]))
 }
 
 // Passes on the cells that no scene supplied, which leaves the mosaic ready for other ground.

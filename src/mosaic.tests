@@ -52,18 +52,31 @@ test "a range may end or start just where a block does" {
     == [(0, [4095]), (1, [4096]), (2, [4090, 4091, 4092, 4093, 4094]), (2, [4097, 4098, 4099])]
 }
 
-fn untaken(edges: [u32], edit taken: Taken) -> List<Int> {
-  var mosaic = wanting(edges), given = Notes {}
-  mosaic.keep_untaken(edit taken)
-  mosaic.finish(0, sampled.every_cell(ground), edit given)
-  expect given.found.ledger.tallies.all(tally => tally.count > 0)
-  sampled.parts_in(given, ground).flat_map(part => part.1)
+test "only the first mosaic to add a cell to a set has it as new" {
+  var set = CellSet()
+  cases: List<(List<u32>, List<Int>)> = [
+    ([4095, 4097], [4095, 4096]),
+    ([4095, 4099], [4097, 4098]),
+    ([4093, 4100], [4093, 4094, 4099]),
+    ([4094, 4098], []),
+  ]
+
+  for (edges, expected) in cases {
+    var all = wanting([0, 8192]), given = Notes {}
+    all.give_up(set.add_all(wanting(edges)), 0, sampled.every_cell(ground), edit given)
+    expect given.found.ledger.tallies.all(tally => tally.count > 0)
+    expect sampled.parts_in(given, ground).flat_map(part => part.1) == expected
+  }
 }
 
-test "only the first mosaic to want a cell keeps it" {
-  var taken = Taken()
-  expect untaken([4095, 4097], edit taken) == [4095, 4096]
-  expect untaken([4095, 4099], edit taken) == [4097, 4098]
-  expect untaken([4093, 4100], edit taken) == [4093, 4094, 4099]
-  expect untaken([4094, 4098], edit taken) == []
+test "a cell that's given up is missing, even if an older scene has it" {
+  var mosaic = wanting([4093, 4099]), given = Notes {}, late = CellSet()
+  _ = late.add_all(wanting([4094, 4200]))
+  detail = sampled.every_cell(ground)
+  mosaic.subtract([4095, 4097], 0, detail, edit given)
+  mosaic.give_up(late, 2, detail, edit given)
+  mosaic.subtract([0, 8192], 1, detail, edit given)
+  expect mosaic.is_complete()
+  expect sampled.parts_in(given, ground)
+    == [(0, [4095]), (0, [4096]), (2, [4094]), (2, [4097, 4098]), (1, [4093])]
 }

@@ -13,7 +13,7 @@ import ./grid { Cell, Rect }
 import ./index
 import ./ledger { Part }
 import ./links
-import ./mosaic { Mosaic, Taken }
+import ./mosaic { CellSet, Mosaic }
 import ./notes { Detail, Findings, Notes }
 import ./patch
 import ./seams
@@ -257,6 +257,18 @@ fn Job.area_with(self, first_day: Date, request: Request) -> Area {
   area
 }
 
+// Returns the cells that start on each of its first days. One that parcels share has the earliest.
+fn Job.cells_by_day(self, first_days: [Date], request: Request) -> List<CellSet> {
+  var earlier = CellSet(), starting = List<CellSet>()
+  for first_day in first_days {
+    var wanted = Mosaic()
+    @area_with(first_day, request).want(@square, edit wanted)
+    starting.push(earlier.add_all(wanted))
+  }
+
+  starting
+}
+
 // If the job's whole answer is one missing rectangle, returns it. Most of a vast area is like that.
 pub fn Job.bare_rect(self, request: Request) -> Rect? {
   if @layers.is_empty() { @area(request).sole_rect(@square) } else { none }
@@ -355,33 +367,20 @@ fn Surveyor.assemble(edit self, job: Job, request: Request) {
     }
   }
 
-  // The earliest day goes first, so it takes the cells that its parcels share with later ones.
+  job.area(request).want(job.square, edit @mosaic)
+
+  // It goes through the layers just once, and gives cells up as it passes their first days. The
+  // mosaic is usually complete before then, so it needn't work out which cells those are.
   first_days = job.first_days(request)
-  proof days_cover(job, first_days, request)
-  var taken = Taken()
-  for done, first_day in first_days {
-    invariant @mosaic.is_complete()
-    invariant first_days.size <= 1 or every cell: Cell {
-      taken.has(cell) == is_done(job, first_days, done, request, cell)
-    }
-
-    invariant every cell: Cell {
-      ledger.times(@notes.parts(), cell)
-        == ledger.times((old @notes).parts(), cell)
-          + Int(is_done(job, first_days, done, request, cell))
-    }
-
-    invariant every file: List<u8> {
-      if request.ranges.holds(file) and request.has_sources(file, (old @notes).parts()) {
-        request.has_sources(file, @notes.parts())
-      }
-    }
-
-    proof next_day(job, first_days, done, request)
-    job.area_with(first_day, request).want(job.square, edit @mosaic)
-    if first_days.size > 1 { @mosaic.keep_untaken(edit taken) }
-    @fill_mosaic(job, first_day, request)
+  var starting = List<CellSet>(), done: Size = 0
+  for k in reverse 0..first_days.size {
+    done = @subtract_layers(job, done, first_days[k], request)
+    if k == 0 or done == job.layers.size or @mosaic.is_complete() { break }
+    if starting.is_empty() { starting = job.cells_by_day(first_days, request) }
+    @mosaic.give_up(starting[k], request.missing_rank, request.detail, edit @notes)
   }
+
+  @mosaic.finish(request.missing_rank, request.detail, edit @notes)
 
   edit found = @notes.found
   for step in 0..4 {
@@ -396,52 +395,17 @@ fn Surveyor.assemble(edit self, job: Job, request: Request) {
   }
 }
 
-// Gives out all that the mosaic wants, using no scene from before a day.
-fn Surveyor.fill_mosaic(edit self, job: Job, first_day: Date, request: Request) {
-  proved require job.is_sound(request) and job.square.level == mosaic_level
-  proved require every cell: Cell {
-    if @mosaic.lacks(cell) { job.square.has(cell) and request.starts_on(first_day, cell) }
-  }
-
-  claim if succeeds {
-    @mosaic.is_complete() and every cell: Cell {
-      ledger.times(@notes.parts(), cell)
-        == ledger.times((old @notes).parts(), cell) + Int((old @mosaic).lacks(cell))
-    }
-  }
-
-  claim every file: List<u8> {
-    if succeeds and request.ranges.holds(file) and request.has_sources(file, (old @notes).parts()) {
-      request.has_sources(file, @notes.parts())
-    }
-  }
-
-  for done, i in job.layers {
-    invariant every cell: Cell {
-      if @mosaic.lacks(cell) { (old @mosaic).lacks(cell) }
-    }
-
-    invariant every cell: Cell {
-      ledger.times(@notes.parts(), cell) + Int(@mosaic.lacks(cell))
-        == ledger.times((old @notes).parts(), cell) + Int((old @mosaic).lacks(cell))
-    }
-
-    invariant every file: List<u8> {
-      if request.ranges.holds(file) and request.has_sources(file, (old @notes).parts()) {
-        request.has_sources(file, @notes.parts()) and is_unseen(@mosaic, job, done, request, file)
-      }
-    }
-
-    proof next_layer(job, done, request)
-    layer = request.layers[i]
-    if @mosaic.is_complete() { break }
-    if layer.date < first_day { continue }
+// Subtracts a job's layers, from the one at `start`, until the mosaic is complete or the next is
+// from before a day. Returns how many of them are then done.
+fn Surveyor.subtract_layers(edit self, job: Job, start: Size, day: Date, request: Request) -> Size {
+  for done in start..job.layers.size {
+    layer = request.layers[job.layers[done]]
+    if @mosaic.is_complete() or layer.date < day { return done }
     @mosaic.list_wanted(layer.bounds, edit @wanted)
     if @wanted.is_empty() { continue }
     request.ranges.read(layer.stored, @wanted, edit @reader)
     @mosaic.subtract(@reader.found(), layer.rank, request.detail, edit @notes)
   }
 
-  proof none_has(job, request)
-  @mosaic.finish(request.missing_rank, request.detail, edit @notes)
+  job.layers.size
 }
