@@ -3,47 +3,34 @@ import cores
 import io
 import time { Date }
 import ./area { Area, Parcel }
-import ./catalog { Catalog }
 import ./fields { Field }
 import ./grid { Cell }
 import ./index { Ranges }
 import ./mosaic { Period }
 import ./notes { Detail }
 import ./outline
+import ./overview { Overview }
 import ./report { Report }
 import ./view { View }
 
 pub type Show = parts | totals | map
 
-// One state of an index, and the dates that count.
-type Search { contents: Catalog, ranges: Ranges, period: Period }
-
-fn Search.open(folder: Path, period: Period) -> Search {
-  (contents, ranges) = index.open(folder)
-  Search { contents, ranges, period }
-}
-
-fn Search.find(self, parcels: [Parcel], detail: Detail) -> View {
-  view.find(@contents, @ranges, parcels, @period, detail)
-}
-
-fn Search.report_on(self, parcels: [Parcel], show: Show) -> Report {
+// `find` has to return the view of the parcels.
+fn report_on<E>(parcels: [Parcel], show: Show, find: fn(Detail) -> View fails E) -> Report fails E {
   match show {
-    :parts => report.parts(@find(parcels, :rects))
-    :totals => report.totals(@find(parcels, :counts))
+    :parts => report.parts(find(:rects))
+    :totals => report.totals(find(:counts))
     :map => {
       lattice = report.lattice_over(Area.of(parcels).bounds())
-      report.map(@find(parcels, :samples(lattice)), lattice)
+      report.map(find(:samples(lattice)), lattice)
     }
   }
 }
 
 pub fn print_area(folder: Path, parcels: [Parcel], period: Period, show: Show) {
-  Search.open(folder, period).report_on(parcels, show).print()
+  (contents, ranges) = index.open(folder)
+  report_on(parcels, show, detail => view.find(contents, ranges, parcels, period, detail)).print()
 }
-
-// A field that has no cell has no parcels, and no report.
-data Surveyed { parcels: List<Parcel>, report: Report? }
 
 // Whether they have just the field's cells, and rule out just the dates before its own first day.
 spec fn are_parcels_of(parcels: [Parcel], field: Field) -> Bool {
@@ -57,55 +44,69 @@ spec fn are_parcels_of(parcels: [Parcel], field: Field) -> Bool {
     }
 }
 
-fn Search.survey(self, field: Field, show: Show) -> Surveyed {
-  // The view is of just the field's cells and days, and is left out only if it has no cell.
-  claim before view.find(_, _, asked, period, _) {
-    are_parcels_of(asked, field) and period == @period
-  }
-
-  claim if succeeds { are_parcels_of(result.parcels, field) }
-  claim if succeeds and result.report is none {
-    every cell: Cell { not field.has(cell) }
-  }
+// A field that has no cell has no parcels.
+fn parcels_of(field: Field) -> List<Parcel> {
+  claim are_parcels_of(result, field)
 
   first_day = field.first_day else area.earliest_day
-  parcels =
-    outline.of_polygons(field.polygons).map(part => Parcel { shape: :outline(part), first_day })
-  if parcels.is_empty() { return Surveyed { parcels, report: none } }
-  Surveyed { report: @report_on(parcels, show), parcels }
+  outline.of_polygons(field.polygons).map(part => Parcel { shape: :outline(part), first_day })
+}
+
+fn survey(overview: Overview, ranges: Ranges, parcels: [Parcel], show: Show) -> Report? {
+  if parcels.is_empty() { return none }
+  report_on(parcels, show, detail => overview.find(ranges, parcels, detail))
 }
 
 // With fewer fields than this, the cores do better to share each one's squares.
 const many_fields = 8
 
-fn Search.survey_each(self, wanted: [Field], show: Show) -> List<Surveyed> {
-  if wanted.size >= many_fields { return cores.map(wanted, field => @survey(field, show)) }
+fn survey_each(
+  overview: Overview,
+  ranges: Ranges,
+  plots: [List<Parcel>],
+  show: Show,
+) -> List<Report?> {
+  if plots.size >= many_fields {
+    return cores.map(plots, parcels => survey(overview, ranges, parcels, show))
+  }
 
-  var surveyed = List<Surveyed>()
-  for field in wanted { surveyed.push(@survey(field, show)) }
-  surveyed
+  var reports = List<Report?>()
+  for parcels in plots { reports.push(survey(overview, ranges, parcels, show)) }
+  reports
 }
 
-// A cell that's in several fields has the scene that any of them gives it, or else is missing.
-fn Search.totals_of_all(self, surveyed: [Surveyed]) -> Report {
-  parcels = surveyed.flat_map(each => each.parcels)
-  if parcels.is_empty() { report.of_nothing() } else { @report_on(parcels, :totals) }
+// Returns a report on each field that has a cell, and then their totals. In those, a cell that's in
+// several fields has the scene that any of them gives it, or else is missing.
+fn survey_all(
+  folder: Path,
+  wanted: [Field],
+  period: Period,
+  show: Show,
+) -> (List<Report?>, Report) {
+  (contents, ranges) = index.open(folder)
+  plots = if wanted.size >= many_fields {
+    cores.map(wanted, parcels_of)
+  } else {
+    wanted.map(parcels_of)
+  }
+
+  if plots.all(parcels => parcels.is_empty()) {
+    return (wanted.map(_ => none), report.of_nothing())
+  }
+
+  overview = Overview.of(contents, ranges, plots.flatten(), period)
+  (survey_each(overview, ranges, plots, show), report.totals(overview.whole))
 }
 
 pub fn print_fields(folder: Path, wanted: [Field], period: Period, show: Show) {
   // It all comes from one state of the index, and nothing is printed while damage may yet be met.
   claim index.open.calls.size <= 1
-  claim before io.write_stdout {
-    Search.survey_each returned _ and Search.totals_of_all returned _
-  }
+  claim before io.write_stdout { survey_all returned _ }
 
-  search = Search.open(folder, period)
-  surveyed = search.survey_each(wanted, show)
-  all = search.totals_of_all(surveyed)
-
-  for i, each in surveyed {
-    io.write_stdout("field {wanted[i].name}: {report.cells(each.report?.cell_count else 0)}\n")
-    if each.report is some(found) { found.print() }
+  (reports, all) = survey_all(folder, wanted, period, show)
+  for i, each in reports {
+    io.write_stdout("field {wanted[i].name}: {report.cells(each?.cell_count else 0)}\n")
+    if each is some(found) { found.print() }
     io.write_stdout("\n")
   }
 

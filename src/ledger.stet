@@ -2,6 +2,7 @@
 part proofs/ledger
 
 import ./blocks { Chips }
+import ./curve { Level }
 import ./grid { Cell, Coordinate, Rect }
 
 // Some cells of the block at x,y, or all of a rectangle.
@@ -48,8 +49,21 @@ pub spec fn total(parts: [Part], rank: Int) -> Int {
   parts.sum(part => if part.rank == rank { part.piece.size() } else { 0 })
 }
 
-// How many cells a scene supplies, in some of the area.
-pub data Tally { rank: Size, count: Int }
+// A count of some cells that a scene supplies, and a rectangle around them.
+pub data Tally { rank: Size, count: Int, bounds: Rect }
+
+// Whether a cell is within the bounds of one of a scene's tallies.
+pub spec fn locates(tallies: [Tally], rank: Int, cell: Cell) -> Bool {
+  any tally in tallies { tally.rank == rank and tally.bounds.has(cell) }
+}
+
+pub spec fn are_located(parts: [Part], tallies: [Tally]) -> Bool {
+  every rank: Size {
+    every cell: Cell {
+      if gives(parts, rank, cell) { locates(tallies, rank, cell) }
+    }
+  }
+}
 
 pub spec fn tallied(tallies: [Tally], rank: Int) -> Int {
   tallies.sum(tally => if tally.rank == rank { tally.count } else { 0 })
@@ -62,6 +76,7 @@ pub type Ledger {
   // A scene's count is that of the cells that it was given, and is 0 only if there are none.
   claim every rank: Size { tallied(@tallies, rank) == total(@parts, rank) }
   claim every rank: Size { is_counted(@parts, rank) }
+  claim are_located(@parts, @tallies)
 
 pub spec fn is_counted(parts: [Part], rank: Int) -> Bool {
   opaque
@@ -92,7 +107,15 @@ pub spec fn has_gained(now: [Part], before: [Part], rank: Int, piece: Piece) -> 
     }
 }
 
-pub fn Ledger.add_block(edit self, rank: Size, x: Coordinate, y: Coordinate, cells: Chips) {
+// Blocks only share a tally if they're in one square of this level.
+pub fn Ledger.add_block(
+  edit self,
+  rank: Size,
+  x: Coordinate,
+  y: Coordinate,
+  cells: Chips,
+  level: Level,
+) {
   proved require x % blocks.side == 0 and y % blocks.side == 0
   claim has_gained(@parts, old @parts, rank, :block(x, y, cells))
 
@@ -101,27 +124,40 @@ pub fn Ledger.add_block(edit self, rank: Size, x: Coordinate, y: Coordinate, cel
     gains(@parts, rank, :block(x, y, cells))
   }
 
-  count(edit @tallies, rank, blocks.count(cells))
+  bounds = Rect { x, y, width: blocks.side, height: blocks.side }
+  count(edit @tallies, Tally { rank, count: blocks.count(cells), bounds }, level)
   @parts = proof_only(@parts + [Part { rank, piece: :block(x, y, cells) }])
 }
 
-pub fn Ledger.add_rect(edit self, rank: Size, rect: Rect) {
+pub fn Ledger.add_rect(edit self, rank: Size, rect: Rect, level: Level) {
   claim has_gained(@parts, old @parts, rank, :rect(rect))
 
   prove rect.has(Cell { x: rect.x, y: rect.y })
   proof gains(@parts, rank, :rect(rect))
-  count(edit @tallies, rank, rect.width * rect.height)
+  count(edit @tallies, Tally { rank, count: rect.width * rect.height, bounds: rect }, level)
   @parts = proof_only(@parts + [Part { rank, piece: :rect(rect) }])
 }
 
-fn count(edit tallies: List<Tally>, rank: Size, more: Int) {
-  claim every other: Size {
-    tallied(tallies, other) == tallied(old tallies, other) + if other == rank { more } else { 0 }
+fn count(edit tallies: List<Tally>, more: Tally, level: Level) {
+  claim every rank: Size {
+    tallied(tallies, rank)
+      == tallied(old tallies, rank) + if rank == more.rank { more.count } else { 0 }
   }
 
-  if edit tallies.last() is some(last) and last.rank == rank {
-    last.count += more
+  claim every rank: Size {
+    every cell: Cell {
+      if locates(old tallies, rank, cell) or (rank == more.rank and more.bounds.has(cell)) {
+        locates(tallies, rank, cell)
+      }
+    }
+  }
+
+  if edit tallies.last() is some(last)
+      and last.rank == more.rank
+      and ((last.bounds.x ^ more.bounds.x) | (last.bounds.y ^ more.bounds.y)) >> level == 0 {
+    last.count += more.count
+    last.bounds = last.bounds.spanning(more.bounds)
   } else {
-    tallies.push(Tally { rank, count: more })
+    tallies.push(more)
   }
 }

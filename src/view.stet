@@ -10,7 +10,7 @@ import ./curve { Square }
 import ./grid { Cell, Rect }
 import ./index
 import ./lattice { Sample }
-import ./ledger { Ledger, Part }
+import ./ledger { Ledger, Part, Tally }
 import ./mosaic { Period }
 import ./notes { Detail, Findings }
 import ./patch
@@ -21,11 +21,12 @@ import ./survey { Job, Layer, Request }
 // A scene that supplies some of the area.
 pub data Supply { rank: Size, name: Name, date: Date, count: Int }
 
-// The samples, the cuts and the parts name a scene by its rank.
+// The tallies, the samples, the cuts and the parts name a scene by its rank.
 pub type View {
   pub readonly supplies: List<Supply>,
   pub readonly missing_rank: Size,
   pub readonly missing_count: Int,
+  pub readonly tallies: List<Tally>,
   pub readonly samples: List<Sample>,
   pub readonly cuts: List<Cuts>,
   pub readonly parts: ProofOnly<List<Part>>,
@@ -40,6 +41,8 @@ pub type View {
   claim every supply in @supplies { supply.count == ledger.total(@parts, supply.rank) }
 
   claim @missing_count == ledger.total(@parts, @missing_rank)
+
+  claim ledger.are_located(@parts, @tallies)
 
   // Every cell that was given is under one of the headings.
   claim every rank: Size {
@@ -239,10 +242,11 @@ fn view_of(take found: List<Findings>, scenes: [Scene], ranked: [Size]) -> View 
   claim every supply in result.supplies { supply.is_of(scenes, ranked) }
 
   var counts = Counts { by_rank: List.filled(ranked.size + 1, 0) }
-  var samples = List<Sample>(), cuts = List<Cuts>()
+  var tallies = List<Tally>(), samples = List<Sample>(), cuts = List<Cuts>()
   for each in take found {
     proof ledger.joins(counts.parts, each.ledger.parts)
     counts.add(each.ledger)
+    tallies.extend(each.ledger.tallies)
     samples.extend(each.samples)
     cuts.push(each.cuts)
   }
@@ -252,6 +256,7 @@ fn view_of(take found: List<Findings>, scenes: [Scene], ranked: [Size]) -> View 
     supplies,
     missing_rank: ranked.size,
     missing_count: counts.by_rank[ranked.size],
+    tallies,
     samples,
     cuts,
     parts: counts.parts,
@@ -401,10 +406,11 @@ spec fn View.adds_up_to(self, parcels: [Parcel]) -> Bool {
   }
 }
 
-// The scenes are in the order that they were added.
-fn view_from(
+// The scenes are in the order that they were added, and only the ranked ones are read.
+pub fn view_from(
   ranges: index.Ranges,
   scenes: [Scene],
+  ranked: [Size],
   parcels: [Parcel],
   period: Period,
   detail: Detail,
@@ -417,7 +423,6 @@ fn view_from(
     }
   }
 
-  ranked = mosaic.newest_first(scenes, period)
   layers = layers_of(scenes, ranked)
   request = Request { ranges, parcels, layers, detail, missing_rank: ranked.size }
 
@@ -479,5 +484,5 @@ pub fn find(
 
   area = Area.of(parcels)
   scenes = ranges.scenes_over(contents, area.bounds(), area.tiles())
-  view_from(ranges, scenes, parcels, period, detail)
+  view_from(ranges, scenes, mosaic.newest_first(scenes, period), parcels, period, detail)
 }
