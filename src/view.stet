@@ -64,6 +64,13 @@ pub fn View.cell_count(self) -> Int { @missing_count + @supplies.sum(supply => s
 // Starting the other cores takes about as long as finding this many cells.
 const small_area_size = 1 << 22
 
+// Whether it's quicker on one core. A search for `places` is on behalf of many fields, and in a
+// long archive it's the slow one, since ground that's never clear has every layer read.
+fn is_small(bounds: Rect, request: Request) -> Bool {
+  depth = if request.detail is :places { 1 + request.layers.size / 256 } else { 1 }
+  bounds.width * bounds.height < small_area_size / depth
+}
+
 // Larger jobs have fewer seams between them, but there should be dozens, to keep the cores busy.
 fn job_level(bounds: Rect) -> Int {
   ((bounds.width * bounds.height / 64).bit_width() / 2).clamp(survey.mosaic_level, patch.tile_level)
@@ -428,9 +435,9 @@ pub fn view_from(
 
   bounds = Area.of(parcels).bounds()
   square = square_around(bounds)
-  is_small = bounds.width * bounds.height < small_area_size
-  jobs = plan(square, if is_small { square.level } else { job_level(bounds) }, request)
-  var found = if is_small { run_here(jobs, request) } else { run_on_cores(jobs, request) }
+  is_here = is_small(bounds, request)
+  jobs = plan(square, if is_here { square.level } else { job_level(bounds) }, request)
+  var found = if is_here { run_here(jobs, request) } else { run_on_cores(jobs, request) }
   spec surveyed = found
   close_rects(square, jobs, edit found)
   prove every cell: Cell {
