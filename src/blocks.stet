@@ -119,24 +119,6 @@ pub fn has(chips: Chips, x: Int, y: Int) -> Bool {
   (chips[8 * (y / 8) + x / 8] >> (8 * (y % 8) + x % 8)) & 1 == 1
 }
 
-// Returns the northernmost of a block's cells in a part of it, and of several the westernmost.
-pub fn first_in(chips: Chips, part: Rect) -> Cell? {
-  (left, top) = (part.x % side, part.y % side)
-  columns = u64.max_value() >> (side - part.width) << left
-  for y in top..top + part.height {
-    var row = u64(0)
-    for k in left / 8..(left + part.width).ceil_div(8) {
-      row |= ((chips[8 * (y / 8) + k] >> (8 * (y % 8))) & 0xff) << (8 * k)
-    }
-
-    if row & columns != 0 {
-      return Cell { x: part.x - left + (row & columns).trailing_zeros(), y: part.y - top + y }
-    }
-  }
-
-  none
-}
-
 // At 64 * turn + n, the first n cells of a chip along the curve, or the first n chips of a block.
 const firsts: List<u64> = List.filled_by(256, i => {
   curve.visits[i / 64][..i % 64].sum(cell => u64(1) << (8 * cell.y + cell.x))

@@ -1,5 +1,6 @@
 // Divides a map's ground among its marks, and chooses the cell that each one shows.
-import ./grid { Cell, Length, Rect }
+import ./blocks { Chips }
+import ./grid { Length, Rect }
 
 // Each mark stands for this many cells across and down, or fewer along the east and south sides.
 pub data Lattice { bounds: Rect, width: Length, height: Length }
@@ -20,16 +21,9 @@ pub type Sampler { samples: List<Sample> = [], by_mark: List<u32?> = [] }
 pub fn Sampler.new() -> Sampler { Sampler {} }
 pub fn Sampler.into_samples(take self) -> List<Sample> { @samples }
 
-// Samples the cells that a scene supplies in a rectangle. `first_in` returns the northernmost of
-// those that are in a part of it, and of several the westernmost.
-pub fn Sampler.add(
-  edit self,
-  lattice: Lattice,
-  rank: Size,
-  rect: Rect,
-  has: fn(Int, Int) -> Bool,
-  first_in: fn(Rect) -> Cell?,
-) {
+// Samples the cells that a scene supplies in a rectangle. `cells` says which those are, in each
+// block that the rectangle reaches. It has to be full if there's more than one.
+pub fn Sampler.add(edit self, lattice: Lattice, rank: Size, rect: Rect, cells: Chips) {
   Lattice { bounds, width, height } = lattice
   column_count = lattice.column_count()
   @by_mark.grow_to(column_count * lattice.row_count(), none)
@@ -38,36 +32,55 @@ pub fn Sampler.add(
   (first_column, end_column) =
     ((ground.x - bounds.x) / width, (ground.right() - bounds.x).ceil_div(width))
   for row in (ground.y - bounds.y) / height..(ground.bottom() - bounds.y).ceil_div(height) {
-    (top, middle_y, bottom) = span(bounds.y + row * height, height, bounds.bottom())
+    down = span(bounds.y + row * height, height, bounds.bottom(), ground.y, ground.bottom())
     for column in first_column..end_column {
-      (left, middle_x, right) = span(bounds.x + column * width, width, bounds.right())
+      across = span(bounds.x + column * width, width, bounds.right(), ground.x, ground.right())
       mark = row * column_count + column
-      if ground.contains(Rect { x: middle_x, y: middle_y, width: 1, height: 1 })
-          and has(middle_x, middle_y) {
+      if across.has_middle()
+          and down.has_middle()
+          and blocks.has(cells, across.middle & 63, down.middle & 63) {
         @keep(Sample { mark, place: middle_place, rank })
-        continue
-      }
-
-      (x, y) = (max(left, ground.x), max(top, ground.y))
-      if not @would_show(mark, place_of(x, y)) { continue }
-      part = Rect {
-        x,
-        y,
-        width: min(right, ground.right()) - x,
-        height: min(bottom, ground.bottom()) - y,
-      }
-
-      if first_in(part) is some(cell) {
-        @keep(Sample { mark, place: place_of(cell.x, cell.y), rank })
+      } else if @would_show(mark, place_of(across.start, down.start))
+          and first_place(cells, across, down) is some(place) {
+        @keep(Sample { mark, place, rank })
       }
     }
   }
 }
 
-// Where a mark's columns or rows start, their middle one, and where they end.
-fn span(start: Int, size: Length, limit: Int) -> (Int, Int, Int) {
-  end = min(start + size, limit)
-  (start, (start + end) / 2, end)
+// The place of the northernmost cell in some columns and rows, and of several the westernmost.
+inline fn first_place(cells: Chips, across: Span, down: Span) -> Size? {
+  for y in down.start & ~7..down.end by 8 {
+    rows = down.bits_from(y, 8)
+    var first: Size? = none
+    for x in across.start & ~7..min(across.end, across.start + blocks.side) by 8 {
+      chip =
+        cells[(y & 56) + (x & 56) / 8] & rows & (across.bits_from(x, 1) *% 0x0101_0101_0101_0101)
+      if chip == 0 { continue }
+      place = place_of(x + chip.trailing_zeros() % 8, y + chip.trailing_zeros() / 8)
+      first = min(first else place, place)
+    }
+
+    if first is not none { return first }
+  }
+
+  none
+}
+
+// Those of a mark's columns or rows that are being sampled, and its middle one, which may not be.
+data Span { start: Int, end: Int, middle: Int }
+
+inline fn span(start: Int, size: Length, map_end: Int, from: Int, to: Int) -> Span {
+  end = min(start + size, map_end)
+  Span { start: max(start, from), end: min(end, to), middle: (start + end) / 2 }
+}
+
+inline fn Span.has_middle(self) -> Bool { @start <= @middle < @end }
+
+// Which of a chip's eight columns or rows it has, with this many bits for each.
+inline fn Span.bits_from(self, first: Int, size: Int) -> u64 {
+  (from, to) = (max(@start - first, 0), min(@end - first, 8))
+  u64.max_value() >> (64 - size * (to - from)) << (size * from)
 }
 
 fn Sampler.would_show(self, mark: Size, place: Size) -> Bool {
@@ -75,7 +88,7 @@ fn Sampler.would_show(self, mark: Size, place: Size) -> Bool {
   place < @samples[i].place
 }
 
-fn Sampler.keep(edit self, sample: Sample) {
+inline fn Sampler.keep(edit self, sample: Sample) {
   if @by_mark[sample.mark] is some(i) {
     if sample.place < @samples[i].place { @samples[i] = sample }
   } else {

@@ -1,7 +1,7 @@
 // Keeps what a job gives to each scene, in as much detail as the request prints.
 import ./blocks { Chips }
 import ./curve
-import ./grid { Cell, Coordinate, Rect }
+import ./grid { Coordinate, Rect }
 import ./lattice { Lattice, Sample, Sampler }
 import ./ledger { Ledger }
 import ./links
@@ -55,13 +55,7 @@ pub fn Notes.add(
     :counts | :places => {}
     :samples(marks) => {
       block = Rect { x, y, width: blocks.side, height: blocks.side }
-      @sampler.add(
-        marks,
-        rank,
-        block,
-        (column, row) => blocks.has(cells, column - x, row - y),
-        part => blocks.first_in(cells, part),
-      )
+      @sampler.add(marks, rank, block, cells)
     }
     :rects => @sheets[sheet_at(x, y)].add(rank, x, y, cells)
   }
@@ -75,8 +69,7 @@ pub fn Notes.add_rect(edit self, detail: Detail, rank: Size, rect: Rect, job: Si
   @found.ledger.add_rect(rank, rect, detail.tally_level())
   match detail {
     :counts | :places => {}
-    :samples(marks) =>
-      @sampler.add(marks, rank, rect, (_, _) => true, part => Cell { x: part.x, y: part.y })
+    :samples(marks) => @sampler.add(marks, rank, rect, blocks.full)
     :rects => @found.open.push(@found.cuts.add_lone(rect, rank, job))
   }
 }
