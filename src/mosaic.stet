@@ -367,7 +367,32 @@ pub simd fn Mosaic.give_up(edit self, set: CellSet, rank: Size, detail: Detail, 
     @lacks(cell) == ((old self).lacks(cell) and not set.has(cell))
   }
 
-  for hole in @holes {
+  for i, hole in @holes {
+    invariant @missing.size == old @missing.size
+      and every j in i..@holes.size { @missing[@holes[j].slot] == (old @missing)[@holes[j].slot] }
+
+    invariant every j in 0..i {
+      every cell: Cell {
+        @holes[j].lacks(@missing, cell)
+          == (@holes[j].lacks(old @missing, cell) and not set.has(cell))
+      }
+    }
+
+    invariant every cell: Cell {
+      ledger.times(into.parts(), cell)
+        == ledger.times((old into).parts(), cell)
+          + Int(any_lacks(@holes, i, old @missing, cell) and set.has(cell))
+    }
+
+    invariant every other: Int {
+      every cell: Cell {
+        ledger.gives(into.parts(), other, cell)
+          == (ledger.gives((old into).parts(), other, cell)
+            or (other == rank and any_lacks(@holes, i, old @missing, cell) and set.has(cell)))
+      }
+    }
+
+    proof next_hole(@holes, old @missing, i)
     var cells = set.by_block.get((Int(hole.x), Int(hole.y))) else continue
     take_clear(edit @missing[hole.slot], edit cells)
     if blocks.has_any(cells) { into.add(detail, rank, hole.x, hole.y, cells) }

@@ -61,7 +61,9 @@ pub spec fn Request.is_newest_first(self) -> Bool {
   opaque
 
   (every layer in @layers { layer.rank < @missing_rank }) and every j in 0..@layers.size {
-    every i in 0..j { @layers[i].rank <= @layers[j].rank }
+    every i in 0..j {
+      @layers[i].rank <= @layers[j].rank and @layers[i].date >= @layers[j].date
+    }
   }
 }
 
@@ -259,8 +261,19 @@ fn Job.area_with(self, first_day: Date, request: Request) -> Area {
 
 // Returns the cells that start on each of its first days. One that parcels share has the earliest.
 fn Job.cells_by_day(self, first_days: [Date], request: Request) -> List<CellSet> {
+  proved require @is_sound(request) and @square.level == mosaic_level
+  proved require are_days_of(first_days, self, request)
+  claim result.size == first_days.size and are_starting(result, self, first_days, request)
+
+  proof days_cover(self, first_days, request)
   var earlier = CellSet(), starting = List<CellSet>()
-  for first_day in first_days {
+  for done, first_day in first_days {
+    invariant starting.size == done and are_starting(starting, self, first_days, request)
+    invariant every cell: Cell {
+      earlier.has(cell) == is_done(self, first_days, done, request, cell)
+    }
+
+    proof next_day(self, first_days, done, request)
     var wanted = Mosaic()
     @area_with(first_day, request).want(@square, edit wanted)
     starting.push(earlier.add_all(wanted))
@@ -368,19 +381,7 @@ fn Surveyor.assemble(edit self, job: Job, request: Request) {
   }
 
   job.area(request).want(job.square, edit @mosaic)
-
-  // It goes through the layers just once, and gives cells up as it passes their first days. The
-  // mosaic is usually complete before then, so it needn't work out which cells those are.
-  first_days = job.first_days(request)
-  var starting = List<CellSet>(), done: Size = 0
-  for k in reverse 0..first_days.size {
-    done = @subtract_layers(job, done, first_days[k], request)
-    if k == 0 or done == job.layers.size or @mosaic.is_complete() { break }
-    if starting.is_empty() { starting = job.cells_by_day(first_days, request) }
-    @mosaic.give_up(starting[k], request.missing_rank, request.detail, edit @notes)
-  }
-
-  @mosaic.finish(request.missing_rank, request.detail, edit @notes)
+  @fill_mosaic(job, request)
 
   edit found = @notes.found
   for step in 0..4 {
@@ -395,10 +396,90 @@ fn Surveyor.assemble(edit self, job: Job, request: Request) {
   }
 }
 
+// Gives out all that the mosaic wants. It goes through the layers just once, and gives cells up as
+// it passes their first days.
+fn Surveyor.fill_mosaic(edit self, job: Job, request: Request) {
+  proved require job.is_sound(request) and job.square.level == mosaic_level
+  proved require every cell: Cell {
+    if @mosaic.lacks(cell) { job.square.has(cell) and request.wants(cell) }
+  }
+
+  claim if succeeds { @mosaic.is_complete() and has_kept_cells(old self, self) }
+  claim every file: List<u8> {
+    if succeeds and request.ranges.holds(file) and request.has_sources(file, (old @notes).parts()) {
+      request.has_sources(file, @notes.parts())
+    }
+  }
+
+  first_days = job.first_days(request)
+  proof {
+    days_cover(job, first_days, request)
+    none_has(job, request)
+  }
+
+  // The mosaic is usually complete before any day is passed, so these are only worked out then.
+  var starting = List<CellSet>(), done: Size = 0
+  for k in reverse 0..first_days.size {
+    invariant done <= job.layers.size and has_kept_cells(old self, self)
+    invariant starting.is_empty() or starting.size == first_days.size
+    invariant are_starting(starting, job, first_days, request)
+    invariant every cell: Cell {
+      if @mosaic.lacks(cell) { is_done(job, first_days, k, request, cell) }
+    }
+
+    invariant every file: List<u8> {
+      if request.ranges.holds(file) and request.has_sources(file, (old @notes).parts()) {
+        request.has_sources(file, @notes.parts()) and is_unseen(@mosaic, job, done, request, file)
+      }
+    }
+
+    proof next_day(job, first_days, k, request)
+    done = @subtract_layers(job, done, first_days[k], request)
+    proof rest_are_too_old(job, done, first_days[k], request)
+    if k == 0 or done == job.layers.size or @mosaic.is_complete() { break }
+    if starting.is_empty() { starting = job.cells_by_day(first_days, request) }
+    @mosaic.give_up(starting[k], request.missing_rank, request.detail, edit @notes)
+  }
+
+  @mosaic.finish(request.missing_rank, request.detail, edit @notes)
+}
+
 // Subtracts a job's layers, from the one at `start`, until the mosaic is complete or the next is
 // from before a day. Returns how many of them are then done.
 fn Surveyor.subtract_layers(edit self, job: Job, start: Size, day: Date, request: Request) -> Size {
+  proved require job.is_sound(request)
+    and job.square.level == mosaic_level
+    and start <= job.layers.size
+  proved require every cell: Cell {
+    if @mosaic.lacks(cell) { job.square.has(cell) and request.starts_by(day, cell) }
+  }
+
+  claim if succeeds {
+    result <= job.layers.size
+      and has_kept_cells(old self, self)
+      and (@mosaic.is_complete() or job.is_older_at(result, day, request))
+  }
+
+  claim every file: List<u8> {
+    if succeeds
+        and request.ranges.holds(file)
+        and request.has_sources(file, (old @notes).parts())
+        and is_unseen(old @mosaic, job, start, request, file) {
+      request.has_sources(file, @notes.parts()) and is_unseen(@mosaic, job, result, request, file)
+    }
+  }
+
   for done in start..job.layers.size {
+    invariant has_kept_cells(old self, self)
+    invariant every file: List<u8> {
+      if request.ranges.holds(file)
+          and request.has_sources(file, (old @notes).parts())
+          and is_unseen(old @mosaic, job, start, request, file) {
+        request.has_sources(file, @notes.parts()) and is_unseen(@mosaic, job, done, request, file)
+      }
+    }
+
+    proof next_layer(job, done, request)
     layer = request.layers[job.layers[done]]
     if @mosaic.is_complete() or layer.date < day { return done }
     @mosaic.list_wanted(layer.bounds, edit @wanted)

@@ -35,6 +35,23 @@ spec fn Request.starts_on(self, day: Date, cell: Cell) -> Bool {
   every date: Date { area.allows(@parcels, date, cell) == (day <= date) }
 }
 
+// Whether a cell can have any scene from this day on.
+spec fn Request.starts_by(self, day: Date, cell: Cell) -> Bool {
+  every date: Date {
+    if day <= date { area.allows(@parcels, date, cell) }
+  }
+}
+
+// Whether each set has the cells that its day is the first to have.
+spec fn are_starting(sets: [CellSet], job: Job, days: [Date], request: Request) -> Bool {
+  every k in 0..sets.size {
+    every cell: Cell {
+      sets[k].has(cell)
+        == (is_done(job, days, k + 1, request, cell) and not is_done(job, days, k, request, cell))
+    }
+  }
+}
+
 // A cell goes by the first of the days to have it.
 proof fn next_day(job: Job, days: [Date], done: Int, request: Request) {
   require job.is_sound(request), are_days_of(days, job, request), 0 <= done < days.size
@@ -47,6 +64,12 @@ proof fn next_day(job: Job, days: [Date], done: Int, request: Request) {
   claim every cell: Cell {
     if is_done(job, days, done + 1, request, cell) and not is_done(job, days, done, request, cell) {
       request.starts_on(days[done], cell)
+    }
+  }
+
+  claim every cell: Cell {
+    if is_done(job, days, done + 1, request, cell) {
+      job.square.has(cell) and request.starts_by(days[done], cell)
     }
   }
 }
@@ -109,6 +132,34 @@ proof fn next_layer(job: Job, done: Int, request: Request) {
           and (not is_past(job, done, request, file, cell)
             or not request.can_supply(layer, file, cell)
             or request.is_source(file, layer.rank, cell))
+      }
+    }
+  }
+}
+
+// Whether the mosaic has gained no cell, and each that it has lost was given out once.
+spec fn has_kept_cells(was: Surveyor, now: Surveyor) -> Bool {
+  every cell: Cell {
+    (was.mosaic.lacks(cell) or not now.mosaic.lacks(cell))
+      and ledger.times(now.notes.parts(), cell) + Int(now.mosaic.lacks(cell))
+        == ledger.times(was.notes.parts(), cell) + Int(was.mosaic.lacks(cell))
+  }
+}
+
+// Whether the layer after the first few is from before a day, if there is one.
+spec fn Job.is_older_at(self, done: Int, day: Date, request: Request) -> Bool {
+  not (@layers.get(done) is some(i) and request.layers.get(i) is some(layer) and layer.date >= day)
+}
+
+// Once a layer is too old for a cell, so are all those after it.
+proof fn rest_are_too_old(job: Job, done: Int, day: Date, request: Request) {
+  require job.is_sound(request), 0 <= done <= job.layers.size
+  claim every file: List<u8> {
+    every cell: Cell {
+      if job.is_older_at(done, day, request)
+          and request.starts_on(day, cell)
+          and is_past(job, done, request, file, cell) {
+        is_past(job, job.layers.size, request, file, cell)
       }
     }
   }
