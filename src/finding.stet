@@ -44,34 +44,44 @@ spec fn are_parcels_of(parcels: [Parcel], field: Field) -> Bool {
     }
 }
 
-// A field that has no cell has no parcels.
-fn parcels_of(field: Field) -> List<Parcel> {
-  claim are_parcels_of(result, field)
+// A field's ground and days. One that has no cell has no parcels.
+type Plot { field: ProofOnly<Field>, parcels: List<Parcel> }
+  claim are_parcels_of(@parcels, @field)
+
+fn Plot.of(field: Field) -> Plot {
+  claim result.field == field
 
   first_day = field.first_day else area.earliest_day
-  outline.of_polygons(field.polygons).map(part => Parcel { shape: :outline(part), first_day })
+  parcels =
+    outline.of_polygons(field.polygons).map(part => Parcel { shape: :outline(part), first_day })
+  Plot { field: proof_only(field), parcels }
 }
 
-fn survey(overview: Overview, ranges: Ranges, parcels: [Parcel], show: Show) -> Report? {
-  if parcels.is_empty() { return none }
-  report_on(parcels, show, detail => overview.find(ranges, parcels, detail))
+fn Plot.survey(self, all: Overview, ranges: Ranges, show: Show) -> Report? {
+  proved require overview.are_among(@parcels, all.parcels)
+
+  // The view is of just the field's cells and days, and is left out only if it has no cell.
+  claim before Overview.find(_, _, asked, _) { are_parcels_of(asked, @field) }
+  claim if succeeds and result is none {
+    every cell: Cell { not @field.has(cell) }
+  }
+
+  if @parcels.is_empty() { return none }
+  report_on(@parcels, show, detail => all.find(ranges, @parcels, detail))
 }
 
 // With fewer fields than this, the cores do better to share each one's squares.
 const many_fields = 8
 
-fn survey_each(
-  overview: Overview,
-  ranges: Ranges,
-  plots: [List<Parcel>],
-  show: Show,
-) -> List<Report?> {
+fn survey_each(plots: [Plot], all: Overview, ranges: Ranges, show: Show) -> List<Report?> {
+  proved require every plot in plots { overview.are_among(plot.parcels, all.parcels) }
+
   if plots.size >= many_fields {
-    return cores.map(plots, parcels => survey(overview, ranges, parcels, show))
+    return cores.map(plots, plot => plot.survey(all, ranges, show))
   }
 
   var reports = List<Report?>()
-  for parcels in plots { reports.push(survey(overview, ranges, parcels, show)) }
+  for plot in plots { reports.push(plot.survey(all, ranges, show)) }
   reports
 }
 
@@ -83,19 +93,16 @@ fn survey_all(
   period: Period,
   show: Show,
 ) -> (List<Report?>, Report) {
+  claim before Overview.of(_, _, _, dates) { dates == period }
+
   (contents, ranges) = index.open(folder)
-  plots = if wanted.size >= many_fields {
-    cores.map(wanted, parcels_of)
-  } else {
-    wanted.map(parcels_of)
+  plots = if wanted.size >= many_fields { cores.map(wanted, Plot.of) } else { wanted.map(Plot.of) }
+  if plots.all(plot => plot.parcels.is_empty()) {
+    return (plots.map(_ => none), report.of_nothing())
   }
 
-  if plots.all(parcels => parcels.is_empty()) {
-    return (wanted.map(_ => none), report.of_nothing())
-  }
-
-  overview = Overview.of(contents, ranges, plots.flatten(), period)
-  (survey_each(overview, ranges, plots, show), report.totals(overview.whole))
+  all = Overview.of(contents, ranges, plots.flat_map(plot => plot.parcels), period)
+  (survey_each(plots, all, ranges, show), report.totals(all.whole))
 }
 
 pub fn print_fields(folder: Path, wanted: [Field], period: Period, show: Show) {

@@ -3,8 +3,12 @@
 // A cell that's never clear keeps a search going to the oldest scene. So the archive is searched
 // just once, for all of the fields. A cell's source in a field is either its source there or none,
 // and so a field only reads the scenes that supplied some ground near it.
+part proofs/overview
+
+import time { Date }
 import ./area { Area, Parcel, Shape }
 import ./catalog { Catalog, Scene }
+import ./curve
 import ./grid { Cell, Rect }
 import ./index { Ranges }
 import ./ledger { Tally }
@@ -16,10 +20,15 @@ import ./view { View }
 data District { start: Size, end: Size, bounds: Rect }
 
 fn districts_of(tallies: [Tally]) -> List<District> {
+  claim are_districts_of(result, tallies, tallies.size)
+
   // A search goes through all of the districts, and then through the tallies of a few.
   size = tallies.size.isqrt()
   var districts = List<District>()
   for i, tally in tallies {
+    invariant are_districts_of(districts, tallies, i)
+    invariant (districts.last()?.end else 0) == i
+
     if edit districts.last() is some(last) and i - last.start < size {
       last.end = i + 1
       last.bounds = last.bounds.spanning(tally.bounds)
@@ -33,31 +42,85 @@ fn districts_of(tallies: [Tally]) -> List<District> {
 
 pub type Overview {
   pub readonly whole: View,
-  scenes: List<Scene>,
+  pub readonly parcels: ProofOnly<List<Parcel>>,
+  pub readonly period: Period,
+  pub readonly scenes: List<Scene>,
   ranked: List<Size>,
-  period: Period,
   districts: List<District>,
 }
+  claim view.is_ranking(@ranked, @scenes, @period)
+  claim are_districts_of(@districts, @whole.tallies, @whole.tallies.size)
 
+// A cell that's in several parcels goes by the earliest of their first days.
 pub fn Overview.of(
   contents: Catalog,
   ranges: Ranges,
   parcels: [Parcel],
   period: Period,
 ) -> Overview {
+  claim never uses files except [files.read]
+  claim if succeeds { result.parcels == parcels and result.period == period }
+  claim if succeeds { result.whole.adds_up_to(parcels) }
+
+  // It asks the index for all of the area, and is right for the scenes that it's given.
+  claim if succeeds {
+    any Ranges.scenes_over(_, _, ground, tiles) returned given {
+      result.scenes == given and every cell: Cell {
+        if parcels.any(parcel => parcel.shape.has(cell)) {
+          ground.has(cell) and tiles.holds(curve.number(cell))
+        }
+      }
+    }
+  }
+
+  claim every file: List<u8> {
+    if succeeds and ranges.holds(file) and result.scenes.all(scene => scene.is_in_bounds(file)) {
+      result.whole.is_newest_clear(result.scenes, parcels, period, file) and result.is_right(file)
+    }
+  }
+
   area = Area.of(parcels)
   scenes = ranges.scenes_over(contents, area.bounds(), area.tiles())
   ranked = mosaic.newest_first(scenes, period)
+  proof view.all_have_newest(ranked, scenes, parcels, period)
   whole = view.view_from(ranges, scenes, ranked, parcels, period, :places)
-  Overview { districts: districts_of(whole.tallies), whole, scenes, ranked, period }
+  Overview {
+    districts: districts_of(whole.tallies),
+    whole,
+    parcels: proof_only(parcels),
+    period,
+    scenes,
+    ranked,
+  }
 }
 
 // Adds the ranks of the scenes that may supply some of a shape.
 fn Overview.add_sources(self, shape: Shape, edit ranks: Set<Size>) {
+  claim every rank: Size {
+    if (old ranks).has(rank) { ranks.has(rank) } else { not ranks.has(rank) or rank < @ranked.size }
+  }
+
+  claim every rank in 0..@ranked.size {
+    every cell: Cell {
+      if shape.has(cell) and ledger.locates(@whole.tallies, rank, cell) { ranks.has(rank) }
+    }
+  }
+
   bounds = shape.bounds()
-  for district in @districts {
+  for done, district in @districts {
+    invariant every d in 0..done {
+      every i in @districts[d].start..@districts[d].end { @has_source(ranks, shape, i) }
+    }
+
     if not district.bounds.overlaps(bounds) or not shape.reaches(district.bounds) { continue }
-    for tally in @whole.tallies[district.start..district.end] {
+    for i in district.start..district.end {
+      invariant every d in 0..done {
+        every k in @districts[d].start..@districts[d].end { @has_source(ranks, shape, k) }
+      }
+
+      invariant every k in district.start..i { @has_source(ranks, shape, k) }
+
+      tally = @whole.tallies[i]
       if tally.rank < @ranked.size and tally.bounds.overlaps(bounds) { ranks.add(tally.rank) }
     }
   }
@@ -65,12 +128,46 @@ fn Overview.add_sources(self, shape: Shape, edit ranks: Set<Size>) {
 
 // Returns the positions of the scenes that some of its parcels need, newest first.
 fn Overview.shortlist(self, parcels: [Parcel]) -> List<Size> {
+  claim view.is_ranking(result, @scenes, @period) and @is_shortlist(result, parcels)
+
   var ranks = Set<Size>()
-  for parcel in parcels { @add_sources(parcel.shape, edit ranks) }
+  for done, parcel in parcels {
+    invariant every rank: Size { not ranks.has(rank) or rank < @ranked.size }
+    invariant every i in 0..done {
+      every rank in 0..@ranked.size {
+        every cell: Cell {
+          if parcels[i].shape.has(cell) and ledger.locates(@whole.tallies, rank, cell) {
+            ranks.has(rank)
+          }
+        }
+      }
+    }
+
+    @add_sources(parcel.shape, edit ranks)
+  }
+
   ranks.keys().sorted().map(rank => @ranked[rank])
 }
 
 // Returns the view of some of its parcels.
 pub fn Overview.find(self, ranges: Ranges, parcels: [Parcel], detail: Detail) -> View {
-  view.view_from(ranges, @scenes, @shortlist(parcels), parcels, @period, detail)
+  proved require are_among(parcels, @parcels)
+  claim never uses files except [files.read]
+  claim if succeeds { result.adds_up_to(parcels) }
+
+  // It's right for all of the scenes, though it reads only a few.
+  claim every file: List<u8> {
+    if succeeds and ranges.holds(file) and @is_right(file) {
+      result.is_newest_clear(@scenes, parcels, @period, file)
+    }
+  }
+
+  shortlist = @shortlist(parcels)
+  prove every file: List<u8> {
+    if @is_right(file) { view.has_newest(shortlist, @scenes, parcels, @period, file) }
+  } by {
+    is_enough(self, shortlist, parcels, file)
+  }
+
+  view.view_from(ranges, @scenes, shortlist, parcels, @period, detail)
 }

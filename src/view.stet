@@ -338,7 +338,7 @@ fn run_on_cores(jobs: [Job], request: Request) -> List<Findings> {
 }
 
 // Whether a scene saw a cell clearly, in the period and not before the cell's first day.
-spec fn can_supply(
+pub spec fn can_supply(
   scene: Scene,
   parcels: [Parcel],
   period: Period,
@@ -349,7 +349,7 @@ spec fn can_supply(
 }
 
 // Whether a scene is the newest of those that can supply a cell.
-spec fn is_newest_clear(
+pub spec fn is_newest_clear(
   scenes: [Scene],
   id: Int,
   parcels: [Parcel],
@@ -368,7 +368,7 @@ spec fn is_newest_clear(
 
 // Whether each cell is under the name and date of the newest scene that can supply it, or else is
 // missing and no scene can.
-spec fn View.is_newest_clear(
+pub spec fn View.is_newest_clear(
   self,
   scenes: [Scene],
   parcels: [Parcel],
@@ -407,7 +407,7 @@ spec fn View.is_right_for(
 }
 
 // Whether each cell of the area is given just once, to a scene or as missing, and no other cell is.
-spec fn View.adds_up_to(self, parcels: [Parcel]) -> Bool {
+pub spec fn View.adds_up_to(self, parcels: [Parcel]) -> Bool {
   every cell: Cell {
     ledger.times(@parts, cell) == Int(any parcel in parcels { parcel.shape.has(cell) })
   }
@@ -422,16 +422,25 @@ pub fn view_from(
   period: Period,
   detail: Detail,
 ) -> View {
+  // A sheet needs each scene's blocks together, so rectangles are only cut for one first day.
+  require detail is not :rects or parcels.all(parcel => parcel.first_day == parcels[0].first_day)
+  proved require is_ranking(ranked, scenes, period)
   claim never uses files except [files.read]
   claim if succeeds { result.adds_up_to(parcels) }
   claim every file: List<u8> {
-    if succeeds and ranges.holds(file) and scenes.all(scene => scene.is_in_bounds(file)) {
+    if succeeds
+        and ranges.holds(file)
+        and scenes.all(scene => scene.is_in_bounds(file))
+        and has_newest(ranked, scenes, parcels, period, file) {
       result.is_newest_clear(scenes, parcels, period, file)
+        and result.has_ranks(scenes, ranked, parcels, period, file)
     }
   }
 
   layers = layers_of(scenes, ranked)
   request = Request { ranges, parcels, layers, detail, missing_rank: ranked.size }
+
+  proof are_newest_first(request, scenes, ranked, period)
 
   bounds = Area.of(parcels).bounds()
   square = square_around(bounds)
@@ -448,13 +457,14 @@ pub fn view_from(
 
   view = view_of(found, scenes, ranked)
   prove every file: List<u8> {
-    if have_sources(surveyed, request, file) and scenes.all(scene => scene.is_in_bounds(file)) {
+    if have_sources(surveyed, request, file)
+        and scenes.all(scene => scene.is_in_bounds(file))
+        and has_newest(ranked, scenes, parcels, period, file) {
       view.is_newest_clear(scenes, parcels, period, file)
+        and view.has_ranks(scenes, ranked, parcels, period, file)
     }
   } by {
-    if have_sources(surveyed, request, file) and scenes.all(scene => scene.is_in_bounds(file)) {
-      names_sources(view, request, scenes, ranked, period, file)
-    }
+    names_sources(view, request, scenes, ranked, period, file)
   }
 
   view
@@ -468,8 +478,6 @@ pub fn find(
   period: Period,
   detail: Detail,
 ) -> View {
-  // A sheet needs each scene's blocks together, so rectangles are only cut for one first day.
-  require detail is not :rects or parcels.all(parcel => parcel.first_day == parcels[0].first_day)
   claim never uses files except [files.read]
   claim if succeeds { result.adds_up_to(parcels) }
 
@@ -491,5 +499,7 @@ pub fn find(
 
   area = Area.of(parcels)
   scenes = ranges.scenes_over(contents, area.bounds(), area.tiles())
-  view_from(ranges, scenes, mosaic.newest_first(scenes, period), parcels, period, detail)
+  ranked = mosaic.newest_first(scenes, period)
+  proof all_have_newest(ranked, scenes, parcels, period)
+  view_from(ranges, scenes, ranked, parcels, period, detail)
 }

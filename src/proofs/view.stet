@@ -74,12 +74,15 @@ proof fn names_sources(
   require request.missing_rank == ranked.size, view.missing_rank == ranked.size
   require every supply in view.supplies { supply.is_of(scenes, ranked) }
   require scenes.all(scene => scene.is_in_bounds(file)), request.has_sources(file, view.parts)
+  require has_newest(ranked, scenes, request.parcels, period, file)
   claim view.is_newest_clear(scenes, request.parcels, period, file)
+  claim view.has_ranks(scenes, ranked, request.parcels, period, file)
 
   prove every rank: Size {
     every cell: Cell {
       if ledger.gives(view.parts, rank, cell) {
         view.is_right_for(rank, cell, scenes, request.parcels, period, file)
+          and is_rank_for(rank, cell, scenes, ranked, request.parcels, period, file)
       }
     }
   } by {
@@ -101,20 +104,100 @@ proof fn ranks_source(
   require is_ranking(ranked, scenes, period),
     are_layers_of(request.layers, scenes, ranked, ranked.size)
   require request.missing_rank == ranked.size, request.is_source(file, rank, cell)
-  claim if rank == ranked.size {
-    every scene in scenes { not can_supply(scene, request.parcels, period, file, cell) }
+  require has_newest(ranked, scenes, request.parcels, period, file)
+  claim is_rank_for(rank, cell, scenes, ranked, request.parcels, period, file)
+}
+
+// Whether this is the rank of the newest scene that can supply a cell, or else the one after the
+// last and no scene can.
+pub spec fn is_rank_for(
+  rank: Size,
+  cell: Cell,
+  scenes: [Scene],
+  ranked: [Size],
+  parcels: [Parcel],
+  period: Period,
+  file: [u8],
+) -> Bool {
+  if rank == ranked.size {
+    every scene in scenes { not can_supply(scene, parcels, period, file, cell) }
   } else {
-    rank < ranked.size
-      and is_newest_clear(scenes, ranked[rank], request.parcels, period, file, cell)
+    rank < ranked.size and is_newest_clear(scenes, ranked[rank], parcels, period, file, cell)
   }
 }
 
-spec fn is_ranking(ranked: [Size], scenes: [Scene], period: Period) -> Bool {
-  (every id in ranked { id < scenes.size })
-    and (every id in 0..scenes.size { ranked.has(id) == period.has(scenes[id].date) })
+pub spec fn View.has_ranks(
+  self,
+  scenes: [Scene],
+  ranked: [Size],
+  parcels: [Parcel],
+  period: Period,
+  file: [u8],
+) -> Bool {
+  every rank: Size {
+    every cell: Cell {
+      if ledger.gives(@parts, rank, cell) {
+        is_rank_for(rank, cell, scenes, ranked, parcels, period, file)
+      }
+    }
+  }
+}
+
+// Whether these are some of the period's scenes, newest first.
+pub spec fn is_ranking(ranked: [Size], scenes: [Scene], period: Period) -> Bool {
+  (every id in ranked { id < scenes.size and period.has(scenes[id].date) })
     and every j in 0..ranked.size {
       every i in 0..j { mosaic.is_newer(scenes, ranked[i], ranked[j]) }
     }
+}
+
+// Whether a scene is left out of the ranking only if a newer one can supply each cell that it can.
+pub spec fn has_newest(
+  ranked: [Size],
+  scenes: [Scene],
+  parcels: [Parcel],
+  period: Period,
+  file: [u8],
+) -> Bool {
+  opaque
+
+  every cell: Cell {
+    every id in 0..scenes.size {
+      if can_supply(scenes[id], parcels, period, file, cell) {
+        any other in ranked {
+          other < scenes.size
+            and can_supply(scenes[other], parcels, period, file, cell)
+            and (other == id or mosaic.is_newer(scenes, other, id))
+        }
+      }
+    }
+  }
+}
+
+pub proof fn all_have_newest(ranked: [Size], scenes: [Scene], parcels: [Parcel], period: Period) {
+  require every id in 0..scenes.size { ranked.has(id) == period.has(scenes[id].date) }
+  claim every file: List<u8> { has_newest(ranked, scenes, parcels, period, file) }
+}
+
+// A scene that counts as newer is from no earlier a date.
+pub proof fn newer_is_later(scenes: [Scene], a: Int, b: Int) {
+  require mosaic.is_newer(scenes, a, b)
+  claim scenes[a].date >= scenes[b].date
+
+  time.epoch_day_is_monotonic(scenes[a].date, scenes[b].date)
+}
+
+proof fn are_newest_first(request: Request, scenes: [Scene], ranked: [Size], period: Period) {
+  require is_ranking(ranked, scenes, period),
+    are_layers_of(request.layers, scenes, ranked, ranked.size)
+  require request.missing_rank == ranked.size
+  claim request.is_newest_first()
+
+  prove every j in 0..ranked.size {
+    every i in 0..j { scenes[ranked[i]].date >= scenes[ranked[j]].date }
+  } by {
+    newer_is_later(scenes, ranked[i], ranked[j])
+  }
 }
 
 // No view of a field lists a picture from before it was sown.
