@@ -200,7 +200,6 @@ pub fn CellSet.add_all(edit self, mosaic: Mosaic) -> CellSet {
         and added.has(cell) == (is_done and not (old self).has(cell))
     }
 
-    proof next_hole(mosaic.holes, mosaic.missing, i)
     cells = @add(hole, mosaic.missing[hole.slot])
     if blocks.has_any(cells) { _ = added.add(hole, cells) }
   }

@@ -26,6 +26,7 @@ fn districts_of(tallies: [Tally]) -> List<District> {
   size = tallies.size.isqrt()
   var districts = List<District>()
   for i, tally in tallies {
+    // Each tally so far is within a district.
     invariant are_districts_of(districts, tallies, i)
     invariant (districts.last()?.end else 0) == i
 
@@ -108,6 +109,7 @@ fn Overview.add_sources(self, shape: Shape, edit ranks: Set<Size>) {
 
   bounds = shape.bounds()
   for done, district in @districts {
+    // No tally so far has been passed over if it has a cell of the shape.
     invariant every d in 0..done {
       every i in @districts[d].start..@districts[d].end { @has_source(ranks, shape, i) }
     }

@@ -265,7 +265,6 @@ fn Job.cells_by_day(self, first_days: [Date], request: Request) -> List<CellSet>
   proved require are_days_of(first_days, self, request)
   claim result.size == first_days.size and are_starting(result, self, first_days, request)
 
-  proof days_cover(self, first_days, request)
   var earlier = CellSet(), starting = List<CellSet>()
   for done, first_day in first_days {
     invariant starting.size == done and are_starting(starting, self, first_days, request)

@@ -440,8 +440,6 @@ pub fn view_from(
   layers = layers_of(scenes, ranked)
   request = Request { ranges, parcels, layers, detail, missing_rank: ranked.size }
 
-  proof are_newest_first(request, scenes, ranked, period)
-
   bounds = Area.of(parcels).bounds()
   square = square_around(bounds)
   is_here = is_small(bounds, request)

@@ -183,21 +183,6 @@ pub proof fn all_have_newest(ranked: [Size], scenes: [Scene], parcels: [Parcel],
 pub proof fn newer_is_later(scenes: [Scene], a: Int, b: Int) {
   require mosaic.is_newer(scenes, a, b)
   claim scenes[a].date >= scenes[b].date
-
-  time.epoch_day_is_monotonic(scenes[a].date, scenes[b].date)
-}
-
-proof fn are_newest_first(request: Request, scenes: [Scene], ranked: [Size], period: Period) {
-  require is_ranking(ranked, scenes, period),
-    are_layers_of(request.layers, scenes, ranked, ranked.size)
-  require request.missing_rank == ranked.size
-  claim request.is_newest_first()
-
-  prove every j in 0..ranked.size {
-    every i in 0..j { scenes[ranked[i]].date >= scenes[ranked[j]].date }
-  } by {
-    newer_is_later(scenes, ranked[i], ranked[j])
-  }
 }
 
 // No view of a field lists a picture from before it was sown.
