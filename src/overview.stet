@@ -6,7 +6,7 @@
 part proofs/overview
 
 import time { Date }
-import ./area { Area, Parcel, Shape }
+import ./area { Area, Parcel }
 import ./catalog { Catalog, Scene }
 import ./curve
 import ./grid { Cell, Rect }
@@ -95,60 +95,39 @@ pub fn Overview.of(
   }
 }
 
-// Adds the ranks of the scenes that may supply some of a shape.
-fn Overview.add_sources(self, shape: Shape, edit ranks: Set<Size>) {
-  claim every rank: Size {
-    if (old ranks).has(rank) { ranks.has(rank) } else { not ranks.has(rank) or rank < @ranked.size }
-  }
+// Returns the positions of the scenes that some of its parcels need, newest first.
+fn Overview.shortlist(self, parcels: [Parcel]) -> List<Size> {
+  claim view.is_ranking(result, @scenes, @period) and @is_shortlist(result, parcels)
 
-  claim every rank in 0..@ranked.size {
-    every cell: Cell {
-      if shape.has(cell) and ledger.locates(@whole.tallies, rank, cell) { ranks.has(rank) }
-    }
-  }
-
-  bounds = shape.bounds()
+  bounds = Area.of(parcels).bounds()
+  var ranks = Set<Size>()
   for done, district in @districts {
-    // No tally so far has been passed over if it has a cell of the shape.
+    // No tally so far has been passed over if it has a cell of the parcels.
     invariant every d in 0..done {
-      every i in @districts[d].start..@districts[d].end { @has_source(ranks, shape, i) }
+      every i in @districts[d].start..@districts[d].end { @has_source(ranks, parcels, i) }
     }
 
-    if not district.bounds.overlaps(bounds) or not shape.reaches(district.bounds) { continue }
+    invariant every rank: Size { not ranks.has(rank) or rank < @ranked.size }
+
+    if not district.bounds.overlaps(bounds) { continue }
+    if not parcels.any(parcel => parcel.shape.reaches(district.bounds)) { continue }
     for i in district.start..district.end {
       invariant every d in 0..done {
-        every k in @districts[d].start..@districts[d].end { @has_source(ranks, shape, k) }
+        every k in @districts[d].start..@districts[d].end { @has_source(ranks, parcels, k) }
       }
 
-      invariant every k in district.start..i { @has_source(ranks, shape, k) }
+      invariant every k in district.start..i { @has_source(ranks, parcels, k) }
+      invariant every rank: Size { not ranks.has(rank) or rank < @ranked.size }
 
       tally = @whole.tallies[i]
       if tally.rank < @ranked.size and tally.bounds.overlaps(bounds) { ranks.add(tally.rank) }
     }
   }
-}
 
-// Returns the positions of the scenes that some of its parcels need, newest first.
-fn Overview.shortlist(self, parcels: [Parcel]) -> List<Size> {
-  claim view.is_ranking(result, @scenes, @period) and @is_shortlist(result, parcels)
-
-  var ranks = Set<Size>()
-  for done, parcel in parcels {
-    invariant every rank: Size { not ranks.has(rank) or rank < @ranked.size }
-    invariant every i in 0..done {
-      every rank in 0..@ranked.size {
-        every cell: Cell {
-          if parcels[i].shape.has(cell) and ledger.locates(@whole.tallies, rank, cell) {
-            ranks.has(rank)
-          }
-        }
-      }
-    }
-
-    @add_sources(parcel.shape, edit ranks)
-  }
-
-  ranks.keys().sorted().map(rank => @ranked[rank])
+  prove every i in 0..@whole.tallies.size { @has_source(ranks, parcels, i) }
+  ids = ranks.keys().sorted().map(rank => @ranked[rank])
+  prove every rank in 0..@ranked.size { not ranks.has(rank) or ids.has(@ranked[rank]) }
+  ids
 }
 
 // Returns the view of some of its parcels.

@@ -13,12 +13,12 @@ spec fn are_districts_of(districts: [District], tallies: [Tally], count: Int) ->
     }
 }
 
-// Whether the ranks include that of a tally, if it's a scene's and has a cell of the shape.
-spec fn Overview.has_source(self, ranks: Set<Size>, shape: Shape, i: Int) -> Bool {
+// Whether the ranks include that of a tally, if it's a scene's and has a cell of the parcels.
+spec fn Overview.has_source(self, ranks: Set<Size>, parcels: [Parcel], i: Int) -> Bool {
   tally = @whole.tallies.get(i) else return true
-  tally.rank >= @ranked.size
-    or ranks.has(tally.rank)
-    or every cell: Cell { not (shape.has(cell) and tally.bounds.has(cell)) }
+  tally.rank >= @ranked.size or ranks.has(tally.rank) or every cell: Cell {
+    not (tally.bounds.has(cell) and any parcel in parcels { parcel.shape.has(cell) })
+  }
 }
 
 // Whether it has each scene that has a tally over one of the parcels' cells.
