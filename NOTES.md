@@ -1,7 +1,9 @@
 # Notes
 
 ## Open questions
-None.
+- A boundary that this program can't read is still taken for part of a name, since the rule for
+  names only knows `POLYGON ((`. So `West: POLYGON Z ((…))East: POLYGON ((…))` is one field with a
+  long name, though West on a line of its own is an error. Should that be refused too?
 
 ## Rules that must always hold
 1. Each cell of my land comes from the newest scene in my date range that saw it clearly.
@@ -21,7 +23,7 @@ None.
 9. A report on fields comes from one state of the index, even during an add. If any field meets
    damage, none of it is printed.
 10. No field is given a cell from a scene that's older than its own first day.
-11. A file of fields with no dates gives just the report that it did before fields had first days.
+11. A file of fields with no dates gives just the report that it would if fields had no first days.
 12. `all fields` lists just the scenes that some field's view lists.
 13. Every field that I give is in the report, or I get an error and no report.
 14. A scene is added under just its file's name, or not at all.
@@ -51,10 +53,8 @@ None.
 - A view lists scenes newest first, and always ends with `missing`, even if that's 0 cells. A
   scene's rectangles go from north to south. Cells that form one rectangle print as one, but other
   shapes aren't always cut into the fewest.
-- A map is at most 72 marks each way. For a larger area a mark shows its middle cell if that's in the
-  area, and otherwise the northernmost of the area's cells that it covers, and of several the
-  westernmost. So a scene with a small part may not show, though the key's counts are exact. Scenes
-  after the 62nd share the mark `+`.
+- Where a map's marks each cover several cells, a scene with a small part may not show, though the
+  key's counts are exact. Scenes after the 62nd share the mark `+`.
 - `generate` names its files `satSEED-NNN.pbm`, and replaces any that have those names.
 - A field's view is just what `find` prints for the smallest mask of its cells. A field with no cell
   has no view, but the totals for all fields end with `missing` even if none has a cell.
@@ -62,6 +62,8 @@ None.
   it's still exactly on it.
 - A file of fields is UTF-8, and may start with a byte-order mark. A tab isn't a space there, though
   a line of only white space is blank. `5.` is a number, and `.5` isn't.
+- A line with more after its boundary gets that message even if its name also can't be printed, as
+  when two lines are joined by a lone carriage return.
 - Fields' names are compared byte for byte. As in a scene's, line separators and marks that change
   the direction of text count as control characters.
 - If `--from`, `--to` or `--show` is given twice, the last counts.
