@@ -1,33 +1,25 @@
 # Notes
 
-## Open questions
-- A boundary that this program can't read is still taken for part of a name, since the rule for
-  names only knows `POLYGON ((`. So `West: POLYGON Z ((…))East: POLYGON ((…))` is one field with a
-  long name, though West on a line of its own is an error. Should that be refused too?
-
 ## Rules that must always hold
-1. Each cell of my land comes from the newest scene in my date range that saw it clearly.
+A field is an area too, so the first three hold for each field's view.
+
+1. Each cell of my area comes from the newest scene in my date range that saw it clearly. A field's
+   range starts at the later of `--from` and its own first day.
 2. The supplied and the missing cells add up to exactly the area that I asked for, and no cell is
    given twice.
-3. A scene that contributes nothing is never listed.
-4. The index gives back just the cells that a scene's mask called clear. If it's damaged, I get an
-   error and not a wrong view.
+3. A scene that contributes nothing is never listed. `all fields` lists just the scenes that some
+   field's view does.
+4. The index gives back just the cells that a scene's mask called clear. If my request meets damage,
+   even in one field of many, I get an error and no view at all.
 5. A scene that was added stays readable through every catalog that names it, whatever later adds
    do, in that folder or in a hard-linked copy.
 6. An add that fails or is killed adds all of its scenes or none.
-7. Fields that divide a piece of land along shared edges have each of its cells exactly once between
+7. A scene is added under just its file's name, or not at all.
+8. Fields that divide a piece of land along shared edges have each of its cells exactly once between
    them.
-8. Each field's view gives every one of its cells, once, to the newest scene in its date range that
-   saw it clearly, or as missing, and lists no other scene. That range starts at the later of
-   `--from` and the field's own first day.
-9. A report on fields comes from one state of the index, even during an add. If any field meets
-   damage, none of it is printed.
-10. No field is given a cell from a scene that's older than its own first day.
-11. A file of fields with no dates gives just the report that it would if fields had no first days.
-12. `all fields` lists just the scenes that some field's view lists.
-13. Every field that I give is in the report, or I get an error and no report.
-14. A scene is added under just its file's name, or not at all.
-15. A map has a mark wherever my area has a cell, and nowhere else.
+9. A report on fields comes from one state of the index, even during an add.
+10. Every field that I give is in the report, or I get an error and no report.
+11. A map has a mark wherever my area has a cell, and nowhere else.
 
 ## Other rules
 - The grid is 16,777,216 cells a side, and doesn't wrap.
