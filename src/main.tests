@@ -1,47 +1,35 @@
 // These tests run the real main on a simulated machine.
+import codec
+import file_details
+import io
+import random
+import sim
+import time { Date }
 import server/scenarios {
   CommandResult, check_all_or_nothing, check_concurrent, main_host, read_file_bytes, remove_file,
   run_command, write_file,
 }
-import codec
-import file_details
-import random
-import sim
+import ./catalog
 import ./cells { Cells }
 import ./curve
+import ./finding { Show }
 import ./grid { Rect }
+import ./pbm { Mask }
 import ./plain { Plot, Site }
 import ./plain_fields
 import ./plain_view
 import ./polygon { Polygon }
-import ./report
-
-fn scene_file(date: Str, origin: Str, rows: [Str]) -> Text {
-  "P1\n# date: {date}\n# origin: {origin}\n{rows[0].size} {rows.size}\n{rows.join("\n")}\n"
+import ./commands/archives {
+  add_cloudy_scenes, cloudy, with_farmland, with_three_scenes, write_abc, write_dot_fields,
+  write_dots, write_strip,
 }
-
-fn with_tool(scene: fn()) {
-  scenarios.run(main, autostart: false, () => {
-    write_file("may.pbm", scene_file("2026-05-01", "0,0", ["1111", "1111", "1110", "1100"]))
-    write_file("june.pbm", scene_file("2026-06-01", "2,0", ["1111", "1100", "0000"]))
-    write_file("july.pbm", scene_file("2026-07-01", "0,0", ["00", "00"]))
-    scene()
-  })
+import ./commands/machine {
+  answers_of, damaged, expect_failure, printed, scene_file, stored, with_tool,
 }
-
-fn printed(command: Str) -> Text {
-  outcome = run_command(command)
-  expect outcome.exit_code == 0 and outcome.stderr == ""
-  outcome.stdout
+import ./commands/model {
+  Day, Ground, Shot, Shots, cells_text, expect_map, expected_source, printed_sources, shot_name,
+  totals_of,
 }
-
-fn expect_failure(command: Str, message: Str) {
-  expect run_command(command) == CommandResult { exit_code: 1, stderr: "clearview: {message}\n" }
-}
-
-const damaged = "the index is damaged; add its scenes to a new one"
-
-fn stored(file: Str) -> List<u8> { read_file_bytes(file) else panic("no {file}") }
 
 test "scenes are listed in the order that they were added" with scenarios {
   with_tool(() => {
@@ -146,17 +134,6 @@ test "two commands at once act as if one ran after the other" with scenarios {
   with_tool(() => check_concurrent(first, second, reads: ["list ix", "find ix 0,0,6x4"]))
 }
 
-// Writes scenes of one cell each, in a row, and returns their files' names.
-fn write_dots(first: Int, end: Int) -> Text {
-  var files = ""
-  for x in first..end {
-    write_file("d{x}.pbm", scene_file("2026-06-01", "{x * 100},0", ["1"]))
-    files.add(" d{x}.pbm")
-  }
-
-  files
-}
-
 fn shelf_sizes() -> List<Size> {
   contents = catalog.decode(stored("ix/scenes.catalog")) else panic("no catalog")
   contents.shelves.map(shelf => shelf.scene_count)
@@ -188,13 +165,6 @@ test "scenes on shelves are listed, found and known by name" with scenarios {
     write_file("d7.pbm", stored("may.pbm"))
     expect_failure("add ix d7.pbm", "the index has a different scene named d7")
   })
-}
-
-// A scene with a clear cell in so many tiles that it's shelved at once.
-fn write_strip(name: Str, y: Int) {
-  tile = concat([[u8(0x80)], List.filled(511, u8(0))])
-  header = "P4 # origin: 0,{y}\n# date: 2026-08-01\n{128 * 4096} 1\n"
-  write_file("{name}.pbm", concat([header, tile.repeat(128)]))
 }
 
 test "an index that has lost a file is called damaged, and its other file is left alone"
@@ -273,9 +243,6 @@ fn move(from: Path, to: Path) {
   }) is :done
 }
 
-// All that an index has to say about its scenes.
-fn answers_of(folder: Str) -> Text { printed("list {folder}") + printed("find {folder} 0,0,6x4") }
-
 test "a command keeps to one index, whenever another is moved into its place" with scenarios {
   set_time_limit(120s)
   (verb, operands) = each(("add", "june.pbm"), ("list", ""), ("find", "0,0,6x4"))
@@ -312,13 +279,6 @@ fn link_copy(from: Path, to: Path) {
     io.make_folders(to)
     for name in io.list_names(from) { file_details.make_hard_link("{from}/{name}", "{to}/{name}") }
   })
-}
-
-fn write_abc() {
-  write_file("a.pbm", scene_file("2026-06-01", "0,0", ["1111"]))
-  write_file("b.pbm", scene_file("2026-06-02", "0,0", ["1100"]))
-  write_file("c.pbm", scene_file("2026-06-03", "0,0", ["0001"]))
-  write_file("bad.pbm", "junk\n")
 }
 
 const a_and_b =
@@ -718,7 +678,7 @@ test "the index gives back just a mask's cells, wherever its ranges meet seams" 
     expect printed("list ix").contains(", {count} clear, ")
 
     // It has all of the mask's cells, and no more than that many.
-    heading = "2026-06-01 s: {count} {if count == 1 { "cell" } else { "cells" }}\n"
+    heading = "2026-06-01 s: {cells_text(count)}\n"
     expect printed("find ix --mask s.pbm --show totals") == "{heading}missing: 0 cells\n"
     expect printed("find ix 0,0,16777216x16777216 --show totals").starts_with(heading)
   })
@@ -784,15 +744,6 @@ test "generated scenes are a day apart, partly cloudy, and the same each time" w
   })
 }
 
-// With so few days, scenes often share one, or fall on the end of a date range.
-type Day = Int where 1 <= it <= 4
-type Quarters = Int where 0 <= it <= 4
-data Shot { plot: Plot, day: Day, clear_quarters: Quarters }
-type Shots = List<Shot> where 1 <= it.size <= 8
-type Ground = Set<(Int, Int)>
-
-fn shot_name(position: Int) -> Text { "s{position.zero_pad(3)}" }
-
 // Writes a scene with random clouds, and returns its clear cells.
 fn write_shot(name: Str, shot: Shot, site: Site, edit rng: random.Rng) -> Ground {
   rect = shot.plot.at(site)
@@ -810,46 +761,6 @@ fn write_shot(name: Str, shot: Shot, site: Site, edit rng: random.Rng) -> Ground
   file = scene_file("2026-06-0{shot.day}", "{rect.x},{rect.y}", rows.map(row => row[..]))
   write_file("{name}.pbm", file)
   clear
-}
-
-// The spec, a cell at a time. It returns the title that the cell should be printed under.
-fn expected_source(cell: (Int, Int), shots: [Shot], clear: [Ground], from: Day, to: Day) -> Text {
-  var source = "missing", newest_day = 0
-  for i, shot in shots {
-    if from <= shot.day <= to and clear[i].has(cell) and shot.day >= newest_day {
-      (source, newest_day) = ("2026-06-0{shot.day} {shot_name(i)}", shot.day)
-    }
-  }
-
-  source
-}
-
-// Returns the title that each cell is printed under, after checking the counts and the order.
-fn printed_sources(output: Str) -> Map<(Int, Int), Text> {
-  var sources = Map<(Int, Int), Text>(), titles = List<Text>(), uncounted = 0
-  for line in output.lines() {
-    if line.cut(':') is (title, some(count)) {
-      expect uncounted == 0
-      uncounted = count.trim().cut(' ').0.to_int() else panic("no count in {line}")
-      expect uncounted > 0 or title == "missing"
-      titles.push(title)
-      continue
-    }
-
-    numbers = line.trim().replace("x", ",").split(',').filter_map(number => number.to_int())
-    [left, top, width, height] = numbers else panic("no rectangle in {line}")
-    for y in top..top + height {
-      for x in left..left + width {
-        expect not sources.has((x, y))
-        sources[(x, y)] = titles[titles.size - 1]
-        uncounted -= 1
-      }
-    }
-  }
-
-  expect uncounted == 0 and titles.pop() == "missing"
-  for i in 1..titles.size { expect titles[i - 1] > titles[i] }
-  sources
 }
 
 fn expect_model_view(site: Site, shots: [Shot], areas: [Rect], from: Day, to: Day, seed: Int) {
@@ -873,42 +784,6 @@ fn expect_model_view(site: Site, shots: [Shot], areas: [Rect], from: Day, to: Da
   headings = parts.lines().filter(line => not line.starts_with(" "))
   expect printed("{command} --show totals").lines() == headings
   expect_map(printed("{command} --show map"), headings, areas, expected)
-}
-
-// The cell that each mark has to show, by its column and row.
-fn shown_cells(cells: [(Int, Int)], bounds: Rect) -> Map<(Int, Int), (Int, Int)> {
-  width = (max(bounds.width, bounds.height) + 71) / 72
-  height = if width == 1 { 1 } else { 2 * width }
-  var shown = Map<(Int, Int), (Int, Int)>()
-  for (x, y) in cells.sorted_by(cell => (cell.1, cell.0)) {
-    (column, row) = ((x - bounds.x) / width, (y - bounds.y) / height)
-    (left, top) = (bounds.x + column * width, bounds.y + row * height)
-    is_middle = x == left + min(width, bounds.right() - left) / 2
-      and y == top + min(height, bounds.bottom() - top) / 2
-    if is_middle or not shown.has((column, row)) { shown[(column, row)] = (x, y) }
-  }
-
-  shown
-}
-
-// `areas` are the bounds of the area's shapes.
-fn expect_map(output: Str, headings: [Str], areas: [Rect], sources: Map<(Int, Int), Text>) {
-  (picture, some(below)) = output.cut_last_text("\n\n") else panic("no key in {output}")
-  var bounds = areas[0]
-  for area in areas { bounds = bounds.spanning(area) }
-  key = below.lines()[Int(max(bounds.width, bounds.height) > 72)..]
-  expect key.map(line => line[2..]) == headings
-  marks = Map.of(key, line => ("{line[2..].cut(':').0}", line[0]))
-
-  var drawn = Map<(Int, Int), u8>()
-  for row, line in picture.lines() {
-    for column, mark in line.bytes {
-      if mark != ' ' { drawn[(column, row)] = mark }
-    }
-  }
-
-  shown = shown_cells(sources.keys(), bounds)
-  expect drawn == Map.of_pairs(shown.map((place, cell) => (place, marks[sources[cell]])))
 }
 
 test "the whole output matches a cell-by-cell model" (
@@ -966,10 +841,6 @@ fn expect_plain_view(masks: [Mask], rects: [Rect], field: Mask) {
   expect printed(command) == expected
   expect printed("{command} --show totals").lines()
     == expected.lines().filter(line => not line.starts_with(" "))
-}
-
-fn cloudy(around: Rect, side: Length, edit rng: random.Rng) -> Mask {
-  weather.scene(around, side, Date.of(2026, 6, 1) else panic("no such day"), edit rng)
 }
 
 // A scene that's clear but for a few specks, so that its rectangles cross many seams.
@@ -1058,15 +929,6 @@ test "a map of any size has a mark just where the area has a cell, and shows the
     headings = parts.lines().filter(line => not line.starts_with(" "))
     areas = rects + [mask.bounds].list()
     expect_map(printed("{command} --show map"), headings, areas, printed_sources(parts))
-  })
-}
-
-fn with_farmland(scene: fn()) {
-  with_tool(() => {
-    write_file("a.pbm", scene_file("2026-06-01", "0,0", ["111111", "111111", "111111", "011111"]))
-    write_file("b.pbm", scene_file("2026-06-02", "0,0", ["001111", "000111", "000000", "000000"]))
-    _ = printed("add ix a.pbm b.pbm")
-    scene()
   })
 }
 
@@ -1237,16 +1099,6 @@ test "a second boundary on a line is an error, and hides no field" with scenario
       "find ix --fields joined.txt",
       "joined.txt: line 2: there's more after its boundary",
     )
-  })
-}
-
-fn with_three_scenes(scene: fn()) {
-  with_tool(() => {
-    write_file("a.pbm", scene_file("2026-06-01", "0,0", ["111111111", "111111111", "111111111"]))
-    write_file("b.pbm", scene_file("2026-06-03", "0,0", ["011000000", "000001000", "000000000"]))
-    write_file(`n\x0al.pbm`, scene_file("2026-06-02", "3,0", ["1"]))
-    expect printed(`add ix a.pbm b.pbm 'n\x0al.pbm'`) == "added 3 scenes\n"
-    scene()
   })
 }
 
@@ -1549,7 +1401,7 @@ test "a first day has to be a real date, and end its line" with scenarios {
 
 // What comes after a field's name, going by `find --mask`.
 fn view_by_mask(cells: [(Int, Int)], options: Str) -> Text {
-  count = "{cells.size} {if cells.size == 1 { "cell" } else { "cells" }}\n"
+  count = "{cells_text(cells.size)}\n"
   write_file("field.pbm", pbm.encode(plain_fields.mask_of(cells) else return count))
   count + printed("find ix --mask field.pbm {options}")
 }
@@ -1567,19 +1419,6 @@ fn expect_views_of_masks(boundaries: [List<Polygon>], ground: Rect, dates: Str, 
   if all.is_empty() { expected.add("missing: 0 cells\n") }
   write_file("fields.txt", file)
   expect printed("find ix --fields fields.txt {dates} --show {show.name}") == expected
-}
-
-fn add_cloudy_scenes(ground: Rect, edit rng: random.Rng) {
-  // With the larger number, the scenes are shelved.
-  var files = ""
-  for i in 0..[4, 30][rng.below(2)] {
-    scene = cloudy(ground, 70, edit rng)
-    date = Date.of(2026, 6, rng.between(1, 4))
-    write_file("{shot_name(i)}.pbm", pbm.encode(Mask { ..scene, date }))
-    files.add(" {shot_name(i)}.pbm")
-  }
-
-  _ = printed("add ix{files}")
 }
 
 // Many fields are shared among the cores, and a large one's map is sampled.
@@ -1605,18 +1444,6 @@ test "each field's view is that of the smallest mask of its cells" (
     add_cloudy_scenes(ground, edit rng)
     expect_views_of_masks(boundaries, ground, dates, show)
   })
-}
-
-// The totals of some cells, given the title that each is under.
-fn totals_of(sources: Map<(Int, Int), Text>) -> Text {
-  var counts = Map<Text, Int>(), text = "{report.cells(sources.size)}\n"
-  for _, title in sources { counts.increment(title) }
-  missing = counts.swap_remove("missing") else 0
-  for entry in reverse counts.entry_list().sorted_by(entry => entry.key[..]) {
-    text.add("{entry.key}: {report.cells(entry.value)}\n")
-  }
-
-  text + "missing: {report.cells(missing)}\n"
 }
 
 data Sowing { polygons: List<Polygon>, day: Day? }
@@ -1667,12 +1494,6 @@ test "a field's view is what --from gives it, and the totals follow those views"
     add_cloudy_scenes(ground, edit rng)
     expect_views_from_days(sowings, ground, from, to, show)
   })
-}
-
-// Writes a field around each of the first few dots.
-fn write_dot_fields(count: Int) {
-  lines = List.filled_by(count, i => "f{i}: POLYGON (({i}00 0, {i}03 0, {i}00 3, {i}00 0))")
-  write_file("dots.txt", lines.join("\n"))
 }
 
 test "nothing is printed if only the last field meets damage" with scenarios {
