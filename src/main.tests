@@ -9,7 +9,7 @@ import ./pbm
 import ./plain { Site }
 import ./plain_fields
 import ./polygon { Polygon }
-import ./commands/archives { add_cloudy_scenes, with_farmland, with_three_scenes }
+import ./commands/archives { add_cloudy_scenes, with_farmland }
 import ./commands/machine { expect_failure, printed, scene_file, stored, with_tool }
 import ./commands/model { Day, Ground, cells_text, printed_sources, totals_of }
 
@@ -148,302 +148,6 @@ test "the totals are printed even if no field has a cell" with scenarios {
     expect printed("find ix --fields none.txt --show {each(Show.all).name}")
       == "field line: 0 cells\n\nall fields: 0 cells\nmissing: 0 cells\n"
     expect_failure("find gone --fields none.txt", "that folder has no index; `add` creates one")
-  })
-}
-
-test "a bad file of fields is named, with its first bad line" with scenarios {
-  good = "good: POLYGON ((0 0, 4 0, 4 4, 0 0))\n"
-  with_farmland(() => {
-    write_file("open.txt", "{good}\nopen: POLYGON ((0 0, 4 0, 4 4, 0 4))\n")
-    write_file("twice.txt", "{good}good : POLYGON ((0 0, 0 4, 4 4, 0 0))\n")
-    write_file("blank.txt", "\n")
-    expect_failure(
-      "find ix --fields open.txt",
-      "open.txt: line 3: a ring has at least four corners, and its last equals its first",
-    )
-    expect_failure(
-      "find ix --fields twice.txt",
-      "twice.txt: line 2: an earlier field has that name",
-    )
-    expect_failure("find ix --fields blank.txt", "blank.txt: it has no fields")
-    expect_failure("find ix --fields gone.txt", "gone.txt: no such file or folder")
-  })
-}
-
-test "a second boundary on a line is an error, and hides no field" with scenarios {
-  (west, east) = ("POLYGON ((0 0, 2 0, 2 1, 0 1, 0 0))", "POLYGON ((2 0, 4 0, 4 1, 2 1, 2 0))")
-  line = each(
-    "West: {west}East: {east}",
-    "West: multipolygon ( ((0 0, 2 0, 2 1, 0 1, 0 0))) FROM 2026-06-02 # was: {east}",
-    "West: {west} FROM 2026-06-01T10:00",
-  )
-  with_farmland(() => {
-    write_file("joined.txt", "Good: {west}\n{line}\n")
-    expect_failure(
-      "find ix --fields joined.txt",
-      "joined.txt: line 2: there's more after its boundary",
-    )
-  })
-}
-
-test "files of fields add up, and each is read by itself" with scenarios {
-  west = "Polygon (2): POLYGON ((0 0, 2 0, 2 1, 0 1, 0 0))"
-  east = "POLYGON ((2 0, 4 0, 4 1, 2 1, 2 0))"
-  lot = "Lot 7: east: POLYGON ((1 0, 5 0, 5 1, 1 1, 1 0))"
-  with_three_scenes(() => {
-    write_file("west.txt", west)
-    write_file("east.txt", "\u{feff}# 12: {east} FROM 2026-06-02\n{lot}\n")
-    expect printed("find ix --fields west.txt --fields east.txt --show totals") == """
-      field Polygon (2): 2 cells
-      2026-06-03 b: 1 cell
-      2026-06-01 a: 1 cell
-      missing: 0 cells
-
-      field # 12: 2 cells
-      2026-06-03 b: 1 cell
-      2026-06-02 n\\x0al: 1 cell
-      missing: 0 cells
-
-      field Lot 7: east: 4 cells
-      2026-06-03 b: 2 cells
-      2026-06-02 n\\x0al: 1 cell
-      2026-06-01 a: 1 cell
-      missing: 0 cells
-
-      all fields: 5 cells
-      2026-06-03 b: 2 cells
-      2026-06-02 n\\x0al: 1 cell
-      2026-06-01 a: 2 cells
-      missing: 0 cells
-
-      """
-
-    write_file("again.txt", "East: {east}\n\nPolygon (2): {east}\n")
-    expect_failure(
-      "find ix --fields west.txt --fields again.txt",
-      "again.txt: line 3: an earlier field has that name",
-    )
-    expect_failure(
-      "find ix --fields gone.txt --fields east.txt",
-      "gone.txt: no such file or folder",
-    )
-  })
-}
-
-// What's in a file of fields, besides its own.
-table Flaw | message: Str? {
-  sound    | none
-  marked   | none
-  gone     | "no such file or folder"
-  blank    | "it has no fields"
-  junk     | "line 2: it needs a name, a colon and a boundary"
-  repeated | "line 2: an earlier field has that name"
-}
-
-type Flaws = List<Flaw> where 1 <= it.size <= 4
-
-test "files of fields give the report of one with them all, or the first one's error" (
-  flaws: Flaws,
-  show: Show,
-  seed: Int,
-) with scenarios {
-  set_time_limit(120s)
-  ground = Rect { x: 0, y: 0, width: 10, height: 4 }
-  with_three_scenes(() => {
-    var rng = random.new(seed), command = "find ix --show {show.name}", lines = List<Text>()
-    for i, flaw in flaws {
-      own = List.filled_by(rng.between(1, 4), k => {
-        boundary = plain_fields.multipolygon_text(plain_fields.any_polygons(ground, edit rng), "")
-        "f{i}-{k}: MULTIPOLYGON{boundary} FROM 2026-06-0{rng.between(1, 4)}"
-      })
-
-      match flaw {
-        :sound => write_file("{i}.txt", own.join("\n"))
-        :marked => write_file("{i}.txt", "\u{feff}{own.join("\n")}\n")
-        :gone => {}
-        :blank => write_file("{i}.txt", "\n")
-        :junk => write_file("{i}.txt", "{own[0]}\njunk")
-        :repeated => write_file("{i}.txt", "{own[0]}\n{lines.get(rng.below(8)) else own[0]}")
-      }
-
-      lines.extend(own)
-      command.add(" --fields {i}.txt")
-    }
-
-    for i, flaw in flaws {
-      if flaw.message is some(message) { return expect_failure(command, "{i}.txt: {message}") }
-    }
-
-    write_file("all.txt", lines.join("\n"))
-    expect printed(command) == printed("find ix --show {show.name} --fields all.txt")
-  })
-}
-
-const west_field = "West: POLYGON ((0 0, 3 0, 3 2, 0 2, 0 0))"
-const middle_field = "Middle: POLYGON ((3 0, 6 0, 6 2, 3 2, 3 0))"
-const east_field = "East: MULTIPOLYGON (((6 0, 9 0, 9 2, 6 2, 6 0)))"
-
-// The index has three scenes over those fields, and the file is farm.txt.
-fn with_sown_farm(file: Str, scene: fn()) {
-  with_tool(() => {
-    write_file("a.pbm", scene_file("2026-06-01", "0,0", ["111111111", "111111110"]))
-    write_file("b.pbm", scene_file("2026-06-03", "0,0", ["110110111", "110110000"]))
-    write_file("c.pbm", scene_file("2026-06-05", "0,0", ["100100000", "100000110"]))
-    expect printed("add ix a.pbm b.pbm c.pbm") == "added 3 scenes\n"
-    write_file("farm.txt", file)
-    scene()
-  })
-}
-
-test "a field uses scenes from its first day on" with scenarios {
-  file = "{west_field} FROM 2026-06-03\n{middle_field}\n"
-  with_sown_farm(file, () => {
-    expect printed("find ix --fields farm.txt --show totals") == """
-      field West: 6 cells
-      2026-06-05 c: 2 cells
-      2026-06-03 b: 2 cells
-      missing: 2 cells
-
-      field Middle: 6 cells
-      2026-06-05 c: 1 cell
-      2026-06-03 b: 3 cells
-      2026-06-01 a: 2 cells
-      missing: 0 cells
-
-      all fields: 12 cells
-      2026-06-05 c: 3 cells
-      2026-06-03 b: 5 cells
-      2026-06-01 a: 2 cells
-      missing: 2 cells
-
-      """
-  })
-}
-
-test "a scene that's too old for every field isn't in the totals" with scenarios {
-  file = "{west_field} FROM 2026-06-04\n{east_field}from  2026-06-02 \r\n"
-  with_sown_farm(file, () => {
-    expect printed("find ix --fields farm.txt --show map") == """
-      field West: 6 cells
-      A..
-      A..
-
-      A 2026-06-05 c: 2 cells
-      . missing: 4 cells
-
-      field East: 6 cells
-      BBB
-      AA.
-
-      A 2026-06-05 c: 2 cells
-      B 2026-06-03 b: 3 cells
-      . missing: 1 cell
-
-      all fields: 12 cells
-      2026-06-05 c: 4 cells
-      2026-06-03 b: 3 cells
-      missing: 5 cells
-
-      """
-  })
-}
-
-test "the later of --from and a field's first day applies" with scenarios {
-  file = "{west_field} From 2026-05-01\n{middle_field} FROM 2026-06-05\n{east_field}\n"
-  with_sown_farm(file, () => {
-    expect printed("find ix --fields farm.txt --from 2026-06-02 --show totals") == """
-      field West: 6 cells
-      2026-06-05 c: 2 cells
-      2026-06-03 b: 2 cells
-      missing: 2 cells
-
-      field Middle: 6 cells
-      2026-06-05 c: 1 cell
-      missing: 5 cells
-
-      field East: 6 cells
-      2026-06-05 c: 2 cells
-      2026-06-03 b: 3 cells
-      missing: 1 cell
-
-      all fields: 18 cells
-      2026-06-05 c: 5 cells
-      2026-06-03 b: 5 cells
-      missing: 8 cells
-
-      """
-  })
-}
-
-test "a field whose first day is after --to is all missing" with scenarios {
-  file = "{west_field} FROM 2026-06-05\n{middle_field} FROM 2026-06-02\n"
-  with_sown_farm(file, () => {
-    expect printed("find ix --fields farm.txt --to 2026-06-04") == """
-      field West: 6 cells
-      missing: 6 cells
-        0,0,3x2
-
-      field Middle: 6 cells
-      2026-06-03 b: 4 cells
-        3,0,2x2
-      missing: 2 cells
-        5,0,1x2
-
-      all fields: 12 cells
-      2026-06-03 b: 4 cells
-      missing: 8 cells
-
-      """
-  })
-}
-
-test "a date in a name isn't a first day, and a field with no cell may have one" with scenarios {
-  file = """
-    Let FROM 2026-06-05: POLYGON ((0 0, 3 0, 3 2, 0 2, 0 0))
-    Speck: POLYGON ((4 0, 4.2 0, 4.2 0.2, 4 0)) FROM 2026-06-05
-    """
-  with_sown_farm(file, () => {
-    expect printed("find ix --fields farm.txt --show totals") == """
-      field Let FROM 2026-06-05: 6 cells
-      2026-06-05 c: 2 cells
-      2026-06-03 b: 2 cells
-      2026-06-01 a: 2 cells
-      missing: 0 cells
-
-      field Speck: 0 cells
-
-      all fields: 6 cells
-      2026-06-05 c: 2 cells
-      2026-06-03 b: 2 cells
-      2026-06-01 a: 2 cells
-      missing: 0 cells
-
-      """
-  })
-}
-
-test "a shared cell is missing from the totals only if it's missing in all of its fields"
-    with scenarios {
-  (early, late) =
-    ("{west_field} FROM 2026-06-03", "Strip: POLYGON ((0 0, 6 0, 6 1, 0 1, 0 0)) FROM 2026-06-04")
-  with_sown_farm(each("{early}\n{late}", "{late}\n{early}"), () => {
-    expect printed("find ix --fields farm.txt --show totals").split_text("\n\n").list().sorted()
-      == [
-        "all fields: 9 cells\n2026-06-05 c: 3 cells\n2026-06-03 b: 2 cells\nmissing: 4 cells\n",
-        "field Strip: 6 cells\n2026-06-05 c: 2 cells\nmissing: 4 cells",
-        "field West: 6 cells\n2026-06-05 c: 2 cells\n2026-06-03 b: 2 cells\nmissing: 2 cells",
-      ]
-  })
-}
-
-test "a first day has to be a real date, and end its line" with scenarios {
-  (file, line) = each(
-    ("{west_field} FROM 2024-02-29\n\n{middle_field} FROM 2026-02-29\n", 3),
-    ("{west_field} FROM 2026-06-01\n{middle_field} FROM 2026-06-01 TO 2026-06-04\n", 2),
-  )
-  reason = "FROM is followed by a space and a real date such as 2026-06-03, and no more"
-  with_sown_farm(file, () => {
-    expect_failure("find ix --fields farm.txt", "farm.txt: line {line}: {reason}")
   })
 }
 

@@ -1,0 +1,171 @@
+// Fields that have a first day, in cases that were worked by hand.
+import server/scenarios { write_file }
+import ./machine { expect_failure, printed, scene_file, with_tool }
+
+const west_field = "West: POLYGON ((0 0, 3 0, 3 2, 0 2, 0 0))"
+const middle_field = "Middle: POLYGON ((3 0, 6 0, 6 2, 3 2, 3 0))"
+const east_field = "East: MULTIPOLYGON (((6 0, 9 0, 9 2, 6 2, 6 0)))"
+
+// The index has three scenes over those fields, and the file is farm.txt.
+fn with_sown_farm(file: Str, scene: fn()) {
+  with_tool(() => {
+    write_file("a.pbm", scene_file("2026-06-01", "0,0", ["111111111", "111111110"]))
+    write_file("b.pbm", scene_file("2026-06-03", "0,0", ["110110111", "110110000"]))
+    write_file("c.pbm", scene_file("2026-06-05", "0,0", ["100100000", "100000110"]))
+    expect printed("add ix a.pbm b.pbm c.pbm") == "added 3 scenes\n"
+    write_file("farm.txt", file)
+    scene()
+  })
+}
+
+test "a field uses scenes from its first day on" with scenarios {
+  file = "{west_field} FROM 2026-06-03\n{middle_field}\n"
+  with_sown_farm(file, () => {
+    expect printed("find ix --fields farm.txt --show totals") == """
+      field West: 6 cells
+      2026-06-05 c: 2 cells
+      2026-06-03 b: 2 cells
+      missing: 2 cells
+
+      field Middle: 6 cells
+      2026-06-05 c: 1 cell
+      2026-06-03 b: 3 cells
+      2026-06-01 a: 2 cells
+      missing: 0 cells
+
+      all fields: 12 cells
+      2026-06-05 c: 3 cells
+      2026-06-03 b: 5 cells
+      2026-06-01 a: 2 cells
+      missing: 2 cells
+
+      """
+  })
+}
+
+test "a scene that's too old for every field isn't in the totals" with scenarios {
+  file = "{west_field} FROM 2026-06-04\n{east_field}from  2026-06-02 \r\n"
+  with_sown_farm(file, () => {
+    expect printed("find ix --fields farm.txt --show map") == """
+      field West: 6 cells
+      A..
+      A..
+
+      A 2026-06-05 c: 2 cells
+      . missing: 4 cells
+
+      field East: 6 cells
+      BBB
+      AA.
+
+      A 2026-06-05 c: 2 cells
+      B 2026-06-03 b: 3 cells
+      . missing: 1 cell
+
+      all fields: 12 cells
+      2026-06-05 c: 4 cells
+      2026-06-03 b: 3 cells
+      missing: 5 cells
+
+      """
+  })
+}
+
+test "the later of --from and a field's first day applies" with scenarios {
+  file = "{west_field} From 2026-05-01\n{middle_field} FROM 2026-06-05\n{east_field}\n"
+  with_sown_farm(file, () => {
+    expect printed("find ix --fields farm.txt --from 2026-06-02 --show totals") == """
+      field West: 6 cells
+      2026-06-05 c: 2 cells
+      2026-06-03 b: 2 cells
+      missing: 2 cells
+
+      field Middle: 6 cells
+      2026-06-05 c: 1 cell
+      missing: 5 cells
+
+      field East: 6 cells
+      2026-06-05 c: 2 cells
+      2026-06-03 b: 3 cells
+      missing: 1 cell
+
+      all fields: 18 cells
+      2026-06-05 c: 5 cells
+      2026-06-03 b: 5 cells
+      missing: 8 cells
+
+      """
+  })
+}
+
+test "a field whose first day is after --to is all missing" with scenarios {
+  file = "{west_field} FROM 2026-06-05\n{middle_field} FROM 2026-06-02\n"
+  with_sown_farm(file, () => {
+    expect printed("find ix --fields farm.txt --to 2026-06-04") == """
+      field West: 6 cells
+      missing: 6 cells
+        0,0,3x2
+
+      field Middle: 6 cells
+      2026-06-03 b: 4 cells
+        3,0,2x2
+      missing: 2 cells
+        5,0,1x2
+
+      all fields: 12 cells
+      2026-06-03 b: 4 cells
+      missing: 8 cells
+
+      """
+  })
+}
+
+test "a date in a name isn't a first day, and a field with no cell may have one" with scenarios {
+  file = """
+    Let FROM 2026-06-05: POLYGON ((0 0, 3 0, 3 2, 0 2, 0 0))
+    Speck: POLYGON ((4 0, 4.2 0, 4.2 0.2, 4 0)) FROM 2026-06-05
+    """
+  with_sown_farm(file, () => {
+    expect printed("find ix --fields farm.txt --show totals") == """
+      field Let FROM 2026-06-05: 6 cells
+      2026-06-05 c: 2 cells
+      2026-06-03 b: 2 cells
+      2026-06-01 a: 2 cells
+      missing: 0 cells
+
+      field Speck: 0 cells
+
+      all fields: 6 cells
+      2026-06-05 c: 2 cells
+      2026-06-03 b: 2 cells
+      2026-06-01 a: 2 cells
+      missing: 0 cells
+
+      """
+  })
+}
+
+test "a shared cell is missing from the totals only if it's missing in all of its fields"
+    with scenarios {
+  (early, late) =
+    ("{west_field} FROM 2026-06-03", "Strip: POLYGON ((0 0, 6 0, 6 1, 0 1, 0 0)) FROM 2026-06-04")
+  with_sown_farm(each("{early}\n{late}", "{late}\n{early}"), () => {
+    expect printed("find ix --fields farm.txt --show totals").split_text("\n\n").list().sorted()
+      == [
+        "all fields: 9 cells\n2026-06-05 c: 3 cells\n2026-06-03 b: 2 cells\nmissing: 4 cells\n",
+        "field Strip: 6 cells\n2026-06-05 c: 2 cells\nmissing: 4 cells",
+        "field West: 6 cells\n2026-06-05 c: 2 cells\n2026-06-03 b: 2 cells\nmissing: 2 cells",
+      ]
+  })
+}
+
+test "a first day has to be a real date, and end its line" with scenarios {
+  (file, line) = each(
+    ("{west_field} FROM 2024-02-29\n\n{middle_field} FROM 2026-02-29\n", 3),
+    ("{west_field} FROM 2026-06-01\n{middle_field} FROM 2026-06-01 TO 2026-06-04\n", 2),
+  )
+  reason = "FROM is followed by a space and a real date such as 2026-06-03, and no more"
+  with_sown_farm(file, () => {
+    expect_failure("find ix --fields farm.txt", "farm.txt: line {line}: {reason}")
+  })
+}
