@@ -8,29 +8,50 @@ import ../weather
 import ./machine { printed, scene_file, with_tool }
 import ./model { shot_name }
 
-pub fn write_abc() {
-  write_file("a.pbm", scene_file("2026-06-01", "0,0", ["1111"]))
-  write_file("b.pbm", scene_file("2026-06-02", "0,0", ["1100"]))
-  write_file("c.pbm", scene_file("2026-06-03", "0,0", ["0001"]))
-  write_file("bad.pbm", "junk\n")
+// A scene that's drawn by hand. No two have the same name, so a test's output says which it means.
+pub data Sketch { name: Text, date: Text, origin: Text = "0,0", rows: List<Text> }
+
+// One row of four cells, for tests that add a scene at a time.
+pub const lane: List<Sketch> = [
+  Sketch { name: "lane1", date: "2026-06-01", rows: ["1111"] },
+  Sketch { name: "lane2", date: "2026-06-02", rows: ["1100"] },
+  Sketch { name: "lane3", date: "2026-06-03", rows: ["0001"] },
+]
+
+// Its southwest cell is never clear.
+pub const meadow: List<Sketch> = [
+  Sketch { name: "meadow1", date: "2026-06-01", rows: ["111111", "111111", "111111", "011111"] },
+  Sketch { name: "meadow2", date: "2026-06-02", rows: ["001111", "000111", "000000", "000000"] },
+]
+
+// The last scene isn't the newest, and its name only looks as if it were escaped.
+pub const valley: List<Sketch> = [
+  Sketch { name: "valley1", date: "2026-06-01", rows: ["111111111", "111111111", "111111111"] },
+  Sketch { name: "valley3", date: "2026-06-03", rows: ["011000000", "000001000", "000000000"] },
+  Sketch { name: `n\x0al`, date: "2026-06-02", origin: "3,0", rows: ["1"] },
+]
+
+// Its scenes are two days apart, so a field's first day can fall on one or between two.
+pub const farm: List<Sketch> = [
+  Sketch { name: "farm1", date: "2026-06-01", rows: ["111111111", "111111110"] },
+  Sketch { name: "farm3", date: "2026-06-03", rows: ["110110111", "110110000"] },
+  Sketch { name: "farm5", date: "2026-06-05", rows: ["100100000", "100000110"] },
+]
+
+pub fn write_scenes(archive: [Sketch]) {
+  for sketch in archive {
+    rows = sketch.rows.map(row => row[..])
+    write_file("{sketch.name}.pbm", scene_file(sketch.date, sketch.origin, rows))
+  }
 }
 
-pub fn with_farmland(scene: fn()) {
+// Starts a machine on which the index ix has just these scenes.
+pub fn with_index(archive: [Sketch], steps: fn()) {
   with_tool(() => {
-    write_file("a.pbm", scene_file("2026-06-01", "0,0", ["111111", "111111", "111111", "011111"]))
-    write_file("b.pbm", scene_file("2026-06-02", "0,0", ["001111", "000111", "000000", "000000"]))
-    _ = printed("add ix a.pbm b.pbm")
-    scene()
-  })
-}
-
-pub fn with_three_scenes(scene: fn()) {
-  with_tool(() => {
-    write_file("a.pbm", scene_file("2026-06-01", "0,0", ["111111111", "111111111", "111111111"]))
-    write_file("b.pbm", scene_file("2026-06-03", "0,0", ["011000000", "000001000", "000000000"]))
-    write_file(`n\x0al.pbm`, scene_file("2026-06-02", "3,0", ["1"]))
-    expect printed(`add ix a.pbm b.pbm 'n\x0al.pbm'`) == "added 3 scenes\n"
-    scene()
+    write_scenes(archive)
+    files = archive.map(sketch => "'{sketch.name}.pbm'").join(" ")
+    expect printed("add ix {files}") == "added {archive.size} scenes\n"
+    steps()
   })
 }
 

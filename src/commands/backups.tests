@@ -5,7 +5,7 @@ import sim
 import server/scenarios {
   check_all_or_nothing, check_concurrent, main_host, run_command, write_file,
 }
-import ./archives { write_abc, write_dots }
+import ./archives { lane, write_dots, write_scenes }
 import ./machine { answers_of, expect_failure, printed, scene_file, stored, with_tool }
 
 // Does what `cp -al` does.
@@ -16,64 +16,73 @@ fn link_copy(from: Path, to: Path) {
   })
 }
 
-const a_and_b =
-  "2026-06-02 b: 2 cells\n  0,0,2x1\n2026-06-01 a: 2 cells\n  2,0,2x1\nmissing: 0 cells\n"
+// The lane's scenes and a bad file are there to be added.
+fn with_lane(steps: fn()) {
+  with_tool(() => {
+    write_scenes(lane)
+    write_file("bad.pbm", "junk\n")
+    steps()
+  })
+}
 
-const a_and_c =
-  "2026-06-03 c: 1 cell\n  3,0,1x1\n2026-06-01 a: 3 cells\n  0,0,3x1\nmissing: 0 cells\n"
+const lanes_1_and_2 =
+  "2026-06-02 lane2: 2 cells\n  0,0,2x1\n2026-06-01 lane1: 2 cells\n  2,0,2x1\nmissing: 0 cells\n"
+
+const lanes_1_and_3 =
+  "2026-06-03 lane3: 1 cell\n  3,0,1x1\n2026-06-01 lane1: 3 cells\n  0,0,3x1\nmissing: 0 cells\n"
 
 test "adding to a hard-linked copy doesn't harm the original" with scenarios {
-  with_tool(() => {
-    write_abc()
-    _ = printed("add live a.pbm")
+  with_lane(() => {
+    _ = printed("add live lane1.pbm")
     link_copy("live", "snap")
-    _ = printed("add live b.pbm")
+    _ = printed("add live lane2.pbm")
     expect_failure("add snap bad.pbm", "bad.pbm: it isn't a PBM picture (P1 or P4)")
-    expect printed("find live 0,0,4x1") == a_and_b
-    _ = printed("add snap c.pbm")
-    expect printed("find live 0,0,4x1") == a_and_b
-    expect printed("find snap 0,0,4x1") == a_and_c
+    expect printed("find live 0,0,4x1") == lanes_1_and_2
+    _ = printed("add snap lane3.pbm")
+    expect printed("find live 0,0,4x1") == lanes_1_and_2
+    expect printed("find snap 0,0,4x1") == lanes_1_and_3
   })
 }
 
 test "a newer catalog can be put back after an add with an older one" with scenarios {
-  with_tool(() => {
-    write_abc()
-    _ = printed("add ix a.pbm")
+  with_lane(() => {
+    _ = printed("add ix lane1.pbm")
     older = stored("ix/scenes.catalog")
-    _ = printed("add ix b.pbm")
+    _ = printed("add ix lane2.pbm")
     newer = stored("ix/scenes.catalog")
 
     write_file("ix/scenes.catalog", older)
-    expect printed("list ix") == "2026-06-01 a: 0,0,4x1, 4 clear, 16 bytes\n"
-    _ = printed("add ix c.pbm")
-    expect printed("find ix 0,0,4x1") == a_and_c
+    expect printed("list ix") == "2026-06-01 lane1: 0,0,4x1, 4 clear, 16 bytes\n"
+    _ = printed("add ix lane3.pbm")
+    expect printed("find ix 0,0,4x1") == lanes_1_and_3
     write_file("ix/scenes.catalog", newer)
-    expect printed("find ix 0,0,4x1") == a_and_b
+    expect printed("find ix 0,0,4x1") == lanes_1_and_2
   })
 }
 
 test "bytes that no catalog names are kept, and change no output" with scenarios {
   unnamed = "bytes that this catalog doesn't name\n"
-  with_tool(() => {
-    write_abc()
+  with_lane(() => {
     write_file("cloud.pbm", scene_file("2026-06-09", "0,0", ["0000"]))
     _ = printed("add ix cloud.pbm")
     write_file("ix/scenes.ranges", unnamed)
-    expect_failure("add ix a.pbm a.pbm bad.pbm", "bad.pbm: it isn't a PBM picture (P1 or P4)")
+    expect_failure(
+      "add ix lane1.pbm lane1.pbm bad.pbm",
+      "bad.pbm: it isn't a PBM picture (P1 or P4)",
+    )
     expect stored("ix/scenes.ranges") == unnamed.bytes
-    expect printed("add ix a.pbm b.pbm") == "added 2 scenes\n"
+    expect printed("add ix lane1.pbm lane2.pbm") == "added 2 scenes\n"
     expect stored("ix/scenes.ranges").starts_with(unnamed)
     expect printed("list ix") == """
       2026-06-09 cloud: 0,0,4x1, 0 clear, 0 bytes
-      2026-06-01 a: 0,0,4x1, 4 clear, 16 bytes
-      2026-06-02 b: 0,0,4x1, 2 clear, 14 bytes
+      2026-06-01 lane1: 0,0,4x1, 4 clear, 16 bytes
+      2026-06-02 lane2: 0,0,4x1, 2 clear, 14 bytes
 
       """
     expect printed("find ix 0,0,5x1") == """
-      2026-06-02 b: 2 cells
+      2026-06-02 lane2: 2 cells
         0,0,2x1
-      2026-06-01 a: 2 cells
+      2026-06-01 lane1: 2 cells
         2,0,2x1
       missing: 1 cell
         4,0,1x1
@@ -82,14 +91,13 @@ test "bytes that no catalog names are kept, and change no output" with scenarios
   })
 }
 
-// Leaves live with a and b, and snap with just a.
-fn with_backup(scene: fn()) {
-  with_tool(() => {
-    write_abc()
-    _ = printed("add live a.pbm")
+// Leaves live with lane1 and lane2, and snap with just lane1.
+fn with_backup(steps: fn()) {
+  with_lane(() => {
+    _ = printed("add live lane1.pbm")
     link_copy("live", "snap")
-    _ = printed("add live b.pbm")
-    scene()
+    _ = printed("add live lane2.pbm")
+    steps()
   })
 }
 
@@ -101,16 +109,16 @@ test "adds at once to folders that share their ranges act as if one ran after th
     with scenarios {
   set_time_limit(120s)
   (one, other) = each(("live", "snap"), ("snap", "live"))
-  first = each("add {one} c.pbm", "add {one} c.pbm a.pbm bad.pbm")
+  first = each("add {one} lane3.pbm", "add {one} lane3.pbm lane1.pbm bad.pbm")
   second =
-    each("add {other} june.pbm", "add {other} june.pbm a.pbm bad.pbm", "find {other} 0,0,6x4")
+    each("add {other} june.pbm", "add {other} june.pbm lane1.pbm bad.pbm", "find {other} 0,0,6x4")
   with_backup(() => check_concurrent(first, second, reads: both_folders))
 }
 
 test "whatever fails, an add to a backup keeps all of its scenes or none" with scenarios {
   with_backup(() => {
     live = answers_of("live")
-    check_all_or_nothing("add snap c.pbm june.pbm", reads: both_folders)
+    check_all_or_nothing("add snap lane3.pbm june.pbm", reads: both_folders)
     expect answers_of("live") == live
   })
 }

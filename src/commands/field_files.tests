@@ -5,12 +5,12 @@ import ../finding { Show }
 import ../grid { Rect }
 import ../plain_fields
 import ../polygon { Polygon }
-import ./archives { with_farmland, with_three_scenes }
+import ./archives { meadow, valley, with_index }
 import ./machine { expect_failure, printed }
 
 test "a bad file of fields is named, with its first bad line" with scenarios {
   good = "good: POLYGON ((0 0, 4 0, 4 4, 0 0))\n"
-  with_farmland(() => {
+  with_index(meadow, () => {
     write_file("open.txt", "{good}\nopen: POLYGON ((0 0, 4 0, 4 4, 0 4))\n")
     write_file("twice.txt", "{good}good : POLYGON ((0 0, 0 4, 4 4, 0 0))\n")
     write_file("blank.txt", "\n")
@@ -34,7 +34,7 @@ test "a second boundary on a line is an error, and hides no field" with scenario
     "West: multipolygon ( ((0 0, 2 0, 2 1, 0 1, 0 0))) FROM 2026-06-02 # was: {east}",
     "West: {west} FROM 2026-06-01T10:00",
   )
-  with_farmland(() => {
+  with_index(meadow, () => {
     write_file("joined.txt", "Good: {west}\n{line}\n")
     expect_failure(
       "find ix --fields joined.txt",
@@ -47,30 +47,30 @@ test "files of fields add up, and each is read by itself" with scenarios {
   west = "Polygon (2): POLYGON ((0 0, 2 0, 2 1, 0 1, 0 0))"
   east = "POLYGON ((2 0, 4 0, 4 1, 2 1, 2 0))"
   lot = "Lot 7: east: POLYGON ((1 0, 5 0, 5 1, 1 1, 1 0))"
-  with_three_scenes(() => {
+  with_index(valley, () => {
     write_file("west.txt", west)
     write_file("east.txt", "\u{feff}# 12: {east} FROM 2026-06-02\n{lot}\n")
     expect printed("find ix --fields west.txt --fields east.txt --show totals") == """
       field Polygon (2): 2 cells
-      2026-06-03 b: 1 cell
-      2026-06-01 a: 1 cell
+      2026-06-03 valley3: 1 cell
+      2026-06-01 valley1: 1 cell
       missing: 0 cells
 
       field # 12: 2 cells
-      2026-06-03 b: 1 cell
+      2026-06-03 valley3: 1 cell
       2026-06-02 n\\x0al: 1 cell
       missing: 0 cells
 
       field Lot 7: east: 4 cells
-      2026-06-03 b: 2 cells
+      2026-06-03 valley3: 2 cells
       2026-06-02 n\\x0al: 1 cell
-      2026-06-01 a: 1 cell
+      2026-06-01 valley1: 1 cell
       missing: 0 cells
 
       all fields: 5 cells
-      2026-06-03 b: 2 cells
+      2026-06-03 valley3: 2 cells
       2026-06-02 n\\x0al: 1 cell
-      2026-06-01 a: 2 cells
+      2026-06-01 valley1: 2 cells
       missing: 0 cells
 
       """
@@ -106,7 +106,7 @@ test "files of fields give the report of one with them all, or the first one's e
 ) with scenarios {
   set_time_limit(120s)
   ground = Rect { x: 0, y: 0, width: 10, height: 4 }
-  with_three_scenes(() => {
+  with_index(valley, () => {
     var rng = random.new(seed), command = "find ix --show {show.name}", lines = List<Text>()
     for i, flaw in flaws {
       own = List.filled_by(rng.between(1, 4), k => {

@@ -9,20 +9,20 @@ import ../pbm
 import ../plain { Site }
 import ../plain_fields
 import ../polygon { Polygon }
-import ./archives { add_cloudy_scenes, with_farmland }
+import ./archives { add_cloudy_scenes, farm, meadow, with_index }
 import ./machine { expect_failure, printed, scene_file, with_tool }
 import ./model { Day, Ground, cells_text, printed_sources, totals_of }
 
 test "fields can have holes, have several polygons and overlap" with scenarios {
   file = "Pond field: POLYGON ((0 0, 3 0, 3 3, 0 3, 0 0), (1 1, 2 1, 2 2, 1 2, 1 1))\r\n\r\n"
     + " Lot 7: east :multipolygon(((2 0,5 0,5 1,2 1,2 0)),((4 0,7 0,7 1,4 1,4 0)))"
-  with_farmland(() => {
+  with_index(meadow, () => {
     write_file("farm.txt", file)
     expect printed("find ix --fields farm.txt") == """
       field Pond field: 8 cells
-      2026-06-02 b: 1 cell
+      2026-06-02 meadow2: 1 cell
         2,0,1x1
-      2026-06-01 a: 7 cells
+      2026-06-01 meadow1: 7 cells
         0,0,2x1
         0,1,1x2
         2,1,1x2
@@ -30,14 +30,14 @@ test "fields can have holes, have several polygons and overlap" with scenarios {
       missing: 0 cells
 
       field Lot 7: east: 5 cells
-      2026-06-02 b: 4 cells
+      2026-06-02 meadow2: 4 cells
         2,0,4x1
       missing: 1 cell
         6,0,1x1
 
       all fields: 12 cells
-      2026-06-02 b: 4 cells
-      2026-06-01 a: 7 cells
+      2026-06-02 meadow2: 4 cells
+      2026-06-01 meadow1: 7 cells
       missing: 1 cell
 
       """
@@ -52,29 +52,29 @@ test "a field's cells at ties, after rounding and where it crosses itself" with 
     shed: POLYGON ((1 1, 1.4 1, 1.4 1.4, 1 1))
     bow: POLYGON ((2 0, 6 4, 6 0, 2 4, 2 0))
     """
-  with_farmland(() => {
+  with_index(meadow, () => {
     write_file("edges.txt", file)
     expect printed("find ix --fields edges.txt --to 2026-06-01 --show totals") == """
       field ties: 6 cells
-      2026-06-01 a: 6 cells
+      2026-06-01 meadow1: 6 cells
       missing: 0 cells
 
       field down: 2 cells
-      2026-06-01 a: 1 cell
+      2026-06-01 meadow1: 1 cell
       missing: 1 cell
 
       field up: 1 cell
-      2026-06-01 a: 1 cell
+      2026-06-01 meadow1: 1 cell
       missing: 0 cells
 
       field shed: 0 cells
 
       field bow: 8 cells
-      2026-06-01 a: 8 cells
+      2026-06-01 meadow1: 8 cells
       missing: 0 cells
 
       all fields: 16 cells
-      2026-06-01 a: 15 cells
+      2026-06-01 meadow1: 15 cells
       missing: 1 cell
 
       """
@@ -86,18 +86,18 @@ test "a field can be a long diagonal, or in the grid's last corner" with scenari
     pipeline: POLYGON ((0 0, 2 0, 300002 300000, 300000 300000, 0 0))
     corner: POLYGON ((16777214 16777216, 16777216 16777214, 16777216 16777216, 16777214 16777216))
     """
-  with_farmland(() => {
+  with_index(meadow, () => {
     write_file("long.txt", file)
     expect printed("find ix --fields long.txt --show totals") == """
       field pipeline: 600000 cells
-      2026-06-01 a: 8 cells
+      2026-06-01 meadow1: 8 cells
       missing: 599992 cells
 
       field corner: 3 cells
       missing: 3 cells
 
       all fields: 600003 cells
-      2026-06-01 a: 8 cells
+      2026-06-01 meadow1: 8 cells
       missing: 599995 cells
 
       """
@@ -105,7 +105,7 @@ test "a field can be a long diagonal, or in the grid's last corner" with scenari
 }
 
 test "the totals are printed even if no field has a cell" with scenarios {
-  with_farmland(() => {
+  with_index(meadow, () => {
     write_file("none.txt", "line: POLYGON ((0 0, 4 4, 2 2, 0 0))")
     expect printed("find ix --fields none.txt --show {each(Show.all).name}")
       == "field line: 0 cells\n\nall fields: 0 cells\nmissing: 0 cells\n"
@@ -136,23 +136,23 @@ fn expect_views_of_masks(boundaries: [List<Polygon>], ground: Rect, dates: Str, 
 }
 
 // Many fields are shared among the cores, and a large one's map is sampled.
-table Farm | field_count: Int | side: Int {
-  sheds    | 3                | 2
-  plots    | 9                | 20
-  ranch    | 2                | 140
+table Estate | field_count: Int | side: Int {
+  sheds      | 3                | 2
+  plots      | 9                | 20
+  ranch      | 2                | 140
 }
 
 test "each field's view is that of the smallest mask of its cells" (
   site: Site,
-  farm: Farm,
+  estate: Estate,
   show: Show,
   days: (Day, Day),
   seed: Int,
 ) with scenarios {
   set_time_limit(120s)
   var rng = random.new(seed)
-  ground = Rect { x: site.x, y: site.y, width: farm.side, height: farm.side }
-  boundaries = List.filled_by(farm.field_count, _ => plain_fields.any_polygons(ground, edit rng))
+  ground = Rect { x: site.x, y: site.y, width: estate.side, height: estate.side }
+  boundaries = List.filled_by(estate.field_count, _ => plain_fields.any_polygons(ground, edit rng))
   dates = "--from 2026-06-0{min(days.0, days.1)} --to 2026-06-0{max(days.0, days.1)}"
   with_tool(() => {
     add_cloudy_scenes(ground, edit rng)
@@ -192,14 +192,14 @@ fn expect_views_from_days(sowings: [Sowing], ground: Rect, from: Day, to: Day, s
 
 test "a field's view is what --from gives it, and the totals follow those views" (
   site: Site,
-  farm: Farm,
+  estate: Estate,
   show: Show,
   seed: Int,
 ) with scenarios {
   set_time_limit(120s)
   var rng = random.new(seed)
-  ground = Rect { x: site.x, y: site.y, width: farm.side, height: farm.side }
-  sowings = List.filled_by(farm.field_count, _ => {
+  ground = Rect { x: site.x, y: site.y, width: estate.side, height: estate.side }
+  sowings = List.filled_by(estate.field_count, _ => {
     Sowing { polygons: plain_fields.any_polygons(ground, edit rng), day: Day.of(rng.below(5)) }
   })
 

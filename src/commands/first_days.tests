@@ -1,20 +1,17 @@
 // Fields that have a first day, in cases that were worked by hand.
 import server/scenarios { write_file }
-import ./machine { expect_failure, printed, scene_file, with_tool }
+import ./archives { farm, with_index }
+import ./machine { expect_failure, printed }
 
 const west_field = "West: POLYGON ((0 0, 3 0, 3 2, 0 2, 0 0))"
 const middle_field = "Middle: POLYGON ((3 0, 6 0, 6 2, 3 2, 3 0))"
 const east_field = "East: MULTIPOLYGON (((6 0, 9 0, 9 2, 6 2, 6 0)))"
 
-// The index has three scenes over those fields, and the file is farm.txt.
-fn with_sown_farm(file: Str, scene: fn()) {
-  with_tool(() => {
-    write_file("a.pbm", scene_file("2026-06-01", "0,0", ["111111111", "111111110"]))
-    write_file("b.pbm", scene_file("2026-06-03", "0,0", ["110110111", "110110000"]))
-    write_file("c.pbm", scene_file("2026-06-05", "0,0", ["100100000", "100000110"]))
-    expect printed("add ix a.pbm b.pbm c.pbm") == "added 3 scenes\n"
+// The index has the farm's scenes, and the file of fields is farm.txt.
+fn with_sown_farm(file: Str, steps: fn()) {
+  with_index(farm, () => {
     write_file("farm.txt", file)
-    scene()
+    steps()
   })
 }
 
@@ -23,20 +20,20 @@ test "a field uses scenes from its first day on" with scenarios {
   with_sown_farm(file, () => {
     expect printed("find ix --fields farm.txt --show totals") == """
       field West: 6 cells
-      2026-06-05 c: 2 cells
-      2026-06-03 b: 2 cells
+      2026-06-05 farm5: 2 cells
+      2026-06-03 farm3: 2 cells
       missing: 2 cells
 
       field Middle: 6 cells
-      2026-06-05 c: 1 cell
-      2026-06-03 b: 3 cells
-      2026-06-01 a: 2 cells
+      2026-06-05 farm5: 1 cell
+      2026-06-03 farm3: 3 cells
+      2026-06-01 farm1: 2 cells
       missing: 0 cells
 
       all fields: 12 cells
-      2026-06-05 c: 3 cells
-      2026-06-03 b: 5 cells
-      2026-06-01 a: 2 cells
+      2026-06-05 farm5: 3 cells
+      2026-06-03 farm3: 5 cells
+      2026-06-01 farm1: 2 cells
       missing: 2 cells
 
       """
@@ -51,20 +48,20 @@ test "a scene that's too old for every field isn't in the totals" with scenarios
       A..
       A..
 
-      A 2026-06-05 c: 2 cells
+      A 2026-06-05 farm5: 2 cells
       . missing: 4 cells
 
       field East: 6 cells
       BBB
       AA.
 
-      A 2026-06-05 c: 2 cells
-      B 2026-06-03 b: 3 cells
+      A 2026-06-05 farm5: 2 cells
+      B 2026-06-03 farm3: 3 cells
       . missing: 1 cell
 
       all fields: 12 cells
-      2026-06-05 c: 4 cells
-      2026-06-03 b: 3 cells
+      2026-06-05 farm5: 4 cells
+      2026-06-03 farm3: 3 cells
       missing: 5 cells
 
       """
@@ -76,22 +73,22 @@ test "the later of --from and a field's first day applies" with scenarios {
   with_sown_farm(file, () => {
     expect printed("find ix --fields farm.txt --from 2026-06-02 --show totals") == """
       field West: 6 cells
-      2026-06-05 c: 2 cells
-      2026-06-03 b: 2 cells
+      2026-06-05 farm5: 2 cells
+      2026-06-03 farm3: 2 cells
       missing: 2 cells
 
       field Middle: 6 cells
-      2026-06-05 c: 1 cell
+      2026-06-05 farm5: 1 cell
       missing: 5 cells
 
       field East: 6 cells
-      2026-06-05 c: 2 cells
-      2026-06-03 b: 3 cells
+      2026-06-05 farm5: 2 cells
+      2026-06-03 farm3: 3 cells
       missing: 1 cell
 
       all fields: 18 cells
-      2026-06-05 c: 5 cells
-      2026-06-03 b: 5 cells
+      2026-06-05 farm5: 5 cells
+      2026-06-03 farm3: 5 cells
       missing: 8 cells
 
       """
@@ -107,13 +104,13 @@ test "a field whose first day is after --to is all missing" with scenarios {
         0,0,3x2
 
       field Middle: 6 cells
-      2026-06-03 b: 4 cells
+      2026-06-03 farm3: 4 cells
         3,0,2x2
       missing: 2 cells
         5,0,1x2
 
       all fields: 12 cells
-      2026-06-03 b: 4 cells
+      2026-06-03 farm3: 4 cells
       missing: 8 cells
 
       """
@@ -128,17 +125,17 @@ test "a date in a name isn't a first day, and a field with no cell may have one"
   with_sown_farm(file, () => {
     expect printed("find ix --fields farm.txt --show totals") == """
       field Let FROM 2026-06-05: 6 cells
-      2026-06-05 c: 2 cells
-      2026-06-03 b: 2 cells
-      2026-06-01 a: 2 cells
+      2026-06-05 farm5: 2 cells
+      2026-06-03 farm3: 2 cells
+      2026-06-01 farm1: 2 cells
       missing: 0 cells
 
       field Speck: 0 cells
 
       all fields: 6 cells
-      2026-06-05 c: 2 cells
-      2026-06-03 b: 2 cells
-      2026-06-01 a: 2 cells
+      2026-06-05 farm5: 2 cells
+      2026-06-03 farm3: 2 cells
+      2026-06-01 farm1: 2 cells
       missing: 0 cells
 
       """
@@ -152,9 +149,9 @@ test "a shared cell is missing from the totals only if it's missing in all of it
   with_sown_farm(each("{early}\n{late}", "{late}\n{early}"), () => {
     expect printed("find ix --fields farm.txt --show totals").split_text("\n\n").list().sorted()
       == [
-        "all fields: 9 cells\n2026-06-05 c: 3 cells\n2026-06-03 b: 2 cells\nmissing: 4 cells\n",
-        "field Strip: 6 cells\n2026-06-05 c: 2 cells\nmissing: 4 cells",
-        "field West: 6 cells\n2026-06-05 c: 2 cells\n2026-06-03 b: 2 cells\nmissing: 2 cells",
+        "all fields: 9 cells\n2026-06-05 farm5: 3 cells\n2026-06-03 farm3: 2 cells\nmissing: 4 cells\n",
+        "field Strip: 6 cells\n2026-06-05 farm5: 2 cells\nmissing: 4 cells",
+        "field West: 6 cells\n2026-06-05 farm5: 2 cells\n2026-06-03 farm3: 2 cells\nmissing: 2 cells",
       ]
   })
 }

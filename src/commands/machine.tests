@@ -7,12 +7,12 @@ pub fn scene_file(date: Str, origin: Str, rows: [Str]) -> Text {
 }
 
 // Starts a machine that has the real main, and three small scenes that aren't in any index yet.
-pub fn with_tool(scene: fn()) {
+pub fn with_tool(steps: fn()) {
   scenarios.run(main.main, autostart: false, () => {
     write_file("may.pbm", scene_file("2026-05-01", "0,0", ["1111", "1111", "1110", "1100"]))
     write_file("june.pbm", scene_file("2026-06-01", "2,0", ["1111", "1100", "0000"]))
     write_file("july.pbm", scene_file("2026-07-01", "0,0", ["00", "00"]))
-    scene()
+    steps()
   })
 }
 

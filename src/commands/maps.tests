@@ -4,7 +4,7 @@ import server/scenarios { write_file }
 import ../grid { Rect }
 import ../pbm
 import ../plain_fields
-import ./archives { add_cloudy_scenes, with_farmland, with_three_scenes }
+import ./archives { add_cloudy_scenes, meadow, valley, with_index }
 import ./machine { printed, scene_file, with_tool }
 import ./model { expect_map, printed_sources }
 
@@ -56,14 +56,14 @@ test "a map of a large area shows the source of the middle cell under each mark"
 
 test "a mark shows its middle cell, or else the area's first from the north and then the west"
     with scenarios {
-  with_three_scenes(() => {
+  with_index(valley, () => {
     expect printed("find ix 1,0,1x1 0,1,1x1 2,0,2x1 4,0,2x3 78,2,1x1 --show map") == """
       AAA                                    .
 
       Each mark shows one of 2x4 cells.
-      A 2026-06-03 b: 3 cells
+      A 2026-06-03 valley3: 3 cells
       B 2026-06-02 n\\x0al: 1 cell
-      C 2026-06-01 a: 6 cells
+      C 2026-06-01 valley1: 6 cells
       . missing: 1 cell
 
       """
@@ -75,7 +75,7 @@ test "each field has a map of just its own cells" with scenarios {
     North: POLYGON ((0 0, 4 0, 4 4, 0 0))
     South: POLYGON ((0 0, 0 4, 4 4, 0 0))
     """
-  with_farmland(() => {
+  with_index(meadow, () => {
     write_file("halves.txt", file)
     expect printed("find ix --fields halves.txt --show map") == """
       field North: 10 cells
@@ -84,8 +84,8 @@ test "each field has a map of just its own cells" with scenarios {
         BB
          B
 
-      A 2026-06-02 b: 3 cells
-      B 2026-06-01 a: 7 cells
+      A 2026-06-02 meadow2: 3 cells
+      B 2026-06-01 meadow1: 7 cells
       . missing: 0 cells
 
       field South: 6 cells
@@ -93,12 +93,12 @@ test "each field has a map of just its own cells" with scenarios {
       AA
       .AA
 
-      A 2026-06-01 a: 5 cells
+      A 2026-06-01 meadow1: 5 cells
       . missing: 1 cell
 
       all fields: 16 cells
-      2026-06-02 b: 3 cells
-      2026-06-01 a: 12 cells
+      2026-06-02 meadow2: 3 cells
+      2026-06-01 meadow1: 12 cells
       missing: 1 cell
 
       """
@@ -108,17 +108,17 @@ test "each field has a map of just its own cells" with scenarios {
 test "a thin field's map has a mark wherever it has a cell" with scenarios {
   var marks = "AA\n"
   for row in 1..20 { marks.add("{"  ".repeat(row)}..\n") }
-  with_three_scenes(() => {
+  with_index(valley, () => {
     write_file("road.txt", "Road: POLYGON ((0 0, 1 0, 81 80, 80 80, 0 0))\n")
     expect printed("find ix --fields road.txt --show map") == """
       field Road: 80 cells
       {marks}
       Each mark shows one of 2x4 cells.
-      A 2026-06-01 a: 3 cells
+      A 2026-06-01 valley1: 3 cells
       . missing: 77 cells
 
       all fields: 80 cells
-      2026-06-01 a: 3 cells
+      2026-06-01 valley1: 3 cells
       missing: 77 cells
 
       """
