@@ -113,26 +113,47 @@ test "the totals are printed even if no field has a cell" with scenarios {
   })
 }
 
-// What comes after a field's name, going by `find --mask`.
-fn view_by_mask(cells: [(Int, Int)], options: Str) -> Text {
-  count = "{cells_text(cells.size)}\n"
-  write_file("field.pbm", pbm.encode(plain_fields.mask_of(cells) else return count))
-  count + printed("find ix --mask field.pbm {options}")
+// What `find --mask` prints for the smallest mask of some cells, or none if there are no cells.
+fn find_by_mask(cells: [(Int, Int)], options: Str) -> Text? {
+  write_file("field.pbm", pbm.encode(try plain_fields.mask_of(cells)))
+  printed("find ix --mask field.pbm {options}")
 }
 
-fn expect_views_of_masks(boundaries: [List<Polygon>], ground: Rect, dates: Str, show: Show) {
-  var file = "", expected = "", all = Ground()
-  for i, polygons in boundaries {
-    cells = plain_fields.cells_in(polygons, ground)
-    file.add("f{i}: MULTIPOLYGON{plain_fields.multipolygon_text(polygons, "")}\n")
-    expected.add("field f{i}: {view_by_mask(cells, "{dates} --show {show.name}")}\n")
+// --from can't be after --to, so a range with no days is put as July, which has no scenes.
+fn date_options(from: Day, to: Day) -> Text {
+  if from > to { "--from 2026-07-01" } else { "--from 2026-06-0{from} --to 2026-06-0{to}" }
+}
+
+data Sowing { polygons: List<Polygon>, day: Day? = none }
+
+// Compares the whole report on some fields with one that's put together from their masks' views.
+fn expect_views_of_masks(sowings: [Sowing], ground: Rect, from: Day, to: Day, show: Show) {
+  var file = "", views = "", all = Ground(), sources = Map<(Int, Int), Text>()
+  for i, sowing in sowings {
+    ending = if sowing.day is some(day) { " FROM 2026-06-0{day}" } else { "" }
+    file.add("f{i}: MULTIPOLYGON{plain_fields.multipolygon_text(sowing.polygons, "")}{ending}\n")
+
+    cells = plain_fields.cells_in(sowing.polygons, ground)
+    dates = date_options(max(from, sowing.day else from), to)
+    view = find_by_mask(cells, "{dates} --show {show.name}") else ""
+    views.add("field f{i}: {cells_text(cells.size)}\n{view}\n")
     all.extend(cells)
+
+    parts = find_by_mask(cells, dates) else continue
+    for cell, title in printed_sources(parts) {
+      if title != "missing" or not sources.has(cell) { sources[cell] = title }
+    }
   }
 
-  expected.add("all fields: {view_by_mask(all.keys(), "{dates} --show totals")}")
-  if all.is_empty() { expected.add("missing: 0 cells\n") }
   write_file("fields.txt", file)
-  expect printed("find ix --fields fields.txt {dates} --show {show.name}") == expected
+  expect printed("find ix --fields fields.txt {date_options(from, to)} --show {show.name}")
+    == "{views}all fields: {totals_of(sources)}"
+
+  // With no first days, the totals are also those of one mask that has all of the ground.
+  if sowings.all(sowing => sowing.day is none) {
+    as_one = find_by_mask(all.keys(), "{date_options(from, to)} --show totals")
+    expect totals_of(sources) == "{cells_text(all.size)}\n{as_one else "missing: 0 cells\n"}"
+  }
 }
 
 // Many fields are shared among the cores, and a large one's map is sampled.
@@ -152,42 +173,15 @@ test "each field's view is that of the smallest mask of its cells" (
   set_time_limit(120s)
   var rng = random.new(seed)
   ground = Rect { x: site.x, y: site.y, width: estate.side, height: estate.side }
-  boundaries = List.filled_by(estate.field_count, _ => plain_fields.any_polygons(ground, edit rng))
-  dates = "--from 2026-06-0{min(days.0, days.1)} --to 2026-06-0{max(days.0, days.1)}"
+  sowings = List.filled_by(estate.field_count, _ => {
+    Sowing { polygons: plain_fields.any_polygons(ground, edit rng) }
+  })
+
+  (from, to) = (min(days.0, days.1), max(days.0, days.1))
   with_tool(() => {
     add_cloudy_scenes(ground, edit rng)
-    expect_views_of_masks(boundaries, ground, dates, show)
+    expect_views_of_masks(sowings, ground, from, to, show)
   })
-}
-
-data Sowing { polygons: List<Polygon>, day: Day? }
-
-fn expect_views_from_days(sowings: [Sowing], ground: Rect, from: Day, to: Day, show: Show) {
-  var file = "", expected = "", sources = Map<(Int, Int), Text>()
-  for i, sowing in sowings {
-    ending = if sowing.day is some(day) { " FROM 2026-06-0{day}" } else { "" }
-    file.add("f{i}: MULTIPOLYGON{plain_fields.multipolygon_text(sowing.polygons, "")}{ending}\n")
-
-    // --from can't be after --to, but no scene is from July.
-    first = max(from, sowing.day else from)
-    dates = if first > to {
-      "--from 2026-07-01"
-    } else {
-      "--from 2026-06-0{first} --to 2026-06-0{to}"
-    }
-
-    cells = plain_fields.cells_in(sowing.polygons, ground)
-    expected.add("field f{i}: {view_by_mask(cells, "{dates} --show {show.name}")}\n")
-    if cells.is_empty() { continue }
-    for cell, title in printed_sources(printed("find ix --mask field.pbm {dates}")) {
-      if title != "missing" or not sources.has(cell) { sources[cell] = title }
-    }
-  }
-
-  write_file("fields.txt", file)
-  options = "--from 2026-06-0{from} --to 2026-06-0{to} --show {show.name}"
-  expect printed("find ix --fields fields.txt {options}")
-    == "{expected}all fields: {totals_of(sources)}"
 }
 
 test "a field's view is what --from gives it, and the totals follow those views" (
@@ -206,7 +200,7 @@ test "a field's view is what --from gives it, and the totals follow those views"
   (from, to) = (rng.between(1, 2), rng.between(3, 4))
   with_tool(() => {
     add_cloudy_scenes(ground, edit rng)
-    expect_views_from_days(sowings, ground, from, to, show)
+    expect_views_of_masks(sowings, ground, from, to, show)
   })
 }
 
