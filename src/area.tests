@@ -34,7 +34,7 @@ test "the blocks have each cell of the rectangles, once" (site: Site, plots: (Pl
   })
 }
 
-test "they have each cell of some polygons, once" (site: Site, seed: Int) {
+test "the blocks have each cell of some polygons, once" (site: Site, seed: Int) {
   set_time_limit(120s)
   var rng = random.new(seed)
   ground = Rect { x: site.x, y: site.y, width: 216, height: 216 }

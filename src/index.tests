@@ -130,7 +130,7 @@ test "the index gives back each scene that reaches an area, in the order added" 
   expect_plain_index(steps, seed)
 }
 
-test "it does with several shelves too, and after they've all been merged" {
+test "the index gives back its scenes from several shelves, and after they've all been merged" {
   set_time_limit(120s)
   (last, shelf_sizes) = each((2, [120, 35, 15].list()), (20, [190].list()))
   expect_plain_index([40, 40, 40, 35, 15, last].map(count => Step.add(count)), 1)
@@ -200,7 +200,7 @@ test "adding a scene again notices if its stored bytes are damaged" {
   expect add_all([scene]) fails :damaged
 }
 
-test "ranges that are cut short after the index is opened are damage too" {
+test "ranges that are cut short after the index is opened are damage" {
   bounds = Rect { x: 0, y: 0, width: 1, height: 1 }
   tiles = [encoded([0, 1], 0)].list()
   _ = add_all(List.filled_by(30, i => Kept {

@@ -18,7 +18,7 @@ test "a rectangle is written as it's shown" (rect: Rect) {
   expect lines_of([lone(rect, 0)]) == "  {rect}\n"
 }
 
-test "so is each length of number" {
+test "a number of any length is written as it's shown" {
   number = 10.pow(each(0..8)) - each(0, 1)
   rect = each(
     Rect { x: number, y: 0, width: 1, height: number + 1 },

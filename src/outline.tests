@@ -60,7 +60,7 @@ test "outlines have the rule's cells, and the least bounds" (site: Site, frame: 
 
 fn shape_of(corners: [Corner]) -> List<Polygon> { [Polygon { rings: [ring_of(corners)] }] }
 
-test "that's exact along edges that cross the whole grid" (seed: Int) {
+test "outlines have just the rule's cells along edges that cross the whole grid" (seed: Int) {
   var rng = random.new(seed)
   far = 100 * grid.side
 

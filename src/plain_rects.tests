@@ -141,6 +141,6 @@ test "a rectangle comes back as one" (site: Site, plot: Plot) {
   expect of(curve.cells_of(plot.at(site))) == [plot.at(site)]
 }
 
-test "so does the whole grid" {
+test "the whole grid comes back as one rectangle" {
   expect of(curve.cells_of(curve.whole_grid.rect())) == [curve.whole_grid.rect()]
 }

@@ -69,13 +69,13 @@ test "a small part of a sheet is cut just as the plain version cuts it" (x: u8, 
   expect_plain_cut(painted(ground, seed), ground)
 }
 
-test "so is a whole sheet" {
+test "a whole sheet is cut just as the plain version cuts it" {
   set_time_limit(120s)
   ground = Rect { x: 0, y: 0, width: links.side, height: links.side }
   expect_plain_cut(painted(ground, each(0..12)), ground)
 }
 
-test "and one that's all one scene's, or in stripes, or checkered" {
+test "a sheet that's solid, striped or checkered is cut just as the plain version cuts it" {
   set_time_limit(120s)
   ground = Rect { x: 0, y: 0, width: links.side, height: links.side }
   (across, down) = each((0, 0), (0, 1), (1, 0), (1, 1))

@@ -44,13 +44,13 @@ test "small masks give the same cells as a plain version" (
   expect_plain_cells(random_mask(plot.at(site), seed, 0.5))
 }
 
-test "so do masks of many blocks, from all cloud to all clear" {
+test "masks of many blocks give the plain version's cells, from all cloud to all clear" {
   site = each(Site.all)
   bounds = Rect { x: site.x, y: site.y, width: each(128, 141), height: 139 }
   expect_plain_cells(random_mask(bounds, 1, each(0.0, 0.5, 0.9998, 1.0)))
 }
 
-test "and masks of several bands, with ranges that go on from square to square" {
+test "masks of several bands give the plain version's cells, where ranges span squares" {
   bounds = Rect { x: each(4000, 4096), y: 3900, width: 300, height: 270 }
   expect_plain_cells(random_mask(bounds, 3, each(0.9, 1.0)))
 }

@@ -211,7 +211,7 @@ test "whatever fails, an add keeps all of its scenes or none" with scenarios {
   })
 }
 
-test "an add that merges shelves also keeps all of its scenes or none" with scenarios {
+test "whatever fails, an add that merges shelves keeps all of its scenes or none" with scenarios {
   with_tool(() => {
     write_strip("first", 0)
     write_strip("second", 1)

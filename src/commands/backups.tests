@@ -223,7 +223,7 @@ test "each catalog keeps just its own scenes, whatever is done through the other
   with_tool(() => expect_separate_indexes(history))
 }
 
-test "that holds when each has shelves, and merges those that they share" with scenarios {
+test "catalogs keep just their own scenes when they merge shelves that they share" with scenarios {
   set_time_limit(120s)
   with_tool(() => expect_separate_indexes([
     :add(0, :many),

@@ -111,7 +111,8 @@ test "the whole output matches a cell-by-cell model" (
   with_tool(() => expect_model_view(site, shots, areas, from, to, seed))
 }
 
-test "it does too where so many scenes crowd a tile that they're shelved" with scenarios {
+test "the output matches the model where so many scenes crowd a tile that they're shelved"
+    with scenarios {
   site = each(Site.all)
   var rng = random.new(1)
   shots = List.filled_by(200, _ => Shot {
@@ -192,7 +193,8 @@ test "the output is the plain version's to the byte, where sheets and jobs meet"
   with_tool(() => expect_plain_view(masks, rects, field))
 }
 
-test "so is a view with so many lines that they're printed in batches" with scenarios {
+test "the output is the plain version's to the byte, when it's so long that it's made in batches"
+    with scenarios {
   set_time_limit(120s)
   var rng = random.new(1)
   ground = Rect { x: 3900, y: 380, width: 320, height: 260 }
