@@ -1,7 +1,7 @@
 // A damaged index gives an error, and never a wrong answer.
 import server/scenarios { read_file_bytes, remove_file, run_command, write_file }
 import ../finding { Show }
-import ./archives { farm, write_dot_fields, write_dots }
+import ./archives { write_dot_fields, write_dots }
 import ./machine { damaged, expect_failure, printed, scene_file, stored, with_tool }
 
 test "nothing is added to an index with a file that's cut short" with scenarios {

@@ -2,14 +2,13 @@
 import random
 import sim
 import server/scenarios { write_file }
-import ../cells
 import ../finding { Show }
 import ../grid { Rect }
 import ../pbm
 import ../plain { Site }
 import ../plain_fields
 import ../polygon { Polygon }
-import ./archives { add_cloudy_scenes, farm, meadow, with_index }
+import ./archives { add_cloudy_scenes, meadow, with_index }
 import ./machine { expect_failure, printed, scene_file, with_tool }
 import ./model { Day, Ground, cells_text, printed_sources, totals_of }
 

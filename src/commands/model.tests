@@ -1,5 +1,4 @@
 // What a view and a map have to be, a cell at a time, and how to read them back from the output.
-import ../cells
 import ../grid { Rect }
 import ../plain { Plot }
 
