@@ -1,6 +1,7 @@
 // The command line, and `generate`. The other subjects each have a file in commands/.
 import server/scenarios { run_command }
 import ./catalog
+import ./commands/archives { marsh, with_index }
 import ./commands/machine { printed, stored, with_tool }
 
 test "a wrong command line exits with 2" with scenarios {
@@ -22,6 +23,21 @@ test "a wrong command line exits with 2" with scenarios {
     ] {
       expect run_command(command).exit_code == 2
     }
+  })
+}
+
+test "dates that are the wrong way round are explained" with scenarios {
+  with_index(marsh, () => {
+    outcome = run_command("find ix 0,0,4x2 --from 2026-06-03 --to 2026-06-02")
+    expect outcome.exit_code == 2 and outcome.stdout == ""
+    expect outcome.stderr.contains("--from is after --to")
+  })
+}
+
+test "if a date or --show is given twice, the last counts" with scenarios {
+  with_index(marsh, () => {
+    expect printed("find ix 0,0,4x2 --to 2026-06-03 --to 2026-06-02 --show map --show totals")
+      == "2026-06-01 marsh1: 7 cells\nmissing: 1 cell\n"
   })
 }
 

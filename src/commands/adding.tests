@@ -6,8 +6,8 @@ import server/scenarios { CommandResult, check_all_or_nothing, run_command, writ
 import ../catalog
 import ../pbm { Mask }
 import ../plain
-import ./archives { write_dots, write_strip }
-import ./machine { expect_failure, printed, scene_file, stored, with_tool }
+import ./archives { marsh, write_dots, write_scenes, write_strip }
+import ./machine { answers_of, expect_failure, printed, scene_file, stored, with_tool }
 import ./model { cells_text }
 
 test "scenes are listed in the order that they were added" with scenarios {
@@ -37,6 +37,23 @@ test "the same scene can be added again, but not another of its name" with scena
       expect_failure("add ix may.pbm june.pbm", "the index has a different scene named june")
       expect printed("list ix") == listed
     }
+  })
+}
+
+test "a name that's taken stops the whole add, even from another folder" with scenarios {
+  with_tool(() => {
+    write_scenes(marsh)
+    expect printed("add ix marsh1.pbm marsh3z.pbm marsh3a.pbm marsh3z.pbm")
+      == "added 3 scenes, and already had 1\n"
+    earlier = answers_of("ix")
+
+    write_file("new.pbm", scene_file("2026-06-09", "0,0", ["1111", "1111"]))
+    write_file("other/marsh3z.pbm", scene_file("2026-06-03", "0,0", ["1100", "0100"]))
+    expect_failure(
+      "add ix new.pbm other/marsh3z.pbm",
+      "the index has a different scene named marsh3z",
+    )
+    expect answers_of("ix") == earlier
   })
 }
 

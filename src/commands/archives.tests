@@ -38,6 +38,13 @@ pub const farm: List<Sketch> = [
   Sketch { name: "farm5", date: "2026-06-05", rows: ["100100000", "100000110"] },
 ]
 
+// Two scenes share a date, and the one that's added later has the earlier name.
+pub const marsh: List<Sketch> = [
+  Sketch { name: "marsh1", date: "2026-06-01", rows: ["1111", "1110"] },
+  Sketch { name: "marsh3z", date: "2026-06-03", rows: ["1100", "1000"] },
+  Sketch { name: "marsh3a", date: "2026-06-03", rows: ["0110", "0000"] },
+]
+
 pub fn write_scenes(archive: [Sketch]) {
   for sketch in archive {
     rows = sketch.rows.map(row => row[..])

@@ -5,7 +5,7 @@ import ../finding { Show }
 import ../grid { Rect }
 import ../plain_fields
 import ../polygon { Polygon }
-import ./archives { meadow, valley, with_index }
+import ./archives { marsh, meadow, valley, with_index }
 import ./machine { expect_failure, printed }
 
 test "a bad file of fields is named, with its first bad line" with scenarios {
@@ -40,6 +40,16 @@ test "a second boundary on a line is an error, and hides no field" with scenario
       "find ix --fields joined.txt",
       "joined.txt: line 2: there's more after its boundary",
     )
+  })
+}
+
+test "a boundary of a form that isn't read is taken for part of a name" with scenarios {
+  name = "West: POLYGON Z ((0 0 0, 2 0 0, 2 1 0, 0 0 0))East"
+  totals = "2 cells\n2026-06-03 marsh3a: 1 cell\n2026-06-01 marsh1: 1 cell\nmissing: 0 cells\n"
+  with_index(marsh, () => {
+    write_file("long.txt", "{name}: POLYGON ((2 0, 4 0, 4 1, 2 1, 2 0))\n")
+    expect printed("find ix --fields long.txt --show totals")
+      == "field {name}: {totals}\nall fields: {totals}"
   })
 }
 

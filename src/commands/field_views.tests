@@ -104,10 +104,11 @@ test "a field can be a long diagonal, or in the grid's last corner" with scenari
 }
 
 test "the totals are printed even if no field has a cell" with scenarios {
+  ring = each("0 0, 4 4, 2 2, 0 0", "1 1, 1.4 1, 1.4 1.4, 1 1")
   with_index(meadow, () => {
-    write_file("none.txt", "line: POLYGON ((0 0, 4 4, 2 2, 0 0))")
+    write_file("none.txt", "sliver: POLYGON (({ring}))")
     expect printed("find ix --fields none.txt --show {each(Show.all).name}")
-      == "field line: 0 cells\n\nall fields: 0 cells\nmissing: 0 cells\n"
+      == "field sliver: 0 cells\n\nall fields: 0 cells\nmissing: 0 cells\n"
     expect_failure("find gone --fields none.txt", "that folder has no index; `add` creates one")
   })
 }

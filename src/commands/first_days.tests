@@ -1,6 +1,6 @@
 // Fields that have a first day, in cases that were worked by hand.
 import server/scenarios { write_file }
-import ./archives { farm, with_index }
+import ./archives { farm, marsh, with_index }
 import ./machine { expect_failure, printed }
 
 const west_field = "West: POLYGON ((0 0, 3 0, 3 2, 0 2, 0 0))"
@@ -153,6 +153,34 @@ test "a shared cell is missing from the totals only if it's missing in all of it
         "field Strip: 6 cells\n2026-06-05 farm5: 2 cells\nmissing: 4 cells",
         "field West: 6 cells\n2026-06-05 farm5: 2 cells\n2026-06-03 farm3: 2 cells\nmissing: 2 cells",
       ]
+  })
+}
+
+test "a field doesn't get an older scene from one that overlaps it" with scenarios {
+  file = """
+    Grass: POLYGON ((0 0, 4 0, 4 1, 0 1, 0 0))
+    Sown: POLYGON ((2 0, 4 0, 4 2, 2 2, 2 0)) FROM 2026-06-02
+    """
+  with_index(marsh, () => {
+    write_file("shared.txt", file)
+    expect printed("find ix --fields shared.txt --show totals") == """
+      field Grass: 4 cells
+      2026-06-03 marsh3a: 2 cells
+      2026-06-03 marsh3z: 1 cell
+      2026-06-01 marsh1: 1 cell
+      missing: 0 cells
+
+      field Sown: 4 cells
+      2026-06-03 marsh3a: 1 cell
+      missing: 3 cells
+
+      all fields: 6 cells
+      2026-06-03 marsh3a: 2 cells
+      2026-06-03 marsh3z: 1 cell
+      2026-06-01 marsh1: 1 cell
+      missing: 2 cells
+
+      """
   })
 }
 

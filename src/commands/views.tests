@@ -8,7 +8,7 @@ import ../grid { Rect }
 import ../pbm { Mask }
 import ../plain { Plot, Site }
 import ../plain_view
-import ./archives { cloudy }
+import ./archives { cloudy, marsh, with_index }
 import ./machine { printed, scene_file, with_tool }
 import ./model { Day, Ground, Shot, Shots, expect_map, expected_source, printed_sources, shot_name }
 
@@ -54,6 +54,23 @@ test "an area can be a mask, alone or with rectangles" with scenarios {
     expect printed("find ix 3,0,1x2 --mask field.pbm --show totals")
       == "2026-06-01 june: 2 cells\nmissing: 2 cells\n"
     expect printed("find ix --mask july.pbm") == "missing: 0 cells\n"
+  })
+}
+
+test "of two scenes with one date, the one that was added later wins" with scenarios {
+  with_index(marsh, () => {
+    write_file("m.pbm", "P1\n# origin: 3,0\n2 2\n10\n11\n")
+    expect printed("find ix 0,0,3x1 2,0,2x1 --mask m.pbm") == """
+      2026-06-03 marsh3a: 2 cells
+        1,0,2x1
+      2026-06-03 marsh3z: 1 cell
+        0,0,1x1
+      2026-06-01 marsh1: 1 cell
+        3,0,1x1
+      missing: 2 cells
+        3,1,2x1
+
+      """
   })
 }
 
