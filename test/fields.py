@@ -4,18 +4,12 @@ import collections
 import datetime
 import glob
 import math
-import os
 import random
-import subprocess
+
+from program import run
 
 GRID = 1 << 24
 random.seed(1)
-
-
-def run(*arguments):
-    # Each takes under a second. One that went through a diagonal's rectangle would take hours.
-    command = [os.environ["PROGRAM"], *arguments]
-    return subprocess.run(command, check=True, stdout=subprocess.PIPE, text=True, timeout=60).stdout
 
 
 def find_fields(rings, show="totals", days=None):

@@ -5,14 +5,10 @@ The expected view is worked out with no curve at all, from a big integer for eac
 """
 import glob
 import os
-import subprocess
+
+from program import run
 
 GRID = 1 << 24
-
-
-def run(*arguments):
-    command = [os.environ["PROGRAM"], *arguments]
-    return subprocess.run(command, check=True, stdout=subprocess.PIPE, text=True).stdout
 
 
 def read_scene(path, right):

@@ -8,17 +8,13 @@ import glob
 import os
 import random
 import resource
-import subprocess
+
+from program import run
 
 SIDE = 2048
 SIZE = SIDE * SIDE // 8
 FIRST_DAY = datetime.date(2017, 1, 1)
 random.seed(1)
-
-
-def run(*arguments):
-    command = [os.environ["PROGRAM"], *arguments]
-    return subprocess.run(command, check=True, stdout=subprocess.PIPE, text=True).stdout
 
 
 def find(*arguments):
