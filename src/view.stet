@@ -1,22 +1,20 @@
-// Assembles the newest clear view of an area from an index. The area is divided into squares, and
-// each is a job of its own (survey.stet), so that they can run side by side.
+// Assembles the newest clear view of an area from an index.
 part proofs/view
 
-import cores
 import time { Date }
 import ./area { Area, Parcel }
 import ./catalog { Catalog, Name, Scene }
-import ./curve { Square }
-import ./grid { Cell, Rect }
+import ./curve
+import ./grid { Cell }
 import ./index
 import ./lattice { Sample }
 import ./ledger { Ledger, Part, Tally }
 import ./mosaic { Period }
 import ./notes { Detail, Findings }
 import ./patch
-import ./seams
-import ./sheet { Cuts, Open }
-import ./survey { Job, Layer, Request }
+import ./schedule
+import ./sheet { Cuts }
+import ./survey { Layer, Request }
 
 // A scene that supplies some of the area.
 pub data Supply { rank: Size, name: Name, date: Date, count: Int }
@@ -61,34 +59,6 @@ pub type View {
 
 pub fn View.cell_count(self) -> Int { @missing_count + @supplies.sum(supply => supply.count) }
 
-// Starting the other cores takes about as long as finding this many cells.
-const small_area_size = 1 << 22
-
-// Whether it's quicker on one core. A search for `places` is on behalf of many fields, and in a
-// long archive it's the slow one, since ground that's never clear has every layer read.
-fn is_small(bounds: Rect, request: Request) -> Bool {
-  depth = if request.detail is :places { 1 + request.layers.size / 256 } else { 1 }
-  bounds.width * bounds.height < small_area_size / depth
-}
-
-// Larger jobs have fewer seams between them, but there should be dozens, to keep the cores busy.
-fn job_level(bounds: Rect) -> Int {
-  ((bounds.width * bounds.height / 64).bit_width() / 2).clamp(survey.mosaic_level, patch.tile_level)
-}
-
-// The smallest square that has all of a rectangle and can be surveyed.
-fn square_around(rect: Rect) -> Square {
-  claim result.is_on_curve() and result.level >= survey.mosaic_level
-  claim every cell: Cell {
-    if rect.has(cell) { result.has(cell) }
-  }
-
-  differing = (rect.x ^ (rect.right() - 1)) | (rect.y ^ (rect.bottom() - 1))
-  square = curve.square_at(rect.x, rect.y, max(differing.bit_width(), survey.mosaic_level))
-  proof holds_corners(square, rect)
-  square
-}
-
 fn layers_of(scenes: [Scene], ranked: [Size]) -> List<Layer> {
   claim are_layers_of(result, scenes, ranked, ranked.size)
 
@@ -106,101 +76,6 @@ fn layers_of(scenes: [Scene], ranked: [Size]) -> List<Layer> {
   }
 
   layers
-}
-
-fn positions(count: Size) -> List<Size> {
-  claim result.size == count and every i in 0..count { result[i] == i }
-
-  List.filled_by(count, i => i)
-}
-
-// How many of the jobs' squares a cell is in.
-spec fn jobs_at(jobs: [Job], cell: Cell) -> Int { jobs.count(job => job.square.has(cell)) }
-
-// Adds jobs that cover this one's area, in the curve's order.
-fn divide(take job: Job, level: Int, request: Request, edit jobs: List<Job>) {
-  proved require job.is_sound(request) and level >= survey.mosaic_level
-  proved require every each in jobs { each.is_sound(request) }
-  claim every each in jobs { each.is_sound(request) }
-  claim every cell: Cell {
-    if request.wants(cell) {
-      jobs_at(jobs, cell) == jobs_at(old jobs, cell) + Int(job.square.has(cell))
-    }
-  }
-
-  if job.square.level <= level or job.bare_rect(request) is not none { return jobs.push(job) }
-  for step in 0..4 {
-    invariant every cell: Cell {
-      if request.wants(cell) {
-        jobs_at(jobs, cell)
-          == jobs_at(old jobs, cell) + Int(job.square.has(cell) and job.square.step_of(cell) < step)
-      }
-    }
-
-    if job.quarter(step, request) is some(quarter) { divide(quarter, level, request, edit jobs) }
-  }
-}
-
-// Returns jobs of this level, or larger ones where there are no scenes.
-fn plan(square: Square, level: Int, request: Request) -> List<Job> {
-  proved require square.is_on_curve() and min(square.level, level) >= survey.mosaic_level
-  proved require request.is_newest_first()
-  claim every job in result { job.is_sound(request) }
-
-  // Each of the area's cells in the square is in just one job.
-  claim every cell: Cell {
-    if request.wants(cell) { jobs_at(result, cell) == Int(square.has(cell)) }
-  }
-
-  all = Job {
-    square: curve.whole_grid,
-    parcels: positions(request.parcels.size),
-    layers: positions(request.layers.size),
-  }
-
-  proof curve.grid_is_on_curve()
-
-  var jobs = List<Job>()
-  if all.within(square, request) is some(first) { divide(first, level, request, edit jobs) }
-  jobs
-}
-
-// Whether each job has the same ledger in both.
-spec fn are_alike(found: [Findings], others: [Findings]) -> Bool {
-  found.size == others.size and every i in 0..found.size { found[i].ledger == others[i].ledger }
-}
-
-// Joins the rectangles that a square's jobs left open. Those jobs are the ones from `next` on.
-fn join_jobs(
-  square: Square,
-  jobs: [Job],
-  edit next: Size,
-  edit found: [Findings],
-  edit open: List<Open>,
-) {
-  claim are_alike(found, old found)
-
-  if next == jobs.size or jobs[next].square.start >= square.end() { return }
-  if jobs[next].square == square {
-    open.append(found[next].open.take())
-    next += 1
-    return
-  }
-
-  first = open.size
-  for step in 0..4 {
-    join_jobs(square.quarter(step), jobs, edit next, edit found, edit open)
-  }
-
-  seams.join(edit open, first, square.rect(), done => found[done.job].cuts.close(done))
-}
-
-fn close_rects(square: Square, jobs: [Job], edit found: [Findings]) {
-  claim are_alike(found, old found)
-
-  var open = List<Open>(), next: Size = 0
-  join_jobs(square, jobs, edit next, edit found, edit open)
-  for done in open { found[done.job].cuts.close(done) }
 }
 
 // The count of cells for each rank, over the jobs so far.
@@ -298,43 +173,6 @@ fn supplies_of(counts: [Int], scenes: [Scene], ranked: [Size]) -> List<Supply> {
   }
 
   supplies
-}
-
-// Whether each job has given out the area's cells in its square once, and no others.
-spec fn are_surveyed(found: [Findings], jobs: [Job], request: Request) -> Bool {
-  found.size == jobs.size and every i in 0..jobs.size {
-    survey.has_surveyed(found[i].ledger.parts, jobs[i].square, request)
-  }
-}
-
-spec fn have_sources(found: [Findings], request: Request, file: [u8]) -> Bool {
-  every each in found { request.has_sources(file, each.ledger.parts) }
-}
-
-fn run_here(jobs: [Job], request: Request) -> List<Findings> {
-  proved require every job in jobs { job.is_sound(request) }
-  claim if succeeds { are_surveyed(result, jobs, request) }
-  claim every file: List<u8> {
-    if succeeds and request.ranges.holds(file) { have_sources(result, request, file) }
-  }
-
-  var found = List<Findings>()
-  for i, job in jobs { found.push(survey.run(job, i, request)) }
-
-  found
-}
-
-fn run_on_cores(jobs: [Job], request: Request) -> List<Findings> {
-  proved require every job in jobs { job.is_sound(request) }
-  claim if succeeds { are_surveyed(result, jobs, request) }
-  claim every file: List<u8> {
-    if succeeds and request.ranges.holds(file) { have_sources(result, request, file) }
-  }
-
-  numbers = positions(jobs.size)
-  found = cores.map(numbers, i => survey.run(jobs[i], i, request))
-
-  found
 }
 
 // Whether a scene saw a cell clearly, in the period and not before the cell's first day.
@@ -439,23 +277,11 @@ pub fn view_from(
 
   layers = layers_of(scenes, ranked)
   request = Request { ranges, parcels, layers, detail, missing_rank: ranked.size }
-
-  bounds = Area.of(parcels).bounds()
-  square = square_around(bounds)
-  is_here = is_small(bounds, request)
-  jobs = plan(square, if is_here { square.level } else { job_level(bounds) }, request)
-  var found = if is_here { run_here(jobs, request) } else { run_on_cores(jobs, request) }
+  found = schedule.run(request)
   spec surveyed = found
-  close_rects(square, jobs, edit found)
-  prove every cell: Cell {
-    found.sum(each => ledger.times(each.ledger.parts, cell)) == Int(request.wants(cell))
-  } by {
-    add_up(found, jobs, request, cell)
-  }
-
   view = view_of(found, scenes, ranked)
   prove every file: List<u8> {
-    if have_sources(surveyed, request, file)
+    if schedule.have_sources(surveyed, request, file)
         and scenes.all(scene => scene.is_in_bounds(file))
         and has_newest(ranked, scenes, parcels, period, file) {
       view.is_newest_clear(scenes, parcels, period, file)

@@ -4,7 +4,6 @@ import server/scenarios { write_file }
 import ../finding { Show }
 import ../grid { Rect }
 import ../plain_fields
-import ../polygon { Polygon }
 import ./archives { marsh, meadow, valley, with_index }
 import ./machine { expect_failure, printed }
 
