@@ -11,6 +11,7 @@ import ./notes { Detail }
 import ./outline
 import ./overview { Overview }
 import ./report { Report }
+import ./search
 import ./view { View }
 
 pub type Show = parts | totals | map
@@ -29,7 +30,11 @@ fn report_on<E>(parcels: [Parcel], show: Show, find: fn(Detail) -> View fails E)
 
 pub fn print_area(folder: Path, parcels: [Parcel], period: Period, show: Show) {
   (contents, ranges) = index.open(folder)
-  report_on(parcels, show, detail => view.find(contents, ranges, parcels, period, detail)).print()
+  found = report_on(parcels, show, detail => {
+    search.run(contents, ranges, parcels, period, detail).into_view()
+  })
+
+  found.print()
 }
 
 // Whether they have just the field's cells, and rule out just the dates before its own first day.
@@ -58,7 +63,7 @@ fn Plot.of(field: Field) -> Plot {
 }
 
 fn Plot.survey(self, all: Overview, ranges: Ranges, show: Show) -> Report? {
-  proved require overview.are_among(@parcels, all.parcels)
+  proved require overview.are_among(@parcels, all.whole.parcels)
 
   // The view is of just the field's cells and days, and is left out only if it has no cell.
   claim before Overview.find(_, _, asked, _) { are_parcels_of(asked, @field) }
@@ -74,7 +79,7 @@ fn Plot.survey(self, all: Overview, ranges: Ranges, show: Show) -> Report? {
 const many_fields = 8
 
 fn survey_each(plots: [Plot], all: Overview, ranges: Ranges, show: Show) -> List<Report?> {
-  proved require every plot in plots { overview.are_among(plot.parcels, all.parcels) }
+  proved require every plot in plots { overview.are_among(plot.parcels, all.whole.parcels) }
 
   if plots.size >= many_fields {
     return cores.map(plots, plot => plot.survey(all, ranges, show))
@@ -102,7 +107,7 @@ fn survey_all(
   }
 
   all = Overview.of(contents, ranges, plots.flat_map(plot => plot.parcels), period)
-  (survey_each(plots, all, ranges, show), report.totals(all.whole))
+  (survey_each(plots, all, ranges, show), report.totals(all.whole.view))
 }
 
 pub fn print_fields(folder: Path, wanted: [Field], period: Period, show: Show) {

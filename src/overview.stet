@@ -14,6 +14,7 @@ import ./index { Ranges }
 import ./ledger { Tally }
 import ./mosaic { Period }
 import ./notes { Detail }
+import ./search { Search }
 import ./view { View }
 
 // Some tallies that come one after another, and so are near each other.
@@ -41,18 +42,9 @@ fn districts_of(tallies: [Tally]) -> List<District> {
   districts
 }
 
-pub type Overview {
-  pub readonly whole: View,
-  pub readonly parcels: ProofOnly<List<Parcel>>,
-  pub readonly period: Period,
-  pub readonly scenes: List<Scene>,
-  ranked: List<Size>,
-  districts: List<District>,
-}
-  claim view.is_ranking(@ranked, @scenes, @period)
-  claim are_districts_of(@districts, @whole.tallies, @whole.tallies.size)
+pub type Overview { pub readonly whole: Search, districts: List<District> }
+  claim are_districts_of(@districts, @whole.view.tallies, @whole.view.tallies.size)
 
-// A cell that's in several parcels goes by the earliest of their first days.
 pub fn Overview.of(
   contents: Catalog,
   ranges: Ranges,
@@ -60,44 +52,25 @@ pub fn Overview.of(
   period: Period,
 ) -> Overview {
   claim never uses files except [files.read]
-  claim if succeeds { result.parcels == parcels and result.period == period }
-  claim if succeeds { result.whole.adds_up_to(parcels) }
-
-  // It asks the index for all of the area, and is right for the scenes that it's given.
   claim if succeeds {
-    any Ranges.scenes_over(_, _, ground, tiles) returned given {
-      result.scenes == given and every cell: Cell {
-        if parcels.any(parcel => parcel.shape.has(cell)) {
-          ground.has(cell) and tiles.holds(curve.number(cell))
-        }
-      }
-    }
+    result.whole.parcels == parcels and result.whole.period == period
   }
 
   claim every file: List<u8> {
-    if succeeds and ranges.holds(file) and result.scenes.all(scene => scene.is_in_bounds(file)) {
-      result.whole.is_newest_clear(result.scenes, parcels, period, file) and result.is_right(file)
+    if succeeds
+        and ranges.holds(file)
+        and result.whole.scenes.all(scene => scene.is_in_bounds(file)) {
+      result.whole.is_right(file)
     }
   }
 
-  area = Area.of(parcels)
-  scenes = ranges.scenes_over(contents, area.bounds(), area.tiles())
-  ranked = mosaic.newest_first(scenes, period)
-  proof view.all_have_newest(ranked, scenes, parcels, period)
-  whole = view.view_from(ranges, scenes, ranked, parcels, period, :places)
-  Overview {
-    districts: districts_of(whole.tallies),
-    whole,
-    parcels: proof_only(parcels),
-    period,
-    scenes,
-    ranked,
-  }
+  whole = search.run(contents, ranges, parcels, period, :places)
+  Overview { districts: districts_of(whole.view.tallies), whole }
 }
 
 // Returns the positions of the scenes that some of its parcels need, newest first.
 fn Overview.shortlist(self, parcels: [Parcel]) -> List<Size> {
-  claim view.is_ranking(result, @scenes, @period) and @is_shortlist(result, parcels)
+  claim search.is_ranking(result, @whole.scenes, @whole.period) and @is_shortlist(result, parcels)
 
   bounds = Area.of(parcels).bounds()
   var ranks = Set<Size>()
@@ -107,7 +80,7 @@ fn Overview.shortlist(self, parcels: [Parcel]) -> List<Size> {
       every i in @districts[d].start..@districts[d].end { @has_source(ranks, parcels, i) }
     }
 
-    invariant every rank: Size { not ranks.has(rank) or rank < @ranked.size }
+    invariant every rank: Size { not ranks.has(rank) or rank < @whole.ranked.size }
 
     if not district.bounds.overlaps(bounds) { continue }
     if not parcels.any(parcel => parcel.shape.reaches(district.bounds)) { continue }
@@ -117,38 +90,40 @@ fn Overview.shortlist(self, parcels: [Parcel]) -> List<Size> {
       }
 
       invariant every k in district.start..i { @has_source(ranks, parcels, k) }
-      invariant every rank: Size { not ranks.has(rank) or rank < @ranked.size }
+      invariant every rank: Size { not ranks.has(rank) or rank < @whole.ranked.size }
 
-      tally = @whole.tallies[i]
-      if tally.rank < @ranked.size and tally.bounds.overlaps(bounds) { ranks.add(tally.rank) }
+      tally = @whole.view.tallies[i]
+      if tally.rank < @whole.ranked.size and tally.bounds.overlaps(bounds) { ranks.add(tally.rank) }
     }
   }
 
-  prove every i in 0..@whole.tallies.size { @has_source(ranks, parcels, i) }
-  ids = ranks.keys().sorted().map(rank => @ranked[rank])
-  prove every rank in 0..@ranked.size { not ranks.has(rank) or ids.has(@ranked[rank]) }
+  prove every i in 0..@whole.view.tallies.size { @has_source(ranks, parcels, i) }
+  ids = ranks.keys().sorted().map(rank => @whole.ranked[rank])
+  prove every rank in 0..@whole.ranked.size { not ranks.has(rank) or ids.has(@whole.ranked[rank]) }
   ids
 }
 
 // Returns the view of some of its parcels.
 pub fn Overview.find(self, ranges: Ranges, parcels: [Parcel], detail: Detail) -> View {
-  proved require are_among(parcels, @parcels)
+  proved require are_among(parcels, @whole.parcels)
   claim never uses files except [files.read]
   claim if succeeds { result.adds_up_to(parcels) }
 
   // It's right for all of the scenes, though it reads only a few.
   claim every file: List<u8> {
-    if succeeds and ranges.holds(file) and @is_right(file) {
-      result.is_newest_clear(@scenes, parcels, @period, file)
+    if succeeds and ranges.holds(file) and @whole.is_right(file) {
+      result.is_newest_clear(@whole.scenes, parcels, @whole.period, file)
     }
   }
 
   shortlist = @shortlist(parcels)
   prove every file: List<u8> {
-    if @is_right(file) { view.has_newest(shortlist, @scenes, parcels, @period, file) }
+    if @whole.is_right(file) {
+      search.has_newest(shortlist, @whole.scenes, parcels, @whole.period, file)
+    }
   } by {
     is_enough(self, shortlist, parcels, file)
   }
 
-  view.view_from(ranges, @scenes, shortlist, parcels, @period, detail)
+  search.view_from(ranges, @whole.scenes, shortlist, parcels, @whole.period, detail)
 }

@@ -1,9 +1,9 @@
-// Assembles the newest clear view of an area from an index.
+// The newest clear view of an area: the rules that it has to meet, and what it holds.
 part proofs/view
 
 import time { Date }
-import ./area { Area, Parcel }
-import ./catalog { Catalog, Name, Scene }
+import ./area { Parcel }
+import ./catalog { Name, Scene }
 import ./curve
 import ./grid { Cell }
 import ./index
@@ -59,25 +59,6 @@ pub type View {
 
 pub fn View.cell_count(self) -> Int { @missing_count + @supplies.sum(supply => supply.count) }
 
-fn layers_of(scenes: [Scene], ranked: [Size]) -> List<Layer> {
-  claim are_layers_of(result, scenes, ranked, ranked.size)
-
-  var layers = List<Layer>()
-  for rank, id in ranked {
-    // Each scene so far has a layer for each of its patches.
-    invariant are_layers_of(layers, scenes, ranked, rank)
-
-    spec earlier = layers
-    for done, stored in scenes[id].patches {
-      invariant has_added(layers, earlier, rank, scenes[id], done)
-
-      layers.push(Layer { rank, date: scenes[id].date, bounds: scenes[id].bounds, stored })
-    }
-  }
-
-  layers
-}
-
 // The count of cells for each rank, over the jobs so far.
 type Counts { by_rank: List<Int>, parts: ProofOnly<List<Part>> = proof_only([]) }
   claim every rank: Size { (@by_rank.get(rank) else 0) == ledger.total(@parts, rank) }
@@ -100,14 +81,15 @@ fn Counts.add(edit self, given: Ledger) {
 }
 
 // Whether a supply has the name and date of the scene with its rank.
-spec fn Supply.is_of(self, scenes: [Scene], ranked: [Size]) -> Bool {
+pub spec fn Supply.is_of(self, scenes: [Scene], ranked: [Size]) -> Bool {
   ranked.get(@rank) is some(id)
     and scenes.get(id) is some(scene)
     and @name == scene.name
     and @date == scene.date
 }
 
-fn view_of(take found: List<Findings>, scenes: [Scene], ranked: [Size]) -> View {
+// Puts the jobs' findings together. `ranked` has the position in `scenes` of each rank's scene.
+pub fn View.gather(take found: List<Findings>, scenes: [Scene], ranked: [Size]) -> View {
   // Gathering loses no cell, and moves none to another scene.
   claim every cell: Cell {
     ledger.times(result.parts, cell) == found.sum(each => ledger.times(each.ledger.parts, cell))
@@ -222,7 +204,7 @@ pub spec fn View.is_newest_clear(
   }
 }
 
-spec fn View.is_right_for(
+pub spec fn View.is_right_for(
   self,
   rank: Int,
   cell: Cell,
@@ -249,81 +231,4 @@ pub spec fn View.adds_up_to(self, parcels: [Parcel]) -> Bool {
   every cell: Cell {
     ledger.times(@parts, cell) == Int(any parcel in parcels { parcel.shape.has(cell) })
   }
-}
-
-// The scenes are in the order that they were added, and only the ranked ones are read.
-pub fn view_from(
-  ranges: index.Ranges,
-  scenes: [Scene],
-  ranked: [Size],
-  parcels: [Parcel],
-  period: Period,
-  detail: Detail,
-) -> View {
-  // A sheet needs each scene's blocks together, so rectangles are only cut for one first day.
-  require detail is not :rects or parcels.all(parcel => parcel.first_day == parcels[0].first_day)
-  proved require is_ranking(ranked, scenes, period)
-  claim never uses files except [files.read]
-  claim if succeeds { result.adds_up_to(parcels) }
-  claim every file: List<u8> {
-    if succeeds
-        and ranges.holds(file)
-        and scenes.all(scene => scene.is_in_bounds(file))
-        and has_newest(ranked, scenes, parcels, period, file) {
-      result.is_newest_clear(scenes, parcels, period, file)
-        and result.has_ranks(scenes, ranked, parcels, period, file)
-    }
-  }
-
-  layers = layers_of(scenes, ranked)
-  request = Request { ranges, parcels, layers, detail, missing_rank: ranked.size }
-  found = schedule.run(request)
-  spec surveyed = found
-  view = view_of(found, scenes, ranked)
-  prove every file: List<u8> {
-    if schedule.have_sources(surveyed, request, file)
-        and scenes.all(scene => scene.is_in_bounds(file))
-        and has_newest(ranked, scenes, parcels, period, file) {
-      view.is_newest_clear(scenes, parcels, period, file)
-        and view.has_ranks(scenes, ranked, parcels, period, file)
-    }
-  } by {
-    names_sources(view, request, scenes, ranked, period, file)
-  }
-
-  view
-}
-
-// A cell that's in several parcels goes by the earliest of their first days.
-pub fn find(
-  contents: Catalog,
-  ranges: index.Ranges,
-  parcels: [Parcel],
-  period: Period,
-  detail: Detail,
-) -> View {
-  claim never uses files except [files.read]
-  claim if succeeds { result.adds_up_to(parcels) }
-
-  // It asks the index for all of the area, and the view is right for the scenes that it's given.
-  claim if succeeds {
-    any index.Ranges.scenes_over(_, _, ground, tiles) returned scenes {
-      (every cell: Cell {
-        if parcels.any(parcel => parcel.shape.has(cell)) {
-          ground.has(cell) and tiles.holds(curve.number(cell))
-        }
-      })
-        and every file: List<u8> {
-          if ranges.holds(file) and scenes.all(scene => scene.is_in_bounds(file)) {
-            result.is_newest_clear(scenes, parcels, period, file)
-          }
-        }
-    }
-  }
-
-  area = Area.of(parcels)
-  scenes = ranges.scenes_over(contents, area.bounds(), area.tiles())
-  ranked = mosaic.newest_first(scenes, period)
-  proof all_have_newest(ranked, scenes, parcels, period)
-  view_from(ranges, scenes, ranked, parcels, period, detail)
 }

@@ -15,8 +15,8 @@ spec fn are_districts_of(districts: [District], tallies: [Tally], count: Int) ->
 
 // Whether the ranks include that of a tally, if it's a scene's and has a cell of the parcels.
 spec fn Overview.has_source(self, ranks: Set<Size>, parcels: [Parcel], i: Int) -> Bool {
-  tally = @whole.tallies.get(i) else return true
-  tally.rank >= @ranked.size or ranks.has(tally.rank) or every cell: Cell {
+  tally = @whole.view.tallies.get(i) else return true
+  tally.rank >= @whole.ranked.size or ranks.has(tally.rank) or every cell: Cell {
     not (tally.bounds.has(cell) and any parcel in parcels { parcel.shape.has(cell) })
   }
 }
@@ -24,21 +24,14 @@ spec fn Overview.has_source(self, ranks: Set<Size>, parcels: [Parcel], i: Int) -
 // Whether it has each scene that has a tally over one of the parcels' cells.
 spec fn Overview.is_shortlist(self, ids: [Size], parcels: [Parcel]) -> Bool {
   every parcel in parcels {
-    every rank in 0..@ranked.size {
+    every rank in 0..@whole.ranked.size {
       every cell: Cell {
-        if parcel.shape.has(cell) and ledger.locates(@whole.tallies, rank, cell) {
-          ids.has(@ranked[rank])
+        if parcel.shape.has(cell) and ledger.locates(@whole.view.tallies, rank, cell) {
+          ids.has(@whole.ranked[rank])
         }
       }
     }
   }
-}
-
-// Whether each of its cells went to the right scene, if these are the bytes of the file of ranges.
-pub spec fn Overview.is_right(self, file: [u8]) -> Bool {
-  @scenes.all(scene => scene.is_in_bounds(file))
-    and @whole.adds_up_to(@parcels)
-    and @whole.has_ranks(@scenes, @ranked, @parcels, @period, file)
 }
 
 // Whether some parcels have no cell that the others don't, nor any from an earlier day.
@@ -52,13 +45,13 @@ pub spec fn are_among(parcels: [Parcel], all: [Parcel]) -> Bool {
 
 // If any scene can supply a field's cell, then so can the one that supplied it in the overview.
 proof fn is_enough(overview: Overview, ids: [Size], parcels: [Parcel], file: [u8]) {
-  spec (scenes, period) = (overview.scenes, overview.period)
+  spec (scenes, period) = (overview.whole.scenes, overview.whole.period)
 
-  require overview.is_right(file),
+  require overview.whole.is_right(file),
     overview.is_shortlist(ids, parcels),
-    are_among(parcels, overview.parcels)
+    are_among(parcels, overview.whole.parcels)
 
-  claim view.has_newest(ids, scenes, parcels, period, file)
+  claim search.has_newest(ids, scenes, parcels, period, file)
 
   prove every cell: Cell {
     every id in 0..scenes.size {
@@ -85,11 +78,11 @@ proof fn has_source_of(
   id: Int,
   cell: Cell,
 ) {
-  spec (scenes, period) = (overview.scenes, overview.period)
+  spec (scenes, period) = (overview.whole.scenes, overview.whole.period)
 
-  require overview.is_right(file),
+  require overview.whole.is_right(file),
     overview.is_shortlist(ids, parcels),
-    are_among(parcels, overview.parcels)
+    are_among(parcels, overview.whole.parcels)
   require 0 <= id < scenes.size, view.can_supply(scenes[id], parcels, period, file, cell)
 
   claim any other in ids {
@@ -98,9 +91,9 @@ proof fn has_source_of(
       and (other == id or mosaic.is_newer(scenes, other, id))
   }
 
-  prove view.can_supply(scenes[id], overview.parcels, period, file, cell)
-  prove ledger.times(overview.whole.parts, cell) == 1
-  prove any rank: Size { ledger.gives(overview.whole.parts, rank, cell) }
+  prove view.can_supply(scenes[id], overview.whole.parcels, period, file, cell)
+  prove ledger.times(overview.whole.view.parts, cell) == 1
+  prove any rank: Size { ledger.gives(overview.whole.view.parts, rank, cell) }
   prove every other in 0..scenes.size {
     if mosaic.is_newer(scenes, other, id) { scenes[other].date >= scenes[id].date }
   } by {
