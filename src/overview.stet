@@ -8,7 +8,6 @@ part proofs/overview
 import time { Date }
 import ./area { Area, Parcel }
 import ./catalog { Catalog, Scene }
-import ./curve
 import ./grid { Cell, Rect }
 import ./index { Ranges }
 import ./ledger { Tally }

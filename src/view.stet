@@ -4,22 +4,47 @@ part proofs/view
 import time { Date }
 import ./area { Parcel }
 import ./catalog { Name, Scene }
-import ./curve
 import ./grid { Cell }
-import ./index
 import ./lattice { Sample }
 import ./ledger { Ledger, Part, Tally }
 import ./mosaic { Period }
 import ./notes { Detail, Findings }
-import ./patch
-import ./schedule
 import ./sheet { Cuts }
-import ./survey { Layer, Request }
+
+// Whether a scene saw a cell clearly, in the period and not before the cell's first day.
+pub spec fn can_supply(
+  scene: Scene,
+  parcels: [Parcel],
+  period: Period,
+  file: [u8],
+  cell: Cell,
+) -> Bool {
+  period.has(scene.date) and area.allows(parcels, scene.date, cell) and scene.saw(file, cell)
+}
+
+// The main rule: whether a scene is the newest of those that can supply a cell.
+pub spec fn is_newest_clear(
+  scenes: [Scene],
+  id: Int,
+  parcels: [Parcel],
+  period: Period,
+  file: [u8],
+  cell: Cell,
+) -> Bool {
+  0 <= id < scenes.size
+    and can_supply(scenes[id], parcels, period, file, cell)
+    and every other in 0..scenes.size {
+      if other != id and can_supply(scenes[other], parcels, period, file, cell) {
+        mosaic.is_newer(scenes, id, other)
+      }
+    }
+}
 
 // A scene that supplies some of the area.
 pub data Supply { rank: Size, name: Name, date: Date, count: Int }
 
-// The tallies, the samples, the cuts and the parts name a scene by its rank.
+// The tallies, the samples, the cuts and the parts name a scene by its rank. That's its place among
+// the scenes that were searched, and the newest has rank 0.
 pub type View {
   pub readonly supplies: List<Supply>,
   pub readonly missing_rank: Size,
@@ -58,6 +83,91 @@ pub type View {
   }
 
 pub fn View.cell_count(self) -> Int { @missing_count + @supplies.sum(supply => supply.count) }
+
+// Whether each cell of the area is given just once, to a scene or as missing, and no other cell is.
+pub spec fn View.adds_up_to(self, parcels: [Parcel]) -> Bool {
+  every cell: Cell {
+    ledger.times(@parts, cell) == Int(any parcel in parcels { parcel.shape.has(cell) })
+  }
+}
+
+// The main rule as a customer sees it: each cell is under the name and date of the newest scene
+// that can supply it, or else is missing and no scene can.
+pub spec fn View.is_newest_clear(
+  self,
+  scenes: [Scene],
+  parcels: [Parcel],
+  period: Period,
+  file: [u8],
+) -> Bool {
+  every rank: Size {
+    every cell: Cell {
+      if ledger.gives(@parts, rank, cell) {
+        @is_right_for(rank, cell, scenes, parcels, period, file)
+      }
+    }
+  }
+}
+
+pub spec fn View.is_right_for(
+  self,
+  rank: Int,
+  cell: Cell,
+  scenes: [Scene],
+  parcels: [Parcel],
+  period: Period,
+  file: [u8],
+) -> Bool {
+  if rank == @missing_rank {
+    return every scene in scenes { not can_supply(scene, parcels, period, file, cell) }
+  }
+
+  any supply in @supplies {
+    supply.rank == rank and any id in 0..scenes.size {
+      is_newest_clear(scenes, id, parcels, period, file, cell)
+        and supply.name == scenes[id].name
+        and supply.date == scenes[id].date
+    }
+  }
+}
+
+// The main rule again, by rank. An overview chooses a field's scenes by the ranks in its tallies,
+// so its proof has to know which scene a rank is. A name can't say that, since no claim makes names
+// unique. Nor can this replace the rule by name, since it says nothing of the headings.
+pub spec fn View.has_ranks(
+  self,
+  scenes: [Scene],
+  ranked: [Size],
+  parcels: [Parcel],
+  period: Period,
+  file: [u8],
+) -> Bool {
+  every rank: Size {
+    every cell: Cell {
+      if ledger.gives(@parts, rank, cell) {
+        is_rank_for(rank, cell, scenes, ranked, parcels, period, file)
+      }
+    }
+  }
+}
+
+// Whether this is the rank of the newest scene that can supply a cell, or else the one after the
+// last and no scene can.
+pub spec fn is_rank_for(
+  rank: Size,
+  cell: Cell,
+  scenes: [Scene],
+  ranked: [Size],
+  parcels: [Parcel],
+  period: Period,
+  file: [u8],
+) -> Bool {
+  if rank == ranked.size {
+    every scene in scenes { not can_supply(scene, parcels, period, file, cell) }
+  } else {
+    rank < ranked.size and is_newest_clear(scenes, ranked[rank], parcels, period, file, cell)
+  }
+}
 
 // The count of cells for each rank, over the jobs so far.
 type Counts { by_rank: List<Int>, parts: ProofOnly<List<Part>> = proof_only([]) }
@@ -155,80 +265,4 @@ fn supplies_of(counts: [Int], scenes: [Scene], ranked: [Size]) -> List<Supply> {
   }
 
   supplies
-}
-
-// Whether a scene saw a cell clearly, in the period and not before the cell's first day.
-pub spec fn can_supply(
-  scene: Scene,
-  parcels: [Parcel],
-  period: Period,
-  file: [u8],
-  cell: Cell,
-) -> Bool {
-  period.has(scene.date) and area.allows(parcels, scene.date, cell) and scene.saw(file, cell)
-}
-
-// Whether a scene is the newest of those that can supply a cell.
-pub spec fn is_newest_clear(
-  scenes: [Scene],
-  id: Int,
-  parcels: [Parcel],
-  period: Period,
-  file: [u8],
-  cell: Cell,
-) -> Bool {
-  0 <= id < scenes.size
-    and can_supply(scenes[id], parcels, period, file, cell)
-    and every other in 0..scenes.size {
-      if other != id and can_supply(scenes[other], parcels, period, file, cell) {
-        mosaic.is_newer(scenes, id, other)
-      }
-    }
-}
-
-// Whether each cell is under the name and date of the newest scene that can supply it, or else is
-// missing and no scene can.
-pub spec fn View.is_newest_clear(
-  self,
-  scenes: [Scene],
-  parcels: [Parcel],
-  period: Period,
-  file: [u8],
-) -> Bool {
-  every rank: Size {
-    every cell: Cell {
-      if ledger.gives(@parts, rank, cell) {
-        @is_right_for(rank, cell, scenes, parcels, period, file)
-      }
-    }
-  }
-}
-
-pub spec fn View.is_right_for(
-  self,
-  rank: Int,
-  cell: Cell,
-  scenes: [Scene],
-  parcels: [Parcel],
-  period: Period,
-  file: [u8],
-) -> Bool {
-  if rank == @missing_rank {
-    return every scene in scenes { not can_supply(scene, parcels, period, file, cell) }
-  }
-
-  any supply in @supplies {
-    supply.rank == rank and any id in 0..scenes.size {
-      is_newest_clear(scenes, id, parcels, period, file, cell)
-        and supply.name == scenes[id].name
-        and supply.date == scenes[id].date
-    }
-  }
-}
-
-// Whether each cell of the area is given just once, to a scene or as missing, and no other cell is.
-pub spec fn View.adds_up_to(self, parcels: [Parcel]) -> Bool {
-  every cell: Cell {
-    ledger.times(@parts, cell) == Int(any parcel in parcels { parcel.shape.has(cell) })
-  }
 }

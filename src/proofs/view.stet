@@ -1,40 +1,5 @@
-// Lemmas about putting a view together.
+// What follows from the main rule.
 part of view
-
-// Whether this is the rank of the newest scene that can supply a cell, or else the one after the
-// last and no scene can.
-pub spec fn is_rank_for(
-  rank: Size,
-  cell: Cell,
-  scenes: [Scene],
-  ranked: [Size],
-  parcels: [Parcel],
-  period: Period,
-  file: [u8],
-) -> Bool {
-  if rank == ranked.size {
-    every scene in scenes { not can_supply(scene, parcels, period, file, cell) }
-  } else {
-    rank < ranked.size and is_newest_clear(scenes, ranked[rank], parcels, period, file, cell)
-  }
-}
-
-pub spec fn View.has_ranks(
-  self,
-  scenes: [Scene],
-  ranked: [Size],
-  parcels: [Parcel],
-  period: Period,
-  file: [u8],
-) -> Bool {
-  every rank: Size {
-    every cell: Cell {
-      if ledger.gives(@parts, rank, cell) {
-        is_rank_for(rank, cell, scenes, ranked, parcels, period, file)
-      }
-    }
-  }
-}
 
 // A scene that counts as newer is from no earlier a date.
 pub proof fn newer_is_later(scenes: [Scene], a: Int, b: Int) {
