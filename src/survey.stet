@@ -135,12 +135,6 @@ pub spec fn are_layers_for(chosen: [Size], layers: [Layer], square: Square) -> B
     }
 }
 
-pub spec fn Job.has_shape_at(self, request: Request, cell: Cell) -> Bool {
-  any i in @parcels {
-    i < request.parcels.size and request.parcels[i].shape.has(cell)
-  }
-}
-
 // Whether the parts have gained each of the area's cells in a square just once, and no other cell.
 pub spec fn has_covered(after: [Part], before: [Part], square: Square, request: Request) -> Bool {
   every cell: Cell {
@@ -164,6 +158,23 @@ pub fn Job.within(self, square: Square, request: Request) -> Job? {
   parcels = parcels_near(@parcels, request.parcels, square.rect())
   if parcels.is_empty() { return none }
   Job { square, parcels, layers: layers_near(@layers, request.layers, proof_only(@square), square) }
+}
+
+// Narrows a job to one of its quarters. Returns none if that has none of the area.
+pub fn Job.quarter(self, step: Int, request: Request) -> Job? {
+  proved require @is_sound(request) and @square.level > mosaic_level and 0 <= step < 4
+  claim match result {
+    some(job) => job.is_sound(request) and every cell: Cell {
+      job.square.has(cell) == (@square.has(cell) and @square.step_of(cell) == step)
+    }
+    none => every cell: Cell {
+      not (@square.has(cell) and @square.step_of(cell) == step and request.wants(cell))
+    }
+  }
+
+  square = @square.quarter(step)
+  proof curve.quarter_is_on_curve(@square, step)
+  @within(square, request)
 }
 
 // `chosen` are the layers for a square that's around this one.
@@ -211,28 +222,13 @@ fn parcels_near(chosen: [Size], parcels: [Parcel], ground: Rect) -> List<Size> {
   chosen.filter(i => parcels[i].shape.reaches(ground))
 }
 
-// The same, for one of its quarters.
-pub fn Job.quarter(self, step: Int, request: Request) -> Job? {
-  proved require @is_sound(request) and @square.level > mosaic_level and 0 <= step < 4
-  claim match result {
-    some(job) => job.is_sound(request) and every cell: Cell {
-      job.square.has(cell) == (@square.has(cell) and @square.step_of(cell) == step)
-    }
-    none => every cell: Cell {
-      not (@square.has(cell) and @square.step_of(cell) == step and request.wants(cell))
-    }
+fn area_of(chosen: [Size], parcels: [Parcel]) -> Area {
+  claim every cell: Cell {
+    result.has(cell) == any i in chosen { i < parcels.size and parcels[i].shape.has(cell) }
   }
 
-  square = @square.quarter(step)
-  proof curve.quarter_is_on_curve(@square, step)
-  @within(square, request)
-}
-
-fn Job.area(self, request: Request) -> Area {
-  claim every cell: Cell { result.has(cell) == @has_shape_at(request, cell) }
-
   var area = Area { shapes: [] }
-  for i in @parcels { area.shapes.push(request.parcels[i].shape) }
+  for i in chosen { area.shapes.push(parcels[i].shape) }
 
   area
 }
@@ -245,18 +241,6 @@ fn Job.first_days(self, request: Request) -> List<Date> {
   days.sort()
   days.dedup()
   days
-}
-
-// The area of its parcels that have this first day.
-fn Job.area_with(self, first_day: Date, request: Request) -> Area {
-  claim every cell: Cell { result.has(cell) == @has_day_at(first_day, request, cell) }
-
-  var area = Area { shapes: [] }
-  for i in @parcels {
-    if request.parcels[i].first_day == first_day { area.shapes.push(request.parcels[i].shape) }
-  }
-
-  area
 }
 
 // Returns the cells that start on each of its first days. One that parcels share has the earliest.
@@ -274,7 +258,8 @@ fn Job.cells_by_day(self, first_days: [Date], request: Request) -> List<CellSet>
 
     proof next_day(self, first_days, done, request)
     var wanted = Mosaic()
-    @area_with(first_day, request).want(@square, edit wanted)
+    chosen = @parcels.filter(i => request.parcels[i].first_day == first_day)
+    area_of(chosen, request.parcels).want(@square, edit wanted)
     starting.push(earlier.add_all(wanted))
   }
 
@@ -283,7 +268,7 @@ fn Job.cells_by_day(self, first_days: [Date], request: Request) -> List<CellSet>
 
 // If the job's whole answer is one missing rectangle, returns it. Most of a vast area is like that.
 pub fn Job.bare_rect(self, request: Request) -> Rect? {
-  if @layers.is_empty() { @area(request).sole_rect(@square) } else { none }
+  if @layers.is_empty() { area_of(@parcels, request.parcels).sole_rect(@square) } else { none }
 }
 
 // Everything but `notes.found` is room that's kept from one square to the next.
@@ -379,7 +364,7 @@ fn Surveyor.assemble(edit self, job: Job, request: Request) {
     }
   }
 
-  job.area(request).want(job.square, edit @mosaic)
+  area_of(job.parcels, request.parcels).want(job.square, edit @mosaic)
   @fill_mosaic(job, request)
 
   edit found = @notes.found
