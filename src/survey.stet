@@ -3,7 +3,7 @@
 // A square is quartered until it's small enough for its bits to stay in the core's cache. So a
 // scene is only subtracted from ground that's near it, and no older one is read once that's
 // complete.
-part proofs/survey
+part first_days, proofs/survey
 
 import time { Date }
 import ./area { Area, Parcel }
@@ -233,39 +233,6 @@ fn area_of(chosen: [Size], parcels: [Parcel]) -> Area {
   area
 }
 
-// Returns the first days that its parcels have, earliest first.
-fn Job.first_days(self, request: Request) -> List<Date> {
-  claim are_days_of(result, self, request)
-
-  var days = @parcels.map(i => request.parcels[i].first_day)
-  days.sort()
-  days.dedup()
-  days
-}
-
-// Returns the cells that start on each of its first days. One that parcels share has the earliest.
-fn Job.cells_by_day(self, first_days: [Date], request: Request) -> List<CellSet> {
-  proved require @is_sound(request) and @square.level == mosaic_level
-  proved require are_days_of(first_days, self, request)
-  claim result.size == first_days.size and are_starting(result, self, first_days, request)
-
-  var earlier = CellSet(), starting = List<CellSet>()
-  for done, first_day in first_days {
-    invariant starting.size == done and are_starting(starting, self, first_days, request)
-    invariant every cell: Cell {
-      earlier.has(cell) == is_done(self, first_days, done, request, cell)
-    }
-
-    proof next_day(self, first_days, done, request)
-    var wanted = Mosaic()
-    chosen = @parcels.filter(i => request.parcels[i].first_day == first_day)
-    area_of(chosen, request.parcels).want(@square, edit wanted)
-    starting.push(earlier.add_all(wanted))
-  }
-
-  starting
-}
-
 // If the job's whole answer is one missing rectangle, returns it. Most of a vast area is like that.
 pub fn Job.bare_rect(self, request: Request) -> Rect? {
   if @layers.is_empty() { area_of(@parcels, request.parcels).sole_rect(@square) } else { none }
@@ -380,8 +347,7 @@ fn Surveyor.assemble(edit self, job: Job, request: Request) {
   }
 }
 
-// Gives out all that the mosaic wants. It goes through the layers just once, and gives cells up as
-// it passes their first days.
+// Gives out all that the mosaic wants, to a scene or as missing. It reads no layer twice.
 fn Surveyor.fill_mosaic(edit self, job: Job, request: Request) {
   proved require job.is_sound(request) and job.square.level == mosaic_level
   proved require every cell: Cell {
@@ -401,35 +367,25 @@ fn Surveyor.fill_mosaic(edit self, job: Job, request: Request) {
     none_has(job, request)
   }
 
-  // The mosaic is usually complete before any day is passed, so these are only worked out then.
-  var starting = List<CellSet>(), done: Size = 0
-  for k in reverse 0..first_days.size {
-    invariant done <= job.layers.size and has_kept_cells(old self, self)
-    invariant starting.is_empty() or starting.size == first_days.size
-    invariant are_starting(starting, job, first_days, request)
-    invariant every cell: Cell {
-      if @mosaic.lacks(cell) { is_done(job, first_days, k, request, cell) }
-    }
-
-    invariant every file: List<u8> {
-      if request.ranges.holds(file) and request.has_sources(file, (old @notes).parts()) {
-        request.has_sources(file, @notes.parts()) and is_unseen(@mosaic, job, done, request, file)
-      }
-    }
-
-    proof next_day(job, first_days, k, request)
-    done = @subtract_layers(job, done, first_days[k], request)
-    proof rest_are_too_old(job, done, first_days[k], request)
-    if k == 0 or done == job.layers.size or @mosaic.is_complete() { break }
-    if starting.is_empty() { starting = job.cells_by_day(first_days, request) }
-    @mosaic.give_up(starting[k], request.missing_rank, request.detail, edit @notes)
+  // Every cell can use the layers from the latest first day on, and those usually leave none over.
+  latest = first_days.last() else panic("a job has a parcel")
+  proof next_day(job, first_days, first_days.size - 1, request)
+  layer_count = @subtract_layers(job, 0, latest, request)
+  proof rest_are_too_old(job, layer_count, latest, request)
+  if first_days.size > 1 and @could_use_more(job, layer_count) {
+    @pass_first_days(job, layer_count, first_days, request)
   }
 
   @mosaic.finish(request.missing_rank, request.detail, edit @notes)
 }
 
+// Whether the mosaic still lacks cells, and the job has more layers than these.
+fn Surveyor.could_use_more(self, job: Job, layer_count: Size) -> Bool {
+  layer_count < job.layers.size and not @mosaic.is_complete()
+}
+
 // Subtracts a job's layers, from the one at `start`, until the mosaic is complete or the next is
-// from before a day. Returns how many of them are then done.
+// from before a day. Returns how many of its layers have then been subtracted in all.
 fn Surveyor.subtract_layers(edit self, job: Job, start: Size, day: Date, request: Request) -> Size {
   proved require job.is_sound(request)
     and job.square.level == mosaic_level
@@ -447,25 +403,22 @@ fn Surveyor.subtract_layers(edit self, job: Job, start: Size, day: Date, request
   claim every file: List<u8> {
     if succeeds
         and request.ranges.holds(file)
-        and request.has_sources(file, (old @notes).parts())
-        and is_unseen(old @mosaic, job, start, request, file) {
-      request.has_sources(file, @notes.parts()) and is_unseen(@mosaic, job, result, request, file)
+        and (old self).is_right_after(start, job, request, file) {
+      @is_right_after(result, job, request, file)
     }
   }
 
-  for done in start..job.layers.size {
+  for layer_count in start..job.layers.size {
     invariant has_kept_cells(old self, self)
     invariant every file: List<u8> {
-      if request.ranges.holds(file)
-          and request.has_sources(file, (old @notes).parts())
-          and is_unseen(old @mosaic, job, start, request, file) {
-        request.has_sources(file, @notes.parts()) and is_unseen(@mosaic, job, done, request, file)
+      if request.ranges.holds(file) and (old self).is_right_after(start, job, request, file) {
+        @is_right_after(layer_count, job, request, file)
       }
     }
 
-    proof next_layer(job, done, request)
-    layer = request.layers[job.layers[done]]
-    if @mosaic.is_complete() or layer.date < day { return done }
+    proof next_layer(job, layer_count, request)
+    layer = request.layers[job.layers[layer_count]]
+    if @mosaic.is_complete() or layer.date < day { return layer_count }
     @mosaic.list_wanted(layer.bounds, edit @wanted)
     if @wanted.is_empty() { continue }
     request.ranges.read(layer.stored, @wanted, edit @reader)

@@ -23,11 +23,17 @@ spec fn are_days_of(days: [Date], job: Job, request: Request) -> Bool {
 }
 
 // Whether a cell is in a job's square, and in a parcel that has one of the first few days.
-spec fn is_done(job: Job, days: [Date], done: Int, request: Request, cell: Cell) -> Bool {
+spec fn has_early_day(
+  job: Job,
+  days: [Date],
+  day_count: Int,
+  request: Request,
+  cell: Cell,
+) -> Bool {
   opaque
 
   job.square.has(cell)
-    and any k in 0..done { k < days.size and job.has_day_at(days[k], request, cell) }
+    and any k in 0..day_count { k < days.size and job.has_day_at(days[k], request, cell) }
 }
 
 // Whether this is the earliest day that a cell can have a scene from.
@@ -47,29 +53,31 @@ spec fn are_starting(sets: [CellSet], job: Job, days: [Date], request: Request) 
   every k in 0..sets.size {
     every cell: Cell {
       sets[k].has(cell)
-        == (is_done(job, days, k + 1, request, cell) and not is_done(job, days, k, request, cell))
+        == (has_early_day(job, days, k + 1, request, cell)
+          and not has_early_day(job, days, k, request, cell))
     }
   }
 }
 
 // A cell goes by the first of the days to have it.
-proof fn next_day(job: Job, days: [Date], done: Int, request: Request) {
-  require job.is_sound(request), are_days_of(days, job, request), 0 <= done < days.size
+proof fn next_day(job: Job, days: [Date], day_count: Int, request: Request) {
+  require job.is_sound(request), are_days_of(days, job, request), 0 <= day_count < days.size
   claim every cell: Cell {
-    is_done(job, days, done + 1, request, cell)
-      == (is_done(job, days, done, request, cell)
-        or (job.square.has(cell) and job.has_day_at(days[done], request, cell)))
+    has_early_day(job, days, day_count + 1, request, cell)
+      == (has_early_day(job, days, day_count, request, cell)
+        or (job.square.has(cell) and job.has_day_at(days[day_count], request, cell)))
   }
 
   claim every cell: Cell {
-    if is_done(job, days, done + 1, request, cell) and not is_done(job, days, done, request, cell) {
-      request.starts_on(days[done], cell)
+    if has_early_day(job, days, day_count + 1, request, cell)
+        and not has_early_day(job, days, day_count, request, cell) {
+      request.starts_on(days[day_count], cell)
     }
   }
 
   claim every cell: Cell {
-    if is_done(job, days, done + 1, request, cell) {
-      job.square.has(cell) and request.starts_by(days[done], cell)
+    if has_early_day(job, days, day_count + 1, request, cell) {
+      job.square.has(cell) and request.starts_by(days[day_count], cell)
     }
   }
 }
@@ -78,8 +86,8 @@ proof fn next_day(job: Job, days: [Date], done: Int, request: Request) {
 proof fn days_cover(job: Job, days: [Date], request: Request) {
   require job.is_sound(request), are_days_of(days, job, request)
   claim every cell: Cell {
-    not is_done(job, days, 0, request, cell)
-      and is_done(job, days, days.size, request, cell)
+    not has_early_day(job, days, 0, request, cell)
+      and has_early_day(job, days, days.size, request, cell)
         == (job.square.has(cell) and request.wants(cell))
   }
 }
@@ -91,10 +99,10 @@ spec fn Layer.meets_tile_of(self, square: Square) -> Bool {
 }
 
 // Whether none of a job's first few layers can supply a cell.
-spec fn is_past(job: Job, done: Int, request: Request, file: [u8], cell: Cell) -> Bool {
+spec fn is_past(job: Job, layer_count: Int, request: Request, file: [u8], cell: Cell) -> Bool {
   opaque
 
-  every k in 0..done {
+  every k in 0..layer_count {
     not (job.layers.get(k) is some(i)
       and request.layers.get(i) is some(layer)
       and request.can_supply(layer, file, cell))
@@ -102,26 +110,46 @@ spec fn is_past(job: Job, done: Int, request: Request, file: [u8], cell: Cell) -
 }
 
 // The same, for all that a mosaic lacks.
-spec fn is_unseen(mosaic: Mosaic, job: Job, done: Int, request: Request, file: [u8]) -> Bool {
+spec fn is_unseen(
+  mosaic: Mosaic,
+  job: Job,
+  layer_count: Int,
+  request: Request,
+  file: [u8],
+) -> Bool {
   not request.is_in_bounds(file) or every cell: Cell {
-    if mosaic.lacks(cell) { is_past(job, done, request, file, cell) }
+    if mosaic.lacks(cell) { is_past(job, layer_count, request, file, cell) }
   }
 }
 
-// The first of a job's layers that can supply a cell is its source.
-proof fn next_layer(job: Job, done: Int, request: Request) {
-  require job.is_sound(request), job.square.level == mosaic_level, 0 <= done < job.layers.size
-  claim job.layers[done] < request.layers.size
+// Whether each cell so far went to its source, and the first few layers can supply no other.
+spec fn Surveyor.is_right_after(
+  self,
+  layer_count: Int,
+  job: Job,
+  request: Request,
+  file: [u8],
+) -> Bool {
+  request.has_sources(file, @notes.parts()) and is_unseen(@mosaic, job, layer_count, request, file)
+}
 
-  spec layer = request.layers[job.layers[done]]
+// The first of a job's layers that can supply a cell is its source.
+proof fn next_layer(job: Job, layer_count: Int, request: Request) {
+  require job.is_sound(request),
+    job.square.level == mosaic_level,
+    0 <= layer_count < job.layers.size
+  claim job.layers[layer_count] < request.layers.size
+
+  spec layer = request.layers[job.layers[layer_count]]
   claim every cell: Cell {
     if job.square.has(cell) { patch.tile_of(cell) == layer.stored.patch.tile }
   }
 
   claim every file: List<u8> {
     every cell: Cell {
-      is_past(job, done + 1, request, file, cell)
-        == (is_past(job, done, request, file, cell) and not request.can_supply(layer, file, cell))
+      is_past(job, layer_count + 1, request, file, cell)
+        == (is_past(job, layer_count, request, file, cell)
+          and not request.can_supply(layer, file, cell))
     }
   }
 
@@ -129,7 +157,7 @@ proof fn next_layer(job: Job, done: Int, request: Request) {
     every cell: Cell {
       if request.is_in_bounds(file) and job.square.has(cell) and layer.stored.has(file, cell) {
         layer.bounds.has(cell)
-          and (not is_past(job, done, request, file, cell)
+          and (not is_past(job, layer_count, request, file, cell)
             or not request.can_supply(layer, file, cell)
             or request.is_source(file, layer.rank, cell))
       }
@@ -147,18 +175,20 @@ spec fn has_kept_cells(was: Surveyor, now: Surveyor) -> Bool {
 }
 
 // Whether the layer after the first few is from before a day, if there is one.
-spec fn Job.is_older_at(self, done: Int, day: Date, request: Request) -> Bool {
-  not (@layers.get(done) is some(i) and request.layers.get(i) is some(layer) and layer.date >= day)
+spec fn Job.is_older_at(self, layer_count: Int, day: Date, request: Request) -> Bool {
+  not (@layers.get(layer_count) is some(i)
+    and request.layers.get(i) is some(layer)
+    and layer.date >= day)
 }
 
 // Once a layer is too old for a cell, so are all those after it.
-proof fn rest_are_too_old(job: Job, done: Int, day: Date, request: Request) {
-  require job.is_sound(request), 0 <= done <= job.layers.size
+proof fn rest_are_too_old(job: Job, layer_count: Int, day: Date, request: Request) {
+  require job.is_sound(request), 0 <= layer_count <= job.layers.size
   claim every file: List<u8> {
     every cell: Cell {
-      if job.is_older_at(done, day, request)
+      if job.is_older_at(layer_count, day, request)
           and request.starts_on(day, cell)
-          and is_past(job, done, request, file, cell) {
+          and is_past(job, layer_count, request, file, cell) {
         is_past(job, job.layers.size, request, file, cell)
       }
     }
