@@ -69,7 +69,10 @@ pub spec fn tallied(tallies: [Tally], rank: Int) -> Int {
   tallies.sum(tally => if tally.rank == rank { tally.count } else { 0 })
 }
 
+// Cells that a scene is given one after another share a tally, if they're in one square of
+// `tally_level`. So a lower level makes more tallies, which say more closely where the cells are.
 pub type Ledger {
+  tally_level: Level,
   pub readonly tallies: List<Tally> = [],
   pub readonly parts: ProofOnly<List<Part>> = proof_only([]),
 }
@@ -85,13 +88,13 @@ pub spec fn is_counted(parts: [Part], rank: Int) -> Bool {
     and (total(parts, rank) > 0) == any cell: Cell { gives(parts, rank, cell) }
 }
 
-pub fn Ledger.new() -> Ledger {
+pub fn Ledger.new(tally_level: Level = grid.levels) -> Ledger {
   claim every cell: Cell { times(result.parts, cell) == 0 }
   claim every rank: Int {
     every cell: Cell { not gives(result.parts, rank, cell) }
   }
 
-  Ledger {}
+  Ledger { tally_level }
 }
 
 // Whether `now` is `before`, and one more piece that went to this scene.
@@ -107,15 +110,7 @@ pub spec fn has_gained(now: [Part], before: [Part], rank: Int, piece: Piece) -> 
     }
 }
 
-// Blocks only share a tally if they're in one square of this level.
-pub fn Ledger.add_block(
-  edit self,
-  rank: Size,
-  x: Coordinate,
-  y: Coordinate,
-  cells: Chips,
-  level: Level,
-) {
+pub fn Ledger.add_block(edit self, rank: Size, x: Coordinate, y: Coordinate, cells: Chips) {
   proved require x % blocks.side == 0 and y % blocks.side == 0
   claim has_gained(@parts, old @parts, rank, :block(x, y, cells))
 
@@ -125,16 +120,16 @@ pub fn Ledger.add_block(
   }
 
   bounds = Rect { x, y, width: blocks.side, height: blocks.side }
-  count(edit @tallies, Tally { rank, count: blocks.count(cells), bounds }, level)
+  count(edit @tallies, Tally { rank, count: blocks.count(cells), bounds }, @tally_level)
   @parts = proof_only(@parts + [Part { rank, piece: :block(x, y, cells) }])
 }
 
-pub fn Ledger.add_rect(edit self, rank: Size, rect: Rect, level: Level) {
+pub fn Ledger.add_rect(edit self, rank: Size, rect: Rect) {
   claim has_gained(@parts, old @parts, rank, :rect(rect))
 
   prove rect.has(Cell { x: rect.x, y: rect.y })
   proof gains(@parts, rank, :rect(rect))
-  count(edit @tallies, Tally { rank, count: rect.width * rect.height, bounds: rect }, level)
+  count(edit @tallies, Tally { rank, count: rect.width * rect.height, bounds: rect }, @tally_level)
   @parts = proof_only(@parts + [Part { rank, piece: :rect(rect) }])
 }
 

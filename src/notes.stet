@@ -1,6 +1,5 @@
 // Keeps what a job gives to each scene, in as much detail as the request prints.
 import ./blocks { Chips }
-import ./curve
 import ./grid { Coordinate, Rect }
 import ./lattice { Lattice, Sample, Sampler }
 import ./ledger { Ledger }
@@ -8,13 +7,7 @@ import ./links
 import ./sheet { Cuts, Open, Sheet }
 
 // What a request needs besides each scene's count of cells.
-pub type Detail = counts | places | samples(Lattice) | rects
-
-// For `places`, each tally keeps to a square of 256 by 256 cells, so it says where its scene is of
-// use. Otherwise they're as few as can be.
-fn Detail.tally_level(self) -> curve.Level {
-  if self is :places { 8 } else { grid.levels }
-}
+pub type Detail = counts | samples(Lattice) | rects
 
 pub data Findings {
   ledger: Ledger = Ledger(),
@@ -50,9 +43,9 @@ pub fn Notes.add(
   // The cells that are counted are the ones that are cut into rectangles.
   claim if detail is :rects { Sheet.add(rank: rank, x: x, y: y, cells: cells) called }
 
-  @found.ledger.add_block(rank, x, y, cells, detail.tally_level())
+  @found.ledger.add_block(rank, x, y, cells)
   match detail {
-    :counts | :places => {}
+    :counts => {}
     :samples(marks) => {
       block = Rect { x, y, width: blocks.side, height: blocks.side }
       @sampler.add(marks, rank, block, cells)
@@ -66,9 +59,9 @@ pub fn Notes.add_rect(edit self, detail: Detail, rank: Size, rect: Rect, job: Si
   claim ledger.has_gained(@parts(), (old self).parts(), rank, :rect(rect))
   claim if detail is :rects { Cuts.add_lone(rect: rect, rank: rank) called }
 
-  @found.ledger.add_rect(rank, rect, detail.tally_level())
+  @found.ledger.add_rect(rank, rect)
   match detail {
-    :counts | :places => {}
+    :counts => {}
     :samples(marks) => @sampler.add(marks, rank, rect, blocks.full)
     :rects => @found.open.push(@found.cuts.add_lone(rect, rank, job))
   }

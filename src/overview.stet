@@ -14,7 +14,11 @@ import ./ledger { Tally }
 import ./mosaic { Period }
 import ./notes { Detail }
 import ./search { Search }
+import ./survey { Tuning }
 import ./view { View }
+
+// Each tally keeps to a square of 256 by 256 cells, so that it says where its scene is of use.
+const tuning = Tuning { tally_level: 8, expects_long_search: true }
 
 // Some tallies that come one after another, and so are near each other.
 data District { start: Size, end: Size, bounds: Rect }
@@ -63,7 +67,7 @@ pub fn Overview.of(
     }
   }
 
-  whole = search.run(contents, ranges, parcels, period, :places)
+  whole = search.run(contents, ranges, parcels, period, :counts, tuning)
   Overview { districts: districts_of(whole.view.tallies), whole }
 }
 

@@ -50,11 +50,20 @@ pub spec fn have_sources(found: [Findings], request: Request, file: [u8]) -> Boo
 // Starting the other cores takes about as long as finding this many cells.
 const small_area_size = 1 << 22
 
-// Whether it's quicker on one core. A search for `places` is on behalf of many fields, and in a
-// long archive it's the slow one, since ground that's never clear has every layer read.
+// For a long search, the area counts once more for each of this many layers. It may yet stop at the
+// first few, so this is a compromise and not a measured cost. A short archive is planned as usual,
+// and ten years of daily scenes start the other cores from about 530 by 530 cells.
+const long_search_layers = 256
+
+// Whether it's likely to be quicker on one core.
 fn is_small(bounds: Rect, request: Request) -> Bool {
-  depth = if request.detail is :places { 1 + request.layers.size / 256 } else { 1 }
-  bounds.width * bounds.height < small_area_size / depth
+  extra = if request.tuning.expects_long_search {
+    request.layers.size / long_search_layers
+  } else {
+    0
+  }
+
+  bounds.width * bounds.height < small_area_size / (1 + extra)
 }
 
 // Larger jobs have fewer seams between them, but there should be dozens, to keep the cores busy.

@@ -10,7 +10,7 @@ import ./ledger
 import ./mosaic { Period }
 import ./notes { Detail }
 import ./schedule
-import ./survey { Layer, Request }
+import ./survey { Layer, Request, Tuning }
 import ./view { View }
 
 // A view, with what was asked for and the scenes that it was chosen from. Those are in the order
@@ -40,6 +40,7 @@ pub fn run(
   parcels: [Parcel],
   period: Period,
   detail: Detail,
+  tuning: Tuning = Tuning {},
 ) -> Search {
   claim never uses files except [files.read]
   claim if succeeds { result.parcels == parcels and result.period == period }
@@ -65,7 +66,7 @@ pub fn run(
   scenes = ranges.scenes_over(contents, area.bounds(), area.tiles())
   ranked = mosaic.newest_first(scenes, period)
   proof all_have_newest(ranked, scenes, parcels, period)
-  found = view_from(ranges, scenes, ranked, parcels, period, detail)
+  found = view_from(ranges, scenes, ranked, parcels, period, detail, tuning)
   Search { parcels: proof_only(parcels), period, scenes, ranked, view: found }
 }
 
@@ -83,6 +84,7 @@ pub fn view_from(
   parcels: [Parcel],
   period: Period,
   detail: Detail,
+  tuning: Tuning = Tuning {},
 ) -> View {
   // A sheet needs each scene's blocks together, so rectangles are only cut for one first day.
   require detail is not :rects or parcels.all(parcel => parcel.first_day == parcels[0].first_day)
@@ -100,7 +102,7 @@ pub fn view_from(
   }
 
   layers = layers_of(scenes, ranked)
-  request = Request { ranges, parcels, layers, detail, missing_rank: ranked.size }
+  request = Request { ranges, parcels, layers, detail, tuning, missing_rank: ranked.size }
   found = schedule.run(request)
   spec surveyed = found
   gathered = View.gather(found, scenes, ranked)

@@ -8,10 +8,10 @@ part first_days, proofs/survey
 import time { Date }
 import ./area { Area, Parcel }
 import ./catalog { Stored }
-import ./curve { Square }
+import ./curve { Level, Square }
 import ./grid { Cell, Rect }
 import ./index
-import ./ledger { Part }
+import ./ledger { Ledger, Part }
 import ./links
 import ./mosaic { CellSet, Mosaic }
 import ./notes { Detail, Findings, Notes }
@@ -42,6 +42,12 @@ fn Layer.reaches(self, square: Square) -> Bool {
     and @bounds.overlaps(square.rect())
 }
 
+// How to go about a request. It changes no cell's source.
+pub data Tuning {
+  tally_level: Level = grid.levels,   // For its ledgers. This one makes the fewest tallies.
+  expects_long_search: Bool = false,  // Whether to plan for ground that has every layer read.
+}
+
 // Cells that no scene supplies are given `missing_rank`, which comes after every scene's.
 // The layers are newest first.
 pub data Request {
@@ -49,6 +55,7 @@ pub data Request {
   parcels: [Parcel],
   layers: [Layer],
   detail: read Detail,
+  tuning: Tuning,
   missing_rank: Size,
 }
 
@@ -241,7 +248,7 @@ pub fn Job.bare_rect(self, request: Request) -> Rect? {
 // Everything but `notes.found` is room that's kept from one square to the next.
 type Surveyor {
   job: Size,
-  notes: Notes = Notes {},
+  notes: Notes,
   mosaic: Mosaic = Mosaic(),
   wanted: List<u32> = [],
   reader: patch.Reader = patch.Reader(),
@@ -265,7 +272,8 @@ pub fn run(job: Job, number: Size, request: Request) -> Findings {
     if succeeds and request.ranges.holds(file) { request.has_sources(file, result.ledger.parts) }
   }
 
-  var surveyor = Surveyor { job: number }
+  blank = Findings { ledger: Ledger(request.tuning.tally_level) }
+  var surveyor = Surveyor { job: number, notes: Notes { found: blank } }
   surveyor.visit(job, request)
   var found = take surveyor.notes.found
   found.samples = (take surveyor.notes.sampler).into_samples()
