@@ -113,10 +113,16 @@ pub simd fn count(words: [u64; 64]) -> Int {
   total
 }
 
+// Returns the chip that the grid's cell x,y is in, given its block's. The lowest three bits of x or
+// y say where a cell is in its chip, and the next three where that chip is in its block.
+pub inline fn chip_at(chips: Chips, x: Int, y: Int) -> u64 {
+  chips[8 * ((y >> 3) & 7) + ((x >> 3) & 7)]
+}
+
 pub fn has(chips: Chips, x: Int, y: Int) -> Bool {
   require 0 <= x < side, 0 <= y < side
 
-  (chips[8 * (y / 8) + x / 8] >> (8 * (y % 8) + x % 8)) & 1 == 1
+  (chip_at(chips, x, y) >> (8 * (y % 8) + x % 8)) & 1 == 1
 }
 
 // At 64 * turn + n, the first n cells of a chip along the curve, or the first n chips of a block.

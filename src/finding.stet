@@ -6,6 +6,7 @@ import ./area { Area, Parcel }
 import ./fields { Field }
 import ./grid { Cell }
 import ./index { Ranges }
+import ./lattice { Lattice }
 import ./mosaic { Period }
 import ./notes { Detail }
 import ./outline
@@ -22,7 +23,7 @@ fn report_on<E>(parcels: [Parcel], show: Show, find: fn(Detail) -> View fails E)
     :parts => report.parts(find(:rects))
     :totals => report.totals(find(:counts))
     :map => {
-      lattice = report.lattice_over(Area.of(parcels).bounds())
+      lattice = Lattice.over(Area.of(parcels).bounds())
       report.map(find(:samples(lattice)), lattice)
     }
   }

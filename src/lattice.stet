@@ -5,28 +5,72 @@ import ./grid { Length, Rect }
 // Each mark stands for this many cells across and down, or fewer along the east and south sides.
 pub data Lattice { bounds: Rect, width: Length, height: Length }
 
-pub fn Lattice.column_count(self) -> Size { @bounds.width.ceil_div(@width) }
-pub fn Lattice.row_count(self) -> Size { @bounds.height.ceil_div(@height) }
+const max_columns = 72
 
-// The scene that supplies one of a mark's cells. The mark shows the sample with the lowest `place`.
+// The marks of a map of this ground.
+pub fn Lattice.over(bounds: Rect) -> Lattice {
+  width = max(bounds.width, bounds.height).ceil_div(max_columns)
+
+  // A character is about twice as tall as it's wide.
+  Lattice { bounds, width, height: if width == 1 { 1 } else { 2 * width } }
+}
+
+pub fn Lattice.column_count(self) -> Size { @bounds.width.ceil_div(@width) }
+fn Lattice.mark_count(self) -> Size { @column_count() * @bounds.height.ceil_div(@height) }
+
+// The scene that supplies one of a mark's cells. Marks are numbered along each row in turn, and
+// `place` is the cell's place in line to be shown.
 pub data Sample { mark: Size, place: Size, rank: Size }
 
 // The middle cell comes first. The others go from north to south, and in a row from west to east.
 const middle_place = 0
 fn place_of(x: Int, y: Int) -> Size { 1 + y * grid.side + x }
 
-// The best sample so far for each mark that has one. Marks are numbered along each row in turn.
-pub type Sampler { samples: List<Sample> = [], by_mark: List<u32?> = [] }
+// Remembers the place of each mark's best sample so far.
+pub type Sampler { best_places: List<Int> = [] }
 
 pub fn Sampler.new() -> Sampler { Sampler {} }
-pub fn Sampler.into_samples(take self) -> List<Sample> { @samples }
 
-// Samples the cells that a scene supplies in a rectangle. `cells` says which those are, in each
-// block that the rectangle reaches. It has to be full if there's more than one.
-pub fn Sampler.add(edit self, lattice: Lattice, rank: Size, rect: Rect, cells: Chips) {
+fn Sampler.make_room(edit self, lattice: Lattice) {
+  @best_places.grow_to(lattice.mark_count(), Int.max_value())
+}
+
+// A mark shows the cell with the lowest place.
+inline fn Sampler.would_show(self, mark: Size, place: Size) -> Bool { place < @best_places[mark] }
+
+// Returns whether a sample is now its mark's best.
+inline fn Sampler.offer(edit self, sample: Sample) -> Bool {
+  if not @would_show(sample.mark, sample.place) { return false }
+  @best_places[sample.mark] = sample.place
+  true
+}
+
+// Returns each mark's character, which is a space if it has no sample. The samples may be in any
+// order, and come from several jobs.
+pub fn Lattice.draw(self, samples: [Sample], character_of_rank: fn(Size) -> u8) -> List<u8> {
+  var marks = List.filled(@mark_count(), u8(' ')), sampler = Sampler()
+  sampler.make_room(self)
+  for sample in samples {
+    if sampler.offer(sample) { marks[sample.mark] = character_of_rank(sample.rank) }
+  }
+
+  marks
+}
+
+// Samples the cells that a scene supplies in a rectangle, and keeps each sample that's its mark's
+// best so far. `cells` says which cells those are, in each block that the rectangle reaches. It has
+// to be full if there's more than one.
+pub fn Sampler.add(
+  edit self,
+  lattice: Lattice,
+  rank: Size,
+  rect: Rect,
+  cells: Chips,
+  edit kept: List<Sample>,
+) {
   Lattice { bounds, width, height } = lattice
   column_count = lattice.column_count()
-  @by_mark.grow_to(column_count * lattice.row_count(), none)
+  @make_room(lattice)
 
   ground = rect.shared_with(bounds) else panic("the map has all of the area")
   (first_column, end_column) =
@@ -36,26 +80,30 @@ pub fn Sampler.add(edit self, lattice: Lattice, rank: Size, rect: Rect, cells: C
     for column in first_column..end_column {
       across = span(bounds.x + column * width, width, bounds.right(), ground.x, ground.right())
       mark = row * column_count + column
-      if across.has_middle()
-          and down.has_middle()
-          and blocks.has(cells, across.middle & 63, down.middle & 63) {
-        @keep(Sample { mark, place: middle_place, rank })
-      } else if @would_show(mark, place_of(across.start, down.start))
-          and first_place(cells, across, down) is some(place) {
-        @keep(Sample { mark, place, rank })
-      }
+      has_middle = across.has_middle()
+        and down.has_middle()
+        and blocks.has(cells, across.middle & 63, down.middle & 63)
+
+      // Without the middle, no cell here can do better than the northwest corner would.
+      if not has_middle and not @would_show(mark, place_of(across.start, down.start)) { continue }
+      place = if has_middle { middle_place } else { first_place(cells, across, down) else continue }
+      sample = Sample { mark, place, rank }
+      if @offer(sample) { kept.push(sample) }
     }
   }
 }
 
 // The place of the northernmost cell in some columns and rows, and of several the westernmost.
 inline fn first_place(cells: Chips, across: Span, down: Span) -> Size? {
+  // Columns only span several blocks if those are full, and then the first has the westernmost
+  // cell. A mark can be thousands of blocks wide, so the rest aren't looked at.
+  east = min(across.end, across.start + blocks.side)
   for y in down.start & ~7..down.end by 8 {
     rows = down.bits_from(y, 8)
     var first: Size? = none
-    for x in across.start & ~7..min(across.end, across.start + blocks.side) by 8 {
-      chip =
-        cells[(y & 56) + (x & 56) / 8] & rows & (across.bits_from(x, 1) *% 0x0101_0101_0101_0101)
+    for x in across.start & ~7..east by 8 {
+      columns = across.bits_from(x, 1) *% 0x0101_0101_0101_0101  // The same in all eight rows.
+      chip = blocks.chip_at(cells, x, y) & rows & columns
       if chip == 0 { continue }
       place = place_of(x + chip.trailing_zeros() % 8, y + chip.trailing_zeros() / 8)
       first = min(first else place, place)
@@ -81,18 +129,4 @@ inline fn Span.has_middle(self) -> Bool { @start <= @middle < @end }
 inline fn Span.bits_from(self, first: Int, size: Int) -> u64 {
   (from, to) = (max(@start - first, 0), min(@end - first, 8))
   u64.max_value() >> (64 - size * (to - from)) << (size * from)
-}
-
-fn Sampler.would_show(self, mark: Size, place: Size) -> Bool {
-  i = @by_mark[mark] else return true
-  place < @samples[i].place
-}
-
-inline fn Sampler.keep(edit self, sample: Sample) {
-  if @by_mark[sample.mark] is some(i) {
-    if sample.place < @samples[i].place { @samples[i] = sample }
-  } else {
-    @by_mark[sample.mark] = u32(@samples.size)
-    @samples.push(sample)
-  }
 }

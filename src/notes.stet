@@ -16,7 +16,7 @@ pub data Findings {
   open: List<Open> = [],
 }
 
-// What a job has found, and the marks and the sheets that it's filling.
+// What a job has found, and the sampler and the sheets that it only needs while it runs.
 pub data Notes {
   found: Findings = Findings {},
   sampler: Sampler = Sampler(),
@@ -48,7 +48,7 @@ pub fn Notes.add(
     :counts => {}
     :samples(marks) => {
       block = Rect { x, y, width: blocks.side, height: blocks.side }
-      @sampler.add(marks, rank, block, cells)
+      @sampler.add(marks, rank, block, cells, edit @found.samples)
     }
     :rects => @sheets[sheet_at(x, y)].add(rank, x, y, cells)
   }
@@ -62,7 +62,7 @@ pub fn Notes.add_rect(edit self, detail: Detail, rank: Size, rect: Rect, job: Si
   @found.ledger.add_rect(rank, rect)
   match detail {
     :counts => {}
-    :samples(marks) => @sampler.add(marks, rank, rect, blocks.full)
+    :samples(marks) => @sampler.add(marks, rank, rect, blocks.full, edit @found.samples)
     :rects => @found.open.push(@found.cuts.add_lone(rect, rank, job))
   }
 }

@@ -1,7 +1,6 @@
 // Prints a view for the customer. It has a section for each scene, and then one for what's missing.
 import cores
 import io
-import ./grid { Rect }
 import ./lattice { Lattice }
 import ./listing { Listing }
 import ./sheet { Run }
@@ -148,7 +147,6 @@ fn print_parts(found: View) {
   if found.missing_count == 0 { io.write_stdout(heading(found, found.supplies.size)) }
 }
 
-const map_columns = 72
 const scene_marks = "ABCDEFGHIJKLMNOPQRSTUVWXYZabcdefghijklmnopqrstuvwxyz0123456789"
 
 // Scenes that come after the letters and digits share "+".
@@ -156,26 +154,9 @@ fn mark_of(found: View, section: Size) -> u8 {
   if section == found.supplies.size { '.' } else { scene_marks.get(section) else '+' }
 }
 
-// The marks of a map of this ground.
-pub fn lattice_over(bounds: Rect) -> Lattice {
-  width = max(bounds.width, bounds.height).ceil_div(map_columns)
-
-  // A character is about twice as tall as it's wide.
-  Lattice { bounds, width, height: if width == 1 { 1 } else { 2 * width } }
-}
-
 // Draws the view with a mark for each scene, and then the totals as its key.
 pub fn map(found: View, lattice: Lattice) -> Report {
-  mark_count = lattice.column_count() * lattice.row_count()
-  var marks = List.filled(mark_count, u8(' ')), places = List.filled(mark_count, Int.max_value())
-
-  // A mark has a sample from each job that it reaches.
-  for sample in found.samples {
-    if sample.place > places[sample.mark] { continue }
-    places[sample.mark] = sample.place
-    marks[sample.mark] = mark_of(found, section_of(found, sample.rank))
-  }
-
+  marks = lattice.draw(found.samples, rank => mark_of(found, section_of(found, rank)))
   var text = ""
   for row in marks.chunks(lattice.column_count()) { text.add("{row.trim_end().utf8_lossy()}\n") }
 

@@ -10,7 +10,7 @@ pub fn every_cell(ground: Rect) -> Detail {
 
 // Returns a rank and the numbers of its cells for each block, in the order that they were given.
 pub fn parts_in(given: Notes, ground: Rect) -> List<(Size, List<Int>)> {
-  cells = given.sampler.into_samples().map(sample => {
+  cells = given.found.samples.map(sample => {
     (
       sample.rank,
       plain.number_of(ground.x + sample.mark % ground.width, ground.y + sample.mark / ground.width),

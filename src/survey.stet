@@ -245,7 +245,8 @@ pub fn Job.bare_rect(self, request: Request) -> Rect? {
   if @layers.is_empty() { area_of(@parcels, request.parcels).sole_rect(@square) } else { none }
 }
 
-// Everything but `notes.found` is room that's kept from one square to the next.
+// A job's whole result is in `notes.found`. The rest is kept from one square to the next, and is
+// dropped when the job ends.
 type Surveyor {
   job: Size,
   notes: Notes,
@@ -276,7 +277,6 @@ pub fn run(job: Job, number: Size, request: Request) -> Findings {
   var surveyor = Surveyor { job: number, notes: Notes { found: blank } }
   surveyor.visit(job, request)
   var found = take surveyor.notes.found
-  found.samples = (take surveyor.notes.sampler).into_samples()
   found.open.shrink_to_fit()
   found.cuts.runs.shrink_to_fit()
   found
