@@ -115,18 +115,20 @@ fn Area.near(self, square: Square) -> Area {
 }
 
 // The tiles to look for its scenes in. Outlines may be in few of those between them, as a long
-// diagonal is.
+// diagonal is. Rectangles and masks just go by their bounds, which is quicker if there are many.
 pub fn Area.tiles(self) -> Cells {
   claim every cell: Cell {
     if @has(cell) { result.holds(curve.number(cell)) }
   }
 
-  if not @shapes.any(shape => shape is :outline(_)) {
-    return curve.cells_of(@bounds().aligned(1 << patch.tile_level))
+  var tiles = Cells()
+  if @shapes.any(shape => shape is :outline(_)) {
+    @add_tiles(curve.whole_grid, edit tiles)
+  } else {
+    around = Shape.rect(@bounds().aligned(1 << patch.tile_level))
+    Area { shapes: [around] }.add_tiles(curve.whole_grid, edit tiles)
   }
 
-  var tiles = Cells()
-  @add_tiles(curve.whole_grid, edit tiles)
   tiles
 }
 
@@ -154,7 +156,11 @@ fn Area.add_tiles(self, square: Square, edit tiles: Cells) {
 
     quarter = square.quarter(step)
     proof curve.quarter_is_on_curve(square, step)
-    @near(quarter).add_tiles(quarter, edit tiles)
+    if @shapes.size > 1 {
+      @near(quarter).add_tiles(quarter, edit tiles)
+    } else if @shapes[0].reaches(quarter.rect()) {
+      @add_tiles(quarter, edit tiles)
+    }
   }
 }
 

@@ -3,6 +3,7 @@ import ./fields
 import ./notes { Notes }
 import ./plain { Plot, Site }
 import ./plain_fields
+import ./plain_rects
 import ./sampled
 
 // The numbers of the cells that an area has a mosaic want, in order.
@@ -55,6 +56,14 @@ test "a square's part is a sole rectangle only if one shape has all of it" {
 
   dot = Mask { bounds: Rect { x: 0, y: 0, width: 1, height: 1 }, date: none, rows: [0] }
   expect Area.of([Parcel { shape: :mask(dot) }]).sole_rect(square) is none
+}
+
+test "rectangles' scenes are looked for in just the tiles that their bounds reach" (
+  first: Rect,
+  second: Rect,
+) {
+  parcels = [Parcel { shape: :rect(first) }, Parcel { shape: :rect(second) }]
+  expect Area.of(parcels).tiles() == plain_rects.cells_of(first.spanning(second).aligned(4096))
 }
 
 test "a diagonal's scenes are looked for only in the tiles along it" {

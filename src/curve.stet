@@ -4,7 +4,7 @@
 // quarter, down to single cells. So each of those squares is one range of numbers.
 part proofs/curve
 
-import ./cells { Cells, Position }
+import ./cells { Position }
 import ./grid { Cell, Coordinate, Rect }
 
 // A square of level n is 2^n cells wide.
@@ -176,48 +176,8 @@ pub fn Square.part_at(self, x: Coordinate, y: Coordinate, level: Level) -> Squar
   Square { x: x >> level << level, y: y >> level << level, level, turn, start }
 }
 
-// Returns the numbers of a rectangle's cells. The work grows with its perimeter, not its area.
-pub fn cells_of(rect: Rect) -> Cells {
-  claim every cell: Cell {
-    if rect.has(cell) { result.holds(number(cell)) }
-  }
-
-  var cells = Cells()
-  cover(whole_grid, rect, edit cells)
-  cells
-}
-
 pub fn number_of(x: Coordinate, y: Coordinate) -> Position {
   claim result == number(Cell { x, y })
 
   square_at(x, y, 0).start
-}
-
-fn cover(square: Square, rect: Rect, edit cells: Cells) {
-  proved require square.is_on_curve()
-  claim every at: Int {
-    if (old cells).holds(at) { cells.holds(at) }
-  }
-
-  claim every cell: Cell {
-    if rect.has(cell) and square.has(cell) { cells.holds(number(cell)) }
-  }
-
-  for step in 0..4 {
-    invariant step == 0
-      or square.level > 0 and every cell: Cell {
-        if rect.has(cell) and square.has(cell) and square.step_of(cell) < step {
-          cells.holds(number(cell))
-        }
-      }
-
-    quarter = square.quarter(step)
-    proof quarter_is_on_curve(square, step)
-
-    if rect.contains(quarter.rect()) {
-      cells.push(quarter.start, quarter.end())
-    } else if rect.overlaps(quarter.rect()) {
-      cover(quarter, rect, edit cells)
-    }
-  }
 }

@@ -1,4 +1,4 @@
-import ./plain { Plot, Site }
+import ./plain
 
 test "the first sixteen cells, worked by hand" {
   expected = [[0, 1, 14, 15], [3, 2, 13, 12], [4, 7, 8, 11], [5, 6, 9, 10]]
@@ -18,15 +18,6 @@ test "the next cell along the curve is a neighbor" (x: Coordinate, y: Coordinate
       ((near_x, near_y)) => Rect.of(near_x, near_y, 1, 1) is some(near)
         and number_of(near.x, near.y) == next
     )
-}
-
-test "a rectangle's ranges hold just its cells" (site: Site, plot: Plot) {
-  rect = plot.at(site)
-  expect plain.numbers_in(cells_of(rect)) == plain.numbers_where(rect, (_, _) => true)
-}
-
-test "the whole grid is one range" {
-  expect cells_of(whole_grid.rect()).ranges == [cells.Range { start: 0, end: cells.curve_length }]
 }
 
 test "the square that a cell is in is the one that quartering finds" (

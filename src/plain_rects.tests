@@ -130,6 +130,30 @@ fn touches_edge(rect: Rect, outer: Rect) -> Bool {
     or rect.bottom() == outer.bottom()
 }
 
+// The way back, from a rectangle to its ranges.
+pub fn cells_of(rect: Rect) -> Cells {
+  var cells = Cells()
+  cover(curve.whole_grid, rect, edit cells)
+  cells
+}
+
+fn cover(square: Square, rect: Rect, edit cells: Cells) {
+  if rect.contains(square.rect()) {
+    cells.push(square.start, square.end())
+  } else if rect.overlaps(square.rect()) {
+    for step in 0..4 { cover(square.quarter(step), rect, edit cells) }
+  }
+}
+
+test "a rectangle's ranges hold just its cells" (site: Site, plot: Plot) {
+  rect = plot.at(site)
+  expect plain.numbers_in(cells_of(rect)) == plain.numbers_where(rect, (_, _) => true)
+}
+
+test "the whole grid is one range" {
+  expect cells_of(curve.whole_grid.rect()).ranges == [Range { start: 0, end: cells.curve_length }]
+}
+
 test "the rectangles hold each cell once" (site: Site, plot: Plot, seed: Int, tenths: u8) {
   var rng = random.new(seed), cells = Cells()
   numbers = plain.numbers_where(plot.at(site), (_, _) => rng.below(10) < tenths % 11)
@@ -138,9 +162,9 @@ test "the rectangles hold each cell once" (site: Site, plot: Plot, seed: Int, te
 }
 
 test "a rectangle comes back as one" (site: Site, plot: Plot) {
-  expect of(curve.cells_of(plot.at(site))) == [plot.at(site)]
+  expect of(cells_of(plot.at(site))) == [plot.at(site)]
 }
 
 test "the whole grid comes back as one rectangle" {
-  expect of(curve.cells_of(curve.whole_grid.rect())) == [curve.whole_grid.rect()]
+  expect of(cells_of(curve.whole_grid.rect())) == [curve.whole_grid.rect()]
 }

@@ -3,10 +3,10 @@ import random
 import time { Date }
 import server/scenarios { write_file }
 import ../cells { Cells }
-import ../curve
 import ../grid { Rect }
 import ../pbm { Mask }
 import ../plain { Plot, Site }
+import ../plain_rects
 import ../plain_view
 import ./archives { cloudy, marsh, with_index }
 import ./machine { printed, scene_file, with_tool }
@@ -166,7 +166,7 @@ fn expect_plain_view(masks: [Mask], rects: [Rect], field: Mask) {
 
   _ = printed("add ix{files}")
   write_file("field.pbm", pbm.encode(field))
-  area = plain_view.union(rects.map(curve.cells_of) + [cells_of(field)].list())
+  area = plain_view.union(rects.map(plain_rects.cells_of) + [cells_of(field)].list())
   expected = plain_view.parts(area, scenes)
   command = "find ix {rects.map(rect => "{rect}").join(" ")} --mask field.pbm"
   expect printed(command) == expected
