@@ -3,7 +3,7 @@ part proofs/area
 
 import time { Date }
 import ./blocks { Chips }
-import ./cells { Cells }
+import ./cells { CellRanges }
 import ./curve { Square }
 import ./grid { Cell, Rect }
 import ./mosaic { Mosaic }
@@ -116,12 +116,12 @@ fn Area.near(self, square: Square) -> Area {
 
 // The tiles to look for its scenes in. Outlines may be in few of those between them, as a long
 // diagonal is. Rectangles and masks just go by their bounds, which is quicker if there are many.
-pub fn Area.tiles(self) -> Cells {
+pub fn Area.tiles(self) -> CellRanges {
   claim every cell: Cell {
     if @has(cell) { result.holds(curve.number(cell)) }
   }
 
-  var tiles = Cells()
+  var tiles = CellRanges()
   if @shapes.any(shape => shape is :outline(_)) {
     @add_tiles(curve.whole_grid, edit tiles)
   } else {
@@ -132,7 +132,7 @@ pub fn Area.tiles(self) -> Cells {
   tiles
 }
 
-fn Area.add_tiles(self, square: Square, edit tiles: Cells) {
+fn Area.add_tiles(self, square: Square, edit tiles: CellRanges) {
   proved require square.is_on_curve()
   claim every at: Int {
     if (old tiles).holds(at) { tiles.holds(at) }

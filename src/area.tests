@@ -1,7 +1,7 @@
 import random
 import ./fields
 import ./notes { Notes }
-import ./plain { Plot, Site }
+import ./plain { Site, SmallRect }
 import ./plain_fields
 import ./plain_rects
 import ./sampled
@@ -26,8 +26,11 @@ fn wanted_numbers(area: Area) -> List<Int> {
   found
 }
 
-test "the blocks have each cell of the rectangles, once" (site: Site, plots: (Plot, Plot, Plot)) {
-  rects = [plots.0.at(site), plots.1.at(site), plots.2.at(site)]
+test "the blocks have each cell of the rectangles, once" (
+  site: Site,
+  spots: (SmallRect, SmallRect, SmallRect),
+) {
+  rects = [spots.0.at(site), spots.1.at(site), spots.2.at(site)]
   parcels = rects.map(rect => Parcel { shape: :rect(rect) })
   area = Area.of(parcels)
   expect wanted_numbers(area) == plain.numbers_where(area.bounds(), (x, y) => {

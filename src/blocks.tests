@@ -1,5 +1,5 @@
 import random
-import ./plain { Plot, Site }
+import ./plain { Site, SmallRect }
 
 fn each_cell(check: fn(Int, Int)) {
   for y in 0..side {
@@ -32,8 +32,12 @@ test "a block has the cells whose numbers are in its ranges" {
   })
 }
 
-test "a rectangle or a mask gives a block just its own cells" (site: Site, plot: Plot, seed: Int) {
-  bounds = Rect { ..plot.at(site), width: 1 + 5 * plot.extra_width }
+test "a rectangle or a mask gives a block just its own cells" (
+  site: Site,
+  spot: SmallRect,
+  seed: Int,
+) {
+  bounds = Rect { ..spot.at(site), width: 1 + 5 * spot.extra_width }
   var rng = random.new(seed)
   stride = pbm.row_size(bounds)
   mask = Mask {

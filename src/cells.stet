@@ -9,27 +9,27 @@ pub type Position = Int where 0 <= it <= curve_length
 pub data Range { start: Position, end: Position } where start < end
 
 // The ranges are in order and never touch, so a set can be written in only one way.
-pub type Cells { pub readonly ranges: List<Range> = [] }
+pub type CellRanges { pub readonly ranges: List<Range> = [] }
   claim every j in 0..@ranges.size {
     every i in 0..j { @ranges[i].end < @ranges[j].start }
   }
 
-pub Cells is Equal
+pub CellRanges is Equal
 
-pub fn Cells.new() -> Cells { Cells {} }
+pub fn CellRanges.new() -> CellRanges { CellRanges {} }
 
 // What it means for a cell to be in the set.
-pub spec fn Cells.holds(self, cell: Int) -> Bool {
+pub spec fn CellRanges.holds(self, cell: Int) -> Bool {
   any range in @ranges { range.start <= cell < range.end }
 }
 
 // The position just after the last cell.
-pub fn Cells.end(self) -> Position {
+pub fn CellRanges.end(self) -> Position {
   if @ranges.last() is some(last) { last.end } else { 0 }
 }
 
 // Whether any cell is in this range.
-pub fn Cells.meets(self, start: Position, end: Position) -> Bool {
+pub fn CellRanges.meets(self, start: Position, end: Position) -> Bool {
   require start < end
   claim result == any range in @ranges { range.start < end and start < range.end }
 
@@ -38,7 +38,7 @@ pub fn Cells.meets(self, start: Position, end: Position) -> Bool {
 }
 
 // Adds a range that comes after all the cells so far.
-pub inline fn Cells.push(edit self, start: Position, end: Position) {
+pub inline fn CellRanges.push(edit self, start: Position, end: Position) {
   require @end() <= start < end
   claim every cell: Int {
     @holds(cell) == ((old self).holds(cell) or start <= cell < end)

@@ -79,12 +79,12 @@ fn Job.first_days(self, request: Request) -> List<Date> {
 }
 
 // Returns the cells that start on each of its first days. One that parcels share has the earliest.
-fn Job.cells_by_day(self, first_days: [Date], request: Request) -> List<CellSet> {
+fn Job.cells_by_day(self, first_days: [Date], request: Request) -> List<CellBits> {
   proved require @is_sound(request) and @square.level == mosaic_level
   proved require are_days_of(first_days, self, request)
   claim result.size == first_days.size and are_starting(result, self, first_days, request)
 
-  var earlier = CellSet(), starting = List<CellSet>()
+  var earlier = CellBits(), starting = List<CellBits>()
   for day_count, first_day in first_days {
     invariant starting.size == day_count and are_starting(starting, self, first_days, request)
     invariant every cell: Cell {

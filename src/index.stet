@@ -19,7 +19,7 @@ import system { Disk }
 import time { Date }
 import ./blocks
 import ./catalog { Catalog, Name, Scene, Shelf, Stored }
-import ./cells { Cells }
+import ./cells { CellRanges }
 import ./curve
 import ./grid { Cell, Rect }
 import ./intake { Encoded }
@@ -192,7 +192,7 @@ pub fn all_scenes(folder: Path) -> List<Scene> {
 
 // Returns the scenes that may have seen some of this ground in these tiles, in the order that they
 // were added. Their patches in other tiles may be left out.
-pub fn Ranges.scenes_over(self, contents: Catalog, ground: Rect, tiles: Cells) -> List<Scene> {
+pub fn Ranges.scenes_over(self, contents: Catalog, ground: Rect, tiles: CellRanges) -> List<Scene> {
   var cards = List<(Size, Scene)>()
   for each in contents.shelves {
     @each_card(

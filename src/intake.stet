@@ -36,14 +36,14 @@ pub fn read(path: Path) -> Picture {
 }
 
 fn decode(file: [u8]) -> Picture {
-  heading = pbm.decode_heading(file)
-  bands = if heading.is_binary_of_size(file.size) {
-    trace.bands_in(heading.bounds, file[heading.size..])
+  header = pbm.decode_header(file)
+  bands = if header.is_binary_of_size(file.size) {
+    trace.bands_in(header.bounds, file[header.size..])
   } else {
-    trace.bands_in(heading.bounds, pbm.decode(file).rows)
+    trace.bands_in(header.bounds, pbm.decode(file).rows)
   }
 
-  Picture { bounds: heading.bounds, date: heading.date, tiles: trace.tiles_of(bands).map(encode) }
+  Picture { bounds: header.bounds, date: header.date, tiles: trace.tiles_of(bands).map(encode) }
 }
 
 // Bands are read in groups that share a buffer, and this many groups keep the cores evenly busy.
@@ -53,10 +53,10 @@ const max_groups = 12
 // a sound binary PBM, and leaves it to `decode` to say what's wrong with any other.
 fn read_in_bands(file: io.File) -> Picture? {
   start = try file.read_exact(0, usual_header_size)
-  heading = pbm.decode_heading(start) catch _ { return none }
-  if not heading.is_binary_of_size(file.size()) { return none }
+  header = pbm.decode_header(start) catch _ { return none }
+  if not header.is_binary_of_size(file.size()) { return none }
 
-  bounds = heading.bounds
+  bounds = header.bounds
   stride = pbm.row_size(bounds)
   grounds = trace.bands_of(bounds)
   groups = cores.map(grounds.chunks(grounds.size.ceil_div(max_groups)).list(), group => {
@@ -64,7 +64,7 @@ fn read_in_bands(file: io.File) -> Picture? {
     group.map(ground => {
       buffer.grow_to(ground.height * stride, 0)
       edit rows = buffer[..ground.height * stride]
-      at = heading.size + (ground.y - bounds.y) * stride
+      at = header.size + (ground.y - bounds.y) * stride
       if file.read_at(at, edit rows) < rows.size { fail file.error(:changed) }
       trace.band(ground, rows)
     })
@@ -72,7 +72,7 @@ fn read_in_bands(file: io.File) -> Picture? {
 
   var bands = List<Band>()
   for group in take groups { bands.append(group) }
-  Picture { bounds, date: heading.date, tiles: parallel.map(trace.tiles_of(bands), encode) }
+  Picture { bounds, date: header.date, tiles: parallel.map(trace.tiles_of(bands), encode) }
 }
 
 fn encode(traced: Traced) -> Encoded {

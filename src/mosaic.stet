@@ -146,24 +146,24 @@ pub fn Mosaic.want(edit self, block: Square, cells: Chips) {
   @missing.push(cells)
 }
 
-// Some cells, by their blocks' top left cells.
-pub type CellSet { by_block: Map<(Int, Int), Chips> = Map() }
+// A set of cells, as the bits of each block. A block's key is its top left cell.
+pub type CellBits { by_block: Map<(Int, Int), Chips> = Map() }
 
-pub spec fn CellSet.has(self, cell: Cell) -> Bool {
+pub spec fn CellBits.has(self, cell: Cell) -> Bool {
   opaque
 
   @by_block.get((cell.x / 64 * 64, cell.y / 64 * 64)) is some(cells)
     and blocks.in_chips(cells, cell)
 }
 
-pub fn CellSet.new() -> CellSet {
+pub fn CellBits.new() -> CellBits {
   claim every cell: Cell { not result.has(cell) }
 
-  CellSet {}
+  CellBits {}
 }
 
 // Adds some of a block's cells, and returns those that are new.
-fn CellSet.add(edit self, hole: Hole, cells: Chips) -> Chips {
+fn CellBits.add(edit self, hole: Hole, cells: Chips) -> Chips {
   claim every cell: Cell {
     @has(cell) == ((old self).has(cell) or (hole.has(cell) and blocks.in_chips(cells, cell)))
   }
@@ -186,13 +186,13 @@ fn CellSet.add(edit self, hole: Hole, cells: Chips) -> Chips {
 }
 
 // The same, for all that a mosaic lacks.
-pub fn CellSet.add_all(edit self, mosaic: Mosaic) -> CellSet {
+pub fn CellBits.add_all(edit self, mosaic: Mosaic) -> CellBits {
   claim every cell: Cell {
     @has(cell) == ((old self).has(cell) or mosaic.lacks(cell))
       and result.has(cell) == (mosaic.lacks(cell) and not (old self).has(cell))
   }
 
-  var added = CellSet()
+  var added = CellBits()
   for i, hole in mosaic.holes {
     invariant every cell: Cell {
       is_done = any_lacks(mosaic.holes, i, mosaic.missing, cell)
@@ -360,7 +360,7 @@ inline fn take_clear(edit missing: Chips, edit clear: Chips) {
 }
 
 // Passes on those of a set's cells that no scene has supplied, and keeps wanting the others.
-pub simd fn Mosaic.give_up(edit self, set: CellSet, rank: Size, detail: Detail, edit into: Notes) {
+pub simd fn Mosaic.give_up(edit self, set: CellBits, rank: Size, detail: Detail, edit into: Notes) {
   claim has_passed_on(old self, self, rank, (old into).parts(), into.parts())
   claim every cell: Cell {
     @lacks(cell) == ((old self).lacks(cell) and not set.has(cell))

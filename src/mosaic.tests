@@ -53,7 +53,7 @@ test "a range may end or start just where a block does" {
 }
 
 test "only the first mosaic to add a cell to a set has it as new" {
-  var set = CellSet()
+  var set = CellBits()
   cases: List<(List<u32>, List<Int>)> = [
     ([4095, 4097], [4095, 4096]),
     ([4095, 4099], [4097, 4098]),
@@ -70,7 +70,7 @@ test "only the first mosaic to add a cell to a set has it as new" {
 }
 
 test "a cell that's given up is missing, even if an older scene has it" {
-  var mosaic = wanting([4093, 4099]), given = Notes {}, late = CellSet()
+  var mosaic = wanting([4093, 4099]), given = Notes {}, late = CellBits()
   _ = late.add_all(wanting([4094, 4200]))
   detail = sampled.every_cell(ground)
   mosaic.subtract([4095, 4097], 0, detail, edit given)

@@ -13,7 +13,7 @@ part patch_format, proofs/patch, proofs/patch_writing
 
 import crc
 import io
-import ./cells { Cells, Position }
+import ./cells { CellRanges, Position }
 import ./curve
 import ./grid { Cell }
 
@@ -35,7 +35,7 @@ pub spec fn tile_of(cell: Cell) -> Int { curve.number(cell) / tile_cells }
 pub spec fn offset_of(cell: Cell) -> Int { curve.number(cell) % tile_cells }
 
 // Whether a set has cells in any tile from `first` up to but not including `end`.
-pub fn has_tile_in(set: Cells, first: Int, end: Int) -> Bool {
+pub fn has_tile_in(set: CellRanges, first: Int, end: Int) -> Bool {
   claim every cell: Cell {
     if set.holds(curve.number(cell)) and 0 <= first <= tile_of(cell) < end { result }
   }

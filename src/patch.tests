@@ -4,15 +4,15 @@ import system { FakeDisk }
 
 with Fs, Disk, FileInfo, FileControl = FakeDisk.new()
 
-fn stretch(start: Position, end: Position) -> Cells {
-  var cells = Cells()
+fn stretch(start: Position, end: Position) -> CellRanges {
+  var cells = CellRanges()
   cells.push(start, end)
   cells
 }
 
 // Ranges whose gaps and lengths take from one to three bytes.
-fn scattered(tile: Tile, count: Int, seed: Int) -> Cells {
-  var rng = random.new(seed), cells = Cells(), at = tile_start(tile)
+fn scattered(tile: Tile, count: Int, seed: Int) -> CellRanges {
+  var rng = random.new(seed), cells = CellRanges(), at = tile_start(tile)
   for _ in 0..count {
     start = at + 1 + rng.below(1 << rng.below(16))
     at = start + 1 + rng.below(1 << rng.below(16))
@@ -22,13 +22,13 @@ fn scattered(tile: Tile, count: Int, seed: Int) -> Cells {
   cells
 }
 
-fn encode_cells(clear: Cells, tile: Tile) -> (Patch, List<u8>) {
+fn encode_cells(clear: CellRanges, tile: Tile) -> (Patch, List<u8>) {
   cells = clear.ranges.flat_map(range => [range.start, range.end].list())
   encode(cells.map(cell => u32(cell - tile_start(tile))), tile)
 }
 
 // The format, a number at a time.
-fn plain_bytes(clear: Cells, tile: Tile) -> List<u8> {
+fn plain_bytes(clear: CellRanges, tile: Tile) -> List<u8> {
   var table = List<u8>(), blocks = List<u8>()
   for ranges in clear.ranges.chunks(128) {
     var block = List<u8>(), previous_end = ranges[0].start
@@ -48,8 +48,8 @@ fn plain_bytes(clear: Cells, tile: Tile) -> List<u8> {
 }
 
 // Reads the ranges for some single cells, or with none, for the whole tile.
-fn read_from(patch: Patch, bytes: [u8], wanted: [Int] = []) -> Cells {
-  var reader = Reader(), cells = Cells()
+fn read_from(patch: Patch, bytes: [u8], wanted: [Int] = []) -> CellRanges {
+  var reader = Reader(), cells = CellRanges()
   (offsets, width) = if wanted.is_empty() {
     ([u32(0)].list(), tile_cells)
   } else {

@@ -43,10 +43,11 @@ const blanks = ascii_set(" \t\r\n\u{b}\u{c}")
 const digits = ascii_set("0123456789")
 const line_ends = ascii_set("\r\n")
 
-type Header { rest: [u8], origin: (Int, Int)? = none, date: Date? = none }
+// The part of a file that hasn't been read, and what the header's comments have said so far.
+type HeaderReader { rest: [u8], origin: (Int, Int)? = none, date: Date? = none }
 
 // Reads the comment that's next, up to the end of its line.
-fn Header.read_comment(edit self) {
+fn HeaderReader.read_comment(edit self) {
   size = @rest.find_in_or_end(line_ends)
   comment = @rest[1..size].trim()
   if comment.strip_prefix("origin:") is some(value) {
@@ -60,7 +61,7 @@ fn Header.read_comment(edit self) {
   @rest = @rest[size..]
 }
 
-fn Header.read_number(edit self) -> Int {
+fn HeaderReader.read_number(edit self) -> Int {
   loop {
     @rest = @rest[@rest.skip(0, blanks)..]
     if not @rest.starts_with("#") { break }
@@ -74,34 +75,34 @@ fn Header.read_number(edit self) -> Int {
 }
 
 // What a picture's header says, and how many bytes it takes.
-pub data Heading { bounds: Rect, date: Date?, is_plain: Bool, size: Size }
+pub data Header { bounds: Rect, date: Date?, is_plain: Bool, size: Size }
 
 // Whether a file of this size has just the rows of a mask after its header.
-pub fn Heading.is_binary_of_size(self, file_size: Size) -> Bool {
+pub fn Header.is_binary_of_size(self, file_size: Size) -> Bool {
   not @is_plain and file_size - @size == row_size(@bounds) * @bounds.height
 }
 
 // This needs only the start of the file, and fails if that ends before the header does.
-pub fn decode_heading(file: [u8]) -> Heading {
+pub fn decode_header(file: [u8]) -> Header {
   is_plain = file.starts_with("P1")
   if not is_plain and not file.starts_with("P4") { fail Problem.not_pbm }
 
-  var header = Header { rest: file[2..] }
-  width = header.read_number()
-  height = header.read_number()
-  if header.rest.starts_with("#") { header.read_comment() }
+  var reader = HeaderReader { rest: file[2..] }
+  width = reader.read_number()
+  height = reader.read_number()
+  if reader.rest.starts_with("#") { reader.read_comment() }
 
   // Just one blank ends the header, since a binary picture's first byte may look like another.
-  blank = header.rest.first() else fail Problem.bad_cells
+  blank = reader.rest.first() else fail Problem.bad_cells
   if not blanks.has(blank) { fail Problem.bad_size }
 
-  (x, y) = header.origin else fail Problem.bad_origin
+  (x, y) = reader.origin else fail Problem.bad_origin
   bounds = Rect.of(x, y, width, height) else fail Problem.off_grid
-  Heading { bounds, date: header.date, is_plain, size: file.size - header.rest.size + 1 }
+  Header { bounds, date: reader.date, is_plain, size: file.size - reader.rest.size + 1 }
 }
 
 pub fn decode(file: [u8]) -> Mask {
-  Heading { bounds, date, is_plain, size } = decode_heading(file)
+  Header { bounds, date, is_plain, size } = decode_header(file)
   body = file[size..]
   rows = if is_plain { pack_digits(body, bounds) } else { copy body }
   if rows.size != row_size(bounds) * bounds.height { fail Problem.bad_cells }

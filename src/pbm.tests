@@ -17,9 +17,9 @@ test "a binary picture whose first byte looks like a blank" {
 
 test "a header that's cut short is never taken for a whole one" {
   header = "P4\n# origin: 100,200\n19 12# date: 2026-06-01\n"
-  expect decode_heading(header).size == header.size
+  expect decode_header(header).size == header.size
   for size in 0..header.size {
-    expect (decode_heading(header[..size]) catch _ { none }) is none
+    expect (decode_header(header[..size]) catch _ { none }) is none
   }
 }
 

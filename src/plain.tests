@@ -1,6 +1,6 @@
 // Slow and obvious versions for the tests, which share no logic with the program.
 import random
-import ./cells { Cells }
+import ./cells { CellRanges }
 import ./grid { Rect }
 import ./pbm { Mask }
 
@@ -40,7 +40,7 @@ pub fn cell_of(number: Int) -> (Int, Int) {
 }
 
 // Divides a set into squares, each of which is one stretch of the curve.
-fn squares_of(cells: Cells) -> List<Rect> {
+fn squares_of(cells: CellRanges) -> List<Rect> {
   var squares = List<Rect>()
   for range in cells.ranges {
     var start: Int = range.start
@@ -57,7 +57,7 @@ fn squares_of(cells: Cells) -> List<Rect> {
 }
 
 // Returns a mask with just these cells, and a margin of cloud. The bits that pad its rows are set.
-pub fn mask_of(cells: Cells, margin: Int) -> Mask {
+pub fn mask_of(cells: CellRanges, margin: Int) -> Mask {
   squares = squares_of(cells)
   var tight = squares[0]
   for square in squares { tight = tight.spanning(square) }
@@ -98,14 +98,14 @@ pub table Part | cell_count: Int {
 }
 
 // The cells between the first two of these numbers, the next two, and so on.
-pub fn cells_between(edges: [Int]) -> Cells {
-  var cells = Cells()
+pub fn cells_between(edges: [Int]) -> CellRanges {
+  var cells = CellRanges()
   for pair in edges.chunks(2) { cells.push(pair[0], pair[1]) }
   cells
 }
 
 // A few ranges near where two parts meet. Most start and end at or beside the end of some part.
-pub fn ranges_at_seam(part: Part, edit rng: random.Rng) -> Cells {
+pub fn ranges_at_seam(part: Part, edit rng: random.Rng) -> CellRanges {
   seam = (1 << 24) * rng.between(1, (1 << 24) - 2) + part.cell_count * rng.below(256) % (1 << 24)
   var edges = Set<Int>()
   count = 2 * rng.between(1, 6)
@@ -133,7 +133,7 @@ pub fn numbers_where(rect: Rect, keep: fn(Int, Int) -> Bool) -> List<Int> {
   numbers.sorted()
 }
 
-pub fn numbers_in(cells: Cells) -> List<Int> {
+pub fn numbers_in(cells: CellRanges) -> List<Int> {
   var numbers = List<Int>()
   for range in cells.ranges {
     for number in range.start..range.end { numbers.push(number) }
@@ -154,22 +154,22 @@ pub table Site | x: Int     | y: Int {
 pub type Small = Int where 0 <= it < 24
 
 // A small rectangle near a site.
-pub data Plot { x: Small, y: Small, extra_width: Small, extra_height: Small }
+pub data SmallRect { x: Small, y: Small, extra_width: Small, extra_height: Small }
 
-pub fn Plot.at(self, site: Site) -> Rect {
+pub fn SmallRect.at(self, site: Site) -> Rect {
   Rect { x: site.x + @x, y: site.y + @y, width: 1 + @extra_width, height: 1 + @extra_height }
 }
 
 // The cells of a rectangle that pass a test.
-pub fn cells_where(rect: Rect, keep: fn(Int, Int) -> Bool) -> Cells {
-  var cells = Cells()
+pub fn cells_where(rect: Rect, keep: fn(Int, Int) -> Bool) -> CellRanges {
+  var cells = CellRanges()
   for number in numbers_where(rect, keep) { cells.push(number, number + 1) }
   cells
 }
 
 // A set of the cells 0 to 15, with a bit for each.
-pub fn from_bits(bits: u16) -> Cells {
-  var cells = Cells()
+pub fn from_bits(bits: u16) -> CellRanges {
+  var cells = CellRanges()
   for cell in 0..16 {
     if (bits >> cell) & 1 == 1 { cells.push(cell, cell + 1) }
   }

@@ -4,16 +4,16 @@
 // as bits. On the way back up, it joins rectangles that share a whole side, so cells that form one
 // rectangle always come out as one.
 import random
-import ./cells { Cells, Range }
+import ./cells { CellRanges, Range }
 import ./curve { Square }
 import ./grid { Rect }
-import ./plain { Plot, Site }
+import ./plain { Site, SmallRect }
 
 // `open` has the rectangles that touch the edge of a finished square, and so may still grow.
 type Walk { rest: [Range], open: List<Rect> = [], done: List<Rect> = [] }
 
 // Returns rectangles that hold just these cells and don't overlap, from north to south.
-pub fn of(cells: Cells) -> List<Rect> {
+pub fn of(cells: CellRanges) -> List<Rect> {
   var walk = Walk { rest: cells.ranges }
   walk.visit(curve.whole_grid)
 
@@ -131,13 +131,13 @@ fn touches_edge(rect: Rect, outer: Rect) -> Bool {
 }
 
 // The way back, from a rectangle to its ranges.
-pub fn cells_of(rect: Rect) -> Cells {
-  var cells = Cells()
+pub fn cells_of(rect: Rect) -> CellRanges {
+  var cells = CellRanges()
   cover(curve.whole_grid, rect, edit cells)
   cells
 }
 
-fn cover(square: Square, rect: Rect, edit cells: Cells) {
+fn cover(square: Square, rect: Rect, edit cells: CellRanges) {
   if rect.contains(square.rect()) {
     cells.push(square.start, square.end())
   } else if rect.overlaps(square.rect()) {
@@ -145,8 +145,8 @@ fn cover(square: Square, rect: Rect, edit cells: Cells) {
   }
 }
 
-test "a rectangle's ranges hold just its cells" (site: Site, plot: Plot) {
-  rect = plot.at(site)
+test "a rectangle's ranges hold just its cells" (site: Site, spot: SmallRect) {
+  rect = spot.at(site)
   expect plain.numbers_in(cells_of(rect)) == plain.numbers_where(rect, (_, _) => true)
 }
 
@@ -154,15 +154,15 @@ test "the whole grid is one range" {
   expect cells_of(curve.whole_grid.rect()).ranges == [Range { start: 0, end: cells.curve_length }]
 }
 
-test "the rectangles hold each cell once" (site: Site, plot: Plot, seed: Int, tenths: u8) {
-  var rng = random.new(seed), cells = Cells()
-  numbers = plain.numbers_where(plot.at(site), (_, _) => rng.below(10) < tenths % 11)
+test "the rectangles hold each cell once" (site: Site, spot: SmallRect, seed: Int, tenths: u8) {
+  var rng = random.new(seed), cells = CellRanges()
+  numbers = plain.numbers_where(spot.at(site), (_, _) => rng.below(10) < tenths % 11)
   for number in numbers { cells.push(number, number + 1) }
   expect of(cells).flat_map(rect => plain.numbers_where(rect, (_, _) => true)).sorted() == numbers
 }
 
-test "a rectangle comes back as one" (site: Site, plot: Plot) {
-  expect of(cells_of(plot.at(site))) == [plot.at(site)]
+test "a rectangle comes back as one" (site: Site, spot: SmallRect) {
+  expect of(cells_of(spot.at(site))) == [spot.at(site)]
 }
 
 test "the whole grid comes back as one rectangle" {

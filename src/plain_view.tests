@@ -1,15 +1,15 @@
 // The plain way to answer a request, which subtracts whole lists of ranges from each other.
-import ./cells { Cells, Range }
+import ./cells { CellRanges, Range }
 import ./plain { from_bits }
 import ./plain_rects
 
-fn count(set: Cells) -> Int { set.ranges.sum(range => range.end - range.start) }
+fn count(set: CellRanges) -> Int { set.ranges.sum(range => range.end - range.start) }
 
 // Returns the cells that are in any of the sets.
-pub fn union(take sets: List<Cells>) -> Cells {
+pub fn union(take sets: List<CellRanges>) -> CellRanges {
   if sets.size == 1 { return sets.remove(0) }
 
-  var ranges = List<Range>(), all = Cells()
+  var ranges = List<Range>(), all = CellRanges()
   for set in take sets { ranges.extend(set.ranges) }
   ranges.sort_by_int(range => range.start)
   for range in ranges {
@@ -20,8 +20,8 @@ pub fn union(take sets: List<Cells>) -> Cells {
 }
 
 // Returns the cells that are also in `other`, and those that aren't.
-pub fn split(whole: Cells, other: Cells) -> (Cells, Cells) {
-  var inside = Cells(), outside = Cells(), next = 0
+pub fn split(whole: CellRanges, other: CellRanges) -> (CellRanges, CellRanges) {
+  var inside = CellRanges(), outside = CellRanges(), next = 0
   for range in whole.ranges {
     var at = range.start
     while at < range.end {
@@ -43,14 +43,14 @@ pub fn split(whole: Cells, other: Cells) -> (Cells, Cells) {
   (inside, outside)
 }
 
-fn section(title: Str, set: Cells) -> Text {
+fn section(title: Str, set: CellRanges) -> Text {
   var text = "{title}: {count(set)} {if count(set) == 1 { "cell" } else { "cells" }}\n"
   for rect in plain_rects.of(set) { text.add("  {rect}\n") }
   text
 }
 
 // What `find` has to print for an area, given each scene's title and clear cells, newest first.
-pub fn parts(area: Cells, scenes: [(Text, Cells)]) -> Text {
+pub fn parts(area: CellRanges, scenes: [(Text, CellRanges)]) -> Text {
   var missing = area, text = ""
   for (title, clear) in scenes {
     (supplied, rest) = split(missing, clear)
@@ -76,7 +76,7 @@ test "every pair of small sets splits as their bits do" {
 }
 
 test "the whole curve can be split" {
-  var all = Cells()
+  var all = CellRanges()
   all.push(0, cells.curve_length)
   (inside, outside) = split(all, from_bits(0b110))
   expect count(inside) == 2 and count(outside) == cells.curve_length - 2

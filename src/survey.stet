@@ -13,7 +13,7 @@ import ./grid { Cell, Rect }
 import ./index
 import ./ledger { Ledger, Part }
 import ./links
-import ./mosaic { CellSet, Mosaic }
+import ./mosaic { CellBits, Mosaic }
 import ./notes { Detail, Findings, Notes }
 import ./patch
 import ./seams

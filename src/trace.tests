@@ -1,5 +1,5 @@
 import random
-import ./cells { Cells }
+import ./cells { CellRanges }
 import ./pbm { Mask }
 import ./plain { Part, Site }
 
@@ -13,8 +13,8 @@ fn random_mask(bounds: Rect, seed: Int, density: F64) -> Mask {
   Mask { bounds, date: none, rows }
 }
 
-fn cells_in(mask: Mask) -> Cells {
-  var cells = Cells()
+fn cells_in(mask: Mask) -> CellRanges {
+  var cells = CellRanges()
   for traced in tiles_of(bands_in(mask.bounds, mask.rows)) {
     (start, edges) = (patch.tile_start(traced.tile), traced.edges())
     for i in 1..edges.size { expect edges[i - 1] < edges[i] }
@@ -38,10 +38,10 @@ fn expect_plain_cells(mask: Mask) {
 
 test "small masks give the same cells as a plain version" (
   site: Site,
-  plot: plain.Plot,
+  spot: plain.SmallRect,
   seed: Int,
 ) {
-  expect_plain_cells(random_mask(plot.at(site), seed, 0.5))
+  expect_plain_cells(random_mask(spot.at(site), seed, 0.5))
 }
 
 test "masks of many blocks give the plain version's cells, from all cloud to all clear" {
@@ -68,7 +68,7 @@ test "a mask can reach the grid's last cell" {
 
 // Random clouds almost never leave a whole chip as cloud or as clear ground, so the masks below are
 // painted from ranges, which tracing has to give back.
-fn expect_same_ranges(cells: Cells, margin: Int) {
+fn expect_same_ranges(cells: CellRanges, margin: Int) {
   expect cells_in(plain.mask_of(cells, margin)) == cells
 }
 

@@ -1,11 +1,11 @@
 // What a view and a map have to be, a cell at a time, and how to read them back from the output.
 import ../grid { Rect }
-import ../plain { Plot }
+import ../plain { SmallRect }
 
 // With so few days, scenes often share one, or fall on the end of a date range.
 pub type Day = Int where 1 <= it <= 4
 pub type Quarters = Int where 0 <= it <= 4
-pub data Shot { plot: Plot, day: Day, clear_quarters: Quarters }
+pub data Shot { spot: SmallRect, day: Day, clear_quarters: Quarters }
 pub type Shots = List<Shot> where 1 <= it.size <= 8
 pub type Ground = Set<(Int, Int)>
 

@@ -2,10 +2,10 @@
 import random
 import time { Date }
 import server/scenarios { write_file }
-import ../cells { Cells }
+import ../cells { CellRanges }
 import ../grid { Rect }
 import ../pbm { Mask }
-import ../plain { Plot, Site }
+import ../plain { Site, SmallRect }
 import ../plain_rects
 import ../plain_view
 import ./archives { cloudy, marsh, with_index }
@@ -76,7 +76,7 @@ test "of two scenes with one date, the one that was added later wins" with scena
 
 // Writes a scene with random clouds, and returns its clear cells.
 fn write_shot(name: Str, shot: Shot, site: Site, edit rng: random.Rng) -> Ground {
-  rect = shot.plot.at(site)
+  rect = shot.spot.at(site)
   var clear = Ground(), rows = List<Text>()
   for y in rect.y..rect.y + rect.height {
     var row = ""
@@ -119,11 +119,11 @@ fn expect_model_view(site: Site, shots: [Shot], areas: [Rect], from: Day, to: Da
 test "the whole output matches a cell-by-cell model" (
   site: Site,
   shots: Shots,
-  plots: (Plot, Plot),
+  spots: (SmallRect, SmallRect),
   days: (Day, Day),
   seed: Int,
 ) with scenarios {
-  areas = [plots.0.at(site), plots.1.at(site)]
+  areas = [spots.0.at(site), spots.1.at(site)]
   (from, to) = (min(days.0, days.1), max(days.0, days.1))
   with_tool(() => expect_model_view(site, shots, areas, from, to, seed))
 }
@@ -133,7 +133,7 @@ test "the output matches the model where so many scenes crowd a tile that they'r
   site = each(Site.all)
   var rng = random.new(1)
   shots = List.filled_by(200, _ => Shot {
-    plot: Plot {
+    spot: SmallRect {
       x: rng.below(24),
       y: rng.below(24),
       extra_width: rng.below(6),
@@ -147,7 +147,7 @@ test "the output matches the model where so many scenes crowd a tile that they'r
   with_tool(() => expect_model_view(site, shots, [area], 1, 4, 1))
 }
 
-fn cells_of(mask: Mask) -> Cells {
+fn cells_of(mask: Mask) -> CellRanges {
   bounds = mask.bounds
   plain.cells_where(bounds, (x, y) => {
     (column, row) = (x - bounds.x, y - bounds.y)
@@ -157,7 +157,7 @@ fn cells_of(mask: Mask) -> Cells {
 
 // Adds these scenes, oldest first, and compares all that's printed for some rectangles and a mask.
 fn expect_plain_view(masks: [Mask], rects: [Rect], field: Mask) {
-  var scenes = List<(Text, Cells)>(), files = ""
+  var scenes = List<(Text, CellRanges)>(), files = ""
   for i, mask in masks {
     write_file("s{i}.pbm", pbm.encode(Mask { ..mask, date: Date.of(2026, 6, 1) }))
     files.add(" s{i}.pbm")

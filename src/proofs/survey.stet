@@ -49,7 +49,7 @@ spec fn Request.starts_by(self, day: Date, cell: Cell) -> Bool {
 }
 
 // Whether each set has the cells that its day is the first to have.
-spec fn are_starting(sets: [CellSet], job: Job, days: [Date], request: Request) -> Bool {
+spec fn are_starting(sets: [CellBits], job: Job, days: [Date], request: Request) -> Bool {
   every k in 0..sets.size {
     every cell: Cell {
       sets[k].has(cell)
