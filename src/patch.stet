@@ -1,16 +1,17 @@
 // Stores the clear cells that one scene has in one tile, as gap-coded ranges with skip points.
 //
 // A tile is a square of 4096 by 4096 cells, and so is one stretch of the curve. A patch's ranges
-// are written in blocks of 128, after a table that has a skip point for each block:
+// are written in segments of 128, after a table that has a skip point for each segment:
 //
-//   skip point  three little-endian u32s: the block's first cell, counted from the tile's first;
-//               where the block's bytes end, counted from the table's end; and their CRC-32C
-//   block       two LEB128 numbers for each range: the gap since the end of the range before it, or
+//   skip point  three little-endian u32s: the segment's first cell, counted from the tile's first;
+//               where the segment's bytes end, counted from the table's end; and their CRC-32C
+//   segment     two LEB128 numbers for each range: the gap since the end of the range before it, or
 //               since the skip point's cell, and its length
 //
-// A request reads the table, and then decodes only the blocks that it still wants cells from.
+// A request reads the table, and then decodes only the segments that it still wants cells from.
 part patch_format, proofs/patch, proofs/patch_writing
 
+import bytes { Bytes }
 import crc
 import io
 import ./cells { CellRanges, Position }
@@ -19,8 +20,8 @@ import ./grid { Cell }
 
 pub const tile_level = 12
 const tile_cells = 1 << (2 * tile_level)
-const block_ranges = 128
-const block_edges = 2 * block_ranges
+const segment_ranges = 128
+const segment_edges = 2 * segment_ranges
 const skip_point_size = 12
 
 // Tiles are numbered along the curve too.
@@ -45,8 +46,11 @@ pub fn has_tile_in(set: CellRanges, first: Int, end: Int) -> Bool {
 }
 
 // What's needed to read a patch's bytes. The checksum is the table's, which has those of the
-// blocks.
-pub data Patch { tile: Tile, block_count: u32, size: u32, checksum: u32 }
+// segments.
+pub data Patch { tile: Tile, segment_count: u32, size: u32, checksum: u32 }
+
+// Catalogs store the count under the name that it first had.
+pub Patch is Bytes { segment_count as "block_count" }
 
 pub data Damaged {}
 
@@ -87,37 +91,37 @@ pub simd fn encode(edges: [u32], tile: Tile) -> (Patch, List<u8>) {
 
   claim result.0.tile == tile and result.0.size == result.1.size
 
-  block_count = edges.size.ceil_div(block_edges)
-  table_size = block_count * skip_point_size
+  segment_count = edges.size.ceil_div(segment_edges)
+  table_size = segment_count * skip_point_size
   var bytes = List<u8>()
   bytes.reserve_exact(table_size + edges.size + edges.size / 4)
   bytes.grow_to(table_size, 0)
 
   var codes = [u32(0); 256], coded = [u8(0); 1024]
-  for i in 0..block_count {
-    // Each block so far can be found by its skip point, and decodes to its own edges.
+  for i in 0..segment_count {
+    // Each segment so far can be found by its skip point, and decodes to its own edges.
     invariant if are_ranges(edges) and are_within(edges, 0, tile_cells) {
-      has_blocks(bytes, table_size, edges, i)
+      has_segments(bytes, table_size, edges, i)
     }
 
     spec earlier = bytes
-    block = edges[i * block_edges..min((i + 1) * block_edges, edges.size)]
-    size = encode_block(block, edit codes, edit coded)
+    segment = edges[i * segment_edges..min((i + 1) * segment_edges, edges.size)]
+    size = encode_segment(segment, edit codes, edit coded)
     bytes.extend(coded[..size])
     put_skip_point(
       edit bytes,
       i,
-      block[0],
+      segment[0],
       u32(bytes.size - table_size),
       crc.crc32c(0, coded[..size]),
     )
     proof if are_ranges(edges) and are_within(edges, 0, tile_cells) {
-      adds_block(bytes, earlier, coded[..size], table_size, edges, i)
+      adds_segment(bytes, earlier, coded[..size], table_size, edges, i)
     }
   }
 
   checksum = crc.crc32c(0, bytes[..table_size])
-  patch = Patch { tile, block_count: u32(block_count), size: u32(bytes.size), checksum }
+  patch = Patch { tile, segment_count: u32(segment_count), size: u32(bytes.size), checksum }
   proof if are_ranges(edges) and are_within(edges, 0, tile_cells) {
     reads_back(patch, bytes, edges)
   }
@@ -138,20 +142,20 @@ inline fn put_skip_point(edit bytes: [u8], i: Size, start: u32, end: u32, checks
 }
 
 // Returns how many bytes it wrote to `coded`. `codes` is only room.
-inline fn encode_block(block: [u32], edit codes: [u32; 256], edit coded: [u8; 1024]) -> Size {
-  require 1 <= block.size <= block_edges
+inline fn encode_segment(segment: [u32], edit codes: [u32; 256], edit coded: [u8; 1024]) -> Size {
+  require 1 <= segment.size <= segment_edges
   claim result <= coded.size
-  claim if are_in_order(block) and are_within(block, 0, tile_cells) {
-    edges_of(block[0], coded[..result]) == block
+  claim if are_in_order(segment) and are_within(segment, 0, tile_cells) {
+    edges_of(segment[0], coded[..result]) == segment
   }
 
-  for i in 1..block.size { codes[i] = block[i] - block[i - 1] }
+  for i in 1..segment.size { codes[i] = segment[i] - segment[i - 1] }
 
   codes[0] = 0
   spec gaps = codes
   var sizes = [u8(0); 256]
-  for i in 0..block_edges {
-    invariant every j in 0..block_edges {
+  for i in 0..segment_edges {
+    invariant every j in 0..segment_edges {
       if j < i { is_leb128(codes[j], sizes[j], gaps[j]) } else { codes[j] == gaps[j] }
     }
 
@@ -159,17 +163,17 @@ inline fn encode_block(block: [u32], edit codes: [u32; 256], edit coded: [u8; 10
   }
 
   var size = 0
-  for i in 0..block.size {
+  for i in 0..segment.size {
     // The bytes so far decode to the edges so far.
-    invariant if are_in_order(block) and are_within(block, 0, tile_cells) {
-      has_coded(coded[..size], block, i)
+    invariant if are_in_order(segment) and are_within(segment, 0, tile_cells) {
+      has_coded(coded[..size], segment, i)
     }
 
     spec earlier = coded[..size]
     coded.store_le32(size, codes[i])
     size += sizes[i]
-    proof if are_in_order(block) and are_within(block, 0, tile_cells) {
-      adds_number(coded[..size], earlier, block, i, codes[i], sizes[i], gaps[i])
+    proof if are_in_order(segment) and are_within(segment, 0, tile_cells) {
+      adds_number(coded[..size], earlier, segment, i, codes[i], sizes[i], gaps[i])
     }
   }
 
@@ -188,14 +192,14 @@ inline fn leb128_word(number: u32) -> (u32, u8) {
   (digits | (second << 7) | (third << 15) | (fourth << 23), u8(1 + second + third + fourth))
 }
 
-// A block of ranges that's wanted: the stretch of its tile that it speaks for, and where its bytes
-// are in the patch.
-data Block { start: u32, end: u32, from: Int, to: Int, checksum: u32 }
+// A segment of ranges that's wanted: the stretch of its tile that it speaks for, and where its
+// bytes are in the patch.
+data Segment { start: u32, end: u32, from: Int, to: Int, checksum: u32 }
 
 // Room for reading patches, which is kept from one to the next. The lists only grow.
 pub type Reader {
   bytes: List<u8> = [],
-  blocks: List<Block> = [],
+  segments: List<Segment> = [],
   padded: List<u8> = [],
   edges: List<u32> = [],
   edge_count: Size = 0,
@@ -244,21 +248,21 @@ pub fn Reader.read(edit self, file: io.File, at: Size, patch: Patch, wanted: [u3
     }
   }
 
-  table_size = Int(patch.block_count) * skip_point_size
+  table_size = Int(patch.segment_count) * skip_point_size
   if table_size > patch.size { fail Damaged {} }
   var size = if patch.size <= small_patch_size { Int(patch.size) } else { table_size }, skipped = 0
   fetch(file, at, size, edit @bytes)
   spec table = @bytes[..table_size]
-  choose_blocks(patch, @bytes[..table_size], wanted, width, edit @blocks)
+  choose_segments(patch, @bytes[..table_size], wanted, width, edit @segments)
 
-  // One read that takes in unwanted blocks is cheaper than a read for each wanted one.
-  if size < patch.size and not @blocks.is_empty() {
-    skipped = @blocks[0].from
-    size = @blocks[@blocks.size - 1].to - skipped
+  // One read that takes in unwanted segments is cheaper than a read for each wanted one.
+  if size < patch.size and not @segments.is_empty() {
+    skipped = @segments[0].from
+    size = @segments[@segments.size - 1].to - skipped
     fetch(file, at + skipped, size, edit @bytes)
   }
 
-  @edge_count = decode_blocks(@blocks, @bytes[..size], skipped, edit @padded, edit @edges)
+  @edge_count = decode_segments(@segments, @bytes[..size], skipped, edit @padded, edit @edges)
   prove every contents: List<u8> {
     if io.holds(file.name, contents) {
       are_read_from(
@@ -277,7 +281,7 @@ pub fn Reader.read(edit self, file: io.File, at: Size, patch: Patch, wanted: [u3
         bytes_between(contents, at, contents.size),
         wanted,
         width,
-        @blocks,
+        @segments,
         table,
         @bytes[..size],
         skipped,
@@ -299,22 +303,27 @@ fn fetch(file: io.File, at: Int, size: Int, edit buffer: List<u8>) {
   if file.read_at(at, edit buffer[..size]) < size { fail Damaged {} }
 }
 
-fn choose_blocks(patch: Patch, table: [u8], wanted: [u32], width: Size, edit blocks: List<Block>)
-    fails Damaged {
+fn choose_segments(
+  patch: Patch,
+  table: [u8],
+  wanted: [u32],
+  width: Size,
+  edit segments: List<Segment>,
+) fails Damaged {
   proved require are_in_order(wanted) and table.size % skip_point_size == 0
   claim if succeeds {
-    are_apart(blocks) and are_chosen(blocks, table, wanted, width, tile_cells)
+    are_apart(segments) and are_chosen(segments, table, wanted, width, tile_cells)
   }
 
   claim if succeeds {
     every offset: Int {
-      if start_of(table, 0) > offset { block_at(table, offset) == 0 }
+      if start_of(table, 0) > offset { segment_at(table, offset) == 0 }
     }
   }
 
   if crc.crc32c(0, table) != patch.checksum { fail Damaged {} }
 
-  blocks.clear()
+  segments.clear()
   var from = table.size, next = 0
   for i in 0..table.size / skip_point_size {
     invariant from == bytes_end(table, i - 1) and 0 <= next <= wanted.size
@@ -323,8 +332,9 @@ fn choose_blocks(patch: Patch, table: [u8], wanted: [u32], width: Size, edit blo
     }
 
     invariant every j in 0..next { wanted[j] + width <= start_of(table, i) }
-    invariant are_apart(blocks) and every block in blocks { block.end <= start_of(table, i) }
-    invariant are_chosen(blocks, table, wanted, width, start_of(table, i))
+    invariant are_apart(segments)
+      and every segment in segments { segment.end <= start_of(table, i) }
+    invariant are_chosen(segments, table, wanted, width, start_of(table, i))
 
     at = i * skip_point_size
     start = table.load_le32(at)
@@ -344,7 +354,7 @@ fn choose_blocks(patch: Patch, table: [u8], wanted: [u32], width: Size, edit blo
 
     if next == wanted.size { return }
     if wanted[next] < end {
-      blocks.push(Block { start, end, from, to, checksum: table.load_le32(at + 8) })
+      segments.push(Segment { start, end, from, to, checksum: table.load_le32(at + 8) })
     }
 
     from = to
@@ -352,67 +362,68 @@ fn choose_blocks(patch: Patch, table: [u8], wanted: [u32], width: Size, edit blo
 }
 
 // Returns how many edges it wrote. `bytes` are the patch's from `skipped` on.
-fn decode_blocks(
-  blocks: [Block],
+fn decode_segments(
+  segments: [Segment],
   bytes: [u8],
   skipped: Int,
   edit padded: List<u8>,
   edit edges: List<u32>,
 ) -> Size {
-  proved require are_apart(blocks) and every i in 0..min(padded.size, group_size) { padded[i] == 0 }
+  proved require are_apart(segments)
+    and every i in 0..min(padded.size, group_size) { padded[i] == 0 }
   claim every i in 0..min(padded.size, group_size) { padded[i] == 0 }
   claim edges.size >= old edges.size
   claim if succeeds {
     result <= edges.size
       and are_ranges(edges[..result])
-      and are_decoded(edges[..result], blocks, bytes, skipped)
+      and are_decoded(edges[..result], segments, bytes, skipped)
   }
 
   var count: Size = 0
-  for done, block in blocks {
+  for done, segment in segments {
     invariant every i in 0..min(padded.size, group_size) { padded[i] == 0 }
-    invariant are_within(edges[..count], 0, if done == 0 { 0 } else { blocks[done - 1].end })
+    invariant are_within(edges[..count], 0, if done == 0 { 0 } else { segments[done - 1].end })
 
-    // The edges so far are just the ranges of the blocks so far.
-    invariant are_decoded(edges[..count], blocks[..done], bytes, skipped)
+    // The edges so far are just the ranges of the segments so far.
+    invariant are_decoded(edges[..count], segments[..done], bytes, skipped)
 
     spec earlier = edges[..count]
-    coded = bytes[block.from - skipped..block.to - skipped]
-    if crc.crc32c(0, coded) != block.checksum { fail Damaged {} }
+    coded = bytes[segment.from - skipped..segment.to - skipped]
+    if crc.crc32c(0, coded) != segment.checksum { fail Damaged {} }
     room = coded.size + 2 * group_size
     padded.grow_to(room, 0)
     padded[group_size..group_size + coded.size].copy_from(coded)
     edges.grow_to(count + room, 0)
-    count += decode_block(block, padded[..room], edit edges[count..count + room])
-    proof ranges_join(earlier, edges_of(block.start, coded), block.start, block.end)
+    count += decode_segment(segment, padded[..room], edit edges[count..count + room])
+    proof ranges_join(earlier, edges_of(segment.start, coded), segment.start, segment.end)
   }
 
   count
 }
 
-// A block's bytes are decoded this many at a time.
+// A segment's bytes are decoded this many at a time.
 const group_size = 64
 
-// Returns how many edges it wrote. `coded` is the block's bytes, after a group of zeros and before
-// a group of any others. It works out what each byte adds to the position, and writes every sum,
-// but only moves on after a number's last byte, so that it needn't branch on their lengths.
-simd fn decode_block(block: Block, coded: [u8], edit edges: [u32]) -> Size fails Damaged {
+// Returns how many edges it wrote. `coded` is the segment's bytes, after a group of zeros and
+// before a group of any others. It works out what each byte adds to the position, and writes every
+// sum, but only moves on after a number's last byte, so that it needn't branch on their lengths.
+simd fn decode_segment(segment: Segment, coded: [u8], edit edges: [u32]) -> Size fails Damaged {
   require edges.size == coded.size, coded.size >= 2 * group_size
   proved require every i in 0..group_size { coded[i] == 0 }
   spec body = coded[group_size..coded.size - group_size]
-  spec all = edges_of(block.start, body)
+  spec all = edges_of(segment.start, body)
   claim if succeeds {
     result <= edges.size
       and edges[..result] == all
       and are_ranges(all)
-      and are_within(all, block.start, block.end)
+      and are_within(all, segment.start, segment.end)
   }
 
   size = coded.size - 2 * group_size
-  var count: Size = 0, position = Int(block.start), too_long = [u8(0); 64]
+  var count: Size = 0, position = Int(segment.start), too_long = [u8(0); 64]
   for group in 0..(size + group_size - 1) / group_size {
-    invariant position == block.start + distance(body, min(group * group_size, size))
-    invariant edges[..count] == first_edges(block.start, body, min(group * group_size, size))
+    invariant position == segment.start + distance(body, min(group * group_size, size))
+    invariant edges[..count] == first_edges(segment.start, body, min(group * group_size, size))
 
     first = group * group_size
     window = coded[first + group_size - 4..first + 2 * group_size]
@@ -430,8 +441,8 @@ simd fn decode_block(block: Block, coded: [u8], edit edges: [u32]) -> Size fails
     var written = u8(0)
     for k in 0..group_size {
       invariant written <= min(k, size - first)
-      invariant position == block.start + distance(body, min(first + k, size))
-      invariant earlier + sums[..written] == first_edges(block.start, body, min(first + k, size))
+      invariant position == segment.start + distance(body, min(first + k, size))
+      invariant earlier + sums[..written] == first_edges(segment.start, body, min(first + k, size))
 
       position += steps[k]
       sums[written] = u32.wrap(position)
@@ -444,11 +455,11 @@ simd fn decode_block(block: Block, coded: [u8], edit edges: [u32]) -> Size fails
   var empty_ranges = 0
   for i in 0..count / 2 { empty_ranges |= Int(edges[2 * i] == edges[2 * i + 1]) }
 
-  // Positions only grow, so if the last is in the block, none of them lost any bits.
+  // Positions only grow, so if the last is in the segment, none of them lost any bits.
   is_whole =
     too_long.all(flag => flag == 0) and coded[group_size + size - 1] < 0x80 and count % 2 == 0
-  if not is_whole or position > block.end or empty_ranges != 0 { fail Damaged {} }
-  proof edges_grow(block.start, body, size)
+  if not is_whole or position > segment.end or empty_ranges != 0 { fail Damaged {} }
+  proof edges_grow(segment.start, body, size)
   count
 }
 

@@ -29,22 +29,22 @@ fn encode_cells(clear: CellRanges, tile: Tile) -> (Patch, List<u8>) {
 
 // The format, a number at a time.
 fn plain_bytes(clear: CellRanges, tile: Tile) -> List<u8> {
-  var table = List<u8>(), blocks = List<u8>()
+  var table = List<u8>(), segments = List<u8>()
   for ranges in clear.ranges.chunks(128) {
-    var block = List<u8>(), previous_end = ranges[0].start
+    var segment = List<u8>(), previous_end = ranges[0].start
     for range in ranges {
-      leb128.put(edit block, u64(range.start - previous_end))
-      leb128.put(edit block, u64(range.end - range.start))
+      leb128.put(edit segment, u64(range.start - previous_end))
+      leb128.put(edit segment, u64(range.end - range.start))
       previous_end = range.end
     }
 
-    blocks.extend(block)
+    segments.extend(segment)
     table.put_le32(u32(ranges[0].start - tile_start(tile)))
-    table.put_le32(u32(blocks.size))
-    table.put_le32(crc.crc32c(0, block))
+    table.put_le32(u32(segments.size))
+    table.put_le32(crc.crc32c(0, segment))
   }
 
-  table + blocks
+  table + segments
 }
 
 // Reads the ranges for some single cells, or with none, for the whole tile.
@@ -68,13 +68,16 @@ fn read_from(patch: Patch, bytes: [u8], wanted: [Int] = []) -> CellRanges {
 test "the format, worked by hand" {
   var clear = stretch(tile_cells + 5, tile_cells + 8)
   clear.push(tile_cells + 10, tile_cells + 310)
-  block: List<u8> = [0, 3, 2, 0xac, 0x02]
-  table = concat([u32(5).le_bytes(), u32(5).le_bytes(), crc.crc32c(0, block).le_bytes()])
+  segment: List<u8> = [0, 3, 2, 0xac, 0x02]
+  table = concat([u32(5).le_bytes(), u32(5).le_bytes(), crc.crc32c(0, segment).le_bytes()])
   expect encode_cells(clear, 1)
-    == (Patch { tile: 1, block_count: 1, size: 17, checksum: crc.crc32c(0, table) }, table + block)
+    == (
+      Patch { tile: 1, segment_count: 1, size: 17, checksum: crc.crc32c(0, table) },
+      table + segment,
+    )
 }
 
-test "a patch reads back whole, wherever its last block ends" (tile: Tile, seed: Int) {
+test "a patch reads back whole, wherever its last segment ends" (tile: Tile, seed: Int) {
   for count in [1, 127, 128, 129, 256, 300, 2000] {
     clear = scattered(tile, count, seed)
     (patch, bytes) = encode_cells(clear, tile)
@@ -106,8 +109,8 @@ test "skipping loses no cell at either end of any range" {
   }
 }
 
-test "only the blocks with wanted cells are decoded" {
-  clear = scattered(0, 10 * block_ranges, 1)
+test "only the segments with wanted cells are decoded" {
+  clear = scattered(0, 10 * segment_ranges, 1)
   (patch, bytes) = encode_cells(clear, 0)
   wanted = [300, 900].flat_map(i => [clear.ranges[i].start, clear.ranges[i].end - 1].list())
   expect read_from(patch, bytes, wanted).ranges == clear.ranges[256..384] + clear.ranges[896..1024]
@@ -123,7 +126,7 @@ test "a flipped bit anywhere is noticed" {
 }
 
 test "a number that's too long, unfinished or out of place is refused" {
-  block: List<u8> = each(
+  segment: List<u8> = each(
     [0, 0x81, 0x80, 0x80, 0x80, 0].list(),
     [0, 1, 0x81].list(),
     [0, 1, 1].list(),
@@ -133,19 +136,21 @@ test "a number that's too long, unfinished or out of place is refused" {
       + [0xff, 0xff, 0xff, 0x7f].repeat(14)
       + [0x91, 0x80, 0x80, 0x7f, 0x80, 0x80, 0x80, 1, 1].list(),
   ).map(byte => u8(byte))
-  table = concat([u32(0).le_bytes(), u32(block.size).le_bytes(), crc.crc32c(0, block).le_bytes()])
-  size = u32(table.size + block.size)
-  patch = Patch { tile: 0, block_count: 1, size, checksum: crc.crc32c(0, table) }
-  expect read_from(patch, table + block) fails Damaged {}
+  table =
+    concat([u32(0).le_bytes(), u32(segment.size).le_bytes(), crc.crc32c(0, segment).le_bytes()])
+  size = u32(table.size + segment.size)
+  patch = Patch { tile: 0, segment_count: 1, size, checksum: crc.crc32c(0, table) }
+  expect read_from(patch, table + segment) fails Damaged {}
 }
 
 test "nonsense with the right checksums stays in its tile or is refused" (
   start: u32,
-  block: List<u8>,
+  segment: List<u8>,
 ) {
-  table = concat([start.le_bytes(), u32(block.size).le_bytes(), crc.crc32c(0, block).le_bytes()])
-  size = u32(table.size + block.size)
-  patch = Patch { tile: 0, block_count: 1, size, checksum: crc.crc32c(0, table) }
-  clear = read_from(patch, table + block) catch Damaged(_) { return }
+  table =
+    concat([start.le_bytes(), u32(segment.size).le_bytes(), crc.crc32c(0, segment).le_bytes()])
+  size = u32(table.size + segment.size)
+  patch = Patch { tile: 0, segment_count: 1, size, checksum: crc.crc32c(0, table) }
+  clear = read_from(patch, table + segment) catch Damaged(_) { return }
   expect clear.end() <= tile_cells
 }

@@ -5,8 +5,8 @@ part of patch
 pub spec fn Patch.has(self, bytes: [u8], offset: Int) -> Bool {
   opaque
 
-  table = bytes.first_items(skip_point_size * @block_count)
-  i = block_at(table, offset)
+  table = bytes.first_items(skip_point_size * @segment_count)
+  i = segment_at(table, offset)
   i < table.size / skip_point_size
     and start_of(table, i) <= offset
     and in_ranges(
@@ -31,7 +31,7 @@ spec fn number_at(table: [u8], at: Int) -> Int {
   if 0 <= at <= table.size - 4 { table.load_le32(at) } else { 0 }
 }
 
-// The offset at which a block starts, and the one before it ends.
+// The offset at which a segment starts, and the one before it ends.
 spec fn start_of(table: [u8], i: Int) -> Int {
   if i < table.size / skip_point_size { number_at(table, skip_point_size * i) } else { tile_cells }
 }
@@ -40,10 +40,10 @@ spec fn bytes_end(table: [u8], i: Int) -> Int {
   table.size + if i < 0 { 0 } else { number_at(table, skip_point_size * i + 4) }
 }
 
-// The first block that ends after an offset.
-spec fn block_at(table: [u8], offset: Int) -> Int { block_from(table, offset, 0) }
+// The first segment that ends after an offset.
+spec fn segment_at(table: [u8], offset: Int) -> Int { segment_from(table, offset, 0) }
 
-spec fn block_from(table: [u8], offset: Int, from: Int) -> Int {
+spec fn segment_from(table: [u8], offset: Int, from: Int) -> Int {
   opaque
 
   require 0 <= from <= table.size / skip_point_size
@@ -53,10 +53,10 @@ spec fn block_from(table: [u8], offset: Int, from: Int) -> Int {
   claim result == table.size / skip_point_size or offset < start_of(table, result + 1)
 
   if from == table.size / skip_point_size or offset < start_of(table, from + 1) { return from }
-  block_from(table, offset, from + 1)
+  segment_from(table, offset, from + 1)
 }
 
-// A block's edges. There's one wherever a number ends.
+// A segment's edges. There's one wherever a number ends.
 spec fn edges_of(start: Int, coded: [u8]) -> [u32] { first_edges(start, coded, coded.size) }
 
 spec fn first_edges(start: Int, coded: [u8], size: Int) -> [u32] {

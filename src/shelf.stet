@@ -5,7 +5,7 @@
 //
 //   scene  its u64 id, its date as an i32 day number, its bounds as four u32s, its u64 count of
 //          clear cells and its u32 count of patches
-//   patch  its tile, block count, size and checksum as u32s, and its u64 offset
+//   patch  its tile, segment count, size and checksum as u32s, and its u64 offset
 //   name   the rest of the card
 import crc
 import time { Date, DayNumber }
@@ -71,8 +71,8 @@ fn put_card(id: Size, scene: Scene, patches: [Stored], edit bytes: List<u8>) {
   bytes.put_le64(u64(scene.clear_count))
   bytes.put_le32(u32(patches.size))
   for stored in patches {
-    Patch { tile, block_count, size, checksum } = stored.patch
-    for number in [u32(tile), block_count, size, checksum] { bytes.put_le32(number) }
+    Patch { tile, segment_count, size, checksum } = stored.patch
+    for number in [u32(tile), segment_count, size, checksum] { bytes.put_le32(number) }
     bytes.put_le64(u64(stored.offset))
   }
 
@@ -89,7 +89,7 @@ pub fn decode_card(card: [u8]) -> (Size, Scene)? {
   for at in scene_size..name_at by patch_size {
     patch = Patch {
       tile: try Tile.of(card.load_le32(at)),
-      block_count: card.load_le32(at + 4),
+      segment_count: card.load_le32(at + 4),
       size: card.load_le32(at + 8),
       checksum: card.load_le32(at + 12),
     }

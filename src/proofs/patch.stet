@@ -15,7 +15,7 @@ proof fn edges_grow(start: Int, coded: [u8], size: Int) {
   if size > 0 { edges_grow(start, coded, size - 1) }
 }
 
-// A block's ranges can be put after those that end by its start.
+// A segment's ranges can be put after those that end by its start.
 proof fn ranges_join(first: [u32], second: [u32], start: Int, end: Int) {
   require are_ranges(first), are_ranges(second), start <= end
   require are_within(first, 0, start), are_within(second, start, end)
@@ -26,10 +26,10 @@ proof fn ranges_join(first: [u32], second: [u32], start: Int, end: Int) {
   }
 }
 
-// Whether a block is one of a table's, and no earlier one of those reaches into it.
-spec fn Block.is_in(self, table: [u8]) -> Bool {
+// Whether a segment is one of a table's, and no earlier one of those reaches into it.
+spec fn Segment.is_in(self, table: [u8]) -> Bool {
   every offset in @start..@end {
-    i = block_at(table, offset)
+    i = segment_at(table, offset)
     i < table.size / skip_point_size
       and start_of(table, i) == @start
       and bytes_end(table, i - 1) == @from
@@ -37,32 +37,34 @@ spec fn Block.is_in(self, table: [u8]) -> Bool {
   }
 }
 
-spec fn are_apart(blocks: [Block]) -> Bool {
-  (every block in blocks { block.start < block.end }) and every j in 0..blocks.size {
-    every i in 0..j { blocks[i].end <= blocks[j].start }
+spec fn are_apart(segments: [Segment]) -> Bool {
+  (every segment in segments { segment.start < segment.end }) and every j in 0..segments.size {
+    every i in 0..j { segments[i].end <= segments[j].start }
   }
 }
 
-// Whether these are a table's blocks, and include each one that has a wanted cell before `end`.
-spec fn are_chosen(blocks: [Block], table: [u8], wanted: [u32], width: Int, end: Int) -> Bool {
-  (every block in blocks { block.is_in(table) }) and every offset: Int {
+// Whether these are a table's segments, and include each one that has a wanted cell before `end`.
+spec fn are_chosen(segments: [Segment], table: [u8], wanted: [u32], width: Int, end: Int) -> Bool {
+  (every segment in segments { segment.is_in(table) }) and every offset: Int {
     if start_of(table, 0) <= offset < end and is_wanted(wanted, width, offset) {
-      any block in blocks { block.start <= offset < block.end }
+      any segment in segments { segment.start <= offset < segment.end }
     }
   }
 }
 
 // `bytes` are the patch's from `skipped` on.
-spec fn Block.has(self, bytes: [u8], skipped: Int, offset: Int) -> Bool {
+spec fn Segment.has(self, bytes: [u8], skipped: Int, offset: Int) -> Bool {
   @start <= offset < @end
     and in_ranges(edges_of(@start, bytes_between(bytes, @from - skipped, @to - skipped)), offset)
 }
 
-// Whether the edges are just the ranges of these blocks.
-spec fn are_decoded(edges: [u32], blocks: [Block], bytes: [u8], skipped: Int) -> Bool {
-  (every block in blocks { skipped <= block.from <= block.to <= skipped + bytes.size })
+// Whether the edges are just the ranges of these segments.
+spec fn are_decoded(edges: [u32], segments: [Segment], bytes: [u8], skipped: Int) -> Bool {
+  (every segment in segments {
+    skipped <= segment.from <= segment.to <= skipped + bytes.size
+  })
     and every offset: Int {
-      in_ranges(edges, offset) == any block in blocks { block.has(bytes, skipped, offset) }
+      in_ranges(edges, offset) == any segment in segments { segment.has(bytes, skipped, offset) }
     }
 }
 
@@ -72,19 +74,19 @@ proof fn skips_nothing(
   whole: [u8],
   wanted: [u32],
   width: Int,
-  blocks: [Block],
+  segments: [Segment],
   table: [u8],
   bytes: [u8],
   skipped: Int,
 ) {
-  require table.size == skip_point_size * patch.block_count, table.is_prefix_of(whole)
+  require table.size == skip_point_size * patch.segment_count, table.is_prefix_of(whole)
   require 0 <= skipped,
     skipped + bytes.size <= whole.size,
     bytes == whole[skipped..skipped + bytes.size]
-  require are_chosen(blocks, table, wanted, width, tile_cells),
-    are_decoded(edges, blocks, bytes, skipped)
+  require are_chosen(segments, table, wanted, width, tile_cells),
+    are_decoded(edges, segments, bytes, skipped)
   require every offset: Int {
-    if start_of(table, 0) > offset { block_at(table, offset) == 0 }
+    if start_of(table, 0) > offset { segment_at(table, offset) == 0 }
   }
 
   claim are_read_from(edges, patch, whole, wanted, width)

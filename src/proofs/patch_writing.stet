@@ -24,12 +24,12 @@ spec fn is_leb128(word: u32, size: Int, number: Int) -> Bool {
             + (if size > 3 { fourth << 21 } else { 0 })))
 }
 
-// Whether these bytes are just the first few edges of a block.
-spec fn has_coded(coded: [u8], block: [u32], count: Int) -> Bool {
-  block.size > 0
-    and 0 <= count <= block.size
-    and edges_of(block[0], coded) == block[..count]
-    and block[0] + distance(coded, coded.size) == block[max(count - 1, 0)]
+// Whether these bytes are just the first few edges of a segment.
+spec fn has_coded(coded: [u8], segment: [u32], count: Int) -> Bool {
+  segment.size > 0
+    and 0 <= count <= segment.size
+    and edges_of(segment[0], coded) == segment[..count]
+    and segment[0] + distance(coded, coded.size) == segment[max(count - 1, 0)]
     and not goes_on(coded, coded.size - 1)
 }
 
@@ -58,14 +58,14 @@ proof fn one_byte(start: Int, coded: [u8], at: Int) {
 proof fn adds_number(
   coded: [u8],
   earlier: [u8],
-  block: [u32],
+  segment: [u32],
   i: Int,
   word: u32,
   size: Int,
   gap: Int,
 ) {
-  require 0 <= i < block.size, has_coded(earlier, block, i)
-  require gap == block[i] - block[max(i - 1, 0)], 0 <= gap < 1 << 28, is_leb128(word, size, gap)
+  require 0 <= i < segment.size, has_coded(earlier, segment, i)
+  require gap == segment[i] - segment[max(i - 1, 0)], 0 <= gap < 1 << 28, is_leb128(word, size, gap)
   require coded.size == earlier.size + size, every k in 0..earlier.size { coded[k] == earlier[k] }
 
   spec at = earlier.size
@@ -74,41 +74,41 @@ proof fn adds_number(
   require size < 3 or coded[at + 2] == byte_in(word, 2),
     size < 4 or coded[at + 3] == byte_in(word, 3)
 
-  claim has_coded(coded, block, i + 1)
+  claim has_coded(coded, segment, i + 1)
 
-  ignores_rest(block[0], coded, earlier, at)
-  one_byte(block[0], coded, at)
-  if size > 1 { one_byte(block[0], coded, at + 1) }
-  if size > 2 { one_byte(block[0], coded, at + 2) }
-  if size > 3 { one_byte(block[0], coded, at + 3) }
+  ignores_rest(segment[0], coded, earlier, at)
+  one_byte(segment[0], coded, at)
+  if size > 1 { one_byte(segment[0], coded, at + 1) }
+  if size > 2 { one_byte(segment[0], coded, at + 2) }
+  if size > 3 { one_byte(segment[0], coded, at + 3) }
   prove distance(coded, coded.size) == distance(coded, at) + gap
 }
 
-// Where a block's bytes end, in a patch whose table has this size.
-spec fn block_end(bytes: [u8], table_size: Int, i: Int) -> Int {
+// Where a segment's bytes end, in a patch whose table has this size.
+spec fn segment_end(bytes: [u8], table_size: Int, i: Int) -> Int {
   table_size + if i < 0 { 0 } else { number_at(bytes, skip_point_size * i + 4) }
 }
 
-spec fn block_of(edges: [u32], i: Int) -> [u32] {
-  if 0 <= i * block_edges < edges.size {
-    edges[i * block_edges..min((i + 1) * block_edges, edges.size)]
+spec fn segment_of(edges: [u32], i: Int) -> [u32] {
+  if 0 <= i * segment_edges < edges.size {
+    edges[i * segment_edges..min((i + 1) * segment_edges, edges.size)]
   } else {
     []
   }
 }
 
-spec fn has_block(bytes: [u8], table_size: Int, edges: [u32], i: Int) -> Bool {
+spec fn has_segment(bytes: [u8], table_size: Int, edges: [u32], i: Int) -> Bool {
   opaque
 
-  (from, to) = (block_end(bytes, table_size, i - 1), block_end(bytes, table_size, i))
-  0 <= i * block_edges < edges.size
+  (from, to) = (segment_end(bytes, table_size, i - 1), segment_end(bytes, table_size, i))
+  0 <= i * segment_edges < edges.size
     and table_size <= from <= to <= bytes.size
-    and number_at(bytes, skip_point_size * i) == edges[i * block_edges]
-    and edges_of(edges[i * block_edges], bytes_between(bytes, from, to)) == block_of(edges, i)
+    and number_at(bytes, skip_point_size * i) == edges[i * segment_edges]
+    and edges_of(edges[i * segment_edges], bytes_between(bytes, from, to)) == segment_of(edges, i)
 }
 
-spec fn has_blocks(bytes: [u8], table_size: Int, edges: [u32], count: Int) -> Bool {
-  every i in 0..count { has_block(bytes, table_size, edges, i) }
+spec fn has_segments(bytes: [u8], table_size: Int, edges: [u32], count: Int) -> Bool {
+  every i in 0..count { has_segment(bytes, table_size, edges, i) }
 }
 
 // Whether all is as it was, but for the skip points from `count` on and any bytes at the end.
@@ -119,7 +119,7 @@ spec fn extends(bytes: [u8], earlier: [u8], table_size: Int, count: Int) -> Bool
     }
 }
 
-proof fn adds_block(
+proof fn adds_segment(
   bytes: [u8],
   earlier: [u8],
   coded: [u8],
@@ -127,19 +127,20 @@ proof fn adds_block(
   edges: [u32],
   i: Int,
 ) {
-  require extends(bytes, earlier, table_size, i), has_blocks(earlier, table_size, edges, i)
-  require 0 <= i * block_edges < edges.size, earlier.size == block_end(earlier, table_size, i - 1)
-  require bytes.size == block_end(bytes, table_size, i), bytes[earlier.size..] == coded
-  require number_at(bytes, skip_point_size * i) == edges[i * block_edges]
-  require edges_of(edges[i * block_edges], coded) == block_of(edges, i)
-  claim has_blocks(bytes, table_size, edges, i + 1)
+  require extends(bytes, earlier, table_size, i), has_segments(earlier, table_size, edges, i)
+  require 0 <= i * segment_edges < edges.size,
+    earlier.size == segment_end(earlier, table_size, i - 1)
+  require bytes.size == segment_end(bytes, table_size, i), bytes[earlier.size..] == coded
+  require number_at(bytes, skip_point_size * i) == edges[i * segment_edges]
+  require edges_of(edges[i * segment_edges], coded) == segment_of(edges, i)
+  claim has_segments(bytes, table_size, edges, i + 1)
 }
 
 proof fn reads_back(patch: Patch, bytes: [u8], edges: [u32]) {
-  spec table_size = skip_point_size * patch.block_count
+  spec table_size = skip_point_size * patch.segment_count
 
-  require are_ranges(edges), patch.block_count == (edges.size + block_edges - 1) / block_edges
-  require table_size <= bytes.size, has_blocks(bytes, table_size, edges, patch.block_count)
+  require are_ranges(edges), patch.segment_count == (edges.size + segment_edges - 1) / segment_edges
+  require table_size <= bytes.size, has_segments(bytes, table_size, edges, patch.segment_count)
 
   claim every stored: List<u8> {
     every offset in 0..tile_cells {
@@ -151,18 +152,18 @@ proof fn reads_back(patch: Patch, bytes: [u8], edges: [u32]) {
 }
 
 proof fn finds_cell(patch: Patch, bytes: [u8], edges: [u32], offset: Int) {
-  spec table_size = skip_point_size * patch.block_count
+  spec table_size = skip_point_size * patch.segment_count
 
-  require are_ranges(edges), patch.block_count == (edges.size + block_edges - 1) / block_edges
+  require are_ranges(edges), patch.segment_count == (edges.size + segment_edges - 1) / segment_edges
   require table_size <= bytes.size,
-    has_blocks(bytes, table_size, edges, patch.block_count),
+    has_segments(bytes, table_size, edges, patch.segment_count),
     0 <= offset < tile_cells
 
   claim patch.has(bytes, offset) == in_ranges(edges, offset)
 
   table = bytes.first_items(table_size)
-  i = block_at(table, offset)
-  if patch.block_count > 0 {
-    prove i < patch.block_count and has_block(bytes, table_size, edges, i)
+  i = segment_at(table, offset)
+  if patch.segment_count > 0 {
+    prove i < patch.segment_count and has_segment(bytes, table_size, edges, i)
   }
 }
