@@ -10,16 +10,6 @@ pub proof fn quarter_is_on_curve(square: Square, step: Int) {
   claim square.quarter(step).is_on_curve()
 }
 
-// A square's cells have their numbers in its stretch of the curve.
-pub proof fn numbers_of(square: Square) {
-  require square.is_on_curve()
-  claim every cell: Cell {
-    if square.has(cell) {
-      square.start <= number(cell) < square.start + (1 << (2 * square.level))
-    }
-  }
-}
-
 // The square of this level that a cell is in, given its turn and start.
 spec fn around(x: Coordinate, y: Coordinate, level: Level, turn: Turn, start: Position) -> Square {
   Square { x: x >> level << level, y: y >> level << level, level, turn, start }
