@@ -22,24 +22,20 @@ A field is an area too, so the first three hold for each field's view.
 11. A map has a mark wherever my area has a cell, and nowhere else.
 
 ## Other rules
-- The grid is 16,777,216 cells a side, and doesn't wrap.
-- Of two scenes with one date, the one that was added later is the newer.
-- "Missing" means not seen clearly within the date range.
 - A folder with scenes.ranges and no scenes.catalog is damaged, and is left alone.
-- Adding a scene again, with the same name, date, place and cells, changes nothing. A different
-  scene with a name that's taken stops the whole add. Scenes can't be removed or replaced.
+- A scene only counts as the same one again if its name, date, place and cells are all the same.
 - An add never cuts off or writes over a byte that was in scenes.ranges before it, whether or not
   its catalog names that byte. One that's refused leaves the file no longer than it was.
 - If scenes.ranges ends in bytes that an add's catalog doesn't name, the add writes from the next
   multiple of 4,096 bytes, since a failing disk may have spoiled the block that they end in.
-- Adds to folders that share scenes.ranges take turns, and each folder gains only its own scenes.
+- Adds to folders that share scenes.ranges take turns.
 - A command keeps to the index that it opened. If that's moved away or replaced during an add, the
   scenes go to the old one. INDEX may be a symbolic link, but the two files in it may not.
 - The bytes that `list` shows are those of a scene's ranges. The index also holds the scenes'
   descriptions, and keeps the old copies when it merges shelves of them.
 - Once an add has made a shelf, a build from before there were shelves calls the index damaged.
-- A scene's name is its file's, less the folder and `.pbm`. It has to be UTF-8, and can't be blank
-  or hold control characters. A scene that an earlier build stored under an escaped name keeps it.
+- A scene's name has to be UTF-8, and can't be blank or hold control characters. A scene that an
+  earlier build stored under an escaped name keeps it.
 - A scene with no clear cell is kept and shown by `list`, but no view lists it.
 - Where an area's rectangles and masks overlap, each cell counts once.
 - A view lists scenes newest first, and always ends with `missing`, even if that's 0 cells. A
@@ -50,8 +46,6 @@ A field is an area too, so the first three hold for each field's view.
 - `generate` names its files `satSEED-NNN.pbm`, and replaces any that have those names.
 - A field's view is just what `find` prints for the smallest mask of its cells. A field with no cell
   has no view, but the totals for all fields end with `missing` even if none has a cell.
-- Corners are rounded first. So a corner partway along a neighbor's edge shares that edge only if
-  it's still exactly on it.
 - A file of fields is UTF-8, and may start with a byte-order mark. A tab isn't a space there, though
   a line of only white space is blank. `5.` is a number, and `.5` isn't.
 - A line with more after its boundary gets that message even if its name also can't be printed, as
@@ -59,6 +53,3 @@ A field is an area too, so the first three hold for each field's view.
 - Fields' names are compared byte for byte. As in a scene's, line separators and marks that change
   the direction of text count as control characters.
 - If `--from`, `--to` or `--show` is given twice, the last counts.
-- Under `all fields`, a cell that's in several fields is missing only if it's missing in every one
-  of them. So the totals may have nothing missing, though a field with a later first day does.
-- A field's first day follows the whole boundary, so a MULTIPOLYGON has one for all of its polygons.
