@@ -24,8 +24,7 @@ A field is an area too, so the first three hold for each field's view.
 ## Other rules
 - A folder with scenes.ranges and no scenes.catalog is damaged, and is left alone.
 - A scene only counts as the same one again if its name, date, place and cells are all the same.
-- An add never cuts off or writes over a byte that was in scenes.ranges before it, whether or not
-  its catalog names that byte. One that's refused leaves the file no longer than it was.
+- An add that's refused leaves scenes.ranges no longer than it was.
 - If scenes.ranges ends in bytes that an add's catalog doesn't name, the add writes from the next
   multiple of 4,096 bytes, since a failing disk may have spoiled the block that they end in.
 - Adds to folders that share scenes.ranges take turns.
