@@ -20,7 +20,6 @@ import time { Date }
 import ./blocks
 import ./catalog { Catalog, Name, Scene, Shelf, Stored }
 import ./cells { CellRanges }
-import ./curve
 import ./grid { Cell, Rect }
 import ./intake { Encoded }
 import ./pages { Table }

@@ -7,7 +7,7 @@ part proofs/overview
 
 import time { Date }
 import ./area { Area, Parcel }
-import ./catalog { Catalog, Scene }
+import ./catalog { Catalog }
 import ./grid { Cell, Rect }
 import ./index { Ranges }
 import ./ledger { Tally }

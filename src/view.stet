@@ -8,7 +8,7 @@ import ./grid { Cell }
 import ./lattice { Sample }
 import ./ledger { Ledger, Part, Tally }
 import ./mosaic { Period }
-import ./notes { Detail, Findings }
+import ./notes { Findings }
 import ./sheet { Cuts }
 
 // Whether a scene saw a cell clearly, in the period and not before the cell's first day.
