@@ -26,40 +26,45 @@ pub data Sample { mark: Size, place: Size, rank: Size }
 const middle_place = 0
 fn place_of(x: Int, y: Int) -> Size { 1 + y * grid.side + x }
 
-// Remembers the place of each mark's best sample so far.
-pub type Sampler { best_places: List<Int> = [] }
+// Says where each mark's best sample so far is in a list, which has to be the same for every call.
+// It's apart from the list, since it has room for the whole map and a job reaches only a few marks.
+pub type Sampler { by_mark: List<u32?> = [] }
 
 pub fn Sampler.new() -> Sampler { Sampler {} }
 
-fn Sampler.make_room(edit self, lattice: Lattice) {
-  @best_places.grow_to(lattice.mark_count(), Int.max_value())
+// A mark shows the cell with the lowest place.
+inline fn Sampler.would_show(self, mark: Size, place: Size, samples: [Sample]) -> Bool {
+  best = @by_mark[mark] else return true
+  place < samples[best].place
 }
 
-// A mark shows the cell with the lowest place.
-inline fn Sampler.would_show(self, mark: Size, place: Size) -> Bool { place < @best_places[mark] }
-
-// Returns whether a sample is now its mark's best.
-inline fn Sampler.offer(edit self, sample: Sample) -> Bool {
-  if not @would_show(sample.mark, sample.place) { return false }
-  @best_places[sample.mark] = sample.place
-  true
+inline fn Sampler.offer(edit self, sample: Sample, edit kept: List<Sample>) {
+  if not @would_show(sample.mark, sample.place, kept) { return }
+  if @by_mark[sample.mark] is some(best) {
+    kept[best] = sample
+  } else {
+    @by_mark[sample.mark] = u32(kept.size)
+    kept.push(sample)
+  }
 }
 
 // Returns each mark's character, which is a space if it has no sample. The samples may be in any
 // order, and come from several jobs.
 pub fn Lattice.draw(self, samples: [Sample], character_of_rank: fn(Size) -> u8) -> List<u8> {
-  var marks = List.filled(@mark_count(), u8(' ')), sampler = Sampler()
-  sampler.make_room(self)
-  for sample in samples {
-    if sampler.offer(sample) { marks[sample.mark] = character_of_rank(sample.rank) }
+  var marks = List.filled(@mark_count(), u8(' '))
+  var sampler = Sampler { by_mark: List.filled(marks.size, none) }
+  for i, sample in samples {
+    if not sampler.would_show(sample.mark, sample.place, samples) { continue }
+    sampler.by_mark[sample.mark] = u32(i)
+    marks[sample.mark] = character_of_rank(sample.rank)
   }
 
   marks
 }
 
-// Samples the cells that a scene supplies in a rectangle, and keeps each sample that's its mark's
-// best so far. `cells` says which cells those are, in each block that the rectangle reaches. It has
-// to be full if there's more than one.
+// Samples the cells that a scene supplies in a rectangle, and keeps the best for each mark. `cells`
+// says which cells those are, in each block that the rectangle reaches. It has to be full if
+// there's more than one.
 pub fn Sampler.add(
   edit self,
   lattice: Lattice,
@@ -70,7 +75,7 @@ pub fn Sampler.add(
 ) {
   Lattice { bounds, width, height } = lattice
   column_count = lattice.column_count()
-  @make_room(lattice)
+  @by_mark.grow_to(lattice.mark_count(), none)
 
   ground = rect.shared_with(bounds) else panic("the map has all of the area")
   (first_column, end_column) =
@@ -80,15 +85,14 @@ pub fn Sampler.add(
     for column in first_column..end_column {
       across = span(bounds.x + column * width, width, bounds.right(), ground.x, ground.right())
       mark = row * column_count + column
-      has_middle = across.has_middle()
-        and down.has_middle()
-        and blocks.has(cells, across.middle & 63, down.middle & 63)
-
-      // Without the middle, no cell here can do better than the northwest corner would.
-      if not has_middle and not @would_show(mark, place_of(across.start, down.start)) { continue }
-      place = if has_middle { middle_place } else { first_place(cells, across, down) else continue }
-      sample = Sample { mark, place, rank }
-      if @offer(sample) { kept.push(sample) }
+      if across.has_middle()
+          and down.has_middle()
+          and blocks.has(cells, across.middle & 63, down.middle & 63) {
+        @offer(Sample { mark, place: middle_place, rank }, edit kept)
+      } else if @would_show(mark, place_of(across.start, down.start), kept)
+          and first_place(cells, across, down) is some(place) {
+        @offer(Sample { mark, place, rank }, edit kept)
+      }
     }
   }
 }
